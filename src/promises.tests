@@ -1,0 +1,70 @@
+const settings = "stack VM.stack\ndispatch handlers\noperand parameter 0..255\n"
+
+test "a table with every kind of line is read" {
+  parsed = parse("""
+    # The engine
+    stack VM.stack
+    height VM.sp  # the next free slot
+    dispatch VM.run
+    operand field Instr.Arg -128..127
+    error return *Exception
+    error return false
+    error call panic
+    error goto failed
+    assume VM.call(argc): argc + 1 -> 1
+
+    OpAdd: 2 -> 1
+    OpObject(pairs in 0..9): 2*pairs -> 1
+    """)
+  expect parsed.stack == GoName { text: "VM.stack", line: 2 } and parsed.height?.text == "VM.sp"
+  expect parsed.operand == :field(GoName { text: "Instr.Arg", line: 5 })
+  expect parsed.errors == [
+    :returning("*Exception"),
+    :returning_false,
+    :calling(GoName { text: "panic", line: 8 }),
+    :going_to("failed"),
+  ]
+  expect parsed.assumptions[0].effect.change() == Linear.of(-1, 0)
+  expect parsed.instructions.map(row => row.operands.show()) == ["-128..127", "0..9"]
+  expect parsed.instructions[1].effect.takes == Linear.of(2, 0)
+}
+
+fn takes(formula: Str) -> Text {
+  parse("{settings}Op(n in 1..9): {formula} -> 0").instructions[0].effect.takes.show("n")
+}
+
+test takes {
+  "n-1"                            => "n - 1"
+  "1 + n*2*3 - n"                  => "5*n + 1"
+  "99999999999999999999999999 * n" => "99999999999999999999999999*n"
+}
+
+test "a formula reads back as it's shown" (slope: u8, constant: u8) {
+  formula = Linear.of(slope, constant).show("n")
+  expect takes(formula) == formula
+}
+
+fn mistake(rows: Str) -> Text {
+  _ = parse("{settings}{rows}") catch e { return "{e.line else 0}: {e.message}" }
+  "none"
+}
+
+test mistake {
+  ""                       => "0: the table doesn't have any instructions"
+  "Op 2 -> 1"              => "4: expected a setting, or an instruction such as `Op: 2 -> 1`"
+  "Op: 2"                  => "4: expected `->`"
+  "Op: 2 -> 1.5"           => "4: expected the end of the line"
+  "Op: 2 ->"               => "4: expected a whole number or the operand"
+  "Op: n -> 1"             => "4: `n` isn't named in parentheses before the colon"
+  "Op(n): n*n -> 1"        => "4: a formula can't multiply the operand by itself"
+  "Op(n): n - 2 -> 1"      => "4: `n - 2` is negative when n is 0..1"
+  "Op(n in 3..2): n -> 1"  => "4: the range 3..2 is empty"
+  "Op: 0 -> 0\nOp: 1 -> 1" => "5: Op is in the table twice"
+  "stack VM.other"         => "4: this setting is given twice"
+  "height sp"              => "4: expected a type and its field, such as VM.stack"
+  "stack: 0 -> 0"          => "none"
+}
+
+test "an instruction can't name an operand that has no source" {
+  expect parse("stack VM.stack\ndispatch run\nOp(n): n -> 0") fails TableError { line: 3, .. }
+}
