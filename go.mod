@@ -1,0 +1,3 @@
+module stackaudit
+
+go 1.23

@@ -1,0 +1,177 @@
+// Package gopackage parses the files of one Go package, and works out what each name refers to.
+// It reads nothing else, so whatever comes from an import has an invalid type.
+package gopackage
+
+import (
+	"errors"
+	"fmt"
+	"go/ast"
+	"go/parser"
+	"go/token"
+	"go/types"
+	"path"
+	"regexp"
+	"strings"
+)
+
+type Package struct {
+	*types.Info
+	Scope *types.Scope
+	Files []*ast.File
+
+	fileSet *token.FileSet
+	numbers map[*token.File]int
+}
+
+type Source struct{ Name, Text string }
+
+// Load skips test files, so that a pattern such as *.go can name the package.
+func Load(sources []Source) (*Package, error) {
+	p := &Package{
+		Info: &types.Info{
+			Types:      map[ast.Expr]types.TypeAndValue{},
+			Defs:       map[*ast.Ident]types.Object{},
+			Uses:       map[*ast.Ident]types.Object{},
+			Selections: map[*ast.SelectorExpr]*types.Selection{},
+		},
+		fileSet: token.NewFileSet(),
+		numbers: map[*token.File]int{},
+	}
+	for number, source := range sources {
+		if strings.HasSuffix(source.Name, "_test.go") {
+			continue
+		}
+		file, err := parser.ParseFile(p.fileSet, source.Name, source.Text, parser.SkipObjectResolution)
+		if err != nil {
+			return nil, err
+		}
+		if len(p.Files) > 0 && file.Name.Name != p.Files[0].Name.Name {
+			return nil, fmt.Errorf("%s is in package %s, not %s", source.Name, file.Name, p.Files[0].Name)
+		}
+		p.Files = append(p.Files, file)
+		p.numbers[p.fileSet.File(file.Package)] = number
+	}
+
+	// Valid code has type errors when its imports are missing, so most are ignored. But if a name is
+	// declared twice, there's no telling which declaration the engine is built with.
+	var conflict error
+	config := types.Config{Importer: noImports{}, Error: func(err error) {
+		message := err.(types.Error).Msg
+		if conflict == nil && (strings.Contains(message, " redeclared") || strings.Contains(message, " already declared at ")) {
+			conflict = errors.New(strings.Split(err.Error(), "\n")[0])
+		}
+	}}
+	checked, _ := config.Check("engine", p.fileSet, p.Files, p.Info)
+	p.Scope = checked.Scope()
+	return p, conflict
+}
+
+// Locate returns where a position is, with its file as a position in Load's sources.
+func (p *Package) Locate(pos token.Pos) (file, line, offset int) {
+	position := p.fileSet.PositionFor(pos, false)
+	return p.numbers[p.fileSet.File(pos)], position.Line, position.Offset
+}
+
+type noImports struct{}
+
+var version = regexp.MustCompile(`[./]v[0-9]+$`)
+
+// The error tells go/types to keep quiet about the names that the empty package lacks.
+func (noImports) Import(importPath string) (*types.Package, error) {
+	name := path.Base(version.ReplaceAllString(importPath, ""))
+	return types.NewPackage(importPath, name), errors.New("imports aren't read")
+}
+
+// TypeName writes a type as a table would, as in VM or *VM, with no type arguments. It's empty for a
+// type that has no name.
+func TypeName(t types.Type) string {
+	switch t := types.Unalias(t).(type) {
+	case *types.Named:
+		return t.Obj().Name()
+	case *types.Pointer:
+		if named, ok := types.Unalias(t.Elem()).(*types.Named); ok {
+			return "*" + named.Obj().Name()
+		}
+	}
+	return ""
+}
+
+// MemberName writes a field or a method of a type, or of a pointer to it, as in VM.push.
+func MemberName(owner types.Type, member string) string {
+	return strings.TrimPrefix(TypeName(owner), "*") + "." + member
+}
+
+func FunctionName(function *types.Func) string {
+	if receiver := function.Signature().Recv(); receiver != nil {
+		return MemberName(receiver.Type(), function.Name())
+	}
+	return function.Name()
+}
+
+// Fields lists the fields of the package's named structs.
+func (p *Package) Fields() (names []string) {
+	for _, name := range p.Scope.Names() {
+		declared, isType := p.Scope.Lookup(name).(*types.TypeName)
+		if !isType {
+			continue
+		}
+		if record, ok := declared.Type().Underlying().(*types.Struct); ok {
+			for i := range record.NumFields() {
+				names = append(names, MemberName(declared.Type(), record.Field(i).Name()))
+			}
+		}
+	}
+	return names
+}
+
+// Global returns the package-level variable that an expression names, or nil.
+func (p *Package) Global(e ast.Expr) *types.Var {
+	if name, ok := ast.Unparen(e).(*ast.Ident); ok {
+		if variable, ok := p.ObjectOf(name).(*types.Var); ok && variable.Parent() == p.Scope {
+			return variable
+		}
+	}
+	return nil
+}
+
+// NamedFunction returns the function or method that an expression names, or nil.
+func (p *Package) NamedFunction(e ast.Expr) *types.Func {
+	switch e := ast.Unparen(e).(type) {
+	case *ast.Ident:
+		if function, ok := p.Uses[e].(*types.Func); ok {
+			return function.Origin()
+		}
+	case *ast.SelectorExpr:
+		return p.NamedFunction(e.Sel)
+	case *ast.IndexExpr:
+		return p.NamedFunction(e.X)
+	case *ast.IndexListExpr:
+		return p.NamedFunction(e.X)
+	}
+	return nil
+}
+
+// ConstantName returns the last part of OpAdd or code.OpAdd. It's empty if the expression is anything
+// but the name of a constant, as far as can be told without the imports.
+func (p *Package) ConstantName(e ast.Expr) string {
+	switch e := ast.Unparen(e).(type) {
+	case *ast.Ident:
+		if _, isConstant := p.Uses[e].(*types.Const); isConstant || p.Uses[e] == nil {
+			return e.Name
+		}
+	case *ast.SelectorExpr:
+		if p.IsImported(e) {
+			return e.Sel.Name
+		}
+	}
+	return ""
+}
+
+// IsImported says whether a selector is like fmt.Errorf.
+func (p *Package) IsImported(e *ast.SelectorExpr) bool {
+	name, ok := e.X.(*ast.Ident)
+	if ok {
+		_, ok = p.Uses[name].(*types.PkgName)
+	}
+	return ok
+}

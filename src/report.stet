@@ -1,0 +1,66 @@
+// Writes an audit for people to read, and gives its exit code.
+import printf
+import ./promises { Instruction }
+import ./syntax { Site, SourceFile }
+import ./verdict { Audit, Finding, Status }
+
+pub fn exit_code(audit: Audit) -> u8 {
+  // A script that only looks for success never misses a finding or a missing handler.
+  claim (result == 0)
+    == (audit.unlisted.is_empty()
+      and audit.verdicts.all(verdict => verdict.has_handler and verdict.findings.is_empty()))
+
+  if audit.verdicts.any(verdict => verdict.status() is :no_handler) { return 1 }
+  if not audit.unlisted.is_empty() { return 1 }
+  if audit.verdicts.any(verdict => verdict.status() is :unchecked) { 3 } else { 0 }
+}
+
+pub fn render(audit: Audit, table_name: Str, files: [SourceFile]) -> Text {
+  var lines = List<Text>()
+  for verdict in audit.verdicts {
+    instruction = verdict.instruction
+    if not verdict.has_handler {
+      lines.push("{table_name}:{instruction.line}: {instruction.name}: no handler")
+    }
+
+    for finding in verdict.findings { lines.append(describe(finding, instruction, files)) }
+  }
+
+  for handler in audit.unlisted {
+    lines.push("{place(handler.site, files)}: {handler.instruction}: not in the table")
+  }
+
+  lines.push(summary(audit))
+  lines.map(line => "{printf.replace_control_chars(line)}\n").join("")
+}
+
+fn place(site: Site, files: [SourceFile]) -> Text { "{files[site.file].name}:{site.line}" }
+
+fn describe(finding: Finding, instruction: Instruction, files: [SourceFile]) -> List<Text> {
+  problem = match finding.problem {
+    :unchecked(reason) => "unchecked: {reason}"
+  }
+
+  ["{place(finding.site, files)}: {instruction.name}: {problem}"]
+}
+
+table status_words(status: Status) -> Str {
+  :agrees     => "right"
+  :unchecked  => "unchecked"
+  :no_handler => "without a handler"
+}
+
+fn summary(audit: Audit) -> Text {
+  var counts = List<Text>()
+  for status in Status.all {
+    count = audit.verdicts.count(verdict => verdict.status() == status)
+    if count > 0 { counts.push("{count} {status_words(status)}") }
+  }
+
+  var text = "{audit.verdicts.size.with_noun("instruction", "instructions")}: {counts.join(", ")}"
+  if not audit.unlisted.is_empty() {
+    text.add("; {audit.unlisted.size.with_noun("handler", "handlers")} not in the table")
+  }
+
+  text
+}
