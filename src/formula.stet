@@ -1,0 +1,120 @@
+// The numbers that a handler computes, as exact formulas, and how large or small they can be.
+import big { Integer }
+import ./linear { Linear, Span, whole }
+
+// A formula in three kinds of unknown: the operand, the *base*, which is the stack's height when
+// the handler began, and the *counters*, which say how many rounds of each counted loop have
+// passed.
+pub data Formula {
+  linear: Linear,
+  base: Integer,
+  counters: List<Integer>,  // The last is never zero, so that `==` compares formulas.
+}
+
+pub fn Formula.of(linear: Linear) -> Formula { Formula { linear, base: whole(0), counters: [] } }
+pub fn constant(n: Integer) -> Formula { Formula.of(Linear { slope: whole(0), constant: n }) }
+pub fn number(n: Int) -> Formula { constant(whole(n)) }
+pub fn operand() -> Formula { Formula.of(Linear.of(1, 0)) }
+pub fn base() -> Formula { Formula { ..number(0), base: whole(1) } }
+
+pub fn counter(level: Size) -> Formula {
+  Formula { ..number(0), counters: List.filled(level, whole(0)) + [whole(1)] }
+}
+
+fn Formula.coefficient(self, level: Int) -> Integer { @counters.get(level) else whole(0) }
+
+pub fn Formula.plus(self, other: Formula) -> Formula {
+  size = max(@counters.size, other.counters.size)
+  var counters = List.filled_by(size, level => @coefficient(level).add(other.coefficient(level)))
+  while counters.last() is some(last) and last.is_zero() { _ = counters.pop() }
+  Formula { linear: @linear.plus(other.linear), base: @base.add(other.base), counters }
+}
+
+pub fn Formula.minus(self, other: Formula) -> Formula { @plus(other.times(whole(-1))) }
+
+pub fn Formula.times(self, factor: Integer) -> Formula {
+  if factor.is_zero() { return number(0) }
+  Formula {
+    linear: @linear.times(factor),
+    base: @base.mul(factor),
+    counters: @counters.map(coefficient => coefficient.mul(factor)),
+  }
+}
+
+// Returns none if the product would multiply two unknowns.
+pub fn Formula.product(self, other: Formula) -> Formula? {
+  if other.as_constant() is some(factor) { @times(factor) } else { other.times(try @as_constant()) }
+}
+
+// Divides and rounds down. Returns none if the rounding would depend on an unknown.
+pub fn Formula.floor_div(self, divisor: Integer) -> Formula? {
+  var counters = List<Integer>()
+  for coefficient in @counters { counters.push(try exact_quotient(coefficient, divisor)) }
+  linear = Linear {
+    slope: try exact_quotient(@linear.slope, divisor),
+    constant: (try @linear.constant.div_rem_floor(divisor)).quotient,
+  }
+
+  Formula { linear, base: try exact_quotient(@base, divisor), counters }
+}
+
+fn exact_quotient(dividend: Integer, divisor: Integer) -> Integer? {
+  division = try dividend.div_rem_floor(divisor)
+  if division.remainder.is_zero() { division.quotient } else { none }
+}
+
+pub fn Formula.as_constant(self) -> Integer? {
+  if @linear.slope.is_zero() and @base.is_zero() and @counters.is_empty() {
+    @linear.constant
+  } else {
+    none
+  }
+}
+
+// The values that the unknowns may have on some path.
+pub data Cases {
+  operands: Span,
+  least_base: Linear,  // The stack holds at least what the instruction takes.
+  // Each counter runs from 0 to its formula here, which is never negative, and has no unknown but
+  // the operand and earlier counters.
+  last_rounds: List<Formula> = [],
+}
+
+// Returns the most that a formula can be for each operand, or none if it grows with the base.
+pub fn Cases.highest(self, formula: Formula) -> Linear? {
+  if formula.base.sign() > 0 { return none }
+
+  var bound = formula
+  for level in reverse 0..formula.counters.size {
+    coefficient = bound.coefficient(level)
+    extreme = if coefficient.sign() > 0 { @last_rounds[level] } else { number(0) }
+    bound = bound.plus(extreme.minus(counter(level)).times(coefficient))
+  }
+
+  bound.linear.plus(@least_base.times(formula.base))
+}
+
+pub fn Cases.lowest(self, formula: Formula) -> Linear? {
+  (try @highest(formula.times(whole(-1)))).times(whole(-1))
+}
+
+// Returns the operands for which `larger >= smaller` in at least one case.
+pub fn Cases.where_may_reach(self, larger: Formula, smaller: Formula) -> Span? {
+  highest = @highest(larger.minus(smaller)) else return @operands
+  highest.where_at_least(Linear.of(0, 0), @operands)
+}
+
+// Returns the operands for which `larger > smaller` in at least one case.
+pub fn Cases.where_may_exceed(self, larger: Formula, smaller: Formula) -> Span? {
+  @where_may_reach(larger, smaller.plus(number(1)))
+}
+
+pub fn Cases.are_equal(self, a: Formula, b: Formula) -> Bool {
+  a == b or (@where_may_exceed(a, b) is none and @where_may_exceed(b, a) is none)
+}
+
+// Returns the operands for which the formula is within `limits` in every case.
+pub fn Cases.where_fits(self, formula: Formula, limits: Span) -> Span? {
+  not_below = (try @lowest(formula)).where_at_least(constant(limits.first).linear, @operands)
+  constant(limits.last).linear.where_at_least(try @highest(formula), try not_below)
+}
