@@ -4,7 +4,10 @@ package main
 
 import (
 	"go/ast"
+	"go/constant"
+	"go/token"
 	"go/types"
+	"math/big"
 	"slices"
 
 	"stackaudit/src/gopackage"
@@ -24,6 +27,7 @@ func Parse(files []SourceFile) (Program, error) {
 	t.program.Fields = source.Fields()
 	t.declareFunctions()
 	t.findRegistries()
+	t.translateFunctions()
 	return t.program, nil
 }
 
@@ -80,6 +84,60 @@ func (t *translator) definedFunction(e ast.Expr) *Int {
 	return &id
 }
 
+func (t *translator) translateFunctions() {
+	t.inspect(func(node ast.Node) {
+		switch node := node.(type) {
+		case *ast.FuncDecl:
+			if function, ok := t.Defs[node.Name].(*types.Func); ok && node.Body != nil {
+				t.translate(t.declared[function], node, function.Signature(), node.Body)
+			}
+		case *ast.FuncLit:
+			signature, ok := t.Type(node).(*types.Signature)
+			if !ok { // go/types gave up on the code around it.
+				signature = new(types.Signature)
+			}
+			t.translate(t.literals[node], node, signature, node.Body)
+		}
+	})
+}
+
+// What's known while one function is translated.
+type functionTranslator struct {
+	*translator
+	node      ast.Node
+	body      Body
+	variables map[*types.Var]Int
+}
+
+func (t *translator) translate(id Int, node ast.Node, signature *types.Signature, block *ast.BlockStmt) {
+	f := &functionTranslator{translator: t, node: node, variables: map[*types.Var]Int{}}
+	for _, parameter := range parameters(signature) {
+		add(&f.body.Parameters, f.variableId(parameter))
+	}
+
+	var steps []Int
+	for i := range signature.Results().Len() {
+		result := signature.Results().At(i)
+		add(&f.body.Results, f.variableId(result))
+		add(&steps, f.assign(node, f.read(node, f.variableId(result)), f.zero(node, result.Type())))
+	}
+
+	closingBrace := &ast.BadStmt{From: block.Rbrace, To: block.End()}
+	steps = append(steps, f.statement(block), f.finish(closingBrace))
+	f.body.Block = f.block(block, steps...)
+	t.program.Functions[id].Body = &f.body
+}
+
+func parameters(signature *types.Signature) (all []*types.Var) {
+	if signature.Recv() != nil {
+		add(&all, signature.Recv())
+	}
+	for i := range signature.Params().Len() {
+		add(&all, signature.Params().At(i))
+	}
+	return all
+}
+
 // Registries
 
 // Handlers often refer back to their registry, and then Go makes an init function fill it in.
@@ -120,4 +178,353 @@ func (t *translator) addEntry(registry *types.Var, key, value ast.Expr) {
 		at = add(&t.program.Registries, Registry{Name: registry.Name()})
 	}
 	add(&t.program.Registries[at].Entries, Entry{Key: name, Site: t.site(key), Function: t.definedFunction(value)})
+}
+
+// Variables
+
+func (f *functionTranslator) variableId(v *types.Var) Int {
+	id, ok := f.variables[v]
+	if !ok {
+		kind := kindOf(v.Type())
+		if f.AssignedElsewhere[v] || f.AddressTaken[v] && kind != KindRecord {
+			kind = KindUntracked
+		}
+		id = add(&f.program.Variables, Variable{Kind: kind, TypeName: gopackage.TypeName(v.Type()), LastUse: len(f.program.Statements)})
+		f.variables[v] = id
+	}
+	return id
+}
+
+func kindOf(t types.Type) Kind {
+	if _, isGeneric := types.Unalias(t).(*types.TypeParam); isGeneric {
+		return KindUntracked
+	}
+	switch t := t.Underlying().(type) {
+	case *types.Basic:
+		if t.Info()&types.IsInteger != 0 {
+			return KindInteger
+		} else if t.Info()&types.IsBoolean != 0 {
+			return KindFlag
+		}
+	case *types.Slice:
+		return KindSlice
+	case *types.Interface:
+		return KindInterface
+	case *types.Pointer:
+		return KindPointer
+	case *types.Struct:
+		return KindRecord
+	}
+	return KindUntracked
+}
+
+func (f *functionTranslator) use(variable Int) Form {
+	f.program.Variables[variable].LastUse = len(f.program.Statements)
+	return FormVariable{variable}
+}
+
+func (f *functionTranslator) read(at ast.Node, variable Int) Int {
+	return f.emit(at, f.use(variable))
+}
+
+func (f *functionTranslator) zero(at ast.Node, t types.Type) Int {
+	switch kindOf(t) {
+	case KindInteger:
+		return f.number(at, 0)
+	case KindFlag:
+		return f.emit(at, FormFlag{false})
+	case KindSlice, KindInterface, KindPointer:
+		return f.emit(at, FormNil{})
+	}
+	return f.other(at)
+}
+
+// Expressions
+
+func (f *functionTranslator) emit(at ast.Node, form Form) Int {
+	return add(&f.program.Exprs, Expr{f.site(at), form})
+}
+
+func (f *functionTranslator) number(at ast.Node, n int64) Int {
+	return f.emit(at, FormNumber{big.NewInt(n)})
+}
+
+func (f *functionTranslator) other(at ast.Node, parts ...Int) Int {
+	return f.emit(at, FormOther{Parts: parts})
+}
+
+func (f *functionTranslator) exprs(list ...ast.Expr) (ids []Int) {
+	for _, e := range list {
+		if e != nil {
+			add(&ids, f.expr(e))
+		}
+	}
+	return ids
+}
+
+func (f *functionTranslator) expr(e ast.Expr) Int {
+	e = ast.Unparen(e)
+	return f.emit(e, f.form(e))
+}
+
+func (f *functionTranslator) form(e ast.Expr) Form {
+	switch known := f.Types[e]; {
+	case known.Value != nil:
+		return constantForm(known)
+	case known.IsNil():
+		return FormNil{}
+	case known.IsType():
+		return FormOther{}
+	}
+
+	switch e := e.(type) {
+	case *ast.Ident:
+		// A closure's view of its surroundings, and a global, may have any value.
+		if v, ok := f.ObjectOf(e).(*types.Var); ok && e.Name != "_" && f.node.Pos() <= v.Pos() && v.Pos() < f.node.End() {
+			return f.use(f.variableId(v))
+		}
+	case *ast.SelectorExpr:
+		return f.selector(e)
+	case *ast.StarExpr:
+		return f.field(f.expr(e.X), gopackage.MemberName(f.Type(e.X), "*"))
+	case *ast.UnaryExpr:
+		return f.unary(e)
+	case *ast.BinaryExpr:
+		return f.binary(e.Op, f.expr(e.X), f.expr(e.Y), f.Type(e))
+	case *ast.IndexExpr:
+		return FormIndex{f.expr(e.X), f.expr(e.Index)}
+	case *ast.SliceExpr:
+		return f.slice(e)
+	case *ast.TypeAssertExpr:
+		return FormOther{Parts: f.exprs(e.X)}
+	case *ast.KeyValueExpr:
+		return FormOther{Parts: f.exprs(e.Key, e.Value)}
+	case *ast.CompositeLit:
+		hasKeys := slices.ContainsFunc(e.Elts, func(e ast.Expr) bool { _, ok := e.(*ast.KeyValueExpr); return ok })
+		if kindOf(f.Type(e)) == KindSlice && !hasKeys {
+			return FormList{f.exprs(e.Elts...)}
+		}
+		return FormOther{Parts: f.exprs(e.Elts...), IsNeverNil: true}
+	case *ast.CallExpr:
+		return f.call(e)
+	}
+	return FormOther{}
+}
+
+func constantForm(known types.TypeAndValue) Form {
+	switch kindOf(known.Type) {
+	case KindFlag:
+		return FormFlag{constant.BoolVal(known.Value)}
+	case KindInteger:
+		if n, ok := new(big.Int).SetString(constant.ToInt(known.Value).ExactString(), 10); ok {
+			return FormNumber{n}
+		}
+	}
+	return FormOther{IsNeverNil: true}
+}
+
+func (f *functionTranslator) field(owner Int, name string) Form {
+	return FormField{owner, name}
+}
+
+func (f *functionTranslator) selector(e *ast.SelectorExpr) Form {
+	if f.IsImported(e) {
+		return FormOther{}
+	}
+	if f.Selections[e] == nil {
+		return f.field(f.expr(e.X), "?."+e.Sel.Name)
+	}
+	owner, ownerType := f.owner(e)
+	return f.field(owner, gopackage.MemberName(ownerType, e.Sel.Name))
+}
+
+// Returns the value that a selected field or method belongs to, spelling out any embedded fields.
+func (f *functionTranslator) owner(e *ast.SelectorExpr) (Int, types.Type) {
+	start := ast.Unparen(e.X)
+	if star, ok := start.(*ast.StarExpr); ok {
+		start = star.X
+	}
+	owner, ownerType := f.expr(start), f.Type(start)
+	path := f.Selections[e].Index()
+	for _, step := range path[:len(path)-1] {
+		embedded := gopackage.StructOf(ownerType).Field(step)
+		owner = f.emit(e, f.field(owner, gopackage.MemberName(ownerType, embedded.Name())))
+		ownerType = embedded.Type()
+	}
+	return owner, ownerType
+}
+
+func (f *functionTranslator) unary(e *ast.UnaryExpr) Form {
+	switch e.Op {
+	case token.AND:
+		return FormAddress{f.expr(e.X)}
+	case token.ADD, token.SUB:
+		return f.binary(e.Op, f.number(e, 0), f.expr(e.X), f.Type(e))
+	}
+	return FormOther{Parts: f.exprs(e.X)}
+}
+
+var operators = map[token.Token]Operator{
+	token.ADD: OperatorAdd, token.SUB: OperatorSubtract, token.MUL: OperatorMultiply,
+	token.QUO: OperatorDivide, token.SHL: OperatorShiftLeft,
+}
+
+func (f *functionTranslator) binary(op token.Token, left, right Int, result types.Type) Form {
+	if op == token.LAND || op == token.LOR {
+		return FormUnsupported{"a condition"}
+	}
+	if least, greatest := gopackage.IntegerLimits(result); least != nil && operators[op] != "" {
+		return FormArithmetic{operators[op], left, right, Span{least, greatest}}
+	}
+	return FormOther{Parts: []Int{left, right}}
+}
+
+func (f *functionTranslator) slice(e *ast.SliceExpr) Form {
+	form := FormSlice{Items: f.expr(e.X), Low: f.number(e, 0)}
+	if e.Low != nil {
+		form.Low = f.expr(e.Low)
+	}
+	if e.High != nil {
+		high := f.expr(e.High)
+		form.High = &high
+	}
+	if e.Max != nil && f.hasCall(e.Max) {
+		return FormUnsupported{"a call in a slice's capacity"}
+	}
+	return form
+}
+
+// Calls
+
+// Builtin functions and conversions look like calls, but run none of the engine's code.
+func (f *functionTranslator) isCall(node ast.Node) bool {
+	call, ok := node.(*ast.CallExpr)
+	return ok && !f.Types[call.Fun].IsType() && f.Builtin(call) == ""
+}
+
+func (f *functionTranslator) hasCall(e ast.Expr) bool {
+	return slices.ContainsFunc(slices.Collect(ast.Preorder(e)), f.isCall)
+}
+
+func (f *functionTranslator) call(e *ast.CallExpr) Form {
+	if f.isCall(e) {
+		return FormUnsupported{"a call"}
+	}
+
+	arguments := f.exprs(e.Args...)
+	least, greatest := gopackage.IntegerLimits(f.Type(e))
+	switch builtin := f.Builtin(e); {
+	case builtin == "" && len(arguments) == 1 && least != nil:
+		return FormConvert{arguments[0], Span{least, greatest}}
+	case builtin == "len" && len(arguments) == 1:
+		return FormLength{arguments[0]}
+	case builtin == "cap" && len(arguments) == 1:
+		return FormCapacity{arguments[0]}
+	case builtin == "make" && len(arguments) > 1 && kindOf(f.Type(e.Args[0])) == KindSlice:
+		return FormMake{arguments[1], f.other(e, arguments[2:]...)}
+	case builtin == "append" && len(arguments) == 2 && e.Ellipsis.IsValid():
+		return FormAppend{arguments[0], arguments[1]}
+	case builtin == "append" && len(arguments) > 1:
+		return FormAppend{arguments[0], f.emit(e, FormList{arguments[1:]})}
+	default:
+		return FormOther{Parts: arguments, IsNeverNil: builtin == "new"}
+	}
+}
+
+// Statements
+
+func (f *functionTranslator) emitStatement(at ast.Node, action Action) Int {
+	return add(&f.program.Statements, Statement{f.site(at), action})
+}
+
+func (f *functionTranslator) block(at ast.Node, steps ...Int) Int {
+	return f.emitStatement(at, ActionBlock{steps})
+}
+
+func (f *functionTranslator) assign(at ast.Node, target, value Int) Int {
+	return f.emitStatement(at, ActionAssign{[]Int{target}, []Int{value}})
+}
+
+func (f *functionTranslator) unsupported(at ast.Node, construct string) Int {
+	return f.emitStatement(at, ActionEvaluate{f.emit(at, FormUnsupported{construct})})
+}
+
+func (f *functionTranslator) statements(list ...ast.Stmt) (ids []Int) {
+	for _, s := range list {
+		if s != nil {
+			add(&ids, f.statement(s))
+		}
+	}
+	return ids
+}
+
+func (f *functionTranslator) statement(s ast.Stmt) Int {
+	switch s := s.(type) {
+	case *ast.EmptyStmt:
+		return f.block(s)
+	case *ast.BlockStmt:
+		return f.block(s, f.statements(s.List...)...)
+	case *ast.ExprStmt:
+		return f.emitStatement(s, ActionEvaluate{f.expr(s.X)})
+	case *ast.SendStmt:
+		return f.emitStatement(s, ActionEvaluate{f.other(s, f.exprs(s.Chan, s.Value)...)})
+	case *ast.DeclStmt:
+		return f.declaration(s)
+	case *ast.IncDecStmt:
+		if s.Tok == token.INC {
+			return f.update(s, s.X, token.ADD, f.number(s, 1))
+		}
+		return f.update(s, s.X, token.SUB, f.number(s, 1))
+	case *ast.AssignStmt:
+		if s.Tok == token.ASSIGN || s.Tok == token.DEFINE {
+			return f.emitStatement(s, ActionAssign{f.exprs(s.Lhs...), f.exprs(s.Rhs...)})
+		}
+		// go/token lists the operators such as += in the same order as those such as +.
+		return f.update(s, s.Lhs[0], s.Tok-token.ADD_ASSIGN+token.ADD, f.expr(s.Rhs[0]))
+	case *ast.ReturnStmt:
+		if len(s.Results) == 0 {
+			return f.finish(s)
+		}
+		store := f.emitStatement(s, ActionAssign{f.results(s), f.exprs(s.Results...)})
+		return f.block(s, store, f.finish(s))
+	}
+	return f.unsupported(s, "this kind of statement")
+}
+
+func (f *functionTranslator) declaration(s *ast.DeclStmt) Int {
+	var steps []Int
+	declaration := s.Decl.(*ast.GenDecl)
+	for _, spec := range declaration.Specs {
+		if spec, ok := spec.(*ast.ValueSpec); ok && declaration.Tok == token.VAR {
+			action := ActionAssign{Values: f.exprs(spec.Values...)}
+			for _, name := range spec.Names {
+				add(&action.Targets, f.expr(name))
+				if len(spec.Values) == 0 {
+					add(&action.Values, f.zero(name, f.Type(name)))
+				}
+			}
+			add(&steps, f.emitStatement(spec, action))
+		}
+	}
+	return f.block(s, steps...)
+}
+
+// Translates `target op= amount`, in which any call in the target runs just once.
+func (f *functionTranslator) update(at ast.Node, target ast.Expr, op token.Token, amount Int) Int {
+	if f.hasCall(target) {
+		return f.assign(at, f.expr(target), f.other(at, amount))
+	}
+	return f.assign(at, f.expr(target), f.emit(at, f.binary(op, f.expr(target), amount, f.Type(target))))
+}
+
+func (f *functionTranslator) results(at ast.Node) (ids []Int) {
+	for _, result := range f.body.Results {
+		add(&ids, f.read(at, result))
+	}
+	return ids
+}
+
+// Results pass through their variables, since a deferred closure may change those.
+func (f *functionTranslator) finish(at ast.Node) Int {
+	return f.emitStatement(at, ActionFinish{f.results(at)})
 }

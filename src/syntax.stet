@@ -2,6 +2,8 @@
 //
 // Nodes refer to each other by position in the Program's lists, since a deeply nested value can't
 // be passed from Go.
+import big { Integer }
+import ./linear { Span }
 
 pub data SourceFile { name: Text, text: Text }
 
@@ -10,18 +12,69 @@ pub data SourceFile { name: Text, text: Text }
 pub data Site { file: Int, line: Int, start: Int, end: Int }
 
 pub type FunctionId = distinct Int
+pub type VariableId = distinct Int
+pub type ExprId = distinct Int
+pub type StatementId = distinct Int  // A statement is numbered after those inside it and before it.
 
 pub data Program {
   functions: List<Function>,
+  variables: List<Variable>,
+  exprs: List<Expr>,
+  statements: List<Statement>,
   registries: List<Registry>,
   fields: List<Text>,  // Every field of a named struct, written as `VM.stack`.
 }
 
 pub fn Program.function(self, id: FunctionId) -> read Function { @functions[Int(id)] }
+pub fn Program.variable(self, id: VariableId) -> read Variable { @variables[Int(id)] }
+pub fn Program.expr(self, id: ExprId) -> read Expr { @exprs[Int(id)] }
+pub fn Program.statement(self, id: StatementId) -> read Statement { @statements[Int(id)] }
 
 pub data Function {
   name: Text,  // A method is written as `VM.push`.
+  body: Body?,
 }
+
+// A method's first parameter is its receiver. Every path through `block` ends in a `return`.
+pub data Body { parameters: List<VariableId>, results: List<VariableId>, block: StatementId }
+
+// A function's own variable. Nothing needs its value once the statement `last_use` has finished.
+pub data Variable { kind: Kind, type_name: Text, last_use: StatementId }
+
+// A variable that a closure or a pointer might change is `untracked`, as is one of any other type.
+pub type Kind = integer | flag | slice | interface | pointer | record | untracked
+
+pub data Expr { site: Site, form: Form }
+
+// `limits` are those of the result's type.
+pub type Form =
+  | number(Integer)
+  | flag(Bool)
+  | nil
+  | variable(VariableId)
+  | field(owner: ExprId, name: Text)  // `*vm` is the field `VM.*`. An unknown type is written `?`.
+  | address(ExprId)
+  | arithmetic(operator: Operator, left: ExprId, right: ExprId, limits: Span)
+  | convert(inner: ExprId, limits: Span)
+  | index(items: ExprId, position: ExprId)
+  | slice(items: ExprId, low: ExprId, high: ExprId?)
+  | length(ExprId)
+  | capacity(ExprId)
+  | make(length: ExprId, capacity: ExprId)
+  | append(items: ExprId, added: ExprId)
+  | list(List<ExprId>)
+  | other(parts: List<ExprId>, is_never_nil: Bool)  // Its parts run, but its value isn't followed.
+  | unsupported(construct: Text)
+
+pub type Operator = add | subtract | multiply | divide | shift_left
+
+pub data Statement { site: Site, action: Action }
+
+pub type Action =
+  | evaluate(ExprId)
+  | assign(targets: List<ExprId>, values: List<ExprId>)
+  | block(List<StatementId>)
+  | finish(results: List<ExprId>)
 
 // A package-level array, slice or map whose keys are named constants.
 pub data Registry { name: Text, entries: List<Entry> }

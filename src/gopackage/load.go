@@ -9,6 +9,7 @@ import (
 	"go/parser"
 	"go/token"
 	"go/types"
+	"math/big"
 	"path"
 	"regexp"
 	"strings"
@@ -16,6 +17,7 @@ import (
 
 type Package struct {
 	*types.Info
+	Changes
 	Scope *types.Scope
 	Files []*ast.File
 
@@ -63,6 +65,7 @@ func Load(sources []Source) (*Package, error) {
 	}}
 	checked, _ := config.Check("engine", p.fileSet, p.Files, p.Info)
 	p.Scope = checked.Scope()
+	p.findChanges()
 	return p, conflict
 }
 
@@ -174,4 +177,46 @@ func (p *Package) IsImported(e *ast.SelectorExpr) bool {
 		_, ok = p.Uses[name].(*types.PkgName)
 	}
 	return ok
+}
+
+// Type is like TypeOf, but gives the invalid type where that gives nil.
+func (p *Package) Type(e ast.Expr) types.Type {
+	if t := p.TypeOf(e); t != nil {
+		return t
+	}
+	return types.Typ[types.Invalid]
+}
+
+// IntegerLimits returns an integer type's least and greatest values on a 64-bit machine, or nils for
+// any other type.
+func IntegerLimits(t types.Type) (least, greatest *big.Int) {
+	basic, ok := t.Underlying().(*types.Basic)
+	if !ok || basic.Info()&types.IsInteger == 0 {
+		return nil, nil
+	}
+	bits := 8 * uint(types.SizesFor("gc", "amd64").Sizeof(types.Default(basic)))
+	least = new(big.Int)
+	if basic.Info()&types.IsUnsigned == 0 {
+		least.Lsh(big.NewInt(-1), bits-1)
+	}
+	count := new(big.Int).Lsh(big.NewInt(1), bits)
+	return least, count.Add(count, least).Sub(count, big.NewInt(1))
+}
+
+// Builtin returns the name of the builtin function that's called, or else is empty.
+func (p *Package) Builtin(call *ast.CallExpr) string {
+	if name, ok := ast.Unparen(call.Fun).(*ast.Ident); ok {
+		if builtin, ok := p.Uses[name].(*types.Builtin); ok {
+			return builtin.Name()
+		}
+	}
+	return ""
+}
+
+// StructOf returns the struct that a type is or points to.
+func StructOf(t types.Type) *types.Struct {
+	if pointer, ok := t.Underlying().(*types.Pointer); ok {
+		t = pointer.Elem()
+	}
+	return t.Underlying().(*types.Struct)
 }

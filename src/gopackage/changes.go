@@ -1,0 +1,75 @@
+package gopackage
+
+import (
+	"go/ast"
+	"go/token"
+	"go/types"
+)
+
+// Changes lists the variables that may change where reading one function wouldn't show it.
+type Changes struct {
+	// By a function that doesn't declare it: a closure, or any function if it's a global.
+	AssignedElsewhere map[*types.Var]bool
+	AddressTaken      map[*types.Var]bool
+}
+
+func (p *Package) findChanges() {
+	p.Changes = Changes{map[*types.Var]bool{}, map[*types.Var]bool{}}
+	for _, file := range p.Files {
+		p.findChangesIn(file)
+	}
+}
+
+func (p *Package) findChangesIn(function ast.Node) {
+	assigns := func(targets ...ast.Expr) {
+		for _, target := range targets {
+			if v := p.variable(target); v != nil && (v.Pos() < function.Pos() || v.Pos() >= function.End()) {
+				p.AssignedElsewhere[v] = true
+			}
+		}
+	}
+	ast.Inspect(function, func(node ast.Node) bool {
+		switch node := node.(type) {
+		case *ast.FuncDecl, *ast.FuncLit:
+			if node != function {
+				p.findChangesIn(node)
+				return false
+			}
+		case *ast.AssignStmt:
+			assigns(node.Lhs...)
+		case *ast.IncDecStmt:
+			assigns(node.X)
+		case *ast.RangeStmt:
+			assigns(node.Key, node.Value)
+		case *ast.UnaryExpr:
+			if node.Op == token.AND {
+				p.AddressTaken[p.variable(node.X)] = true
+			}
+		case *ast.SelectorExpr:
+			if selection := p.Selections[node]; selection != nil && NeedsAddress(selection.Obj(), selection.Recv()) {
+				p.AddressTaken[p.variable(node.X)] = true
+			}
+		}
+		return true
+	})
+}
+
+func (p *Package) variable(e ast.Expr) *types.Var {
+	name, ok := ast.Unparen(e).(*ast.Ident)
+	if !ok {
+		return nil
+	}
+	variable, _ := p.ObjectOf(name).(*types.Var)
+	return variable
+}
+
+// NeedsAddress says whether a member is a method that Go passes the receiver's address to.
+func NeedsAddress(member types.Object, receiver types.Type) bool {
+	method, ok := member.(*types.Func)
+	return ok && method.Signature().Recv() != nil && isPointer(method.Signature().Recv().Type()) && !isPointer(receiver)
+}
+
+func isPointer(t types.Type) bool {
+	_, ok := t.Underlying().(*types.Pointer)
+	return ok
+}

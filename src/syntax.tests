@@ -1,0 +1,56 @@
+const declarations = `
+  package vm
+  import "example.com/engine/value"
+  type Core struct{ sp int }
+  type VM struct{ Core; stack []value.Value }
+  const width = 2
+  `
+
+// Parses a function with this body, which is the program's first.
+fn parsed(body: Str) -> Program {
+  text = "{declarations}\nfunc f(vm *VM, n uint8) \{ {body} }"
+  Go.parse([SourceFile { name: "vm.go", text }])
+}
+
+fn Program.sketch(self, id: ExprId) -> Text {
+  match @expr(id).form {
+    :number(n) => "{n}"
+    :variable(variable) => "v{Int(variable)}"
+    :field(owner, name) => "{name}({@sketch(owner)})"
+    :arithmetic(operator, left, right, limits) =>
+      "{operator.name}({@sketch(left)}, {@sketch(right)}) up to {limits.last}"
+    :length(items) => "len({@sketch(items)})"
+    :append(items, added) => "append({@sketch(items)}, {@sketch(added)})"
+    :list(items) => "[{items.map(item => @sketch(item)).join(", ")}]"
+    else => "other"
+  }
+}
+
+fn assigned(body: Str) -> Text {
+  program = parsed(body)
+  :assign(_, values) = program.statements[0].action else panic("the body begins with an assignment")
+  program.sketch(values[0])
+}
+
+test assigned {
+  "_ = width*3 + 1"                   => "7"
+  "n -= width"                        => "subtract(v1, 2) up to 255"
+  "_ = (*vm).sp"                      => "Core.sp(VM.Core(v0))"
+  "_ = len(vm.stack)"                 => "len(VM.stack(v0))"
+  "vm.stack = append(vm.stack, 1, 2)" => "append(VM.stack(v0), [1, 2])"
+  "_ = value.Current.stack"           => "?.stack(other)"
+}
+
+fn operand_kind(body: Str) -> Kind { parsed(body).variables[1].kind }
+
+test operand_kind {
+  "n++"                  => :integer
+  `_ = func() { _ = n }` => :integer
+  `_ = func() { n++ }`   => :untracked
+  "_ = &n"               => :untracked
+  `{ n := 1; _ = &n }`   => :integer
+}
+
+test "an expression may nest far deeper than a value that's passed from Go" {
+  expect parsed("_ = n{" + n".repeat(2000)}").exprs.size > 4000
+}
