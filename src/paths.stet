@@ -1,0 +1,126 @@
+// What's known on one path through a handler, and how paths that have come to the same are merged.
+import ./formula { Cases, Formula, number }
+import ./linear { Span, whole }
+import ./syntax { Program, Site, StatementId, Variable, VariableId }
+
+pub type Value =
+  | unknown
+  | number(Formula)
+  | flag(Bool)
+  | nil
+  | not_nil
+  | list(length: Formula)
+  | machine                  // A pointer to the machine that the handler was given.
+  | stack(length: Formula?)  // The machine's stack, from its bottom.
+
+pub fn Value.as_number(self) -> Formula? {
+  if self is :number(n) { n } else { none }
+}
+
+pub fn Value.length(self) -> Formula? {
+  match self {
+    :nil => number(0)
+    :list(length) => length
+    :stack(length) => length
+    else => none
+  }
+}
+
+// Returns what's known of a value once it's in a variable. Only an interface remembers being nil,
+// since a nil pointer isn't nil any more when it's put in one.
+pub fn Value.stored_in(self, variable: Variable) -> Value {
+  match (variable.kind, self) {
+    (:integer, :number(_)) | (:flag, :flag(_)) | (:slice, :list(_)) => self
+    (:slice, :nil) => :list(number(0))
+    (:pointer, :machine | :not_nil) | (:interface, :nil | :unknown) => self
+    (:interface, _) | (:record, :not_nil) => :not_nil
+    else => :unknown
+  }
+}
+
+// A condition that could have gone either way, and the way that it went.
+pub data Choice { site: Site, outcome: Bool }
+
+pub data Path {
+  cases: Cases,
+  height: Formula,
+  variables: List<(VariableId, Value)> = [],  // Those that are known, in order of their ids.
+  trail: List<Choice> = [],
+}
+
+pub fn Path.value_of(self, variable: VariableId) -> Value {
+  (_, value) = @variables.first_where(((id, _)) => id == variable) else return :unknown
+  value
+}
+
+pub fn Path.store(edit self, program: Program, variable: VariableId, value: Value) {
+  @variables.retain(((id, _)) => id != variable)
+  kept = value.stored_in(program.variable(variable))
+  if kept is :unknown { return }
+  @variables.insert(@variables.partition_point(((id, _)) => id < variable), (variable, kept))
+}
+
+// Paths that differ only in variables that are no longer needed can then be merged.
+pub fn Path.forget_after(edit self, program: Program, finished: StatementId) {
+  @variables.retain(((id, _)) => program.variable(id).last_use > finished)
+}
+
+// Returns this path for just some of its operands.
+pub fn Path.within(self, operands: Span) -> Path {
+  Path { ..self, cases: Cases { ..@cases, operands } }
+}
+
+// A path, with the values of the expressions that were just evaluated on it.
+pub data Outcome { path: Path, values: List<Value> = [] }
+
+// Merges the outcomes that differ only in how they were reached, or are for neighboring operands.
+pub fn merge(take outcomes: List<Outcome>) -> List<Outcome> {
+  if outcomes.size < 2 { return outcomes }
+
+  var groups = Map<Outcome, List<Outcome>>()
+  for outcome in take outcomes {
+    var key = Outcome { ..outcome, path: outcome.path.within(any_operand()) }
+    key.path.trail = []
+    groups.get_or_insert(key, []).push(outcome)
+  }
+
+  groups.values().flat_map(group => join_neighbors(group))
+}
+
+fn any_operand() -> Span { Span { first: whole(0), last: whole(0) } }
+
+fn join_neighbors(take alike: List<Outcome>) -> List<Outcome> {
+  alike.sort_with((a, b) => a.path.cases.operands.first.compare(b.path.cases.operands.first) < 0)
+  var joined = List<Outcome>()
+  for outcome in take alike {
+    if joined.last() is some(last) and join(last.path, outcome.path) is some(path) {
+      joined[joined.size - 1].path = path
+    } else {
+      joined.push(outcome)
+    }
+  }
+
+  joined
+}
+
+// The joined path needs one trail that leads to it for all of its operands.
+fn join(a: Path, b: Path) -> Path? {
+  operands = try a.cases.operands.join(b.cases.operands)
+  if a.cases.operands == b.cases.operands {
+    return Path { ..a, trail: either_trail(a.trail, b.trail) }
+  }
+
+  if a.trail == b.trail { return a.within(operands) }
+  if operands == a.cases.operands { a } else if operands == b.cases.operands { b } else { none }
+}
+
+// If the two differ just in the outcome of one choice, then that choice made no difference.
+fn either_trail(a: [Choice], b: [Choice]) -> List<Choice> {
+  shared = a.filter(choice => b.has(choice))
+  if a.size == b.size == shared.size + 1
+      and a.all(choice => b.any(other => other.site == choice.site)) {
+    return shared
+  }
+
+  if b.size < a.size { b } else { a }
+}
