@@ -37,6 +37,13 @@ pub fn Span.join(self, other: Span) -> Span? {
   Span { first: lesser(@first, other.first), last: greater(@last, other.last) }
 }
 
+// Returns what's left on each side of `inner`.
+pub fn Span.outside(self, inner: Span) -> List<Span> {
+  below = Span.between(@first, lesser(@last, inner.first.sub_int(1)))
+  above = Span.between(greater(@first, inner.last.add_int(1)), @last)
+  [below, above].filter_map(side => side)
+}
+
 pub fn Span.show(self) -> Text {
   if @is_single() { "{@first}" } else { "{@first}..{@last}" }
 }

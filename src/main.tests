@@ -28,11 +28,10 @@ test "instructions without a handler are reported, and so are handlers without a
   expect run_with("{settings}OpNop: 0 -> 0\nOpDrop: 1 -> 0\nOpSwap: 2 -> 2") == CommandResult {
     exit_code: 1,
     stdout: """
-      vm.go:4: OpNop: unchecked: handlers aren't read yet
       ops:4: OpDrop: no handler
       ops:5: OpSwap: no handler
       vm.go:5: OpExtra: not in the table
-      3 instructions: 1 unchecked, 2 without a handler; 1 handler not in the table
+      3 instructions: 1 right, 2 without a handler; 1 handler not in the table
 
       """,
   }

@@ -8,6 +8,12 @@ pub data Effect { variable: Text?, takes: Linear, leaves: Linear }
 
 pub fn Effect.change(self) -> Linear { @leaves.minus(@takes) }
 
+pub fn Effect.variable_name(self) -> Str { @variable else "operand" }
+
+pub fn Effect.show(self) -> Text {
+  "{@takes.show(@variable_name())} -> {@leaves.show(@variable_name())}"
+}
+
 pub data Instruction { name: Text, line: Int, operands: Span, effect: Effect }
 
 // A name from the Go source, such as `VM.stack`, with the line of the table that gives it.
@@ -115,7 +121,7 @@ fn Draft.read_instruction(edit self, name: Str, edit line: Line) {
   effect = line.effect(variable)
   for count in [effect.takes, effect.leaves] {
     if Linear.of(0, 0).where_above(count, operands) is some(span) {
-      operand = variable else "the operand"
+      operand = effect.variable_name()
       fail line.error("`{count.show(operand)}` is negative when {operand} is {span.show()}")
     }
   }

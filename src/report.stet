@@ -10,7 +10,7 @@ pub fn exit_code(audit: Audit) -> u8 {
     == (audit.unlisted.is_empty()
       and audit.verdicts.all(verdict => verdict.has_handler and verdict.findings.is_empty()))
 
-  if audit.verdicts.any(verdict => verdict.status() is :no_handler) { return 1 }
+  if audit.verdicts.any(verdict => verdict.status() is :disagrees | :no_handler) { return 1 }
   if not audit.unlisted.is_empty() { return 1 }
   if audit.verdicts.any(verdict => verdict.status() is :unchecked) { 3 } else { 0 }
 }
@@ -36,16 +36,37 @@ pub fn render(audit: Audit, table_name: Str, files: [SourceFile]) -> Text {
 
 fn place(site: Site, files: [SourceFile]) -> Text { "{files[site.file].name}:{site.line}" }
 
+// Returns the first line of the code at a site.
+fn quote(site: Site, files: [SourceFile]) -> Text {
+  (line, _) = files[site.file].text[site.start..site.end].cut('\n')
+  "`{line.trim().trim_suffix(" \{").replace("\t", " ")}`"
+}
+
 fn describe(finding: Finding, instruction: Instruction, files: [SourceFile]) -> List<Text> {
+  effect = instruction.effect
+  name = effect.variable_name()
+  promise = "`{effect.show()}`"
   problem = match finding.problem {
-    :unchecked(reason) => "unchecked: {reason}"
+    :wrong_height(change) => {
+      "wrong height: changes it by {change.show(name)}, but {promise} promises {effect.change().show(name)}"
+    }
+    :too_deep(depth) => {
+      "too deep: reaches down {depth.show(name)}, but {promise} takes only {effect.takes.show(name)}"
+    }
+    :unchecked(reason) => "unchecked: {quote(finding.site, files)} {reason}"
   }
 
-  ["{place(finding.site, files)}: {instruction.name}: {problem}"]
+  var lines: List<Text> = ["{place(finding.site, files)}: {instruction.name}: {problem}"]
+  if finding.operands != instruction.operands {
+    lines.push("  when {name} is {finding.operands.show()}")
+  }
+
+  lines
 }
 
 table status_words(status: Status) -> Str {
   :agrees     => "right"
+  :disagrees  => "wrong"
   :unchecked  => "unchecked"
   :no_handler => "without a handler"
 }

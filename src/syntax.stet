@@ -66,6 +66,22 @@ pub type Form =
   | other(parts: List<ExprId>, is_never_nil: Bool)  // Its parts run, but its value isn't followed.
   | unsupported(construct: Text)
 
+// Returns the expressions inside this one, in the order that they're evaluated.
+pub fn Form.parts(self) -> List<ExprId> {
+  match self {
+    :number(_) | :flag(_) | :nil | :variable(_) | :unsupported(_) => []
+    :field(inner, _) | :address(inner) | :convert(inner, _) | :length(inner) | :capacity(inner) => [
+      inner,
+    ]
+    :arithmetic(_, a, b, _) | :index(a, b) | :make(a, b) | :append(a, b) | :slice(a, b, none) => [
+      a,
+      b,
+    ]
+    :slice(items, low, some(high)) => [items, low, high]
+    :list(parts) | :other(parts, _) => parts
+  }
+}
+
 pub type Operator = add | subtract | multiply | divide | shift_left
 
 pub data Statement { site: Site, action: Action }

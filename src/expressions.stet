@@ -1,0 +1,124 @@
+// Evaluates expressions.
+part of walk
+
+fn only(take path: Path, take value: Value) -> List<Outcome> { [Outcome { path, values: [value] }] }
+
+fn Walker.evaluate(edit self, id: ExprId, take path: Path) -> List<Outcome> {
+  engine = @engine
+  expr = engine.program.expr(id)
+  var outcomes = List<Outcome>()
+  for parts in @evaluate_all(expr.form.parts(), path) {
+    if misuses_stack(expr.form, parts.values) {
+      @give_up(expr.site, parts.path, whole_stack)
+    } else {
+      outcomes.append(@combine(expr, parts.values, parts.path))
+    }
+  }
+
+  outcomes
+}
+
+// Each outcome has one value for each expression. With `spreads_last`, it has all the results of
+// the last one that are known, which may be none.
+fn Walker.evaluate_all(
+  edit self,
+  ids: [ExprId],
+  take path: Path,
+  spreads_last: Bool = false,
+) -> List<Outcome> {
+  var outcomes: List<Outcome> = [Outcome { path }]
+  for at, id in ids {
+    var longer = List<Outcome>()
+    for before in take outcomes {
+      for after in @evaluate(id, before.path) {
+        var values = copy before.values
+        if spreads_last and at == ids.size - 1 {
+          values.extend(after.values)
+        } else {
+          values.push(after.values.first() else Value.unknown)
+        }
+
+        longer.push(Outcome { path: after.path, values })
+      }
+    }
+
+    outcomes = merge(longer)
+  }
+
+  outcomes
+}
+
+// Works out an expression from the values of its parts.
+fn Walker.combine(edit self, expr: Expr, parts: [Value], take path: Path) -> List<Outcome> {
+  match expr.form {
+    :number(n) => only(path, :number(constant(n)))
+    :flag(truth) => only(path, :flag(truth))
+    :nil => only(path, :nil)
+    :variable(variable) => only(path, path.value_of(variable))
+    :field(_, name) => @read_field(name, parts[0], expr.site, path)
+    :address(inner) => @take_address(inner, parts[0], expr.site, path)
+    :arithmetic(operator, _, _, limits) => {
+      fit(calculate(operator, parts[0], parts[1], path.cases), limits, path)
+    }
+    :convert(_, limits) => fit(convert(parts[0], limits), limits, path)
+    :index(_, _) => {
+      if parts[0] is :stack(_) and not @reach(parts[1].as_number(), expr.site, path) { return [] }
+      only(path, :unknown)
+    }
+    :slice(_, _, _) => @slice(parts, expr.site, path)
+    :length(_) => only(path, parts[0].length().map(length => Value.number(length)) else :unknown)
+    :capacity(_) => only(path, :unknown)
+    :make(_, _) => only(path, list_of(parts[0].as_number()))
+    :append(_, _) => @append(parts[0], parts[1], expr.site, path)
+    :list(items) => only(path, :list(number(items.size)))
+    :other(_, is_never_nil) => only(path, if is_never_nil { :not_nil } else { :unknown })
+    :unsupported(construct) => {
+      @give_up(expr.site, path, "is {construct}, which the audit doesn't follow")
+      []
+    }
+  }
+}
+
+fn list_of(length: Formula?) -> Value {
+  if length is some(known) { :list(known) } else { :unknown }
+}
+
+// Returns the exact result, as if no integer type had limits.
+fn calculate(operator: Operator, left: Value, right: Value, cases: Cases) -> Formula? {
+  a = try left.as_number()
+  b = try right.as_number()
+  match operator {
+    :add => a.plus(b)
+    :subtract => a.minus(b)
+    :multiply => a.product(b)
+    :shift_left => {
+      places = try (try b.as_constant()).to_int()
+      if 0 <= places < 64 { a.times(whole(1).shl(places)) } else { none }
+    }
+    :divide => {
+      // Go rounds toward zero, which is the same as rounding down unless the quotient is negative.
+      divisor = try b.as_constant()
+      quotient = try a.floor_div(divisor)
+      is_exact = quotient.times(divisor) == a
+      if is_exact or cases.where_may_exceed(number(0), quotient) is none { quotient } else { none }
+    }
+  }
+}
+
+// The stack's height is taken to fit in 32 bits, but in no fewer.
+fn convert(value: Value, limits: Span) -> Formula? {
+  known = try value.as_number()
+  is_narrow = limits.last.compare(whole(i32.max_value())) < 0
+  if is_narrow and not known.base.is_zero() { none } else { known }
+}
+
+// A result has its exact value for the operands where it fits its type. For the rest it may have
+// wrapped around, and is unknown.
+fn fit(exact: Formula?, limits: Span, take path: Path) -> List<Outcome> {
+  known = exact else return only(path, :unknown)
+  if not known.base.is_zero() { return only(path, :number(known)) }
+
+  fitting = path.cases.where_fits(known, limits) else return only(path, :unknown)
+  wrapped = path.cases.operands.outside(fitting).flat_map(span => only(path.within(span), :unknown))
+  only(path.within(fitting), :number(known)) + wrapped
+}

@@ -1,0 +1,132 @@
+// What the engine's own code does to its stack. A use that isn't listed here is a gap.
+part of walk
+
+const whole_stack = "uses the whole stack, and not just its top"
+const other_machine = "uses a stack that may not be this handler's"
+
+// Anything else that was given the stack could read it to any depth.
+fn misuses_stack(form: Form, parts: [Value]) -> Bool {
+  takes_stack =
+    form is :index(_, _) | :slice(_, _, _) | :length(_) | :capacity(_) | :append(_, _) | :address(_)
+  parts[if takes_stack { 1 } else { 0 }..].any(part => part is :stack(_))
+}
+
+// Notes that the path uses the stack's values from `position` up. Returns false if it has to stop.
+fn Walker.reach(edit self, position: Formula?, site: Site, path: Path) -> Bool {
+  if position is not some(known) or known.base != whole(1) {
+    @give_up(site, path, "goes to a depth that has no formula")
+    return false
+  }
+
+  depth = path.cases.highest(base().minus(known)) else panic("the bases cancel out")
+  if depth.where_above(path.cases.least_base, path.cases.operands) is some(operands) {
+    @record.digs.push(Dig { site, depth, operands, trail: path.trail })
+  }
+
+  true
+}
+
+fn Walker.set_height(edit self, height: Formula?, site: Site, take path: Path) -> Path? {
+  if not @reach(height, site, path) { return none }
+  Path { ..path, height: try height }
+}
+
+fn Walker.read_field(
+  edit self,
+  name: Str,
+  owner: Value,
+  site: Site,
+  take path: Path,
+) -> List<Outcome> {
+  role = @engine.role_of(name) else return only(path, :unknown)
+  if owner is not :machine {
+    @give_up(site, path, other_machine)
+    return []
+  }
+
+  match role {
+    :height => only(path, :number(path.height))
+    :stack => only(path, :stack(if @engine.has_height_field() { none } else { path.height }))
+    :machine => {
+      @give_up(site, path, whole_stack)
+      []
+    }
+  }
+}
+
+fn Walker.store_in_machine(
+  edit self,
+  role: Role,
+  owner: Value,
+  value: Value,
+  site: Site,
+  take path: Path,
+) -> Path? {
+  if owner is not :machine {
+    @give_up(site, path, other_machine)
+    return none
+  }
+
+  match (role, value) {
+    (:height, _) => @set_height(value.as_number(), site, path)
+    (:stack, :stack(length)) if not @engine.has_height_field() => @set_height(length, site, path)
+    // Where a field holds the height, making room doesn't change it, but cutting may lose values.
+    (:stack, :stack(length)) => if length is none or @reach(length, site, path) {
+      path
+    } else {
+      none
+    }
+    else => {
+      @give_up(site, path, "replaces the stack")
+      none
+    }
+  }
+}
+
+fn Walker.take_address(
+  edit self,
+  inner: ExprId,
+  value: Value,
+  site: Site,
+  take path: Path,
+) -> List<Outcome> {
+  if value is :stack(_) { return only(path, value) }
+  if @engine.program.expr(inner).form is :field(_, name) and @engine.role_of(name) is not none {
+    @give_up(site, path, "lets other code change `{name}`")
+    return []
+  }
+
+  only(path, :not_nil)
+}
+
+// A slice of the top of the stack reaches all of its values at once. Go can't extend a slice
+// downward, so from then on it's an ordinary list.
+fn Walker.slice(edit self, parts: [Value], site: Site, take path: Path) -> List<Outcome> {
+  low = parts[1].as_number()
+  high = if parts.get(2) is some(given) { given.as_number() } else { parts[0].length() }
+  if parts[0] is :stack(_) {
+    if low == number(0) and (high is not none or parts.size == 2) {
+      return only(path, :stack(high))
+    }
+
+    if not @reach(low, site, path) { return [] }
+  }
+
+  only(path, if low is some(start) { list_of(high.map(end => end.minus(start))) } else { :unknown })
+}
+
+// Appending to part of the stack overwrites the values above that part.
+fn Walker.append(
+  edit self,
+  items: Value,
+  added: Value,
+  site: Site,
+  take path: Path,
+) -> List<Outcome> {
+  length = sum(items.length(), added.length())
+  if items is not :stack(kept) { return only(path, list_of(length)) }
+  if kept is not none and not @reach(kept, site, path) { return [] }
+  only(path, :stack(length))
+}
+
+fn sum(a: Formula?, b: Formula?) -> Formula? { (try a).plus(try b) }

@@ -1,0 +1,146 @@
+// Follows every path through a handler, keeping the stack's height as a formula.
+part expressions, stack
+
+import ./engine { Engine, Handler, Role }
+import ./formula { Cases, Formula, base, constant, number, operand }
+import ./linear { Linear, Span, whole }
+import ./paths { Choice, Outcome, Path, Value, merge }
+import ./promises { Instruction }
+import ./syntax { Body, Expr, ExprId, Form, Operator, Site, StatementId }
+
+// What following some code has found, apart from the paths that run on past its end.
+pub data Record { exits: List<Exit> = [], digs: List<Dig> = [], gaps: List<Gap> = [] }
+
+pub data Exit { way: Way, site: Site, path: Path }
+pub type Way = returned(List<Value>)
+
+// A use of a value below those that the instruction takes.
+pub data Dig { site: Site, depth: Linear, operands: Span, trail: List<Choice> }
+
+// A place where a path couldn't be followed further. `reason` continues a sentence that begins with
+// the code at `site`.
+pub data Gap { site: Site, reason: Text, operands: Span }
+
+pub type Walker { engine: read Engine, record: Record = Record {} }
+
+pub fn Walker.new(engine: Engine) -> Walker { Walker { engine } }
+
+// Every path through the handler is in the result, as an exit or a gap.
+pub fn Walker.follow(edit self, handler: Handler, instruction: Instruction) -> Record {
+  cases = Cases { operands: instruction.operands, least_base: instruction.effect.takes }
+  start = Path { cases, height: base() }
+  match handler.code {
+    :computed => @give_up(handler.site, start, "has a handler that's computed at run time")
+    :function(function) => {
+      body = @engine.body(function)
+      _ = @run(body.block, @enter(body, start))
+    }
+  }
+
+  replace(edit @record, Record {})
+}
+
+// Gives a handler its machine and its operand.
+fn Walker.enter(self, body: Body, take path: Path) -> Path {
+  program = @engine.program
+  machine = body.parameters.first_where(id => @engine.is_machine(program.variable(id).type_name))
+  if machine is some(id) { path.store(program, id, :machine) }
+  if @engine.promises.operand is some(:parameter)
+      and body.parameters.last() is some(last)
+      and program.variable(last).kind is :integer {
+    path.store(program, last, :number(operand()))
+  }
+
+  path
+}
+
+fn Walker.give_up(edit self, site: Site, path: Path, reason: Str) {
+  @record.gaps.push(Gap { site, reason, operands: path.cases.operands })
+}
+
+fn Walker.leave(edit self, take way: Way, site: Site, take path: Path) {
+  @record.exits.push(Exit { way, site, path })
+}
+
+fn merge_paths(take paths: List<Path>) -> List<Path> {
+  if paths.size < 2 { return paths }
+  merge(paths.map(path => Outcome { path })).map(outcome => outcome.path)
+}
+
+// Returns the paths that go on to the next statement.
+fn Walker.run(edit self, id: StatementId, take path: Path) -> List<Path> {
+  engine = @engine
+  statement = engine.program.statement(id)
+  var after = List<Path>()
+  match statement.action {
+    :evaluate(expr) => after = @evaluate(expr, path).map(outcome => outcome.path)
+    :assign(targets, values) => after = @assign(targets, values, statement.site, path)
+    :block(steps) => {
+      after = [path]
+      for step in steps { after = @run_all(step, after) }
+    }
+    :finish(results) => for outcome in @evaluate_all(results, path) {
+      @leave(:returned(outcome.values), statement.site, outcome.path)
+    }
+  }
+
+  for edit each in after { each.forget_after(engine.program, id) }
+  merge_paths(after)
+}
+
+fn Walker.run_all(edit self, id: StatementId, take paths: List<Path>) -> List<Path> {
+  var after = List<Path>()
+  for path in take paths { after.append(@run(id, path)) }
+  merge_paths(after)
+}
+
+// As in Go, everything is evaluated before anything is stored.
+fn Walker.assign(
+  edit self,
+  targets: [ExprId],
+  values: [ExprId],
+  site: Site,
+  take path: Path,
+) -> List<Path> {
+  engine = @engine
+  places = targets.map(target => @place_of(target))
+  var after = List<Path>()
+  for outcome in @evaluate_all(places + values, path, spreads_last: values.size == 1) {
+    var paths: List<Path> = [outcome.path]
+    for at, target in targets {
+      value = outcome.values.get(targets.size + at) else Value.unknown
+      target_expr = engine.program.expr(target)
+      paths = paths.filter_map(each => @store(target_expr, outcome.values[at], value, site, each))
+    }
+
+    after.append(paths)
+  }
+
+  after
+}
+
+// Returns what has to be evaluated to find a target. For a field, that's its owner.
+fn Walker.place_of(self, target: ExprId) -> ExprId {
+  if @engine.program.expr(target).form is :field(owner, _) { owner } else { target }
+}
+
+fn Walker.store(
+  edit self,
+  target: Expr,
+  owner: Value,
+  value: Value,
+  site: Site,
+  take path: Path,
+) -> Path? {
+  if target.form is :field(_, name) and @engine.role_of(name) is some(role) {
+    return @store_in_machine(role, owner, value, site, path)
+  }
+
+  if value is :stack(_) or owner is :stack(_) {
+    @give_up(site, path, whole_stack)
+    return none
+  }
+
+  if target.form is :variable(variable) { path.store(@engine.program, variable, value) }
+  path
+}

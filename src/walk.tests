@@ -1,0 +1,70 @@
+import ./audits { findings }
+
+test "pushes and pops are counted from what's done to the slice" {
+  (promise, body) = each(
+    ("0 -> 0", "vm.pc = n"),
+    ("0 -> 2", "vm.stack = append(vm.stack, nil, nil)"),
+    ("1 -> 2", "vm.stack = append(vm.stack, vm.stack[len(vm.stack)-1])"),
+    ("n -> 1", "vm.stack = append(vm.stack[:len(vm.stack)-n], nil)"),
+    ("2*n -> 0", "first := len(vm.stack); first -= n << 1; vm.stack = vm.stack[0:first]"),
+    ("n -> 2*n", "top := vm.stack[len(vm.stack)-n:]; vm.stack = append(vm.stack, top...)"),
+    ("0 -> n", "vm.stack = append(vm.stack, make([]value.Value, (4*n+1)/4)...)"),
+    ("2 -> 1", "i := len(vm.stack) - 2; vm.stack = append(vm.stack[:i], vm.stack[i+1:]...)"),
+    ("1 -> 0", "k := len(vm.stack) - 1; vm.stack, _ = vm.stack[:k], vm.stack[k]"),
+    ("3 -> 3", "_ = cap(vm.stack)"),
+  )
+  expect findings(promise, body) == "right"
+}
+
+test "a field can hold the height" {
+  expect findings("2 -> 1\nheight VM.sp", "vm.sp--; vm.stack[vm.sp-1] = vm.stack[vm.sp]") == "right"
+  expect findings("0 -> 0\nheight VM.sp", "vm.stack = append(vm.stack, nil)") == "right"
+  expect findings("n -> 0\nheight VM.sp", "vm.sp -= n + 1; vm.sp++")
+    == "1: too deep: reaches down n + 1, but `n -> 0` takes only n"
+}
+
+test "a wrong height is reported, for just the operands that it's wrong for" {
+  expect findings("n -> 0", "vm.stack = vm.stack[:len(vm.stack)-n+1]")
+    == "1: wrong height: changes it by 1 - n, but `n -> 0` promises -n"
+  expect findings("0 -> n", "vm.stack = append(vm.stack, nil, nil)") == """
+    1: wrong height: changes it by 2, but `0 -> n` promises n
+      when n is 0..1
+    1: wrong height: changes it by 2, but `0 -> n` promises n
+      when n is 3..255
+    """
+}
+
+test "digging too deep fails even though the height is right" {
+  body = each(
+    "_ = vm.stack[len(vm.stack)-2]",
+    "vm.stack[len(vm.stack)-2] = nil",
+    "_ = vm.stack[len(vm.stack)-2:]",
+    "_ = len(append(vm.stack[:len(vm.stack)-2], nil))",
+    "vm.stack = vm.stack[:len(vm.stack)-2]; vm.stack = append(vm.stack, nil, nil)",
+  )
+  expect findings("1 -> 1", body) == "1: too deep: reaches down 2, but `1 -> 1` takes only 1"
+}
+
+test "arithmetic that wraps around in Go has no formula" {
+  expect findings("n + 1 -> 0", "k := uint8(n) + 1; vm.stack = vm.stack[:len(vm.stack)-int(k)]")
+    == """
+      1: unchecked: `vm.stack[:len(vm.stack)-int(k)]` goes to a depth that has no formula
+        when n is 255
+      """
+}
+
+fn gap(body: Str) -> Text { findings("1 -> 1", body).trim_prefix("1: unchecked: ") }
+
+test gap {
+  "_ = vm.stack[vm.pc]"                => "`vm.stack[vm.pc]` goes to a depth that has no formula"
+  "_ = vm.stack[0]"                    => "`vm.stack[0]` goes to a depth that has no formula"
+  "vm.stack = vm.stack[:0]"            => "`vm.stack = vm.stack[:0]` goes to a depth that has no formula"
+  "_ = vm.stack[uint8(len(vm.stack))]" => "`vm.stack[uint8(len(vm.stack))]` goes to a depth that has no formula"
+  "vm.stack = nil"                     => "`vm.stack = nil` replaces the stack"
+  "*vm = *new(VM)"                     => "`*new(VM)` uses a stack that may not be this handler's"
+  "s := vm.stack; _ = s"               => "`s := vm.stack` uses the whole stack, and not just its top"
+  "p := &vm.stack; _ = p"              => "`p := &vm.stack` uses the whole stack, and not just its top"
+  "clear(vm.stack)"                    => "`clear(vm.stack)` uses the whole stack, and not just its top"
+  "_ = *vm"                            => "`*vm` uses the whole stack, and not just its top"
+  "vm.parent.stack = nil"              => "`vm.parent.stack = nil` uses a stack that may not be this handler's"
+}
