@@ -6,6 +6,10 @@ fn only(take path: Path, take value: Value) -> List<Outcome> { [Outcome { path, 
 fn Walker.evaluate(edit self, id: ExprId, take path: Path) -> List<Outcome> {
   engine = @engine
   expr = engine.program.expr(id)
+  if expr.form is :compare(_, _, _) | :negation(_) | :both(_, _) | :either(_, _) {
+    return @evaluate_condition(id, path)
+  }
+
   var outcomes = List<Outcome>()
   for parts in @evaluate_all(expr.form.parts(), path) {
     if misuses_stack(expr.form, parts.values) {
@@ -42,7 +46,7 @@ fn Walker.evaluate_all(
       }
     }
 
-    outcomes = merge(longer)
+    outcomes = @thin_out(longer, @engine.program.expr(id).site)
   }
 
   outcomes
@@ -60,6 +64,8 @@ fn Walker.combine(edit self, expr: Expr, parts: [Value], take path: Path) -> Lis
     :arithmetic(operator, _, _, limits) => {
       fit(calculate(operator, parts[0], parts[1], path.cases), limits, path)
     }
+    :compare(_, _, _) | :negation(_) | :both(_, _) | :either(_, _) =>
+      panic("a condition is decided")
     :convert(_, limits) => fit(convert(parts[0], limits), limits, path)
     :index(_, _) => {
       if parts[0] is :stack(_) and not @reach(parts[1].as_number(), expr.site, path) { return [] }

@@ -124,3 +124,15 @@ fn either_trail(a: [Choice], b: [Choice]) -> List<Choice> {
 
   if b.size < a.size { b } else { a }
 }
+
+// Forgets each variable that differs between paths of the same height, so that they can be merged.
+pub fn blur(take outcomes: List<Outcome>) -> List<Outcome> {
+  var common = Map<Formula, List<(VariableId, Value)>>()
+  for outcome in outcomes {
+    known = outcome.path.variables
+    common.get_or_insert(outcome.path.height, known).retain(binding => known.has(binding))
+  }
+
+  for edit outcome in outcomes { outcome.path.variables = common[outcome.path.height] }
+  outcomes
+}

@@ -61,6 +61,10 @@ fn describe(finding: Finding, instruction: Instruction, files: [SourceFile]) -> 
     lines.push("  when {name} is {finding.operands.show()}")
   }
 
+  for choice in finding.trail {
+    lines.push("  {place(choice.site, files)}: {quote(choice.site, files)} is {choice.outcome}")
+  }
+
   lines
 }
 

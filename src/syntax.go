@@ -107,6 +107,7 @@ type functionTranslator struct {
 	node      ast.Node
 	body      Body
 	variables map[*types.Var]Int
+	enclosing []target
 }
 
 func (t *translator) translate(id Int, node ast.Node, signature *types.Signature, block *ast.BlockStmt) {
@@ -216,6 +217,12 @@ func kindOf(t types.Type) Kind {
 		return KindRecord
 	}
 	return KindUntracked
+}
+
+// Returns a new variable, and a statement that sets it.
+func (f *functionTranslator) temporary(at ast.Node, t types.Type, value Int) (variable, statement Int) {
+	variable = f.variableId(types.NewVar(at.Pos(), nil, "", t))
+	return variable, f.assign(at, f.read(at, variable), value)
 }
 
 func (f *functionTranslator) use(variable Int) Form {
@@ -358,6 +365,8 @@ func (f *functionTranslator) unary(e *ast.UnaryExpr) Form {
 	switch e.Op {
 	case token.AND:
 		return FormAddress{f.expr(e.X)}
+	case token.NOT:
+		return FormNegation{f.expr(e.X)}
 	case token.ADD, token.SUB:
 		return f.binary(e.Op, f.number(e, 0), f.expr(e.X), f.Type(e))
 	}
@@ -369,9 +378,19 @@ var operators = map[token.Token]Operator{
 	token.QUO: OperatorDivide, token.SHL: OperatorShiftLeft,
 }
 
+var comparisons = map[token.Token]Comparison{
+	token.LSS: ComparisonLess, token.LEQ: ComparisonAtMost, token.GTR: ComparisonGreater,
+	token.GEQ: ComparisonAtLeast, token.EQL: ComparisonEqual, token.NEQ: ComparisonUnequal,
+}
+
 func (f *functionTranslator) binary(op token.Token, left, right Int, result types.Type) Form {
-	if op == token.LAND || op == token.LOR {
-		return FormUnsupported{"a condition"}
+	switch {
+	case op == token.LAND:
+		return FormBoth{left, right}
+	case op == token.LOR:
+		return FormEither{left, right}
+	case comparisons[op] != "":
+		return FormCompare{comparisons[op], left, right}
 	}
 	if least, greatest := gopackage.IntegerLimits(result); least != nil && operators[op] != "" {
 		return FormArithmetic{operators[op], left, right, Span{least, greatest}}
@@ -487,6 +506,18 @@ func (f *functionTranslator) statement(s ast.Stmt) Int {
 		}
 		store := f.emitStatement(s, ActionAssign{f.results(s), f.exprs(s.Results...)})
 		return f.block(s, store, f.finish(s))
+	case *ast.IfStmt:
+		steps := f.statements(s.Init)
+		branch := ActionBranch{f.expr(s.Cond), f.statement(s.Body), f.block(s, f.statements(s.Else)...)}
+		return f.block(s, append(steps, f.emitStatement(s, branch))...)
+	case *ast.LabeledStmt:
+		return f.labeled(s.Stmt, s.Label.Name)
+	case *ast.SwitchStmt, *ast.TypeSwitchStmt:
+		return f.labeled(s, "")
+	case *ast.BranchStmt:
+		return f.jump(s)
+	case *ast.SelectStmt:
+		return f.unsupported(s, "a select")
 	}
 	return f.unsupported(s, "this kind of statement")
 }
@@ -527,4 +558,106 @@ func (f *functionTranslator) results(at ast.Node) (ids []Int) {
 // Results pass through their variables, since a deferred closure may change those.
 func (f *functionTranslator) finish(at ast.Node) Int {
 	return f.emitStatement(at, ActionFinish{f.results(at)})
+}
+
+// Switches and jumps
+
+// A statement that a jump inside it may name. Its position serves as its Target.
+type target struct {
+	ast.Stmt
+	label string
+}
+
+func (f *functionTranslator) labeled(s ast.Stmt, label string) Int {
+	outside := f.enclosing
+	f.enclosing = append(outside, target{s, label})
+	defer func() { f.enclosing = outside }()
+	switch s := s.(type) {
+	case *ast.SwitchStmt:
+		return f.valueSwitch(s)
+	case *ast.TypeSwitchStmt:
+		return f.typeSwitch(s)
+	}
+
+	// Only a goto can name any other statement.
+	f.enclosing = outside
+	return f.statement(s)
+}
+
+func (f *functionTranslator) jump(s *ast.BranchStmt) Int {
+	if s.Tok == token.FALLTHROUGH {
+		return f.block(s)
+	}
+	for _, outer := range slices.Backward(f.enclosing) {
+		if s.Label != nil && s.Label.Name != outer.label {
+			continue
+		}
+		if s.Tok == token.BREAK {
+			return f.emitStatement(s, ActionLeave{Int(outer.Pos())})
+		}
+	}
+	return f.unsupported(s, "a jump")
+}
+
+func (f *functionTranslator) valueSwitch(s *ast.SwitchStmt) Int {
+	steps := f.statements(s.Init)
+	test := f.expr
+	if name, isName := ast.Unparen(s.Tag).(*ast.Ident); isName {
+		test = func(label ast.Expr) Int { return f.equals(f.expr(name), label) }
+	} else if s.Tag != nil {
+		tag, store := f.temporary(s.Tag, f.Type(s.Tag), f.expr(s.Tag))
+		add(&steps, store)
+		test = func(label ast.Expr) Int { return f.equals(f.read(label, tag), label) }
+	}
+	return f.block(s, append(steps, f.clauses(s, s.Body, test))...)
+}
+
+func (f *functionTranslator) equals(tag Int, label ast.Expr) Int {
+	return f.emit(label, FormCompare{ComparisonEqual, tag, f.expr(label)})
+}
+
+func (f *functionTranslator) typeSwitch(s *ast.TypeSwitchStmt) Int {
+	steps := f.statements(s.Init, s.Assign)
+	anyType := func(label ast.Expr) Int { return f.other(label) }
+	return f.block(s, append(steps, f.clauses(s, s.Body, anyType))...)
+}
+
+// All the labels come before any of the bodies, as they do when the switch runs.
+func (f *functionTranslator) clauses(s ast.Stmt, block *ast.BlockStmt, test func(ast.Expr) Int) Int {
+	clauses := make([]Clause, len(block.List))
+	for i, clause := range block.List {
+		for _, label := range clause.(*ast.CaseClause).List {
+			add(&clauses[i].Labels, Label{Test: test(label)})
+		}
+	}
+	for i, clause := range block.List {
+		clauses[i].Body = f.block(clause, f.statements(clause.(*ast.CaseClause).Body...)...)
+	}
+
+	action := Switch{Target: Int(s.Pos()), Otherwise: f.block(s)}
+	for i, clause := range slices.Backward(block.List) {
+		if i+1 < len(clauses) && fallsThrough(clause.(*ast.CaseClause).Body) {
+			clauses[i].Body = f.block(clause, clauses[i].Body, clauses[i+1].Body)
+		}
+		if len(clauses[i].Labels) == 0 {
+			action.Otherwise = clauses[i].Body
+		}
+	}
+	action.Clauses = slices.DeleteFunc(clauses, func(c Clause) bool { return len(c.Labels) == 0 })
+	return f.emitStatement(s, ActionSwitch{action})
+}
+
+func fallsThrough(body []ast.Stmt) bool {
+	for _, last := range slices.Backward(body) {
+		switch last := last.(type) {
+		case *ast.EmptyStmt:
+			continue
+		case *ast.LabeledStmt:
+			return fallsThrough([]ast.Stmt{last.Stmt})
+		case *ast.BranchStmt:
+			return last.Tok == token.FALLTHROUGH
+		}
+		break
+	}
+	return false
 }

@@ -55,6 +55,10 @@ pub type Form =
   | field(owner: ExprId, name: Text)  // `*vm` is the field `VM.*`. An unknown type is written `?`.
   | address(ExprId)
   | arithmetic(operator: Operator, left: ExprId, right: ExprId, limits: Span)
+  | compare(comparison: Comparison, left: ExprId, right: ExprId)
+  | negation(ExprId)
+  | both(left: ExprId, right: ExprId)
+  | either(left: ExprId, right: ExprId)
   | convert(inner: ExprId, limits: Span)
   | index(items: ExprId, position: ExprId)
   | slice(items: ExprId, low: ExprId, high: ExprId?)
@@ -77,12 +81,15 @@ pub fn Form.parts(self) -> List<ExprId> {
       a,
       b,
     ]
+    :negation(inner) => [inner]
+    :compare(_, a, b) | :both(a, b) | :either(a, b) => [a, b]
     :slice(items, low, some(high)) => [items, low, high]
     :list(parts) | :other(parts, _) => parts
   }
 }
 
 pub type Operator = add | subtract | multiply | divide | shift_left
+pub type Comparison = less | at_most | greater | at_least | equal | unequal
 
 pub data Statement { site: Site, action: Action }
 
@@ -90,7 +97,18 @@ pub type Action =
   | evaluate(ExprId)
   | assign(targets: List<ExprId>, values: List<ExprId>)
   | block(List<StatementId>)
+  | branch(condition: ExprId, then: StatementId, otherwise: StatementId)
+  | switch(Switch)
+  | leave(Target)  // This is `break`.
   | finish(results: List<ExprId>)
+
+// Stands for a statement that `break` can name.
+pub type Target = distinct Int
+
+// A clause that falls through has the next one's code at the end of its body.
+pub data Switch { target: Target, clauses: List<Clause>, otherwise: StatementId }
+pub data Clause { labels: List<Label>, body: StatementId }
+pub data Label { test: ExprId }
 
 // A package-level array, slice or map whose keys are named constants.
 pub data Registry { name: Text, entries: List<Entry> }

@@ -1,18 +1,20 @@
 // Follows every path through a handler, keeping the stack's height as a formula.
-part expressions, stack
+part conditions, expressions, stack
 
 import ./engine { Engine, Handler, Role }
 import ./formula { Cases, Formula, base, constant, number, operand }
 import ./linear { Linear, Span, whole }
-import ./paths { Choice, Outcome, Path, Value, merge }
+import ./paths { Choice, Outcome, Path, Value, blur, merge }
 import ./promises { Instruction }
-import ./syntax { Body, Expr, ExprId, Form, Operator, Site, StatementId }
+import ./syntax {
+  Body, Comparison, Expr, ExprId, Form, Operator, Site, StatementId, Switch, Target,
+}
 
 // What following some code has found, apart from the paths that run on past its end.
 pub data Record { exits: List<Exit> = [], digs: List<Dig> = [], gaps: List<Gap> = [] }
 
 pub data Exit { way: Way, site: Site, path: Path }
-pub type Way = returned(List<Value>)
+pub type Way = returned(List<Value>) | broke(Target)
 
 // A use of a value below those that the instruction takes.
 pub data Dig { site: Site, depth: Linear, operands: Span, trail: List<Choice> }
@@ -71,6 +73,8 @@ fn merge_paths(take paths: List<Path>) -> List<Path> {
 fn Walker.run(edit self, id: StatementId, take path: Path) -> List<Path> {
   engine = @engine
   statement = engine.program.statement(id)
+  trail = copy path.trail
+  exits_before = @record.exits.size
   var after = List<Path>()
   match statement.action {
     :evaluate(expr) => after = @evaluate(expr, path).map(outcome => outcome.path)
@@ -79,19 +83,44 @@ fn Walker.run(edit self, id: StatementId, take path: Path) -> List<Path> {
       after = [path]
       for step in steps { after = @run_all(step, after) }
     }
+    :branch(condition, then, otherwise) => {
+      Branches { yes, no } = @decide(condition, path)
+      after = @run_all(then, yes) + @run_all(otherwise, no)
+    }
+    :switch(switch) => after = @run_switch(switch, path)
+    :leave(target) => @leave(:broke(target), statement.site, path)
     :finish(results) => for outcome in @evaluate_all(results, path) {
       @leave(:returned(outcome.values), statement.site, outcome.path)
     }
   }
 
   for edit each in after { each.forget_after(engine.program, id) }
-  merge_paths(after)
+  after = merge_paths(after)
+
+  // If all the paths through a statement come out as one, it doesn't matter which was taken.
+  if after.size == 1 and @record.exits.size == exits_before { after[0].trail = trail }
+  after
 }
 
 fn Walker.run_all(edit self, id: StatementId, take paths: List<Path>) -> List<Path> {
   var after = List<Path>()
   for path in take paths { after.append(@run(id, path)) }
-  merge_paths(after)
+  site = @engine.program.statement(id).site
+  @thin_out(after.map(path => Outcome { path }), site).map(outcome => outcome.path)
+}
+
+// Each branch can double the number of paths. Past the first of these limits they give up what
+// their variables don't share, and past the second, the code is unchecked.
+const max_sharp_paths = 256
+const max_paths = 4096
+
+fn Walker.thin_out(edit self, take outcomes: List<Outcome>, site: Site) -> List<Outcome> {
+  var merged = merge(outcomes)
+  if merged.size > max_sharp_paths { merged = merge(blur(merged)) }
+  if merged.size <= max_paths { return merged }
+
+  for outcome in merged { @give_up(site, outcome.path, "has too many different paths") }
+  []
 }
 
 // As in Go, everything is evaluated before anything is stored.

@@ -1,0 +1,157 @@
+// Follows branches. A condition that can't be decided goes both ways.
+part of walk
+
+type Branches { yes: List<Path> = [], no: List<Path> = [] }
+
+fn Walker.decide(edit self, id: ExprId, take path: Path) -> Branches {
+  engine = @engine
+  expr = engine.program.expr(id)
+  match expr.form {
+    :negation(inner) => {
+      Branches { yes, no } = @decide(inner, path)
+      Branches { yes: no, no: yes }
+    }
+    :both(left, right) => {
+      first = @decide(left, path)
+      second = @decide_all(right, first.yes)
+      Branches { yes: second.yes, no: merge_paths(first.no + second.no) }
+    }
+    :either(left, right) => {
+      first = @decide(left, path)
+      second = @decide_all(right, first.no)
+      Branches { yes: merge_paths(first.yes + second.yes), no: second.no }
+    }
+    else => @decide_simple(id, path)
+  }
+}
+
+fn Walker.decide_all(edit self, id: ExprId, take paths: List<Path>) -> Branches {
+  var all = Branches {}
+  for path in take paths {
+    Branches { yes, no } = @decide(id, path)
+    all.yes.append(yes)
+    all.no.append(no)
+  }
+
+  all
+}
+
+fn Walker.decide_simple(edit self, id: ExprId, take path: Path) -> Branches {
+  engine = @engine
+  expr = engine.program.expr(id)
+  var all = Branches {}
+  parts: List<ExprId> = if expr.form is :compare(_, left, right) { [left, right] } else { [id] }
+  for outcome in @evaluate_all(parts, path) {
+    if outcome.values.any(value => value is :stack(_)) {
+      @give_up(expr.site, outcome.path, whole_stack)
+      continue
+    }
+
+    cases = outcome.path.cases
+    (yes, no) = match expr.form {
+      :compare(comparison, _, _) => solve(comparison, outcome.values[0], outcome.values[1], cases)
+      else => solve(:equal, outcome.values[0], :flag(true), cases)
+    }
+
+    is_choice = yes.any(a => no.any(b => a.intersect(b) is not none))
+    for (truth, spans) in [(true, yes), (false, no)] {
+      for span in spans {
+        var branch = outcome.path.within(span)
+        if is_choice {
+          branch.trail.push_unique(Choice { site: expr.site, outcome: truth })
+          @learn(expr.form, truth, edit branch)
+        }
+
+        if truth { all.yes.push(branch) } else { all.no.push(branch) }
+      }
+    }
+  }
+
+  Branches { yes: merge_paths(all.yes), no: merge_paths(all.no) }
+}
+
+// Returns the operands for which a comparison may be true, and those for which it may be false.
+fn solve(
+  comparison: Comparison,
+  left: Value,
+  right: Value,
+  cases: Cases,
+) -> (List<Span>, List<Span>) {
+  if (left, right) is (:number(a), :number(b)) { return solve_numbers(comparison, a, b, cases) }
+
+  always: List<Span> = [cases.operands]
+  is_same = match (left, right) {
+    (:flag(a), :flag(b)) => a == b
+    (:nil, :nil) => true
+    (:nil, :not_nil | :machine) | (:not_nil | :machine, :nil) => false
+    else => return (always, always)
+  }
+
+  if is_same == (comparison is :equal) { (always, []) } else { ([], always) }
+}
+
+fn solve_numbers(
+  comparison: Comparison,
+  a: Formula,
+  b: Formula,
+  cases: Cases,
+) -> (List<Span>, List<Span>) {
+  below = spans([cases.where_may_exceed(b, a)])
+  above = spans([cases.where_may_exceed(a, b)])
+  at_most = cases.where_may_reach(b, a)
+  at_least = cases.where_may_reach(a, b)
+  same = if (at_most, at_least) is (some(x), some(y)) { spans([x.intersect(y)]) } else { [] }
+  match comparison {
+    :less => (below, spans([at_least]))
+    :at_most => (spans([at_most]), above)
+    :greater => (above, spans([at_most]))
+    :at_least => (spans([at_least]), below)
+    :equal => (same, below + above)
+    :unequal => (below + above, same)
+  }
+}
+
+fn spans(found: [Span?]) -> List<Span> { found.filter_map(span => span) }
+
+// Remembers what a choice showed about a variable, so that a second test of it goes the same way.
+fn Walker.learn(self, condition: Form, truth: Bool, edit path: Path) {
+  program = @engine.program
+  match condition {
+    :variable(variable) => path.store(program, variable, :flag(truth))
+    :compare(comparison, left, right) => {
+      if (program.expr(left).form, program.expr(right).form) is (:variable(variable), :nil)
+          | (:nil, :variable(variable)) {
+        path.store(program, variable, if truth == (comparison is :equal) { :nil } else { :not_nil })
+      }
+    }
+    else => {}
+  }
+}
+
+fn Walker.evaluate_condition(edit self, id: ExprId, take path: Path) -> List<Outcome> {
+  Branches { yes, no } = @decide(id, path)
+  yes.flat_map(each => only(each, :flag(true))) + no.flat_map(each => only(each, :flag(false)))
+}
+
+fn Walker.run_switch(edit self, switch: Switch, take path: Path) -> List<Path> {
+  var undecided: List<Path> = [path], after = List<Path>()
+  for clause in switch.clauses {
+    var chosen = List<Path>()
+    for label in clause.labels {
+      Branches { yes, no } = @decide_all(label.test, undecided)
+      chosen.append(yes)
+      undecided = no
+    }
+
+    after.append(@run_all(clause.body, merge_paths(chosen)))
+  }
+
+  after + @run_all(switch.otherwise, undecided) + @take_exits(:broke(switch.target))
+}
+
+// Returns the paths that have left this way, which have now arrived.
+fn Walker.take_exits(edit self, way: Way) -> List<Path> {
+  arrived = @record.exits.filter(exit => exit.way == way).map(exit => exit.path)
+  @record.exits.retain(exit => exit.way != way)
+  arrived
+}

@@ -1,0 +1,71 @@
+import ./audits { findings }
+
+const drop = "vm.stack = vm.stack[:len(vm.stack)-1]"
+
+fn check(promise: Str, body: Str) -> Text { findings(promise, body.replace("DROP", drop)) }
+
+test "each branch is compared with the table, and the report says how to get there" {
+  expect check("1 -> 0", `if vm.pc > 0 { DROP } else { DROP }`) == "right"
+  expect check("1 -> 0", `if vm.pc > 0 && vm.sp == 1 { return nil }; DROP`) == """
+    1: wrong height: changes it by 0, but `1 -> 0` promises -1
+      1: `vm.pc > 0` is true
+      1: `vm.sp == 1` is true
+    """
+}
+
+test "a branch that makes no difference is left out of the report" {
+  expect check("1 -> 0", `if vm.sp > 0 || vm.sp < 9 { vm.pc++ }; if vm.pc > 0 { DROP }`) == """
+    1: wrong height: changes it by 0, but `1 -> 0` promises -1
+      1: `vm.pc > 0` is false
+    """
+}
+
+test "a condition on the operand splits its range exactly" {
+  expect check("n -> 0", `if n != 0 { vm.stack = vm.stack[:len(vm.stack)-n] }`) == "right"
+  expect check("1 -> 0", `if 3*n != 600 { DROP }`)
+    == "1: wrong height: changes it by 0, but `1 -> 0` promises -1\n  when n is 200"
+  expect check("1 -> 0", `if !(2*n >= 7) || n > 255 { return nil }; DROP`)
+    == "1: wrong height: changes it by 0, but `1 -> 0` promises -1\n  when n is 0..3"
+}
+
+test "a variable that's tested twice goes the same way both times" {
+  body = each(
+    `ok := vm.pc > 0; if ok { DROP }; if !ok { DROP }`,
+    `_, ok := any(vm.pc).(int); if ok { DROP }; if ok == false { DROP }`,
+    `err, _ := any(vm.pc).(error); if err == nil { DROP }; if nil != err { DROP }`,
+  )
+  expect check("1 -> 0", body) == "right"
+}
+
+test "a nil pointer isn't taken for a nil interface" {
+  expect check("1 -> 0", `var p *VM; var boxed any = p; if boxed == nil { DROP }`)
+    .starts_with("1: wrong height: changes it by 0")
+}
+
+test "the stack is known to hold what the instruction takes, and no more" {
+  expect check("1 -> 0", `if len(vm.stack) == 0 { return nil }; DROP`) == "right"
+  expect check("1 -> 0", `if len(vm.stack) < 2 { return nil }; DROP`)
+    .ends_with("`len(vm.stack) < 2` is true")
+}
+
+test "switches are followed through break, fallthrough and a missing default" {
+  expect check("1 -> 0", `switch n { default: DROP; case 0, 2: fallthrough; case 1: DROP }`)
+    == "right"
+  expect check("1 -> 0", `switch { case n < 5: DROP; break; DROP; case n >= 5: DROP }`) == "right"
+  expect check("1 -> 0", `out: switch { default: switch { default: DROP; break out }; DROP }`)
+    == "right"
+  expect check("1 -> 0", `switch n + 1 { case 1, 2, 3: DROP }`).ends_with("when n is 3..255")
+  expect check("1 -> 0", `switch x := any(vm.pc).(type) { case int: _ = x; DROP }`)
+    .ends_with("`int` is false")
+}
+
+test "forty independent conditions don't make a trillion paths" {
+  declared = List.filled_by(40, i => "ok{i} := vm.pc > {i}").join("; ")
+  tested = List.filled_by(40, i => "if ok{i} \{ vm.sp++ }").join("; ")
+  expect check("1 -> 0", "{declared}; {tested}; DROP") == "right"
+}
+
+test "a handler with too many different heights to follow is unchecked" {
+  pushes = List.filled_by(40, i => "if vm.pc > 0 \{ vm.sp += 1 << {i} }").join("; ")
+  expect check("0 -> 0\nheight VM.sp", pushes).contains("has too many different paths")
+}
