@@ -77,6 +77,10 @@ fn Walker.combine(edit self, expr: Expr, parts: [Value], take path: Path) -> Lis
     :make(_, _) => only(path, list_of(parts[0].as_number()))
     :append(_, _) => @append(parts[0], parts[1], expr.site, path)
     :list(items) => only(path, :list(number(items.size)))
+    :call(_, _) | :function(_) => {
+      @give_up(expr.site, path, "is a call, which the audit doesn't follow")
+      []
+    }
     :other(_, is_never_nil) => only(path, if is_never_nil { :not_nil } else { :unknown })
     :unsupported(construct) => {
       @give_up(expr.site, path, "is {construct}, which the audit doesn't follow")

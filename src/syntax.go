@@ -23,11 +23,12 @@ func Parse(files []SourceFile) (Program, error) {
 		return Program{}, InvalidSource{err.Error()}
 	}
 
-	t := &translator{Package: source, declared: map[*types.Func]Int{}, literals: map[*ast.FuncLit]Int{}}
+	t := &translator{Package: source, declared: map[*types.Func]Int{}, literals: map[*ast.FuncLit]Int{}, methods: map[string][]Int{}}
 	t.program.Fields = source.Fields()
 	t.declareFunctions()
 	t.findRegistries()
 	t.translateFunctions()
+	t.linkFunctionValues()
 	return t.program, nil
 }
 
@@ -36,6 +37,10 @@ type translator struct {
 	program  Program
 	declared map[*types.Func]Int
 	literals map[*ast.FuncLit]Int
+	methods  map[string][]Int
+
+	values     []typedFunction // The functions that are used as values.
+	valueCalls []typedFunction // What stands for each call of a function value.
 }
 
 func add[T any](list *[]T, item T) Int {
@@ -65,6 +70,9 @@ func (t *translator) declareFunctions() {
 		case *ast.FuncDecl:
 			if function, ok := t.Defs[node.Name].(*types.Func); ok && node.Body != nil {
 				t.declared[function] = add(&t.program.Functions, Function{Name: gopackage.FunctionName(function)})
+				if node.Recv != nil {
+					t.methods[function.Name()] = append(t.methods[function.Name()], t.declared[function])
+				}
 			}
 		case *ast.FuncLit:
 			t.literals[node] = add(&t.program.Functions, Function{Name: "a function literal"})
@@ -91,6 +99,8 @@ func (t *translator) translateFunctions() {
 			if function, ok := t.Defs[node.Name].(*types.Func); ok && node.Body != nil {
 				t.translate(t.declared[function], node, function.Signature(), node.Body)
 			}
+		case *ast.File:
+			t.noteValuesInGlobals(node)
 		case *ast.FuncLit:
 			signature, ok := t.Type(node).(*types.Signature)
 			if !ok { // go/types gave up on the code around it.
@@ -105,6 +115,7 @@ func (t *translator) translateFunctions() {
 type functionTranslator struct {
 	*translator
 	node      ast.Node
+	function  Function
 	body      Body
 	variables map[*types.Var]Int
 	enclosing []target
@@ -112,7 +123,9 @@ type functionTranslator struct {
 
 func (t *translator) translate(id Int, node ast.Node, signature *types.Signature, block *ast.BlockStmt) {
 	f := &functionTranslator{translator: t, node: node, variables: map[*types.Var]Int{}}
+	f.function.Name = t.program.Functions[id].Name
 	for _, parameter := range parameters(signature) {
+		add(&f.function.ParameterNames, parameter.Name())
 		add(&f.body.Parameters, f.variableId(parameter))
 	}
 
@@ -126,7 +139,8 @@ func (t *translator) translate(id Int, node ast.Node, signature *types.Signature
 	closingBrace := &ast.BadStmt{From: block.Rbrace, To: block.End()}
 	steps = append(steps, f.statement(block), f.finish(closingBrace))
 	f.body.Block = f.block(block, steps...)
-	t.program.Functions[id].Body = &f.body
+	f.function.Body = &f.body
+	t.program.Functions[id] = f.function
 }
 
 func parameters(signature *types.Signature) (all []*types.Var) {
@@ -284,6 +298,10 @@ func (f *functionTranslator) form(e ast.Expr) Form {
 		return FormOther{}
 	}
 
+	if _, isLiteral := e.(*ast.FuncLit); isLiteral || f.NamedFunction(e) != nil {
+		return f.functionValue(e)
+	}
+
 	switch e := e.(type) {
 	case *ast.Ident:
 		// A closure's view of its surroundings, and a global, may have any value.
@@ -331,6 +349,7 @@ func constantForm(known types.TypeAndValue) Form {
 }
 
 func (f *functionTranslator) field(owner Int, name string) Form {
+	add(&f.function.Fields, name)
 	return FormField{owner, name}
 }
 
@@ -427,7 +446,8 @@ func (f *functionTranslator) hasCall(e ast.Expr) bool {
 
 func (f *functionTranslator) call(e *ast.CallExpr) Form {
 	if f.isCall(e) {
-		return FormUnsupported{"a call"}
+		function, leading := f.callee(e.Fun, e.Args)
+		return FormCall{function, append(leading, f.arguments(e)...)}
 	}
 
 	arguments := f.exprs(e.Args...)
@@ -447,6 +467,130 @@ func (f *functionTranslator) call(e *ast.CallExpr) Form {
 		return FormAppend{arguments[0], f.emit(e, FormList{arguments[1:]})}
 	default:
 		return FormOther{Parts: arguments, IsNeverNil: builtin == "new"}
+	}
+}
+
+func (f *functionTranslator) arguments(e *ast.CallExpr) []Int {
+	arguments := f.exprs(e.Args...)
+
+	// In f(g()), all of g's results are arguments. They're left unknown.
+	if len(e.Args) == 1 && f.isCall(ast.Unparen(e.Args[0])) {
+		if _, isTuple := f.Type(e.Args[0]).(*types.Tuple); isTuple || f.Type(e.Args[0]) == types.Typ[types.Invalid] {
+			return []Int{f.other(e, arguments...)}
+		}
+	}
+
+	signature, ok := f.Type(e.Fun).Underlying().(*types.Signature)
+	if !ok || !signature.Variadic() || e.Ellipsis.IsValid() {
+		return arguments
+	}
+	fixed := min(signature.Params().Len()-1, len(arguments))
+	return append(arguments[:fixed:fixed], f.emit(e, FormList{arguments[fixed:]}))
+}
+
+// Returns what's called, and the receiver or function value that goes before the arguments.
+func (f *functionTranslator) callee(e ast.Expr, arguments []ast.Expr) (id Int, leading []Int) {
+	e = ast.Unparen(e)
+	selector, _ := e.(*ast.SelectorExpr)
+	selection := f.Selections[selector]
+	if selection != nil && selection.Kind() == types.MethodVal {
+		add(&leading, f.receiver(selector))
+	}
+	if defined := f.definedFunction(e); defined != nil {
+		add(&f.function.Callees, *defined)
+		return *defined, leading
+	}
+
+	function := Function{Name: types.ExprString(e), ExportedTypes: f.typeNames(arguments...)}
+	isValue := false
+	name, isName := e.(*ast.Ident)
+	_, isVariable := f.Uses[name].(*types.Var)
+	switch method := f.NamedFunction(e); {
+	case isName && !isVariable, selector != nil && f.IsImported(selector):
+	case method != nil: // It's a method of an interface, or has no body.
+		function.Name, function.Callees = gopackage.FunctionName(method), f.methods[method.Name()]
+		if len(function.Callees) > 0 {
+			function.ExportedTypes = nil
+		}
+	case selector != nil && selection == nil: // The receiver's type, or one that it embeds, is imported.
+		add(&leading, f.expr(selector.X))
+		function.Callees = f.methods[selector.Sel.Name]
+		function.ExportedTypes = append(function.ExportedTypes, f.typeNames(selector.X)...)
+		if gopackage.TypeName(f.Type(selector.X)) != "" {
+			function.Name = gopackage.MemberName(f.Type(selector.X), selector.Sel.Name)
+		}
+	default:
+		add(&leading, f.expr(e))
+		if selection != nil {
+			function.Name = gopackage.MemberName(selection.Recv(), selector.Sel.Name)
+		}
+		isValue = true
+	}
+
+	if signature, ok := f.Type(e).Underlying().(*types.Signature); ok {
+		function.ParameterNames = make([]string, len(leading))
+		for i := range signature.Params().Len() {
+			add(&function.ParameterNames, signature.Params().At(i).Name())
+		}
+	}
+	id = add(&f.program.Functions, function)
+	if isValue {
+		add(&f.valueCalls, typedFunction{id, f.Type(e), len(arguments)})
+	}
+	add(&f.function.Callees, id)
+	return id, leading
+}
+
+func (f *functionTranslator) receiver(method *ast.SelectorExpr) Int {
+	owner, ownerType := f.owner(method)
+	if gopackage.NeedsAddress(f.Selections[method].Obj(), ownerType) {
+		return f.emit(method.X, FormAddress{owner})
+	}
+	return owner
+}
+
+func (t *translator) typeNames(list ...ast.Expr) (names []string) {
+	for _, e := range list {
+		add(&names, gopackage.TypeName(t.Type(e)))
+	}
+	return names
+}
+
+// Function values
+
+type typedFunction struct {
+	id        Int
+	goType    types.Type
+	arguments int // How many a call passes.
+}
+
+func (f *functionTranslator) functionValue(e ast.Expr) Form {
+	function, leading := f.callee(e, nil)
+	add(&f.values, typedFunction{id: function, goType: f.Type(e)})
+	return FormOther{Parts: append(leading, f.emit(e, FormFunction{function})), IsNeverNil: true}
+}
+
+func (t *translator) noteValuesInGlobals(file *ast.File) {
+	for _, declaration := range file.Decls {
+		if group, ok := declaration.(*ast.GenDecl); ok && group.Tok == token.VAR {
+			f := &functionTranslator{translator: t, node: group, variables: map[*types.Var]Int{}}
+			for _, spec := range group.Specs {
+				f.exprs(spec.(*ast.ValueSpec).Values...)
+			}
+		}
+	}
+}
+
+// A function value may be any function of its type that's ever used as a value.
+func (t *translator) linkFunctionValues() {
+	for _, call := range t.valueCalls {
+		function := &t.program.Functions[call.id]
+		for _, value := range t.values {
+			if gopackage.MayCall(call.goType, call.arguments, value.goType) {
+				add(&function.Callees, value.id)
+				function.ExportedTypes = nil
+			}
+		}
 	}
 }
 

@@ -30,9 +30,16 @@ pub fn Program.variable(self, id: VariableId) -> read Variable { @variables[Int(
 pub fn Program.expr(self, id: ExprId) -> read Expr { @exprs[Int(id)] }
 pub fn Program.statement(self, id: StatementId) -> read Statement { @statements[Int(id)] }
 
+// Anything that can be called. It has no body if it's in another package, or if it stands for a
+// call through an interface or a function value. The callees of that are all the functions that it
+// may be.
 pub data Function {
-  name: Text,  // A method is written as `VM.push`.
+  name: Text,                   // A method is written as `VM.push`.
+  parameter_names: List<Text>,  // There's one for each argument, if the signature is known.
   body: Body?,
+  fields: List<Text>,          // The fields that it mentions.
+  callees: List<FunctionId>,   // The functions that it calls or mentions.
+  exported_types: List<Text>,  // The types of the arguments that it passes to code that isn't here.
 }
 
 // A method's first parameter is its receiver. Every path through `block` ends in a `return`.
@@ -67,13 +74,16 @@ pub type Form =
   | make(length: ExprId, capacity: ExprId)
   | append(items: ExprId, added: ExprId)
   | list(List<ExprId>)
+  // The receiver or function value comes first, and the arguments for a `...` are one list.
+  | call(function: FunctionId, arguments: List<ExprId>)
+  | function(FunctionId)
   | other(parts: List<ExprId>, is_never_nil: Bool)  // Its parts run, but its value isn't followed.
   | unsupported(construct: Text)
 
 // Returns the expressions inside this one, in the order that they're evaluated.
 pub fn Form.parts(self) -> List<ExprId> {
   match self {
-    :number(_) | :flag(_) | :nil | :variable(_) | :unsupported(_) => []
+    :number(_) | :flag(_) | :nil | :variable(_) | :function(_) | :unsupported(_) => []
     :field(inner, _) | :address(inner) | :convert(inner, _) | :length(inner) | :capacity(inner) => [
       inner,
     ]
@@ -84,7 +94,7 @@ pub fn Form.parts(self) -> List<ExprId> {
     :negation(inner) => [inner]
     :compare(_, a, b) | :both(a, b) | :either(a, b) => [a, b]
     :slice(items, low, some(high)) => [items, low, high]
-    :list(parts) | :other(parts, _) => parts
+    :list(parts) | :call(_, parts) | :other(parts, _) => parts
   }
 }
 

@@ -54,3 +54,39 @@ test operand_kind {
 test "an expression may nest far deeper than a value that's passed from Go" {
   expect parsed("_ = n{" + n".repeat(2000)}").exprs.size > 4000
 }
+
+const callable = `
+  type Object interface{ Get(key string) int }
+  type Array struct{}
+  func (Array) Get(key string) int { return 0 }
+  func double(n int) int { return 2 * n }
+  func greet(name string) int { return 0 }
+  var natives = []func(int) int{double}
+  var greeter = greet
+  `
+
+// Names what the first function calls. For what has no body, it lists the functions that may run.
+fn calls(body: Str) -> Text {
+  text = "{declarations}\nfunc f(vm *VM, o Object) \{ {body} }\n{callable}"
+  program = Go.parse([SourceFile { name: "vm.go", text }])
+  program.functions[0].callees
+    .map(id => {
+      function = program.function(id)
+      candidates = function.callees.map(callee => program.function(callee).name)
+      if function.body is none {
+        "{function.name}({(candidates + function.exported_types).join(" ")})"
+      } else {
+        function.name
+      }
+    })
+    .join(", ")
+}
+
+test calls {
+  "double(1)"       => "double"
+  "_ = Array.Get"   => "Array.Get"
+  "o.Get(``)"       => "Object.Get(Array.Get)"
+  "natives[0](1)"   => "natives[0](double)"
+  "value.Print(vm)" => "value.Print(*VM)"
+  "vm.missing()"    => "VM.missing(*VM)"
+}

@@ -1,0 +1,46 @@
+package gopackage
+
+import "go/types"
+
+// MayCall says whether a call of a value of type `called` may run a function of type `function`.
+// Where a type is imported or generic, only the number of arguments is compared.
+func MayCall(called types.Type, arguments int, function types.Type) bool {
+	signature, ok := function.Underlying().(*types.Signature)
+	if !ok {
+		return true
+	}
+	if wanted, ok := called.Underlying().(*types.Signature); ok {
+		return mayMatch(wanted.Params(), signature.Params()) && mayMatch(wanted.Results(), signature.Results())
+	}
+	return signature.Variadic() || signature.Params().Len() == arguments
+}
+
+func mayMatch(a, b *types.Tuple) bool {
+	if a.Len() != b.Len() {
+		return false
+	}
+	for i := range a.Len() {
+		x, y := a.At(i).Type(), b.At(i).Type()
+		if !types.Identical(x, y) && isSettled(x) && isSettled(y) {
+			return false
+		}
+	}
+	return true
+}
+
+// Says whether a type is simple enough to be sure that it has no imported or generic part.
+func isSettled(t types.Type) bool {
+	switch t := types.Unalias(t).(type) {
+	case *types.Basic:
+		return t.Kind() != types.Invalid
+	case *types.Named:
+		return t.TypeArgs().Len() == 0
+	case *types.Pointer:
+		return isSettled(t.Elem())
+	case *types.Slice:
+		return isSettled(t.Elem())
+	case *types.Interface:
+		return t.Empty()
+	}
+	return false
+}
