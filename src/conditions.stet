@@ -119,8 +119,9 @@ fn Walker.learn(self, condition: Form, truth: Bool, edit path: Path) {
   match condition {
     :variable(variable) => path.store(program, variable, :flag(truth))
     :compare(comparison, left, right) => {
-      if (program.expr(left).form, program.expr(right).form) is (:variable(variable), :nil)
-          | (:nil, :variable(variable)) {
+      sides = (program.expr(left).form, program.expr(right).form)
+      if sides is (:variable(variable), :nil) | (:nil, :variable(variable))
+          and path.value_of(variable) is :unknown {
         path.store(program, variable, if truth == (comparison is :equal) { :nil } else { :not_nil })
       }
     }

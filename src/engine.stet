@@ -1,6 +1,7 @@
 // Matches the names in the table with the Go source, and finds each instruction's handler.
-import ./promises { GoName, Table, TableError }
-import ./syntax { Body, FunctionId, Program, Site }
+import ./linear { Linear }
+import ./promises { Assumption, Effect, GoName, Table, TableError }
+import ./syntax { Body, Function, FunctionId, Program, Site }
 
 pub data Handler { instruction: Text, site: Site, code: Code }
 
@@ -10,6 +11,8 @@ pub type Engine {
   pub readonly program: Program,
   pub readonly promises: Table,
   pub readonly handlers: List<Handler>,
+  assumed: Map<FunctionId, Assumed>,
+  stack_users: Set<FunctionId> = Set(),
 }
 
 pub fn Engine.new(take program: Program, take promises: Table) -> Engine {
@@ -26,7 +29,72 @@ pub fn Engine.new(take program: Program, take promises: Table) -> Engine {
   }
 
   handlers = find_handlers(program, promises)
-  Engine { program, promises, handlers }
+  assumed = Map.of_pairs(promises.assumptions.flat_map(each => find_assumed(program, each)))
+  var engine = Engine { program, promises, handlers, assumed }
+  engine.stack_users = engine.leading_to((id, function) => engine.uses_stack_itself(id, function))
+  engine
+}
+
+// `parameter` is the position of the argument that the effect's formulas are about.
+pub data Assumed { effect: Effect, parameter: Int? }
+
+pub fn Assumed.uses_stack(self) -> Bool {
+  @effect.takes != Linear.of(0, 0) or @effect.leaves != Linear.of(0, 0)
+}
+
+pub fn Engine.assumption_about(self, function: FunctionId) -> read Assumed? {
+  @assumed.get(function)
+}
+
+// Code that isn't in the package has an id for each place where it's called.
+fn find_assumed(program: Program, assumption: Assumption) -> List<(FunctionId, Assumed)> {
+  Assumption { function: name, effect } = assumption
+  var found = List<(FunctionId, Assumed)>()
+  for id, function in program.functions {
+    if function.name != name.text { continue }
+    var parameter: Int? = none
+    if effect.variable is some(variable) {
+      parameter = function.parameter_names.find(variable) else fail TableError {
+        line: name.line,
+        message: "{name.text} has no parameter named {variable}",
+      }
+    }
+
+    found.push((FunctionId(id), Assumed { effect, parameter }))
+  }
+
+  if found.is_empty() { fail not_found(name, "function") }
+  found
+}
+
+// Says whether a function may use the stack, itself or through any other.
+pub fn Engine.uses_stack(self, function: FunctionId) -> Bool { @stack_users.has(function) }
+
+fn Engine.uses_stack_itself(self, id: FunctionId, function: Function) -> Bool {
+  if @assumed.get(id) is some(assumed) { return assumed.uses_stack() }
+  function.fields.any(field => @role_of(field) is not none)
+    or function.exported_types.any(type_name => @is_machine(type_name))
+}
+
+// Returns the wanted functions, and all that may lead to one through code that the audit reads.
+fn Engine.leading_to(self, is_wanted: fn(FunctionId, Function) -> Bool) -> Set<FunctionId> {
+  var callers = List.filled(@program.functions.size, List<FunctionId>())
+  var pending = List<FunctionId>()
+  for at, function in @program.functions {
+    id = FunctionId(at)
+    if is_wanted(id, function) { pending.push(id) }
+    if @assumed.has(id) { continue }
+    for callee in function.callees { callers[Int(callee)].push(id) }
+  }
+
+  var found = Set<FunctionId>()
+  while pending.pop() is some(id) {
+    if found.has(id) { continue }
+    found.add(id)
+    pending.extend(callers[Int(id)])
+  }
+
+  found
 }
 
 // The machine is the struct that has the stack.

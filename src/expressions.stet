@@ -11,8 +11,9 @@ fn Walker.evaluate(edit self, id: ExprId, take path: Path) -> List<Outcome> {
   }
 
   var outcomes = List<Outcome>()
-  for parts in @evaluate_all(expr.form.parts(), path) {
-    if misuses_stack(expr.form, parts.values) {
+  takes_stack = expr.form is :call(function, _) and engine.assumption_about(function) is not none
+  for parts in @evaluate_all(expr.form.parts(), path, takes_stack: takes_stack) {
+    if not takes_stack and misuses_stack(expr.form, parts.values) {
       @give_up(expr.site, parts.path, whole_stack)
     } else {
       outcomes.append(@combine(expr, parts.values, parts.path))
@@ -23,18 +24,27 @@ fn Walker.evaluate(edit self, id: ExprId, take path: Path) -> List<Outcome> {
 }
 
 // Each outcome has one value for each expression. With `spreads_last`, it has all the results of
-// the last one that are known, which may be none.
+// the last one that are known, which may be none. With `takes_stack`, they may refer to the stack
+// without reading it.
 fn Walker.evaluate_all(
   edit self,
   ids: [ExprId],
   take path: Path,
   spreads_last: Bool = false,
+  takes_stack: Bool = false,
 ) -> List<Outcome> {
   var outcomes: List<Outcome> = [Outcome { path }]
   for at, id in ids {
     var longer = List<Outcome>()
     for before in take outcomes {
       for after in @evaluate(id, before.path) {
+        // In `vm.stack[vm.sp-1] = vm.pop()`, Go may read `vm.sp` before the call or after it.
+        if after.path.height != before.path.height
+            and ids.any(other => other != id and @reads_height(other, takes_stack)) {
+          @give_up(@engine.program.expr(id).site, after.path, unordered)
+          continue
+        }
+
         var values = copy before.values
         if spreads_last and at == ids.size - 1 {
           values.extend(after.values)
@@ -77,8 +87,10 @@ fn Walker.combine(edit self, expr: Expr, parts: [Value], take path: Path) -> Lis
     :make(_, _) => only(path, list_of(parts[0].as_number()))
     :append(_, _) => @append(parts[0], parts[1], expr.site, path)
     :list(items) => only(path, :list(number(items.size)))
-    :call(_, _) | :function(_) => {
-      @give_up(expr.site, path, "is a call, which the audit doesn't follow")
+    :call(function, _) => @call(function, parts, expr.site, path)
+    :function(function) => {
+      if not @engine.uses_stack(function) { return only(path, :not_nil) }
+      @give_up(expr.site, path, "lets other code use the stack")
       []
     }
     :other(_, is_never_nil) => only(path, if is_never_nil { :not_nil } else { :unknown })

@@ -41,6 +41,11 @@ pub fn Formula.times(self, factor: Integer) -> Formula {
   }
 }
 
+// Returns `outer`, with this formula in place of its variable.
+pub fn Formula.put_in(self, outer: Linear) -> Formula {
+  @times(outer.slope).plus(constant(outer.constant))
+}
+
 // Returns none if the product would multiply two unknowns.
 pub fn Formula.product(self, other: Formula) -> Formula? {
   if other.as_constant() is some(factor) { @times(factor) } else { other.times(try @as_constant()) }

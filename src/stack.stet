@@ -3,12 +3,28 @@ part of walk
 
 const whole_stack = "uses the whole stack, and not just its top"
 const other_machine = "uses a stack that may not be this handler's"
+const unordered = "changes the height beside a read of it, in an order that Go leaves open"
 
 // Anything else that was given the stack could read it to any depth.
 fn misuses_stack(form: Form, parts: [Value]) -> Bool {
   takes_stack =
     form is :index(_, _) | :slice(_, _, _) | :length(_) | :capacity(_) | :append(_, _) | :address(_)
   parts[if takes_stack { 1 } else { 0 }..].any(part => part is :stack(_))
+}
+
+// Calls run in order, so what's read inside one doesn't count.
+fn Walker.reads_height(self, id: ExprId, takes_stack: Bool) -> Bool {
+  match @engine.program.expr(id).form {
+    :call(_, _) => false
+    :field(owner, name) => match @engine.role_of(name) {
+      some(:height) => true
+      some(:stack) => not takes_stack and not @engine.has_height_field()
+      else => @reads_height(owner, false)
+    }
+    :address(inner) => @reads_height(inner, takes_stack)
+    :index(items, position) => @reads_height(items, true) or @reads_height(position, false)
+    form => form.parts().any(inner => @reads_height(inner, false))
+  }
 }
 
 // Notes that the path uses the stack's values from `position` up. Returns false if it has to stop.

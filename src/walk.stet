@@ -1,13 +1,13 @@
 // Follows every path through a handler, keeping the stack's height as a formula.
-part conditions, expressions, stack
+part calls, conditions, expressions, stack
 
-import ./engine { Engine, Handler, Role }
+import ./engine { Assumed, Engine, Handler, Role }
 import ./formula { Cases, Formula, base, constant, number, operand }
 import ./linear { Linear, Span, whole }
 import ./paths { Choice, Outcome, Path, Value, blur, merge }
 import ./promises { Instruction }
 import ./syntax {
-  Body, Comparison, Expr, ExprId, Form, Operator, Site, StatementId, Switch, Target,
+  Body, Comparison, Expr, ExprId, Form, FunctionId, Operator, Site, StatementId, Switch, Target,
 }
 
 // What following some code has found, apart from the paths that run on past its end.
@@ -23,7 +23,12 @@ pub data Dig { site: Site, depth: Linear, operands: Span, trail: List<Choice> }
 // the code at `site`.
 pub data Gap { site: Site, reason: Text, operands: Span }
 
-pub type Walker { engine: read Engine, record: Record = Record {} }
+pub type Walker {
+  engine: read Engine,
+  record: Record = Record {},
+  summaries: Map<Entry, Frozen<Summary>> = Map(),
+  active: Set<FunctionId> = Set(),  // The helpers that are being summarized.
+}
 
 pub fn Walker.new(engine: Engine) -> Walker { Walker { engine } }
 

@@ -30,12 +30,6 @@ type Source struct{ Name, Text string }
 // Load skips test files, so that a pattern such as *.go can name the package.
 func Load(sources []Source) (*Package, error) {
 	p := &Package{
-		Info: &types.Info{
-			Types:      map[ast.Expr]types.TypeAndValue{},
-			Defs:       map[*ast.Ident]types.Object{},
-			Uses:       map[*ast.Ident]types.Object{},
-			Selections: map[*ast.SelectorExpr]*types.Selection{},
-		},
 		fileSet: token.NewFileSet(),
 		numbers: map[*token.File]int{},
 	}
@@ -54,8 +48,23 @@ func Load(sources []Source) (*Package, error) {
 		p.numbers[p.fileSet.File(file.Package)] = number
 	}
 
-	// Valid code has type errors when its imports are missing, so most are ignored. But if a name is
-	// declared twice, there's no telling which declaration the engine is built with.
+	err := p.resolve()
+	for err == nil && p.hideMapTypes() {
+		err = p.resolve()
+	}
+	p.findChanges()
+	return p, err
+}
+
+// Valid code has type errors when its imports are missing, so most are ignored. But if a name is
+// declared twice, there's no telling which declaration the engine is built with.
+func (p *Package) resolve() error {
+	p.Info = &types.Info{
+		Types:      map[ast.Expr]types.TypeAndValue{},
+		Defs:       map[*ast.Ident]types.Object{},
+		Uses:       map[*ast.Ident]types.Object{},
+		Selections: map[*ast.SelectorExpr]*types.Selection{},
+	}
 	var conflict error
 	config := types.Config{Importer: noImports{}, Error: func(err error) {
 		message := err.(types.Error).Msg
@@ -65,8 +74,24 @@ func Load(sources []Source) (*Package, error) {
 	}}
 	checked, _ := config.Check("engine", p.fileSet, p.Files, p.Info)
 	p.Scope = checked.Scope()
-	p.findChanges()
-	return p, conflict
+	return conflict
+}
+
+// In a map literal, go/types skips the value after an imported key. It visits every value in a literal
+// of unknown type, so this takes away the types of those literals, and says whether there were any.
+func (p *Package) hideMapTypes() (found bool) {
+	for e, known := range p.Types {
+		literal, isLiteral := e.(*ast.CompositeLit)
+		if _, isMap := known.Type.Underlying().(*types.Map); !isLiteral || !isMap {
+			continue
+		}
+		for _, element := range literal.Elts {
+			if pair, ok := element.(*ast.KeyValueExpr); ok && p.Types[pair.Key].Type == nil {
+				literal.Type, found = &ast.BadExpr{From: literal.Pos(), To: literal.Lbrace}, true
+			}
+		}
+	}
+	return found
 }
 
 // Locate returns where a position is, with its file as a position in Load's sources.
@@ -163,7 +188,7 @@ func (p *Package) ConstantName(e ast.Expr) string {
 			return e.Name
 		}
 	case *ast.SelectorExpr:
-		if p.IsImported(e) {
+		if from, ok := e.X.(*ast.Ident); ok && (p.IsImported(e) || p.Uses[from] == nil) {
 			return e.Sel.Name
 		}
 	}

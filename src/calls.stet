@@ -1,0 +1,122 @@
+// Follows calls, by summarizing each helper once for the arguments and the height that it's given.
+part of walk
+
+// `start` has the helper's parameters for its variables, and an empty trail.
+data Entry { function: FunctionId, start: Path }
+
+// A helper's ways of returning, and all else that following it found.
+data Summary { returns: List<Outcome>, record: Record }
+
+fn Walker.call(
+  edit self,
+  id: FunctionId,
+  arguments: [Value],
+  site: Site,
+  take path: Path,
+) -> List<Outcome> {
+  engine = @engine
+  if engine.assumption_about(id) is some(assumed) { return @assume(assumed, arguments, site, path) }
+
+  function = engine.program.function(id)
+  body = function.body else return @skip(id, "runs code that may use the stack", site, path)
+  if @active.has(id) {
+    return @skip(id, "is recursive, and uses the stack", site, path)
+  }
+
+  var start = Path { ..path, variables: [], trail: [] }
+  for at, argument in arguments.first_items(body.parameters.size) {
+    start.store(engine.program, body.parameters[at], argument)
+  }
+
+  summary = @summarize(Entry { function: id, start }, body, site)
+  if not summary.record.gaps.is_empty() and not engine.uses_stack(id) { return @pass_over(path) }
+  @apply(summary, site, path)
+}
+
+fn Walker.summarize(edit self, entry: Entry, body: Body, site: Site) -> Frozen<Summary> {
+  if @summaries.get(entry) is some(known) { return known }
+
+  callers = replace(edit @record, Record {})
+  @active.add(entry.function)
+  _ = @run(body.block, entry.start)
+  _ = @active.swap_remove(entry.function)
+
+  var returns = List<Outcome>()
+  for exit in replace(edit @record.exits, []) {
+    if exit.way is :returned(values) {
+      returns.push(Outcome { path: Path { ..exit.path, variables: [] }, values })
+    } else {
+      @record.exits.push(exit)
+    }
+  }
+
+  returns = @thin_out(returns, site)
+  if returns.size == 1 and @record.exits.is_empty() { returns[0].path.trail = [] }
+  summary = Frozen.of(Summary { returns, record: replace(edit @record, callers) })
+  @summaries[entry] = summary
+  summary
+}
+
+// A dig is put down to the call, since a line in `pop` wouldn't tell anyone much.
+fn Walker.apply(edit self, summary: Summary, site: Site, caller: Path) -> List<Outcome> {
+  for gap in summary.record.gaps { @record.gaps.push_unique(gap) }
+  for dig in summary.record.digs {
+    @record.digs.push_unique(Dig { ..dig, site, trail: followed_by(caller.trail, dig.trail) })
+  }
+
+  for exit in summary.record.exits {
+    @record.exits.push_unique(Exit { ..exit, path: resume(caller, exit.path) })
+  }
+
+  summary.returns.map(outcome => Outcome { ..outcome, path: resume(caller, outcome.path) })
+}
+
+fn resume(caller: Path, helper: Path) -> Path {
+  Path { ..helper, variables: caller.variables, trail: followed_by(caller.trail, helper.trail) }
+}
+
+fn followed_by(trail: [Choice], more: [Choice]) -> List<Choice> {
+  trail + more.filter(choice => not trail.has(choice))
+}
+
+// Goes past a call that can't be followed, which is only safe if it can't get at the stack.
+fn Walker.skip(
+  edit self,
+  id: FunctionId,
+  reason: Str,
+  site: Site,
+  take path: Path,
+) -> List<Outcome> {
+  if not @engine.uses_stack(id) { return @pass_over(path) }
+  @give_up(site, path, reason)
+  []
+}
+
+fn Walker.pass_over(edit self, take path: Path) -> List<Outcome> { [Outcome { path }] }
+
+fn Walker.assume(
+  edit self,
+  assumed: Assumed,
+  arguments: [Value],
+  site: Site,
+  take path: Path,
+) -> List<Outcome> {
+  if not assumed.uses_stack() { return [Outcome { path }] }
+  if not arguments.any(argument => argument is :machine | :stack(_)) {
+    @give_up(site, path, other_machine)
+    return []
+  }
+
+  amount = if assumed.parameter is some(at) {
+    (arguments.get(at) else Value.unknown).as_number()
+  } else {
+    number(0)
+  }
+
+  bottom = amount.map(n => path.height.minus(n.put_in(assumed.effect.takes)))
+  if not @reach(bottom, site, path) { return [] }
+
+  top = amount.map(n => path.height.plus(n.put_in(assumed.effect.change())))
+  after = @set_height(top, site, path) else return []
+  [Outcome { path: after }]
+}

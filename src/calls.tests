@@ -1,0 +1,116 @@
+import ./audits { findings, report_on }
+import ./promises { TableError }
+
+test "helpers are summarized, with their arguments and results" {
+  helpers = `
+    func (vm *VM) drop(count int) { vm.stack = vm.stack[:len(vm.stack)-count] }
+    func (vm *VM) pushAll(values ...value.Value) { vm.stack = append(vm.stack, values...) }
+    func (vm *VM) window(count int) (first int, values []value.Value) {
+      first = len(vm.stack) - count
+      return first, vm.stack[first:]
+    }
+    func twice[T any](_ T, count int) int { return 2 * count }
+    `
+  (promise, body) = each(
+    ("2 -> 1", "vm.push(value.Add(vm.pop(), vm.pop()))"),
+    ("n + 1 -> n + 2", "vm.push(vm.peek(n))"),
+    ("2*n + 1 -> 0", "vm.drop(twice(0, n)); (*VM).drop(vm, 1)"),
+    ("0 -> 3", "vm.pushAll(); vm.pushAll(nil, nil, nil)"),
+    ("n -> 2*n", "_, top := vm.window(n); vm.pushAll(top...)"),
+    ("n -> 0", "first, _ := vm.window(n); vm.stack = vm.stack[:first]"),
+  )
+  expect findings(promise, body, helpers) == "right"
+}
+
+test "a helper's dig is put down to the call, and its branches are in the report" {
+  expect findings("1 -> 1", "a, b := vm.pop(), vm.pop()\nvm.push(a); vm.push(b)")
+    == "1: too deep: reaches down 2, but `1 -> 1` takes only 1"
+  expect findings("1 -> 0", "vm.maybe()", `func (vm *VM) maybe() { if vm.pc > 0 { vm.pop() } }`)
+    == """
+      1: wrong height: changes it by 0, but `1 -> 0` promises -1
+        2: `vm.pc > 0` is false
+      """
+}
+
+test "a pop that's short-circuited is a path of its own" {
+  expect findings("2 -> 0", "_ = value.Truthy(vm.pop()) && value.Truthy(vm.pop())") == """
+    1: wrong height: changes it by -1, but `2 -> 0` promises -2
+      1: `value.Truthy(vm.pop())` is false
+    """
+}
+
+test "a helper that's reached in a trillion ways is summarized once" {
+  chain = List.filled_by(40, i => "func f{i}(vm *VM) \{ f{i + 1}(vm); f{i + 1}(vm) }").join("\n")
+  helpers = "{chain}\nfunc f40(vm *VM) \{ vm.push(vm.pop()) }"
+  expect findings("1 -> 1", "f0(vm)", helpers) == "right"
+  expect findings("0 -> 0", "f0(vm)", helpers).starts_with("1: too deep")
+}
+
+const tangled = `
+  func (vm *VM) unwind() { if vm.pc > 0 { vm.pop(); vm.unwind() } }
+  func fib(n int) int { if n < 2 { return n }; return fib(n-1) + fib(n-2) }
+  func wait() { select {} }
+  type Callable interface{ Call(vm *VM, argc int); Name() string }
+  type Native struct{}
+  func (Native) Call(vm *VM, argc int) { vm.pop() }
+  func (Native) Name() string { return "" }
+  var callee Callable
+  func (vm VM) copied() { vm.stack = vm.stack[:len(vm.stack)-1] }
+  `
+
+test "code that can't be followed is passed over if it can't get at the stack" {
+  expect findings(
+    "0 -> 0",
+    `fib(vm.pc); wait(); callee.Name(); value.Each(func() { vm.pc++ })`,
+    tangled,
+  ) == "right"
+}
+
+test "and it's unchecked if it can" {
+  (body, reason) = each(
+    ("vm.unwind()", "`vm.unwind()` is recursive, and uses the stack"),
+    ("callee.Call(vm, n)", "`callee.Call(vm, n)` runs code that may use the stack"),
+    ("vm.peek(0); handlers[n](vm, n)", "`handlers[n](vm, n)` runs code that may use the stack"),
+    ("value.Visit(vm)", "`value.Visit(vm)` runs code that may use the stack"),
+    ("inAnotherFile(vm)", "`inAnotherFile(vm)` runs code that may use the stack"),
+    ("value.Each(vm.pop)", "`vm.pop` lets other code use the stack"),
+    (`value.Each(func() { vm.pop() })`, "lets other code use the stack"),
+    ("vm.parent.push(nil)", "uses a stack that may not be this handler's"),
+    ("vm.copied()", "uses a stack that may not be this handler's"),
+    ("vm.stack = append(vm.stack, vm.pop())", "in an order that Go leaves open"),
+    ("vm.stack[len(vm.stack)-1] = vm.pop()", "in an order that Go leaves open"),
+  )
+  found = findings("2 -> 2", body, tangled)
+  expect found.lines().any(line => line.contains(": unchecked: ") and line.ends_with(reason))
+}
+
+test "the table can give the effect of code that can't be followed" {
+  assumed = "\nassume Callable.Call(argc): argc + 1 -> 1\nassume value.Visit: 0 -> 0"
+  expect findings("n + 1 -> 1{assumed}", "value.Visit(vm); callee.Call(vm, n)", tangled) == "right"
+  expect findings("n -> 0{assumed}", "value.Visit(vm); callee.Call(vm, n)", tangled)
+    == "1: too deep: reaches down n + 1, but `n -> 0` takes only n"
+  expect findings("n -> 0{assumed}", "value.Visit(vm); callee.Call(vm, vm.pc)", tangled)
+    .ends_with("goes to a depth that has no formula")
+  expect findings("0 -> 0\nassume VM.gone: 0 -> 0", "") fails TableError { line: 5, .. }
+  expect findings("0 -> 0\nassume VM.peek(k): k -> k", "") fails TableError { line: 5, .. }
+}
+
+test "a stack with a type of its own is audited through assumptions" {
+  rows = """
+    stack VM.values
+    dispatch handlers
+    assume Stack.Push: 0 -> 1
+    assume Stack.Pop: 1 -> 0
+    Op: 1 -> 1
+    """
+  source = `
+    package vm
+    import "example.com/code"
+    type Stack []int
+    func (s *Stack) Push(v int) { *s = append(*s, v) }
+    func (s *Stack) Pop() (v int) { v, *s = (*s)[len(*s)-1], (*s)[:len(*s)-1]; return }
+    type VM struct{ values Stack }
+    var handlers = map[code.Op]func(*VM){code.Op: func(vm *VM) { vm.values.Push(-vm.values.Pop()) }}
+    `
+  expect report_on(rows, source) == "1 instruction: 1 right\n"
+}
