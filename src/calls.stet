@@ -15,6 +15,12 @@ fn Walker.call(
   take path: Path,
 ) -> List<Outcome> {
   engine = @engine
+  if engine.is_error_call(id) { return [] }
+  if engine.is_panic(id) {
+    @leave(:panicked, site, path)
+    return []
+  }
+
   if engine.assumption_about(id) is some(assumed) { return @assume(assumed, arguments, site, path) }
 
   function = engine.program.function(id)
@@ -23,13 +29,20 @@ fn Walker.call(
     return @skip(id, "is recursive, and uses the stack", site, path)
   }
 
+  if engine.may_recover(body) {
+    return @skip(id, "may recover from a panic partway through", site, path)
+  }
+
   var start = Path { ..path, variables: [], trail: [] }
   for at, argument in arguments.first_items(body.parameters.size) {
     start.store(engine.program, body.parameters[at], argument)
   }
 
   summary = @summarize(Entry { function: id, start }, body, site)
-  if not summary.record.gaps.is_empty() and not engine.uses_stack(id) { return @pass_over(path) }
+  if not summary.record.gaps.is_empty() and not engine.uses_stack(id) {
+    return @pass_over(id, site, path)
+  }
+
   @apply(summary, site, path)
 }
 
@@ -87,12 +100,15 @@ fn Walker.skip(
   site: Site,
   take path: Path,
 ) -> List<Outcome> {
-  if not @engine.uses_stack(id) { return @pass_over(path) }
+  if not @engine.uses_stack(id) { return @pass_over(id, site, path) }
   @give_up(site, path, reason)
   []
 }
 
-fn Walker.pass_over(edit self, take path: Path) -> List<Outcome> { [Outcome { path }] }
+fn Walker.pass_over(edit self, id: FunctionId, site: Site, take path: Path) -> List<Outcome> {
+  if @engine.may_panic(id) { @leave(:panicked, site, path) }
+  [Outcome { path }]
+}
 
 fn Walker.assume(
   edit self,

@@ -82,7 +82,7 @@ fn solve(
   always: List<Span> = [cases.operands]
   is_same = match (left, right) {
     (:flag(a), :flag(b)) => a == b
-    (:nil, :nil) => true
+    (:nil | :typed_nil, :nil) | (:nil, :typed_nil) => true
     (:nil, :not_nil | :machine) | (:not_nil | :machine, :nil) => false
     else => return (always, always)
   }

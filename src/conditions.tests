@@ -33,6 +33,7 @@ test "a variable that's tested twice goes the same way both times" {
     `ok := vm.pc > 0; if ok { DROP }; if !ok { DROP }`,
     `_, ok := any(vm.pc).(int); if ok { DROP }; if ok == false { DROP }`,
     `err, _ := any(vm.pc).(error); if err == nil { DROP }; if nil != err { DROP }`,
+    `var p *VM; if p == nil { DROP }; if p != nil { DROP }`,
   )
   expect check("1 -> 0", body) == "right"
 }

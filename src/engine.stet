@@ -13,6 +13,8 @@ pub type Engine {
   pub readonly handlers: List<Handler>,
   assumed: Map<FunctionId, Assumed>,
   stack_users: Set<FunctionId> = Set(),
+  panickers: Set<FunctionId> = Set(),
+  recoverers: Set<FunctionId> = Set(),
 }
 
 pub fn Engine.new(take program: Program, take promises: Table) -> Engine {
@@ -32,6 +34,9 @@ pub fn Engine.new(take program: Program, take promises: Table) -> Engine {
   assumed = Map.of_pairs(promises.assumptions.flat_map(each => find_assumed(program, each)))
   var engine = Engine { program, promises, handlers, assumed }
   engine.stack_users = engine.leading_to((id, function) => engine.uses_stack_itself(id, function))
+  engine.panickers =
+    engine.leading_to((id, _) => engine.is_panic(id) and not engine.is_error_call(id))
+  engine.recoverers = engine.leading_to((_, function) => function.name == "recover")
   engine
 }
 
@@ -71,9 +76,32 @@ fn find_assumed(program: Program, assumption: Assumption) -> List<(FunctionId, A
 pub fn Engine.uses_stack(self, function: FunctionId) -> Bool { @stack_users.has(function) }
 
 fn Engine.uses_stack_itself(self, id: FunctionId, function: Function) -> Bool {
+  if @is_error_call(id) { return false }
   if @assumed.get(id) is some(assumed) { return assumed.uses_stack() }
   function.fields.any(field => @role_of(field) is not none)
     or function.exported_types.any(type_name => @is_machine(type_name))
+}
+
+pub fn Engine.is_error_call(self, function: FunctionId) -> Bool {
+  name = @program.function(function).name
+  @promises.errors.any(exit => exit is :calling(declared) and declared.text == name)
+}
+
+// Says whether the table describes a function, so that its code isn't read.
+pub fn Engine.is_declared(self, function: FunctionId) -> Bool {
+  @assumed.has(function) or @is_error_call(function)
+}
+
+pub fn Engine.is_panic(self, id: FunctionId) -> Bool {
+  function = @program.function(id)
+  function.name == "panic" and function.body is none
+}
+
+// Says whether a function may lead to a call of `panic` that the table doesn't excuse.
+pub fn Engine.may_panic(self, function: FunctionId) -> Bool { @panickers.has(function) }
+
+pub fn Engine.may_recover(self, body: Body) -> Bool {
+  body.deferred.any(function => @recoverers.has(function))
 }
 
 // Returns the wanted functions, and all that may lead to one through code that the audit reads.
@@ -83,7 +111,7 @@ fn Engine.leading_to(self, is_wanted: fn(FunctionId, Function) -> Bool) -> Set<F
   for at, function in @program.functions {
     id = FunctionId(at)
     if is_wanted(id, function) { pending.push(id) }
-    if @assumed.has(id) { continue }
+    if @is_declared(id) { continue }
     for callee in function.callees { callers[Int(callee)].push(id) }
   }
 

@@ -11,7 +11,7 @@ fn Walker.evaluate(edit self, id: ExprId, take path: Path) -> List<Outcome> {
   }
 
   var outcomes = List<Outcome>()
-  takes_stack = expr.form is :call(function, _) and engine.assumption_about(function) is not none
+  takes_stack = expr.form is :call(function, _) and engine.is_declared(function)
   for parts in @evaluate_all(expr.form.parts(), path, takes_stack: takes_stack) {
     if not takes_stack and misuses_stack(expr.form, parts.values) {
       @give_up(expr.site, parts.path, whole_stack)

@@ -8,6 +8,7 @@ pub type Value =
   | number(Formula)
   | flag(Bool)
   | nil
+  | typed_nil  // It equals nil, but may not once it's put in an interface.
   | not_nil
   | list(length: Formula)
   | machine                  // A pointer to the machine that the handler was given.
@@ -26,14 +27,15 @@ pub fn Value.length(self) -> Formula? {
   }
 }
 
-// Returns what's known of a value once it's in a variable. Only an interface remembers being nil,
-// since a nil pointer isn't nil any more when it's put in one.
+// Returns what's known of a value once it's in a variable.
 pub fn Value.stored_in(self, variable: Variable) -> Value {
   match (variable.kind, self) {
-    (:integer, :number(_)) | (:flag, :flag(_)) | (:slice, :list(_)) => self
+    (:integer, :number(_)) | (:flag | :imported, :flag(_)) | (:slice, :list(_)) => self
     (:slice, :nil) => :list(number(0))
-    (:pointer, :machine | :not_nil) | (:interface, :nil | :unknown) => self
-    (:interface, _) | (:record, :not_nil) => :not_nil
+    (:pointer | :imported, :nil) | (:pointer, :typed_nil) => :typed_nil
+    (:pointer, :machine) | (:pointer | :record | :imported, :not_nil) | (:interface, :nil) => self
+    (:interface, :unknown | :typed_nil) => :unknown
+    (:interface, _) => :not_nil
     else => :unknown
   }
 }

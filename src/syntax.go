@@ -216,10 +216,13 @@ func kindOf(t types.Type) Kind {
 	}
 	switch t := t.Underlying().(type) {
 	case *types.Basic:
-		if t.Info()&types.IsInteger != 0 {
+		switch {
+		case t.Info()&types.IsInteger != 0:
 			return KindInteger
-		} else if t.Info()&types.IsBoolean != 0 {
+		case t.Info()&types.IsBoolean != 0:
 			return KindFlag
+		case t.Kind() == types.Invalid:
+			return KindImported
 		}
 	case *types.Slice:
 		return KindSlice
@@ -308,6 +311,7 @@ func (f *functionTranslator) form(e ast.Expr) Form {
 		if v, ok := f.ObjectOf(e).(*types.Var); ok && e.Name != "_" && f.node.Pos() <= v.Pos() && v.Pos() < f.node.End() {
 			return f.use(f.variableId(v))
 		}
+		return FormOther{IsNeverNil: f.IsSentinel(f.Global(e))}
 	case *ast.SelectorExpr:
 		return f.selector(e)
 	case *ast.StarExpr:
@@ -434,10 +438,10 @@ func (f *functionTranslator) slice(e *ast.SliceExpr) Form {
 
 // Calls
 
-// Builtin functions and conversions look like calls, but run none of the engine's code.
+// Conversions and most builtin functions look like calls, but make no difference to what runs next.
 func (f *functionTranslator) isCall(node ast.Node) bool {
 	call, ok := node.(*ast.CallExpr)
-	return ok && !f.Types[call.Fun].IsType() && f.Builtin(call) == ""
+	return ok && !f.Types[call.Fun].IsType() && slices.Contains([]string{"", "panic", "recover"}, f.Builtin(call))
 }
 
 func (f *functionTranslator) hasCall(e ast.Expr) bool {
@@ -445,6 +449,9 @@ func (f *functionTranslator) hasCall(e ast.Expr) bool {
 }
 
 func (f *functionTranslator) call(e *ast.CallExpr) Form {
+	if f.MakesError(e) {
+		return FormOther{Parts: f.exprs(e.Args...), IsNeverNil: true}
+	}
 	if f.isCall(e) {
 		function, leading := f.callee(e.Fun, e.Args)
 		return FormCall{function, append(leading, f.arguments(e)...)}
@@ -660,10 +667,25 @@ func (f *functionTranslator) statement(s ast.Stmt) Int {
 		return f.labeled(s, "")
 	case *ast.BranchStmt:
 		return f.jump(s)
+	case *ast.DeferStmt:
+		return f.postponed(s, s.Call)
+	case *ast.GoStmt:
+		return f.postponed(s, s.Call)
 	case *ast.SelectStmt:
 		return f.unsupported(s, "a select")
 	}
 	return f.unsupported(s, "this kind of statement")
+}
+
+// The arguments are evaluated now, and the function is handed over to be run at some other time.
+func (f *functionTranslator) postponed(s ast.Stmt, e *ast.CallExpr) Int {
+	if !f.isCall(e) {
+		return f.emitStatement(s, ActionEvaluate{f.other(s, f.exprs(e.Args...)...)})
+	}
+	function, parts := f.callee(e.Fun, e.Args)
+	add(&f.body.Deferred, function)
+	parts = append(append(parts, f.exprs(e.Args...)...), f.emit(s, FormFunction{function}))
+	return f.emitStatement(s, ActionEvaluate{f.other(s, parts...)})
 }
 
 func (f *functionTranslator) declaration(s *ast.DeclStmt) Int {
@@ -729,8 +751,11 @@ func (f *functionTranslator) labeled(s ast.Stmt, label string) Int {
 }
 
 func (f *functionTranslator) jump(s *ast.BranchStmt) Int {
-	if s.Tok == token.FALLTHROUGH {
+	switch s.Tok {
+	case token.FALLTHROUGH:
 		return f.block(s)
+	case token.GOTO:
+		return f.emitStatement(s, ActionGoTo{s.Label.Name})
 	}
 	for _, outer := range slices.Backward(f.enclosing) {
 		if s.Label != nil && s.Label.Name != outer.label {
@@ -740,7 +765,7 @@ func (f *functionTranslator) jump(s *ast.BranchStmt) Int {
 			return f.emitStatement(s, ActionLeave{Int(outer.Pos())})
 		}
 	}
-	return f.unsupported(s, "a jump")
+	return f.unsupported(s, "a jump to nowhere")
 }
 
 func (f *functionTranslator) valueSwitch(s *ast.SwitchStmt) Int {

@@ -43,13 +43,18 @@ pub data Function {
 }
 
 // A method's first parameter is its receiver. Every path through `block` ends in a `return`.
-pub data Body { parameters: List<VariableId>, results: List<VariableId>, block: StatementId }
+pub data Body {
+  parameters: List<VariableId>,
+  results: List<VariableId>,
+  block: StatementId,
+  deferred: List<FunctionId>,
+}
 
 // A function's own variable. Nothing needs its value once the statement `last_use` has finished.
 pub data Variable { kind: Kind, type_name: Text, last_use: StatementId }
 
 // A variable that a closure or a pointer might change is `untracked`, as is one of any other type.
-pub type Kind = integer | flag | slice | interface | pointer | record | untracked
+pub type Kind = integer | flag | slice | interface | pointer | record | imported | untracked
 
 pub data Expr { site: Site, form: Form }
 
@@ -110,6 +115,7 @@ pub type Action =
   | branch(condition: ExprId, then: StatementId, otherwise: StatementId)
   | switch(Switch)
   | leave(Target)  // This is `break`.
+  | go_to(label: Text)
   | finish(results: List<ExprId>)
 
 // Stands for a statement that `break` can name.

@@ -2,6 +2,7 @@
 part calls, conditions, expressions, stack
 
 import ./engine { Assumed, Engine, Handler, Role }
+import ./errors
 import ./formula { Cases, Formula, base, constant, number, operand }
 import ./linear { Linear, Span, whole }
 import ./paths { Choice, Outcome, Path, Value, blur, merge }
@@ -14,7 +15,7 @@ import ./syntax {
 pub data Record { exits: List<Exit> = [], digs: List<Dig> = [], gaps: List<Gap> = [] }
 
 pub data Exit { way: Way, site: Site, path: Path }
-pub type Way = returned(List<Value>) | broke(Target)
+pub type Way = returned(List<Value>) | panicked | broke(Target)
 
 // A use of a value below those that the instruction takes.
 pub data Dig { site: Site, depth: Linear, operands: Span, trail: List<Choice> }
@@ -32,7 +33,8 @@ pub type Walker {
 
 pub fn Walker.new(engine: Engine) -> Walker { Walker { engine } }
 
-// Every path through the handler is in the result, as an exit or a gap.
+// Every path through the handler is in the result, as an exit or a gap, unless the table excuses
+// it.
 pub fn Walker.follow(edit self, handler: Handler, instruction: Instruction) -> Record {
   cases = Cases { operands: instruction.operands, least_base: instruction.effect.takes }
   start = Path { cases, height: base() }
@@ -41,10 +43,17 @@ pub fn Walker.follow(edit self, handler: Handler, instruction: Instruction) -> R
     :function(function) => {
       body = @engine.body(function)
       _ = @run(body.block, @enter(body, start))
+      @record.exits.retain(exit => not is_excused(@engine, body, exit))
     }
   }
 
   replace(edit @record, Record {})
+}
+
+fn is_excused(engine: Engine, handler: Body, exit: Exit) -> Bool {
+  :returned([.., last]) = exit.way else return false
+  result_type = engine.program.variable(handler.results[handler.results.size - 1]).type_name
+  errors.is_excused(engine.promises.errors, result_type, last)
 }
 
 // Gives a handler its machine and its operand.
@@ -94,6 +103,13 @@ fn Walker.run(edit self, id: StatementId, take path: Path) -> List<Path> {
     }
     :switch(switch) => after = @run_switch(switch, path)
     :leave(target) => @leave(:broke(target), statement.site, path)
+    :go_to(label) => {
+      // In a helper, it would only end the helper.
+      is_error = @active.is_empty() and engine.promises.errors.has(:going_to(label))
+      if not is_error {
+        @give_up(statement.site, path, "is a jump that the audit doesn't follow")
+      }
+    }
     :finish(results) => for outcome in @evaluate_all(results, path) {
       @leave(:returned(outcome.values), statement.site, outcome.path)
     }

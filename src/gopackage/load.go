@@ -21,8 +21,9 @@ type Package struct {
 	Scope *types.Scope
 	Files []*ast.File
 
-	fileSet *token.FileSet
-	numbers map[*token.File]int
+	sentinels map[*types.Var]bool
+	fileSet   *token.FileSet
+	numbers   map[*token.File]int
 }
 
 type Source struct{ Name, Text string }
@@ -53,6 +54,7 @@ func Load(sources []Source) (*Package, error) {
 		err = p.resolve()
 	}
 	p.findChanges()
+	p.findSentinels()
 	return p, err
 }
 

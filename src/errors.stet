@@ -1,0 +1,15 @@
+// Decides which returns the table excuses.
+import ./paths { Value }
+import ./promises { ErrorExit }
+
+// `last` is the last result that a handler returns, and `type_name` is that result's type.
+pub fn is_excused(declared: [ErrorExit], type_name: Str, last: Value) -> Bool {
+  // Nothing is excused by default, and nor is a return that may be a success.
+  claim if declared.is_empty() or last is :unknown | :nil | :typed_nil | :flag(true) { not result }
+
+  declared.any(exit => match exit {
+    :returning(name) => name == type_name and last is :not_nil
+    :returning_false => last is :flag(false)
+    :calling(_) | :going_to(_) => false
+  })
+}

@@ -1,0 +1,102 @@
+// Tests which exits are excused.
+import ./audits { findings, report_on }
+
+const helpers = `
+  type Thrown struct{}
+  func (*Thrown) Error() string { return "" }
+  type Code int
+  func (Code) Error() string { return "" }
+  const overflow = Code(1)
+  var errType = errors.New("wrong type")
+  var errLast error = &Thrown{}
+  func (vm *VM) reset() { errLast = nil }
+  func (vm *VM) check() error { if vm.pc > 0 { return errType }; return nil }
+  func (vm *VM) throw() { vm.stack = vm.stack[:vm.sp] }
+  func must(depth int) { if depth > 0 { must(depth - 1) } else if value.Bad() { panic("bad") } }
+  func guarded(vm *VM) { defer func() { recover() }(); must(vm.pc); vm.pop() }
+  `
+
+const missed_pop = "wrong height: changes it by 0, but `1 -> 0` promises -1"
+
+test "an exit is excused if it's declared as an error, and not otherwise" {
+  (declaration, exit) = each(
+    ("return error", `if vm.pc > 0 { return errors.New("no") }`),
+    ("return error", `if vm.pc > 0 { return fmt.Errorf("%d", n) }`),
+    ("return error", `if vm.pc > 0 { return &Thrown{} }`),
+    ("return error", `if vm.pc > 0 { return overflow }`),
+    ("return error", `if err := vm.check(); err != nil { return err }`),
+    ("return error", `if _, err := value.Parse(); err != nil { return err }`),
+    ("call panic", `if vm.pc > 0 { panic("no") }`),
+    ("call panic", `must(vm.pc)`),
+    ("call value.Fatal", `if vm.pc > 0 { value.Fatal(); return nil }`),
+  )
+  body = "{exit}; vm.pop()"
+  expect findings("1 -> 0\nerror {declaration}", body, helpers) == "right"
+  expect findings("1 -> 0", body, helpers).contains(missed_pop)
+  expect findings("1 -> 0\nerror return *Thrown\nerror call must2", body, helpers)
+    .contains(missed_pop)
+}
+
+test "an error that may be nil excuses nothing" {
+  body = each(
+    `return value.Check()`,
+    `return vm.check()`,
+    `return errLast`,
+    `if err := value.Check(); err == nil { return err }; vm.pop()`,
+    `err := errType; func() { err = nil }(); return err`,
+  )
+  expect findings("1 -> 0\nerror return error", body, helpers).contains(missed_pop)
+}
+
+test "an error that's swallowed excuses nothing" {
+  expect findings(
+    "1 -> 0\nerror return error",
+    `if vm.check() != nil { return nil }; vm.pop()`,
+    helpers,
+  ).contains(missed_pop)
+}
+
+test "an error exit doesn't excuse a dig on the way to it" {
+  expect findings("1 -> 0\nerror return error", `vm.pop(); vm.pop(); return errType`, helpers)
+    == "1: too deep: reaches down 2, but `1 -> 0` takes only 1"
+}
+
+test "the code of a declared error isn't audited" {
+  body = `if vm.pc > 0 { vm.throw() }; vm.pop()`
+  expect findings("1 -> 0\nerror call VM.throw", body, helpers) == "right"
+  expect findings("1 -> 0", body, helpers).contains("unchecked")
+}
+
+test "a goto is followed no further, so it's unchecked unless it's declared" {
+  body = `if vm.pc > 0 { goto failed }; vm.pop(); return nil; failed: vm.pc = 0`
+  expect findings("1 -> 0\nerror goto failed", body) == "right"
+  expect findings("1 -> 0", body)
+    == "1: unchecked: `goto failed` is a jump that the audit doesn't follow"
+  expect findings(
+    "1 -> 0\nerror goto failed",
+    "inner(vm)",
+    `func inner(vm *VM) { goto failed; failed: }; `,
+  ).contains(missed_pop)
+}
+
+test "deferred code is unchecked if it uses the stack, or stops a panic partway" {
+  expect findings("1 -> 0", `defer vm.reset(); go value.Log(); vm.pop()`, helpers) == "right"
+  expect findings("1 -> 0", `defer vm.pop()`).ends_with("lets other code use the stack")
+  expect findings("1 -> 0\nerror call panic", `guarded(vm)`, helpers)
+    == "1: unchecked: `guarded(vm)` may recover from a panic partway through"
+}
+
+fn audit_of(result: Str, declaration: Str, body: Str) -> Text {
+  source = "package vm; type VM struct\{ stack []int }; const Op = 0; type Thrown struct\{}\n"
+    + "var handlers = map[int]func(*VM) {result}\{Op: func(vm *VM) (r {result}) \{ {body} }}"
+  report_on("stack VM.stack\ndispatch handlers\nerror {declaration}\nOp: 1 -> 0", source)
+}
+
+test "an engine may signal errors by false, or by a type of its own" {
+  expect audit_of("bool", "return false", "return false").ends_with("1 right\n")
+  expect audit_of("bool", "return false", "return true").ends_with("1 wrong\n")
+  expect audit_of("*Thrown", "return *Thrown", "return new(Thrown)").ends_with("1 right\n")
+  expect audit_of("*Thrown", "return *Thrown", "return nil").ends_with("1 wrong\n")
+  expect audit_of("bool", "return false", `defer func() { r = true }(); return false`)
+    .ends_with("1 wrong\n")
+}
