@@ -57,7 +57,9 @@ fn Walker.summarize(edit self, entry: Entry, body: Body, site: Site) -> Frozen<S
   var returns = List<Outcome>()
   for exit in replace(edit @record.exits, []) {
     if exit.way is :returned(values) {
-      returns.push(Outcome { path: Path { ..exit.path, variables: [] }, values })
+      var path = Path { ..exit.path, variables: [] }
+      path.drop_counters(entry.start.cases.last_rounds.size, values)
+      returns.push(Outcome { path, values })
     } else {
       @record.exits.push(exit)
     }

@@ -113,10 +113,11 @@ fn calculate(operator: Operator, left: Value, right: Value, cases: Cases) -> For
     :add => a.plus(b)
     :subtract => a.minus(b)
     :multiply => a.product(b)
-    :shift_left => {
-      places = try (try b.as_constant()).to_int()
-      if 0 <= places < 64 { a.times(whole(1).shl(places)) } else { none }
-    }
+    :shift_left => a.times(try power_of_two(b))
+    :shift_right => a.floor_div(try power_of_two(b))
+    :bit_and => constant((try a.as_constant()).bit_and(try b.as_constant()))
+    :remainder =>
+      constant((try (try a.as_constant()).div_rem_truncated(try b.as_constant())).remainder)
     :divide => {
       // Go rounds toward zero, which is the same as rounding down unless the quotient is negative.
       divisor = try b.as_constant()
@@ -125,6 +126,11 @@ fn calculate(operator: Operator, left: Value, right: Value, cases: Cases) -> For
       if is_exact or cases.where_may_exceed(number(0), quotient) is none { quotient } else { none }
     }
   }
+}
+
+fn power_of_two(exponent: Formula) -> Integer? {
+  places = try (try exponent.as_constant()).to_int()
+  if 0 <= places < 64 { whole(1).shl(places) } else { none }
 }
 
 // The stack's height is taken to fit in 32 bits, but in no fewer.

@@ -44,6 +44,18 @@ pub fn Span.outside(self, inner: Span) -> List<Span> {
   [below, above].filter_map(side => side)
 }
 
+// Cuts the span into pieces, so that each is wholly inside or outside each of the others.
+pub fn Span.cut_at(self, others: [Span]) -> List<Span> {
+  var pieces: List<Span> = [self]
+  for other in others {
+    pieces = pieces.flat_map(
+      piece => [piece.intersect(other)].filter_map(inside => inside) + piece.outside(other)
+    )
+  }
+
+  pieces
+}
+
 pub fn Span.show(self) -> Text {
   if @is_single() { "{@first}" } else { "{@first}..{@last}" }
 }

@@ -26,6 +26,11 @@ test "spans join if they touch" {
   expect span_of(0, 0).join(span_of(2, 5)) is none
 }
 
+test "a span is cut wherever another begins or ends" {
+  pieces = span_of(0, 9).cut_at([span_of(2, 4), span_of(4, 20), span_of(-5, -1)])
+  expect pieces.map(piece => piece.show()).sorted() == ["0..1", "2..3", "4", "5..9"]
+}
+
 fn shown(slope: Int, constant: Int) -> Text { Linear.of(slope, constant).show("n") }
 
 test shown {

@@ -40,8 +40,9 @@ pub fn Value.stored_in(self, variable: Variable) -> Value {
   }
 }
 
-// A condition that could have gone either way, and the way that it went.
-pub data Choice { site: Site, outcome: Bool }
+// A condition that could have gone either way, and the way that it went. One that tests a loop's
+// counter really goes each way only in certain rounds, so the path may not exist.
+pub data Choice { site: Site, outcome: Bool, tests_counter: Bool = false }
 
 pub data Path {
   cases: Cases,
@@ -55,6 +56,13 @@ pub fn Path.value_of(self, variable: VariableId) -> Value {
   value
 }
 
+pub fn Path.has_value(self, variable: VariableId, expected: Value) -> Bool {
+  match (@value_of(variable), expected) {
+    (:number(a), :number(b)) | (:list(a), :list(b)) => @cases.are_equal(a, b)
+    (actual, _) => actual == expected
+  }
+}
+
 pub fn Path.store(edit self, program: Program, variable: VariableId, value: Value) {
   @variables.retain(((id, _)) => id != variable)
   kept = value.stored_in(program.variable(variable))
@@ -65,6 +73,19 @@ pub fn Path.store(edit self, program: Program, variable: VariableId, value: Valu
 // Paths that differ only in variables that are no longer needed can then be merged.
 pub fn Path.forget_after(edit self, program: Program, finished: StatementId) {
   @variables.retain(((id, _)) => program.variable(id).last_use > finished)
+}
+
+// Drops the counters of loops that have ended, unless the path or its `results` still depend on
+// them.
+pub fn Path.drop_counters(edit self, open_loops: Size, results: [Value]) {
+  var needed = max(open_loops, @height.counters.size)
+  for value in @variables.map(((_, value)) => value) + results {
+    if (value.as_number() else value.length()) is some(known) {
+      needed = max(needed, known.counters.size)
+    }
+  }
+
+  @cases.last_rounds.truncate(needed)
 }
 
 // Returns this path for just some of its operands.

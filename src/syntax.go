@@ -398,7 +398,8 @@ func (f *functionTranslator) unary(e *ast.UnaryExpr) Form {
 
 var operators = map[token.Token]Operator{
 	token.ADD: OperatorAdd, token.SUB: OperatorSubtract, token.MUL: OperatorMultiply,
-	token.QUO: OperatorDivide, token.SHL: OperatorShiftLeft,
+	token.QUO: OperatorDivide, token.REM: OperatorRemainder, token.SHL: OperatorShiftLeft,
+	token.SHR: OperatorShiftRight, token.AND: OperatorBitAnd,
 }
 
 var comparisons = map[token.Token]Comparison{
@@ -663,7 +664,7 @@ func (f *functionTranslator) statement(s ast.Stmt) Int {
 		return f.block(s, append(steps, f.emitStatement(s, branch))...)
 	case *ast.LabeledStmt:
 		return f.labeled(s.Stmt, s.Label.Name)
-	case *ast.SwitchStmt, *ast.TypeSwitchStmt:
+	case *ast.SwitchStmt, *ast.TypeSwitchStmt, *ast.ForStmt, *ast.RangeStmt:
 		return f.labeled(s, "")
 	case *ast.BranchStmt:
 		return f.jump(s)
@@ -743,6 +744,10 @@ func (f *functionTranslator) labeled(s ast.Stmt, label string) Int {
 		return f.valueSwitch(s)
 	case *ast.TypeSwitchStmt:
 		return f.typeSwitch(s)
+	case *ast.ForStmt:
+		return f.forLoop(s)
+	case *ast.RangeStmt:
+		return f.rangeLoop(s)
 	}
 
 	// Only a goto can name any other statement.
@@ -763,6 +768,10 @@ func (f *functionTranslator) jump(s *ast.BranchStmt) Int {
 		}
 		if s.Tok == token.BREAK {
 			return f.emitStatement(s, ActionLeave{Int(outer.Pos())})
+		}
+		switch outer.Stmt.(type) {
+		case *ast.ForStmt, *ast.RangeStmt:
+			return f.emitStatement(s, ActionNextRound{Int(outer.Pos())})
 		}
 	}
 	return f.unsupported(s, "a jump to nowhere")
@@ -829,4 +838,76 @@ func fallsThrough(body []ast.Stmt) bool {
 		break
 	}
 	return false
+}
+
+// Loops
+
+// `parts` translates what runs in each round. The variables from before it that it uses are needed
+// until the whole loop has finished.
+func (f *functionTranslator) loop(s ast.Stmt, parts func() (condition, body, post Int)) Int {
+	firstVariable, firstStatement := len(f.program.Variables), len(f.program.Statements)
+	condition, body, post := parts()
+	id := f.emitStatement(s, ActionRepeat{Loop{Int(s.Pos()), condition, body, post}})
+	for _, variable := range f.variables {
+		if variable < firstVariable && f.program.Variables[variable].LastUse >= firstStatement {
+			f.program.Variables[variable].LastUse = id
+		}
+	}
+	return id
+}
+
+func (f *functionTranslator) forLoop(s *ast.ForStmt) Int {
+	steps := f.statements(s.Init)
+	return f.block(s, append(steps, f.loop(s, func() (Int, Int, Int) {
+		condition := f.emit(s, FormFlag{true})
+		if s.Cond != nil {
+			condition = f.expr(s.Cond)
+		}
+		return condition, f.statement(s.Body), f.block(s, f.statements(s.Post)...)
+	}))...)
+}
+
+func (f *functionTranslator) rangeLoop(s *ast.RangeStmt) Int {
+	body := func(key Int) Int {
+		next := ActionAssign{f.exprs(s.Key, s.Value), []Int{key}}
+		return f.block(s, f.emitStatement(s, next), f.statement(s.Body))
+	}
+
+	setup, length, counterType := f.rangeLength(s.X)
+	if counterType == nil {
+		return f.block(s, setup, f.loop(s, func() (Int, Int, Int) {
+			return f.other(s), body(f.other(s)), f.block(s)
+		}))
+	}
+
+	limit, setLimit := f.temporary(s, counterType, length)
+	counter, setCounter := f.temporary(s, counterType, f.number(s, 0))
+	return f.block(s, setup, setLimit, setCounter, f.loop(s, func() (Int, Int, Int) {
+		condition := f.emit(s, FormCompare{ComparisonLess, f.read(s, counter), f.read(s, limit)})
+		round := body(f.read(s, counter))
+		next := f.emit(s, f.binary(token.ADD, f.read(s, counter), f.number(s, 1), counterType))
+		return condition, round, f.assign(s, f.read(s, counter), next)
+	}))
+}
+
+// Returns what runs before a `range` starts, and then its number of rounds, unless the type is nil.
+func (f *functionTranslator) rangeLength(e ast.Expr) (setup, length Int, counterType types.Type) {
+	evaluate := func(parts ...Int) Int { return f.emitStatement(e, ActionEvaluate{f.other(e, parts...)}) }
+	switch over := f.Type(e).Underlying().(type) {
+	case *types.Basic:
+		if kindOf(over) == KindInteger {
+			return f.block(e), f.expr(e), over
+		}
+	case *types.Slice:
+		items, store := f.temporary(e, over, f.expr(e))
+		return store, f.emit(e, FormLength{f.read(e, items)}), types.Typ[types.Int]
+	case *types.Array:
+		if over.Len() >= 0 {
+			return evaluate(f.expr(e)), f.number(e, over.Len()), types.Typ[types.Int]
+		}
+	case *types.Signature:
+		iterator, parts := f.callee(e, nil)
+		return evaluate(append(parts, f.emit(e, FormFunction{iterator}))...), 0, nil
+	}
+	return evaluate(f.expr(e)), 0, nil
 }

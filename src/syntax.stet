@@ -103,7 +103,16 @@ pub fn Form.parts(self) -> List<ExprId> {
   }
 }
 
-pub type Operator = add | subtract | multiply | divide | shift_left
+pub type Operator =
+  | add
+  | subtract
+  | multiply
+  | divide
+  | remainder
+  | shift_left
+  | shift_right
+  | bit_and
+
 pub type Comparison = less | at_most | greater | at_least | equal | unequal
 
 pub data Statement { site: Site, action: Action }
@@ -114,12 +123,17 @@ pub type Action =
   | block(List<StatementId>)
   | branch(condition: ExprId, then: StatementId, otherwise: StatementId)
   | switch(Switch)
-  | leave(Target)  // This is `break`.
+  | repeat(Loop)
+  | next_round(Target)  // This is `continue`.
+  | leave(Target)       // This is `break`.
   | go_to(label: Text)
   | finish(results: List<ExprId>)
 
-// Stands for a statement that `break` can name.
+// Stands for a statement that `break` or `continue` can name.
 pub type Target = distinct Int
+
+// A `range` is written out, with variables of its own.
+pub data Loop { target: Target, condition: ExprId, body: StatementId, post: StatementId }
 
 // A clause that falls through has the next one's code at the end of its body.
 pub data Switch { target: Target, clauses: List<Clause>, otherwise: StatementId }

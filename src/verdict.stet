@@ -67,7 +67,18 @@ fn findings_in(record: Record, instruction: Instruction) -> List<Finding> {
     operands: gap.operands,
   })
 
-  digs + gaps + record.exits.flat_map(exit => wrong_heights(exit, instruction.effect.change()))
+  heights = record.exits.flat_map(exit => wrong_heights(exit, instruction.effect.change()))
+  (digs + gaps + heights).map(finding => doubt(finding))
+}
+
+// A path that may not exist isn't held against the handler, but nor is the handler passed.
+fn doubt(finding: Finding) -> Finding {
+  choice = finding.trail.first_where(each => each.tests_counter) else return finding
+  Finding {
+    problem: :unchecked("depends on a loop's counter, so the loop can't be counted"),
+    site: choice.site,
+    operands: finding.operands,
+  }
 }
 
 fn wrong_heights(exit: Exit, promised: Linear) -> List<Finding> {

@@ -1,21 +1,23 @@
 // Follows every path through a handler, keeping the stack's height as a formula.
-part calls, conditions, expressions, stack
+part calls, conditions, expressions, loops, stack
 
+import big { Integer }
 import ./engine { Assumed, Engine, Handler, Role }
 import ./errors
-import ./formula { Cases, Formula, base, constant, number, operand }
+import ./formula { Cases, Formula, base, constant, counter, number, operand }
 import ./linear { Linear, Span, whole }
 import ./paths { Choice, Outcome, Path, Value, blur, merge }
 import ./promises { Instruction }
 import ./syntax {
-  Body, Comparison, Expr, ExprId, Form, FunctionId, Operator, Site, StatementId, Switch, Target,
+  Body, Comparison, Expr, ExprId, Form, FunctionId, Loop, Operator, Site, StatementId, Switch,
+  Target, VariableId,
 }
 
 // What following some code has found, apart from the paths that run on past its end.
 pub data Record { exits: List<Exit> = [], digs: List<Dig> = [], gaps: List<Gap> = [] }
 
 pub data Exit { way: Way, site: Site, path: Path }
-pub type Way = returned(List<Value>) | panicked | broke(Target)
+pub type Way = returned(List<Value>) | panicked | broke(Target) | continued(Target)
 
 // A use of a value below those that the instruction takes.
 pub data Dig { site: Site, depth: Linear, operands: Span, trail: List<Choice> }
@@ -102,6 +104,8 @@ fn Walker.run(edit self, id: StatementId, take path: Path) -> List<Path> {
       after = @run_all(then, yes) + @run_all(otherwise, no)
     }
     :switch(switch) => after = @run_switch(switch, path)
+    :repeat(cycle) => after = @run_loop(id, cycle, statement.site, path)
+    :next_round(target) => @leave(:continued(target), statement.site, path)
     :leave(target) => @leave(:broke(target), statement.site, path)
     :go_to(label) => {
       // In a helper, it would only end the helper.

@@ -1,0 +1,210 @@
+// Counts loops. The first round suggests how each round changes things, and how many there are.
+// That guess is only used once a round that stands for all of them has borne it out.
+part of walk
+
+// What one round adds to the height, and to each variable that changes steadily or not at all.
+data Steps { height: Integer, variables: List<(VariableId, Integer)> }
+
+// A round that has been followed, but whose findings aren't in the record yet.
+data Trial { ends: List<Path>, record: Record }
+
+// The loop goes on while `margin` isn't negative, and each round takes `stride` from it.
+data Pace { margin: Formula, stride: Integer }
+
+fn Walker.run_loop(
+  edit self,
+  id: StatementId,
+  cycle: Loop,
+  site: Site,
+  take path: Path,
+) -> List<Path> {
+  first = @try_round(cycle, site, path)
+  if first.ends.is_empty() {
+    @keep(first.record)
+  } else {
+    for operands in path.cases.operands.cut_at(first.ends.map(end => end.cases.operands)) {
+      end = first.ends.first_where(each => each.cases.operands.intersect(operands) is not none)
+      @repeat(cycle, site, path.within(operands), end.map(each => each.within(operands)))
+    }
+  }
+
+  var after = @take_exits(:broke(cycle.target))
+  for edit each in after {
+    each.forget_after(@engine.program, id)
+    each.drop_counters(path.cases.last_rounds.size, [])
+  }
+
+  after
+}
+
+// `second` is a path that has come back from the first round, if any does.
+fn Walker.repeat(edit self, cycle: Loop, site: Site, start: Path, second: Path?) {
+  next = second else return @unroll(cycle, site, start, 1)
+  pace = @pace(cycle.condition, start, next)
+  if pace is some(known) and @count(cycle, site, start, next, known) { return }
+  if @settle(cycle, site, start) { return }
+  @unroll(cycle, site, start, pace.map(known => rounds_to_unroll(known, start.cases)) else 0)
+}
+
+// Returns the paths that come back to the loop's head. The others become exits.
+fn Walker.round(edit self, cycle: Loop, site: Site, take path: Path) -> List<Path> {
+  Branches { yes, no } = @decide(cycle.condition, path)
+  for finished in take no { @leave(:broke(cycle.target), site, finished) }
+  ends = @run_all(cycle.body, yes) + @take_exits(:continued(cycle.target))
+  @run_all(cycle.post, ends)
+}
+
+fn Walker.try_round(edit self, cycle: Loop, site: Site, take path: Path) -> Trial {
+  kept = replace(edit @record, Record {})
+  ends = @round(cycle, site, path)
+  Trial { ends, record: replace(edit @record, kept) }
+}
+
+fn Walker.keep(edit self, take found: Record) {
+  @record.exits.append(found.exits)
+  @record.digs.append(found.digs)
+  @record.gaps.append(found.gaps)
+}
+
+fn Walker.pace(edit self, condition: ExprId, start: Path, next: Path) -> Pace? {
+  engine = @engine
+  match engine.program.expr(condition).form {
+    :both(left, right) => @pace(left, start, next) else @pace(right, start, next)
+    :compare(comparison, left, right) => {
+      before = try @distance(left, right, start)
+      stride = try before.minus(try @distance(left, right, next)).as_constant()
+      if stride.is_zero() or not before.base.is_zero() { return none }
+      slack = number(if comparison is :at_most | :at_least { 0 } else { 1 })
+      Pace { margin: before.times(whole(stride.sign())).minus(slack), stride: stride.abs() }
+    }
+    else => none
+  }
+}
+
+fn Walker.distance(edit self, left: ExprId, right: ExprId, path: Path) -> Formula? {
+  kept = replace(edit @record, Record {})
+  outcomes = @evaluate_all([left, right], path)
+  @record = kept
+  [:number(low), :number(high)] = (try outcomes.first()).values else return none
+  high.minus(low)
+}
+
+// Follows all the rounds at once, with a counter for how many have passed. Returns false, and
+// records nothing, if the loop doesn't turn out to be that regular.
+fn Walker.count(edit self, cycle: Loop, site: Site, start: Path, next: Path, pace: Pace) -> Bool {
+  last = pace.margin.floor_div(pace.stride) else return false
+  if start.cases.where_may_exceed(number(0), last) is not none { return false }
+
+  var steps = steps_between(start, next) else return false
+  var counting = start
+  counting.cases.last_rounds.push(last)
+  passed = counter(start.cases.last_rounds.size)
+  rounds = @bear_out(cycle, site, counting, passed, edit steps) else return false
+
+  // If a round may leave because of the counter's value, the loop may never get to its end.
+  var finish = advance(start, steps, last.plus(number(1)))
+  for exit in rounds.exits {
+    finish.trail = followed_by(finish.trail, exit.path.trail.filter(choice => choice.tests_counter))
+  }
+
+  closing = @try_round(cycle, site, finish)
+  if not closing.ends.is_empty() { return false }
+  @keep(rounds)
+  @keep(closing.record)
+  true
+}
+
+// A loop needs no count if every round leaves the height as it was.
+fn Walker.settle(edit self, cycle: Loop, site: Site, start: Path) -> Bool {
+  var steps = Steps {
+    height: whole(0),
+    variables: start.variables.map(((id, _)) => (id, whole(0))),
+  }
+
+  @keep(@bear_out(cycle, site, start, number(0), edit steps) else return false)
+  true
+}
+
+// The inductive step: if `passed` rounds have each taken these steps, so does the next. A variable
+// that doesn't is dropped, and so becomes unknown. Returns what that round found, or none if the
+// height doesn't keep to its step.
+fn Walker.bear_out(
+  edit self,
+  cycle: Loop,
+  site: Site,
+  start: Path,
+  passed: Formula,
+  edit steps: Steps,
+) -> Record? {
+  loop {
+    trial = @try_round(cycle, site, advance(start, steps, passed))
+    expected = advance(start, steps, passed.plus(number(1)))
+    if trial.ends.any(end => not end.cases.are_equal(end.height, expected.height)) { return none }
+
+    guessed = steps.variables.size
+    steps.variables.retain(
+      ((id, _)) => trial.ends.all(end => end.has_value(id, expected.value_of(id)))
+    )
+    if steps.variables.size == guessed { return trial.record }
+  }
+}
+
+fn steps_between(start: Path, next: Path) -> Steps? {
+  Steps {
+    height: try next.height.minus(start.height).as_constant(),
+    variables: start.variables.filter_map(
+      ((id, value)) => (id, try step_of(value, next.value_of(id)))
+    ),
+  }
+}
+
+fn step_of(before: Value, after: Value) -> Integer? {
+  match (before, after) {
+    (:number(a), :number(b)) | (:list(a), :list(b)) => b.minus(a).as_constant()
+    else => if before == after { whole(0) } else { none }
+  }
+}
+
+// Returns how things stand after this many rounds.
+fn advance(start: Path, steps: Steps, rounds: Formula) -> Path {
+  variables = steps.variables.map(
+    ((id, step)) => (
+      id,
+      match start.value_of(id) {
+        :number(n) => Value.number(n.plus(rounds.times(step)))
+        :list(length) => :list(length.plus(rounds.times(step)))
+        steady => steady
+      },
+    )
+  )
+  Path { ..start, height: start.height.plus(rounds.times(steps.height)), variables }
+}
+
+const max_unrolled_rounds = 256
+
+// A loop of fixed length is followed to its end. Any other is followed just far enough to show the
+// mistakes that it makes when it runs once.
+fn rounds_to_unroll(pace: Pace, cases: Cases) -> Int {
+  for rounds in 2..=max_unrolled_rounds + 1 {
+    spent = constant(pace.stride.mul_int(rounds - 1))
+    if cases.where_may_reach(pace.margin, spent) is none { return rounds }
+    if pace.margin.as_constant() is none and not cases.operands.is_single() { break }
+  }
+
+  2
+}
+
+// Follows the rounds one by one. A path that's still in the loop after that is a gap.
+fn Walker.unroll(edit self, cycle: Loop, site: Site, start: Path, rounds: Int) {
+  var paths: List<Path> = [start]
+  for _ in 0..rounds {
+    var ends = List<Outcome>()
+    for path in take paths {
+      ends.append(@round(cycle, site, path).map(end => Outcome { path: end }))
+    }
+
+    paths = @thin_out(ends, site).map(outcome => outcome.path)
+  }
+
+  for path in paths { @give_up(site, path, "is a loop that can't be counted") }
+}

@@ -1,0 +1,118 @@
+import ./audits { findings }
+
+const helpers = `
+  func (vm *VM) popAll(count int) (all []value.Value) {
+    for len(all) < count { all = append(all, vm.pop()) }
+    return all
+  }
+  `
+
+test "a counted loop becomes a formula in the operand" {
+  (takes, leaves, body) = each(
+    ("n", "0", `for i := 0; i < n; i++ { vm.pop() }`),
+    ("n + 1", "0", `for i := n; i >= 0; i-- { vm.pop() }`),
+    ("n", "0", `for n > 0 { vm.pop(); n-- }`),
+    ("n", "0", `for left := uint8(n); left != 0; left-- { vm.pop() }`),
+    ("2*n", "n", `for range n { vm.pop(); vm.pop() }; for i := 1; n >= i; i++ { vm.push(nil) }`),
+    ("n", "0", `for i := 0; i < 2*n; i += 2 { vm.pop() }`),
+    ("n + 1", "1", `for range n { vm.pop(); vm.pop(); vm.push(nil) }`),
+    ("n", "0", `for floor := len(vm.stack) - n; len(vm.stack) > floor; { vm.pop() }`),
+    ("n", "0", `args := make([]value.Value, n); for i := range args { args[i] = vm.pop() }`),
+    ("n", "n", `for _, v := range vm.popAll(n) { vm.push(v) }`),
+    ("3*n", "0", `for range n { for range [3]int{} { vm.pop() } }`),
+    ("3*n", "0", `for range 3 { vm.popAll(n) }`),
+    ("1000000", "0", `for range 1_000_000 { vm.pop() }`),
+    (
+      "n",
+      "0",
+      `for i := range n { if i > 0 { vm.pc++ }; if vm.sp > 0 { vm.pop(); continue }; vm.pop() }`,
+    ),
+    ("n", "0", `i := 0; for ; i < n && vm.pc > 0; i++ { vm.pop() }; for ; i < n; i++ { vm.pop() }`),
+    ("n", "0", `rows: for range n { for range 9 { vm.pop(); continue rows } }`),
+    ("2", "0", `for i := range 4 { if i%2 == 0 { vm.pop() } }`),
+  )
+  expect findings("{takes} -> {leaves}", body, helpers) == "right"
+  expect findings("{takes} -> {leaves} + 1", body, helpers).contains("wrong height")
+}
+
+test "a loop that's one round short is right only when it doesn't run" {
+  expect findings("n -> 0", `for i := 1; i < n; i++ { vm.pop() }`)
+    == "1: wrong height: changes it by 1 - n, but `n -> 0` promises -n\n  when n is 1..255"
+}
+
+test "a mistake that's the same whether or not a loop runs is reported once" {
+  expect findings("n -> 1", `for range n { vm.pop() }`)
+    == "1: wrong height: changes it by -n, but `n -> 1` promises 1 - n"
+}
+
+test "the deepest round of a loop counts, whichever it is" {
+  body = each(
+    `for i := 0; i <= n; i++ { vm.peek(i) }`,
+    `for i := 0; i <= n; i++ { vm.peek(n - i) }`,
+    `for i := 0; i <= n; i++ { for j := 0; j <= i; j++ { vm.peek(j) } }`,
+  )
+  expect findings("n + 1 -> n + 1", body) == "right"
+  expect findings("n -> n", body) == "1: too deep: reaches down n + 1, but `n -> n` takes only n"
+}
+
+test "leaving a loop early is a path like any other" {
+  body = `for range n { if err := value.Check(vm.pop()); err != nil { return err } }`
+  expect findings("n -> 0\nerror return error", body) == "right"
+  expect findings("n -> 0", `for range n { vm.pop(); if vm.pc > 0 { break } }`) == """
+    1: wrong height: changes it by -1, but `n -> 0` promises -n
+      when n is 2..255
+      1: `vm.pc > 0` is true
+    """
+}
+
+test "a loop whose rounds differ is wrong where that's plain, and unchecked beyond" {
+  expect findings("n -> 0", "for range n \{\nif vm.pc > 0 \{ continue }; vm.pop() }") == """
+    1: unchecked: `for range n` is a loop that can't be counted
+      when n is 2..255
+    2: wrong height: changes it by 0, but `n -> 0` promises -n
+      when n is 1
+      2: `vm.pc > 0` is true
+    """
+}
+
+test "a loop that can't be counted is unchecked" {
+  body = each(
+    `for vm.pc > 0 { vm.pop() }`,
+    `for { if vm.pop() == nil { break } }`,
+    `for range value.Keys() { vm.push(nil) }`,
+    `for range "text" { vm.pop() }`,
+    `for len(vm.stack) > 0 { vm.pop() }`,
+    `for i := 0; i < n; i++ { vm.pop(); func() { i = vm.pc }() }`,
+    `for i := 0; i < vm.pc; i++ { vm.pop() }`,
+  )
+  found = findings("n -> 0", body)
+  expect found.contains("is a loop that can't be counted") and not found.contains("wrong")
+}
+
+test "so is one whose count isn't a whole-number formula for every operand" {
+  body = each(
+    `for i := 0; i < n; i += 2 { vm.pop() }`,
+    `for range n { for range n { vm.pop() } }`,
+    `for i := range n { for range i { vm.pop() } }`,
+    `for i := uint8(0); i <= uint8(n); i++ { vm.pop() }`,
+    `for i := 1; i != n; i++ { vm.pop() }`,
+  )
+  expect findings("n -> 0", body).contains("is a loop that can't be counted")
+}
+
+test "a loop needs no count if its rounds keep the height, but they may still dig" {
+  expect findings("0 -> 0", `for p := vm; p != nil; p = p.parent { vm.pc++ }`) == "right"
+  expect findings("1 -> 1", `for vm.pc > 0 { vm.push(vm.pop()) }`) == "right"
+  expect findings("0 -> 0", `for vm.pc > 0 { vm.push(vm.pop()) }`).starts_with("1: too deep")
+  expect findings("1 -> 1", `for i := 0; vm.pc > 0; i++ { vm.peek(i) }`).contains("unchecked")
+}
+
+test "a disagreement that may be ruled out by the counter's value is only unchecked" {
+  body = each(
+    `for i := range n + 1 { if i == n { break }; vm.pop() }`,
+    `for i := range n + 1 { if i > 0 { vm.peek(n - i) } }; for range n { vm.pop() }`,
+  )
+  found = findings("n -> 0", body)
+  expect found.lines()
+    .all(line => line.contains("depends on a loop's counter") or line.starts_with("  when"))
+}
