@@ -1,11 +1,8 @@
-// Matches the names in the table with the Go source, and finds each instruction's handler.
+// Matches the names in the table with the Go source, and works out which functions matter.
+import ./handlers { Handler }
 import ./linear { Linear }
 import ./promises { Assumption, Effect, GoName, Table, TableError }
-import ./syntax { Body, Function, FunctionId, Program, Site }
-
-pub data Handler { instruction: Text, site: Site, code: Code }
-
-pub type Code = function(FunctionId) | computed
+import ./syntax { Body, Function, FunctionId, Program }
 
 pub type Engine {
   pub readonly program: Program,
@@ -30,9 +27,10 @@ pub fn Engine.new(take program: Program, take promises: Table) -> Engine {
     }
   }
 
-  handlers = find_handlers(program, promises)
+  found = handlers.find(program, promises)
+    else fail not_found(promises.dispatch, "list of handlers or function with a switch")
   assumed = Map.of_pairs(promises.assumptions.flat_map(each => find_assumed(program, each)))
-  var engine = Engine { program, promises, handlers, assumed }
+  var engine = Engine { program, promises, handlers: found, assumed }
   engine.stack_users = engine.leading_to((id, function) => engine.uses_stack_itself(id, function))
   engine.panickers =
     engine.leading_to((id, _) => engine.is_panic(id) and not engine.is_error_call(id))
@@ -158,16 +156,4 @@ fn not_found(name: GoName, kind: Str) -> TableError {
 
 fn require_field(program: Program, name: GoName) {
   if not program.fields.has(name.text) { fail not_found(name, "field") }
-}
-
-fn find_handlers(program: Program, promises: Table) -> List<Handler> {
-  name = promises.dispatch
-  registry = program.registries.first_where(each => each.name == name.text)
-    else fail not_found(name, "list of handlers")
-
-  registry.entries.map(entry => Handler {
-    instruction: entry.key,
-    site: entry.site,
-    code: if entry.function is some(function) { :function(function) } else { :computed },
-  })
 }

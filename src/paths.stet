@@ -49,6 +49,7 @@ pub data Path {
   height: Formula,
   variables: List<(VariableId, Value)> = [],  // Those that are known, in order of their ids.
   trail: List<Choice> = [],
+  is_dispatched: Bool = true,  // This is false in the code before the dispatch switch.
 }
 
 pub fn Path.value_of(self, variable: VariableId) -> Value {

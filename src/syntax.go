@@ -779,15 +779,20 @@ func (f *functionTranslator) jump(s *ast.BranchStmt) Int {
 
 func (f *functionTranslator) valueSwitch(s *ast.SwitchStmt) Int {
 	steps := f.statements(s.Init)
-	test := f.expr
-	if name, isName := ast.Unparen(s.Tag).(*ast.Ident); isName {
-		test = func(label ast.Expr) Int { return f.equals(f.expr(name), label) }
-	} else if s.Tag != nil {
-		tag, store := f.temporary(s.Tag, f.Type(s.Tag), f.expr(s.Tag))
-		add(&steps, store)
-		test = func(label ast.Expr) Int { return f.equals(f.read(label, tag), label) }
+	if s.Tag == nil {
+		return f.block(s, append(steps, f.clauses(s, s.Body, nil, f.expr))...)
 	}
-	return f.block(s, append(steps, f.clauses(s, s.Body, test))...)
+
+	tag := f.expr(s.Tag)
+	test := func(label ast.Expr) Int { return f.equals(f.expr(s.Tag), label) }
+	if _, isName := ast.Unparen(s.Tag).(*ast.Ident); !isName {
+		value, store := f.temporary(s.Tag, f.Type(s.Tag), tag)
+		add(&steps, store)
+		test = func(label ast.Expr) Int { return f.equals(f.read(label, value), label) }
+	}
+	id := f.clauses(s, s.Body, &tag, test)
+	add(&f.body.Dispatchers, Dispatcher{Switch: id})
+	return f.block(s, append(steps, id)...)
 }
 
 func (f *functionTranslator) equals(tag Int, label ast.Expr) Int {
@@ -797,22 +802,26 @@ func (f *functionTranslator) equals(tag Int, label ast.Expr) Int {
 func (f *functionTranslator) typeSwitch(s *ast.TypeSwitchStmt) Int {
 	steps := f.statements(s.Init, s.Assign)
 	anyType := func(label ast.Expr) Int { return f.other(label) }
-	return f.block(s, append(steps, f.clauses(s, s.Body, anyType))...)
+	return f.block(s, append(steps, f.clauses(s, s.Body, nil, anyType))...)
 }
 
 // All the labels come before any of the bodies, as they do when the switch runs.
-func (f *functionTranslator) clauses(s ast.Stmt, block *ast.BlockStmt, test func(ast.Expr) Int) Int {
+func (f *functionTranslator) clauses(s ast.Stmt, block *ast.BlockStmt, tag *Int, test func(ast.Expr) Int) Int {
 	clauses := make([]Clause, len(block.List))
 	for i, clause := range block.List {
 		for _, label := range clause.(*ast.CaseClause).List {
-			add(&clauses[i].Labels, Label{Test: test(label)})
+			translated := Label{Test: test(label)}
+			if name := f.ConstantName(label); name != "" {
+				translated.Name = &name
+			}
+			add(&clauses[i].Labels, translated)
 		}
 	}
 	for i, clause := range block.List {
 		clauses[i].Body = f.block(clause, f.statements(clause.(*ast.CaseClause).Body...)...)
 	}
 
-	action := Switch{Target: Int(s.Pos()), Otherwise: f.block(s)}
+	action := Switch{Target: Int(s.Pos()), Tag: tag, Otherwise: f.block(s)}
 	for i, clause := range slices.Backward(block.List) {
 		if i+1 < len(clauses) && fallsThrough(clause.(*ast.CaseClause).Body) {
 			clauses[i].Body = f.block(clause, clauses[i].Body, clauses[i+1].Body)
@@ -851,6 +860,11 @@ func (f *functionTranslator) loop(s ast.Stmt, parts func() (condition, body, pos
 	for _, variable := range f.variables {
 		if variable < firstVariable && f.program.Variables[variable].LastUse >= firstStatement {
 			f.program.Variables[variable].LastUse = id
+		}
+	}
+	for i, inner := range f.body.Dispatchers {
+		if inner.Switch >= firstStatement && inner.EnclosingLoop == nil {
+			f.body.Dispatchers[i].EnclosingLoop = &id
 		}
 	}
 	return id

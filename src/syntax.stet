@@ -48,7 +48,11 @@ pub data Body {
   results: List<VariableId>,
   block: StatementId,
   deferred: List<FunctionId>,
+  dispatchers: List<Dispatcher>,
 }
+
+// A switch on a value, which may be the one that picks an instruction's handler.
+pub data Dispatcher { switch: StatementId, enclosing_loop: StatementId? }
 
 // A function's own variable. Nothing needs its value once the statement `last_use` has finished.
 pub data Variable { kind: Kind, type_name: Text, last_use: StatementId }
@@ -136,9 +140,9 @@ pub type Target = distinct Int
 pub data Loop { target: Target, condition: ExprId, body: StatementId, post: StatementId }
 
 // A clause that falls through has the next one's code at the end of its body.
-pub data Switch { target: Target, clauses: List<Clause>, otherwise: StatementId }
+pub data Switch { target: Target, tag: ExprId?, clauses: List<Clause>, otherwise: StatementId }
 pub data Clause { labels: List<Label>, body: StatementId }
-pub data Label { test: ExprId }
+pub data Label { test: ExprId, name: Text? }  // Only a constant has a name.
 
 // A package-level array, slice or map whose keys are named constants.
 pub data Registry { name: Text, entries: List<Entry> }

@@ -1,7 +1,8 @@
 // Gives each instruction its verdict.
 import ./compare
-import ./engine { Engine, Handler }
+import ./engine { Engine }
 import ./formula { base }
+import ./handlers { Handler }
 import ./linear { Linear, Span }
 import ./paths { Choice }
 import ./promises { Instruction }
@@ -47,10 +48,9 @@ pub fn audit(engine: Engine) -> Audit {
 }
 
 fn judge(engine: Engine, instruction: Instruction, edit walker: Walker) -> Verdict {
-  handlers = engine.handlers.filter(handler => handler.instruction == instruction.name)
-  findings =
-    handlers.flat_map(handler => findings_in(walker.follow(handler, instruction), instruction))
-  Verdict { instruction, has_handler: not handlers.is_empty(), findings: tidy(findings) }
+  own = engine.handlers.filter(handler => handler.instruction == instruction.name)
+  findings = own.flat_map(handler => findings_in(walker.follow(handler, instruction), instruction))
+  Verdict { instruction, has_handler: not own.is_empty(), findings: tidy(findings) }
 }
 
 fn findings_in(record: Record, instruction: Instruction) -> List<Finding> {

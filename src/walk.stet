@@ -1,10 +1,11 @@
 // Follows every path through a handler, keeping the stack's height as a formula.
-part calls, conditions, expressions, loops, stack
+part calls, conditions, dispatch, expressions, loops, stack
 
 import big { Integer }
-import ./engine { Assumed, Engine, Handler, Role }
+import ./engine { Assumed, Engine, Role }
 import ./errors
 import ./formula { Cases, Formula, base, constant, counter, number, operand }
+import ./handlers { ClauseCode, Handler }
 import ./linear { Linear, Span, whole }
 import ./paths { Choice, Outcome, Path, Value, blur, merge }
 import ./promises { Instruction }
@@ -30,47 +31,11 @@ pub type Walker {
   engine: read Engine,
   record: Record = Record {},
   summaries: Map<Entry, Frozen<Summary>> = Map(),
-  active: Set<FunctionId> = Set(),  // The helpers that are being summarized.
+  active: Set<FunctionId> = Set(),  // The handler, and the helpers that are being summarized.
+  clause: ClauseCode? = none,       // The handler, if it's a clause of the dispatch switch.
 }
 
 pub fn Walker.new(engine: Engine) -> Walker { Walker { engine } }
-
-// Every path through the handler is in the result, as an exit or a gap, unless the table excuses
-// it.
-pub fn Walker.follow(edit self, handler: Handler, instruction: Instruction) -> Record {
-  cases = Cases { operands: instruction.operands, least_base: instruction.effect.takes }
-  start = Path { cases, height: base() }
-  match handler.code {
-    :computed => @give_up(handler.site, start, "has a handler that's computed at run time")
-    :function(function) => {
-      body = @engine.body(function)
-      _ = @run(body.block, @enter(body, start))
-      @record.exits.retain(exit => not is_excused(@engine, body, exit))
-    }
-  }
-
-  replace(edit @record, Record {})
-}
-
-fn is_excused(engine: Engine, handler: Body, exit: Exit) -> Bool {
-  :returned([.., last]) = exit.way else return false
-  result_type = engine.program.variable(handler.results[handler.results.size - 1]).type_name
-  errors.is_excused(engine.promises.errors, result_type, last)
-}
-
-// Gives a handler its machine and its operand.
-fn Walker.enter(self, body: Body, take path: Path) -> Path {
-  program = @engine.program
-  machine = body.parameters.first_where(id => @engine.is_machine(program.variable(id).type_name))
-  if machine is some(id) { path.store(program, id, :machine) }
-  if @engine.promises.operand is some(:parameter)
-      and body.parameters.last() is some(last)
-      and program.variable(last).kind is :integer {
-    path.store(program, last, :number(operand()))
-  }
-
-  path
-}
 
 fn Walker.give_up(edit self, site: Site, path: Path, reason: Str) {
   @record.gaps.push(Gap { site, reason, operands: path.cases.operands })
@@ -89,7 +54,7 @@ fn merge_paths(take paths: List<Path>) -> List<Path> {
 fn Walker.run(edit self, id: StatementId, take path: Path) -> List<Path> {
   engine = @engine
   statement = engine.program.statement(id)
-  trail = copy path.trail
+  (trail, was_dispatched) = (copy path.trail, path.is_dispatched)
   exits_before = @record.exits.size
   var after = List<Path>()
   match statement.action {
@@ -103,13 +68,16 @@ fn Walker.run(edit self, id: StatementId, take path: Path) -> List<Path> {
       Branches { yes, no } = @decide(condition, path)
       after = @run_all(then, yes) + @run_all(otherwise, no)
     }
-    :switch(switch) => after = @run_switch(switch, path)
+    :switch(switch) => after = match copy @clause {
+      some(clause) if clause.dispatcher.switch == id => @dispatch(switch, clause, path)
+      else => @run_switch(switch, path)
+    }
     :repeat(cycle) => after = @run_loop(id, cycle, statement.site, path)
     :next_round(target) => @leave(:continued(target), statement.site, path)
     :leave(target) => @leave(:broke(target), statement.site, path)
     :go_to(label) => {
       // In a helper, it would only end the helper.
-      is_error = @active.is_empty() and engine.promises.errors.has(:going_to(label))
+      is_error = @is_in_handler() and engine.promises.errors.has(:going_to(label))
       if not is_error {
         @give_up(statement.site, path, "is a jump that the audit doesn't follow")
       }
@@ -123,7 +91,10 @@ fn Walker.run(edit self, id: StatementId, take path: Path) -> List<Path> {
   after = merge_paths(after)
 
   // If all the paths through a statement come out as one, it doesn't matter which was taken.
-  if after.size == 1 and @record.exits.size == exits_before { after[0].trail = trail }
+  if after is [one] and one.is_dispatched == was_dispatched and @record.exits.size == exits_before {
+    after[0].trail = trail
+  }
+
   after
 }
 

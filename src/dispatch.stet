@@ -1,0 +1,77 @@
+// Enters a handler, and collects its exits. A clause of the dispatch switch is followed along with
+// the code around it, for one round of the interpreter's loop.
+part of walk
+
+// Every path through the handler is in the result, as an exit or a gap, unless the table excuses
+// it.
+pub fn Walker.follow(edit self, handler: Handler, instruction: Instruction) -> Record {
+  cases = Cases { operands: instruction.operands, least_base: instruction.effect.takes }
+  start = Path { cases, height: base() }
+  match handler.code {
+    :computed => @give_up(handler.site, start, "has a handler that's computed at run time")
+    :function(function) => @follow_function(function, none, handler.site, start)
+    :clause(clause) => @follow_function(clause.function, clause, handler.site, start)
+  }
+
+  replace(edit @record, Record {})
+}
+
+fn Walker.follow_function(
+  edit self,
+  function: FunctionId,
+  clause: ClauseCode?,
+  site: Site,
+  take start: Path,
+) {
+  engine = @engine
+  body = engine.body(function)
+  @clause = clause
+  @active.add(function)
+  start.is_dispatched = clause is none
+  entered = @enter(body, start)
+  if clause?.dispatcher.enclosing_loop is some(id) {
+    :repeat(cycle) = engine.program.statement(id).action else panic("a dispatcher's loop is a loop")
+    for end in @round(cycle, site, entered) { @leave(:continued(cycle.target), site, end) }
+  } else {
+    _ = @run(body.block, entered)
+  }
+
+  _ = @active.swap_remove(function)
+  @record.exits.retain(exit => exit.path.is_dispatched and not is_excused(engine, body, exit))
+}
+
+fn Walker.is_in_handler(self) -> Bool { @active.size == 1 }
+
+fn is_excused(engine: Engine, handler: Body, exit: Exit) -> Bool {
+  :returned([.., last]) = exit.way else return false
+  result_type = engine.program.variable(handler.results[handler.results.size - 1]).type_name
+  errors.is_excused(engine.promises.errors, result_type, last)
+}
+
+// Gives a handler its machine and its operand.
+fn Walker.enter(self, body: Body, take path: Path) -> Path {
+  program = @engine.program
+  machine = body.parameters.first_where(id => @engine.is_machine(program.variable(id).type_name))
+  if machine is some(id) { path.store(program, id, :machine) }
+  if @engine.promises.operand is some(:parameter)
+      and body.parameters.last() is some(last)
+      and program.variable(last).kind is :integer {
+    path.store(program, last, :number(operand()))
+  }
+
+  path
+}
+
+// Takes the clause that's being audited, whose opcode is known from here on.
+fn Walker.dispatch(edit self, switch: Switch, clause: ClauseCode, take path: Path) -> List<Path> {
+  program = @engine.program
+  path.is_dispatched = true
+  if path.height == base() { path.trail = [] }
+  if (switch.tag, clause.opcode) is (some(tag), some(opcode)) {
+    if program.expr(tag).form is :variable(variable) {
+      path.store(program, variable, :number(constant(opcode)))
+    }
+  }
+
+  @run(clause.body, path) + @take_exits(:broke(switch.target))
+}

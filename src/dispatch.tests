@@ -1,0 +1,91 @@
+import ./audits { report_on }
+
+const declarations = `
+  type VM struct { stack []int; code []Op; pc int }
+  type Op byte
+  const (OpAdd Op = iota; OpSub; OpNeg; OpHalt; OpJump)
+  func (vm *VM) push(v int) { vm.stack = append(vm.stack, v) }
+  func (vm *VM) pop() (v int) { k := len(vm.stack) - 1; v, vm.stack = vm.stack[k], vm.stack[:k]; return }
+  `
+
+fn audit(rows: Str, run: Str) -> Text {
+  report_on("stack VM.stack\ndispatch VM.run\n{rows}", "package vm; {run}\n{declarations}")
+}
+
+const interpreter = `
+  func (vm *VM) run() error {
+    vm.push(0)
+  running:
+    for vm.pc < len(vm.code) {
+      op := vm.code[vm.pc]
+      if op > OpJump { return nil }
+      var err error
+      switch op {
+      case OpAdd, OpSub:
+        b, a := vm.pop(), vm.pop()
+        switch op {
+        case OpAdd: vm.push(a + b)
+        case OpSub: vm.push(a - b)
+        }
+      case OpNeg:
+        v := vm.pop()
+        if v == 0 { err = errZero; break }
+        vm.push(-v)
+      case OpJump:
+        if vm.pop() == 0 { continue }
+      case OpHalt:
+        break running
+      default:
+        vm.pop()
+      }
+      if err != nil { return err }
+    }
+    vm.pop()
+    return nil
+  }
+  var errZero error = &struct{ error }{}
+  `
+
+const promised = "OpAdd: 2 -> 1\nOpSub: 2 -> 1\nOpNeg: 1 -> 1\nOpHalt: 0 -> 0\n"
+
+test "each clause of the dispatch switch is a handler, along with the rest of its round" {
+  expect audit("error return error\n{promised}OpJump: 1 -> 0", interpreter)
+    == "5 instructions: 5 right\n"
+}
+
+test "leaving by continue or by a later return counts, and default handles nothing" {
+  expect audit("{promised}OpJump: 1 -> 1\nOpMul: 2 -> 1", interpreter) == """
+    vm.go:26: OpNeg: wrong height: changes it by -1, but `1 -> 1` promises 0
+      vm.go:17: `v == 0` is true
+    vm.go:19: OpJump: wrong height: changes it by -1, but `1 -> 1` promises 0
+    ops:8: OpMul: no handler
+    6 instructions: 3 right, 2 wrong, 1 without a handler
+
+    """
+}
+
+test "the choices that lead to the switch are left out of the report" {
+  expect audit("OpAdd: 2 -> 2", interpreter).lines()[..2] == [
+    "vm.go:9: OpAdd: wrong height: changes it by -1, but `2 -> 2` promises 0",
+    "vm.go:9: OpSub: not in the table",
+  ]
+}
+
+test "code around the switch counts for every instruction" {
+  step = `func (vm *VM) run(op Op) { top := vm.pop(); switch op { case OpNeg: top = -top }; vm.push(top) }`
+  expect audit("OpNeg: 1 -> 1", step) == "1 instruction: 1 right\n"
+  expect audit("OpNeg: 0 -> 0", step).contains("too deep")
+}
+
+test "a handler that runs the interpreter again is unchecked" {
+  step = `func (vm *VM) run() { for _, op := range vm.code { switch op { case OpNeg: vm.pop(); vm.run() } } }`
+  expect audit("OpNeg: 1 -> 0", step).contains("`vm.run()` is recursive, and uses the stack")
+}
+
+test "a handler that's computed is unchecked" {
+  source =
+    `package vm; type VM struct{ stack []int }; var ops = map[int]func(){code.OpAdd: binary(1)}`
+  expect report_on("stack VM.stack\ndispatch ops\nOpAdd: 2 -> 1", source).starts_with(
+    "vm.go:1: OpAdd: unchecked: `code.OpAdd` has a handler that's computed at run time"
+  )
+}
