@@ -16,6 +16,7 @@ fn Walker.call(
 ) -> List<Outcome> {
   engine = @engine
   if engine.is_error_call(id) { return [] }
+  if engine.is_fetch(id) { return fetch_operand(path) }
   if engine.is_panic(id) {
     @leave(:panicked, site, path)
     return []

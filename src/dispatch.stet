@@ -26,8 +26,10 @@ fn Walker.follow_function(
   engine = @engine
   body = engine.body(function)
   @clause = clause
+  @pin = find_pin(engine, body, clause)
   @active.add(function)
   start.is_dispatched = clause is none
+  start.may_fetch = clause is none and engine.fetches_operands()
   entered = @enter(body, start)
   if clause?.dispatcher.enclosing_loop is some(id) {
     :repeat(cycle) = engine.program.statement(id).action else panic("a dispatcher's loop is a loop")
@@ -53,11 +55,7 @@ fn Walker.enter(self, body: Body, take path: Path) -> Path {
   program = @engine.program
   machine = body.parameters.first_where(id => @engine.is_machine(program.variable(id).type_name))
   if machine is some(id) { path.store(program, id, :machine) }
-  if @engine.promises.operand is some(:parameter)
-      and body.parameters.last() is some(last)
-      and program.variable(last).kind is :integer {
-    path.store(program, last, :number(operand()))
-  }
+  if @pin is some(pin) { path.store(program, pin.variable, pin.value) }
 
   path
 }
@@ -66,10 +64,14 @@ fn Walker.enter(self, body: Body, take path: Path) -> Path {
 fn Walker.dispatch(edit self, switch: Switch, clause: ClauseCode, take path: Path) -> List<Path> {
   program = @engine.program
   path.is_dispatched = true
+  path.may_fetch = @engine.fetches_operands()
   if path.height == base() { path.trail = [] }
   if (switch.tag, clause.opcode) is (some(tag), some(opcode)) {
     if program.expr(tag).form is :variable(variable) {
       path.store(program, variable, :number(constant(opcode)))
+    } else if opcode_field(program, clause) is some((variable, field))
+        and path.value_of(variable) is :instruction(_) {
+      path.store(program, variable, :instruction(Opcode { field, value: opcode }))
     }
   }
 

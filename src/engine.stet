@@ -27,6 +27,14 @@ pub fn Engine.new(take program: Program, take promises: Table) -> Engine {
     }
   }
 
+  match promises.operand {
+    some(:field(field)) => require_field(program, field)
+    some(:call(fetch)) => if not program.functions.any(function => function.name == fetch.text) {
+      fail not_found(fetch, "function")
+    }
+    some(:parameter | :variable(_)) | none => {}
+  }
+
   found = handlers.find(program, promises)
     else fail not_found(promises.dispatch, "list of handlers or function with a switch")
   assumed = Map.of_pairs(promises.assumptions.flat_map(each => find_assumed(program, each)))
@@ -70,11 +78,12 @@ fn find_assumed(program: Program, assumption: Assumption) -> List<(FunctionId, A
   found
 }
 
-// Says whether a function may use the stack, itself or through any other.
+// Says whether a function may use the stack or the operand, itself or through any other.
 pub fn Engine.uses_stack(self, function: FunctionId) -> Bool { @stack_users.has(function) }
 
 fn Engine.uses_stack_itself(self, id: FunctionId, function: Function) -> Bool {
   if @is_error_call(id) { return false }
+  if @is_fetch(id) { return true }
   if @assumed.get(id) is some(assumed) { return assumed.uses_stack() }
   function.fields.any(field => @role_of(field) is not none)
     or function.exported_types.any(type_name => @is_machine(type_name))
@@ -87,7 +96,7 @@ pub fn Engine.is_error_call(self, function: FunctionId) -> Bool {
 
 // Says whether the table describes a function, so that its code isn't read.
 pub fn Engine.is_declared(self, function: FunctionId) -> Bool {
-  @assumed.has(function) or @is_error_call(function)
+  @assumed.has(function) or @is_error_call(function) or @is_fetch(function)
 }
 
 pub fn Engine.is_panic(self, id: FunctionId) -> Bool {
@@ -132,13 +141,29 @@ pub fn Engine.is_machine(self, type_name: Str) -> Bool {
 
 pub fn Engine.has_height_field(self) -> Bool { @promises.height is not none }
 
-// What a field means to the audit. `machine` is all of the machine's fields at once, as in `*vm`.
-pub type Role = stack | height | machine
+// What a field means to the audit. `machine` and `instruction` are all their fields at once, as in
+// `*vm`.
+pub type Role = stack | height | machine | operand | instruction
 
 pub fn Engine.role_of(self, field: Str) -> Role? {
   if may_name(field, @promises.stack.text) { return :stack }
   if @promises.height is some(height) and may_name(field, height.text) { return :height }
-  if field.strip_suffix(".*") == @machine_type() { :machine } else { none }
+  if field.strip_suffix(".*") == @machine_type() { return :machine }
+  :field(operand) = try @promises.operand else return none
+  if may_name(field, operand.text) { return :operand }
+  if @is_instruction(try field.strip_suffix(".*")) { :instruction } else { none }
+}
+
+// An instruction is the struct that has the operand's field.
+pub fn Engine.is_instruction(self, type_name: Str) -> Bool {
+  @promises.operand is some(:field(operand))
+    and type_name.trim_prefix("*") == operand.text.cut('.').0
+}
+
+pub fn Engine.fetches_operands(self) -> Bool { @promises.operand is some(:call(_)) }
+
+pub fn Engine.is_fetch(self, function: FunctionId) -> Bool {
+  @promises.operand is some(:call(fetch)) and @program.function(function).name == fetch.text
 }
 
 // A field of a value whose type isn't known may be any field of that name.

@@ -18,6 +18,7 @@ fn Walker.run_loop(
   site: Site,
   take path: Path,
 ) -> List<Path> {
+  path.may_fetch = false  // The rounds would read different operands.
   first = @try_round(cycle, site, path)
   if first.ends.is_empty() {
     @keep(first.record)

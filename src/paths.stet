@@ -1,4 +1,5 @@
 // What's known on one path through a handler, and how paths that have come to the same are merged.
+import big { Integer }
 import ./formula { Cases, Formula, number }
 import ./linear { Span, whole }
 import ./syntax { Program, Site, StatementId, Variable, VariableId }
@@ -12,7 +13,10 @@ pub type Value =
   | not_nil
   | list(length: Formula)
   | machine                  // A pointer to the machine that the handler was given.
+  | instruction(Opcode?)     // The instruction that's being run, or a pointer to it.
   | stack(length: Formula?)  // The machine's stack, from its bottom.
+
+pub data Opcode { field: Text, value: Integer }
 
 pub fn Value.as_number(self) -> Formula? {
   if self is :number(n) { n } else { none }
@@ -34,6 +38,7 @@ pub fn Value.stored_in(self, variable: Variable) -> Value {
     (:slice, :nil) => :list(number(0))
     (:pointer | :imported, :nil) | (:pointer, :typed_nil) => :typed_nil
     (:pointer, :machine) | (:pointer | :record | :imported, :not_nil) | (:interface, :nil) => self
+    (:pointer | :record, :instruction(_)) => self
     (:interface, :unknown | :typed_nil) => :unknown
     (:interface, _) => :not_nil
     else => :unknown
@@ -50,6 +55,8 @@ pub data Path {
   variables: List<(VariableId, Value)> = [],  // Those that are known, in order of their ids.
   trail: List<Choice> = [],
   is_dispatched: Bool = true,  // This is false in the code before the dispatch switch.
+  // Whether the next call that reads an operand reads the one in the table.
+  may_fetch: Bool = false,
 }
 
 pub fn Path.value_of(self, variable: VariableId) -> Value {

@@ -23,7 +23,7 @@ pub data GoName { text: Text, line: Int }
 pub data Assumption { function: GoName, effect: Effect }
 
 // Where a handler gets its instruction's operand.
-pub type OperandSource = parameter | field(GoName) | call(GoName)
+pub type OperandSource = parameter | variable(name: Text) | field(GoName) | call(GoName)
 
 pub type ErrorExit =
   | returning(type_name: Text)  // The last result has this type, and isn't nil.
@@ -175,9 +175,10 @@ fn Line.field_name(edit self) -> GoName {
 fn Line.operand_source(edit self) -> OperandSource {
   match @name() {
     "parameter" => :parameter
+    "variable" => :variable(@name())
     "field" => :field(@field_name())
     "call" => :call(@go_name())
-    else => fail @error("expected `parameter`, `field` or `call`")
+    else => fail @error("expected `parameter`, `variable`, `field` or `call`")
   }
 }
 

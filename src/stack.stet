@@ -54,16 +54,20 @@ fn Walker.read_field(
   site: Site,
   take path: Path,
 ) -> List<Outcome> {
-  role = @engine.role_of(name) else return only(path, :unknown)
+  role = @engine.role_of(name)
+  if role is none | some(:operand | :instruction) {
+    return only(path, read_instruction_field(role, name, owner))
+  }
+
   if owner is not :machine {
     @give_up(site, path, other_machine)
     return []
   }
 
   match role {
-    :height => only(path, :number(path.height))
-    :stack => only(path, :stack(if @engine.has_height_field() { none } else { path.height }))
-    :machine => {
+    some(:height) => only(path, :number(path.height))
+    some(:stack) => only(path, :stack(if @engine.has_height_field() { none } else { path.height }))
+    else => {
       @give_up(site, path, whole_stack)
       []
     }
@@ -78,6 +82,11 @@ fn Walker.store_in_machine(
   site: Site,
   take path: Path,
 ) -> Path? {
+  if role is :operand | :instruction {
+    @give_up(site, path, "may change the operand")
+    return none
+  }
+
   if owner is not :machine {
     @give_up(site, path, other_machine)
     return none
@@ -106,7 +115,7 @@ fn Walker.take_address(
   site: Site,
   take path: Path,
 ) -> List<Outcome> {
-  if value is :stack(_) { return only(path, value) }
+  if value is :stack(_) | :instruction(_) { return only(path, value) }
   if @engine.program.expr(inner).form is :field(_, name) and @engine.role_of(name) is not none {
     @give_up(site, path, "lets other code change `{name}`")
     return []

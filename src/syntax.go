@@ -204,10 +204,20 @@ func (f *functionTranslator) variableId(v *types.Var) Int {
 		if f.AssignedElsewhere[v] || f.AddressTaken[v] && kind != KindRecord {
 			kind = KindUntracked
 		}
-		id = add(&f.program.Variables, Variable{Kind: kind, TypeName: gopackage.TypeName(v.Type()), LastUse: len(f.program.Statements)})
+		id = add(&f.program.Variables, Variable{Name: v.Name(), Kind: kind, TypeName: gopackage.TypeName(v.Type()), LastUse: len(f.program.Statements)})
 		f.variables[v] = id
 	}
 	return id
+}
+
+func (f *functionTranslator) variablesAt(pos token.Pos) (ids []Int) {
+	for variable, id := range f.variables {
+		if scope := variable.Parent(); scope != nil && scope.Contains(pos) {
+			add(&ids, id)
+		}
+	}
+	slices.Sort(ids)
+	return ids
 }
 
 func kindOf(t types.Type) Kind {
@@ -790,8 +800,9 @@ func (f *functionTranslator) valueSwitch(s *ast.SwitchStmt) Int {
 		add(&steps, store)
 		test = func(label ast.Expr) Int { return f.equals(f.read(label, value), label) }
 	}
+	inScope := f.variablesAt(s.Body.Pos())
 	id := f.clauses(s, s.Body, &tag, test)
-	add(&f.body.Dispatchers, Dispatcher{Switch: id})
+	add(&f.body.Dispatchers, Dispatcher{Switch: id, Variables: inScope})
 	return f.block(s, append(steps, id)...)
 }
 

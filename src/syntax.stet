@@ -52,10 +52,14 @@ pub data Body {
 }
 
 // A switch on a value, which may be the one that picks an instruction's handler.
-pub data Dispatcher { switch: StatementId, enclosing_loop: StatementId? }
+pub data Dispatcher {
+  switch: StatementId,
+  enclosing_loop: StatementId?,
+  variables: List<VariableId>,  // Those that are in scope at the switch.
+}
 
 // A function's own variable. Nothing needs its value once the statement `last_use` has finished.
-pub data Variable { kind: Kind, type_name: Text, last_use: StatementId }
+pub data Variable { name: Text, kind: Kind, type_name: Text, last_use: StatementId }
 
 // A variable that a closure or a pointer might change is `untracked`, as is one of any other type.
 pub type Kind = integer | flag | slice | interface | pointer | record | imported | untracked

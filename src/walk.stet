@@ -1,5 +1,5 @@
 // Follows every path through a handler, keeping the stack's height as a formula.
-part calls, conditions, dispatch, expressions, loops, stack
+part calls, conditions, dispatch, expressions, loops, operands, stack
 
 import big { Integer }
 import ./engine { Assumed, Engine, Role }
@@ -7,11 +7,11 @@ import ./errors
 import ./formula { Cases, Formula, base, constant, counter, number, operand }
 import ./handlers { ClauseCode, Handler }
 import ./linear { Linear, Span, whole }
-import ./paths { Choice, Outcome, Path, Value, blur, merge }
+import ./paths { Choice, Opcode, Outcome, Path, Value, blur, merge }
 import ./promises { Instruction }
 import ./syntax {
-  Body, Comparison, Expr, ExprId, Form, FunctionId, Loop, Operator, Site, StatementId, Switch,
-  Target, VariableId,
+  Body, Comparison, Expr, ExprId, Form, FunctionId, Loop, Operator, Program, Site, StatementId,
+  Switch, Target, VariableId,
 }
 
 // What following some code has found, apart from the paths that run on past its end.
@@ -33,6 +33,7 @@ pub type Walker {
   summaries: Map<Entry, Frozen<Summary>> = Map(),
   active: Set<FunctionId> = Set(),  // The handler, and the helpers that are being summarized.
   clause: ClauseCode? = none,       // The handler, if it's a clause of the dispatch switch.
+  pin: Pin? = none,
 }
 
 pub fn Walker.new(engine: Engine) -> Walker { Walker { engine } }
@@ -166,6 +167,9 @@ fn Walker.store(
     return none
   }
 
-  if target.form is :variable(variable) { path.store(@engine.program, variable, value) }
+  if target.form is :variable(variable) {
+    path.store(@engine.program, variable, @pinned_value(variable, path) else value)
+  }
+
   path
 }

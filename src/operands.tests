@@ -1,0 +1,77 @@
+import ./audits { report_on }
+
+const declarations = `
+  type Instr struct { Op byte; Arg uint16 }
+  type VM struct { stack []int; code []Instr; bytes []byte; pc int }
+  const (OpDrop = iota; OpDropTwice)
+  func (vm *VM) drop(count int) { vm.stack = vm.stack[:len(vm.stack)-count] }
+  func (vm *VM) read() byte { vm.pc++; return vm.bytes[vm.pc-1] }
+  func (ins *Instr) count() int { if ins.Op == OpDropTwice { return 2 * int(ins.Arg) }; return int(ins.Arg) }
+  `
+
+// Audits an interpreter whose loop has this body.
+fn audit(source: Str, round: Str, rows: Str = "OpDrop(n): n -> 0") -> Text {
+  report_on(
+    "stack VM.stack\ndispatch VM.run\noperand {source} 0..255\n{rows}",
+    "package vm; func (vm *VM) run() \{ for \{ {round} } }\n{declarations}",
+  )
+}
+
+test "the operand may be a field, a variable or the result of a call" {
+  (source, round) = each(
+    (
+      "field Instr.Arg",
+      `ins := vm.code[vm.pc]; switch ins.Op { case OpDrop: vm.drop(int(ins.Arg)) }`,
+    ),
+    (
+      "field Instr.Arg",
+      `p := &vm.code[vm.pc]; op, n := p.Op, p.Arg; switch op { case OpDrop: vm.drop(int(n)) }`,
+    ),
+    (
+      "variable arg",
+      `op, arg := vm.pc&7, vm.pc>>3; n := arg; switch op { case OpDrop: vm.drop(n) }`,
+    ),
+    ("call VM.read", `switch vm.read() { case OpDrop: for range vm.read() { vm.drop(1) } }`),
+  )
+  expect audit(source, round) == "1 instruction: 1 right\n"
+}
+
+test "a helper that's given the instruction knows its opcode" {
+  round = `ins := vm.code[vm.pc]; switch ins.Op { case OpDrop, OpDropTwice: vm.drop(ins.count()) }`
+  expect audit("field Instr.Arg", round, "OpDrop(n): n -> 0\nOpDropTwice(n): 2*n -> 0")
+    == "2 instructions: 2 right\n"
+}
+
+test "nothing else is taken for the operand" {
+  (source, round) = each(
+    (
+      "field Instr.Arg",
+      `ins := vm.code[0]; switch ins.Op { case OpDrop: vm.drop(int(vm.code[1].Arg)) }`,
+    ),
+    (
+      "field Instr.Arg",
+      `ins := vm.code[0]; switch ins.Op { case OpDrop: ins = vm.code[1]; vm.drop(int(ins.Arg)) }`,
+    ),
+    (
+      "field Instr.Arg",
+      `last, ins := vm.code[0], vm.code[1]; switch ins.Op { case OpDrop: vm.drop(int(last.Arg)) }`,
+    ),
+    (
+      "field Instr.Arg",
+      `ins := vm.code[0]; switch ins.Op { case OpDrop: ins.Arg++; vm.drop(int(ins.Arg)) }`,
+    ),
+    ("variable arg", `arg := vm.pc; switch vm.pc { case OpDrop: arg = vm.pc; vm.drop(arg) }`),
+    ("call VM.read", `switch vm.read() { case OpDrop: vm.read(); vm.drop(int(vm.read())) }`),
+    (
+      "call VM.read",
+      `switch vm.read() { case OpDrop: for vm.pc > 0 { vm.read() }; vm.drop(int(vm.read())) }`,
+    ),
+  )
+  expect audit(source, round).ends_with("1 instruction: 1 unchecked\n")
+}
+
+test "a registry's handlers may be given the whole instruction" {
+  rows = "stack VM.stack\ndispatch ops\noperand field Instr.Arg 0..9\nOpDrop(n): n -> 0"
+  source = `package vm; var ops = []func(*VM, Instr){OpDrop: func(vm *VM, i Instr) { vm.drop(int(i.Arg)) }}`
+  expect report_on(rows, "{source}\n{declarations}") == "1 instruction: 1 right\n"
+}
