@@ -137,6 +137,7 @@ fn Walker.evaluate_condition(edit self, id: ExprId, take path: Path) -> List<Out
 }
 
 fn Walker.run_switch(edit self, switch: Switch, take path: Path) -> List<Path> {
+  earlier = @record.exits.size
   var undecided: List<Path> = [path], after = List<Path>()
   for clause in switch.clauses {
     var chosen = List<Path>()
@@ -149,12 +150,16 @@ fn Walker.run_switch(edit self, switch: Switch, take path: Path) -> List<Path> {
     after.append(@run_all(clause.body, merge_paths(chosen)))
   }
 
-  after + @run_all(switch.otherwise, undecided) + @take_exits(:broke(switch.target))
+  after + @run_all(switch.otherwise, undecided) + @take_exits(:broke(switch.target), earlier)
 }
 
-// Returns the paths that have left this way, which have now arrived.
-fn Walker.take_exits(edit self, way: Way) -> List<Path> {
-  arrived = @record.exits.filter(exit => exit.way == way).map(exit => exit.path)
-  @record.exits.retain(exit => exit.way != way)
+// Returns the paths that have left this way since the record had `earlier` exits, which have now
+// arrived.
+fn Walker.take_exits(edit self, way: Way, earlier: Size) -> List<Path> {
+  var arrived = List<Path>()
+  for exit in take @record.exits.split_off(earlier) {
+    if exit.way == way { arrived.push(exit.path) } else { @record.exits.push(exit) }
+  }
+
   arrived
 }

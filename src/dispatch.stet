@@ -75,5 +75,6 @@ fn Walker.dispatch(edit self, switch: Switch, clause: ClauseCode, take path: Pat
     }
   }
 
-  @run(clause.body, path) + @take_exits(:broke(switch.target))
+  earlier = @record.exits.size
+  @run(clause.body, path) + @take_exits(:broke(switch.target), earlier)
 }

@@ -19,6 +19,7 @@ fn Walker.run_loop(
   take path: Path,
 ) -> List<Path> {
   path.may_fetch = false  // The rounds would read different operands.
+  earlier = @record.exits.size
   first = @try_round(cycle, site, path)
   if first.ends.is_empty() {
     @keep(first.record)
@@ -29,7 +30,7 @@ fn Walker.run_loop(
     }
   }
 
-  var after = @take_exits(:broke(cycle.target))
+  var after = @take_exits(:broke(cycle.target), earlier)
   for edit each in after {
     each.forget_after(@engine.program, id)
     each.drop_counters(path.cases.last_rounds.size, [])
@@ -51,7 +52,8 @@ fn Walker.repeat(edit self, cycle: Loop, site: Site, start: Path, second: Path?)
 fn Walker.round(edit self, cycle: Loop, site: Site, take path: Path) -> List<Path> {
   Branches { yes, no } = @decide(cycle.condition, path)
   for finished in take no { @leave(:broke(cycle.target), site, finished) }
-  ends = @run_all(cycle.body, yes) + @take_exits(:continued(cycle.target))
+  earlier = @record.exits.size
+  ends = @run_all(cycle.body, yes) + @take_exits(:continued(cycle.target), earlier)
   @run_all(cycle.post, ends)
 }
 
@@ -181,7 +183,9 @@ fn advance(start: Path, steps: Steps, rounds: Formula) -> Path {
   Path { ..start, height: start.height.plus(rounds.times(steps.height)), variables }
 }
 
-const max_unrolled_rounds = 256
+// Past either of these, following a loop round by round would take too long.
+const max_unrolled_rounds = 64
+const max_unrolled_paths = 32
 
 // A loop of fixed length is followed to its end. Any other is followed just far enough to show the
 // mistakes that it makes when it runs once.
@@ -199,6 +203,7 @@ fn rounds_to_unroll(pace: Pace, cases: Cases) -> Int {
 fn Walker.unroll(edit self, cycle: Loop, site: Site, start: Path, rounds: Int) {
   var paths: List<Path> = [start]
   for _ in 0..rounds {
+    if paths.size > max_unrolled_paths { break }
     var ends = List<Outcome>()
     for path in take paths {
       ends.append(@round(cycle, site, path).map(end => Outcome { path: end }))

@@ -100,6 +100,12 @@ test "so is one whose count isn't a whole-number formula for every operand" {
   expect findings("n -> 0", body).contains("is a loop that can't be counted")
 }
 
+test "a long loop of fixed length whose rounds differ is soon given up on" {
+  body =
+    `for range 60 { for range 60 { if vm.pc > 0 { return nil }; if vm.sp > 0 { vm.push(nil) } } }`
+  expect findings("0 -> 0", body).contains("is a loop that can't be counted")
+}
+
 test "a loop needs no count if its rounds keep the height, but they may still dig" {
   expect findings("0 -> 0", `for p := vm; p != nil; p = p.parent { vm.pc++ }`) == "right"
   expect findings("1 -> 1", `for vm.pc > 0 { vm.push(vm.pop()) }`) == "right"
