@@ -140,13 +140,21 @@ fn convert(value: Value, limits: Span) -> Formula? {
   if is_narrow and not known.base.is_zero() { none } else { known }
 }
 
-// A result has its exact value for the operands where it fits its type. For the rest it may have
-// wrapped around, and is unknown.
+// Wraps a result around to fit its type, as Go does. It's unknown for the operands where it wraps
+// more than once, or in only some rounds of a loop.
 fn fit(exact: Formula?, limits: Span, take path: Path) -> List<Outcome> {
   known = exact else return only(path, :unknown)
   if not known.base.is_zero() { return only(path, :number(known)) }
 
-  fitting = path.cases.where_fits(known, limits) else return only(path, :unknown)
-  wrapped = path.cases.operands.outside(fitting).flat_map(span => only(path.within(span), :unknown))
-  only(path.within(fitting), :number(known)) + wrapped
+  modulus = limits.last.sub(limits.first).add_int(1)
+  var outcomes = List<Outcome>(), rest: List<Span> = [path.cases.operands]
+  for turns in [0, 1, -1] {
+    wrapped = known.plus(constant(modulus.mul_int(turns)))
+    fitting = path.cases.where_fits(wrapped, limits) else continue
+    outcomes.append(only(path.within(fitting), :number(wrapped)))
+    rest = rest.flat_map(span => span.outside(fitting))
+    if rest.is_empty() { break }
+  }
+
+  outcomes + rest.flat_map(span => only(path.within(span), :unknown))
 }

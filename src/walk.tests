@@ -45,12 +45,16 @@ test "digging too deep fails even though the height is right" {
   expect findings("1 -> 1", body) == "1: too deep: reaches down 2, but `1 -> 1` takes only 1"
 }
 
-test "arithmetic that wraps around in Go has no formula" {
+test "arithmetic wraps around as it does in Go" {
   expect findings("n + 1 -> 0", "k := uint8(n) + 1; vm.stack = vm.stack[:len(vm.stack)-int(k)]")
     == """
-      1: unchecked: `vm.stack[:len(vm.stack)-int(k)]` goes to a depth that has no formula
+      1: wrong height: changes it by 255 - n, but `n + 1 -> 0` promises -n - 1
         when n is 255
       """
+  expect findings("3*n -> 3*n", "_ = vm.stack[len(vm.stack)-int(uint8(3*n)):]") == """
+    1: unchecked: `vm.stack[len(vm.stack)-int(uint8(3*n)):]` goes to a depth that has no formula
+      when n is 171..255
+    """
 }
 
 fn gap(body: Str) -> Text { findings("1 -> 1", body).trim_prefix("1: unchecked: ") }
