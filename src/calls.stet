@@ -67,21 +67,30 @@ fn Walker.summarize(edit self, entry: Entry, body: Body, site: Site) -> Frozen<S
   }
 
   returns = @thin_out(returns, site)
-  if returns.size == 1 and @record.exits.is_empty() { returns[0].path.trail = [] }
-  summary = Frozen.of(Summary { returns, record: replace(edit @record, callers) })
+  if returns.size == 1 and @record.ended_paths() == 0 { returns[0].path.trail = [] }
+  summary = Frozen.of(Summary { returns, record: without_repeats(replace(edit @record, callers)) })
   @summaries[entry] = summary
   summary
 }
 
+// Otherwise each level of helpers could double the record's size.
+fn without_repeats(found: Record) -> Record {
+  Record {
+    exits: Set.of(found.exits).keys(),
+    digs: Set.of(found.digs).keys(),
+    gaps: Set.of(found.gaps).keys(),
+  }
+}
+
 // A dig is put down to the call, since a line in `pop` wouldn't tell anyone much.
 fn Walker.apply(edit self, summary: Summary, site: Site, caller: Path) -> List<Outcome> {
-  for gap in summary.record.gaps { @record.gaps.push_unique(gap) }
+  @record.gaps.extend(summary.record.gaps)
   for dig in summary.record.digs {
-    @record.digs.push_unique(Dig { ..dig, site, trail: followed_by(caller.trail, dig.trail) })
+    @record.digs.push(Dig { ..dig, site, trail: followed_by(caller.trail, dig.trail) })
   }
 
   for exit in summary.record.exits {
-    @record.exits.push_unique(Exit { ..exit, path: resume(caller, exit.path) })
+    @record.exits.push(Exit { ..exit, path: resume(caller, exit.path) })
   }
 
   summary.returns.map(outcome => Outcome { ..outcome, path: resume(caller, outcome.path) })

@@ -54,13 +54,17 @@ fn Walker.decide_simple(edit self, id: ExprId, take path: Path) -> Branches {
     }
 
     is_choice = yes.any(a => no.any(b => a.intersect(b) is not none))
-    tests_counter =
-      outcome.values is [:number(a), :number(b)] and not a.minus(b).counters.is_empty()
+    is_doubtful = outcome.values is [a, b] and tests_counter(a, b)
     for (truth, spans) in [(true, yes), (false, no)] {
       for span in spans {
         var branch = outcome.path.within(span)
         if is_choice {
-          branch.trail.push_unique(Choice { site: expr.site, outcome: truth, tests_counter })
+          branch.trail.push_unique(Choice {
+            site: expr.site,
+            outcome: truth,
+            tests_counter: is_doubtful,
+          })
+
           @learn(expr.form, truth, edit branch)
         }
 

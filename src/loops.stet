@@ -33,6 +33,9 @@ fn Walker.run_loop(
   var after = @take_exits(:broke(cycle.target), earlier)
   for edit each in after {
     each.forget_after(@engine.program, id)
+    each.variables.retain(
+      ((variable, value)) => value is not :varying or path.value_of(variable) is :varying
+    )
     each.drop_counters(path.cases.last_rounds.size, [])
   }
 
@@ -67,6 +70,25 @@ fn Walker.keep(edit self, take found: Record) {
   @record.exits.append(found.exits)
   @record.digs.append(found.digs)
   @record.gaps.append(found.gaps)
+}
+
+// Unless there's a way to the next round that doesn't test the counter, the loop may never get to
+// its later rounds. Returns the choices to blame for that.
+fn Trial.doubts(self, site: Site, operands: Span) -> List<Choice> {
+  var unsure: List<Span> = [operands]
+  for sure in @ends.filter(end => end.doubts().is_empty()) {
+    unsure = unsure.flat_map(span => span.outside(sure.cases.operands))
+  }
+
+  if unsure.is_empty() { return [] }
+  blamed = @ends.flat_map(end => end.doubts()).first()
+  [blamed else Choice { site, outcome: true, tests_counter: true }]
+}
+
+fn Walker.keep_rounds(edit self, take found: Record, doubts: [Choice]) {
+  for edit dig in found.digs { dig.trail = followed_by(dig.trail, doubts) }
+  for edit exit in found.exits { exit.path.trail = followed_by(exit.path.trail, doubts) }
+  @keep(found)
 }
 
 fn Walker.pace(edit self, condition: ExprId, start: Path, next: Path) -> Pace? {
@@ -104,15 +126,12 @@ fn Walker.count(edit self, cycle: Loop, site: Site, start: Path, next: Path, pac
   passed = counter(start.cases.last_rounds.size)
   rounds = @bear_out(cycle, site, counting, passed, edit steps) else return false
 
-  // If a round may leave because of the counter's value, the loop may never get to its end.
   var finish = advance(start, steps, last.plus(number(1)))
-  for exit in rounds.exits {
-    finish.trail = followed_by(finish.trail, exit.path.trail.filter(choice => choice.tests_counter))
-  }
-
+  doubts = rounds.doubts(site, start.cases.operands)
+  finish.trail = followed_by(finish.trail, doubts)
   closing = @try_round(cycle, site, finish)
   if not closing.ends.is_empty() { return false }
-  @keep(rounds)
+  @keep_rounds(rounds.record, doubts)
   @keep(closing.record)
   true
 }
@@ -124,12 +143,13 @@ fn Walker.settle(edit self, cycle: Loop, site: Site, start: Path) -> Bool {
     variables: start.variables.map(((id, _)) => (id, whole(0))),
   }
 
-  @keep(@bear_out(cycle, site, start, number(0), edit steps) else return false)
+  rounds = @bear_out(cycle, site, start, number(0), edit steps) else return false
+  @keep_rounds(rounds.record, rounds.doubts(site, start.cases.operands))
   true
 }
 
 // The inductive step: if `passed` rounds have each taken these steps, so does the next. A variable
-// that doesn't is dropped, and so becomes unknown. Returns what that round found, or none if the
+// that doesn't is dropped, and so has no formula. Returns that round, or none if the
 // height doesn't keep to its step.
 fn Walker.bear_out(
   edit self,
@@ -138,7 +158,7 @@ fn Walker.bear_out(
   start: Path,
   passed: Formula,
   edit steps: Steps,
-) -> Record? {
+) -> Trial? {
   loop {
     trial = @try_round(cycle, site, advance(start, steps, passed))
     expected = advance(start, steps, passed.plus(number(1)))
@@ -148,7 +168,7 @@ fn Walker.bear_out(
     steps.variables.retain(
       ((id, _)) => trial.ends.all(end => end.has_value(id, expected.value_of(id)))
     )
-    if steps.variables.size == guessed { return trial.record }
+    if steps.variables.size == guessed { return trial }
   }
 }
 
@@ -170,17 +190,22 @@ fn step_of(before: Value, after: Value) -> Integer? {
 
 // Returns how things stand after this many rounds.
 fn advance(start: Path, steps: Steps, rounds: Formula) -> Path {
-  variables = steps.variables.map(
-    ((id, step)) => (
-      id,
-      match start.value_of(id) {
-        :number(n) => Value.number(n.plus(rounds.times(step)))
-        :list(length) => :list(length.plus(rounds.times(step)))
-        steady => steady
-      },
-    )
-  )
+  variables = start.variables.filter_map(((id, value)) => {
+    step = steps.variables.first_where(((stepped, _)) => stepped == id).map(((_, amount)) => amount)
+    (id, try advance_value(value, step.map(amount => rounds.times(amount))))
+  })
+
   Path { ..start, height: start.height.plus(rounds.times(steps.height)), variables }
+}
+
+fn advance_value(value: Value, change: Formula?) -> Value? {
+  match (value, change) {
+    (:number(n), some(added)) => :number(n.plus(added))
+    (:list(length), some(added)) => :list(length.plus(added))
+    (_, some(_)) => value
+    (:number(_) | :varying, none) => :varying
+    (_, none) => none
+  }
 }
 
 // Past either of these, following a loop round by round would take too long.

@@ -117,6 +117,8 @@ test "a disagreement that may be ruled out by the counter's value is only unchec
   body = each(
     `for i := range n + 1 { if i == n { break }; vm.pop() }`,
     `for i := range n + 1 { if i > 0 { vm.peek(n - i) } }; for range n { vm.pop() }`,
+    `for i := range n + 2 { vm.peek(i - 1); if vm.pc > 0 || i == n { break } }; for range n { vm.pop() }`,
+    `for i := range n + 1 { for j := i; j > 0; j-- { vm.peek(n - i) } }; for range n { vm.pop() }`,
   )
   found = findings("n -> 0", body)
   expect found.lines()

@@ -7,6 +7,7 @@ import ./syntax { Program, Site, StatementId, Variable, VariableId }
 pub type Value =
   | unknown
   | number(Formula)
+  | varying  // A number that changes with the rounds of a loop that's running, but has no formula.
   | flag(Bool)
   | nil
   | typed_nil  // It equals nil, but may not once it's put in an interface.
@@ -22,6 +23,15 @@ pub fn Value.as_number(self) -> Formula? {
   if self is :number(n) { n } else { none }
 }
 
+// Says whether comparing two values would tell one round of a loop from another.
+pub fn tests_counter(left: Value, right: Value) -> Bool {
+  match (left, right) {
+    (:number(a), :number(b)) => not a.minus(b).counters.is_empty()
+    (:number(_) | :varying, :number(_) | :varying) => true
+    else => false
+  }
+}
+
 pub fn Value.length(self) -> Formula? {
   match self {
     :nil => number(0)
@@ -34,7 +44,7 @@ pub fn Value.length(self) -> Formula? {
 // Returns what's known of a value once it's in a variable.
 pub fn Value.stored_in(self, variable: Variable) -> Value {
   match (variable.kind, self) {
-    (:integer, :number(_)) | (:flag | :imported, :flag(_)) | (:slice, :list(_)) => self
+    (:integer, :number(_) | :varying) | (:flag | :imported, :flag(_)) | (:slice, :list(_)) => self
     (:slice, :nil) => :list(number(0))
     (:pointer | :imported, :nil) | (:pointer, :typed_nil) => :typed_nil
     (:pointer, :machine) | (:pointer | :record | :imported, :not_nil) | (:interface, :nil) => self
@@ -63,6 +73,8 @@ pub fn Path.value_of(self, variable: VariableId) -> Value {
   (_, value) = @variables.first_where(((id, _)) => id == variable) else return :unknown
   value
 }
+
+pub fn Path.doubts(self) -> List<Choice> { @trail.filter(choice => choice.tests_counter) }
 
 pub fn Path.has_value(self, variable: VariableId, expected: Value) -> Bool {
   match (@value_of(variable), expected) {

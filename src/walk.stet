@@ -7,7 +7,7 @@ import ./errors
 import ./formula { Cases, Formula, base, constant, counter, number, operand }
 import ./handlers { ClauseCode, Handler }
 import ./linear { Linear, Span, whole }
-import ./paths { Choice, Opcode, Outcome, Path, Value, blur, merge }
+import ./paths { Choice, Opcode, Outcome, Path, Value, blur, merge, tests_counter }
 import ./promises { Instruction }
 import ./syntax {
   Body, Comparison, Expr, ExprId, Form, FunctionId, Loop, Operator, Program, Site, StatementId,
@@ -16,6 +16,8 @@ import ./syntax {
 
 // What following some code has found, apart from the paths that run on past its end.
 pub data Record { exits: List<Exit> = [], digs: List<Dig> = [], gaps: List<Gap> = [] }
+
+fn Record.ended_paths(self) -> Int { @exits.size + @gaps.size }
 
 pub data Exit { way: Way, site: Site, path: Path }
 pub type Way = returned(List<Value>) | panicked | broke(Target) | continued(Target)
@@ -56,7 +58,7 @@ fn Walker.run(edit self, id: StatementId, take path: Path) -> List<Path> {
   engine = @engine
   statement = engine.program.statement(id)
   (trail, was_dispatched) = (copy path.trail, path.is_dispatched)
-  exits_before = @record.exits.size
+  ended_before = @record.ended_paths()
   var after = List<Path>()
   match statement.action {
     :evaluate(expr) => after = @evaluate(expr, path).map(outcome => outcome.path)
@@ -92,7 +94,9 @@ fn Walker.run(edit self, id: StatementId, take path: Path) -> List<Path> {
   after = merge_paths(after)
 
   // If all the paths through a statement come out as one, it doesn't matter which was taken.
-  if after is [one] and one.is_dispatched == was_dispatched and @record.exits.size == exits_before {
+  if after is [one]
+      and one.is_dispatched == was_dispatched
+      and @record.ended_paths() == ended_before {
     after[0].trail = trail
   }
 
