@@ -51,9 +51,18 @@ fn Walker.summarize(edit self, entry: Entry, body: Body, site: Site) -> Frozen<S
   if @summaries.get(entry) is some(known) { return known }
 
   callers = replace(edit @record, Record {})
+  held_back = if @engine.uses_stack(entry.function) {
+    0
+  } else {
+    max(@effort - max_bystander_effort, 0)
+  }
+
+  @effort -= held_back
   @active.add(entry.function)
   _ = @run(body.block, entry.start)
   _ = @active.swap_remove(entry.function)
+  @give_up_if_spent(site, entry.start)
+  @effort += held_back
 
   var returns = List<Outcome>()
   for exit in replace(edit @record.exits, []) {
@@ -69,7 +78,9 @@ fn Walker.summarize(edit self, entry: Entry, body: Body, site: Site) -> Frozen<S
   returns = @thin_out(returns, site)
   if returns.size == 1 and @record.ended_paths() == 0 { returns[0].path.trail = [] }
   summary = Frozen.of(Summary { returns, record: without_repeats(replace(edit @record, callers)) })
-  @summaries[entry] = summary
+
+  // If it was the caller's effort that ran out, another caller may get further.
+  if @effort > 0 { @summaries[entry] = summary }
   summary
 }
 

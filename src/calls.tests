@@ -46,6 +46,14 @@ test "a helper that's reached in a trillion ways is summarized once" {
   expect findings("0 -> 0", "f0(vm)", helpers).starts_with("1: too deep")
 }
 
+test "a helper that's too long to follow is passed over if it can't get at the stack" {
+  chain =
+    List.filled_by(40, i => "func f{i}(vm *VM, k int) \{ f{i + 1}(vm, 2*k); f{i + 1}(vm, 2*k+1) }")
+  helpers = "{chain.join("\n")}\nfunc f40(vm *VM, k int) \{ vm.pc = k }"
+  expect findings("1 -> 0", "f0(vm, n); vm.pop()", helpers) == "right"
+  expect findings("1 -> 1", "f0(vm, n); vm.pop()", helpers).starts_with("1: wrong height")
+}
+
 const tangled = `
   func (vm *VM) unwind() { if vm.pc > 0 { vm.pop(); vm.unwind() } }
   func fib(n int) int { if n < 2 { return n }; return fib(n-1) + fib(n-2) }

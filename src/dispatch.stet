@@ -7,12 +7,14 @@ part of walk
 pub fn Walker.follow(edit self, handler: Handler, instruction: Instruction) -> Record {
   cases = Cases { operands: instruction.operands, least_base: instruction.effect.takes }
   start = Path { cases, height: base() }
+  @effort = max_handler_effort
   match handler.code {
     :computed => @give_up(handler.site, start, "has a handler that's computed at run time")
     :function(function) => @follow_function(function, none, handler.site, start)
     :clause(clause) => @follow_function(clause.function, clause, handler.site, start)
   }
 
+  @give_up_if_spent(handler.site, start)
   replace(edit @record, Record {})
 }
 

@@ -69,7 +69,7 @@ test "a loop whose rounds differ is wrong where that's plain, and unchecked beyo
   expect findings("n -> 0", "for range n \{\nif vm.pc > 0 \{ continue }; vm.pop() }") == """
     1: unchecked: `for range n` is a loop that can't be counted
       when n is 2..255
-    2: wrong height: changes it by 0, but `n -> 0` promises -n
+    2: wrong height: changes it by 0, but `n -> 0` promises -1
       when n is 1
       2: `vm.pc > 0` is true
     """

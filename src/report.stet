@@ -1,5 +1,6 @@
 // Writes an audit for people to read, and gives its exit code.
 import printf
+import ./linear { Linear, Span }
 import ./promises { Instruction }
 import ./syntax { Site, SourceFile }
 import ./verdict { Audit, Finding, Status }
@@ -42,16 +43,22 @@ fn quote(site: Site, files: [SourceFile]) -> Text {
   "`{line.trim().trim_suffix(" \{").replace("\t", " ")}`"
 }
 
+fn amount(formula: Linear, operands: Span, name: Str) -> Text {
+  if operands.is_single() { "{formula.at(operands.first)}" } else { formula.show(name) }
+}
+
 fn describe(finding: Finding, instruction: Instruction, files: [SourceFile]) -> List<Text> {
   effect = instruction.effect
   name = effect.variable_name()
   promise = "`{effect.show()}`"
   problem = match finding.problem {
     :wrong_height(change) => {
-      "wrong height: changes it by {change.show(name)}, but {promise} promises {effect.change().show(name)}"
+      promised = amount(effect.change(), finding.operands, name)
+      "wrong height: changes it by {amount(change, finding.operands, name)}, but {promise} promises {promised}"
     }
     :too_deep(depth) => {
-      "too deep: reaches down {depth.show(name)}, but {promise} takes only {effect.takes.show(name)}"
+      takes = amount(effect.takes, finding.operands, name)
+      "too deep: reaches down {amount(depth, finding.operands, name)}, but {promise} takes only {takes}"
     }
     :unchecked(reason) => "unchecked: {quote(finding.site, files)} {reason}"
   }
@@ -79,7 +86,7 @@ fn summary(audit: Audit) -> Text {
   var counts = List<Text>()
   for status in Status.all {
     count = audit.verdicts.count(verdict => verdict.status() == status)
-    if count > 0 { counts.push("{count} {status_words(status)}") }
+    if count > 0 { counts.push("{count.with_commas()} {status_words(status)}") }
   }
 
   var text = "{audit.verdicts.size.with_noun("instruction", "instructions")}: {counts.join(", ")}"

@@ -509,6 +509,9 @@ func (f *functionTranslator) arguments(e *ast.CallExpr) []Int {
 // Returns what's called, and the receiver or function value that goes before the arguments.
 func (f *functionTranslator) callee(e ast.Expr, arguments []ast.Expr) (id Int, leading []Int) {
 	e = ast.Unparen(e)
+	if generic, ok := e.(*ast.IndexExpr); ok && f.Types[generic.Index].IsType() {
+		e = generic.X
+	}
 	selector, _ := e.(*ast.SelectorExpr)
 	selection := f.Selections[selector]
 	if selection != nil && selection.Kind() == types.MethodVal {
@@ -683,7 +686,7 @@ func (f *functionTranslator) statement(s ast.Stmt) Int {
 	case *ast.GoStmt:
 		return f.postponed(s, s.Call)
 	case *ast.SelectStmt:
-		return f.unsupported(s, "a select")
+		return f.unsupported(s, "a wait on channels")
 	}
 	return f.unsupported(s, "this kind of statement")
 }

@@ -36,12 +36,24 @@ pub type Walker {
   active: Set<FunctionId> = Set(),  // The handler, and the helpers that are being summarized.
   clause: ClauseCode? = none,       // The handler, if it's a clause of the dispatch switch.
   pin: Pin? = none,
+  effort: Size = 0,  // How many more statements may be followed. At 0, the record is incomplete.
 }
+
+// Loops inside loops are followed several times over at each level, so some code would take years.
+// A helper that can't use the stack is only followed for its results, which seldom matter.
+const max_handler_effort = 500_000
+const max_bystander_effort = 5_000
 
 pub fn Walker.new(engine: Engine) -> Walker { Walker { engine } }
 
 fn Walker.give_up(edit self, site: Site, path: Path, reason: Str) {
   @record.gaps.push(Gap { site, reason, operands: path.cases.operands })
+}
+
+fn Walker.give_up_if_spent(edit self, site: Site, start: Path) {
+  if @effort > 0 { return }
+  @record = Record {}
+  @give_up(site, start, "takes too long to follow")
 }
 
 fn Walker.leave(edit self, take way: Way, site: Site, take path: Path) {
@@ -55,6 +67,9 @@ fn merge_paths(take paths: List<Path>) -> List<Path> {
 
 // Returns the paths that go on to the next statement.
 fn Walker.run(edit self, id: StatementId, take path: Path) -> List<Path> {
+  if @effort == 0 { return [] }
+  @effort -= 1
+
   engine = @engine
   statement = engine.program.statement(id)
   (trail, was_dispatched) = (copy path.trail, path.is_dispatched)

@@ -48,7 +48,7 @@ test "digging too deep fails even though the height is right" {
 test "arithmetic wraps around as it does in Go" {
   expect findings("n + 1 -> 0", "k := uint8(n) + 1; vm.stack = vm.stack[:len(vm.stack)-int(k)]")
     == """
-      1: wrong height: changes it by 255 - n, but `n + 1 -> 0` promises -n - 1
+      1: wrong height: changes it by 0, but `n + 1 -> 0` promises -256
         when n is 255
       """
   expect findings("3*n -> 3*n", "_ = vm.stack[len(vm.stack)-int(uint8(3*n)):]") == """

@@ -1,0 +1,41 @@
+#!/usr/bin/env python3
+"""Runs the built program on an engine far larger than a real one, and on code that's hard to follow."""
+import os
+import subprocess
+
+PRELUDE = """package vm
+type VM struct { stack []int; code []int; pc int }
+func (vm *VM) push(v int) { vm.stack = append(vm.stack, v) }
+func (vm *VM) pop() int { v := vm.stack[len(vm.stack)-1]; vm.stack = vm.stack[:len(vm.stack)-1]; return v }
+"""
+
+
+def audit(bodies, promises, helpers=""):
+    constants = "".join(f"const Op{op} = {op}\n" for op in range(len(bodies)))
+    clauses = "".join(f"case Op{op}:\n{body}\n" for op, body in enumerate(bodies))
+    with open("vm.go", "w") as file:
+        file.write(f"{PRELUDE}{constants}func (vm *VM) step(op, n int) {{ switch op {{\n{clauses}}} }}\n{helpers}")
+    with open("ops.table", "w") as file:
+        file.write(f"stack VM.stack\ndispatch VM.step\noperand parameter 0..{2**32 - 1}\n")
+        file.writelines(f"Op{op}(n): {promise}\n" for op, promise in enumerate(promises))
+    run = subprocess.run([os.environ["PROGRAM"], "ops.table", "vm.go"], stdout=subprocess.PIPE, text=True)
+    return run.returncode, run.stdout.splitlines()
+
+
+# One of 5,000 instructions is wrong, for one of four billion operands.
+bodies = ["for range n { if vm.pop() > 0 { vm.pc++ } }\nvm.push(0)"] * 5000
+bodies[1234] += "\nif n == 3_000_000_000 { vm.pop() }"
+code, lines = audit(bodies, ["n -> 1"] * 5000)
+assert code == 1 and lines[1:] == ["  when n is 3000000000", "5,000 instructions: 4,999 right, 1 wrong"], lines
+
+deep = [
+    "vm.push(vm.pop()" + " + vm.pc" * 5000 + ")",
+    " else ".join(f"if vm.pc == {i} {{ vm.push(vm.pop()) }}" for i in range(1000)),
+    "f0(vm)",
+]
+chain = "".join(f"func f{i}(vm *VM) {{ f{i + 1}(vm) }}\n" for i in range(1000))
+code, lines = audit(deep, ["1 -> 1"] * 3, chain + "func f1000(vm *VM) { vm.push(vm.pop()) }")
+assert (code, lines) == (0, ["3 instructions: 3 right"]), lines
+
+code, lines = audit(["for range 2 {" * 40 + "vm.push(0)" + "}" * 40], ["0 -> 0"])
+assert code == 3 and lines[0].endswith("takes too long to follow"), lines
