@@ -12,11 +12,11 @@ fn Walker.evaluate(edit self, id: ExprId, take path: Path) -> List<Outcome> {
 
   var outcomes = List<Outcome>()
   takes_stack = expr.form is :call(function, _) and engine.is_declared(function)
-  for parts in @evaluate_all(expr.form.parts(), path, takes_stack: takes_stack) {
+  for parts in take @evaluate_all(expr.form.parts(), path, takes_stack: takes_stack) {
     if not takes_stack and misuses_stack(expr.form, parts.values) {
       @give_up(expr.site, parts.path, whole_stack)
     } else {
-      outcomes.append(@combine(expr, parts.values, parts.path))
+      outcomes.append(@combine(expr, parts.values, take parts.path))
     }
   }
 
@@ -37,9 +37,10 @@ fn Walker.evaluate_all(
   for at, id in ids {
     var longer = List<Outcome>()
     for before in take outcomes {
-      for after in @evaluate(id, before.path) {
+      height = copy before.path.height
+      for after in take @evaluate(id, take before.path) {
         // In `vm.stack[vm.sp-1] = vm.pop()`, Go may read `vm.sp` before the call or after it.
-        if after.path.height != before.path.height
+        if after.path.height != height
             and ids.any(other => other != id and @reads_height(other, takes_stack)) {
           @give_up(@engine.program.expr(id).site, after.path, unordered)
           continue
@@ -52,7 +53,7 @@ fn Walker.evaluate_all(
           values.push(after.values.first() else Value.unknown)
         }
 
-        longer.push(Outcome { path: after.path, values })
+        longer.push(Outcome { path: take after.path, values })
       }
     }
 
@@ -151,9 +152,9 @@ fn fit(exact: Formula?, limits: Span, take path: Path) -> List<Outcome> {
   for turns in [0, 1, -1] {
     wrapped = known.plus(constant(modulus.mul_int(turns)))
     fitting = path.cases.where_fits(wrapped, limits) else continue
+    if fitting == path.cases.operands { return only(path, :number(wrapped)) }
     outcomes.append(only(path.within(fitting), :number(wrapped)))
     rest = rest.flat_map(span => span.outside(fitting))
-    if rest.is_empty() { break }
   }
 
   outcomes + rest.flat_map(span => only(path.within(span), :unknown))

@@ -230,11 +230,9 @@ fn Walker.unroll(edit self, cycle: Loop, site: Site, start: Path, rounds: Int) {
   for _ in 0..rounds {
     if paths.size > max_unrolled_paths { break }
     var ends = List<Outcome>()
-    for path in take paths {
-      ends.append(@round(cycle, site, path).map(end => Outcome { path: end }))
-    }
+    for path in take paths { ends.append(outcomes_of(@round(cycle, site, path))) }
 
-    paths = @thin_out(ends, site).map(outcome => outcome.path)
+    paths = paths_of(@thin_out(ends, site))
   }
 
   for path in paths { @give_up(site, path, "is a loop that can't be counted") }

@@ -41,8 +41,8 @@ pub type Walker {
 
 // Loops inside loops are followed several times over at each level, so some code would take years.
 // A helper that can't use the stack is only followed for its results, which seldom matter.
-const max_handler_effort = 500_000
-const max_bystander_effort = 5_000
+const max_handler_effort = 200_000
+const max_bystander_effort = 1_000
 
 pub fn Walker.new(engine: Engine) -> Walker { Walker { engine } }
 
@@ -61,8 +61,20 @@ fn Walker.leave(edit self, take way: Way, site: Site, take path: Path) {
 }
 
 fn merge_paths(take paths: List<Path>) -> List<Path> {
-  if paths.size < 2 { return paths }
-  merge(paths.map(path => Outcome { path })).map(outcome => outcome.path)
+  if paths.size < 2 { paths } else { paths_of(merge(outcomes_of(paths))) }
+}
+
+// These two move the paths, which `map` would copy.
+fn outcomes_of(take paths: List<Path>) -> List<Outcome> {
+  var outcomes = List<Outcome>()
+  for path in take paths { outcomes.push(Outcome { path }) }
+  outcomes
+}
+
+fn paths_of(take outcomes: List<Outcome>) -> List<Path> {
+  var paths = List<Path>()
+  for outcome in take outcomes { paths.push(take outcome.path) }
+  paths
 }
 
 // Returns the paths that go on to the next statement.
@@ -76,7 +88,7 @@ fn Walker.run(edit self, id: StatementId, take path: Path) -> List<Path> {
   ended_before = @record.ended_paths()
   var after = List<Path>()
   match statement.action {
-    :evaluate(expr) => after = @evaluate(expr, path).map(outcome => outcome.path)
+    :evaluate(expr) => after = paths_of(@evaluate(expr, path))
     :assign(targets, values) => after = @assign(targets, values, statement.site, path)
     :block(steps) => {
       after = [path]
@@ -122,7 +134,7 @@ fn Walker.run_all(edit self, id: StatementId, take paths: List<Path>) -> List<Pa
   var after = List<Path>()
   for path in take paths { after.append(@run(id, path)) }
   site = @engine.program.statement(id).site
-  @thin_out(after.map(path => Outcome { path }), site).map(outcome => outcome.path)
+  paths_of(@thin_out(outcomes_of(after), site))
 }
 
 // Each branch can double the number of paths. Past the first of these limits they give up what
