@@ -38,6 +38,13 @@ test "a variable that's tested twice goes the same way both times" {
   expect check("1 -> 0", body) == "right"
 }
 
+test "a constant decides a branch, unless it comes from another package" {
+  constants = "const off = false; const on bool = value.On; const size int = value.Size; const wide = size > 4"
+  expect findings("0 -> 0", `if off || 2 < 1 { vm.pop() }`, constants) == "right"
+  expect findings("1 -> 1", "if {each("on", "size > 4", "wide")} \{ vm.pop() }", constants)
+    .starts_with("1: wrong height")
+}
+
 test "a nil pointer isn't taken for a nil interface" {
   expect check("1 -> 0", `var p *VM; var boxed any = p; if boxed == nil { DROP }`)
     .starts_with("1: wrong height: changes it by 0")

@@ -303,7 +303,7 @@ func (f *functionTranslator) expr(e ast.Expr) Int {
 
 func (f *functionTranslator) form(e ast.Expr) Form {
 	switch known := f.Types[e]; {
-	case known.Value != nil:
+	case known.Value != nil && f.IsSureConstant(e):
 		return constantForm(known)
 	case known.IsNil():
 		return FormNil{}

@@ -27,19 +27,11 @@ func (p *Package) IsSentinel(global *types.Var) bool {
 
 func (p *Package) findSentinels() {
 	p.sentinels = map[*types.Var]bool{}
-	for _, file := range p.Files {
-		for node := range ast.Preorder(file) {
-			spec, ok := node.(*ast.ValueSpec)
-			if !ok || len(spec.Names) != len(spec.Values) {
-				continue
-			}
-			for i, name := range spec.Names {
-				if v := p.Global(name); v != nil && !p.AssignedElsewhere[v] && !p.AddressTaken[v] {
-					p.sentinels[v] = p.isNew(spec.Values[i])
-				}
-			}
+	p.eachDeclaration(func(name *ast.Ident, value ast.Expr) {
+		if v := p.Global(name); v != nil && !p.AssignedElsewhere[v] && !p.AddressTaken[v] {
+			p.sentinels[v] = p.isNew(value)
 		}
-	}
+	})
 }
 
 func (p *Package) isNew(e ast.Expr) bool {

@@ -21,9 +21,10 @@ type Package struct {
 	Scope *types.Scope
 	Files []*ast.File
 
-	sentinels map[*types.Var]bool
-	fileSet   *token.FileSet
-	numbers   map[*token.File]int
+	plainFlags map[types.Object]bool
+	sentinels  map[*types.Var]bool
+	fileSet    *token.FileSet
+	numbers    map[*token.File]int
 }
 
 type Source struct{ Name, Text string }
@@ -55,6 +56,7 @@ func Load(sources []Source) (*Package, error) {
 	}
 	p.findChanges()
 	p.findSentinels()
+	p.findPlainFlags()
 	return p, err
 }
 
