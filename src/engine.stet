@@ -16,7 +16,7 @@ pub type Engine {
 
 pub fn Engine.new(take program: Program, take promises: Table) -> Engine {
   require_field(program, promises.stack)
-  if promises.height is some(height) {
+  if promises.height?.name is some(height) {
     require_field(program, height)
     if height.text.cut('.').0 != promises.stack.text.cut('.').0
         or height.text == promises.stack.text {
@@ -141,13 +141,15 @@ pub fn Engine.is_machine(self, type_name: Str) -> Bool {
 
 pub fn Engine.has_height_field(self) -> Bool { @promises.height is not none }
 
+pub fn Engine.height_offset(self) -> Int { @promises.height?.offset else 0 }
+
 // What a field means to the audit. `machine` and `instruction` are all their fields at once, as in
 // `*vm`.
 pub type Role = stack | height | machine | operand | instruction
 
 pub fn Engine.role_of(self, field: Str) -> Role? {
   if may_name(field, @promises.stack.text) { return :stack }
-  if @promises.height is some(height) and may_name(field, height.text) { return :height }
+  if @promises.height?.name is some(height) and may_name(field, height.text) { return :height }
   if field.strip_suffix(".*") == @machine_type() { return :machine }
   :field(operand) = try @promises.operand else return none
   if may_name(field, operand.text) { return :operand }

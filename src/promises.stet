@@ -25,6 +25,9 @@ pub data Assumption { function: GoName, effect: Effect }
 // Where a handler gets its instruction's operand.
 pub type OperandSource = parameter | variable(name: Text) | field(GoName) | call(GoName)
 
+// The stack's height is this field plus `offset`, which is 1 if the field is the top value's index.
+pub data HeightField { name: GoName, offset: Int }
+
 pub type ErrorExit =
   | returning(type_name: Text)  // The last result has this type, and isn't nil.
   | returning_false
@@ -33,7 +36,7 @@ pub type ErrorExit =
 
 pub data Table {
   stack: GoName,
-  height: GoName?,  // Without this field, the height is the length of `stack`.
+  height: HeightField?,  // Without this field, the height is the length of `stack`.
   dispatch: GoName,
   operand: OperandSource?,
   errors: List<ErrorExit>,
@@ -46,7 +49,7 @@ pub data TableError { line: Int?, message: Text }
 
 type Draft {
   stack: GoName? = none,
-  height: GoName? = none,
+  height: HeightField? = none,
   dispatch: GoName? = none,
   operand: (OperandSource, Span)? = none,
   errors: List<ErrorExit> = [],
@@ -87,7 +90,8 @@ fn Draft.read(edit self, edit line: Line) {
   if line.input.skip_to_token() is some(':' | '(') { return @read_instruction(word, edit line) }
   match word {
     "stack" => set_once(edit @stack, line.field_name(), line)
-    "height" => set_once(edit @height, line.field_name(), line)
+    "height" => set_once(edit @height, HeightField { name: line.field_name(), offset: 0 }, line)
+    "top" => set_once(edit @height, HeightField { name: line.field_name(), offset: 1 }, line)
     "dispatch" => set_once(edit @dispatch, line.go_name(), line)
     "operand" => {
       if not @instructions.is_empty() { fail line.error("`operand` goes before the instructions") }

@@ -16,7 +16,8 @@ test "a table with every kind of line is read" {
     OpAdd: 2 -> 1
     OpObject(pairs in 0..9): 2*pairs -> 1
     """)
-  expect parsed.stack == GoName { text: "VM.stack", line: 2 } and parsed.height?.text == "VM.sp"
+  expect parsed.stack == GoName { text: "VM.stack", line: 2 }
+    and parsed.height?.name.text == "VM.sp"
   expect parsed.operand == :field(GoName { text: "Instr.Arg", line: 5 })
   expect parsed.errors == [
     :returning("*Exception"),

@@ -65,7 +65,7 @@ fn Walker.read_field(
   }
 
   match role {
-    some(:height) => only(path, :number(path.height))
+    some(:height) => only(path, :number(path.height.minus(number(@engine.height_offset()))))
     some(:stack) => only(path, :stack(if @engine.has_height_field() { none } else { path.height }))
     else => {
       @give_up(site, path, whole_stack)
@@ -93,7 +93,7 @@ fn Walker.store_in_machine(
   }
 
   match (role, value) {
-    (:height, _) => @set_height(value.as_number(), site, path)
+    (:height, _) => @set_height(sum(value.as_number(), number(@engine.height_offset())), site, path)
     (:stack, :stack(length)) if not @engine.has_height_field() => @set_height(length, site, path)
     // Where a field holds the height, making room doesn't change it, but cutting may lose values.
     (:stack, :stack(length)) => if length is none or @reach(length, site, path) {

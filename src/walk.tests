@@ -23,6 +23,13 @@ test "a field can hold the height" {
     == "1: too deep: reaches down n + 1, but `n -> 0` takes only n"
 }
 
+test "or the index of the top value" {
+  add = "vm.stack[vm.sp-1] = vm.stack[vm.sp]; vm.sp--"
+  expect findings("2 -> 1\ntop VM.sp", add) == "right"
+  expect findings("1 -> 0\ntop VM.sp", add)
+    == "1: too deep: reaches down 2, but `1 -> 0` takes only 1"
+}
+
 test "a wrong height is reported, for just the operands that it's wrong for" {
   expect findings("n -> 0", "vm.stack = vm.stack[:len(vm.stack)-n+1]")
     == "1: wrong height: changes it by 1 - n, but `n -> 0` promises -n"
