@@ -37,6 +37,38 @@ test "instructions without a handler are reported, and so are handlers without a
   }
 }
 
+const example_table: [u8] = embed "../example/ops.table"
+const example_source: [u8] = embed "../example/vm.go"
+
+test "the example's mistakes are found" with scenarios {
+  files: List<(Str, [u8])> = [("ops.table", example_table), ("vm.go", example_source)]
+  scenarios.run(main, autostart: false, files: files, () => {
+    expect run_command("ops.table vm.go") == CommandResult {
+      exit_code: 1,
+      stdout: """
+        vm.go:73: OpNot: too deep: reaches down 2, but `1 -> 1` takes only 1
+        vm.go:83: OpCall: wrong height: changes it by -argc - 1, but `argc + 1 -> 1` promises -argc
+          vm.go:48: `ok` is true
+          vm.go:51: `result != nil` is false
+        vm.go:88: OpSpread: unchecked: `for _, item := range vm.pop().([]any)` is a loop that can't be counted
+        ops.table:14: OpTypeOf: no handler
+        9 instructions: 5 right, 2 wrong, 1 unchecked, 1 without a handler
+
+        """,
+    }
+  })
+}
+
+test "the exit code is 0 if all is right, and 3 if anything is only unchecked" with scenarios {
+  (extra, exit_code) = each(
+    ("", u8(0)),
+    (`func init() { handlers[OpNop] = func(vm *VM) { vm.stack = nil } }`, 3),
+    (`func init() { handlers[OpNop] = func(vm *VM) { vm.stack = append(vm.stack, 1) } }`, 1),
+  )
+  rows = "{settings}OpNop: 0 -> 0\nOpExtra: 0 -> 0"
+  expect run_with(rows, "ops vm.go other.go", "package vm; {extra}").exit_code == exit_code
+}
+
 const nop = "OpNop: 0 -> 0"
 
 test "input that can't be audited exits with 2" with scenarios {

@@ -40,7 +40,8 @@ fn place(site: Site, files: [SourceFile]) -> Text { "{files[site.file].name}:{si
 // Returns the first line of the code at a site.
 fn quote(site: Site, files: [SourceFile]) -> Text {
   (line, _) = files[site.file].text[site.start..site.end].cut('\n')
-  "`{line.trim().trim_suffix(" \{").replace("\t", " ")}`"
+  (code, _) = line.cut_text(" \{ //")
+  "`{code.trim().trim_suffix(" \{").replace("\t", " ")}`"
 }
 
 fn amount(formula: Linear, operands: Span, name: Str) -> Text {
