@@ -5,7 +5,7 @@ import ./promises { ErrorExit }
 // `last` is the last result that a handler returns, and `type_name` is that result's type.
 pub fn is_excused(declared: [ErrorExit], type_name: Str, last: Value) -> Bool {
   // Nothing is excused by default, and nor is a return that may be a success.
-  claim if declared.is_empty() or last is :unknown | :nil | :typed_nil | :flag(true) { not result }
+  claim if result { not declared.is_empty() and last is :not_nil | :flag(false) }
 
   declared.any(exit => match exit {
     :returning(name) => name == type_name and last is :not_nil

@@ -29,6 +29,9 @@ fn Walker.reads_height(self, id: ExprId, takes_stack: Bool) -> Bool {
 
 // Notes that the path uses the stack's values from `position` up. Returns false if it has to stop.
 fn Walker.reach(edit self, position: Formula?, site: Site, path: Path) -> Bool {
+  // A path is only stopped with a gap to show for it.
+  claim result or @record.gaps.size == (old @record.gaps).size + 1
+
   if position is not some(known) or known.base != whole(1) {
     @give_up(site, path, "goes to a depth that has no formula")
     return false

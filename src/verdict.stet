@@ -38,6 +38,10 @@ pub fn audit(engine: Engine) -> Audit {
         == engine.handlers.any(handler => handler.instruction == instruction.name)
   }
 
+  claim result.unlisted.is_empty() == engine.handlers.all(
+    handler => engine.promises.instructions.any(row => row.name == handler.instruction)
+  )
+
   instructions = engine.promises.instructions
   listed = Set.of(instructions.map(instruction => instruction.name))
   var walker = Walker.new(engine)
@@ -48,12 +52,19 @@ pub fn audit(engine: Engine) -> Audit {
 }
 
 fn judge(engine: Engine, instruction: Instruction, edit walker: Walker) -> Verdict {
+  claim result.instruction == instruction
+  claim result.has_handler
+    == engine.handlers.any(handler => handler.instruction == instruction.name)
+
   own = engine.handlers.filter(handler => handler.instruction == instruction.name)
   findings = own.flat_map(handler => findings_in(walker.follow(handler, instruction), instruction))
   Verdict { instruction, has_handler: not own.is_empty(), findings: tidy(findings) }
 }
 
 fn findings_in(record: Record, instruction: Instruction) -> List<Finding> {
+  // A handler is never passed after a dig, or with a path that wasn't followed to its end.
+  claim if result.is_empty() { record.digs.is_empty() and record.gaps.is_empty() }
+
   digs = record.digs.map(dig => Finding {
     problem: :too_deep(dig.depth),
     site: dig.site,
