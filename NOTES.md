@@ -12,3 +12,14 @@
 4. No exit is excused unless the table declares it an error.
 5. What the audit can't follow, such as a loop that it can't count, is reported as unchecked. It's never passed.
 6. Every instruction in the table gets a verdict, and one that lacks a handler is reported.
+
+## Other rules
+- An exit that isn't excused is compared with the table like any other. That includes a call of `panic`, and a `continue` or a `break` of the dispatch loop. Code before and after that loop belongs to no instruction.
+- An error counts as not nil if it was tested, was just made by `errors.New`, `fmt.Errorf`, `new` or a literal, or is a constant or a global that starts that way and never changes. An error from another package, such as `io.EOF`, has to be tested or wrapped.
+- Of a dispatch function's switches, the one that names the most instructions is used. Its `default` handles no instruction, and nor does a registry's `nil`. An instruction that's registered twice has both handlers audited.
+- A loop that has a count but whose rounds differ is followed round by round: to its end if it's fixed at 64 or fewer, and otherwise just for the operands that make it run once. Mistakes found that way are wrong, and the rest is unchecked.
+- A disagreement on a path that a test of a loop's counter may rule out is unchecked, and not wrong.
+- A handler is unchecked if it has over 4,096 different paths at once, or takes over 200,000 steps to follow. Past 256 paths, what's known of their variables may be dropped. A helper that can't use the stack is passed over, with unknown results, if it can't be followed or takes over 1,000 steps.
+- A statement that reads the height beside a call that changes it, as `vm.stack[vm.sp-1] = vm.pop()` does, is unchecked, since Go leaves the order open.
+- A row whose formula is negative for an operand in range is refused.
+- Imports aren't read, so type errors are ignored, but a name that's declared twice is refused. Build tags aren't looked at. Files that end in `_test.go` are skipped.
