@@ -69,6 +69,18 @@ test "the exit code is 0 if all is right, and 3 if anything is only unchecked" w
   expect run_with(rows, "ops vm.go other.go", "package vm; {extra}").exit_code == exit_code
 }
 
+test "what's unchecked doesn't hide what's wrong, missing or not in the table" with scenarios {
+  unchecked = `package vm; func init() { handlers[OpNop] = func(vm *VM) { vm.stack = nil } }`
+  rows = each(
+    "OpNop: 0 -> 1\nOpExtra: 0 -> 0",
+    "OpNop: 0 -> 0\nOpExtra: 0 -> 1",
+    "OpNop: 0 -> 0\nOpExtra: 0 -> 0\nOpDrop: 1 -> 0",
+    "OpNop: 0 -> 0",
+  )
+  outcome = run_with("{settings}{rows}", "ops vm.go other.go", unchecked)
+  expect outcome.exit_code == 1 and outcome.stdout.contains("OpNop: unchecked")
+}
+
 const nop = "OpNop: 0 -> 0"
 
 test "input that can't be audited exits with 2" with scenarios {

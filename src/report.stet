@@ -11,6 +11,16 @@ pub fn exit_code(audit: Audit) -> u8 {
     == (audit.unlisted.is_empty()
       and audit.verdicts.all(verdict => verdict.has_handler and verdict.findings.is_empty()))
 
+  // A script that lets 3 through never misses a wrong handler, or one that's missing or unlisted.
+  claim (result == 1)
+    == (not audit.unlisted.is_empty()
+      or audit.verdicts.any(
+        verdict => not verdict.has_handler
+          or verdict.findings.any(finding => finding.problem is :wrong_height(_) | :too_deep(_))
+      ))
+
+  claim result is 0 | 1 | 3
+
   if audit.verdicts.any(verdict => verdict.status() is :disagrees | :no_handler) { return 1 }
   if not audit.unlisted.is_empty() { return 1 }
   if audit.verdicts.any(verdict => verdict.status() is :unchecked) { 3 } else { 0 }

@@ -20,6 +20,12 @@ pub type Status = agrees | disagrees | unchecked | no_handler
 
 pub fn Verdict.status(self) -> Status {
   claim (result == :agrees) == (@has_handler and @findings.is_empty())
+  claim (result == :no_handler) == not @has_handler
+
+  // What's unchecked in a handler never hides what's wrong in it.
+  claim (result == :disagrees)
+    == (@has_handler
+      and @findings.any(finding => finding.problem is :wrong_height(_) | :too_deep(_)))
 
   if not @has_handler { return :no_handler }
   if @findings.is_empty() { return :agrees }
