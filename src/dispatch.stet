@@ -47,6 +47,16 @@ fn Walker.follow_function(
 fn Walker.is_in_handler(self) -> Bool { @active.size == 1 }
 
 fn is_excused(engine: Engine, handler: Body, exit: Exit) -> Bool {
+  // Only a return is excused here, and only by its last result and that result's own type.
+  claim result
+    == (exit.way is :returned([.., last])
+      and handler.results is [.., last_result]
+      and errors.is_excused(
+        engine.promises.errors,
+        engine.program.variable(last_result).type_name,
+        last,
+      ))
+
   :returned([.., last]) = exit.way else return false
   result_type = engine.program.variable(handler.results[handler.results.size - 1]).type_name
   errors.is_excused(engine.promises.errors, result_type, last)

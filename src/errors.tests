@@ -100,3 +100,15 @@ test "an engine may signal errors by false, or by a type of its own" {
   expect audit_of("bool", "return false", `defer func() { r = true }(); return false`)
     .ends_with("1 wrong\n")
 }
+
+test "one kind of error in the table excuses no other kind" {
+  (result, body, own) = each(
+    ("bool", "return false", "return false"),
+    ("*Thrown", "return new(Thrown)", "return *Thrown"),
+    ("Thrown", `return Thrown{}`, "return Thrown"),
+    ("bool", `panic("no")`, "call panic"),
+  )
+  declared = each("return false", "return *Thrown", "return Thrown", "call panic", "goto failed")
+  verdict = if declared == own { "1 right\n" } else { "1 wrong\n" }
+  expect audit_of(result, declared, body).ends_with(verdict)
+}
