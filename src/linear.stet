@@ -7,10 +7,13 @@ pub fn whole(n: Int) -> Integer {
   Integer.from_int(n)
 }
 
+// A claim about every Int would stop at 64 bits, but an operand's range needn't.
+pub spec data Whole { value: Int }
+
 // The whole numbers from `first` to `last`, including both.
 pub data Span { first: Integer, last: Integer } where first.compare(last) <= 0
 
-pub spec fn Span.holds(self, n: Int) -> Bool { @first.value() <= n <= @last.value() }
+pub spec fn Span.holds(self, n: Whole) -> Bool { @first.value() <= n.value <= @last.value() }
 
 // Returns none if there would be no number in it.
 pub fn Span.between(first: Integer, last: Integer) -> Span? {
@@ -20,7 +23,7 @@ pub fn Span.between(first: Integer, last: Integer) -> Span? {
 pub fn Span.is_single(self) -> Bool { @first == @last }
 
 pub fn Span.intersect(self, other: Span) -> Span? {
-  claim every n: Int {
+  claim every n: Whole {
     (result is some(both) and both.holds(n)) == (@holds(n) and other.holds(n))
   }
 
@@ -30,7 +33,7 @@ pub fn Span.intersect(self, other: Span) -> Span? {
 // Returns the one span that the two make up, or none if there's a gap between them.
 pub fn Span.join(self, other: Span) -> Span? {
   claim if result is some(joined) {
-    every n: Int { joined.holds(n) == (@holds(n) or other.holds(n)) }
+    every n: Whole { joined.holds(n) == (@holds(n) or other.holds(n)) }
   }
 
   if greater(@first, other.first).compare(lesser(@last, other.last).add_int(1)) > 0 { return none }
@@ -71,39 +74,39 @@ fn greater(a: Integer, b: Integer) -> Integer {
 // The formula `slope * n + constant`.
 pub data Linear { slope: Integer, constant: Integer }
 
-pub spec fn Linear.value(self, n: Int) -> Int { @slope.value() * n + @constant.value() }
+pub spec fn Linear.value(self, n: Whole) -> Int { @slope.value() * n.value + @constant.value() }
 
 pub fn Linear.of(slope: Int, constant: Int) -> Linear {
   Linear { slope: whole(slope), constant: whole(constant) }
 }
 
 pub fn Linear.at(self, n: Integer) -> Integer {
-  claim result.value() == @value(n.value())
+  claim result.value() == @value(Whole { value: n.value() })
 
   @slope.mul(n).add(@constant)
 }
 
 pub fn Linear.plus(self, other: Linear) -> Linear {
-  claim every n: Int { result.value(n) == @value(n) + other.value(n) }
+  claim every n: Whole { result.value(n) == @value(n) + other.value(n) }
 
   Linear { slope: @slope.add(other.slope), constant: @constant.add(other.constant) }
 }
 
 pub fn Linear.minus(self, other: Linear) -> Linear {
-  claim every n: Int { result.value(n) == @value(n) - other.value(n) }
+  claim every n: Whole { result.value(n) == @value(n) - other.value(n) }
 
   Linear { slope: @slope.sub(other.slope), constant: @constant.sub(other.constant) }
 }
 
 pub fn Linear.times(self, factor: Integer) -> Linear {
-  claim every n: Int { result.value(n) == @value(n) * factor.value() }
+  claim every n: Whole { result.value(n) == @value(n) * factor.value() }
 
   Linear { slope: @slope.mul(factor), constant: @constant.mul(factor) }
 }
 
 // Returns just those numbers in `span` for which this formula is at least `other`.
 pub fn Linear.where_at_least(self, other: Linear, span: Span) -> Span? {
-  claim every n: Int {
+  claim every n: Whole {
     (result is some(found) and found.holds(n)) == (span.holds(n) and @value(n) >= other.value(n))
   }
 
@@ -111,7 +114,7 @@ pub fn Linear.where_at_least(self, other: Linear, span: Span) -> Span? {
 }
 
 fn Linear.where_not_negative(self, span: Span) -> Span? {
-  claim every n: Int {
+  claim every n: Whole {
     (result is some(found) and found.holds(n)) == (span.holds(n) and @value(n) >= 0)
   }
 
@@ -129,9 +132,12 @@ fn Linear.where_not_negative(self, span: Span) -> Span? {
 // Returns the largest n for which `step * n <= limit`.
 fn most_multiples(step: Integer, limit: Integer) -> Integer {
   require step.sign() > 0
-  claim every n: Int { (step.value() * n <= limit.value()) == (n <= result.value()) }
-  claim every n: Int {
-    (step.value() * n >= -limit.value()) == (n >= -result.value())
+  claim every n: Whole {
+    (step.value() * n.value <= limit.value()) == (n.value <= result.value())
+  }
+
+  claim every n: Whole {
+    (step.value() * n.value >= -limit.value()) == (n.value >= -result.value())
   }
 
   division = limit.div_rem_floor(step) else panic("the step isn't zero")
@@ -140,7 +146,7 @@ fn most_multiples(step: Integer, limit: Integer) -> Integer {
 
 // Returns just those numbers in `span` for which this formula is more than `other`.
 pub fn Linear.where_above(self, other: Linear, span: Span) -> Span? {
-  claim every n: Int {
+  claim every n: Whole {
     (result is some(found) and found.holds(n)) == (span.holds(n) and @value(n) > other.value(n))
   }
 
