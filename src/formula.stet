@@ -1,6 +1,8 @@
 // The numbers that a handler computes, as exact formulas, and how large or small they can be.
+part proofs/formula
+
 import big { Integer }
-import ./linear { Linear, Span, whole }
+import ./linear { Linear, Span, Whole, whole }
 
 // A formula in three kinds of unknown: the operand, the *base*, which is the stack's height when
 // the handler began, and the *counters*, which say how many rounds of each counted loop have
@@ -11,6 +13,25 @@ pub data Formula {
   counters: List<Integer>,  // The last is never zero, so that `==` compares formulas.
 }
 
+// A value for each unknown, as on one real run of a handler.
+pub spec data Case { operand: Whole, base: Int, rounds: [Int] }
+
+spec fn Case.round(self, level: Int) -> Int { @rounds.get(level) else 0 }
+
+pub spec fn Formula.value(self, case: Case) -> Int {
+  @linear.value(case.operand) + @base.value() * case.base + counted(@counters, case, @counters.size)
+}
+
+spec fn weight(counters: [Integer], level: Int) -> Int {
+  if counters.get(level) is some(coefficient) { coefficient.value() } else { 0 }
+}
+
+// Adds up the terms of the first few counters.
+spec fn counted(counters: [Integer], case: Case, levels: Int) -> Int {
+  if levels <= 0 { return 0 }
+  counted(counters, case, levels - 1) + weight(counters, levels - 1) * case.round(levels - 1)
+}
+
 pub fn Formula.of(linear: Linear) -> Formula { Formula { linear, base: whole(0), counters: [] } }
 pub fn constant(n: Integer) -> Formula { Formula.of(Linear { slope: whole(0), constant: n }) }
 pub fn number(n: Int) -> Formula { constant(whole(n)) }
@@ -18,27 +39,77 @@ pub fn operand() -> Formula { Formula.of(Linear.of(1, 0)) }
 pub fn base() -> Formula { Formula { ..number(0), base: whole(1) } }
 
 pub fn counter(level: Size) -> Formula {
-  Formula { ..number(0), counters: List.filled(level, whole(0)) + [whole(1)] }
+  claim every case: Case { result.value(case) == case.round(level) }
+  claim result.base.value() == 0
+  claim every at: Int {
+    weight(result.counters, at) == if at == level { 1 } else { 0 }
+  }
+
+  counters = List.filled(level, whole(0)) + [whole(1)]
+  prove every case: Case { counted(counters, case, level) == 0 } by {
+    zeros_add_nothing(counters, case, 0, level)
+  }
+
+  Formula { ..number(0), counters }
 }
 
 fn Formula.coefficient(self, level: Int) -> Integer { @counters.get(level) else whole(0) }
 
 pub fn Formula.plus(self, other: Formula) -> Formula {
+  claim every case: Case { result.value(case) == @value(case) + other.value(case) }
+  claim result.base.value() == @base.value() + other.base.value()
+  claim every level: Int {
+    weight(result.counters, level) == weight(@counters, level) + weight(other.counters, level)
+  }
+
   size = max(@counters.size, other.counters.size)
   var counters = List.filled_by(size, level => @coefficient(level).add(other.coefficient(level)))
-  while counters.last() is some(last) and last.is_zero() { _ = counters.pop() }
+  while counters.last() is some(last) and last.is_zero() {
+    invariant counters.size <= size
+    invariant every level: Int {
+      weight(counters, level) == weight(@counters, level) + weight(other.counters, level)
+    }
+
+    _ = counters.pop()
+  }
+
+  prove every case: Case {
+    counted(counters, case, counters.size)
+      == counted(@counters, case, @counters.size)
+        + counted(other.counters, case, other.counters.size)
+  } by {
+    terms_add(@counters, other.counters, counters, case, size)
+    zeros_add_nothing(counters, case, counters.size, size)
+    zeros_add_nothing(@counters, case, @counters.size, size)
+    zeros_add_nothing(other.counters, case, other.counters.size, size)
+  }
+
   Formula { linear: @linear.plus(other.linear), base: @base.add(other.base), counters }
 }
 
-pub fn Formula.minus(self, other: Formula) -> Formula { @plus(other.times(whole(-1))) }
+pub fn Formula.minus(self, other: Formula) -> Formula {
+  claim every case: Case { result.value(case) == @value(case) - other.value(case) }
+
+  @plus(other.times(whole(-1)))
+}
 
 pub fn Formula.times(self, factor: Integer) -> Formula {
-  if factor.is_zero() { return number(0) }
-  Formula {
-    linear: @linear.times(factor),
-    base: @base.mul(factor),
-    counters: @counters.map(coefficient => coefficient.mul(factor)),
+  claim every case: Case { result.value(case) == @value(case) * factor.value() }
+  claim result.base.value() == @base.value() * factor.value()
+  claim every level: Int {
+    weight(result.counters, level) == weight(@counters, level) * factor.value()
   }
+
+  if factor.is_zero() { return number(0) }
+  counters = @counters.map(coefficient => coefficient.mul(factor))
+  prove every case: Case {
+    counted(counters, case, counters.size)
+      == counted(@counters, case, counters.size) * factor.value()
+  } by {
+    terms_scale(@counters, factor.value(), counters, case, counters.size)
+  }
+
+  Formula { linear: @linear.times(factor), base: @base.mul(factor), counters }
 }
 
 // Returns `outer`, with this formula in place of its variable.
