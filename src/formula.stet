@@ -19,7 +19,12 @@ pub spec data Case { operand: Whole, base: Int, rounds: [Int] }
 spec fn Case.round(self, level: Int) -> Int { @rounds.get(level) else 0 }
 
 pub spec fn Formula.value(self, case: Case) -> Int {
+  opaque
   @linear.value(case.operand) + @base.value() * case.base + counted(@counters, case, @counters.size)
+}
+
+pub spec fn Formula.is_in_operand_alone(self) -> Bool {
+  @base.value() == 0 and @counters.is_empty()
 }
 
 spec fn weight(counters: [Integer], level: Int) -> Int {
@@ -34,9 +39,20 @@ spec fn counted(counters: [Integer], case: Case, levels: Int) -> Int {
 
 pub fn Formula.of(linear: Linear) -> Formula { Formula { linear, base: whole(0), counters: [] } }
 pub fn constant(n: Integer) -> Formula { Formula.of(Linear { slope: whole(0), constant: n }) }
-pub fn number(n: Int) -> Formula { constant(whole(n)) }
 pub fn operand() -> Formula { Formula.of(Linear.of(1, 0)) }
-pub fn base() -> Formula { Formula { ..number(0), base: whole(1) } }
+
+pub fn number(n: Int) -> Formula {
+  claim every case: Case { result.value(case) == n }
+  claim result.is_in_operand_alone()
+
+  constant(whole(n))
+}
+
+pub fn base() -> Formula {
+  claim every case: Case { result.value(case) == case.base }
+
+  Formula { ..number(0), base: whole(1) }
+}
 
 pub fn counter(level: Size) -> Formula {
   claim every case: Case { result.value(case) == case.round(level) }
@@ -53,10 +69,15 @@ pub fn counter(level: Size) -> Formula {
   Formula { ..number(0), counters }
 }
 
-fn Formula.coefficient(self, level: Int) -> Integer { @counters.get(level) else whole(0) }
+fn Formula.coefficient(self, level: Int) -> Integer {
+  claim result.value() == weight(@counters, level)
+
+  @counters.get(level) else whole(0)
+}
 
 pub fn Formula.plus(self, other: Formula) -> Formula {
   claim every case: Case { result.value(case) == @value(case) + other.value(case) }
+  claim result.counters.size <= max(@counters.size, other.counters.size)
   claim result.base.value() == @base.value() + other.base.value()
   claim every level: Int {
     weight(result.counters, level) == weight(@counters, level) + weight(other.counters, level)
@@ -89,12 +110,19 @@ pub fn Formula.plus(self, other: Formula) -> Formula {
 
 pub fn Formula.minus(self, other: Formula) -> Formula {
   claim every case: Case { result.value(case) == @value(case) - other.value(case) }
+  claim result.base.value() == @base.value() - other.base.value()
+  claim result.counters.size <= max(@counters.size, other.counters.size)
+  claim every level: Int {
+    weight(result.counters, level) == weight(@counters, level) - weight(other.counters, level)
+  }
 
   @plus(other.times(whole(-1)))
 }
 
 pub fn Formula.times(self, factor: Integer) -> Formula {
   claim every case: Case { result.value(case) == @value(case) * factor.value() }
+  claim every n: Whole { result.linear.value(n) == @linear.value(n) * factor.value() }
+  claim result.counters.size <= @counters.size
   claim result.base.value() == @base.value() * factor.value()
   claim every level: Int {
     weight(result.counters, level) == weight(@counters, level) * factor.value()
@@ -154,43 +182,154 @@ pub data Cases {
   // Each counter runs from 0 to its formula here, which is never negative, and has no unknown but
   // the operand and earlier counters.
   last_rounds: List<Formula> = [],
+} where every level, last in last_rounds { last.base.is_zero() and last.counters.size <= level }
+
+pub spec fn Cases.allows(self, case: Case) -> Bool {
+  @operands.holds(case.operand)
+    and case.base >= @least_base.value(case.operand)
+    and every level, last in @last_rounds { 0 <= case.round(level) <= last.value(case) }
 }
 
 // Returns the most that a formula can be for each operand, or none if it grows with the base.
 pub fn Cases.highest(self, formula: Formula) -> Linear? {
+  claim (result is none) == (formula.base.value() > 0)
+  claim if result is some(most) {
+    every case: Case {
+      if @allows(case) { formula.value(case) <= most.value(case.operand) }
+    }
+  }
+
+  // Unless a counter makes it vary, the bound is the formula itself.
+  claim if result is some(most) and formula.is_in_operand_alone() {
+    every n: Whole { most.value(n) == formula.linear.value(n) }
+  }
+
   if formula.base.sign() > 0 { return none }
 
   var bound = formula
   for level in reverse 0..formula.counters.size {
-    coefficient = bound.coefficient(level)
-    extreme = if coefficient.sign() > 0 { @last_rounds[level] } else { number(0) }
-    bound = bound.plus(extreme.minus(counter(level)).times(coefficient))
+    invariant bound.base.value() == formula.base.value()
+    invariant every at: Int {
+      if at >= level { weight(bound.counters, at) == 0 }
+    }
+
+    invariant every case: Case {
+      if @allows(case) { formula.value(case) <= bound.value(case) }
+    }
+
+    invariant if formula.counters.is_empty() { bound == formula }
+
+    bound = @in_highest_round(bound, level)
+  }
+
+  prove every case: Case { counted(bound.counters, case, bound.counters.size) == 0 } by {
+    zeros_add_nothing(bound.counters, case, 0, bound.counters.size)
   }
 
   bound.linear.plus(@least_base.times(formula.base))
 }
 
+// Replaces a counter with its first round or its last, whichever makes the formula larger.
+fn Cases.in_highest_round(self, formula: Formula, level: Size) -> Formula {
+  claim every case: Case {
+    if @allows(case) { formula.value(case) <= result.value(case) }
+  }
+
+  claim result.base.value() == formula.base.value() and weight(result.counters, level) == 0
+  claim every at: Int {
+    if at > level { weight(result.counters, at) == weight(formula.counters, at) }
+  }
+
+  coefficient = formula.coefficient(level)
+  last = @last_rounds[level]
+  extreme = if coefficient.sign() > 0 { last } else { number(0) }
+  prove extreme.base.value() == 0 and extreme.counters.size <= level
+  prove every case: Case {
+    if @allows(case) {
+      0 <= case.round(level)
+        and if coefficient.value() > 0 {
+          case.round(level) <= extreme.value(case)
+        } else {
+          extreme.value(case) == 0
+        }
+    }
+  }
+
+  distance = extreme.minus(counter(level))
+  prove distance.base.value() == 0 and weight(distance.counters, level) == -1
+  prove every at: Int {
+    if at > level { weight(distance.counters, at) == 0 }
+  }
+
+  prove every case: Case {
+    if @allows(case) { distance.value(case) * coefficient.value() >= 0 }
+  } by {
+    prove if coefficient.value() > 0 {
+      distance.value(case) >= 0
+    } else {
+      distance.value(case) <= 0
+    }
+  }
+
+  formula.plus(distance.times(coefficient))
+}
+
 pub fn Cases.lowest(self, formula: Formula) -> Linear? {
+  claim (result is none) == (formula.base.value() < 0)
+  claim if result is some(least) {
+    every case: Case {
+      if @allows(case) { formula.value(case) >= least.value(case.operand) }
+    }
+  }
+
+  claim if result is some(least) and formula.is_in_operand_alone() {
+    every n: Whole { least.value(n) == formula.linear.value(n) }
+  }
+
   (try @highest(formula.times(whole(-1)))).times(whole(-1))
 }
 
 // Returns the operands for which `larger >= smaller` in at least one case.
 pub fn Cases.where_may_reach(self, larger: Formula, smaller: Formula) -> Span? {
+  claim every case: Case {
+    if @allows(case) and larger.value(case) >= smaller.value(case) {
+      result is some(found) and found.holds(case.operand)
+    }
+  }
+
   highest = @highest(larger.minus(smaller)) else return @operands
   highest.where_at_least(Linear.of(0, 0), @operands)
 }
 
 // Returns the operands for which `larger > smaller` in at least one case.
 pub fn Cases.where_may_exceed(self, larger: Formula, smaller: Formula) -> Span? {
+  claim every case: Case {
+    if @allows(case) and larger.value(case) > smaller.value(case) {
+      result is some(found) and found.holds(case.operand)
+    }
+  }
+
   @where_may_reach(larger, smaller.plus(number(1)))
 }
 
 pub fn Cases.are_equal(self, a: Formula, b: Formula) -> Bool {
+  claim if result {
+    every case: Case {
+      if @allows(case) { a.value(case) == b.value(case) }
+    }
+  }
+
   a == b or (@where_may_exceed(a, b) is none and @where_may_exceed(b, a) is none)
 }
 
 // Returns the operands for which the formula is within `limits` in every case.
 pub fn Cases.where_fits(self, formula: Formula, limits: Span) -> Span? {
+  claim every case: Case {
+    if @allows(case) and result is some(found) and found.holds(case.operand) {
+      limits.first.value() <= formula.value(case) <= limits.last.value()
+    }
+  }
+
   not_below = (try @lowest(formula)).where_at_least(constant(limits.first).linear, @operands)
   constant(limits.last).linear.where_at_least(try @highest(formula), try not_below)
 }
