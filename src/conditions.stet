@@ -96,12 +96,34 @@ fn solve(
   if is_same == (comparison is :equal) { (always, []) } else { ([], always) }
 }
 
+spec fn is_true(comparison: Comparison, a: Int, b: Int) -> Bool {
+  match comparison {
+    :less => a < b
+    :at_most => a <= b
+    :greater => a > b
+    :at_least => a >= b
+    :equal => a == b
+    :unequal => a != b
+  }
+}
+
 fn solve_numbers(
   comparison: Comparison,
   a: Formula,
   b: Formula,
   cases: Cases,
 ) -> (List<Span>, List<Span>) {
+  // The branch that a real run takes is never ruled out.
+  claim every case: Case {
+    if cases.allows(case) {
+      if is_true(comparison, a.value(case), b.value(case)) {
+        any span in result.0 { span.holds(case.operand) }
+      } else {
+        any span in result.1 { span.holds(case.operand) }
+      }
+    }
+  }
+
   below = spans([cases.where_may_exceed(b, a)])
   above = spans([cases.where_may_exceed(a, b)])
   at_most = cases.where_may_reach(b, a)

@@ -77,6 +77,10 @@ fn Formula.coefficient(self, level: Int) -> Integer {
 
 pub fn Formula.plus(self, other: Formula) -> Formula {
   claim every case: Case { result.value(case) == @value(case) + other.value(case) }
+  claim every n: Whole {
+    result.linear.value(n) == @linear.value(n) + other.linear.value(n)
+  }
+
   claim result.counters.size <= max(@counters.size, other.counters.size)
   claim result.base.value() == @base.value() + other.base.value()
   claim every level: Int {
@@ -110,6 +114,10 @@ pub fn Formula.plus(self, other: Formula) -> Formula {
 
 pub fn Formula.minus(self, other: Formula) -> Formula {
   claim every case: Case { result.value(case) == @value(case) - other.value(case) }
+  claim every n: Whole {
+    result.linear.value(n) == @linear.value(n) - other.linear.value(n)
+  }
+
   claim result.base.value() == @base.value() - other.base.value()
   claim result.counters.size <= max(@counters.size, other.counters.size)
   claim every level: Int {

@@ -27,10 +27,48 @@ fn Walker.reads_height(self, id: ExprId, takes_stack: Bool) -> Bool {
   }
 }
 
+// Says whether, on this run, a position is below all the values that the instruction takes.
+spec fn is_too_deep(position: Formula, cases: Cases, case: Case) -> Bool {
+  cases.allows(case) and position.value(case) < case.base - cases.least_base.value(case.operand)
+}
+
 // Notes that the path uses the stack's values from `position` up. Returns false if it has to stop.
 fn Walker.reach(edit self, position: Formula?, site: Site, path: Path) -> Bool {
   // A path is only stopped with a gap to show for it.
   claim result or @record.gaps.size == (old @record.gaps).size + 1
+  claim result == (position is some(known) and known.base.value() == 1)
+
+  // A use below what's promised is recorded as a dig, for each operand that it can happen with.
+  claim if result and position is some(known) {
+    every case: Case {
+      if is_too_deep(known, path.cases, case) {
+        @record.digs.size == (old @record.digs).size + 1
+          and @record.digs.last() is some(dig)
+          and dig.operands.holds(case.operand)
+          and dig.trail == path.trail
+      }
+    }
+  }
+
+  // Unless a loop's counter makes the position vary, there's no dig for any other operand.
+  claim if position is some(known) and known.counters.is_empty() {
+    every dig in @record.digs[(old @record.digs).size..] {
+      every n: Whole {
+        if dig.operands.holds(n) {
+          path.cases.operands.holds(n) and -known.linear.value(n) > path.cases.least_base.value(n)
+        }
+      }
+    }
+  }
+
+  // Nothing that was found before is lost.
+  claim (old @record.digs).is_prefix_of(@record.digs)
+    and (old @record.gaps).is_prefix_of(@record.gaps)
+    and @record.exits == old @record.exits
+
+  if position is some(given) {
+    proof given.base.equals_by_value(whole(1))
+  }
 
   if position is not some(known) or known.base != whole(1) {
     @give_up(site, path, "goes to a depth that has no formula")
@@ -46,6 +84,17 @@ fn Walker.reach(edit self, position: Formula?, site: Site, path: Path) -> Bool {
 }
 
 fn Walker.set_height(edit self, height: Formula?, site: Site, take path: Path) -> Path? {
+  // Popping a value is a use of it, even if it's never read.
+  claim if result is some(after) {
+    after.height == height and every case: Case {
+      if is_too_deep(after.height, (old path).cases, case) {
+        @record.digs.last() is some(dig) and dig.operands.holds(case.operand)
+      }
+    }
+  }
+
+  claim result is not none or @record.gaps.size == (old @record.gaps).size + 1
+
   if not @reach(height, site, path) { return none }
   Path { ..path, height: try height }
 }

@@ -4,9 +4,9 @@ part calls, conditions, dispatch, expressions, loops, operands, stack
 import big { Integer }
 import ./engine { Assumed, Engine, Role }
 import ./errors
-import ./formula { Cases, Formula, base, constant, counter, number, operand }
+import ./formula { Case, Cases, Formula, base, constant, counter, number, operand }
 import ./handlers { ClauseCode, Handler }
-import ./linear { Linear, Span, whole }
+import ./linear { Linear, Span, Whole, whole }
 import ./paths { Choice, Opcode, Outcome, Path, Value, blur, merge, tests_counter }
 import ./promises { Instruction }
 import ./syntax {
