@@ -50,6 +50,7 @@ pub fn number(n: Int) -> Formula {
 
 pub fn base() -> Formula {
   claim every case: Case { result.value(case) == case.base }
+  claim result.counters.is_empty() and every n: Whole { result.linear.value(n) == 0 }
 
   Formula { ..number(0), base: whole(1) }
 }

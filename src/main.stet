@@ -19,6 +19,10 @@ type Sources = List<cli.File> where it.size > 0
 Options is cli.Cli { promises as "TABLE", sources as "FILE" }
 
 fn run(options: Options) -> u8 {
+  claim if succeeds {
+    last verdict.audit returned found and result == report.exit_code(found)
+  }
+
   promised = promises.parse(io.read_text(options.promises.path()))
   files =
     options.sources.map(file => SourceFile { name: file.text(), text: io.read_text(file.path()) })

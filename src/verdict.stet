@@ -1,11 +1,11 @@
 // Gives each instruction its verdict.
 import ./compare
 import ./engine { Engine }
-import ./formula { base }
+import ./formula { Case, base }
 import ./handlers { Handler }
-import ./linear { Linear, Span }
+import ./linear { Linear, Span, Whole }
 import ./paths { Choice }
-import ./promises { Instruction }
+import ./promises { Effect, Instruction }
 import ./syntax { Site }
 import ./walk { Exit, Record, Walker }
 
@@ -13,6 +13,71 @@ pub type Problem = wrong_height(change: Linear) | too_deep(depth: Linear) | unch
 
 // A problem that arises for these operands, on the path that makes the choices in `trail`.
 pub data Finding { problem: Problem, site: Site, operands: Span, trail: List<Choice> = [] }
+
+spec type Kind = wrong_height | too_deep | unchecked
+
+spec fn Finding.says(self, kind: Kind, n: Whole) -> Bool {
+  opaque
+  @operands.holds(n) and match @problem {
+    :wrong_height(_) => kind is :wrong_height
+    :too_deep(_) => kind is :too_deep
+    :unchecked(_) => kind is :unchecked
+  }
+}
+
+spec fn reports(findings: [Finding], kind: Kind, n: Whole) -> Bool {
+  any finding in findings { finding.says(kind, n) }
+}
+
+// A fault is only let off as unchecked if a test of a loop's counter may rule its path out.
+spec fn Kind.on(self, trail: [Choice]) -> Kind {
+  if any choice in trail { choice.tests_counter } { :unchecked } else { self }
+}
+
+// Says whether this run, along the exit's path, ends at another height than the table promises.
+spec fn ends_wrong(exit: Exit, effect: Effect, case: Case) -> Bool {
+  opaque
+  exit.path.cases.allows(case)
+    and exit.path.height.value(case)
+      != case.base - effect.takes.value(case.operand) + effect.leaves.value(case.operand)
+}
+
+// Says whether the exit has the promised height, whichever rounds its loops were left in.
+spec fn ends_right(exit: Exit, effect: Effect) -> Bool {
+  height = exit.path.height
+  height.counters.is_empty() and every n: Whole {
+    if exit.path.cases.operands.holds(n) {
+      height.linear.value(n) == effect.leaves.value(n) - effect.takes.value(n)
+    }
+  }
+}
+
+// Says whether every wrong height, dig and gap in a record is reported, for each of its operands.
+spec fn accounts_for(findings: [Finding], record: Record, effect: Effect) -> Bool {
+  (every exit in record.exits {
+    every case: Case {
+      if ends_wrong(exit, effect, case) {
+        reports(findings, Kind.wrong_height.on(exit.path.trail), case.operand)
+      }
+    }
+  })
+    and (every dig in record.digs {
+      every n: Whole {
+        if dig.operands.holds(n) { reports(findings, Kind.too_deep.on(dig.trail), n) }
+      }
+    })
+    and (every gap in record.gaps {
+      every n: Whole {
+        if gap.operands.holds(n) { reports(findings, :unchecked, n) }
+      }
+    })
+}
+
+spec fn is_faultless(record: Record, effect: Effect) -> Bool {
+  record.digs.is_empty()
+    and record.gaps.is_empty()
+    and every exit in record.exits { ends_right(exit, effect) }
+}
 
 pub data Verdict { instruction: Instruction, has_handler: Bool, findings: List<Finding> }
 
@@ -48,6 +113,27 @@ pub fn audit(engine: Engine) -> Audit {
     handler => engine.promises.instructions.any(row => row.name == handler.instruction)
   )
 
+  // Its verdict has every wrong height, dig and gap that following any of its handlers finds.
+  claim every verdict in result.verdicts {
+    every handler in engine.handlers {
+      if handler.instruction == verdict.instruction.name {
+        any Walker.follow(_, followed, row) returned record {
+          followed == handler
+            and row == verdict.instruction
+            and accounts_for(verdict.findings, record, row.effect)
+        }
+      }
+    }
+  }
+
+  // And it has no findings unless there's one of those.
+  claim every verdict in result.verdicts {
+    verdict.findings.is_empty()
+      or any Walker.follow(_, _, row) returned record {
+        row == verdict.instruction and not is_faultless(record, row.effect)
+      }
+  }
+
   instructions = engine.promises.instructions
   listed = Set.of(instructions.map(instruction => instruction.name))
   var walker = Walker.new(engine)
@@ -62,14 +148,79 @@ fn judge(engine: Engine, instruction: Instruction, edit walker: Walker) -> Verdi
   claim result.has_handler
     == engine.handlers.any(handler => handler.instruction == instruction.name)
 
+  // Each of those handlers is followed, and all that's found on the way is in the verdict.
+  claim every handler in engine.handlers {
+    if handler.instruction == instruction.name {
+      any Walker.follow(_, followed, row) returned record {
+        followed == handler
+          and row == instruction
+          and accounts_for(result.findings, record, instruction.effect)
+      }
+    }
+  }
+
+  claim if not result.findings.is_empty() {
+    any Walker.follow(_, _, row) returned record {
+      row == instruction and not is_faultless(record, instruction.effect)
+    }
+  }
+
   own = engine.handlers.filter(handler => handler.instruction == instruction.name)
-  findings = own.flat_map(handler => findings_in(walker.follow(handler, instruction), instruction))
-  Verdict { instruction, has_handler: not own.is_empty(), findings: tidy(findings) }
+  var records = List<Record>()
+  for done, handler in own {
+    invariant records.size == done
+    invariant every at in 0..done {
+      any Walker.follow(_, followed, row) returned record {
+        followed == own[at] and row == instruction and record == records[at]
+      }
+    }
+
+    records.push(walker.follow(handler, instruction))
+  }
+
+  Verdict {
+    instruction,
+    has_handler: not own.is_empty(),
+    findings: findings_in_all(records, instruction),
+  }
+}
+
+fn findings_in_all(records: [Record], instruction: Instruction) -> List<Finding> {
+  claim every record in records { accounts_for(result, record, instruction.effect) }
+  claim result.is_empty() or any record in records { not is_faultless(record, instruction.effect) }
+
+  found = records.flat_map(record => findings_in(record, instruction))
+  spec untidy = found
+  findings = tidy(found)
+  prove every record in records { accounts_for(findings, record, instruction.effect) } by {
+    still_accounts_for(findings_in(record, instruction), untidy, record, instruction.effect)
+    still_accounts_for(untidy, findings, record, instruction.effect)
+  }
+
+  findings
+}
+
+proof fn still_accounts_for(
+  some_findings: [Finding],
+  more: [Finding],
+  record: Record,
+  effect: Effect,
+) {
+  require accounts_for(some_findings, record, effect)
+  require every kind: Kind {
+    every n: Whole {
+      if reports(some_findings, kind, n) { reports(more, kind, n) }
+    }
+  }
+
+  claim accounts_for(more, record, effect)
 }
 
 fn findings_in(record: Record, instruction: Instruction) -> List<Finding> {
   // A handler is never passed after a dig, or with a path that wasn't followed to its end.
   claim if result.is_empty() { record.digs.is_empty() and record.gaps.is_empty() }
+  claim accounts_for(result, record, instruction.effect)
+  claim if is_faultless(record, instruction.effect) { result.is_empty() }
 
   digs = record.digs.map(dig => Finding {
     problem: :too_deep(dig.depth),
@@ -84,12 +235,63 @@ fn findings_in(record: Record, instruction: Instruction) -> List<Finding> {
     operands: gap.operands,
   })
 
-  heights = record.exits.flat_map(exit => wrong_heights(exit, instruction.effect.change()))
-  (digs + gaps + heights).map(finding => doubt(finding))
+  heights = record.exits.flat_map(exit => wrong_heights(exit, instruction.effect))
+  spec at_exits = heights
+  suspected = digs + gaps + heights
+  findings = suspected.map(finding => doubt(finding))
+  prove every at, finding in suspected {
+    every kind: Kind {
+      every n: Whole {
+        if finding.says(kind, n) { reports(findings, kind.on(finding.trail), n) }
+      }
+    }
+  } by {
+    prove findings[at] == doubt(finding)
+  }
+
+  prove every at, dig in record.digs {
+    every n: Whole {
+      if dig.operands.holds(n) { reports(findings, Kind.too_deep.on(dig.trail), n) }
+    }
+  } by {
+    prove suspected[at].says(:too_deep, n) and suspected[at].trail == dig.trail
+  }
+
+  prove every at, gap in record.gaps {
+    every n: Whole {
+      if gap.operands.holds(n) { reports(findings, :unchecked, n) }
+    }
+  } by {
+    prove suspected[record.digs.size + at].says(:unchecked, n)
+  }
+
+  prove every exit in record.exits {
+    every case: Case {
+      if ends_wrong(exit, instruction.effect, case) {
+        reports(findings, Kind.wrong_height.on(exit.path.trail), case.operand)
+      }
+    }
+  } by {
+    prove any finding in at_exits {
+      finding.says(:wrong_height, case.operand) and finding.trail == exit.path.trail
+    }
+
+    prove any finding in suspected {
+      finding.says(:wrong_height, case.operand) and finding.trail == exit.path.trail
+    }
+  }
+
+  findings
 }
 
 // A path that may not exist isn't held against the handler, but nor is the handler passed.
 fn doubt(finding: Finding) -> Finding {
+  claim every kind: Kind {
+    every n: Whole {
+      if finding.says(kind, n) { result.says(kind.on(finding.trail), n) }
+    }
+  }
+
   choice = finding.trail.first_where(each => each.tests_counter) else return finding
   Finding {
     problem: :unchecked("depends on a loop's counter, so the loop can't be counted"),
@@ -98,12 +300,24 @@ fn doubt(finding: Finding) -> Finding {
   }
 }
 
-fn wrong_heights(exit: Exit, promised: Linear) -> List<Finding> {
+fn wrong_heights(exit: Exit, effect: Effect) -> List<Finding> {
+  claim every case: Case {
+    if ends_wrong(exit, effect, case) { reports(result, :wrong_height, case.operand) }
+  }
+
+  claim every finding in result { finding.trail == exit.path.trail }
+  claim if ends_right(exit, effect) { result.is_empty() }
+
   cases = exit.path.cases
   change = exit.path.height.minus(base())
   lowest = cases.lowest(change) else panic("a height is the base plus a change")
   highest = cases.highest(change) else panic("a height is the base plus a change")
-  compare.misses(lowest, highest, promised, cases.operands).map(miss => Finding {
+  misses = compare.misses(lowest, highest, effect.change(), cases.operands)
+  prove if misses is [miss, ..] {
+    miss.operands.holds(Whole { value: miss.operands.first.value() })
+  }
+
+  misses.map(miss => Finding {
     problem: :wrong_height(miss.change),
     site: exit.site,
     operands: miss.operands,
@@ -115,10 +329,20 @@ fn wrong_heights(exit: Exit, promised: Linear) -> List<Finding> {
 fn tidy(take findings: List<Finding>) -> List<Finding> {
   claim result.is_empty() == (old findings).is_empty()
 
+  // No operand gains or loses a kind of finding.
+  claim every kind: Kind {
+    every n: Whole { reports(result, kind, n) == reports(old findings, kind, n) }
+  }
+
   findings.sort_with((a, b) => a.operands.first.compare(b.operands.first) < 0)
   findings.sort_by(finding => (finding.site.file, finding.site.line))
   var kept = List<Finding>()
-  for finding in findings {
+  for done, finding in findings {
+    invariant kept.is_empty() == (done == 0)
+    invariant every kind: Kind {
+      every n: Whole { reports(kept, kind, n) == reports(findings[..done], kind, n) }
+    }
+
     if kept.find_where(earlier => combine(earlier, finding) is not none) is some(at) {
       kept[at] = combine(kept[at], finding) else panic("these were just combined")
     } else {
@@ -130,6 +354,12 @@ fn tidy(take findings: List<Finding>) -> List<Finding> {
 }
 
 fn combine(a: Finding, b: Finding) -> Finding? {
+  claim if result is some(both) {
+    every kind: Kind {
+      every n: Whole { both.says(kind, n) == (a.says(kind, n) or b.says(kind, n)) }
+    }
+  }
+
   // Once a path has dug too deep, each later use of that depth or less is no news.
   if a.problem is :too_deep(_) and b.problem is :too_deep(_) and a.operands == b.operands {
     if b.trail.first_items(a.trail.size) == a.trail and is_no_deeper(b, a) { return a }
