@@ -6,27 +6,41 @@ The table is then fitted to those runs, and sometimes spoiled. Pass a seed to tr
 """
 import collections
 import json
-import os
 import random
 import re
 import subprocess
 import sys
 
-HANDLERS = 400
+from engines import audit, build, write
+
 OPERANDS = range(6)
+
+# How an engine keeps its height: the table's line, the fields, a new machine, and its height.
+Height = collections.namedtuple("Height", "line fields new value push drop")
+HEIGHTS = {
+    "length": Height("", "stack []int", "&VM{stack: make([]int, base, 2*base)}", "len(vm.stack)",
+                     "vm.stack = append(vm.stack, 0)", "vm.stack = vm.stack[:len(vm.stack)-(%s)]"),
+    "height": Height("height VM.sp", "stack []int; sp int", "&VM{stack: room[:], sp: base}", "vm.sp",
+                     "vm.stack[vm.sp] = 0; vm.sp++", "vm.sp -= %s"),
+    "top": Height("top VM.sp", "stack *[1 << 16]int; sp int", "&VM{stack: &room, sp: base - 1}", "vm.sp + 1",
+                  "vm.sp++; vm.stack[vm.sp] = 0", "vm.sp = vm.sp - (%s)"),
+}
+
+Layout = collections.namedtuple("Layout", "handlers height")
+LAYOUTS = [Layout(400, "length"), Layout(200, "height"), Layout(200, "top")]
 
 ENGINE = """package main
 
 import "errors"
 
-type VM struct{ stack []int }
+type VM struct{{ {fields} }}
 
 var errStop = errors.New("stop")
 
-func (vm *VM) push() { vm.stack = append(vm.stack, 0) }
-func (vm *VM) peek(depth int) { watch(len(vm.stack) - 1 - depth); _ = vm.stack[len(vm.stack)-1-depth] }
-func (vm *VM) pop() { watch(len(vm.stack) - 1); vm.stack = vm.stack[:len(vm.stack)-1] }
-func (vm *VM) drop(count int) { watch(len(vm.stack) - count); vm.stack = vm.stack[:len(vm.stack)-count] }
+func (vm *VM) push() {{ {push} }}
+func (vm *VM) peek(depth int) {{ watch({value} - 1 - depth); _ = vm.stack[{value}-1-depth] }}
+func (vm *VM) pop() {{ vm.drop(1) }}
+func (vm *VM) drop(count int) {{ watch({value} - count); {drop_count} }}
 """
 
 # The audit isn't shown this, so it can't tell what `choose` returns.
@@ -42,7 +56,7 @@ type Runs struct {
 	IsComplete bool
 }
 
-var (tape []bool; used, lowest, fuel int)
+var (tape []bool; used, lowest, fuel int; room [1 << 16]int)
 
 func watch(position int) { lowest = min(lowest, position) }
 func tick() { if fuel--; fuel < 0 { panic("endless") } }
@@ -52,8 +66,8 @@ func explore(handler func(*VM, int) error, n int, choices []bool, runs *Runs) {
 	tape, used, lowest, fuel = choices, 0, base, 5000
 	func() {
 		defer func() { if recover() != nil { runs.IsComplete = false } }()
-		vm := &VM{make([]int, base, 2*base)}
-		if handler(vm, n) == nil { runs.Changes[len(vm.stack)-base] = true }
+		vm := %(new)s
+		if handler(vm, n) == nil { runs.Changes[%(value)s-base] = true }
 	}()
 	runs.Depth = max(runs.Depth, base-lowest)
 	asked := used
@@ -67,7 +81,7 @@ func explore(handler func(*VM, int) error, n int, choices []bool, runs *Runs) {
 }
 
 func main() {
-	var all [len(handlers)][%d]Runs
+	var all [len(handlers)][%(operands)d]Runs
 	for op, handler := range handlers {
 		for n := range all[op] {
 			all[op][n] = Runs{map[int]bool{}, 0, true}
@@ -76,12 +90,13 @@ func main() {
 	}
 	json.NewEncoder(os.Stdout).Encode(all)
 }
-""" % len(OPERANDS)
+"""
 
 
 class Generator:
-    def __init__(self, rng):
+    def __init__(self, rng, layout):
         self.rng, self.helpers, self.names = rng, [], 0
+        self.height = HEIGHTS[layout.height]
 
     def amount(self, counters=()):
         simple = ["n", "n", "n + 1", "n - 1", "2*n", "1", "2", "3", "5 - n", "int(uint8(n) + 253)"]
@@ -112,11 +127,21 @@ class Generator:
         call = f"vm.{name}({self.amount()})"
         return self.rng.choice([f"if err := {call}; err != nil {{ return err }}", f"_ = {call}"])
 
+    def inline(self):
+        """Returns a use of the stack that goes through no helper."""
+        count, height = self.rng.choice(["1", "2", "n"]), self.height
+        return self.rng.choice([
+            height.push,
+            f"watch({height.value} - {count}); {height.drop % count}",
+            f"watch({height.value} - 1 - {count}); vm.stack[{height.value}-1-{count}]++",
+            f"watch({height.value} - {count}); clear(vm.stack[{height.value}-{count}:{height.value}])",
+        ])
+
     def statement(self, depth, counters):
         inner = lambda: self.block(depth - 1, counters)
         exits = ["return errStop", "return errStop", "return nil"] + ["break", "continue"] * bool(counters)
         kinds = [
-            lambda: "vm.push()", lambda: "vm.push()", lambda: "vm.pop()", lambda: "vm.pop()",
+            lambda: "vm.push()", lambda: "vm.push()", lambda: "vm.pop()", lambda: "vm.pop()", self.inline,
             lambda: f"vm.peek({self.rng.choice(['0', '1', 'n'] + counters)})",
             lambda: f"vm.drop({self.rng.choice(['1', '2', 'n'])})",
             lambda: f"if {self.condition(counters)} {{ {self.rng.choice(exits)} }}",
@@ -152,30 +177,28 @@ def read_report(text):
     return found
 
 
-def main():
-    rng = random.Random(int(sys.argv[1]) if len(sys.argv) > 1 else 1)
-    generator = Generator(rng)
-    ops = range(HANDLERS)
+def write_engine(rng, layout, folder):
+    generator, height = Generator(rng, layout), HEIGHTS[layout.height]
+    ops = range(layout.handlers)
     handlers = [f"func op{op}(vm *VM, n int) error {{\n{generator.block(3, [])}\nreturn nil\n}}" for op in ops]
     constants = "const (\n" + "".join(f"Op{op} = {op}\n" for op in ops) + ")"
     registry = "var handlers = [...]func(*VM, int) error{\n" + "".join(f"Op{op}: op{op},\n" for op in ops) + "}"
-    with open("engine.go", "w") as file:
-        file.write("\n".join([ENGINE, constants, registry] + handlers + generator.helpers))
-    with open("runner.go", "w") as file:
-        file.write(RUNNER)
-    # The cache is in this folder, since the script may have no home to write in.
-    go_settings = {**os.environ, "GOCACHE": os.path.abspath("go-cache"), "GOTOOLCHAIN": "local"}
-    real = json.loads(subprocess.check_output(["go", "run", "engine.go", "runner.go"], env=go_settings))
+    machine = ENGINE.format(**height._asdict(), drop_count=height.drop % "count")
+    write(f"{folder}/engine.go", "\n".join([machine, constants, registry] + handlers + generator.helpers))
+    write(f"{folder}/runner.go", RUNNER % {**height._asdict(), "operands": len(OPERANDS)})
 
+
+def compare(rng, layout, folder):
+    real = json.loads(subprocess.check_output([f"bin/{folder}"]))
     promises = [fit_promise(rng, runs) for runs in real]
     formula = lambda slope, constant: f"0 {slope:+} * n {constant:+}"
-    with open("ops.table", "w") as file:
-        file.write(f"stack VM.stack\ndispatch handlers\noperand parameter 0..{OPERANDS[-1]}\nerror return error\n")
-        for op, promise in enumerate(promises):
-            file.write(f"Op{op}(n): {formula(*promise[:2])} -> {formula(*promise[2:])}\n")
-    audit = subprocess.run([os.environ["PROGRAM"], "ops.table", "engine.go"], stdout=subprocess.PIPE, text=True)
-    assert audit.returncode == 1, audit.returncode
-    found = read_report(audit.stdout)
+    settings = ["stack VM.stack", HEIGHTS[layout.height].line, "dispatch handlers",
+                f"operand parameter 0..{OPERANDS[-1]}", "error return error"]
+    rows = [f"Op{op}(n): {formula(*promise[:2])} -> {formula(*promise[2:])}" for op, promise in enumerate(promises)]
+    write(f"{folder}/ops.table", "\n".join(settings + rows))
+    exit_code, report = audit(folder, "engine.go")
+    assert exit_code == 1, exit_code
+    found = read_report(report)
 
     tally, mistakes = collections.Counter(), []
     for op, (takes_slope, takes, leaves_slope, leaves) in enumerate(promises):
@@ -194,10 +217,19 @@ def main():
                 if is_reported and not is_real and runs["IsComplete"]:
                     mistakes.append(f"Op{op}, n = {n}: false alarm: {kind}")
 
-    print(dict(tally))
+    print(folder, layout, dict(tally))
     assert not mistakes, "\n".join(mistakes)
     # An audit that gave up on everything would make no mistakes.
     assert min(tally["right"], tally["wrong"]) > tally["unchecked"]
+
+
+def main():
+    rng = random.Random(int(sys.argv[1]) if len(sys.argv) > 1 else 1)
+    for at, layout in enumerate(LAYOUTS):
+        write_engine(rng, layout, f"engine{at}")
+    build()
+    for at, layout in enumerate(LAYOUTS):
+        compare(rng, layout, f"engine{at}")
 
 
 main()
