@@ -122,6 +122,8 @@ fn Walker.count(edit self, cycle: Loop, site: Site, start: Path, next: Path, pac
 
   var steps = steps_between(start, next) else return false
   var counting = start
+
+  // allow(slow-guard): the list has just one formula for each loop around this one
   counting.cases.last_rounds.push(last)
   passed = counter(start.cases.last_rounds.size)
   rounds = @bear_out(cycle, site, counting, passed, edit steps) else return false
