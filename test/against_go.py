@@ -2,7 +2,8 @@
 """Compares the audit with what random handlers really do.
 
 Go compiles the handlers, and runs each for every operand and every way that its conditions can go.
-The table is then fitted to those runs, and sometimes spoiled. Pass a seed to try other handlers.
+The table is then fitted to those runs, and sometimes spoiled. That's done for each of several ways
+to lay out an engine. Pass a seed to try other handlers.
 """
 import collections
 import json
@@ -26,17 +27,54 @@ HEIGHTS = {
                   "vm.sp++; vm.stack[vm.sp] = 0", "vm.sp = vm.sp - (%s)"),
 }
 
-Layout = collections.namedtuple("Layout", "handlers height")
-LAYOUTS = [Layout(400, "length"), Layout(200, "height"), Layout(200, "top")]
+# How an engine signals an error: the table's line, a handler's result, and how it fails and succeeds.
+Errors = collections.namedtuple("Errors", "line result failure success")
+ERRORS = {
+    "error": Errors("error return error", "error", "return errStop", "nil"),
+    "false": Errors("error return false", "bool", "return false", "true"),
+    "pointer": Errors("error return *Thrown", "*Thrown", "return &Thrown{}", "nil"),
+    "panic": Errors("error call panic", "bool", "panic(errStop)", "true"),
+    "throw": Errors("error call VM.throw", "error", "vm.throw()", "nil"),
+    "goto": Errors("error goto failed", "bool", "goto failed", "true"),
+}
+
+# Where the operand is: the table's words, the head of the dispatch switch, and the operand after that.
+Operand = collections.namedtuple("Operand", "words head value")
+SOURCES = {
+    "parameter": Operand("parameter", "switch op", "arg"),
+    "variable": Operand("variable arg", "word := vm.code[vm.pc]; op, arg := word.Op, word.Arg; switch op", "arg"),
+    "field": Operand("field Instr.Arg", "ins := vm.code[vm.pc]; switch ins.Op", "ins.Arg"),
+    "pointer": Operand("field Instr.Arg", "ins := &vm.code[vm.pc]; op := ins.Op; switch op", "ins.Arg"),
+    "call": Operand("call VM.read", "switch vm.code[vm.pc].Op", "vm.read()"),
+}
+
+# `dispatch` is a registry, a switch that's run once for each call, or a switch in a loop.
+Layout = collections.namedtuple("Layout", "handlers height dispatch operand errors")
+LAYOUTS = [
+    Layout(400, "length", "registry", "parameter", "error"),
+    Layout(200, "height", "registry", "field", "false"),
+    Layout(200, "top", "registry", "call", "panic"),
+    Layout(200, "length", "step", "call", "goto"),
+    Layout(200, "height", "step", "parameter", "pointer"),
+    Layout(200, "top", "step", "field", "throw"),
+    Layout(200, "length", "loop", "pointer", "false"),
+    Layout(200, "height", "loop", "field", "error"),
+    Layout(200, "top", "loop", "variable", "goto"),
+    Layout(200, "height", "loop", "call", "panic"),
+]
 
 ENGINE = """package main
 
 import "errors"
 
-type VM struct{{ {fields} }}
+type VM struct{{ {fields}; code []Instr; pc int }}
+type Instr struct{{ Op, Arg int }}
+type Thrown struct{{}}
 
 var errStop = errors.New("stop")
 
+func (vm *VM) read() int {{ return vm.code[vm.pc].Arg }}
+func (vm *VM) throw() {{ panic(errStop) }}
 func (vm *VM) push() {{ {push} }}
 func (vm *VM) peek(depth int) {{ watch({value} - 1 - depth); _ = vm.stack[{value}-1-depth] }}
 func (vm *VM) pop() {{ vm.drop(1) }}
@@ -62,12 +100,20 @@ func watch(position int) { lowest = min(lowest, position) }
 func tick() { if fuel--; fuel < 0 { panic("endless") } }
 func choose() bool { used++; return used <= len(tape) && tape[used-1] }
 
-func explore(handler func(*VM, int) error, n int, choices []bool, runs *Runs) {
+func explore(op, n int, choices []bool, runs *Runs) {
 	tape, used, lowest, fuel = choices, 0, base, 5000
 	func() {
-		defer func() { if recover() != nil { runs.IsComplete = false } }()
 		vm := %(new)s
-		if handler(vm, n) == nil { runs.Changes[%(value)s-base] = true }
+		vm.code = []Instr{{op, n}}
+		end := func() { runs.Changes[%(value)s-base] = true }
+		defer func() {
+			switch recover() {
+			case nil, errStop:
+			case "bug": end()
+			default: runs.IsComplete = false
+			}
+		}()
+		if result := %(start)s; %(is_compared)s { end() }
 	}()
 	runs.Depth = max(runs.Depth, base-lowest)
 	asked := used
@@ -76,16 +122,16 @@ func explore(handler func(*VM, int) error, n int, choices []bool, runs *Runs) {
 		next := make([]bool, at+1)
 		copy(next, choices)
 		next[at] = true
-		explore(handler, n, next, runs)
+		explore(op, n, next, runs)
 	}
 }
 
 func main() {
-	var all [len(handlers)][%(operands)d]Runs
-	for op, handler := range handlers {
+	var all [%(handlers)d][%(operands)d]Runs
+	for op := range all {
 		for n := range all[op] {
 			all[op][n] = Runs{map[int]bool{}, 0, true}
-			explore(handler, n, nil, &all[op][n])
+			explore(op, n, nil, &all[op][n])
 		}
 	}
 	json.NewEncoder(os.Stdout).Encode(all)
@@ -96,7 +142,8 @@ func main() {
 class Generator:
     def __init__(self, rng, layout):
         self.rng, self.helpers, self.names = rng, [], 0
-        self.height = HEIGHTS[layout.height]
+        self.layout, self.height, self.errors = layout, HEIGHTS[layout.height], ERRORS[layout.errors]
+        self.is_in_helper = False
 
     def amount(self, counters=()):
         simple = ["n", "n", "n + 1", "n - 1", "2*n", "1", "2", "3", "5 - n", "int(uint8(n) + 253)"]
@@ -121,11 +168,30 @@ class Generator:
         return f"for {head} {{ _ = {i}; tick()\n{self.block(depth - 1, counters + [i])}\n}}"
 
     def call(self, depth):
-        body = self.block(depth - 1, [])
+        was_in_helper, self.is_in_helper = self.is_in_helper, True
+        body, errors = self.block(depth - 1, []), self.errors
+        self.is_in_helper = was_in_helper
         name = f"helper{len(self.helpers)}"
-        self.helpers.append(f"func (vm *VM) {name}(n int) error {{\n{body}\nreturn nil\n}}")
+        self.helpers.append(f"func (vm *VM) {name}(n int) {errors.result} {{\n{body}\nreturn {errors.success}\n}}")
         call = f"vm.{name}({self.amount()})"
-        return self.rng.choice([f"if err := {call}; err != nil {{ return err }}", f"_ = {call}"])
+        passed_on = self.failure() if self.layout.errors == "goto" else "return result"
+        return self.rng.choice([f"if result := {call}; result != {errors.success} {{ {passed_on} }}", f"_ = {call}"])
+
+    def failure(self):
+        return "return false" if self.is_in_helper and self.layout.errors == "goto" else self.errors.failure
+
+    def exit(self, counters):
+        exits = [self.failure()] * 4 + [f"return {self.errors.success}"] * 2 + ["break", "continue"] * 2 * bool(counters)
+        # These look like errors, but the table doesn't declare them.
+        if self.layout.errors != "panic":
+            exits.append('panic("bug")')
+        if self.layout.errors in ("panic", "throw"):
+            exits.append("return false" if self.errors.result == "bool" else "return errStop")
+        if self.layout.dispatch != "registry" and not self.is_in_helper:
+            exits += ["break", "break dispatching"]
+            if self.layout.dispatch == "loop":
+                exits += ["continue running", "break running"]
+        return self.rng.choice(exits)
 
     def inline(self):
         """Returns a use of the stack that goes through no helper."""
@@ -139,12 +205,11 @@ class Generator:
 
     def statement(self, depth, counters):
         inner = lambda: self.block(depth - 1, counters)
-        exits = ["return errStop", "return errStop", "return nil"] + ["break", "continue"] * bool(counters)
         kinds = [
             lambda: "vm.push()", lambda: "vm.push()", lambda: "vm.pop()", lambda: "vm.pop()", self.inline,
             lambda: f"vm.peek({self.rng.choice(['0', '1', 'n'] + counters)})",
             lambda: f"vm.drop({self.rng.choice(['1', '2', 'n'])})",
-            lambda: f"if {self.condition(counters)} {{ {self.rng.choice(exits)} }}",
+            lambda: f"if {self.condition(counters)} {{ {self.exit(counters)} }}",
         ]
         if depth > 0:
             kinds += [
@@ -177,23 +242,58 @@ def read_report(text):
     return found
 
 
+def registry(layout, bodies):
+    """Returns the handlers' code, and the call that runs one of them."""
+    errors, value = ERRORS[layout.errors], SOURCES[layout.operand].value
+    parameter, argument = ("ins Instr", "vm.code[0]") if layout.operand == "field" else ("arg int", "n")
+    signature = f"(vm *VM, {parameter}) {errors.result}"
+    functions = "".join(f"func op{op}{signature} {{\nn := {value}; _ = n\n{body}\nreturn {errors.success}\n}}\n"
+                        for op, body in enumerate(bodies))
+    entries = "".join(f"Op{op}: op{op},\n" for op in range(len(bodies)))
+    return f"var handlers = [...]func{signature}{{\n{entries}}}\n{functions}", f"handlers[op](vm, {argument})"
+
+
+def switch(layout, bodies):
+    """Returns the dispatch function, and a call of it. Some clauses fall through, and the code after it may pop."""
+    errors, source = ERRORS[layout.errors], SOURCES[layout.operand]
+    before, _, head = source.head.rpartition("switch")
+    clauses = ""
+    for op, body in enumerate(bodies):
+        ending = {3: "fallthrough", 5: "discards = true"}.get(op % 10, "")
+        # Only a handler's first call reads its operand.
+        if ending == "fallthrough" and layout.operand == "call":
+            ending = ""
+        clauses += f"case Op{op}:\nn := {source.value}; _ = n\n{body}\n{ending}\n"
+    code = f"discards := false; {before}\ndispatching:\nswitch {head} {{\n{clauses}}}\nif discards {{ vm.pop() }}"
+    if layout.dispatch == "loop":
+        code = f"running:\nfor ; vm.pc < len(vm.code); vm.pc++ {{\n{code}\n}}"
+    code += f"\nreturn {errors.success}" + "\nfailed: return false" * (layout.errors == "goto")
+    parameters, arguments = ("op, arg int", "op, n") if layout.operand == "parameter" else ("", "")
+    return f"func (vm *VM) run({parameters}) {errors.result} {{\n{code}\n}}", f"vm.run({arguments})"
+
+
 def write_engine(rng, layout, folder):
     generator, height = Generator(rng, layout), HEIGHTS[layout.height]
-    ops = range(layout.handlers)
-    handlers = [f"func op{op}(vm *VM, n int) error {{\n{generator.block(3, [])}\nreturn nil\n}}" for op in ops]
-    constants = "const (\n" + "".join(f"Op{op} = {op}\n" for op in ops) + ")"
-    registry = "var handlers = [...]func(*VM, int) error{\n" + "".join(f"Op{op}: op{op},\n" for op in ops) + "}"
+    bodies = [generator.block(3, []) for _ in range(layout.handlers)]
+    handlers, start = (registry if layout.dispatch == "registry" else switch)(layout, bodies)
+    constants = "const (\n" + "".join(f"Op{op} = {op}\n" for op in range(layout.handlers)) + ")"
     machine = ENGINE.format(**height._asdict(), drop_count=height.drop % "count")
-    write(f"{folder}/engine.go", "\n".join([machine, constants, registry] + handlers + generator.helpers))
-    write(f"{folder}/runner.go", RUNNER % {**height._asdict(), "operands": len(OPERANDS)})
+    write(f"{folder}/engine.go", "\n".join([machine, constants, handlers] + generator.helpers))
+
+    is_compared = f"result == {ERRORS[layout.errors].success}" + " || true" * (layout.errors in ("panic", "throw"))
+    write(f"{folder}/runner.go", RUNNER % {
+        **height._asdict(), "handlers": layout.handlers, "operands": len(OPERANDS),
+        "start": start, "is_compared": is_compared,
+    })
 
 
 def compare(rng, layout, folder):
     real = json.loads(subprocess.check_output([f"bin/{folder}"]))
     promises = [fit_promise(rng, runs) for runs in real]
     formula = lambda slope, constant: f"0 {slope:+} * n {constant:+}"
-    settings = ["stack VM.stack", HEIGHTS[layout.height].line, "dispatch handlers",
-                f"operand parameter 0..{OPERANDS[-1]}", "error return error"]
+    settings = ["stack VM.stack", HEIGHTS[layout.height].line, ERRORS[layout.errors].line,
+                "dispatch handlers" if layout.dispatch == "registry" else "dispatch VM.run",
+                f"operand {SOURCES[layout.operand].words} 0..{OPERANDS[-1]}"]
     rows = [f"Op{op}(n): {formula(*promise[:2])} -> {formula(*promise[2:])}" for op, promise in enumerate(promises)]
     write(f"{folder}/ops.table", "\n".join(settings + rows))
     exit_code, report = audit(folder, "engine.go")
