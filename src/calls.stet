@@ -15,7 +15,11 @@ fn Walker.call(
   take path: Path,
 ) -> List<Outcome> {
   engine = @engine
-  if engine.is_error_call(id) { return [] }
+  if engine.is_error_call(id) {
+    @record.errors += 1
+    return []
+  }
+
   if engine.is_fetch(id) { return fetch_operand(path) }
   if engine.is_panic(id) {
     @leave(:panicked, site, path)
@@ -76,7 +80,10 @@ fn Walker.summarize(edit self, entry: Entry, body: Body, site: Site) -> Frozen<S
   }
 
   returns = @thin_out(returns, site)
-  if returns.size == 1 and @record.ended_paths() == 0 { returns[0].path.trail = [] }
+  if returns.size == 1 and @record.ended_paths() == 0 {
+    returns[0].path.trail = shortened([], returns[0].path, @record.errors > 0)
+  }
+
   summary = Frozen.of(Summary { returns, record: without_repeats(replace(edit @record, callers)) })
 
   // If it was the caller's effort that ran out, another caller may get further.
@@ -90,12 +97,14 @@ fn without_repeats(found: Record) -> Record {
     exits: Set.of(found.exits).keys(),
     digs: Set.of(found.digs).keys(),
     gaps: Set.of(found.gaps).keys(),
+    errors: min(found.errors, 1),
   }
 }
 
 // A dig is put down to the call, since a line in `pop` wouldn't tell anyone much.
 fn Walker.apply(edit self, summary: Summary, site: Site, caller: Path) -> List<Outcome> {
   @record.gaps.extend(summary.record.gaps)
+  @record.errors += summary.record.errors
   for dig in summary.record.digs {
     @record.digs.push(Dig { ..dig, site, trail: followed_by(caller.trail, dig.trail) })
   }

@@ -70,6 +70,7 @@ fn Walker.keep(edit self, take found: Record) {
   @record.exits.append(found.exits)
   @record.digs.append(found.digs)
   @record.gaps.append(found.gaps)
+  @record.errors += found.errors
 }
 
 // Unless there's a way to the next round that doesn't test the counter, the loop may never get to

@@ -124,3 +124,20 @@ test "a disagreement that may be ruled out by the counter's value is only unchec
   expect found.lines()
     .all(line => line.contains("depends on a loop's counter") or line.starts_with("  when"))
 }
+
+test "so is one past an error that the counter may lead to, however it's signaled" {
+  exit = each(
+    `if i == 1 { return errors.New("no") }`,
+    `if i == 1 { panic("no") }`,
+    `if i == 1 { goto failed }`,
+    `if i == 1 { stop() }`,
+    `stopAt(i)`,
+  )
+  found = findings(
+    "n -> n\nerror return error\nerror call panic\nerror goto failed",
+    "for i := range n + 2 \{ {exit}; vm.push(nil) }",
+    `func stop() { panic("no") }; func stopAt(i int) { if i == 1 { stop() } }`,
+  )
+  expect found.lines()
+    .all(line => line.contains("depends on a loop's counter") or line.starts_with("  when"))
+}

@@ -15,7 +15,12 @@ import ./syntax {
 }
 
 // What following some code has found, apart from the paths that run on past its end.
-pub data Record { exits: List<Exit> = [], digs: List<Dig> = [], gaps: List<Gap> = [] }
+pub data Record {
+  exits: List<Exit> = [],
+  digs: List<Dig> = [],
+  gaps: List<Gap> = [],
+  errors: Size = 0,  // This goes up when a path ends in a call or a jump that's declared an error.
+}
 
 fn Record.ended_paths(self) -> Int { @exits.size + @gaps.size }
 
@@ -85,7 +90,7 @@ fn Walker.run(edit self, id: StatementId, take path: Path) -> List<Path> {
   engine = @engine
   statement = engine.program.statement(id)
   (trail, was_dispatched) = (copy path.trail, path.is_dispatched)
-  ended_before = @record.ended_paths()
+  (ended_before, errors_before) = (@record.ended_paths(), @record.errors)
   var after = List<Path>()
   match statement.action {
     :evaluate(expr) => after = paths_of(@evaluate(expr, path))
@@ -108,7 +113,9 @@ fn Walker.run(edit self, id: StatementId, take path: Path) -> List<Path> {
     :go_to(label) => {
       // In a helper, it would only end the helper.
       is_error = @is_in_handler() and engine.promises.errors.has(:going_to(label))
-      if not is_error {
+      if is_error {
+        @record.errors += 1
+      } else {
         @give_up(statement.site, path, "is a jump that the audit doesn't follow")
       }
     }
@@ -124,10 +131,15 @@ fn Walker.run(edit self, id: StatementId, take path: Path) -> List<Path> {
   if after is [one]
       and one.is_dispatched == was_dispatched
       and @record.ended_paths() == ended_before {
-    after[0].trail = trail
+    after[0].trail = shortened(trail, one, @record.errors > errors_before)
   }
 
   after
+}
+
+// The ways around errors aren't worth reporting, but a loop's counter may rule one of them out.
+fn shortened(take earlier: List<Choice>, survivor: Path, has_errors: Bool) -> List<Choice> {
+  if has_errors { followed_by(earlier, survivor.doubts()) } else { earlier }
 }
 
 fn Walker.run_all(edit self, id: StatementId, take paths: List<Path>) -> List<Path> {
