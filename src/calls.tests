@@ -58,6 +58,8 @@ const tangled = `
   func (vm *VM) unwind() { if vm.pc > 0 { vm.pop(); vm.unwind() } }
   func fib(n int) int { if n < 2 { return n }; return fib(n-1) + fib(n-2) }
   func wait() { select {} }
+  func (vm *VM) poll() { select { default: vm.pop() } }
+  func (vm *VM) send() { select { case value.Out <- vm.pop(): } }
   type Callable interface{ Call(vm *VM, argc int); Name() string }
   type Native struct{}
   func (Native) Call(vm *VM, argc int) { vm.pop() }
@@ -77,6 +79,8 @@ test "code that can't be followed is passed over if it can't get at the stack" {
 test "and it's unchecked if it can" {
   (body, reason) = each(
     ("vm.unwind()", "`vm.unwind()` is recursive, and uses the stack"),
+    ("vm.poll()", "is a wait on channels, which the audit doesn't follow"),
+    ("vm.send()", "is a wait on channels, which the audit doesn't follow"),
     ("callee.Call(vm, n)", "`callee.Call(vm, n)` runs code that may use the stack"),
     ("vm.peek(0); handlers[n](vm, n)", "`handlers[n](vm, n)` runs code that may use the stack"),
     ("value.Visit(vm)", "`value.Visit(vm)` runs code that may use the stack"),

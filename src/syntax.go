@@ -686,6 +686,11 @@ func (f *functionTranslator) statement(s ast.Stmt) Int {
 	case *ast.GoStmt:
 		return f.postponed(s, s.Call)
 	case *ast.SelectStmt:
+		// The clauses aren't followed, but translating them notes the fields and functions that they use.
+		for _, clause := range s.Body.List {
+			f.statements(clause.(*ast.CommClause).Comm)
+			f.statements(clause.(*ast.CommClause).Body...)
+		}
 		return f.unsupported(s, "a wait on channels")
 	}
 	return f.unsupported(s, "this kind of statement")
