@@ -22,6 +22,11 @@ test "helpers are summarized, with their arguments and results" {
   expect findings(promise, body, helpers) == "right"
 }
 
+test "a helper is followed even where go/types skips the code beside an imported type" {
+  call = each("make(value.List, pop(vm))", `value.Map{pop(vm): 0}`, "value.List[:0:pop(vm)]")
+  expect findings("1 -> 0", "_ = {call}", `func pop(vm *VM) int { vm.pop(); return 0 }`) == "right"
+}
+
 test "a helper's dig is put down to the call, and its branches are in the report" {
   expect findings("1 -> 1", "a, b := vm.pop(), vm.pop()\nvm.push(a); vm.push(b)")
     == "1: too deep: reaches down 2, but `1 -> 1` takes only 1"

@@ -82,7 +82,7 @@ fn Walker.combine(edit self, expr: Expr, parts: [Value], take path: Path) -> Lis
       if parts[0] is :stack(_) and not @reach(parts[1].as_number(), expr.site, path) { return [] }
       only(path, :unknown)
     }
-    :slice(_, _, _) => @slice(parts, expr.site, path)
+    :slice(_, _, _, _) => @slice(parts, expr.site, path)
     :length(_) => only(path, parts[0].length().map(length => Value.number(length)) else :unknown)
     :capacity(_) => only(path, :unknown)
     :make(_, _) => only(path, list_of(parts[0].as_number()))

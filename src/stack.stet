@@ -7,8 +7,12 @@ const unordered = "changes the height beside a read of it, in an order that Go l
 
 // Anything else that was given the stack could read it to any depth.
 fn misuses_stack(form: Form, parts: [Value]) -> Bool {
-  takes_stack =
-    form is :index(_, _) | :slice(_, _, _) | :length(_) | :capacity(_) | :append(_, _) | :address(_)
+  takes_stack = form is :index(_, _)
+    | :slice(_, _, _, _)
+    | :length(_)
+    | :capacity(_)
+    | :append(_, _)
+    | :address(_)
   parts[if takes_stack { 1 } else { 0 }..].any(part => part is :stack(_))
 }
 

@@ -441,8 +441,9 @@ func (f *functionTranslator) slice(e *ast.SliceExpr) Form {
 		high := f.expr(e.High)
 		form.High = &high
 	}
-	if e.Max != nil && f.hasCall(e.Max) {
-		return FormUnsupported{"a call in a slice's capacity"}
+	if e.Max != nil {
+		capacity := f.expr(e.Max)
+		form.Capacity = &capacity
 	}
 	return form
 }

@@ -81,7 +81,7 @@ pub type Form =
   | either(left: ExprId, right: ExprId)
   | convert(inner: ExprId, limits: Span)
   | index(items: ExprId, position: ExprId)
-  | slice(items: ExprId, low: ExprId, high: ExprId?)
+  | slice(items: ExprId, low: ExprId, high: ExprId?, capacity: ExprId?)
   | length(ExprId)
   | capacity(ExprId)
   | make(length: ExprId, capacity: ExprId)
@@ -100,13 +100,10 @@ pub fn Form.parts(self) -> List<ExprId> {
     :field(inner, _) | :address(inner) | :convert(inner, _) | :length(inner) | :capacity(inner) => [
       inner,
     ]
-    :arithmetic(_, a, b, _) | :index(a, b) | :make(a, b) | :append(a, b) | :slice(a, b, none) => [
-      a,
-      b,
-    ]
+    :arithmetic(_, a, b, _) | :index(a, b) | :make(a, b) | :append(a, b) => [a, b]
     :negation(inner) => [inner]
     :compare(_, a, b) | :both(a, b) | :either(a, b) => [a, b]
-    :slice(items, low, some(high)) => [items, low, high]
+    :slice(items, low, high, capacity) => [items, low] + [high, capacity].filter_map(end => end)
     :list(parts) | :call(_, parts) | :other(parts, _) => parts
   }
 }

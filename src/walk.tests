@@ -46,6 +46,7 @@ test "digging too deep fails even though the height is right" {
     "_ = vm.stack[len(vm.stack)-2]",
     "vm.stack[len(vm.stack)-2] = nil",
     "_ = vm.stack[len(vm.stack)-2:]",
+    "_ = value.List[:0:vm.stack[len(vm.stack)-2]]",
     "_ = len(append(vm.stack[:len(vm.stack)-2], nil))",
     "vm.stack = vm.stack[:len(vm.stack)-2]; vm.stack = append(vm.stack, nil, nil)",
   )

@@ -35,6 +35,9 @@ WAYS_TO_THE_MACHINE = [
     Way("followed", "for range 1 { INNER }"),
     Way("followed", "_ = host.List{f#(vm)}[0]", "func f#(vm *VM) int { INNER; return 0 }"),
     Way("followed", "_ = append(host.List{}, f#(vm))", "func f#(vm *VM) int { INNER; return 0 }"),
+    Way("followed", "_ = host.List{}[:0:f#(vm)]", "func f#(vm *VM) int { INNER; return 0 }"),
+    Way("followed", "_ = make(host.List, f#(vm))", "func f#(vm *VM) int { INNER; return 0 }"),
+    Way("followed", "_ = host.Map{f#(vm): 0}", "func f#(vm *VM) int { INNER; return 0 }"),
     Way("followed", "switch host.Boxed.(type) { default: INNER }"),
     Way("seen", "func() { INNER }()"),
     Way("seen", "f := func() { INNER }; f()"),
@@ -113,6 +116,7 @@ HOST = """package host
 import "reflect"
 
 type List []int
+type Map map[int]int
 
 var (Seen int; Boxed any)
 
@@ -204,7 +208,7 @@ def main():
             mistakes.append(f"case{at} is {'faulty' if is_faulty else 'sound'}:\n{code}\n{report}")
 
     print(dict(sorted(tally.items())))
-    assert not mistakes, f"{len(mistakes)} mistakes, such as:\n" + "\n".join(sorted(mistakes, key=len)[:10])
+    assert not mistakes, f"{len(mistakes)} mistakes, such as:\n" + "\n".join(sorted(mistakes, key=len)[:5])
     # If the handlers' faults didn't show when Go ran them, an audit that passed them all would do.
     assert sum(faults) > len(cases) / 2
 

@@ -54,6 +54,9 @@ func Load(sources []Source) (*Package, error) {
 	for err == nil && p.hideMapTypes() {
 		err = p.resolve()
 	}
+	for _, file := range p.Files {
+		p.resolveSkipped(file)
+	}
 	p.findChanges()
 	p.findSentinels()
 	p.findPlainFlags()
@@ -96,6 +99,30 @@ func (p *Package) hideMapTypes() (found bool) {
 		}
 	}
 	return found
+}
+
+// go/types skips some code beside an imported type, such as the length in make(value.List, pop(vm)).
+// This looks up the names there, so that the package's own function isn't taken for an imported one.
+func (p *Package) resolveSkipped(code ast.Node) {
+	ast.Inspect(code, func(node ast.Node) bool {
+		switch node := node.(type) {
+		case *ast.SelectorExpr:
+			p.resolveSkipped(node.X)
+			return false
+		case *ast.KeyValueExpr:
+			if _, mayBeField := node.Key.(*ast.Ident); mayBeField {
+				p.resolveSkipped(node.Value)
+				return false
+			}
+		case *ast.Ident:
+			if _, isDeclared := p.Defs[node]; !isDeclared && p.Uses[node] == nil {
+				if _, object := p.Scope.Innermost(node.Pos()).LookupParent(node.Name, node.Pos()); object != nil {
+					p.Uses[node] = object
+				}
+			}
+		}
+		return true
+	})
 }
 
 // Locate returns where a position is, with its file as a position in Load's sources.
