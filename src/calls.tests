@@ -131,3 +131,23 @@ test "a stack with a type of its own is audited through assumptions" {
     `
   expect report_on(rows, source) == "1 instruction: 1 right\n"
 }
+
+test "a value whose type isn't known may be any of the package's functions that fits" {
+  helpers = `
+    type Native struct{ hook func() }
+    var kept iter.Seq[int]
+    var _ = func(*VM) {}
+    func (vm *VM) start(native *Native) {
+      native.hook = func() { vm.pop() }
+      kept = func(func(int) bool) { vm.pop() }
+    }
+    `
+  (body, finding) = each(
+    ("value.Top.(*Native).hook()", "`value.Top.(*Native).hook()` runs code that may use the stack"),
+    ("_ = value.Top.(*VM).pop", "`value.Top.(*VM).pop` lets other code use the stack"),
+    (`for range kept {}`, "`kept` lets other code use the stack"),
+    ("f := value.Visit; f(vm)", "`f(vm)` runs code that may use the stack"),
+  )
+  expect findings("1 -> 1", body, helpers) == "1: unchecked: {finding}"
+  expect findings("1 -> 1", "value.Top.Name(); _ = value.Top.Size", helpers) == "right"
+}

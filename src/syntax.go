@@ -40,7 +40,7 @@ type translator struct {
 	methods  map[string][]Int
 
 	values     []typedFunction // The functions that are used as values.
-	valueCalls []typedFunction // What stands for each call of a function value.
+	valueCalls []valueCall
 }
 
 func add[T any](list *[]T, item T) Int {
@@ -372,7 +372,14 @@ func (f *functionTranslator) selector(e *ast.SelectorExpr) Form {
 		return FormOther{}
 	}
 	if f.Selections[e] == nil {
-		return f.field(f.expr(e.X), "?."+e.Sel.Name)
+		field := f.field(f.expr(e.X), "?."+e.Sel.Name)
+		if len(f.methods[e.Sel.Name]) == 0 {
+			return field
+		}
+		// The owner's type isn't known, so this may be a method that's used as a value.
+		method := f.unread(Function{Name: types.ExprString(e), Callees: f.methods[e.Sel.Name]})
+		add(&f.values, typedFunction{method, f.Type(e)})
+		return FormOther{Parts: []Int{f.emit(e, field), f.emit(e, FormFunction{method})}}
 	}
 	owner, ownerType := f.owner(e)
 	return f.field(owner, gopackage.MemberName(ownerType, e.Sel.Name))
@@ -524,7 +531,7 @@ func (f *functionTranslator) callee(e ast.Expr, arguments []ast.Expr) (id Int, l
 	}
 
 	function := Function{Name: types.ExprString(e), ExportedTypes: f.typeNames(arguments...)}
-	isValue := false
+	var valueTypes []types.Type // If it may be a function value, the types that it may have.
 	name, isName := e.(*ast.Ident)
 	_, isVariable := f.Uses[name].(*types.Var)
 	switch method := f.NamedFunction(e); {
@@ -536,7 +543,7 @@ func (f *functionTranslator) callee(e ast.Expr, arguments []ast.Expr) (id Int, l
 		}
 	case selector != nil && selection == nil: // The receiver's type, or one that it embeds, is imported.
 		add(&leading, f.expr(selector.X))
-		function.Callees = f.methods[selector.Sel.Name]
+		function.Callees, valueTypes = f.methods[selector.Sel.Name], f.FieldTypes[selector.Sel.Name]
 		function.ExportedTypes = append(function.ExportedTypes, f.typeNames(selector.X)...)
 		if gopackage.TypeName(f.Type(selector.X)) != "" {
 			function.Name = gopackage.MemberName(f.Type(selector.X), selector.Sel.Name)
@@ -546,7 +553,7 @@ func (f *functionTranslator) callee(e ast.Expr, arguments []ast.Expr) (id Int, l
 		if selection != nil {
 			function.Name = gopackage.MemberName(selection.Recv(), selector.Sel.Name)
 		}
-		isValue = true
+		add(&valueTypes, f.Type(e))
 	}
 
 	if signature, ok := f.Type(e).Underlying().(*types.Signature); ok {
@@ -555,12 +562,20 @@ func (f *functionTranslator) callee(e ast.Expr, arguments []ast.Expr) (id Int, l
 			add(&function.ParameterNames, signature.Params().At(i).Name())
 		}
 	}
-	id = add(&f.program.Functions, function)
-	if isValue {
-		add(&f.valueCalls, typedFunction{id, f.Type(e), len(arguments)})
+	id = f.unread(function)
+	for _, called := range valueTypes {
+		fits := func(value types.Type) bool { return gopackage.MayCall(called, len(arguments), value) }
+		add(&f.valueCalls, valueCall{id, fits, kindOf(f.Type(e)) == KindImported})
 	}
-	add(&f.function.Callees, id)
 	return id, leading
+}
+
+// Adds something that may be called from here, but has no code of its own to read.
+func (f *functionTranslator) unread(function Function) Int {
+	function.Callees = slices.Clone(function.Callees)
+	id := add(&f.program.Functions, function)
+	add(&f.function.Callees, id)
+	return id
 }
 
 func (f *functionTranslator) receiver(method *ast.SelectorExpr) Int {
@@ -581,14 +596,20 @@ func (t *translator) typeNames(list ...ast.Expr) (names []string) {
 // Function values
 
 type typedFunction struct {
-	id        Int
-	goType    types.Type
-	arguments int // How many a call passes.
+	id     Int
+	goType types.Type
+}
+
+// What stands for a call of a function value.
+type valueCall struct {
+	id            Int
+	fits          func(value types.Type) bool
+	mayBeImported bool // Then it may run another package's code, even if one of this package's fits.
 }
 
 func (f *functionTranslator) functionValue(e ast.Expr) Form {
 	function, leading := f.callee(e, nil)
-	add(&f.values, typedFunction{id: function, goType: f.Type(e)})
+	add(&f.values, typedFunction{function, f.Type(e)})
 	return FormOther{Parts: append(leading, f.emit(e, FormFunction{function})), IsNeverNil: true}
 }
 
@@ -608,9 +629,11 @@ func (t *translator) linkFunctionValues() {
 	for _, call := range t.valueCalls {
 		function := &t.program.Functions[call.id]
 		for _, value := range t.values {
-			if gopackage.MayCall(call.goType, call.arguments, value.goType) {
+			if call.fits(value.goType) {
 				add(&function.Callees, value.id)
-				function.ExportedTypes = nil
+				if !call.mayBeImported {
+					function.ExportedTypes = nil
+				}
 			}
 		}
 	}
@@ -931,6 +954,11 @@ func (f *functionTranslator) rangeLength(e ast.Expr) (setup, length Int, counter
 	case *types.Basic:
 		if kindOf(over) == KindInteger {
 			return f.block(e), f.expr(e), over
+		}
+		if kindOf(over) == KindImported { // It may be an iter.Seq.
+			iterator := f.unread(Function{Name: "an iterator"})
+			add(&f.valueCalls, valueCall{iterator, gopackage.IsIterator, true})
+			return evaluate(f.expr(e), f.emit(e, FormFunction{iterator})), 0, nil
 		}
 	case *types.Slice:
 		items, store := f.temporary(e, over, f.expr(e))

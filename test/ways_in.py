@@ -61,6 +61,11 @@ WAYS_TO_THE_MACHINE = [
     Way("seen", "for range vm.each# {}", "func (vm *VM) each#(func() bool) { INNER }"),
     Way("seen", "host.Call(func() { INNER })"),
     Way("seen", "host.Call(vm.m#)", "func (vm *VM) m#() { INNER }"),
+    Way("seen", "for range kept# {}", "var kept# iter.Seq[int]", "kept# = func(func(int) bool) { INNER }"),
+    Way("seen", "host.Boxed.(*w#).f#()", "type w# struct{ f# func() }", "host.Boxed = &w#{func() { INNER }}"),
+    Way("seen", "f := host.Machine.(*VM).m#; host.Call(f)", "func (vm *VM) m#() { INNER }", "host.Machine = vm"),
+    Way("opaque", 'f := host.Invoke; f(vm, "M#")', "var _ = func(*VM, string) {}; func (vm *VM) M#() { INNER }"),
+    Way("opaque", "_ = make(host.List, func() int { INNER; return 0 }())"),
     Way("opaque", "select { default: INNER }"),
     Way("opaque", "vm := any(vm).(*VM); INNER"),
     Way("opaque", "var x interface{ m#() } = vm; x.m#()", "func (vm *VM) m#() { INNER }"),
@@ -118,7 +123,7 @@ import "reflect"
 type List []int
 type Map map[int]int
 
-var (Seen int; Boxed any)
+var (Seen int; Boxed, Machine any)
 
 func Call(f func()) { f() }
 func Invoke(x any, method string) { reflect.ValueOf(x).MethodByName(method).Call(nil) }

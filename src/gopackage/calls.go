@@ -1,6 +1,9 @@
 package gopackage
 
-import "go/types"
+import (
+	"go/ast"
+	"go/types"
+)
 
 // MayCall says whether a call of a value of type `called` may run a function of type `function`.
 // Where a type is imported or generic, only the number of arguments is compared.
@@ -13,6 +16,28 @@ func MayCall(called types.Type, arguments int, function types.Type) bool {
 		return mayMatch(wanted.Params(), signature.Params()) && mayMatch(wanted.Results(), signature.Results())
 	}
 	return signature.Variadic() || signature.Params().Len() == arguments
+}
+
+// IsIterator says whether `range` can call a function of this type.
+func IsIterator(function types.Type) bool {
+	signature, ok := function.Underlying().(*types.Signature)
+	if !ok || signature.Params().Len() != 1 || signature.Results().Len() != 0 {
+		return false
+	}
+	_, takesFunction := signature.Params().At(0).Type().Underlying().(*types.Signature)
+	return takesFunction
+}
+
+func (p *Package) findFieldTypes() {
+	p.FieldTypes = map[string][]types.Type{}
+	for _, file := range p.Files {
+		for node := range ast.Preorder(file) {
+			name, _ := node.(*ast.Ident)
+			if field, ok := p.Defs[name].(*types.Var); ok && field.IsField() {
+				p.FieldTypes[field.Name()] = append(p.FieldTypes[field.Name()], field.Type())
+			}
+		}
+	}
 }
 
 func mayMatch(a, b *types.Tuple) bool {

@@ -21,6 +21,8 @@ type Package struct {
 	Scope *types.Scope
 	Files []*ast.File
 
+	FieldTypes map[string][]types.Type // The types of the fields that have each name.
+
 	plainFlags map[types.Object]bool
 	sentinels  map[*types.Var]bool
 	fileSet    *token.FileSet
@@ -58,6 +60,7 @@ func Load(sources []Source) (*Package, error) {
 		p.resolveSkipped(file)
 	}
 	p.findChanges()
+	p.findFieldTypes()
 	p.findSentinels()
 	p.findPlainFlags()
 	return p, err
