@@ -325,7 +325,7 @@ func (f *functionTranslator) form(e ast.Expr) Form {
 	case *ast.SelectorExpr:
 		return f.selector(e)
 	case *ast.StarExpr:
-		return f.field(f.expr(e.X), gopackage.MemberName(f.Type(e.X), "*"))
+		return f.wholeStruct(e, f.expr(e.X), f.StructNames(f.Type(e)))
 	case *ast.UnaryExpr:
 		return f.unary(e)
 	case *ast.BinaryExpr:
@@ -367,6 +367,17 @@ func (f *functionTranslator) field(owner Int, name string) Form {
 	return FormField{owner, name}
 }
 
+// Stands for all the fields of what `pointer` points to, under each name that it may go by.
+func (f *functionTranslator) wholeStruct(at ast.Node, pointer Int, names []string) Form {
+	if len(names) == 0 {
+		return f.field(pointer, ".*")
+	}
+	for _, name := range names[1:] {
+		pointer = f.emit(at, f.field(pointer, name+".*"))
+	}
+	return f.field(pointer, names[0]+".*")
+}
+
 func (f *functionTranslator) selector(e *ast.SelectorExpr) Form {
 	if f.IsImported(e) {
 		return FormOther{}
@@ -382,20 +393,21 @@ func (f *functionTranslator) selector(e *ast.SelectorExpr) Form {
 		return FormOther{Parts: []Int{f.emit(e, field), f.emit(e, FormFunction{method})}}
 	}
 	owner, ownerType := f.owner(e)
-	return f.field(owner, gopackage.MemberName(ownerType, e.Sel.Name))
+	return f.field(owner, f.FieldName(ownerType, e.Sel.Name))
 }
 
 // Returns the value that a selected field or method belongs to, spelling out any embedded fields.
 func (f *functionTranslator) owner(e *ast.SelectorExpr) (Int, types.Type) {
 	start := ast.Unparen(e.X)
-	if star, ok := start.(*ast.StarExpr); ok {
-		start = star.X
+	ownerType := f.Type(start)
+	if star, ok := start.(*ast.StarExpr); ok && kindOf(ownerType) != KindPointer {
+		start, ownerType = star.X, types.NewPointer(ownerType)
 	}
-	owner, ownerType := f.expr(start), f.Type(start)
+	owner := f.expr(start)
 	path := f.Selections[e].Index()
 	for _, step := range path[:len(path)-1] {
 		embedded := gopackage.StructOf(ownerType).Field(step)
-		owner = f.emit(e, f.field(owner, gopackage.MemberName(ownerType, embedded.Name())))
+		owner = f.emit(e, f.field(owner, f.FieldName(ownerType, embedded.Name())))
 		ownerType = embedded.Type()
 	}
 	return owner, ownerType

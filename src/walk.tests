@@ -80,3 +80,16 @@ test gap {
   "_ = *vm"                            => "`*vm` uses the whole stack, and not just its top"
   "vm.parent.stack = nil"              => "`vm.parent.stack = nil` uses a stack that may not be this handler's"
 }
+
+test "the stack is known by any type that leads to it" {
+  types = `type Twin VM; type Pointer *VM; func clean[T interface{ *VM }](p T) { (*p).stack = nil }`
+  body = each(
+    "(*Twin)(vm).stack = nil",
+    `*(*Twin)(vm) = Twin{}`,
+    "var p Pointer = vm; p.stack = nil",
+    "p := &vm; (*p).stack = nil",
+    "clean(vm)",
+  )
+  expect findings("1 -> 1", body, types).contains("unchecked")
+  expect findings("1 -> 0", "vm.pop()", types) == "right"
+}

@@ -79,6 +79,12 @@ WAYS_TO_THE_STACK = [
     Way("followed", "USE((*vm).stack; (vm.sp))"),
     Way("followed", "var p *alias# = vm; USE(p.stack; p.sp)", "type alias# = VM"),
     Way("seen", "w := struct{ *VM }{vm}; USE(w.stack; w.sp)"),
+    Way("seen", "p := (*twin#)(vm); USE(p.stack; p.sp)", "type twin# VM"),
+    Way("seen", "p := (*struct{ stack []int; sp, pc int; self *VM })(vm); USE(p.stack; p.sp)"),
+    Way("followed", "var p pointer# = vm; USE(p.stack; p.sp)", "type pointer# *VM"),
+    Way("seen", "p := &vm; USE((*p).stack; (**p).sp)"),
+    Way("seen", "f#(vm)", "func f#[T interface{ *VM }](p T) { USE((*p).stack; (*p).sp) }"),
+    Way("opaque", "p := (*twin#)(vm); other := *p; USE(other.stack; other.sp); *p = other", "type twin# VM"),
     Way("opaque", "s, sp := vm.stack, vm.sp; USE(s; sp)"),
     Way("opaque", "s, sp := &vm.stack, &vm.sp; USE((*s); *sp)"),
     Way("opaque", "f#(&vm.stack, &vm.sp)", "func f#(s *[]int, sp *int) { USE((*s); *sp) }"),
@@ -161,7 +167,7 @@ def source_of(number, case):
     for depth, way in enumerate(reversed(case.ways)):
         def fill(text):
             text = re.sub(r"(?<=\w)#", f"{number}_{depth}", text)
-            text = re.sub(r"USE\((.+?); (\(.+?\)|[^()]+)\)", use, text)
+            text = re.sub(r"USE\((.+?); ((?:\(.+?\))?[^()]*)\)", use, text)
             return text.replace("INNER", f"_ = vm; {{ {code} }}")
 
         declared.append(fill(way.declared))

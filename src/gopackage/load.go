@@ -23,10 +23,12 @@ type Package struct {
 
 	FieldTypes map[string][]types.Type // The types of the fields that have each name.
 
-	plainFlags map[types.Object]bool
-	sentinels  map[*types.Var]bool
-	fileSet    *token.FileSet
-	numbers    map[*token.File]int
+	plainFlags  map[types.Object]bool
+	sentinels   map[*types.Var]bool
+	namedTypes  []*types.Named
+	structNames map[types.Type][]string
+	fileSet     *token.FileSet
+	numbers     map[*token.File]int
 }
 
 type Source struct{ Name, Text string }
@@ -34,8 +36,9 @@ type Source struct{ Name, Text string }
 // Load skips test files, so that a pattern such as *.go can name the package.
 func Load(sources []Source) (*Package, error) {
 	p := &Package{
-		fileSet: token.NewFileSet(),
-		numbers: map[*token.File]int{},
+		structNames: map[types.Type][]string{},
+		fileSet:     token.NewFileSet(),
+		numbers:     map[*token.File]int{},
 	}
 	for number, source := range sources {
 		if strings.HasSuffix(source.Name, "_test.go") {
@@ -172,14 +175,10 @@ func FunctionName(function *types.Func) string {
 
 // Fields lists the fields of the package's named structs.
 func (p *Package) Fields() (names []string) {
-	for _, name := range p.Scope.Names() {
-		declared, isType := p.Scope.Lookup(name).(*types.TypeName)
-		if !isType {
-			continue
-		}
-		if record, ok := declared.Type().Underlying().(*types.Struct); ok {
+	for _, named := range p.NamedTypes() {
+		if record, ok := named.Underlying().(*types.Struct); ok {
 			for i := range record.NumFields() {
-				names = append(names, MemberName(declared.Type(), record.Field(i).Name()))
+				names = append(names, MemberName(named, record.Field(i).Name()))
 			}
 		}
 	}
@@ -270,12 +269,4 @@ func (p *Package) Builtin(call *ast.CallExpr) string {
 		}
 	}
 	return ""
-}
-
-// StructOf returns the struct that a type is or points to.
-func StructOf(t types.Type) *types.Struct {
-	if pointer, ok := t.Underlying().(*types.Pointer); ok {
-		t = pointer.Elem()
-	}
-	return t.Underlying().(*types.Struct)
 }

@@ -1,0 +1,68 @@
+package gopackage
+
+import (
+	"go/types"
+	"slices"
+)
+
+// NamedTypes lists the types that are declared at the package's top level.
+func (p *Package) NamedTypes() []*types.Named {
+	if p.namedTypes == nil {
+		p.namedTypes = []*types.Named{}
+		for _, name := range p.Scope.Names() {
+			if declared, ok := p.Scope.Lookup(name).(*types.TypeName); ok {
+				if named, ok := declared.Type().(*types.Named); ok && !declared.IsAlias() {
+					p.namedTypes = append(p.namedTypes, named)
+				}
+			}
+		}
+	}
+	return p.namedTypes
+}
+
+// StructNames returns every name that a struct may go by. Go converts a *VM to a pointer to any struct
+// with the same fields, so a value of that type may really be a VM.
+func (p *Package) StructNames(t types.Type) []string {
+	record, ok := t.Underlying().(*types.Struct)
+	if !ok {
+		return nil
+	}
+	names, isKnown := p.structNames[t]
+	if isKnown {
+		return names
+	}
+	if own := TypeName(t); own != "" {
+		names = append(names, own)
+	}
+	for _, other := range p.NamedTypes() {
+		if name := other.Obj().Name(); !slices.Contains(names, name) && types.IdenticalIgnoreTags(record, other.Underlying()) {
+			names = append(names, name)
+		}
+	}
+	p.structNames[t] = names
+	return names
+}
+
+// FieldName writes a field of a struct, or of any pointer to one, as in VM.stack. It has ? for a struct
+// that goes by several names.
+func (p *Package) FieldName(owner types.Type, field string) string {
+	switch names := p.StructNames(pointee(owner)); len(names) {
+	case 0:
+		return "." + field
+	case 1:
+		return names[0] + "." + field
+	}
+	return "?." + field
+}
+
+// StructOf returns the struct that a type is or points to.
+func StructOf(t types.Type) *types.Struct {
+	return pointee(t).Underlying().(*types.Struct)
+}
+
+func pointee(t types.Type) types.Type {
+	if pointer, ok := t.Underlying().(*types.Pointer); ok {
+		return pointer.Elem()
+	}
+	return t
+}
