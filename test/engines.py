@@ -14,6 +14,9 @@ def build():
     write("go.mod", "module engines\n\ngo 1.23\n")
     # The cache is in this folder, since the script may have no home to write in.
     settings = {**os.environ, "GOCACHE": os.path.abspath(".go-cache"), "GOTOOLCHAIN": "local"}
+    # stet makes this folder the temporary one, and Go ignores a go.mod that's directly in that.
+    settings["TMPDIR"] = os.path.abspath(".go-tmp")
+    os.makedirs(settings["TMPDIR"], exist_ok=True)
     subprocess.run(["go", "build", "-buildvcs=false", "-o", "bin/", "./..."], env=settings, check=True)
 
 
