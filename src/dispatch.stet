@@ -41,7 +41,35 @@ fn Walker.follow_function(
   }
 
   _ = @active.swap_remove(function)
-  @record.exits.retain(exit => exit.path.is_dispatched and not is_excused(engine, body, exit))
+  sift_exits(edit @record, engine, body)
+}
+
+// Keeps the exits that have to be compared with the table. One that comes before the dispatch
+// switch belongs to no instruction, unless it has changed the height, and so may have run any.
+fn sift_exits(edit record: Record, engine: Engine, handler: Body) {
+  claim every exit in (old record).exits {
+    if exit.path.is_dispatched and not is_excused(engine, handler, exit) { record.exits.has(exit) }
+  }
+
+  // Wherever an exit is, only the table can make its change of height go unnoticed.
+  claim every exit in (old record).exits {
+    if exit.path.height != base() and not is_excused(engine, handler, exit) {
+      record.exits.has(exit) or any gap in record.gaps { gap.operands == exit.path.cases.operands }
+    }
+  }
+
+  claim record.digs == (old record).digs and (old record).gaps.is_prefix_of(record.gaps)
+
+  record.exits.retain(exit => not is_excused(engine, handler, exit))
+  shortcuts =
+    record.exits.filter(exit => not exit.path.is_dispatched and exit.path.height != base())
+  record.gaps.append(shortcuts.map(exit => Gap {
+    site: exit.site,
+    reason: "skips the dispatch switch after the height has changed",
+    operands: exit.path.cases.operands,
+  }))
+
+  record.exits.retain(exit => exit.path.is_dispatched)
 }
 
 fn Walker.is_in_handler(self) -> Bool { @active.size == 1 }

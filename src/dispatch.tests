@@ -77,6 +77,18 @@ test "code around the switch counts for every instruction" {
   expect audit("OpNeg: 0 -> 0", step).contains("too deep")
 }
 
+test "a shortcut around the switch is unchecked if it changes the height, and isn't an error" {
+  (shortcut, verdict) = each(
+    ("vm.pop(); continue", "unchecked"),
+    ("vm.push(0); return nil", "unchecked"),
+    ("vm.push(-vm.pop()); continue", "right"),
+    (`vm.pop(); return &struct{ error }{}`, "right"),
+  )
+  round = "if op == OpNeg \{ {shortcut} }; switch op \{ case OpNeg: }"
+  run = "func (vm *VM) run() error \{ for _, op := range vm.code \{ {round} }; return nil }"
+  expect audit("error return error\nOpNeg: 1 -> 1", run).ends_with("1 instruction: 1 {verdict}\n")
+}
+
 test "a handler that runs the interpreter again is unchecked" {
   step = `func (vm *VM) run() { for _, op := range vm.code { switch op { case OpNeg: vm.pop(); vm.run() } } }`
   expect audit("OpNeg: 1 -> 0", step).contains("`vm.run()` is recursive, and uses the stack")
