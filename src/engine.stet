@@ -1,4 +1,5 @@
 // Matches the names in the table with the Go source, and works out which functions matter.
+import ./graph
 import ./handlers { Handler }
 import ./linear { Linear }
 import ./promises { Assumption, Effect, GoName, Table, TableError }
@@ -9,9 +10,9 @@ pub type Engine {
   pub readonly promises: Table,
   pub readonly handlers: List<Handler>,
   assumed: Map<FunctionId, Assumed>,
-  stack_users: Set<FunctionId> = Set(),
-  panickers: Set<FunctionId> = Set(),
-  recoverers: Set<FunctionId> = Set(),
+  stack_users: Set<Int> = Set(),
+  panickers: Set<Int> = Set(),
+  recoverers: Set<Int> = Set(),
 }
 
 pub fn Engine.new(take program: Program, take promises: Table) -> Engine {
@@ -39,10 +40,12 @@ pub fn Engine.new(take program: Program, take promises: Table) -> Engine {
     else fail not_found(promises.dispatch, "list of handlers or function with a switch")
   assumed = Map.of_pairs(promises.assumptions.flat_map(each => find_assumed(program, each)))
   var engine = Engine { program, promises, handlers: found, assumed }
-  engine.stack_users = engine.leading_to((id, function) => engine.uses_stack_itself(id, function))
-  engine.panickers =
-    engine.leading_to((id, _) => engine.is_panic(id) and not engine.is_error_call(id))
-  engine.recoverers = engine.leading_to((_, function) => function.name == "recover")
+  direct_users = engine.functions_where((id, function) => engine.uses_stack_itself(id, function))
+  panics = engine.functions_where((id, _) => engine.is_panic(id) and not engine.is_error_call(id))
+  recovers = engine.functions_where((_, function) => function.name == "recover")
+  engine.stack_users = engine.leading_to(direct_users)
+  engine.panickers = engine.leading_to(panics)
+  engine.recoverers = engine.leading_to(recovers)
   engine
 }
 
@@ -79,7 +82,7 @@ fn find_assumed(program: Program, assumption: Assumption) -> List<(FunctionId, A
 }
 
 // Says whether a function may use the stack or the operand, itself or through any other.
-pub fn Engine.uses_stack(self, function: FunctionId) -> Bool { @stack_users.has(function) }
+pub fn Engine.uses_stack(self, function: FunctionId) -> Bool { @stack_users.has(Int(function)) }
 
 fn Engine.uses_stack_itself(self, id: FunctionId, function: Function) -> Bool {
   if @is_error_call(id) { return false }
@@ -105,28 +108,41 @@ pub fn Engine.is_panic(self, id: FunctionId) -> Bool {
 }
 
 // Says whether a function may lead to a call of `panic` that the table doesn't excuse.
-pub fn Engine.may_panic(self, function: FunctionId) -> Bool { @panickers.has(function) }
+pub fn Engine.may_panic(self, function: FunctionId) -> Bool { @panickers.has(Int(function)) }
 
 pub fn Engine.may_recover(self, body: Body) -> Bool {
-  body.deferred.any(function => @recoverers.has(function))
+  body.deferred.any(function => @recoverers.has(Int(function)))
 }
 
 // Returns the wanted functions, and all that may lead to one through code that the audit reads.
-fn Engine.leading_to(self, is_wanted: fn(FunctionId, Function) -> Bool) -> Set<FunctionId> {
-  var callers = List.filled(@program.functions.size, List<FunctionId>())
-  var pending = List<FunctionId>()
-  for at, function in @program.functions {
-    id = FunctionId(at)
-    if is_wanted(id, function) { pending.push(id) }
-    if @is_declared(id) { continue }
-    for callee in function.callees { callers[Int(callee)].push(id) }
+fn Engine.leading_to(self, wanted: [Int]) -> Set<Int> {
+  claim every id in wanted { result.has(id) }
+  claim every caller, function in @program.functions {
+    every callee in function.callees {
+      if result.has(Int(callee)) and not @is_declared(FunctionId(caller)) { result.has(caller) }
+    }
   }
 
-  var found = Set<FunctionId>()
-  while pending.pop() is some(id) {
-    if found.has(id) { continue }
-    found.add(id)
-    pending.extend(callers[Int(id)])
+  var callers = List.filled(@program.functions.size, List<Int>())
+  for id, function in @program.functions {
+    invariant callers.size == @program.functions.size
+    invariant every caller in 0..id {
+      every callee in @program.functions[caller].callees {
+        @is_declared(FunctionId(caller)) or graph.has_edge(callers, Int(callee), caller)
+      }
+    }
+
+    if @is_declared(FunctionId(id)) { continue }
+    graph.add_edges(edit callers, function.callees.map(callee => Int(callee)), id)
+  }
+
+  graph.reachable(callers, wanted)
+}
+
+fn Engine.functions_where(self, is_wanted: fn(FunctionId, Function) -> Bool) -> List<Int> {
+  var found = List<Int>()
+  for id, function in @program.functions {
+    if is_wanted(FunctionId(id), function) { found.push(id) }
   }
 
   found
