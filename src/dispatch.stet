@@ -29,6 +29,12 @@ fn Walker.follow_function(
   body = engine.body(function)
   @clause = clause
   @pin = find_pin(engine, body, clause)
+  @inherited = if clause is some(code) {
+    body.parameters + code.dispatcher.carried
+  } else {
+    body.parameters
+  }
+
   @active.add(function)
   start.is_dispatched = clause is none
   start.may_fetch = clause is none and engine.fetches_operands()

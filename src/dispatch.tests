@@ -89,6 +89,23 @@ test "a shortcut around the switch is unchecked if it changes the height, and is
   expect audit("error return error\nOpNeg: 1 -> 1", run).ends_with("1 instruction: 1 {verdict}\n")
 }
 
+test "a view of the stack from before the instruction is unchecked, and one from its round isn't" {
+  view = "top := vm.stack[len(vm.stack)-1:]"
+  switch = `switch vm.code[0] { case OpNeg: top[0]++; case OpHalt: }`
+  rows = "OpNeg: 1 -> 1\nOpHalt: 1 -> 1"
+  kept = each(
+    "func (vm *VM) run() \{ {view}; for \{ {switch} } }",
+    "func (vm *VM) run(top []int) \{ {switch} }; func start(vm *VM) \{ {view}; vm.run(top) }",
+  )
+  expect audit(rows, kept) == """
+    vm.go:1: OpNeg: unchecked: `top` may share memory with the stack or its height
+    2 instructions: 1 right, 1 unchecked
+
+    """
+  expect audit(rows, "func (vm *VM) run() \{ for \{ {view}; {switch} } }")
+    == "2 instructions: 2 right\n"
+}
+
 test "a handler that runs the interpreter again is unchecked" {
   step = `func (vm *VM) run() { for _, op := range vm.code { switch op { case OpNeg: vm.pop(); vm.run() } } }`
   expect audit("OpNeg: 1 -> 0", step).contains("`vm.run()` is recursive, and uses the stack")

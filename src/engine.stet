@@ -10,6 +10,7 @@ pub type Engine {
   pub readonly promises: Table,
   pub readonly handlers: List<Handler>,
   assumed: Map<FunctionId, Assumed>,
+  views: Set<Int> = Set(),
   stack_users: Set<Int> = Set(),
   panickers: Set<Int> = Set(),
   recoverers: Set<Int> = Set(),
@@ -40,6 +41,7 @@ pub fn Engine.new(take program: Program, take promises: Table) -> Engine {
     else fail not_found(promises.dispatch, "list of handlers or function with a switch")
   assumed = Map.of_pairs(promises.assumptions.flat_map(each => find_assumed(program, each)))
   var engine = Engine { program, promises, handlers: found, assumed }
+  engine.views = engine.find_views()
   direct_users = engine.functions_where((id, function) => engine.uses_stack_itself(id, function))
   panics = engine.functions_where((id, _) => engine.is_panic(id) and not engine.is_error_call(id))
   recovers = engine.functions_where((_, function) => function.name == "recover")
@@ -89,6 +91,7 @@ fn Engine.uses_stack_itself(self, id: FunctionId, function: Function) -> Bool {
   if @is_fetch(id) { return true }
   if @assumed.get(id) is some(assumed) { return assumed.uses_stack() }
   function.fields.any(field => @role_of(field) is not none)
+    or function.holders.any(holder => @is_view(holder))
     or function.exported_types.any(type_name => @is_machine(type_name))
 }
 
@@ -146,6 +149,22 @@ fn Engine.functions_where(self, is_wanted: fn(FunctionId, Function) -> Bool) -> 
   }
 
   found
+}
+
+// A view is anything else that may share memory with the stack or its height, as `frame.locals`
+// does if any code sets it to a slice of the stack.
+pub fn Engine.is_view(self, holder: Int) -> Bool { @views.has(holder) }
+
+fn Engine.find_views(self) -> Set<Int> {
+  holders = @program.holders
+  var targets = List.filled(holders.size, List<Int>()), own = List<Int>()
+  for id, holder in holders {
+    graph.add_edges(edit targets, holder.sources, id)
+    if @role_of(holder.field) is some(:stack | :height) { own.push(id) }
+  }
+
+  origins = graph.reachable(holders.map(holder => holder.sources), own)
+  graph.reachable(targets, origins.keys()).difference(Set.of(own))
 }
 
 // The machine is the struct that has the stack.

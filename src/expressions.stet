@@ -10,6 +10,11 @@ fn Walker.evaluate(edit self, id: ExprId, take path: Path) -> List<Outcome> {
     return @evaluate_condition(id, path)
   }
 
+  if @is_kept_view(expr) {
+    @give_up(expr.site, path, "may share memory with the stack or its height")
+    return []
+  }
+
   var outcomes = List<Outcome>()
   takes_stack = expr.form is :call(function, _) and engine.is_declared(function)
   for parts in take @evaluate_all(expr.form.parts(), path, takes_stack: takes_stack) {

@@ -16,6 +16,13 @@ fn misuses_stack(form: Form, parts: [Value]) -> Bool {
   parts[if takes_stack { 1 } else { 0 }..].any(part => part is :stack(_))
 }
 
+// A view in a function's own variable was checked where it was made, if this instruction made it.
+// Any other may have been kept from earlier, and so may be at any depth by now.
+fn Walker.is_kept_view(self, expr: Expr) -> Bool {
+  if expr.holder is not some(holder) or not @engine.is_view(holder) { return false }
+  expr.form is not :variable(variable) or @inherited.has(variable)
+}
+
 // Calls run in order, so what's read inside one doesn't count.
 fn Walker.reads_height(self, id: ExprId, takes_stack: Bool) -> Bool {
   match @engine.program.expr(id).form {

@@ -25,6 +25,9 @@ func Parse(files []SourceFile) (Program, error) {
 
 	t := &translator{Package: source, declared: map[*types.Func]Int{}, literals: map[*ast.FuncLit]Int{}, methods: map[string][]Int{}}
 	t.program.Fields = source.Fields()
+	for _, holder := range source.Holders {
+		add(&t.program.Holders, Holder(holder))
+	}
 	t.declareFunctions()
 	t.findRegistries()
 	t.translateFunctions()
@@ -276,7 +279,7 @@ func (f *functionTranslator) zero(at ast.Node, t types.Type) Int {
 // Expressions
 
 func (f *functionTranslator) emit(at ast.Node, form Form) Int {
-	return add(&f.program.Exprs, Expr{f.site(at), form})
+	return add(&f.program.Exprs, Expr{Site: f.site(at), Form: form})
 }
 
 func (f *functionTranslator) number(at ast.Node, n int64) Int {
@@ -298,7 +301,14 @@ func (f *functionTranslator) exprs(list ...ast.Expr) (ids []Int) {
 
 func (f *functionTranslator) expr(e ast.Expr) Int {
 	e = ast.Unparen(e)
-	return f.emit(e, f.form(e))
+	return f.emitHeld(e, f.form(e), f.HolderOf(e))
+}
+
+func (f *functionTranslator) emitHeld(at ast.Node, form Form, holder *Int) Int {
+	if _, isOwn := form.(FormVariable); holder != nil && !isOwn {
+		add(&f.function.Holders, *holder)
+	}
+	return add(&f.program.Exprs, Expr{f.site(at), form, holder})
 }
 
 func (f *functionTranslator) form(e ast.Expr) Form {
@@ -407,7 +417,7 @@ func (f *functionTranslator) owner(e *ast.SelectorExpr) (Int, types.Type) {
 	path := f.Selections[e].Index()
 	for _, step := range path[:len(path)-1] {
 		embedded := gopackage.StructOf(ownerType).Field(step)
-		owner = f.emit(e, f.field(owner, f.FieldName(ownerType, embedded.Name())))
+		owner = f.emitHeld(e, f.field(owner, f.FieldName(ownerType, embedded.Name())), f.FieldHolder(embedded))
 		ownerType = embedded.Type()
 	}
 	return owner, ownerType
@@ -920,6 +930,8 @@ func (f *functionTranslator) loop(s ast.Stmt, parts func() (condition, body, pos
 	for i, inner := range f.body.Dispatchers {
 		if inner.Switch >= firstStatement && inner.EnclosingLoop == nil {
 			f.body.Dispatchers[i].EnclosingLoop = &id
+			carried, _ := slices.BinarySearch(inner.Variables, firstVariable)
+			f.body.Dispatchers[i].Carried = inner.Variables[:carried]
 		}
 	}
 	return id
@@ -938,8 +950,14 @@ func (f *functionTranslator) forLoop(s *ast.ForStmt) Int {
 
 func (f *functionTranslator) rangeLoop(s *ast.RangeStmt) Int {
 	body := func(key Int) Int {
+		var steps []Int
+		for _, target := range []ast.Expr{s.Key, s.Value} {
+			if holder := f.ElementHolder(f.Type(target)); holder != nil {
+				add(&steps, f.emitStatement(s, ActionEvaluate{f.emitHeld(target, FormOther{}, holder)}))
+			}
+		}
 		next := ActionAssign{f.exprs(s.Key, s.Value), []Int{key}}
-		return f.block(s, f.emitStatement(s, next), f.statement(s.Body))
+		return f.block(s, append(steps, f.emitStatement(s, next), f.statement(s.Body))...)
 	}
 
 	setup, length, counterType := f.rangeLength(s.X)

@@ -23,7 +23,12 @@ pub data Program {
   statements: List<Statement>,
   registries: List<Registry>,
   fields: List<Text>,  // Every field of a named struct, written as `VM.stack`.
+  holders: List<Holder>,
 }
+
+// A variable, a field or a kind of element that a slice or a pointer comes from or goes to. It may
+// share memory with its sources, which are positions in the list of holders.
+pub data Holder { field: Text, sources: List<Int> }
 
 pub fn Program.function(self, id: FunctionId) -> read Function { @functions[Int(id)] }
 pub fn Program.variable(self, id: VariableId) -> read Variable { @variables[Int(id)] }
@@ -38,6 +43,7 @@ pub data Function {
   parameter_names: List<Text>,  // There's one for each argument, if the signature is known.
   body: Body?,
   fields: List<Text>,          // The fields that it mentions.
+  holders: List<Int>,          // The holders that it mentions, apart from its own variables.
   callees: List<FunctionId>,   // The functions that it calls or mentions.
   exported_types: List<Text>,  // The types of the arguments that it passes to code that isn't here.
 }
@@ -56,6 +62,7 @@ pub data Dispatcher {
   switch: StatementId,
   enclosing_loop: StatementId?,
   variables: List<VariableId>,  // Those that are in scope at the switch.
+  carried: List<VariableId>,    // Of those, the ones that were declared before the loop.
 }
 
 // A function's own variable. Nothing needs its value once the statement `last_use` has finished.
@@ -64,7 +71,7 @@ pub data Variable { name: Text, kind: Kind, type_name: Text, last_use: Statement
 // A variable that a closure or a pointer might change is `untracked`, as is one of any other type.
 pub type Kind = integer | flag | slice | interface | pointer | record | imported | untracked
 
-pub data Expr { site: Site, form: Form }
+pub data Expr { site: Site, form: Form, holder: Int? }
 
 // `limits` are those of the result's type.
 pub type Form =

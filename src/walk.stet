@@ -41,6 +41,7 @@ pub type Walker {
   active: Set<FunctionId> = Set(),  // The handler, and the helpers that are being summarized.
   clause: ClauseCode? = none,       // The handler, if it's a clause of the dispatch switch.
   pin: Pin? = none,
+  inherited: List<VariableId> = [],  // The variables that were set before the instruction began.
   effort: Size = 0,  // How many more statements may be followed. At 0, the record is incomplete.
 }
 

@@ -93,3 +93,18 @@ test "the stack is known by any type that leads to it" {
   expect findings("1 -> 1", body, types).contains("unchecked")
   expect findings("1 -> 0", "vm.pop()", types) == "right"
 }
+
+test "a field is a view of the stack only if it's given a slice of it, and not a copy or a value" {
+  frames = `
+    var frame struct{ locals, saved []value.Value; this value.Value }
+    func size(values []value.Value) int { return len(values) }
+    func (vm *VM) enter() {
+      frame.locals = vm.stack[vm.pc:]
+      frame.saved = append(frame.saved, frame.locals...)
+      frame.this = frame.locals[size(frame.locals)-size(frame.saved)]
+    }
+    `
+  expect findings("0 -> 1", "vm.push(frame.locals[n])", frames)
+    == "1: unchecked: `frame.locals` may share memory with the stack or its height"
+  expect findings("0 -> 2", "vm.push(frame.saved[n]); vm.push(frame.this)", frames) == "right"
+}

@@ -91,6 +91,23 @@ WAYS_TO_THE_STACK = [
     Way("opaque", "s, sp := vm.both#(); USE(s; sp)", "func (vm *VM) both#() ([]int, int) { return vm.stack, vm.sp }"),
     Way("opaque", "other := *vm; USE(other.stack; other.sp); *vm = other"),
     Way("opaque", "vm.m#()", "func (vm VM) m#() { USE(vm.stack; vm.sp) }"),
+    Way("opaque", "USE(s#; *sp#)", "var s# []int; var sp# *int", "s#, sp# = vm.stack, &vm.sp"),
+    Way("opaque", "USE((*s#); *sp#)", "var s# *[]int; var sp# *int", "s#, sp# = &vm.stack, &vm.sp"),
+    Way("opaque", "USE(s#; vm.sp)", "var s# []int", "s# = append(s#[:0], vm.stack...); vm.stack = s#"),
+    Way("opaque", "USE(s#; vm.sp)", "var s# host.List", "var all = vm.stack[0:]; s# = all"),
+    Way("opaque", "USE(k#.s; *k#.sp)", "type w# struct{ s []int; sp *int }; var k# *w#", "k# = &w#{vm.stack, &vm.sp}"),
+    Way("opaque", "s := host.Frame.(*w#).s; USE(s; vm.sp)", "type w# struct{ s []int }", "host.Frame = &w#{vm.stack}"),
+    Way("opaque", "USE(k#[0].s; vm.sp)", "type w# struct{ s []int }; var k# []*w#", "k# = []*w#{{s: vm.stack}}"),
+    Way("opaque", "k#.m#(vm)", "type s# []int; var k# struct{ s# }; func (s s#) m#(vm *VM) { USE(s; vm.sp) }",
+        "k#.s# = s#(vm.stack)"),
+    Way("opaque", "USE(k#[0]; vm.sp)", "var k# [][]int", "k# = append(k#, vm.stack)"),
+    Way("opaque", "for _, s := range k# { USE(s; vm.sp) }", "var k# [][]int", "k# = [][]int{vm.stack}"),
+    Way("opaque", "s, _ := k#[0]; USE(s; vm.sp)", "var k# = map[int][]int{}", "k#[0] = vm.stack"),
+    Way("opaque", "s := <-k#; USE(s; vm.sp)", "var k# = make(chan []int, 1)", "k# <- vm.stack"),
+    Way("opaque", "k#()", "var k# func()", "s, sp := vm.stack, &vm.sp; k# = func() { USE(s; *sp) }"),
+    Way("opaque", "USE(s#; vm.sp)", "var s# []int; func f#[T any](x T) (int, T) { return 0, x }", "_, s# = f#(vm.stack)"),
+    Way("opaque", "USE(s#; vm.sp)", "var s# []int; var f# = func(all ...[]int) { s# = all[0] }", "f#(vm.stack)"),
+    Way("opaque", "USE(s#; vm.sp)", "var s# []int; var f# = func(s []int) []int { return s }", "s# = f#(vm.stack)"),
 ]
 
 # What's done in the end, where the stack's length is its height, and where `sp` is.
@@ -129,7 +146,7 @@ import "reflect"
 type List []int
 type Map map[int]int
 
-var (Seen int; Boxed, Machine any)
+var (Seen int; Boxed, Frame, Machine any)
 
 func Call(f func()) { f() }
 func Invoke(x any, method string) { reflect.ValueOf(x).MethodByName(method).Call(nil) }
@@ -143,9 +160,9 @@ const deep = 77
 
 func isFaulty(setup, handler func(*VM), hasSp bool) bool {
 	vm := &VM{stack: append(make([]int, 0, 9), 1, deep, 2), sp: 3}
+	setup(vm)
 	values := vm.stack
 	host.Seen = 0
-	setup(vm)
 	handler(vm)
 	return hasSp && vm.sp != 3 || !hasSp && len(vm.stack) != 3 || values[1] != deep || host.Seen == deep
 }

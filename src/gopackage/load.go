@@ -22,7 +22,10 @@ type Package struct {
 	Files []*ast.File
 
 	FieldTypes map[string][]types.Type // The types of the fields that have each name.
+	Holders    []Holder
 
+	checked     *types.Package
+	holders     map[any]int
 	plainFlags  map[types.Object]bool
 	sentinels   map[*types.Var]bool
 	namedTypes  []*types.Named
@@ -64,6 +67,7 @@ func Load(sources []Source) (*Package, error) {
 	}
 	p.findChanges()
 	p.findFieldTypes()
+	p.findHolders()
 	p.findSentinels()
 	p.findPlainFlags()
 	return p, err
@@ -85,8 +89,8 @@ func (p *Package) resolve() error {
 			conflict = errors.New(strings.Split(err.Error(), "\n")[0])
 		}
 	}}
-	checked, _ := config.Check("engine", p.fileSet, p.Files, p.Info)
-	p.Scope = checked.Scope()
+	p.checked, _ = config.Check("engine", p.fileSet, p.Files, p.Info)
+	p.Scope = p.checked.Scope()
 	return conflict
 }
 
@@ -112,6 +116,11 @@ func (p *Package) hideMapTypes() (found bool) {
 func (p *Package) resolveSkipped(code ast.Node) {
 	ast.Inspect(code, func(node ast.Node) bool {
 		switch node := node.(type) {
+		case *ast.FuncLit:
+			if p.Types[node].Type == nil {
+				// As in the rest of the package, type errors are ignored.
+				_ = types.CheckExpr(p.fileSet, p.checked, node.Pos(), node, p.Info)
+			}
 		case *ast.SelectorExpr:
 			p.resolveSkipped(node.X)
 			return false
@@ -175,14 +184,18 @@ func FunctionName(function *types.Func) string {
 
 // Fields lists the fields of the package's named structs.
 func (p *Package) Fields() (names []string) {
+	p.eachField(func(name string, _ *types.Var) { names = append(names, name) })
+	return names
+}
+
+func (p *Package) eachField(visit func(name string, field *types.Var)) {
 	for _, named := range p.NamedTypes() {
 		if record, ok := named.Underlying().(*types.Struct); ok {
 			for i := range record.NumFields() {
-				names = append(names, MemberName(named, record.Field(i).Name()))
+				visit(MemberName(named, record.Field(i).Name()), record.Field(i))
 			}
 		}
 	}
-	return names
 }
 
 // Global returns the package-level variable that an expression names, or nil.

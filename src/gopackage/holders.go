@@ -1,0 +1,88 @@
+package gopackage
+
+import (
+	"go/ast"
+	"go/token"
+	"go/types"
+)
+
+// A Holder is a slot that a slice or a pointer comes from or goes to. It may share memory with its
+// Sources, which are positions in Package.Holders.
+type Holder struct {
+	Field   string // As in VM.stack, or empty if it isn't a field of a named struct.
+	Sources []int
+}
+
+func (p *Package) findHolders() {
+	p.holders = map[any]int{}
+	for _, file := range p.Files {
+		p.eachFlow(file, nil, func(target, value slot) {
+			if target.key != nil && value.key != nil && mayShare(target.Type) && mayShare(value.Type) {
+				p.link(target.key, value.key)
+			}
+		})
+	}
+	p.eachField(func(name string, field *types.Var) {
+		if id, ok := p.holders[field]; ok && p.Holders[id].Field == "" {
+			p.Holders[id].Field = name
+		} else if ok { // Its struct goes by several names.
+			p.Holders[id].Field = "?." + field.Name()
+		}
+	})
+}
+
+func mayShare(t types.Type) bool {
+	switch t.Underlying().(type) {
+	case *types.Slice, *types.Pointer:
+		return true
+	}
+	_, isGeneric := types.Unalias(t).(*types.TypeParam)
+	return isGeneric || t.Underlying() == types.Typ[types.Invalid]
+}
+
+func (p *Package) link(target, source any) {
+	to, from := p.holderId(target), p.holderId(source)
+	p.Holders[to].Sources = append(p.Holders[to].Sources, from)
+}
+
+func (p *Package) holderId(key any) int {
+	if _, ok := p.holders[key]; !ok {
+		p.holders[key] = len(p.Holders)
+		p.Holders = append(p.Holders, Holder{})
+		// A field of a value whose type isn't known may be this one.
+		if field, ok := key.(*types.Var); ok && field.IsField() {
+			p.link("?."+field.Name(), field)
+		}
+	}
+	return p.holders[key]
+}
+
+// HolderOf returns the holder that an expression names, or nil.
+func (p *Package) HolderOf(e ast.Expr) *int {
+	switch e := e.(type) {
+	case *ast.Ident, *ast.SelectorExpr, *ast.IndexExpr:
+		return p.findHolder(p.slotOf(e))
+	case *ast.UnaryExpr:
+		if e.Op == token.ARROW {
+			return p.findHolder(p.slotOf(e))
+		}
+	}
+	return nil
+}
+
+// FieldHolder returns a field's holder, or nil.
+func (p *Package) FieldHolder(field *types.Var) *int {
+	return p.findHolder(variableSlot(field))
+}
+
+// ElementHolder returns the holder of all the elements that have this type, or nil.
+func (p *Package) ElementHolder(t types.Type) *int {
+	return p.findHolder(elementSlot(t))
+}
+
+func (p *Package) findHolder(of slot) *int {
+	if id, ok := p.holders[of.key]; ok {
+		return &id
+	}
+	return nil
+}
