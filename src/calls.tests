@@ -151,3 +151,30 @@ test "a value whose type isn't known may be any of the package's functions that 
   expect findings("1 -> 1", body, helpers) == "1: unchecked: {finding}"
   expect findings("1 -> 1", "value.Top.Name(); _ = value.Top.Size", helpers) == "right"
 }
+
+const callbacks = `
+  type Sorter struct{ vm *VM }
+  func (s Sorter) Swap(i, j int) { s.vm.pop() }
+  var sorter Sorter
+  var boxed any = sorter
+  var hook = sorter.vm.pop
+  func (vm *VM) inAssembly()
+  `
+
+test "another package may use the stack through what it's handed" {
+  call = each(
+    "value.Sort(sorter)",
+    "value.Sort(boxed)",
+    "value.Call(hook)",
+    `value.Start(value.Job{On: vm})`,
+    `fmt.Errorf("%v", vm)`,
+    "vm.inAssembly()",
+  )
+  expect findings("1 -> 1", "_ = {call}", callbacks)
+    == "1: unchecked: `{call}` runs code that may use the stack"
+}
+
+test "but not by printing a value, or if the table says that it doesn't" {
+  expect findings("1 -> 1", "fmt.Println(sorter, boxed, hook)", callbacks) == "right"
+  expect findings("1 -> 1\nassume value.Sort: 0 -> 0", "value.Sort(sorter)", callbacks) == "right"
+}

@@ -32,6 +32,7 @@ func Parse(files []SourceFile) (Program, error) {
 	t.findRegistries()
 	t.translateFunctions()
 	t.linkFunctionValues()
+	t.linkHandovers()
 	return t.program, nil
 }
 
@@ -44,6 +45,7 @@ type translator struct {
 
 	values     []typedFunction // The functions that are used as values.
 	valueCalls []valueCall
+	handovers  []handover
 }
 
 func add[T any](list *[]T, item T) Int {
@@ -490,12 +492,13 @@ func (f *functionTranslator) hasCall(e ast.Expr) bool {
 }
 
 func (f *functionTranslator) call(e *ast.CallExpr) Form {
-	if f.MakesError(e) {
-		return FormOther{Parts: f.exprs(e.Args...), IsNeverNil: true}
-	}
 	if f.isCall(e) {
 		function, leading := f.callee(e.Fun, e.Args)
-		return FormCall{function, append(leading, f.arguments(e)...)}
+		call := FormCall{function, append(leading, f.arguments(e)...)}
+		if f.MakesError(e) {
+			return FormOther{Parts: []Int{f.emit(e, call)}, IsNeverNil: true}
+		}
+		return call
 	}
 
 	arguments := f.exprs(e.Args...)
@@ -562,6 +565,8 @@ func (f *functionTranslator) callee(e ast.Expr, arguments []ast.Expr) (id Int, l
 		function.Name, function.Callees = gopackage.FunctionName(method), f.methods[method.Name()]
 		if len(function.Callees) > 0 {
 			function.ExportedTypes = nil
+		} else if selector != nil {
+			function.ExportedTypes = append(function.ExportedTypes, f.typeNames(selector.X)...)
 		}
 	case selector != nil && selection == nil: // The receiver's type, or one that it embeds, is imported.
 		add(&leading, f.expr(selector.X))
@@ -585,6 +590,7 @@ func (f *functionTranslator) callee(e ast.Expr, arguments []ast.Expr) (id Int, l
 		}
 	}
 	id = f.unread(function)
+	add(&f.handovers, handover{id, arguments, f.OnlyPrints(e)})
 	for _, called := range valueTypes {
 		fits := func(value types.Type) bool { return gopackage.MayCall(called, len(arguments), value) }
 		add(&f.valueCalls, valueCall{id, fits, kindOf(f.Type(e)) == KindImported})
@@ -659,6 +665,62 @@ func (t *translator) linkFunctionValues() {
 			}
 		}
 	}
+}
+
+// What's handed to other packages
+
+// The arguments of a call whose code may not be here.
+type handover struct {
+	id         Int
+	arguments  []ast.Expr
+	onlyPrints bool
+}
+
+// Code that isn't here may call back through its arguments. Calls share one callee for each type.
+func (t *translator) linkHandovers() {
+	type use struct {
+		typeName   string
+		onlyPrints bool
+	}
+	known := map[use]Int{}
+	for _, call := range t.handovers {
+		if t.program.Functions[call.id].ExportedTypes == nil {
+			continue
+		}
+		for _, argument := range call.arguments {
+			for _, handed := range t.HandedTypes(argument) {
+				key := use{handed.String(), call.onlyPrints}
+				if _, ok := known[key]; !ok {
+					known[key] = add(&t.program.Functions, t.callbacks(handed, call.onlyPrints))
+				}
+				add(&t.program.Functions[call.id].Callees, known[key])
+			}
+		}
+	}
+}
+
+// Returns what stands for all that another package may do with a value of this type.
+func (t *translator) callbacks(handed types.Type, onlyPrints bool) Function {
+	function := Function{Name: "a callback"}
+	for _, visible := range t.VisibleTypes(handed) {
+		for _, method := range gopackage.VisibleMethods(visible, onlyPrints) {
+			if id, ok := t.declared[method]; ok {
+				add(&function.Callees, id)
+			}
+		}
+		if onlyPrints {
+			continue
+		}
+		add(&function.ExportedTypes, gopackage.TypeName(visible))
+		if signature, ok := visible.Underlying().(*types.Signature); ok {
+			for _, value := range t.values {
+				if gopackage.MayCall(signature, signature.Params().Len(), value.goType) {
+					add(&function.Callees, value.id)
+				}
+			}
+		}
+	}
+	return function
 }
 
 // Statements
@@ -981,11 +1043,11 @@ func (f *functionTranslator) rangeLoop(s *ast.RangeStmt) Int {
 func (f *functionTranslator) rangeLength(e ast.Expr) (setup, length Int, counterType types.Type) {
 	evaluate := func(parts ...Int) Int { return f.emitStatement(e, ActionEvaluate{f.other(e, parts...)}) }
 	switch over := f.Type(e).Underlying().(type) {
-	case *types.Basic:
+	case *types.Basic, *types.Interface:
 		if kindOf(over) == KindInteger {
 			return f.block(e), f.expr(e), over
 		}
-		if kindOf(over) == KindImported { // It may be an iter.Seq.
+		if kindOf(over) != KindUntracked { // An imported type or a type parameter may be an iter.Seq.
 			iterator := f.unread(Function{Name: "an iterator"})
 			add(&f.valueCalls, valueCall{iterator, gopackage.IsIterator, true})
 			return evaluate(f.expr(e), f.emit(e, FormFunction{iterator})), 0, nil

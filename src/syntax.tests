@@ -87,6 +87,6 @@ test calls {
   "_ = Array.Get"   => "Array.Get"
   "o.Get(``)"       => "Object.Get(Array.Get)"
   "natives[0](1)"   => "natives[0](double)"
-  "value.Print(vm)" => "value.Print(*VM)"
+  "value.Print(vm)" => "value.Print(a callback *VM)"
   "vm.missing()"    => "VM.missing(*VM)"
 }

@@ -61,6 +61,13 @@ WAYS_TO_THE_MACHINE = [
     Way("seen", "for range vm.each# {}", "func (vm *VM) each#(func() bool) { INNER }"),
     Way("seen", "host.Call(func() { INNER })"),
     Way("seen", "host.Call(vm.m#)", "func (vm *VM) m#() { INNER }"),
+    Way("seen", "host.Call(kept#)", "var kept# func()", "kept# = func() { INNER }"),
+    Way("seen", "w := w#{vm}; host.Run(w)", "type w# struct{ vm *VM }; func (w w#) Run() { vm := w.vm; INNER }"),
+    Way("seen", "host.Run(kept#)", "var kept# interface{ Run() }; type w# struct{ vm *VM }; func (w *w#) Run() { vm := w.vm; INNER }",
+        "kept# = &w#{vm}"),
+    Way("seen", '_ = fmt.Errorf("%v", w#{vm})', 'type w# struct{ vm *VM }; func (w w#) String() string { vm := w.vm; INNER; return "" }'),
+    Way("seen", "f#(kept#)", "var kept# func(func() bool); func f#[S ~func(func() bool)](s S) { for range s {} }",
+        "kept# = func(func() bool) { INNER }"),
     Way("seen", "for range kept# {}", "var kept# iter.Seq[int]", "kept# = func(func(int) bool) { INNER }"),
     Way("seen", "host.Boxed.(*w#).f#()", "type w# struct{ f# func() }", "host.Boxed = &w#{func() { INNER }}"),
     Way("seen", "f := host.Machine.(*VM).m#; host.Call(f)", "func (vm *VM) m#() { INNER }", "host.Machine = vm"),
@@ -72,6 +79,12 @@ WAYS_TO_THE_MACHINE = [
     Way("opaque", "f#(vm)", "func f#[T interface{ m#() }](x T) { x.m#() }; func (vm *VM) m#() { INNER }"),
     Way("opaque", "vm := (*VM)(unsafe.Pointer(vm)); INNER"),
     Way("opaque", 'host.Invoke(vm, "M#")', "func (vm *VM) M#() { INNER }"),
+    Way("opaque", 'host.Invoke(any(vm), "M#")', "func (vm *VM) M#() { INNER }"),
+    Way("opaque", 'var x interface{} = vm; host.Invoke(x, "M#")', "func (vm *VM) M#() { INNER }"),
+    Way("opaque", 'f#(vm)', 'func f#(x any) { host.Invoke(x, "M#") }; func (vm *VM) M#() { INNER }'),
+    Way("opaque", 'f#(vm)', 'func f#[T any](x T) { host.Invoke(x, "M#") }; func (vm *VM) M#() { INNER }'),
+    Way("opaque", "host.Invoke(f#(vm))", 'func f#(vm *VM) (*VM, string) { return vm, "M#" }; func (vm *VM) M#() { INNER }'),
+    Way("opaque", 'host.Start(host.Job{On: vm, Method: "M#"})', "func (vm *VM) M#() { INNER }"),
 ]
 
 WAYS_TO_THE_STACK = [
@@ -145,10 +158,13 @@ import "reflect"
 
 type List []int
 type Map map[int]int
+type Job struct{ On any; Method string }
 
 var (Seen int; Boxed, Frame, Machine any)
 
 func Call(f func()) { f() }
+func Run(x interface{ Run() }) { x.Run() }
+func Start(job Job) { Invoke(job.On, job.Method) }
 func Invoke(x any, method string) { reflect.ValueOf(x).MethodByName(method).Call(nil) }
 """
 

@@ -16,7 +16,7 @@ func (p *Package) MakesError(e ast.Expr) bool {
 	if !ok || !p.IsImported(selector) {
 		return false
 	}
-	name := p.Uses[selector.X.(*ast.Ident)].(*types.PkgName).Imported().Path() + "." + selector.Sel.Name
+	name := p.importPath(selector) + "." + selector.Sel.Name
 	return name == "errors.New" || name == "fmt.Errorf"
 }
 

@@ -25,6 +25,7 @@ type Package struct {
 	Holders    []Holder
 
 	checked     *types.Package
+	boxed       map[string][]types.Type
 	holders     map[any]int
 	plainFlags  map[types.Object]bool
 	sentinels   map[*types.Var]bool
@@ -68,6 +69,7 @@ func Load(sources []Source) (*Package, error) {
 	p.findChanges()
 	p.findFieldTypes()
 	p.findHolders()
+	p.findBoxedTypes()
 	p.findSentinels()
 	p.findPlainFlags()
 	return p, err
@@ -248,6 +250,10 @@ func (p *Package) IsImported(e *ast.SelectorExpr) bool {
 		_, ok = p.Uses[name].(*types.PkgName)
 	}
 	return ok
+}
+
+func (p *Package) importPath(imported *ast.SelectorExpr) string {
+	return p.Uses[imported.X.(*ast.Ident)].(*types.PkgName).Imported().Path()
 }
 
 // Type is like TypeOf, but gives the invalid type where that gives nil.
