@@ -215,6 +215,14 @@ func (f *functionTranslator) variableId(v *types.Var) Int {
 	return id
 }
 
+// Returns nil unless the name is that of a variable that this function declares.
+func (f *functionTranslator) ownVariable(name *ast.Ident) *types.Var {
+	if v, ok := f.ObjectOf(name).(*types.Var); ok && name.Name != "_" && f.node.Pos() <= v.Pos() && v.Pos() < f.node.End() {
+		return v
+	}
+	return nil
+}
+
 func (f *functionTranslator) variablesAt(pos token.Pos) (ids []Int) {
 	for variable, id := range f.variables {
 		if scope := variable.Parent(); scope != nil && scope.Contains(pos) {
@@ -330,7 +338,7 @@ func (f *functionTranslator) form(e ast.Expr) Form {
 	switch e := e.(type) {
 	case *ast.Ident:
 		// A closure's view of its surroundings, and a global, may have any value.
-		if v, ok := f.ObjectOf(e).(*types.Var); ok && e.Name != "_" && f.node.Pos() <= v.Pos() && v.Pos() < f.node.End() {
+		if v := f.ownVariable(e); v != nil {
 			return f.use(f.variableId(v))
 		}
 		return FormOther{IsNeverNil: f.IsSentinel(f.Global(e))}
@@ -388,6 +396,14 @@ func (f *functionTranslator) wholeStruct(at ast.Node, pointer Int, names []strin
 		pointer = f.emit(at, f.field(pointer, name+".*"))
 	}
 	return f.field(pointer, names[0]+".*")
+}
+
+// Mentions all the fields of each struct that's part of a value of this type.
+func (f *functionTranslator) structsIn(at ast.Node, t types.Type) (ids []Int) {
+	for _, name := range f.StructsIn(t) {
+		add(&ids, f.emit(at, f.field(f.other(at), name+".*")))
+	}
+	return ids
 }
 
 func (f *functionTranslator) selector(e *ast.SelectorExpr) Form {
@@ -516,6 +532,9 @@ func (f *functionTranslator) call(e *ast.CallExpr) Form {
 		return FormAppend{arguments[0], arguments[1]}
 	case builtin == "append" && len(arguments) > 1:
 		return FormAppend{arguments[0], f.emit(e, FormList{arguments[1:]})}
+	case (builtin == "clear" || builtin == "copy") && len(arguments) > 0 && kindOf(f.Type(e.Args[0])) == KindSlice:
+		element := f.Type(e.Args[0]).Underlying().(*types.Slice).Elem()
+		return FormOther{Parts: append(arguments, f.structsIn(e, element)...)}
 	default:
 		return FormOther{Parts: arguments, IsNeverNil: builtin == "new"}
 	}
@@ -769,7 +788,8 @@ func (f *functionTranslator) statement(s ast.Stmt) Int {
 		return f.update(s, s.X, token.SUB, f.number(s, 1))
 	case *ast.AssignStmt:
 		if s.Tok == token.ASSIGN || s.Tok == token.DEFINE {
-			return f.emitStatement(s, ActionAssign{f.exprs(s.Lhs...), f.exprs(s.Rhs...)})
+			store := f.emitStatement(s, ActionAssign{f.exprs(s.Lhs...), f.exprs(s.Rhs...)})
+			return f.withOverwrites(s, store, s.Lhs...)
 		}
 		// go/token lists the operators such as += in the same order as those such as +.
 		return f.update(s, s.Lhs[0], s.Tok-token.ADD_ASSIGN+token.ADD, f.expr(s.Rhs[0]))
@@ -802,6 +822,20 @@ func (f *functionTranslator) statement(s ast.Stmt) Int {
 		return f.unsupported(s, "a wait on channels")
 	}
 	return f.unsupported(s, "this kind of statement")
+}
+
+// Storing a whole struct changes all of its fields, without naming any.
+func (f *functionTranslator) withOverwrites(s ast.Stmt, store Int, targets ...ast.Expr) Int {
+	var structs []Int
+	for _, target := range targets {
+		if name, ok := target.(*ast.Ident); !ok || name.Name != "_" && f.ownVariable(name) == nil {
+			structs = append(structs, f.structsIn(s, f.Type(target))...)
+		}
+	}
+	if len(structs) == 0 {
+		return store
+	}
+	return f.block(s, store, f.emitStatement(s, ActionEvaluate{f.other(s, structs...)}))
 }
 
 // The arguments are evaluated now, and the function is handed over to be run at some other time.
@@ -1019,7 +1053,7 @@ func (f *functionTranslator) rangeLoop(s *ast.RangeStmt) Int {
 			}
 		}
 		next := ActionAssign{f.exprs(s.Key, s.Value), []Int{key}}
-		return f.block(s, append(steps, f.emitStatement(s, next), f.statement(s.Body))...)
+		return f.block(s, append(steps, f.withOverwrites(s, f.emitStatement(s, next), s.Key, s.Value), f.statement(s.Body))...)
 	}
 
 	setup, length, counterType := f.rangeLength(s.X)

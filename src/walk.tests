@@ -108,3 +108,14 @@ test "a field is a view of the stack only if it's given a slice of it, and not a
     == "1: unchecked: `frame.locals` may share memory with the stack or its height"
   expect findings("0 -> 2", "vm.push(frame.saved[n]); vm.push(frame.this)", frames) == "right"
 }
+
+test "overwriting something that may hold the machine is unchecked" {
+  places =
+    `var only VM; var all []VM; type Pool struct{ spare [2]VM }; var pool *Pool; var links []*VM`
+  body =
+    each(`only = VM{}`, "all[0] = all[1]", `*pool = Pool{}`, "clear(all)", "copy(all, all[1:])")
+  expect findings("1 -> 1", body, places)
+    == "1: unchecked: `{body}` uses a stack that may not be this handler's"
+  expect findings("1 -> 1", `for _, only = range all {}`, places).contains("unchecked")
+  expect findings("1 -> 1", `fresh := VM{}; links[0] = &fresh; clear(links)`, places) == "right"
+}

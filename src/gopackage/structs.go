@@ -43,6 +43,28 @@ func (p *Package) StructNames(t types.Type) []string {
 	return names
 }
 
+// StructsIn names the structs that a value of this type is or holds, not counting those that it points to.
+func (p *Package) StructsIn(t types.Type) (names []string) {
+	parts := []types.Type{t}
+	include := func(part types.Type) {
+		if !slices.Contains(parts, part) {
+			parts = append(parts, part)
+		}
+	}
+	for at := 0; at < len(parts); at++ {
+		names = append(names, p.StructNames(parts[at])...)
+		switch whole := parts[at].Underlying().(type) {
+		case *types.Array:
+			include(whole.Elem())
+		case *types.Struct:
+			for i := range whole.NumFields() {
+				include(whole.Field(i).Type())
+			}
+		}
+	}
+	return names
+}
+
 // FieldName writes a field of a struct, or of any pointer to one, as in VM.stack. It has ? for a struct
 // that goes by several names.
 func (p *Package) FieldName(owner types.Type, field string) string {
