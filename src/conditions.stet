@@ -41,16 +41,24 @@ fn Walker.decide_simple(edit self, id: ExprId, take path: Path) -> Branches {
   expr = engine.program.expr(id)
   var all = Branches {}
   parts: List<ExprId> = if expr.form is :compare(_, left, right) { [left, right] } else { [id] }
+  names_nil = parts.any(side => engine.program.expr(side).form is :nil)
   for outcome in @evaluate_all(parts, path) {
     if outcome.values.any(value => value is :stack(_)) {
       @give_up(expr.site, outcome.path, whole_stack)
       continue
     }
 
+    // A nil pointer equals the word `nil`, but not an interface that's nil.
+    sides = outcome.values.map(value => if value is :typed_nil and not names_nil {
+      Value.unknown
+    } else {
+      value
+    })
+
     cases = outcome.path.cases
     (yes, no) = match expr.form {
-      :compare(comparison, _, _) => solve(comparison, outcome.values[0], outcome.values[1], cases)
-      else => solve(:equal, outcome.values[0], :flag(true), cases)
+      :compare(comparison, _, _) => solve(comparison, sides[0], sides[1], cases)
+      else => solve(:equal, sides[0], :flag(true), cases)
     }
 
     is_choice = yes.any(a => no.any(b => a.intersect(b) is not none))

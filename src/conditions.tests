@@ -48,6 +48,8 @@ test "a constant decides a branch, unless it comes from another package" {
 test "a nil pointer isn't taken for a nil interface" {
   expect check("1 -> 0", `var p *VM; var boxed any = p; if boxed == nil { DROP }`)
     .starts_with("1: wrong height: changes it by 0")
+  expect check("1 -> 0", `var p *VM; var empty any; if empty == p { DROP }`)
+    .starts_with("1: wrong height: changes it by 0")
 }
 
 test "the stack is known to hold what the instruction takes, and no more" {
