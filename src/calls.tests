@@ -132,6 +132,13 @@ test "a stack with a type of its own is audited through assumptions" {
   expect report_on(rows, source) == "1 instruction: 1 right\n"
 }
 
+test "a method of an imported type may change a height of that type" {
+  source = `package vm; type VM struct{ stack []int; sp atomic.Int64 }`
+    + `; var ops = []func(*VM){Op: func(vm *VM) { vm.sp.Add(-1) }}; const Op = 0`
+  expect report_on("stack VM.stack\nheight VM.sp\ndispatch ops\nOp: 1 -> 1", source)
+    .starts_with("vm.go:1: Op: unchecked: `vm.sp` lets other code change `VM.sp`")
+}
+
 test "a value whose type isn't known may be any of the package's functions that fits" {
   helpers = `
     type Native struct{ hook func() }

@@ -589,6 +589,9 @@ func (f *functionTranslator) callee(e ast.Expr, arguments []ast.Expr) (id Int, l
 		}
 	case selector != nil && selection == nil: // The receiver's type, or one that it embeds, is imported.
 		add(&leading, f.expr(selector.X))
+		if kindOf(f.Type(selector.X)) == KindImported { // The method may take its address.
+			leading[0] = f.emit(selector.X, FormAddress{leading[0]})
+		}
 		function.Callees, valueTypes = f.methods[selector.Sel.Name], f.FieldTypes[selector.Sel.Name]
 		function.ExportedTypes = append(function.ExportedTypes, f.typeNames(selector.X)...)
 		if gopackage.TypeName(f.Type(selector.X)) != "" {
