@@ -132,6 +132,10 @@ fn Walker.skip(
   site: Site,
   take path: Path,
 ) -> List<Outcome> {
+  claim if @engine.uses_stack(id) {
+    result.is_empty() and @record.gaps.size == (old @record.gaps).size + 1
+  }
+
   if not @engine.uses_stack(id) { return @pass_over(id, site, path) }
   @give_up(site, path, reason)
   []

@@ -17,6 +17,26 @@ pub type Engine {
 }
 
 pub fn Engine.new(take program: Program, take promises: Table) -> Engine {
+  // A function counts as using the stack if it names it, or calls one that counts, at any remove.
+  claim if succeeds {
+    every id, function in result.program.functions {
+      if not result.is_declared(FunctionId(id))
+          and function.fields.has(result.promises.stack.text) {
+        result.uses_stack(FunctionId(id))
+      }
+    }
+  }
+
+  claim if succeeds {
+    every id, function in result.program.functions {
+      every callee in function.callees {
+        if result.uses_stack(callee) and not result.is_declared(FunctionId(id)) {
+          result.uses_stack(FunctionId(id))
+        }
+      }
+    }
+  }
+
   require_field(program, promises.stack)
   if promises.height?.name is some(height) {
     require_field(program, height)
@@ -87,6 +107,8 @@ fn find_assumed(program: Program, assumption: Assumption) -> List<(FunctionId, A
 pub fn Engine.uses_stack(self, function: FunctionId) -> Bool { @stack_users.has(Int(function)) }
 
 fn Engine.uses_stack_itself(self, id: FunctionId, function: Function) -> Bool {
+  claim if not @is_declared(id) and function.fields.has(@promises.stack.text) { result }
+
   if @is_error_call(id) { return false }
   if @is_fetch(id) { return true }
   if @assumed.get(id) is some(assumed) { return assumed.uses_stack() }
@@ -143,6 +165,10 @@ fn Engine.leading_to(self, wanted: [Int]) -> Set<Int> {
 }
 
 fn Engine.functions_where(self, is_wanted: fn(FunctionId, Function) -> Bool) -> List<Int> {
+  claim every id, function in @program.functions {
+    if is_wanted(FunctionId(id), function) { result.has(id) }
+  }
+
   var found = List<Int>()
   for id, function in @program.functions {
     if is_wanted(FunctionId(id), function) { found.push(id) }
