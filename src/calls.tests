@@ -108,6 +108,8 @@ test "the table can give the effect of code that can't be followed" {
     == "1: too deep: reaches down n + 1, but `n -> 0` takes only n"
   expect findings("n -> 0{assumed}", "value.Visit(vm); callee.Call(vm, vm.pc)", tangled)
     .ends_with("goes to a depth that has no formula")
+  expect findings("n + 1 -> 1{assumed}", "value.Visit(vm); callee.Call(vm.parent, n)", tangled)
+    .ends_with("uses a stack that may not be this handler's")
   expect findings("0 -> 0\nassume VM.gone: 0 -> 0", "") fails TableError { line: 5, .. }
   expect findings("0 -> 0\nassume VM.peek(k): k -> k", "") fails TableError { line: 5, .. }
 }

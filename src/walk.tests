@@ -23,7 +23,15 @@ test "a field can hold the height" {
     == "1: too deep: reaches down n + 1, but `n -> 0` takes only n"
 }
 
-test "or the index of the top value" {
+test "with a height field, cutting the slice is a use of the values that are lost" {
+  expect findings("1 -> 1\nheight VM.sp", "vm.stack = vm.stack[:vm.sp]") == "right"
+  expect findings("1 -> 1\nheight VM.sp", "vm.stack = vm.stack[:vm.sp-2]")
+    == "1: too deep: reaches down 2, but `1 -> 1` takes only 1"
+  expect findings("1 -> 1\nheight VM.sp", "vm.stack = vm.stack[:0]")
+    .ends_with("goes to a depth that has no formula")
+}
+
+test "a field can also hold the index of the top value" {
   add = "vm.stack[vm.sp-1] = vm.stack[vm.sp]; vm.sp--"
   expect findings("2 -> 1\ntop VM.sp", add) == "right"
   expect findings("1 -> 0\ntop VM.sp", add)
@@ -77,6 +85,8 @@ test gap {
   "s := vm.stack; _ = s"               => "`s := vm.stack` uses the whole stack, and not just its top"
   "p := &vm.stack; _ = p"              => "`p := &vm.stack` uses the whole stack, and not just its top"
   "clear(vm.stack)"                    => "`clear(vm.stack)` uses the whole stack, and not just its top"
+  "_ = vm.stack == nil"                => "`vm.stack == nil` uses the whole stack, and not just its top"
+  "_ = len(append(vm.stack[:1], nil))" => "`append(vm.stack[:1], nil)` goes to a depth that has no formula"
   "_ = *vm"                            => "`*vm` uses the whole stack, and not just its top"
   "vm.parent.stack = nil"              => "`vm.parent.stack = nil` uses a stack that may not be this handler's"
 }
