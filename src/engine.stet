@@ -150,7 +150,6 @@ fn Engine.leading_to(self, wanted: [Int]) -> Set<Int> {
 
   var callers = List.filled(@program.functions.size, List<Int>())
   for id, function in @program.functions {
-    invariant callers.size == @program.functions.size
     invariant every caller in 0..id {
       every callee in @program.functions[caller].callees {
         @is_declared(FunctionId(caller)) or graph.has_edge(callers, Int(callee), caller)

@@ -91,7 +91,6 @@ pub fn Formula.plus(self, other: Formula) -> Formula {
   size = max(@counters.size, other.counters.size)
   var counters = List.filled_by(size, level => @coefficient(level).add(other.coefficient(level)))
   while counters.last() is some(last) and last.is_zero() {
-    invariant counters.size <= size
     invariant every level: Int {
       weight(counters, level) == weight(@counters, level) + weight(other.counters, level)
     }
@@ -252,7 +251,6 @@ fn Cases.in_highest_round(self, formula: Formula, level: Size) -> Formula {
   coefficient = formula.coefficient(level)
   last = @last_rounds[level]
   extreme = if coefficient.sign() > 0 { last } else { number(0) }
-  prove extreme.base.value() == 0 and extreme.counters.size <= level
   prove every case: Case {
     if @allows(case) {
       0 <= case.round(level)

@@ -11,15 +11,7 @@ pub fn add_edges(edit edges: List<List<Int>>, sources: [Int], target: Int) {
     every to in targets { has_edge(edges, from, to) }
   }
 
-  for done, source in sources {
-    invariant edges.size == (old edges).size
-    invariant every earlier in sources[..done] { has_edge(edges, earlier, target) }
-    invariant every from, targets in old edges {
-      every to in targets { has_edge(edges, from, to) }
-    }
-
-    edges[source].push(target)
-  }
+  for source in sources { edges[source].push(target) }
 }
 
 pub fn reachable(edges: [List<Int>], starts: [Int]) -> Set<Int> {

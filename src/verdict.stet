@@ -192,6 +192,8 @@ fn findings_in_all(records: [Record], instruction: Instruction) -> List<Finding>
   found = records.flat_map(record => findings_in(record, instruction))
   spec untidy = found
   findings = tidy(found)
+
+  // A record's findings survive being joined with the others, and then being tidied.
   prove every record in records { accounts_for(findings, record, instruction.effect) } by {
     still_accounts_for(findings_in(record, instruction), untidy, record, instruction.effect)
     still_accounts_for(untidy, findings, record, instruction.effect)
@@ -239,6 +241,8 @@ fn findings_in(record: Record, instruction: Instruction) -> List<Finding> {
   spec at_exits = heights
   suspected = digs + gaps + heights
   findings = suspected.map(finding => doubt(finding))
+
+  // Whatever is suspected is reported, and each dig, gap and wrong height is suspected.
   prove every at, finding in suspected {
     every kind: Kind {
       every n: Whole {
@@ -273,10 +277,6 @@ fn findings_in(record: Record, instruction: Instruction) -> List<Finding> {
     }
   } by {
     prove any finding in at_exits {
-      finding.says(:wrong_height, case.operand) and finding.trail == exit.path.trail
-    }
-
-    prove any finding in suspected {
       finding.says(:wrong_height, case.operand) and finding.trail == exit.path.trail
     }
   }
@@ -338,7 +338,6 @@ fn tidy(take findings: List<Finding>) -> List<Finding> {
   findings.sort_by(finding => (finding.site.file, finding.site.line))
   var kept = List<Finding>()
   for done, finding in findings {
-    invariant kept.is_empty() == (done == 0)
     invariant every kind: Kind {
       every n: Whole { reports(kept, kind, n) == reports(findings[..done], kind, n) }
     }
