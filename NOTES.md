@@ -3,6 +3,7 @@
 - **Does an error exit excuse digging?** The spec says that digging too deep fails, and that error exits are excused. Here an error exit excuses only the height that it leaves. A dig on the way to one still fails, since the damage is done by then.
 - **Is every loop that can't be counted unchecked?** Here a loop needs no count if each of its rounds leaves the stack as high as it found it, as a walk up a prototype chain does. Every other such loop is unchecked.
 - **May a handler take less than it promises?** Here it may, if its final height is right. A handler for `2 -> 1` that only pops once agrees.
+- **Whose is an exit before the dispatch switch?** The audit can't tell which opcodes take it. Here it belongs to no instruction if it leaves the height alone, as a check for an interrupt does. If it changes the height and isn't an error, every instruction is unchecked.
 - **Where is the table?** The spec doesn't say, so it's a text file, which also says how the engine is laid out and which exits are errors.
 
 ## Rules that must always hold
@@ -21,5 +22,7 @@
 - A disagreement on a path that a test of a loop's counter may rule out is unchecked, and not wrong.
 - A handler is unchecked if it has over 4,096 different paths at once, or takes over 200,000 steps to follow. Past 256 paths, what's known of their variables may be dropped. A helper that can't use the stack is passed over, with unknown results, if it can't be followed or takes over 1,000 steps.
 - A statement that reads the height beside a call that changes it, as `vm.stack[vm.sp-1] = vm.pop()` does, is unchecked, since Go leaves the order open.
+- If any code in the package puts a slice of the stack, or a pointer to it or its height, in a field, a global or a variable that a closure shares, then every read of that is unchecked. The elements of all lists, maps and channels count as one such place for each type. A function's own variable may hold one, unless it's a handler's parameter or was declared before the dispatch loop.
+- Another package may call any exported method of what it's handed, but `fmt` and `log` call only `Error`, `Format`, `GoString`, `String` and `Write`. An interface may hold any type that the package ever puts in one of that type.
 - A row whose formula is negative for an operand in range is refused.
 - Imports aren't read, so type errors are ignored, but a name that's declared twice is refused. Build tags aren't looked at. Files that end in `_test.go` are skipped.

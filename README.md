@@ -54,17 +54,45 @@ Helpers such as `push` and `pop` need no declaration, since they're summarized f
 ## What it can follow
 A formula is a whole multiple of the operand plus a whole number. A loop is counted if its number of rounds is such a formula, and each round changes the height by the same fixed amount.
 
-Anything else that may affect the stack is **unchecked**: other loops, recursion, `goto`, `select`, a closure or a deferred call that uses the stack, an index that isn't measured from the top, and code that's given the machine or the whole stack but can't be read.
+Anything else that may affect the stack is **unchecked**:
+- other loops, recursion, `goto` and `select`
+- a closure or a deferred call that uses the stack
+- an index that isn't measured from the top
+- a slice of the stack, or a pointer to it or its height, that's kept in a field, a global or a list, or that was made before the instruction began
+- a store of a whole struct that may be the machine
+- a way around the dispatch switch that changes the height
+- code that can't be read, and is given the machine, the whole stack, or a function or a value whose exported methods use the stack
 
 A condition on the operand is solved exactly. Any other is taken both ways, so a report may name a path that the engine's data never takes.
 
-It takes these on trust: the table's `assume`, `operand` and `error` lines; that the stack holds at least what an instruction takes; that `int` has 64 bits and the height doesn't overflow; that other packages only use the stack when they're passed the machine; and that a call through an interface or a function value runs one of the package's own functions, if any fits.
+It takes these on trust:
+- The table's `assume`, `operand` and `error` lines are true, and the stack holds at least what an instruction takes.
+- `int` has 64 bits, and arithmetic on the height never wraps around.
+- A registry's entry isn't replaced through a key that's computed.
+- A call through an interface or a function value runs one of the package's own functions, if any fits.
+- Another package only uses the stack during a call that's given a way to it, as above. The audit doesn't look for one in a variable of an imported type, or in an interface that was stored in a list or a struct.
+- A slice of the stack isn't kept for later in an interface, by another package, by `copy` or by a store through a pointer, and `unsafe` doesn't move a pointer along it.
+- An imported method doesn't change whether the variable that it's called on is nil.
 
 ## What's proved, and what's tested
-Proved, for every input:
-- Given the least and the most that a path changes the height by, the comparison with the table finds every operand in range for which the height can be wrong, and names no other. The same solver decides for which operands a depth is too great. Its numbers have no size limit.
-- Given a return's last result, it's excused only if the table declares errors, and that result is known to be false or not nil.
-- Every instruction in the table gets a verdict, which says whether a handler was found for it.
-- The exit code of an audit is 0 just when every instruction has a handler with no findings, and every handler that was found is in the table.
+The audit follows each path through a handler, and records how it ends, each *dig* below what the instruction takes, and each *gap* where it can't go on. That this record is true to the Go code is only tested. From the record to the exit code, it's proved.
 
-Only tested: reading the table and the Go source, finding the handlers, following their paths, summarizing helpers, counting loops, and writing the report. So the heights, depths and results that the proved parts are given are only tested. Beside the examples in src/, test/against_go.py has Go run 400 random handlers down their paths, and checks that the audit misses nothing and reports nothing false about them. test/large.py audits 5,000 instructions, which takes about two seconds.
+Proved, for every input:
+- Every instruction in the table gets a verdict, which says whether a handler was found for it. Each handler that was found for it is followed.
+- Every wrong height, dig and gap in the record is in the verdict, for each operand that it can happen with, in any round of a loop. A wrong height or a dig is only called unchecked if its path is marked as testing a loop's counter. If there are no digs or gaps, and each path ends at the promised height by a formula with no loop's counter in it, there are no findings.
+- The exit code of an audit is 0 just when every instruction has a handler with no findings, and every handler that was found is in the table. It's 1 just when a verdict has a wrong height or a dig, or a handler is missing or not in the table. Otherwise it's 3.
+
+These steps of following a path are proved too, for the values that they're given:
+- Formulas add, subtract and scale exactly, with no limit on their size, and their bounds hold in every round of their loops.
+- A comparison of two formulas never rules out the branch that a run would take.
+- A use of the stack below what's promised, or a pop to there, is recorded as a dig for each operand that it can happen with. A position that isn't measured from the height is recorded as a gap.
+- A return is excused just when its last result is known to be false and the table has `error return false`, or it's known not to be nil and the table names its type. Every other exit from an instruction that was recorded is kept, to be compared with the table.
+- A function that names the stack's field, or calls one that does at any remove, counts as using the stack, unless the table describes it or a function on the way. Skipping a call of one records a gap.
+
+Only tested: reading the table and the Go source; finding the handlers, the uses of the stack and what each call may run; following statements, merging paths, summarizing helpers and counting loops; Go's other arithmetic; `error call` and `error goto`; and writing the report. Beside the examples in src/, these scripts test them:
+
+| Script | What it checks |
+|-|-|
+| test/against_go.py | Go runs 2,200 random handlers down their paths, in ten engines that between them have every kind of height, dispatch, operand and error. The audit has to miss nothing, and report nothing false. |
+| test/ways_in.py | Go runs handlers that get at the machine or its stack in about 90 ways, alone and one inside another. None that's faulty may pass, and none that's sound may be called wrong. |
+| test/large.py | It audits 5,000 instructions, which takes about two seconds. |
