@@ -141,3 +141,11 @@ test "so is one past an error that the counter may lead to, however it's signale
   expect found.lines()
     .all(line => line.contains("depends on a loop's counter") or line.starts_with("  when"))
 }
+
+test "a loop's limit may be the round that a helper's loop was left in" {
+  search =
+    `func (vm *VM) find(n int) int { for i := range n { if vm.pc > 0 { return i } }; return n }`
+  expect findings("0 -> 0", `for i := 0; i < vm.find(n); i++ { vm.pc++ }`, search) == "right"
+  expect findings("n -> 0", `for i := 0; i < vm.find(n); i++ { vm.pop() }`, search)
+    .contains("is a loop that can't be counted")
+}
