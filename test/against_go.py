@@ -77,6 +77,7 @@ func (vm *VM) read() int {{ return vm.code[vm.pc].Arg }}
 func (vm *VM) throw() {{ panic(errStop) }}
 func (vm *VM) push() {{ {push} }}
 func (vm *VM) peek(depth int) {{ watch({value} - 1 - depth); _ = vm.stack[{value}-1-depth] }}
+func find(limit int) int {{ for i := range limit {{ if choose() {{ return i }} }}; return limit }}
 func (vm *VM) pop() {{ vm.drop(1) }}
 func (vm *VM) drop(count int) {{ watch({value} - count); {drop_count} }}
 """
@@ -147,6 +148,8 @@ class Generator:
 
     def amount(self, counters=()):
         simple = ["n", "n", "n + 1", "n - 1", "2*n", "1", "2", "3", "5 - n", "int(uint8(n) + 253)"]
+        if self.rng.random() < 0.03:  # A loop's counter may outlive its loop.
+            return f"find({self.rng.choice(simple)})"
         return self.rng.choice(simple + [form % i for i in counters for form in ("%s", "n - %s")])
 
     def condition(self, counters):
