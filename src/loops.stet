@@ -112,7 +112,10 @@ fn Walker.distance(edit self, left: ExprId, right: ExprId, path: Path) -> Formul
   outcomes = @evaluate_all([left, right], path)
   @record = kept
   [:number(low), :number(high)] = (try outcomes.first()).values else return none
-  high.minus(low)
+
+  // The counter of a loop inside the condition has a new value each time, and none on `path`.
+  apart = high.minus(low)
+  if apart.counters.size <= path.cases.last_rounds.size { apart } else { none }
 }
 
 // Follows all the rounds at once, with a counter for how many have passed. Returns false, and
