@@ -79,3 +79,13 @@ test "a handler with too many different heights to follow is unchecked" {
   pushes = List.filled_by(40, i => "if vm.pc > 0 \{ vm.sp += 1 << {i} }").join("; ")
   expect check("0 -> 0\nheight VM.sp", pushes).contains("has too many different paths")
 }
+
+// Declares a0 to a29 and b0 to b29, which may each be true or false.
+fn flags() -> Text {
+  List.filled_by(30, i => "a{i}, b{i} := value.Flags()").join("; ")
+}
+
+test "one condition with a billion ways through it is soon given up on" {
+  condition = List.filled_by(30, i => "(a{i} || b{i})").join(" && ")
+  expect check("0 -> 0", "{flags()}; if {condition} \{ vm.pc++ }").ends_with("too long to follow")
+}
