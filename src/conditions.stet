@@ -27,13 +27,19 @@ fn Walker.decide(edit self, id: ExprId, take path: Path) -> Branches {
 
 fn Walker.decide_all(edit self, id: ExprId, take paths: List<Path>) -> Branches {
   var all = Branches {}
-  for path in take paths {
+  for at, path in take paths {
+    if at > 0 and not @take_step() { break }
     Branches { yes, no } = @decide(id, path)
     all.yes.append(yes)
     all.no.append(no)
   }
 
-  all
+  if all.yes.size + all.no.size <= max_sharp_paths { return all }
+  site = @engine.program.expr(id).site
+  Branches {
+    yes: paths_of(@thin_out(outcomes_of(take all.yes), site)),
+    no: paths_of(@thin_out(outcomes_of(take all.no), site)),
+  }
 }
 
 fn Walker.decide_simple(edit self, id: ExprId, take path: Path) -> Branches {

@@ -85,7 +85,7 @@ fn flags() -> Text {
   List.filled_by(30, i => "a{i}, b{i} := value.Flags()").join("; ")
 }
 
-test "one condition with a billion ways through it is soon given up on" {
+test "one condition with a billion ways through it is followed to its end" {
   condition = List.filled_by(30, i => "(a{i} || b{i})").join(" && ")
-  expect check("0 -> 0", "{flags()}; if {condition} \{ vm.pc++ }").ends_with("too long to follow")
+  expect check("0 -> 0", "{flags()}; if {condition} \{ vm.pc++ }") == "right"
 }

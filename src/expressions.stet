@@ -41,7 +41,8 @@ fn Walker.evaluate_all(
   var outcomes: List<Outcome> = [Outcome { path }]
   for at, id in ids {
     var longer = List<Outcome>()
-    for before in take outcomes {
+    for done, before in take outcomes {
+      if done > 0 and not @take_step() { break }
       height = copy before.path.height
       for after in take @evaluate(id, take before.path) {
         // In `vm.stack[vm.sp-1] = vm.pop()`, Go may read `vm.sp` before the call or after it.

@@ -42,7 +42,7 @@ pub type Walker {
   clause: ClauseCode? = none,       // The handler, if it's a clause of the dispatch switch.
   pin: Pin? = none,
   inherited: List<VariableId> = [],  // The variables that were set before the instruction began.
-  effort: Size = 0,  // How many more statements may be followed. At 0, the record is incomplete.
+  effort: Size = 0,  // How many more steps may be taken. At 0, the record is incomplete.
 }
 
 // Loops inside loops are followed several times over at each level, so some code would take years.
@@ -54,6 +54,14 @@ pub fn Walker.new(engine: Engine) -> Walker { Walker { engine } }
 
 fn Walker.give_up(edit self, site: Site, path: Path, reason: Str) {
   @record.gaps.push(Gap { site, reason, operands: path.cases.operands })
+}
+
+// A step is a statement, or part of one that's followed again for another path. Returns false if
+// there's no effort left for it.
+fn Walker.take_step(edit self) -> Bool {
+  if @effort == 0 { return false }
+  @effort -= 1
+  true
 }
 
 fn Walker.give_up_if_spent(edit self, site: Site, start: Path) {
@@ -85,8 +93,7 @@ fn paths_of(take outcomes: List<Outcome>) -> List<Path> {
 
 // Returns the paths that go on to the next statement.
 fn Walker.run(edit self, id: StatementId, take path: Path) -> List<Path> {
-  if @effort == 0 { return [] }
-  @effort -= 1
+  if not @take_step() { return [] }
 
   engine = @engine
   statement = engine.program.statement(id)

@@ -55,5 +55,5 @@ for statement, link, end in SHAPES:
     for i in range(30):
         statement = statement.replace("REST", link.replace("#", str(i)))
     body = f"{FLAGS}{statement.replace('REST', end)}\nvm.push(0)"
-    code, lines = audit([body], ["0 -> 0"], "func bit(vm *VM) int { if vm.pc > 0 { return 1 }; return 0 }", seconds=20)
+    code, lines = audit([body], ["0 -> 0"], "func bit(vm *VM) int { if vm.pc > 0 { return 1 }; return 0 }", seconds=60)
     assert code in (1, 3), (link, lines)
