@@ -75,3 +75,14 @@ test "a registry's handlers may be given the whole instruction" {
   source = `package vm; var ops = []func(*VM, Instr){OpDrop: func(vm *VM, i Instr) { vm.drop(int(i.Arg)) }}`
   expect report_on(rows, "{source}\n{declarations}") == "1 instruction: 1 right\n"
 }
+
+test "what the operand's variable held before it was last set isn't the operand" {
+  wide = `arg := vm.pc; low := arg; if vm.pc > 0 { arg = arg<<8 | vm.pc }`
+  expect audit("variable arg", "{wide}; switch vm.pc \{ case OpDrop: vm.drop(low) }")
+    .ends_with("1 instruction: 1 unchecked\n")
+
+  biased = `arg := vm.pc; if arg == 0 { continue }; arg--`
+  handler = `switch vm.pc { case OpDrop: if arg > 0 { vm.drop(1) } }`
+  expect audit("variable arg", "{biased}; {handler}", "OpDrop: 1 -> 0")
+    .contains("wrong height: changes it by 0, but `1 -> 0` promises -1\n  when operand is 0\n")
+}
