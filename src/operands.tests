@@ -86,3 +86,33 @@ test "what the operand's variable held before it was last set isn't the operand"
   expect audit("variable arg", "{biased}; {handler}", "OpDrop: 1 -> 0")
     .contains("wrong height: changes it by 0, but `1 -> 0` promises -1\n  when operand is 0\n")
 }
+
+type Decoding = set | maybe_set | save | repeat_save_and_set
+
+test "a copy is taken for the operand just when nothing can have changed that since" (
+  steps: List<Decoding>,
+) {
+  (source, type_name, fresh, tag, field) = each(
+    ("variable v", "int", "vm.pc", "vm.pc", ""),
+    ("field Instr.Arg", "Instr", "vm.code[vm.pc]", "v.Op", ".Arg"),
+  )
+  var round = "", is_current = false
+  for step in steps.first_items(6) {
+    round.add(match step {
+      :set => "v = {fresh}; "
+      :maybe_set => "if vm.pc > 0 \{ v = {fresh} }; "
+      :save => "saved = v; "
+      :repeat_save_and_set => "for vm.pc > 0 \{ saved = v; v = {fresh} }; "
+    })
+
+    is_current = step is :save
+  }
+
+  for (name, is_operand) in [("v", true), ("saved", is_current)] {
+    switch = "switch {tag} \{ case OpDrop: vm.drop(int({name}{field})) }"
+    run = "func (vm *VM) run(v, saved {type_name}) \{ for \{ {round}{switch} } }"
+    rows = "stack VM.stack\ndispatch VM.run\noperand {source} 0..255\nOpDrop(n): n -> 0"
+    verdict = if is_operand { "1 right\n" } else { "1 unchecked\n" }
+    expect report_on(rows, "package vm; {run}\n{declarations}").ends_with(verdict)
+  }
+}
