@@ -40,7 +40,7 @@ fn Walker.follow_function(
   start.may_fetch = clause is none and engine.fetches_operands()
   entered = @enter(body, start)
   if clause?.dispatcher.enclosing_loop is some(id) {
-    :repeat(cycle) = engine.program.statement(id).action else panic("a dispatcher's loop is a loop")
+    cycle = loop_at(engine.program, id)
     for end in @round(cycle, site, entered) { @leave(:continued(cycle.target), site, end) }
   } else {
     _ = @run(body.block, entered)
@@ -48,6 +48,11 @@ fn Walker.follow_function(
 
   _ = @active.swap_remove(function)
   sift_exits(edit @record, engine, body)
+}
+
+fn loop_at(program: Program, id: StatementId) -> Loop {
+  :repeat(cycle) = program.statement(id).action else panic("a dispatcher's loop is a loop")
+  cycle
 }
 
 // Keeps the exits that have to be compared with the table. One that comes before the dispatch
@@ -101,7 +106,7 @@ fn Walker.enter(self, body: Body, take path: Path) -> Path {
   program = @engine.program
   machine = body.parameters.first_where(id => @engine.is_machine(program.variable(id).type_name))
   if machine is some(id) { path.store(program, id, :machine) }
-  if @pin is some(pin) { path.store(program, pin.variable, pin.value) }
+  if @pin is some(pin) and pin.decoded_by is none { path.store(program, pin.variable, pin.value) }
 
   path
 }
@@ -109,6 +114,7 @@ fn Walker.enter(self, body: Body, take path: Path) -> Path {
 // Takes the clause that's being audited, whose opcode is known from here on.
 fn Walker.dispatch(edit self, switch: Switch, clause: ClauseCode, take path: Path) -> List<Path> {
   program = @engine.program
+  @decode(clause.dispatcher.switch, edit path)
   path.is_dispatched = true
   path.may_fetch = @engine.fetches_operands()
   if path.height == base() { path.trail = [] }

@@ -1,11 +1,42 @@
 // Works out which of a handler's variables has the operand, and follows it from there.
 part of walk
 
-// A variable that has this value at first. Unless the operand is a parameter, it has it again
-// whenever it's set before the dispatch switch, which is where an instruction is decoded.
-data Pin { variable: VariableId, value: Value }
+// A variable that has this value once the instruction has been decoded. That's from the start,
+// unless a statement before the dispatch switch may set it. Then `decoded_by` is the last that may.
+data Pin { variable: VariableId, value: Value, decoded_by: StatementId? = none }
 
 fn find_pin(engine: Engine, body: Body, clause: ClauseCode?) -> Pin? {
+  pin = try find_holder(engine, body, clause)
+  if clause is not some(code) or engine.promises.operand is some(:parameter) { return pin }
+  round = if code.dispatcher.enclosing_loop is some(id) {
+    loop_at(engine.program, id).body
+  } else {
+    body.block
+  }
+
+  Pin { ..pin, decoded_by: last_store(engine.program, round, code.dispatcher.switch, pin.variable) }
+}
+
+// Looks in `id` for the last statement before the switch that may set a variable. A loop counts as
+// one statement, since its next round may set the variable again.
+fn last_store(
+  program: Program,
+  id: StatementId,
+  switch: StatementId,
+  variable: VariableId,
+) -> StatementId? {
+  if id == switch { return none }
+  action = program.statement(id).action
+  if action is :assign(targets, _) {
+    sets_it = targets.any(target => program.expr(target).form is :variable(set) and set == variable)
+    return if sets_it and id < switch { id } else { none }
+  }
+
+  last = try action.parts().filter_map(part => last_store(program, part, switch, variable)).max()
+  if action is :repeat(_) { id } else { last }
+}
+
+fn find_holder(engine: Engine, body: Body, clause: ClauseCode?) -> Pin? {
   program = engine.program
   in_scope = clause?.dispatcher.variables else body.parameters
   match try engine.promises.operand {
@@ -44,10 +75,12 @@ fn opcode_field(program: Program, clause: ClauseCode) -> (VariableId, Text)? {
   if program.expr(owner).form is :variable(variable) { (variable, name) } else { none }
 }
 
-fn Walker.pinned_value(self, variable: VariableId, path: Path) -> Value? {
-  if @engine.promises.operand is some(:parameter) { return none }
-  pin = try @pin
-  if pin.variable == variable and not path.is_dispatched { pin.value } else { none }
+// Gives the variable its value, if nothing between `reached` and the switch may set it.
+fn Walker.decode(self, reached: StatementId, edit path: Path) {
+  if path.is_dispatched or not @is_in_handler() { return }
+  if @pin is some(pin) and pin.decoded_by is some(last) and reached >= last {
+    path.store(@engine.program, pin.variable, pin.value)
+  }
 }
 
 // The same field of any other instruction is just a number.

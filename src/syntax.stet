@@ -141,6 +141,17 @@ pub type Action =
   | go_to(label: Text)
   | finish(results: List<ExprId>)
 
+// Returns the statements that are directly inside this one.
+pub fn Action.parts(self) -> List<StatementId> {
+  match self {
+    :evaluate(_) | :assign(_, _) | :next_round(_) | :leave(_) | :go_to(_) | :finish(_) => []
+    :block(steps) => steps
+    :branch(_, then, otherwise) => [then, otherwise]
+    :switch(switch) => switch.clauses.map(clause => clause.body) + [switch.otherwise]
+    :repeat(cycle) => [cycle.body, cycle.post]
+  }
+}
+
 // Stands for a statement that `break` or `continue` can name.
 pub type Target = distinct Int
 

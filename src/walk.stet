@@ -132,7 +132,11 @@ fn Walker.run(edit self, id: StatementId, take path: Path) -> List<Path> {
     }
   }
 
-  for edit each in after { each.forget_after(engine.program, id) }
+  for edit each in after {
+    @decode(id, edit each)
+    each.forget_after(engine.program, id)
+  }
+
   after = merge_paths(after)
 
   // If all the paths through a statement come out as one, it doesn't matter which was taken.
@@ -218,9 +222,6 @@ fn Walker.store(
     return none
   }
 
-  if target.form is :variable(variable) {
-    path.store(@engine.program, variable, @pinned_value(variable, path) else value)
-  }
-
+  if target.form is :variable(variable) { path.store(@engine.program, variable, value) }
   path
 }
