@@ -116,3 +116,14 @@ test "a copy is taken for the operand just when nothing can have changed that si
     expect report_on(rows, "package vm; {run}\n{declarations}").ends_with(verdict)
   }
 }
+
+test "a handler that rewrites its instruction doesn't read the old one afterward" {
+  fetch = "ins := &vm.code[vm.pc]"
+  quicken = `ins.Op = OpDropTwice; vm.drop(ins.count())`
+  expect audit("field Instr.Arg", "{fetch}; switch ins.Op \{ case OpDrop: {quicken} }")
+    .contains("too deep: reaches down 2*n")
+
+  cache = `vm.code[vm.pc] = Instr{OpDrop, 7}; vm.drop(int(ins.Arg))`
+  expect audit("field Instr.Arg", "{fetch}; switch ins.Op \{ case OpDrop: {cache} }")
+    .ends_with("1 instruction: 1 unchecked\n")
+}
