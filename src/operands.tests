@@ -127,3 +127,39 @@ test "a handler that rewrites its instruction doesn't read the old one afterward
   expect audit("field Instr.Arg", "{fetch}; switch ins.Op \{ case OpDrop: {cache} }")
     .ends_with("1 instruction: 1 unchecked\n")
 }
+
+test "a field of the instruction is known until a store may have reached it, and no longer" {
+  // Each store lists the fields that it may change behind a pointer, and then in a plain copy.
+  (store, behind_pointer, in_copy) = each(
+    ("vm.pc++", "", ""),
+    ("p.Op = OpDropTwice", "Op", "Op"),
+    ("p.Op++", "Op", "Op"),
+    ("op := &p.Op; *op = 1", "Op", "Op"),
+    (`func() { p.Op = 1 }()`, "Op", "Op"),
+    ("vm.code[vm.pc].Op = OpDropTwice", "Op", ""),
+    ("vm.code[vm.pc] = vm.code[0]", "Op Arg", ""),
+    ("copy(vm.code, vm.code[1:])", "Op Arg", ""),
+    ("_ = append(vm.code[:vm.pc], vm.code[0])", "Op Arg", ""),
+    ("WHOLE = vm.code[0]", "Op Arg", "Op Arg"),
+    ("p.Arg = 0", "Op Arg", "Op Arg"),
+    (`host.Call(func() { p.Op = 1 })`, "Op Arg", "Op Arg"),
+  )
+  (fetch, name, whole, changed) = each(
+    ("&vm.code[vm.pc]", "ins", "*p", behind_pointer),
+    ("vm.code[vm.pc]", "&ins", "ins", behind_pointer),
+    ("vm.code[vm.pc]", "ins", "p", in_copy),
+  )
+  run = each("{store}", "if vm.pc > 0 \{ {store} }", "for vm.pc > 0 \{ {store} }")
+  (field, use) =
+    each(("Op", `if p.Op != OpDrop { vm.drop(1) }; vm.drop(n)`), ("Arg", "vm.drop(int(p.Arg))"))
+  handler = "case OpDrop: p, n := {name}, int(ins.Arg); {run.replace("WHOLE", whole)}; {use}"
+  found = audit("field Instr.Arg", "ins := {fetch}; switch ins.Op \{ {handler} }")
+  expect found.ends_with("1 right\n") == not changed.contains(field)
+}
+
+test "a store in a later round of a loop counts too" {
+  rounds = `for i := range 9 { if i == 5 { vm.code[vm.pc] = vm.code[0] } }`
+  handler = "case OpDrop: {rounds}; vm.drop(int(ins.Arg))"
+  expect audit("field Instr.Arg", "ins := &vm.code[vm.pc]; switch ins.Op \{ {handler} }")
+    .ends_with("1 unchecked\n")
+}
