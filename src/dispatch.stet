@@ -121,9 +121,10 @@ fn Walker.dispatch(edit self, switch: Switch, clause: ClauseCode, take path: Pat
   if (switch.tag, clause.opcode) is (some(tag), some(opcode)) {
     if program.expr(tag).form is :variable(variable) {
       path.store(program, variable, :number(constant(opcode)))
-    } else if opcode_field(program, clause) is some((variable, field))
+    } else if handlers.opcode_field(program, clause) is some((variable, _))
         and path.value_of(variable) is :instruction(_) {
-      path.store(program, variable, :instruction(Opcode { field, value: opcode }))
+      path.store(program, variable, :instruction(Running { opcode }))
+      path.rewrites.opcode = false
     }
   }
 

@@ -10,6 +10,7 @@ pub type Engine {
   pub readonly promises: Table,
   pub readonly handlers: List<Handler>,
   assumed: Map<FunctionId, Assumed>,
+  opcode_field: Text?,
   views: Set<Int> = Set(),
   stack_users: Set<Int> = Set(),
   panickers: Set<Int> = Set(),
@@ -60,7 +61,12 @@ pub fn Engine.new(take program: Program, take promises: Table) -> Engine {
   found = handlers.find(program, promises)
     else fail not_found(promises.dispatch, "list of handlers or function with a switch")
   assumed = Map.of_pairs(promises.assumptions.flat_map(each => find_assumed(program, each)))
-  var engine = Engine { program, promises, handlers: found, assumed }
+  opcode_field = match found.first()?.code {
+    some(:clause(clause)) => handlers.opcode_field(program, clause).map(((_, name)) => copy name)
+    else => none
+  }
+
+  var engine = Engine { program, promises, handlers: found, assumed, opcode_field }
   engine.views = engine.find_views()
   direct_users = engine.functions_where((id, function) => engine.uses_stack_itself(id, function))
   panics = engine.functions_where((id, _) => engine.is_panic(id) and not engine.is_error_call(id))
@@ -113,6 +119,7 @@ fn Engine.uses_stack_itself(self, id: FunctionId, function: Function) -> Bool {
   if @is_fetch(id) { return true }
   if @assumed.get(id) is some(assumed) { return assumed.uses_stack() }
   function.fields.any(field => @role_of(field) is not none)
+    or function.changed_fields.any(field => @is_opcode(field))
     or function.holders.any(holder => @is_view(holder))
     or function.exported_types.any(type_name => @is_machine(type_name))
 }
@@ -220,6 +227,11 @@ pub fn Engine.role_of(self, field: Str) -> Role? {
 pub fn Engine.is_instruction(self, type_name: Str) -> Bool {
   @promises.operand is some(:field(operand))
     and type_name.trim_prefix("*") == operand.text.cut('.').0
+}
+
+// The opcode is the field of the instruction that the dispatch switch tests.
+pub fn Engine.is_opcode(self, field: Str) -> Bool {
+  @promises.operand is some(:field(_)) and @opcode_field is some(opcode) and may_name(field, opcode)
 }
 
 pub fn Engine.fetches_operands(self) -> Bool { @promises.operand is some(:call(_)) }

@@ -77,6 +77,7 @@ fn Walker.combine(edit self, expr: Expr, parts: [Value], take path: Path) -> Lis
     :nil => only(path, :nil)
     :variable(variable) => only(path, path.value_of(variable))
     :field(_, name) => @read_field(name, parts[0], expr.site, path)
+    :overwrite(name) => @overwrite(name, expr.site, path)
     :address(inner) => @take_address(inner, parts[0], expr.site, path)
     :arithmetic(operator, _, _, limits) => {
       fit(calculate(operator, parts[0], parts[1], path.cases), limits, path)
@@ -92,7 +93,7 @@ fn Walker.combine(edit self, expr: Expr, parts: [Value], take path: Path) -> Lis
     :length(_) => only(path, parts[0].length().map(length => Value.number(length)) else :unknown)
     :capacity(_) => only(path, :unknown)
     :make(_, _) => only(path, list_of(parts[0].as_number()))
-    :append(_, _) => @append(parts[0], parts[1], expr.site, path)
+    :append(_, _, _) => @append(parts[0], parts[1], expr.site, path)
     :list(items) => only(path, :list(number(items.size)))
     :call(function, _) => @call(function, parts, expr.site, path)
     :function(function) => {

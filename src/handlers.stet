@@ -1,7 +1,7 @@
 // Finds each instruction's handler: an entry in a registry, or a clause of the dispatch switch.
 import big { Integer }
 import ./promises { Table }
-import ./syntax { Body, Dispatcher, FunctionId, Program, Site, StatementId, Switch }
+import ./syntax { Body, Dispatcher, FunctionId, Program, Site, StatementId, Switch, VariableId }
 
 pub data Handler { instruction: Text, site: Site, code: Code }
 
@@ -50,6 +50,13 @@ pub fn switch_of(program: Program, dispatcher: Dispatcher) -> read Switch {
   :switch(switch) =
     program.statement(dispatcher.switch).action else panic("a dispatcher is a switch")
   switch
+}
+
+// For `switch ins.Op`, returns the variable and the field's name.
+pub fn opcode_field(program: Program, clause: ClauseCode) -> (VariableId, Text)? {
+  :field(owner, name) =
+    program.expr(try switch_of(program, clause.dispatcher).tag).form else return none
+  if program.expr(owner).form is :variable(variable) { (variable, name) } else { none }
 }
 
 fn clauses_of(program: Program, function: FunctionId, dispatcher: Dispatcher) -> List<Handler> {

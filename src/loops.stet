@@ -24,6 +24,7 @@ fn Walker.run_loop(
   if first.ends.is_empty() {
     @keep(first.record)
   } else {
+    for end in first.ends { path.rewrites.add(end.rewrites) }
     for operands in path.cases.operands.cut_at(first.ends.map(end => end.cases.operands)) {
       end = first.ends.first_where(each => each.cases.operands.intersect(operands) is not none)
       @repeat(cycle, site, path.within(operands), end.map(each => each.within(operands)))
@@ -156,7 +157,7 @@ fn Walker.settle(edit self, cycle: Loop, site: Site, start: Path) -> Bool {
 
 // The inductive step: if `passed` rounds have each taken these steps, so does the next. A variable
 // that doesn't is dropped, and so has no formula. Returns that round, or none if the
-// height doesn't keep to its step.
+// height doesn't keep to its step, or it rewrites more of the instruction.
 fn Walker.bear_out(
   edit self,
   cycle: Loop,
@@ -169,6 +170,7 @@ fn Walker.bear_out(
     trial = @try_round(cycle, site, advance(start, steps, passed))
     expected = advance(start, steps, passed.plus(number(1)))
     if trial.ends.any(end => not end.cases.are_equal(end.height, expected.height)) { return none }
+    if trial.ends.any(end => end.rewrites != start.rewrites) { return none }
 
     guessed = steps.variables.size
     steps.variables.retain(

@@ -46,10 +46,10 @@ fn find_holder(engine: Engine, body: Body, clause: ClauseCode?) -> Pin? {
     :field(_) => {
       holders = in_scope.filter(id => engine.is_instruction(program.variable(id).type_name))
       switched_on =
-        holders.filter(id => clause is some(code) and opcode_field(program, code)?.0 == id)
+        holders.filter(id => clause is some(code) and handlers.opcode_field(program, code)?.0 == id)
       Pin {
         variable: try (only_one(switched_on) else only_one(holders)),
-        value: :instruction(none),
+        value: :instruction(Running {}),
       }
     }
     :call(_) => none
@@ -68,13 +68,6 @@ fn operand_in(program: Program, variable: VariableId) -> Pin? {
   }
 }
 
-// For `switch ins.Op`, returns the variable and the field's name.
-fn opcode_field(program: Program, clause: ClauseCode) -> (VariableId, Text)? {
-  :field(owner, name) =
-    program.expr(try handlers.switch_of(program, clause.dispatcher).tag).form else return none
-  if program.expr(owner).form is :variable(variable) { (variable, name) } else { none }
-}
-
 // Gives the variable its value, if nothing between `reached` and the switch may set it.
 fn Walker.decode(self, reached: StatementId, edit path: Path) {
   if path.is_dispatched or not @is_in_handler() { return }
@@ -84,16 +77,28 @@ fn Walker.decode(self, reached: StatementId, edit path: Path) {
 }
 
 // The same field of any other instruction is just a number.
-fn read_instruction_field(role: Role?, name: Str, owner: Value) -> Value {
-  :instruction(opcode) = owner else return :unknown
-  match role {
-    some(:operand) => :number(operand())
-    some(:instruction) => owner
-    else => if opcode is some(known) and known.field == name {
-      :number(constant(known.value))
-    } else {
-      :unknown
+fn Walker.read_instruction_field(self, name: Str, owner: Value, path: Path) -> Value {
+  :instruction(running) = owner else return :unknown
+  stale = if running.is_open { path.rewrites } else { Rewrites {} }
+  match (@engine.role_of(name), running.opcode) {
+    (some(:instruction), _) => owner
+    (some(:operand), _) if not stale.operand => :number(operand())
+    (none, some(opcode)) if @engine.is_opcode(name) and not stale.opcode =>
+      :number(constant(opcode))
+    else => :unknown
+  }
+}
+
+const whole_instruction = Rewrites { opcode: true, operand: true }
+
+// A handler may patch its own instruction, as an inline cache does.
+fn Walker.note_rewrite(self, target: Form, edit path: Path) {
+  match target {
+    :field(_, name) if @engine.is_opcode(name) => path.rewrites.opcode = true
+    :variable(id) if @engine.program.variable(id).kind is :open_record => {
+      if path.value_of(id) is :instruction(_) { path.rewrites = whole_instruction }
     }
+    else => {}
   }
 }
 

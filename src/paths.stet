@@ -14,10 +14,19 @@ pub type Value =
   | not_nil
   | list(length: Formula)
   | machine                  // A pointer to the machine that the handler was given.
-  | instruction(Opcode?)     // The instruction that's being run, or a pointer to it.
+  | instruction(Running)     // The instruction that's being run, or a pointer to it.
   | stack(length: Formula?)  // The machine's stack, from its bottom.
 
-pub data Opcode { field: Text, value: Integer }
+// It's `open` unless it's a copy that no store to an instruction's fields can reach.
+pub data Running { opcode: Integer? = none, is_open: Bool = false }
+
+// The fields of the instruction that a store may have reached.
+pub data Rewrites { opcode: Bool = false, operand: Bool = false }
+
+pub fn Rewrites.add(edit self, more: Rewrites) {
+  @opcode = @opcode or more.opcode
+  @operand = @operand or more.operand
+}
 
 pub fn Value.as_number(self) -> Formula? {
   if self is :number(n) { n } else { none }
@@ -47,8 +56,10 @@ pub fn Value.stored_in(self, variable: Variable) -> Value {
     (:integer, :number(_) | :varying) | (:flag | :imported, :flag(_)) | (:slice, :list(_)) => self
     (:slice, :nil) => :list(number(0))
     (:pointer | :imported, :nil) | (:pointer, :typed_nil) => :typed_nil
-    (:pointer, :machine) | (:pointer | :record | :imported, :not_nil) | (:interface, :nil) => self
-    (:pointer | :record, :instruction(_)) => self
+    (:pointer, :machine) | (:interface, :nil) | (:record, :instruction(_)) => self
+    (:pointer | :record | :open_record | :imported, :not_nil) => self
+    (:pointer | :open_record, :instruction(running)) =>
+      :instruction(Running { ..running, is_open: true })
     (:interface, :unknown | :typed_nil) => :unknown
     (:interface, _) => :not_nil
     else => :unknown
@@ -67,6 +78,7 @@ pub data Path {
   is_dispatched: Bool = true,  // This is false in the code before the dispatch switch.
   // Whether the next call that reads an operand reads the one in the table.
   may_fetch: Bool = false,
+  rewrites: Rewrites = Rewrites {},
 }
 
 pub fn Path.value_of(self, variable: VariableId) -> Value {
@@ -169,6 +181,7 @@ fn either_trail(a: [Choice], b: [Choice]) -> List<Choice> {
 }
 
 // Forgets each variable that differs between paths of the same height, so that they can be merged.
+// The instruction is kept, so that a store over it is still noticed.
 pub fn blur(take outcomes: List<Outcome>) -> List<Outcome> {
   var common = Map<Formula, List<(VariableId, Value)>>()
   for outcome in outcomes {
@@ -176,6 +189,10 @@ pub fn blur(take outcomes: List<Outcome>) -> List<Outcome> {
     common.get_or_insert(outcome.path.height, known).retain(binding => known.has(binding))
   }
 
-  for edit outcome in outcomes { outcome.path.variables = common[outcome.path.height] }
+  for edit outcome in outcomes {
+    shared = common[outcome.path.height]
+    outcome.path.variables.retain(binding => binding.1 is :instruction(_) or shared.has(binding))
+  }
+
   outcomes
 }

@@ -11,7 +11,7 @@ fn misuses_stack(form: Form, parts: [Value]) -> Bool {
     | :slice(_, _, _, _)
     | :length(_)
     | :capacity(_)
-    | :append(_, _)
+    | :append(_, _, _)
     | :address(_)
   parts[if takes_stack { 1 } else { 0 }..].any(part => part is :stack(_))
 }
@@ -119,7 +119,7 @@ fn Walker.read_field(
 ) -> List<Outcome> {
   role = @engine.role_of(name)
   if role is none | some(:operand | :instruction) {
-    return only(path, read_instruction_field(role, name, owner))
+    return only(path, @read_instruction_field(name, owner, path))
   }
 
   if owner is not :machine {
@@ -171,6 +171,18 @@ fn Walker.store_in_machine(
   }
 }
 
+// There's no telling which struct of its type was stored.
+fn Walker.overwrite(edit self, name: Str, site: Site, take path: Path) -> List<Outcome> {
+  role = @engine.role_of(name)
+  if role is some(:machine) {
+    @give_up(site, path, other_machine)
+    return []
+  }
+
+  if role is some(:instruction) { path.rewrites = whole_instruction }
+  only(path, :unknown)
+}
+
 fn Walker.take_address(
   edit self,
   inner: ExprId,
@@ -179,11 +191,14 @@ fn Walker.take_address(
   take path: Path,
 ) -> List<Outcome> {
   if value is :stack(_) | :instruction(_) { return only(path, value) }
-  if @engine.program.expr(inner).form is :field(_, name) and @engine.role_of(name) is not none {
+  engine = @engine
+  place = engine.program.expr(inner).form
+  if place is :field(_, name) and @engine.role_of(name) is not none {
     @give_up(site, path, "lets other code change `{name}`")
     return []
   }
 
+  if place is :field(_, _) { @note_rewrite(place, edit path) }
   only(path, :not_nil)
 }
 

@@ -208,6 +208,8 @@ func (f *functionTranslator) variableId(v *types.Var) Int {
 		kind := kindOf(v.Type())
 		if f.AssignedElsewhere[v] || f.AddressTaken[v] && kind != KindRecord {
 			kind = KindUntracked
+		} else if kind == KindRecord && (f.AddressTaken[v] || f.FieldChanged[v]) {
+			kind = KindOpenRecord
 		}
 		id = add(&f.program.Variables, Variable{Name: v.Name(), Kind: kind, TypeName: gopackage.TypeName(v.Type()), LastUse: len(f.program.Statements)})
 		f.variables[v] = id
@@ -398,12 +400,35 @@ func (f *functionTranslator) wholeStruct(at ast.Node, pointer Int, names []strin
 	return f.field(pointer, names[0]+".*")
 }
 
-// Mentions all the fields of each struct that's part of a value of this type.
-func (f *functionTranslator) structsIn(at ast.Node, t types.Type) (ids []Int) {
+// Stands for a store to all the fields of each struct that's part of a value of this type.
+func (f *functionTranslator) overwrites(at ast.Node, t types.Type) (ids []Int) {
 	for _, name := range f.StructsIn(t) {
-		add(&ids, f.emit(at, f.field(f.other(at), name+".*")))
+		add(&f.function.Fields, name+".*")
+		add(&ids, f.emit(at, FormOverwrite{name + ".*"}))
 	}
 	return ids
+}
+
+// Stands for a builtin function's stores to the elements of its first argument.
+func (f *functionTranslator) overwritesElements(call *ast.CallExpr) []Int {
+	if slice, ok := f.Type(call.Args[0]).Underlying().(*types.Slice); ok {
+		return f.overwrites(call, slice.Elem())
+	}
+	return nil
+}
+
+// Notes the fields among some expressions that are stored to, or have their address taken.
+func (f *functionTranslator) noteChanges(places ...Int) {
+	for _, place := range places {
+		if field, ok := f.program.Exprs[place].Form.(FormField); ok {
+			add(&f.function.ChangedFields, field.Name)
+		}
+	}
+}
+
+func (f *functionTranslator) address(place Int) Form {
+	f.noteChanges(place)
+	return FormAddress{place}
 }
 
 func (f *functionTranslator) selector(e *ast.SelectorExpr) Form {
@@ -444,7 +469,7 @@ func (f *functionTranslator) owner(e *ast.SelectorExpr) (Int, types.Type) {
 func (f *functionTranslator) unary(e *ast.UnaryExpr) Form {
 	switch e.Op {
 	case token.AND:
-		return FormAddress{f.expr(e.X)}
+		return f.address(f.expr(e.X))
 	case token.NOT:
 		return FormNegation{f.expr(e.X)}
 	case token.ADD, token.SUB:
@@ -529,12 +554,11 @@ func (f *functionTranslator) call(e *ast.CallExpr) Form {
 	case builtin == "make" && len(arguments) > 1 && kindOf(f.Type(e.Args[0])) == KindSlice:
 		return FormMake{arguments[1], f.other(e, arguments[2:]...)}
 	case builtin == "append" && len(arguments) == 2 && e.Ellipsis.IsValid():
-		return FormAppend{arguments[0], arguments[1]}
+		return FormAppend{arguments[0], arguments[1], f.overwritesElements(e)}
 	case builtin == "append" && len(arguments) > 1:
-		return FormAppend{arguments[0], f.emit(e, FormList{arguments[1:]})}
-	case (builtin == "clear" || builtin == "copy") && len(arguments) > 0 && kindOf(f.Type(e.Args[0])) == KindSlice:
-		element := f.Type(e.Args[0]).Underlying().(*types.Slice).Elem()
-		return FormOther{Parts: append(arguments, f.structsIn(e, element)...)}
+		return FormAppend{arguments[0], f.emit(e, FormList{arguments[1:]}), f.overwritesElements(e)}
+	case (builtin == "clear" || builtin == "copy") && len(arguments) > 0:
+		return FormOther{Parts: append(arguments, f.overwritesElements(e)...)}
 	default:
 		return FormOther{Parts: arguments, IsNeverNil: builtin == "new"}
 	}
@@ -590,7 +614,7 @@ func (f *functionTranslator) callee(e ast.Expr, arguments []ast.Expr) (id Int, l
 	case selector != nil && selection == nil: // The receiver's type, or one that it embeds, is imported.
 		add(&leading, f.expr(selector.X))
 		if kindOf(f.Type(selector.X)) == KindImported { // The method may take its address.
-			leading[0] = f.emit(selector.X, FormAddress{leading[0]})
+			leading[0] = f.emit(selector.X, f.address(leading[0]))
 		}
 		function.Callees, valueTypes = f.methods[selector.Sel.Name], f.FieldTypes[selector.Sel.Name]
 		function.ExportedTypes = append(function.ExportedTypes, f.typeNames(selector.X)...)
@@ -631,7 +655,7 @@ func (f *functionTranslator) unread(function Function) Int {
 func (f *functionTranslator) receiver(method *ast.SelectorExpr) Int {
 	owner, ownerType := f.owner(method)
 	if gopackage.NeedsAddress(f.Selections[method].Obj(), ownerType) {
-		return f.emit(method.X, FormAddress{owner})
+		return f.emit(method.X, f.address(owner))
 	}
 	return owner
 }
@@ -748,6 +772,9 @@ func (t *translator) callbacks(handed types.Type, onlyPrints bool) Function {
 // Statements
 
 func (f *functionTranslator) emitStatement(at ast.Node, action Action) Int {
+	if store, ok := action.(ActionAssign); ok {
+		f.noteChanges(store.Targets...)
+	}
 	return add(&f.program.Statements, Statement{f.site(at), action})
 }
 
@@ -832,7 +859,7 @@ func (f *functionTranslator) withOverwrites(s ast.Stmt, store Int, targets ...as
 	var structs []Int
 	for _, target := range targets {
 		if name, ok := target.(*ast.Ident); !ok || name.Name != "_" && f.ownVariable(name) == nil {
-			structs = append(structs, f.structsIn(s, f.Type(target))...)
+			structs = append(structs, f.overwrites(s, f.Type(target))...)
 		}
 	}
 	if len(structs) == 0 {

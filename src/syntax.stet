@@ -43,6 +43,7 @@ pub data Function {
   parameter_names: List<Text>,  // There's one for each argument, if the signature is known.
   body: Body?,
   fields: List<Text>,          // The fields that it mentions.
+  changed_fields: List<Text>,  // Of those, the ones that it stores to or takes the address of.
   holders: List<Int>,          // The holders that it mentions, apart from its own variables.
   callees: List<FunctionId>,   // The functions that it calls or mentions.
   exported_types: List<Text>,  // The types of the arguments that it passes to code that isn't here.
@@ -69,7 +70,17 @@ pub data Dispatcher {
 pub data Variable { name: Text, kind: Kind, type_name: Text, last_use: StatementId }
 
 // A variable that a closure or a pointer might change is `untracked`, as is one of any other type.
-pub type Kind = integer | flag | slice | interface | pointer | record | imported | untracked
+// But a struct is an `open_record` if a pointer may change it, or any code sets one of its fields.
+pub type Kind =
+  | integer
+  | flag
+  | slice
+  | interface
+  | pointer
+  | record
+  | open_record
+  | imported
+  | untracked
 
 pub data Expr { site: Site, form: Form, holder: Int? }
 
@@ -80,6 +91,7 @@ pub type Form =
   | nil
   | variable(VariableId)
   | field(owner: ExprId, name: Text)  // `*vm` is the field `VM.*`. An unknown type is written `?`.
+  | overwrite(name: Text)  // Some struct is stored whole. Its fields are named as in `VM.*`.
   | address(ExprId)
   | arithmetic(operator: Operator, left: ExprId, right: ExprId, limits: Span)
   | compare(comparison: Comparison, left: ExprId, right: ExprId)
@@ -92,7 +104,7 @@ pub type Form =
   | length(ExprId)
   | capacity(ExprId)
   | make(length: ExprId, capacity: ExprId)
-  | append(items: ExprId, added: ExprId)
+  | append(items: ExprId, added: ExprId, overwrites: List<ExprId>)
   | list(List<ExprId>)
   // The receiver or function value comes first, and the arguments for a `...` are one list.
   | call(function: FunctionId, arguments: List<ExprId>)
@@ -103,11 +115,13 @@ pub type Form =
 // Returns the expressions inside this one, in the order that they're evaluated.
 pub fn Form.parts(self) -> List<ExprId> {
   match self {
-    :number(_) | :flag(_) | :nil | :variable(_) | :function(_) | :unsupported(_) => []
+    :number(_) | :flag(_) | :nil | :variable(_) | :function(_) => []
+    :overwrite(_) | :unsupported(_) => []
     :field(inner, _) | :address(inner) | :convert(inner, _) | :length(inner) | :capacity(inner) => [
       inner,
     ]
-    :arithmetic(_, a, b, _) | :index(a, b) | :make(a, b) | :append(a, b) => [a, b]
+    :arithmetic(_, a, b, _) | :index(a, b) | :make(a, b) => [a, b]
+    :append(items, added, overwrites) => [items, added] + overwrites
     :negation(inner) => [inner]
     :compare(_, a, b) | :both(a, b) | :either(a, b) => [a, b]
     :slice(items, low, high, capacity) => [items, low] + [high, capacity].filter_map(end => end)

@@ -20,7 +20,7 @@ fn Program.sketch(self, id: ExprId) -> Text {
     :arithmetic(operator, left, right, limits) =>
       "{operator.name}({@sketch(left)}, {@sketch(right)}) up to {limits.last}"
     :length(items) => "len({@sketch(items)})"
-    :append(items, added) => "append({@sketch(items)}, {@sketch(added)})"
+    :append(items, added, _) => "append({@sketch(items)}, {@sketch(added)})"
     :list(items) => "[{items.map(item => @sketch(item)).join(", ")}]"
     else => "other"
   }

@@ -7,7 +7,7 @@ import ./errors
 import ./formula { Case, Cases, Formula, base, constant, counter, number, operand }
 import ./handlers { ClauseCode, Handler }
 import ./linear { Linear, Span, Whole, whole }
-import ./paths { Choice, Opcode, Outcome, Path, Value, blur, merge, tests_counter }
+import ./paths { Choice, Outcome, Path, Rewrites, Running, Value, blur, merge, tests_counter }
 import ./promises { Instruction }
 import ./syntax {
   Body, Comparison, Expr, ExprId, Form, FunctionId, Loop, Operator, Program, Site, StatementId,
@@ -222,6 +222,7 @@ fn Walker.store(
     return none
   }
 
+  @note_rewrite(target.form, edit path)
   if target.form is :variable(variable) { path.store(@engine.program, variable, value) }
   path
 }

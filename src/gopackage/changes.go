@@ -11,10 +11,11 @@ type Changes struct {
 	// By a function that doesn't declare it: a closure, or any function if it's a global.
 	AssignedElsewhere map[*types.Var]bool
 	AddressTaken      map[*types.Var]bool
+	FieldChanged      map[*types.Var]bool // One of its fields is assigned, or has its address taken.
 }
 
 func (p *Package) findChanges() {
-	p.Changes = Changes{map[*types.Var]bool{}, map[*types.Var]bool{}}
+	p.Changes = Changes{map[*types.Var]bool{}, map[*types.Var]bool{}, map[*types.Var]bool{}}
 	for _, file := range p.Files {
 		p.findChangesIn(file)
 	}
@@ -23,10 +24,15 @@ func (p *Package) findChanges() {
 func (p *Package) findChangesIn(function ast.Node) {
 	assigns := func(targets ...ast.Expr) {
 		for _, target := range targets {
+			p.FieldChanged[p.ownerOf(target)] = true
 			if v := p.variable(target); v != nil && (v.Pos() < function.Pos() || v.Pos() >= function.End()) {
 				p.AssignedElsewhere[v] = true
 			}
 		}
+	}
+	takesAddress := func(place ast.Expr) {
+		p.AddressTaken[p.variable(place)] = true
+		p.FieldChanged[p.ownerOf(place)] = true
 	}
 	ast.Inspect(function, func(node ast.Node) bool {
 		switch node := node.(type) {
@@ -43,11 +49,11 @@ func (p *Package) findChangesIn(function ast.Node) {
 			assigns(node.Key, node.Value)
 		case *ast.UnaryExpr:
 			if node.Op == token.AND {
-				p.AddressTaken[p.variable(node.X)] = true
+				takesAddress(node.X)
 			}
 		case *ast.SelectorExpr:
 			if selection := p.Selections[node]; selection != nil && NeedsAddress(selection.Obj(), selection.Recv()) {
-				p.AddressTaken[p.variable(node.X)] = true
+				takesAddress(node.X)
 			}
 		}
 		return true
@@ -61,6 +67,14 @@ func (p *Package) variable(e ast.Expr) *types.Var {
 	}
 	variable, _ := p.ObjectOf(name).(*types.Var)
 	return variable
+}
+
+// Returns the variable that an expression is a field of, or nil.
+func (p *Package) ownerOf(e ast.Expr) *types.Var {
+	if field, ok := ast.Unparen(e).(*ast.SelectorExpr); ok {
+		return p.variable(field.X)
+	}
+	return nil
 }
 
 // NeedsAddress says whether a member is a method that Go passes the receiver's address to.
