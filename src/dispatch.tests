@@ -118,3 +118,18 @@ test "a handler that's computed is unchecked" {
     "vm.go:1: OpAdd: unchecked: `code.OpAdd` has a handler that's computed at run time"
   )
 }
+
+fn audit_registry(registry: Str, setup: Str, rows: Str = "") -> Text {
+  functions = `func add(vm *VM) { vm.push(vm.pop() + vm.pop()) }; func nop(*VM) {}`
+  source = "var ops = {registry}func(*VM)\{OpAdd: add}; func setup(op Op) \{ {setup} }"
+  report_on(
+    "stack VM.stack\ndispatch ops\nOpAdd: 2 -> 1\n{rows}",
+    "package vm; {source}\n{functions}\n{declarations}",
+  )
+}
+
+test "a handler that may be replaced is unchecked, unless the table vouches for that code" {
+  expect audit_registry("[]", "ops[op] = nop")
+    .starts_with("vm.go:1: OpAdd: unchecked: `ops` may have its handlers replaced here\n")
+  expect audit_registry("[]", "ops[op] = nop", "assume setup: 0 -> 0").ends_with("1 right\n")
+}
