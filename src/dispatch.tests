@@ -133,3 +133,28 @@ test "a handler that may be replaced is unchecked, unless the table vouches for 
     .starts_with("vm.go:1: OpAdd: unchecked: `ops` may have its handlers replaced here\n")
   expect audit_registry("[]", "ops[op] = nop", "assume setup: 0 -> 0").ends_with("1 right\n")
 }
+
+test "a registry's handler is passed just when nothing can take its place" {
+  (registry, setup, may_replace) = each(
+    ("[]", "ops[op](nil); _ = len(ops) + cap(ops)", false),
+    ("[]", `for _, run := range (ops) { run(nil) }`, false),
+    ("[]", "(ops[OpAdd]) = add", false),
+    ("[9]", "mine := ops; mine[op] = nop", false),
+    ("map[Op]", `if ops == nil { ops = make(map[Op]func(*VM)); ops[OpAdd] = add }`, false),
+    ("[]", "ops[OpAdd] = nop", true),
+    ("[]", "ops[0] = nop", true),
+    ("[]", "ops[int(OpAdd)] = nop", true),
+    ("[]", "ops[OpAdd] = nil", true),
+    ("[]", "_, ops[OpAdd] = host.Pair()", true),
+    ("[]", `for _, ops[op] = range host.All {}`, true),
+    ("[]", `ops = []func(*VM){nop}`, true),
+    ("[]", `ops = []func(*VM){0: nop}`, true),
+    ("[]", "ops = host.All", true),
+    ("[]", "same := ops; same[op] = nop", true),
+    ("[]", "entry := &ops[op]; *entry = nop", true),
+    ("[9]", "copy(ops[:], host.All)", true),
+    ("[9]", "host.Fill(&ops)", true),
+    ("map[Op]", "delete(ops, op)", true),
+  )
+  expect audit_registry(registry, setup).ends_with("1 right\n") == not may_replace
+}
