@@ -15,6 +15,10 @@ pub fn Walker.follow(edit self, handler: Handler, instruction: Instruction) -> R
   }
 
   @give_up_if_spent(handler.site, start)
+  if @engine.replacements() is [site, ..] {
+    @give_up(site, start, "may have its handlers replaced here")
+  }
+
   replace(edit @record, Record {})
 }
 

@@ -3,7 +3,7 @@ import ./graph
 import ./handlers { Handler }
 import ./linear { Linear }
 import ./promises { Assumption, Effect, GoName, Table, TableError }
-import ./syntax { Body, Function, FunctionId, Program }
+import ./syntax { Body, Function, FunctionId, Program, Site }
 
 pub type Engine {
   pub readonly program: Program,
@@ -243,6 +243,15 @@ pub fn Engine.is_fetch(self, function: FunctionId) -> Bool {
 // A field of a value whose type isn't known may be any field of that name.
 fn may_name(field: Str, wanted: Str) -> Bool {
   field == wanted or (field.starts_with("?.") and field.cut('.').1 == wanted.cut('.').1)
+}
+
+// Returns the places where the registry may be given other handlers than those that were found.
+pub fn Engine.replacements(self) -> List<Site> {
+  registry =
+    @program.registries.first_where(each => each.name == @promises.dispatch.text) else return []
+  registry.edits
+    .filter(change => not @promises.assumptions.any(each => each.function.text == change.function))
+    .map(change => change.site)
 }
 
 pub fn Engine.body(self, handler: FunctionId) -> read Body {

@@ -160,44 +160,21 @@ func parameters(signature *types.Signature) (all []*types.Var) {
 
 // Registries
 
-// Handlers often refer back to their registry, and then Go makes an init function fill it in.
 func (t *translator) findRegistries() {
-	t.inspect(func(node ast.Node) {
-		switch node := node.(type) {
-		case *ast.ValueSpec:
-			for i := range min(len(node.Names), len(node.Values)) {
-				t.register(node.Names[i], node.Values[i])
-			}
-		case *ast.AssignStmt:
-			for i := range min(len(node.Lhs), len(node.Rhs)) {
-				t.register(node.Lhs[i], node.Rhs[i])
-			}
+	entries, edits := t.Registries()
+	ids := map[*types.Var]Int{}
+	for _, entry := range entries {
+		if _, ok := ids[entry.Registry]; !ok {
+			ids[entry.Registry] = add(&t.program.Registries, Registry{Name: entry.Registry.Name()})
 		}
-	})
-}
-
-func (t *translator) register(target, value ast.Expr) {
-	if element, ok := target.(*ast.IndexExpr); ok {
-		t.addEntry(t.Global(element.X), element.Index, value)
-	} else if literal, ok := value.(*ast.CompositeLit); ok {
-		for _, element := range literal.Elts {
-			if pair, ok := element.(*ast.KeyValueExpr); ok {
-				t.addEntry(t.Global(target), pair.Key, pair.Value)
-			}
+		registry := &t.program.Registries[ids[entry.Registry]]
+		add(&registry.Entries, Entry{t.ConstantName(entry.Key), t.site(entry.Key), t.definedFunction(entry.Value)})
+	}
+	for _, edit := range edits {
+		if id, ok := ids[t.Global(edit.Name)]; ok {
+			add(&t.program.Registries[id].Edits, RegistryEdit{t.site(edit.Name), edit.Function})
 		}
 	}
-}
-
-func (t *translator) addEntry(registry *types.Var, key, value ast.Expr) {
-	name := t.ConstantName(key)
-	if registry == nil || name == "" || t.Types[value].IsNil() {
-		return
-	}
-	at := slices.IndexFunc(t.program.Registries, func(r Registry) bool { return r.Name == registry.Name() })
-	if at < 0 {
-		at = add(&t.program.Registries, Registry{Name: registry.Name()})
-	}
-	add(&t.program.Registries[at].Entries, Entry{Key: name, Site: t.site(key), Function: t.definedFunction(value)})
 }
 
 // Variables

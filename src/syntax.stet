@@ -178,7 +178,10 @@ pub data Clause { labels: List<Label>, body: StatementId }
 pub data Label { test: ExprId, name: Text? }  // Only a constant has a name.
 
 // A package-level array, slice or map whose keys are named constants.
-pub data Registry { name: Text, entries: List<Entry> }
+pub data Registry { name: Text, entries: List<Entry>, edits: List<RegistryEdit> }
+
+// Code that may change any of a registry's entries, with the name of the function that it's in.
+pub data RegistryEdit { site: Site, function: Text }
 
 // `function` is none if the entry isn't plainly a function, as when a call computes it.
 pub data Entry { key: Text, site: Site, function: FunctionId? }
