@@ -112,3 +112,9 @@ test "one kind of error in the table excuses no other kind" {
   verdict = if declared == own { "1 right\n" } else { "1 wrong\n" }
   expect audit_of(result, declared, body).ends_with(verdict)
 }
+
+test "a handler that stops its own panic is unchecked" {
+  divide = `b, a := vm.pop().(int), vm.pop().(int); vm.push(a / b)`
+  expect findings("2 -> 1", "defer func() \{ recover() }(); {divide}")
+    .ends_with("may recover from a panic partway through")
+}
