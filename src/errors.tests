@@ -118,3 +118,23 @@ test "a handler that stops its own panic is unchecked" {
   expect findings("2 -> 1", "defer func() \{ recover() }(); {divide}")
     .ends_with("may recover from a panic partway through")
 }
+
+test "wherever an instruction defers a call, it's unchecked just when that may recover" {
+  (call, verdict) = each(
+    (`func() { recover() }()`, "unchecked"),
+    ("ignore()", "unchecked"),
+    ("hook()", "unchecked"),
+    (`func() {}()`, "right"),
+  )
+  (dispatch, code) = each(
+    ("ops", `var ops = []func(*VM){Op: func(vm *VM) { BODY }}`),
+    ("ops", `var ops = []func(*VM){Op: func(vm *VM) { help(vm) }}; func help(vm *VM) { BODY }`),
+    ("step", `func step(vm *VM, op int) { switch op { case Op: BODY } }`),
+  )
+  body = "defer {call}; vm.stack = append(vm.stack, 1/cap(vm.stack))"
+  declared =
+    `type VM struct{ stack []int }; const Op = 0; func ignore() { recover() }; var hook = ignore`
+  source = "package vm; {declared}; {code.replace("BODY", body)}"
+  expect report_on("stack VM.stack\ndispatch {dispatch}\nOp: 0 -> 1", source)
+    .ends_with("1 {verdict}\n")
+}
