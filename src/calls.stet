@@ -7,6 +7,9 @@ data Entry { function: FunctionId, start: Path }
 // A helper's ways of returning, and all else that following it found.
 data Summary { returns: List<Outcome>, record: Record }
 
+// Almost any statement may panic, so such a function may return from anywhere.
+const recovers = "may recover from a panic partway through"
+
 fn Walker.call(
   edit self,
   id: FunctionId,
@@ -34,8 +37,8 @@ fn Walker.call(
     return @skip(id, "is recursive, and uses the stack", site, path)
   }
 
-  if engine.may_recover(body) {
-    return @skip(id, "may recover from a panic partway through", site, path)
+  if body.deferred.any(deferred => engine.may_recover(deferred)) {
+    return @skip(id, recovers, site, path)
   }
 
   var start = Path { ..path, variables: [], trail: [] }

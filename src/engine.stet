@@ -142,9 +142,7 @@ pub fn Engine.is_panic(self, id: FunctionId) -> Bool {
 // Says whether a function may lead to a call of `panic` that the table doesn't excuse.
 pub fn Engine.may_panic(self, function: FunctionId) -> Bool { @panickers.has(Int(function)) }
 
-pub fn Engine.may_recover(self, body: Body) -> Bool {
-  body.deferred.any(function => @recoverers.has(Int(function)))
-}
+pub fn Engine.may_recover(self, function: FunctionId) -> Bool { @recoverers.has(Int(function)) }
 
 // Returns the wanted functions, and all that may lead to one through code that the audit reads.
 fn Engine.leading_to(self, wanted: [Int]) -> Set<Int> {

@@ -153,12 +153,14 @@ pub type Action =
   | next_round(Target)  // This is `continue`.
   | leave(Target)       // This is `break`.
   | go_to(label: Text)
+  | postpone(FunctionId)  // This is `defer` or `go`, once its arguments have been evaluated.
   | finish(results: List<ExprId>)
 
 // Returns the statements that are directly inside this one.
 pub fn Action.parts(self) -> List<StatementId> {
   match self {
-    :evaluate(_) | :assign(_, _) | :next_round(_) | :leave(_) | :go_to(_) | :finish(_) => []
+    :evaluate(_) | :assign(_, _) | :next_round(_) | :leave(_) | :go_to(_) => []
+    :postpone(_) | :finish(_) => []
     :block(steps) => steps
     :branch(_, then, otherwise) => [then, otherwise]
     :switch(switch) => switch.clauses.map(clause => clause.body) + [switch.otherwise]

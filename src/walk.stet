@@ -127,6 +127,11 @@ fn Walker.run(edit self, id: StatementId, take path: Path) -> List<Path> {
         @give_up(statement.site, path, "is a jump that the audit doesn't follow")
       }
     }
+    :postpone(function) => if path.is_dispatched and engine.may_recover(function) {
+      @give_up(statement.site, path, recovers)
+    } else {
+      after = [path]
+    }
     :finish(results) => for outcome in @evaluate_all(results, path) {
       @leave(:returned(outcome.values), statement.site, outcome.path)
     }
