@@ -138,3 +138,7 @@ test "wherever an instruction defers a call, it's unchecked just when that may r
   expect report_on("stack VM.stack\ndispatch {dispatch}\nOp: 0 -> 1", source)
     .ends_with("1 {verdict}\n")
 }
+
+test "a panic in a callback is an exit too" {
+  expect findings("1 -> 0", `value.Each(func() { panic("no") }); vm.pop()`).contains(missed_pop)
+}
