@@ -142,3 +142,27 @@ test "wherever an instruction defers a call, it's unchecked just when that may r
 test "a panic in a callback is an exit too" {
   expect findings("1 -> 0", `value.Each(func() { panic("no") }); vm.pop()`).contains(missed_pop)
 }
+
+test "however a panic is reached, only the table excuses it" {
+  call = each(
+    "stop()",
+    "f := stop; f()",
+    "value.Each(stop)",
+    "f := stop; value.Each(f)",
+    `value.Start(value.Job{Run: stop})`,
+    `value.Each(Stopper{}.Stop)`,
+    `value.Run(Stopper{})`,
+    `for range stops {}`,
+    `f := stops; for range f {}`,
+    `var f value.Seq = stops; for range f {}`,
+  )
+  stoppers = `
+    func stop() { panic("no") }
+    func stops(func() bool) { stop() }
+    type Stopper struct{}
+    func (Stopper) Stop() { stop() }
+    `
+  expect findings("1 -> 0", "{call}; vm.pop()", stoppers).contains(missed_pop)
+  expect findings("1 -> 0", "vm.pop(); {call}", stoppers) == "right"
+  expect findings("1 -> 0\nerror call panic", "{call}; vm.pop()", stoppers) == "right"
+}
