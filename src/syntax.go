@@ -711,7 +711,12 @@ func (t *translator) linkHandovers() {
 			continue
 		}
 		for _, argument := range call.arguments {
-			for _, handed := range t.HandedTypes(argument) {
+			for _, value := range t.HandedValues(argument) {
+				if defined := t.definedFunction(value); defined != nil {
+					add(&t.program.Functions[call.id].Callees, *defined)
+					continue
+				}
+				handed := t.Type(value)
 				key := use{handed.String(), call.onlyPrints}
 				if _, ok := known[key]; !ok {
 					known[key] = add(&t.program.Functions, t.callbacks(handed, call.onlyPrints))
@@ -1083,6 +1088,11 @@ func (f *functionTranslator) rangeLoop(s *ast.RangeStmt) Int {
 // Returns what runs before a `range` starts, and then its number of rounds, unless the type is nil.
 func (f *functionTranslator) rangeLength(e ast.Expr) (setup, length Int, counterType types.Type) {
 	evaluate := func(parts ...Int) Int { return f.emitStatement(e, ActionEvaluate{f.other(e, parts...)}) }
+	// The iterator runs between the rounds, so it mustn't use the stack. It may still panic.
+	iterate := func(iterator Int, parts ...Int) Int {
+		start := FormCall{Function: f.unread(Function{Name: "a range", Callees: []Int{iterator}})}
+		return evaluate(append(parts, f.emit(e, FormFunction{iterator}), f.emit(e, start))...)
+	}
 	switch over := f.Type(e).Underlying().(type) {
 	case *types.Basic, *types.Interface:
 		if kindOf(over) == KindInteger {
@@ -1091,7 +1101,7 @@ func (f *functionTranslator) rangeLength(e ast.Expr) (setup, length Int, counter
 		if kindOf(over) != KindUntracked { // An imported type or a type parameter may be an iter.Seq.
 			iterator := f.unread(Function{Name: "an iterator"})
 			add(&f.valueCalls, valueCall{iterator, gopackage.IsIterator, true})
-			return evaluate(f.expr(e), f.emit(e, FormFunction{iterator})), 0, nil
+			return iterate(iterator, f.expr(e)), 0, nil
 		}
 	case *types.Slice:
 		items, store := f.temporary(e, over, f.expr(e))
@@ -1102,7 +1112,7 @@ func (f *functionTranslator) rangeLength(e ast.Expr) (setup, length Int, counter
 		}
 	case *types.Signature:
 		iterator, parts := f.callee(e, nil)
-		return evaluate(append(parts, f.emit(e, FormFunction{iterator}))...), 0, nil
+		return iterate(iterator, parts...), 0, nil
 	}
 	return evaluate(f.expr(e)), 0, nil
 }

@@ -32,13 +32,9 @@ func boxName(t types.Type) string {
 	return types.Unalias(t).String()
 }
 
-// HandedTypes lists the types of an argument and of the values that it's built from on the spot. It
-// leaves out a function that's named or written there, since that one is known.
-func (p *Package) HandedTypes(e ast.Expr) []types.Type {
+// HandedValues lists an argument and the values that it's built from on the spot.
+func (p *Package) HandedValues(e ast.Expr) []ast.Expr {
 	e = ast.Unparen(e)
-	if _, isLiteral := e.(*ast.FuncLit); isLiteral || p.NamedFunction(e) != nil {
-		return nil
-	}
 	var parts []ast.Expr
 	switch e := e.(type) {
 	case *ast.CompositeLit:
@@ -54,9 +50,9 @@ func (p *Package) HandedTypes(e ast.Expr) []types.Type {
 			parts = e.Args
 		}
 	}
-	handed := []types.Type{p.Type(e)}
+	handed := []ast.Expr{e}
 	for _, part := range parts {
-		handed = append(handed, p.HandedTypes(part)...)
+		handed = append(handed, p.HandedValues(part)...)
 	}
 	return handed
 }
