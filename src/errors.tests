@@ -166,3 +166,9 @@ test "however a panic is reached, only the table excuses it" {
   expect findings("1 -> 0", "vm.pop(); {call}", stoppers) == "right"
   expect findings("1 -> 0\nerror call panic", "{call}; vm.pop()", stoppers) == "right"
 }
+
+test "a variable that hides a declared error isn't that error" {
+  body = `fail := func() {}; if vm.pc > 0 { fail(); return nil }; vm.pop()`
+  expect findings("1 -> 0\nerror call fail", body, `func fail() { panic("no") }`)
+    .contains(missed_pop)
+}
