@@ -187,3 +187,16 @@ test "but not by printing a value, or if the table says that it doesn't" {
   expect findings("1 -> 1", "fmt.Println(sorter, boxed, hook)", callbacks) == "right"
   expect findings("1 -> 1\nassume value.Sort: 0 -> 0", "value.Sort(sorter)", callbacks) == "right"
 }
+
+test "renaming a closure to hide a function in the table doesn't change the findings" {
+  (line, name) = each(
+    ("error call stop", "stop"),
+    ("error call panic", "panic"),
+    ("assume stop: 1 -> 0", "stop"),
+    ("assume hook: 1 -> 0", "hook"),
+  )
+  declared = `var hook func(*VM); func stop(vm *VM) { hook(vm) }`
+  body = `NAME := func(*VM) {}; NAME(vm)`
+  expect findings("1 -> 0\n{line}", body.replace("NAME", name), declared)
+    == findings("1 -> 0\n{line}", body.replace("NAME", "other"), declared)
+}
