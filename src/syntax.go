@@ -602,6 +602,8 @@ func (f *functionTranslator) callee(e ast.Expr, arguments []ast.Expr) (id Int, l
 		add(&leading, f.expr(e))
 		if selection != nil {
 			function.Name = gopackage.MemberName(selection.Recv(), selector.Sel.Name)
+		} else if isName && f.Hides(name) {
+			function.Name = "a variable"
 		}
 		add(&valueTypes, f.Type(e))
 	}

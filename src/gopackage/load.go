@@ -210,6 +210,12 @@ func (p *Package) Global(e ast.Expr) *types.Var {
 	return nil
 }
 
+// Hides says whether a name means something else at the package's top level.
+func (p *Package) Hides(name *ast.Ident) bool {
+	_, outer := p.Scope.LookupParent(name.Name, token.NoPos)
+	return outer != nil && outer != p.Uses[name]
+}
+
 // NamedFunction returns the function or method that an expression names, or nil.
 func (p *Package) NamedFunction(e ast.Expr) *types.Func {
 	switch e := ast.Unparen(e).(type) {
