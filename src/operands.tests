@@ -163,3 +163,9 @@ test "a store in a later round of a loop counts too" {
   expect audit("field Instr.Arg", "ins := &vm.code[vm.pc]; switch ins.Op \{ {handler} }")
     .ends_with("1 unchecked\n")
 }
+
+test "the next instruction isn't taken for the one that's being run" {
+  round =
+    `next := vm.code[vm.pc+1]; switch vm.code[vm.pc].Op { case OpDrop: vm.drop(int(next.Arg)) }`
+  expect audit("field Instr.Arg", round).ends_with("1 unchecked\n")
+}
