@@ -169,3 +169,17 @@ test "the next instruction isn't taken for the one that's being run" {
     `next := vm.code[vm.pc+1]; switch vm.code[vm.pc].Op { case OpDrop: vm.drop(int(next.Arg)) }`
   expect audit("field Instr.Arg", round).ends_with("1 unchecked\n")
 }
+
+test "a variable is the instruction that's being run just when the opcode comes from it" {
+  source = each("a", "b", "vm.code[2]")
+  (declared, used) =
+    each(("a, b := vm.code[0], &vm.code[1]", each("a", "b")), ("a := vm.code[0]", "a"))
+  head = each(
+    "switch {source}.Op",
+    "switch int({source}.Op) & 63",
+    "switch op := {source}.Op; op",
+    "word := {source}.Op; op := word; op &= 63; switch op",
+  )
+  found = audit("field Instr.Arg", "{declared}; {head} \{ case OpDrop: vm.drop(int({used}.Arg)) }")
+  expect found.ends_with(if used == source { "1 right\n" } else { "1 unchecked\n" })
+}
