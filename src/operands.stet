@@ -8,13 +8,13 @@ data Pin { variable: VariableId, value: Value, decoded_by: StatementId? = none }
 fn find_pin(engine: Engine, body: Body, clause: ClauseCode?) -> Pin? {
   pin = try find_holder(engine, body, clause)
   if clause is not some(code) or engine.promises.operand is some(:parameter) { return pin }
-  round = if code.dispatcher.enclosing_loop is some(id) {
-    loop_at(engine.program, id).body
-  } else {
-    body.block
-  }
-
+  round = round_of(engine.program, body, code)
   Pin { ..pin, decoded_by: last_store(engine.program, round, code.dispatcher.switch, pin.variable) }
+}
+
+// Returns the code that runs for each instruction.
+fn round_of(program: Program, body: Body, clause: ClauseCode) -> StatementId {
+  if clause.dispatcher.enclosing_loop is some(id) { loop_at(program, id).body } else { body.block }
 }
 
 // Looks in `id` for the last statement before the switch that may set a variable. A loop counts as
@@ -45,15 +45,64 @@ fn find_holder(engine: Engine, body: Body, clause: ClauseCode?) -> Pin? {
       operand_in(program, try only_one(in_scope.filter(id => program.variable(id).name == name)))
     :field(_) => {
       holders = in_scope.filter(id => engine.is_instruction(program.variable(id).type_name))
-      switched_on =
-        holders.filter(id => clause is some(code) and handlers.opcode_field(program, code)?.0 == id)
       Pin {
-        variable: try (only_one(switched_on) else only_one(holders)),
+        variable: try find_running(program, body, clause, holders),
         value: :instruction(Running {}),
       }
     }
     :call(_) => none
   }
+}
+
+// Of the variables that hold instructions, the one that's being run is the one that the opcode
+// comes from. Failing that, it's the one that's passed to a function which runs just one
+// instruction.
+fn find_running(
+  program: Program,
+  body: Body,
+  clause: ClauseCode?,
+  holders: [VariableId],
+) -> VariableId? {
+  code = clause else return only_one(holders)
+  if handlers.opcode_field(program, code) is some((owner, _)) and holders.has(owner) {
+    return owner
+  }
+
+  var sources = variables_in(program, try handlers.switch_of(program, code.dispatcher).tag)
+  trace_back(program, round_of(program, body, code), code.dispatcher.switch, holders, edit sources)
+  passed = holders.filter(id => body.parameters.has(id) and code.dispatcher.enclosing_loop is none)
+  only_one(holders.filter(id => sources.has(id))) else only_one(passed)
+}
+
+// Adds the variables that `sources` are set from before the switch, but goes no further than
+// `ends`.
+fn trace_back(
+  program: Program,
+  id: StatementId,
+  switch: StatementId,
+  ends: [VariableId],
+  edit sources: Set<VariableId>,
+) {
+  if id == switch { return }
+  action = program.statement(id).action
+  for part in reverse action.parts() { trace_back(program, part, switch, ends, edit sources) }
+
+  if id > switch { return }
+  :assign(targets, values) = action else return
+  for at, target in targets {
+    :variable(set) = program.expr(target).form else continue
+    if not sources.has(set) or ends.has(set) { continue }
+
+    // In `op, ins := vm.fetch()`, the results of one call belong together.
+    origins = if values.size == targets.size { values[at..=at] } else { values + targets }
+    for origin in origins { sources.add_all(variables_in(program, origin)) }
+  }
+}
+
+fn variables_in(program: Program, id: ExprId) -> Set<VariableId> {
+  form = program.expr(id).form
+  if form is :variable(variable) { return Set.of([variable]) }
+  Set.of(form.parts().flat_map(part => variables_in(program, part).keys()))
 }
 
 fn only_one(ids: [VariableId]) -> VariableId? {
