@@ -158,3 +158,15 @@ test "a registry's handler is passed just when nothing can take its place" {
   )
   expect audit_registry(registry, setup).ends_with("1 right\n") == not may_replace
 }
+
+test "a shortcut that's taken for one instruction is compared with its row" {
+  round = `if op == OpJump && vm.pc == 0 { continue }; switch op { case OpJump, OpNeg: vm.pop() }`
+  run = "func (vm *VM) run() \{ for _, op := range vm.code \{ {round} } }"
+  expect audit("OpJump: 1 -> 0\nOpNeg: 1 -> 0", run)
+      .lines()
+      .filter(line => not line.starts_with(" "))
+    == [
+      "vm.go:1: OpJump: wrong height: changes it by 0, but `1 -> 0` promises -1",
+      "2 instructions: 1 right, 1 wrong",
+    ]
+}
