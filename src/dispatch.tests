@@ -170,3 +170,26 @@ test "a shortcut that's taken for one instruction is compared with its row" {
       "2 instructions: 1 right, 1 wrong",
     ]
 }
+
+test "moving an exit from a clause to before the switch doesn't change the verdicts" {
+  (from, exit, promise) = (each("", "code."), each("continue", "return"), each("1 -> 0", "1 -> 1"))
+  early = each(
+    `if op == JUMP { EXIT }`,
+    `if JUMP != op {} else { EXIT }`,
+    `if op == HALT || op == JUMP { EXIT }`,
+    `if op == JUMP || op == HALT { EXIT }`,
+    `switch op { case JUMP: EXIT }`,
+    `jumps := op == JUMP; if jumps { EXIT }`,
+    `if func(op Op) bool { return op == JUMP }(op) { EXIT }`,
+  )
+  work = if promise == "1 -> 0" { "vm.pop()" } else { "" }
+  for (before, inside) in [(early, ""), ("", "EXIT")] {
+    round = "{before}; switch op \{ case JUMP: {inside}; {work}; case {from}OpNeg: vm.pop() }"
+      .replace("EXIT", "if vm.pc > 0 \{ {exit} }")
+      .replace("JUMP", "{from}OpJump")
+      .replace("HALT", "{from}OpHalt")
+    run = "func (vm *VM) run() \{ for _, op := range vm.code \{ {round} } }"
+    verdicts = if promise == "1 -> 0" { "1 right, 1 wrong\n" } else { "2 right\n" }
+    expect audit("OpJump: {promise}\nOpNeg: 1 -> 0", run).ends_with(verdicts)
+  }
+}
