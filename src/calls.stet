@@ -1,8 +1,9 @@
 // Follows calls, by summarizing each helper once for the arguments and the height that it's given.
 part of walk
 
-// `start` has the helper's parameters for its variables, and an empty trail.
-data Entry { function: FunctionId, start: Path }
+// `start` has the helper's parameters for its variables, and an empty trail. Before the dispatch
+// switch, a helper may single out the instruction, so each has a summary of its own.
+data Entry { function: FunctionId, start: Path, instruction: Text? }
 
 // A helper's ways of returning, and all else that following it found.
 data Summary { returns: List<Outcome>, record: Record }
@@ -46,7 +47,8 @@ fn Walker.call(
     start.store(engine.program, body.parameters[at], argument)
   }
 
-  summary = @summarize(Entry { function: id, start }, body, site)
+  instruction: Text? = if path.is_dispatched { none } else { copy @instruction }
+  summary = @summarize(Entry { function: id, start, instruction }, body, site)
   if not summary.record.gaps.is_empty() and not engine.uses_stack(id) {
     return @pass_over(id, site, path)
   }

@@ -82,6 +82,10 @@ fn Walker.decide_simple(edit self, id: ExprId, take path: Path) -> Branches {
           @learn(expr.form, truth, edit branch)
         }
 
+        if not branch.is_dispatched and @singles_out(expr.form, truth) {
+          branch.is_singled_out = true
+        }
+
         if truth { all.yes.push(branch) } else { all.no.push(branch) }
       }
     }
@@ -181,8 +185,8 @@ fn Walker.run_switch(edit self, switch: Switch, take path: Path) -> List<Path> {
   var undecided: List<Path> = [path], after = List<Path>()
   for clause in switch.clauses {
     var chosen = List<Path>()
-    for label in clause.labels {
-      Branches { yes, no } = @decide_all(label.test, undecided)
+    for test in clause.tests {
+      Branches { yes, no } = @decide_all(test, undecided)
       chosen.append(yes)
       undecided = no
     }

@@ -8,6 +8,7 @@ pub fn Walker.follow(edit self, handler: Handler, instruction: Instruction) -> R
   cases = Cases { operands: instruction.operands, least_base: instruction.effect.takes }
   start = Path { cases, height: base() }
   @effort = max_handler_effort
+  @instruction = instruction.name
   match handler.code {
     :computed => @give_up(handler.site, start, "has a handler that's computed at run time")
     :function(function) => @follow_function(function, none, handler.site, start)
@@ -60,15 +61,18 @@ fn loop_at(program: Program, id: StatementId) -> Loop {
 }
 
 // Keeps the exits that have to be compared with the table. One that comes before the dispatch
-// switch belongs to no instruction, unless it has changed the height, and so may have run any.
+// switch may have run any instruction, if it has changed the height. If it hasn't, it only belongs
+// to an instruction that was singled out on the way.
 fn sift_exits(edit record: Record, engine: Engine, handler: Body) {
   claim every exit in (old record).exits {
     if exit.path.is_dispatched and not is_excused(engine, handler, exit) { record.exits.has(exit) }
   }
 
-  // Wherever an exit is, only the table can make its change of height go unnoticed.
+  // Wherever an exit is, only the table can make its change of height go unnoticed. That goes for
+  // an instruction's own shortcut too, even if it changes nothing.
   claim every exit in (old record).exits {
-    if exit.path.height != base() and not is_excused(engine, handler, exit) {
+    if (exit.path.height != base() or exit.path.is_singled_out)
+        and not is_excused(engine, handler, exit) {
       record.exits.has(exit) or any gap in record.gaps { gap.operands == exit.path.cases.operands }
     }
   }
@@ -84,7 +88,16 @@ fn sift_exits(edit record: Record, engine: Engine, handler: Body) {
     operands: exit.path.cases.operands,
   }))
 
-  record.exits.retain(exit => exit.path.is_dispatched)
+  record.exits.retain(
+    exit => exit.path.is_dispatched or (exit.path.is_singled_out and exit.path.height == base())
+  )
+}
+
+// Says whether a condition, going this way, has found something to equal the instruction's opcode.
+fn Walker.singles_out(self, condition: Form, truth: Bool) -> Bool {
+  :compare(comparison, left, right) = condition else return false
+  (comparison, truth) is (:equal, true) | (:unequal, false)
+    and [left, right].any(side => @engine.program.expr(side).constant == @instruction)
 }
 
 fn Walker.is_in_handler(self) -> Bool { @active.size == 1 }
@@ -120,6 +133,7 @@ fn Walker.dispatch(edit self, switch: Switch, clause: ClauseCode, take path: Pat
   program = @engine.program
   @decode(clause.dispatcher.switch, edit path)
   path.is_dispatched = true
+  path.is_singled_out = false
   path.may_fetch = @engine.fetches_operands()
   if path.height == base() { path.trail = [] }
   if (switch.tag, clause.opcode) is (some(tag), some(opcode)) {

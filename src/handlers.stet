@@ -62,9 +62,9 @@ pub fn opcode_field(program: Program, clause: ClauseCode) -> (VariableId, Text)?
 fn clauses_of(program: Program, function: FunctionId, dispatcher: Dispatcher) -> List<Handler> {
   var found = List<Handler>()
   for clause in switch_of(program, dispatcher).clauses {
-    for label in clause.labels {
-      instruction = label.name else continue
-      :compare(_, _, constant) = program.expr(label.test).form else continue
+    for test in clause.tests {
+      :compare(_, _, constant) = program.expr(test).form else continue
+      instruction = program.expr(constant).constant else continue
       opcode = if program.expr(constant).form is :number(n) { n } else { none }
       code = Code.clause(ClauseCode { function, dispatcher, body: clause.body, opcode })
       found.push(Handler { instruction, site: program.expr(constant).site, code })

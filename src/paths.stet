@@ -75,7 +75,8 @@ pub data Path {
   height: Formula,
   variables: List<(VariableId, Value)> = [],  // Those that are known, in order of their ids.
   trail: List<Choice> = [],
-  is_dispatched: Bool = true,  // This is false in the code before the dispatch switch.
+  is_dispatched: Bool = true,    // This is false in the code before the dispatch switch.
+  is_singled_out: Bool = false,  // Whether that code has tested for this instruction, and found it.
   // Whether the next call that reads an operand reads the one in the table.
   may_fetch: Bool = false,
   rewrites: Rewrites = Rewrites {},

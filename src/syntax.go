@@ -290,14 +290,18 @@ func (f *functionTranslator) exprs(list ...ast.Expr) (ids []Int) {
 
 func (f *functionTranslator) expr(e ast.Expr) Int {
 	e = ast.Unparen(e)
-	return f.emitHeld(e, f.form(e), f.HolderOf(e))
+	id := f.emitHeld(e, f.form(e), f.HolderOf(e))
+	if name := f.ConstantName(e); name != "" {
+		f.program.Exprs[id].Constant = &name
+	}
+	return id
 }
 
 func (f *functionTranslator) emitHeld(at ast.Node, form Form, holder *Int) Int {
 	if _, isOwn := form.(FormVariable); holder != nil && !isOwn {
 		add(&f.function.Holders, *holder)
 	}
-	return add(&f.program.Exprs, Expr{f.site(at), form, holder})
+	return add(&f.program.Exprs, Expr{Site: f.site(at), Form: form, Holder: holder})
 }
 
 func (f *functionTranslator) form(e ast.Expr) Form {
@@ -985,11 +989,7 @@ func (f *functionTranslator) clauses(s ast.Stmt, block *ast.BlockStmt, tag *Int,
 	clauses := make([]Clause, len(block.List))
 	for i, clause := range block.List {
 		for _, label := range clause.(*ast.CaseClause).List {
-			translated := Label{Test: test(label)}
-			if name := f.ConstantName(label); name != "" {
-				translated.Name = &name
-			}
-			add(&clauses[i].Labels, translated)
+			add(&clauses[i].Tests, test(label))
 		}
 	}
 	for i, clause := range block.List {
@@ -1001,11 +1001,11 @@ func (f *functionTranslator) clauses(s ast.Stmt, block *ast.BlockStmt, tag *Int,
 		if i+1 < len(clauses) && fallsThrough(clause.(*ast.CaseClause).Body) {
 			clauses[i].Body = f.block(clause, clauses[i].Body, clauses[i+1].Body)
 		}
-		if len(clauses[i].Labels) == 0 {
+		if len(clauses[i].Tests) == 0 {
 			action.Otherwise = clauses[i].Body
 		}
 	}
-	action.Clauses = slices.DeleteFunc(clauses, func(c Clause) bool { return len(c.Labels) == 0 })
+	action.Clauses = slices.DeleteFunc(clauses, func(c Clause) bool { return len(c.Tests) == 0 })
 	return f.emitStatement(s, ActionSwitch{action})
 }
 

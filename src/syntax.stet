@@ -82,7 +82,8 @@ pub type Kind =
   | imported
   | untracked
 
-pub data Expr { site: Site, form: Form, holder: Int? }
+// `constant` is its name, if it's like OpAdd or code.OpAdd.
+pub data Expr { site: Site, form: Form, holder: Int?, constant: Text? }
 
 // `limits` are those of the result's type.
 pub type Form =
@@ -176,8 +177,7 @@ pub data Loop { target: Target, condition: ExprId, body: StatementId, post: Stat
 
 // A clause that falls through has the next one's code at the end of its body.
 pub data Switch { target: Target, tag: ExprId?, clauses: List<Clause>, otherwise: StatementId }
-pub data Clause { labels: List<Label>, body: StatementId }
-pub data Label { test: ExprId, name: Text? }  // Only a constant has a name.
+pub data Clause { tests: List<ExprId>, body: StatementId }
 
 // A package-level array, slice or map whose keys are named constants.
 pub data Registry { name: Text, entries: List<Entry>, edits: List<RegistryEdit> }

@@ -40,6 +40,7 @@ pub type Walker {
   summaries: Map<Entry, Frozen<Summary>> = Map(),
   active: Set<FunctionId> = Set(),  // The handler, and the helpers that are being summarized.
   clause: ClauseCode? = none,       // The handler, if it's a clause of the dispatch switch.
+  instruction: Text = "",
   pin: Pin? = none,
   inherited: List<VariableId> = [],  // The variables that were set before the instruction began.
   effort: Size = 0,  // How many more steps may be taken. At 0, the record is incomplete.
