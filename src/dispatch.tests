@@ -193,3 +193,15 @@ test "moving an exit from a clause to before the switch doesn't change the verdi
     expect audit("OpJump: {promise}\nOpNeg: 1 -> 0", run).ends_with(verdicts)
   }
 }
+
+test "an opcode may be converted to the type that it's compared with or looked up by" {
+  key = each("byte(OpJump)", "byte((Op)(OpJump))", "byte(code.OpJump)")
+  (dispatch, code) = each(
+    ("run", "func run(vm *VM, op byte) \{ switch op \{ case {key}: vm.pop() } }"),
+    ("ops", "var ops = [256]func(*VM)\{{key}: func(vm *VM) \{ vm.pop() }}"),
+  )
+  expect report_on(
+    "stack VM.stack\ndispatch {dispatch}\nOpJump: 1 -> 0",
+    "package vm; {code}\n{declarations}",
+  ) == "1 instruction: 1 right\n"
+}
