@@ -233,8 +233,8 @@ func (p *Package) NamedFunction(e ast.Expr) *types.Func {
 	return nil
 }
 
-// ConstantName returns the last part of OpAdd or code.OpAdd. It's empty if the expression is anything
-// but the name of a constant, as far as can be told without the imports.
+// ConstantName returns the last part of OpAdd, code.OpAdd or byte(OpAdd). It's empty if the expression
+// is anything but the name of a constant, as far as can be told without the imports.
 func (p *Package) ConstantName(e ast.Expr) string {
 	switch e := ast.Unparen(e).(type) {
 	case *ast.Ident:
@@ -244,6 +244,10 @@ func (p *Package) ConstantName(e ast.Expr) string {
 	case *ast.SelectorExpr:
 		if from, ok := e.X.(*ast.Ident); ok && (p.IsImported(e) || p.Uses[from] == nil) {
 			return e.Sel.Name
+		}
+	case *ast.CallExpr:
+		if p.Types[e.Fun].IsType() && len(e.Args) == 1 {
+			return p.ConstantName(e.Args[0])
 		}
 	}
 	return ""
