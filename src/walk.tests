@@ -129,3 +129,15 @@ test "overwriting something that may hold the machine is unchecked" {
   expect findings("1 -> 1", `for _, only = range all {}`, places).contains("unchecked")
   expect findings("1 -> 1", `fresh := VM{}; links[0] = &fresh; clear(links)`, places) == "right"
 }
+
+test "a slice of the stack isn't lost in an interface, behind a pointer or under an alias" {
+  (keep, use) = each(
+    ("boxed = top", "boxed.([]value.Value)[0] = nil"),
+    ("p := &locals; *p = top", "locals[0] = nil"),
+    (`heights = []*Count{&vm.sp}`, "*heights[0]++"),
+  )
+  declared = `type Count = int; var (boxed any; locals []value.Value; heights []*Count)`
+  enter = "func (vm *VM) enter() \{ top := vm.stack[vm.sp-1:]; {keep} }"
+  expect findings("0 -> 0\nheight VM.sp", use, "{declared}; {enter}")
+    .ends_with("may share memory with the stack or its height")
+}
