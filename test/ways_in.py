@@ -113,6 +113,7 @@ WAYS_TO_THE_STACK = [
     Way("opaque", "USE(k#[0].s; vm.sp)", "type w# struct{ s []int }; var k# []*w#", "k# = []*w#{{s: vm.stack}}"),
     Way("opaque", "k#.m#(vm)", "type s# []int; var k# struct{ s# }; func (s s#) m#(vm *VM) { USE(s; vm.sp) }",
         "k#.s# = s#(vm.stack)"),
+    Way("opaque", "USE(k#; vm.sp)", "type s# []int; var k# s#; func (s *s#) set(to []int) { *s = to }", "k#.set(vm.stack)"),
     Way("opaque", "USE(k#[0]; vm.sp)", "var k# [][]int", "k# = append(k#, vm.stack)"),
     Way("opaque", "for _, s := range k# { USE(s; vm.sp) }", "var k# [][]int", "k# = [][]int{vm.stack}"),
     Way("opaque", "s, _ := k#[0]; USE(s; vm.sp)", "var k# = map[int][]int{}", "k#[0] = vm.stack"),
@@ -121,6 +122,27 @@ WAYS_TO_THE_STACK = [
     Way("opaque", "USE(s#; vm.sp)", "var s# []int; func f#[T any](x T) (int, T) { return 0, x }", "_, s# = f#(vm.stack)"),
     Way("opaque", "USE(s#; vm.sp)", "var s# []int; var f# = func(all ...[]int) { s# = all[0] }", "f#(vm.stack)"),
     Way("opaque", "USE(s#; vm.sp)", "var s# []int; var f# = func(s []int) []int { return s }", "s# = f#(vm.stack)"),
+]
+
+# A view of the stack may be kept in any of these. T is its type, and KEPT is the view.
+KEEPERS = [
+    ("v := k#.(T); NEXT", "var k# any", "k# = KEPT"),
+    ("v, _ := k#[0].(T); NEXT", "var k# []any", "k# = []any{KEPT}"),
+    ("v := k#.(T); NEXT", "var k# any", "k# = any(KEPT)"),
+    ("v := (<-k#).(T); NEXT", "var k# = make(chan any, 1)", "k# <- KEPT"),
+    ("switch v := k#.(type) { case T: NEXT }", "var k# any", "k# = KEPT"),
+    ("v := k#; NEXT", "var k# T", "p := &k#; *p = KEPT"),
+    ("v := k#.v; NEXT", "var k# struct{ v T }; func f#(p *T, v T) { *p = v }", "f#(&k#.v, KEPT)"),
+    ("v := k#[0]; NEXT", "var k# [1]T", "p := &k#[0]; *p = KEPT"),
+    ("v := *k#; NEXT", "var k# = new(T)", "p := k#; *p = KEPT"),
+    ("v := k#[0]; NEXT", "var k# = make([]T, 1)", "copy(k#, []T{KEPT})"),
+    ("v := <-k#; NEXT", "var k# = make(chan T, 1)", "k# <- KEPT"),
+]
+VIEWS = [("[]%s", "vm.stack", "USE(v; vm.sp)"), ("*[]%s", "&vm.stack", "USE((*v); vm.sp)"), ("*%s", "&vm.sp", "USE(vm.stack; *v)")]
+WAYS_TO_THE_STACK += [
+    Way("opaque", *(re.sub(r"\bT\b", form % element, text).replace("KEPT", view).replace("NEXT", use)
+                    for text in (code, f"type int# = int; {declared}", setup)))
+    for code, declared, setup in KEEPERS for form, view, use in VIEWS for element in ("int", "int#")
 ]
 
 # What's done in the end, where the stack's length is its height, and where `sp` is.
