@@ -58,19 +58,11 @@ func (t *translator) site(node ast.Node) Site {
 	return Site{File: file, Line: line, Start: start, End: start + int(node.End()-node.Pos())}
 }
 
-func (t *translator) inspect(visit func(ast.Node)) {
-	for _, file := range t.Files {
-		for node := range ast.Preorder(file) {
-			visit(node)
-		}
-	}
-}
-
 // Functions
 
 // Every function gets its id before any is translated, since they may call each other.
 func (t *translator) declareFunctions() {
-	t.inspect(func(node ast.Node) {
+	t.Inspect(func(node ast.Node) {
 		switch node := node.(type) {
 		case *ast.FuncDecl:
 			if function, ok := t.Defs[node.Name].(*types.Func); ok && node.Body != nil {
@@ -98,7 +90,7 @@ func (t *translator) definedFunction(e ast.Expr) *Int {
 }
 
 func (t *translator) translateFunctions() {
-	t.inspect(func(node ast.Node) {
+	t.Inspect(func(node ast.Node) {
 		switch node := node.(type) {
 		case *ast.FuncDecl:
 			if function, ok := t.Defs[node.Name].(*types.Func); ok && node.Body != nil {
@@ -980,7 +972,7 @@ func (f *functionTranslator) equals(tag Int, label ast.Expr) Int {
 
 func (f *functionTranslator) typeSwitch(s *ast.TypeSwitchStmt) Int {
 	steps := f.statements(s.Init, s.Assign)
-	anyType := func(label ast.Expr) Int { return f.other(label) }
+	anyType := func(label ast.Expr) Int { return f.emitHeld(label, FormOther{}, f.BoxedHolder(f.Type(label))) }
 	return f.block(s, append(steps, f.clauses(s, s.Body, nil, anyType))...)
 }
 

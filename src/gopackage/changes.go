@@ -30,10 +30,6 @@ func (p *Package) findChangesIn(function ast.Node) {
 			}
 		}
 	}
-	takesAddress := func(place ast.Expr) {
-		p.AddressTaken[p.variable(place)] = true
-		p.FieldChanged[p.ownerOf(place)] = true
-	}
 	ast.Inspect(function, func(node ast.Node) bool {
 		switch node := node.(type) {
 		case *ast.FuncDecl, *ast.FuncLit:
@@ -47,17 +43,28 @@ func (p *Package) findChangesIn(function ast.Node) {
 			assigns(node.X)
 		case *ast.RangeStmt:
 			assigns(node.Key, node.Value)
-		case *ast.UnaryExpr:
-			if node.Op == token.AND {
-				takesAddress(node.X)
-			}
-		case *ast.SelectorExpr:
-			if selection := p.Selections[node]; selection != nil && NeedsAddress(selection.Obj(), selection.Recv()) {
-				takesAddress(node.X)
-			}
+		}
+		if place := p.addressed(node); place != nil {
+			p.AddressTaken[p.variable(place)] = true
+			p.FieldChanged[p.ownerOf(place)] = true
 		}
 		return true
 	})
+}
+
+// Returns what a node takes the address of, by & or for a method, or nil.
+func (p *Package) addressed(node ast.Node) ast.Expr {
+	switch node := node.(type) {
+	case *ast.UnaryExpr:
+		if node.Op == token.AND {
+			return node.X
+		}
+	case *ast.SelectorExpr:
+		if selection := p.Selections[node]; selection != nil && NeedsAddress(selection.Obj(), selection.Recv()) {
+			return node.X
+		}
+	}
+	return nil
 }
 
 func (p *Package) variable(e ast.Expr) *types.Var {

@@ -18,15 +18,39 @@ func variableSlot(v *types.Var) slot {
 	return slot{v.Origin(), v.Type()}
 }
 
-// The elements of all slices, arrays, maps and channels share one slot for each type.
-func elementSlot(t types.Type) slot {
+// The elements of all slices, arrays, maps and channels share one slot for each type. So do the values
+// in all interfaces, and all that's stored through pointers.
+func elementSlot(t types.Type) slot { return slotByType("element", t) }
+func boxedSlot(t types.Type) slot   { return slotByType("boxed", t) }
+func pointeeSlot(t types.Type) slot { return slotByType("pointee", t) }
+
+func slotByType(place string, t types.Type) slot {
 	if withOk, ok := t.(*types.Tuple); ok && withOk.Len() == 2 {
 		t = withOk.At(0).Type()
 	}
 	if t == types.Typ[types.Invalid] {
 		return slot{nil, t}
 	}
-	return slot{t.Underlying().String(), t}
+	return slot{place + " " + typeKey(t.Underlying()), t}
+}
+
+// Writes a type in the same way, whichever aliases it's spelled with.
+func typeKey(t types.Type) string {
+	switch t := types.Unalias(t).(type) {
+	case *types.Basic:
+		return types.Typ[t.Kind()].Name()
+	case *types.Pointer:
+		return "*" + typeKey(t.Elem())
+	case *types.Slice:
+		return "[]" + typeKey(t.Elem())
+	case *types.Array:
+		return fmt.Sprintf("[%d]%s", t.Len(), typeKey(t.Elem()))
+	case *types.Interface:
+		if t.Empty() {
+			return "any"
+		}
+	}
+	return types.Unalias(t).String()
 }
 
 func variableSlots(variables *types.Tuple) (slots []slot) {
@@ -41,7 +65,7 @@ func sharedSlots(signature *types.Signature) (parameters, results []slot) {
 	slots := append(variableSlots(signature.Params()), variableSlots(signature.Results())...)
 	name := fmt.Sprint(signature.Params().Len())
 	for _, each := range slots {
-		name += " " + types.Unalias(each.Type).String()
+		name += " " + typeKey(each.Type)
 	}
 	for i := range slots {
 		slots[i].key = fmt.Sprint(i, " of ", name)
@@ -93,9 +117,11 @@ func (p *Package) slotOf(e ast.Expr) slot {
 		return elementSlot(p.Type(e))
 	case *ast.StarExpr:
 		switch p.Type(e).Underlying().(type) {
-		case *types.Slice, *types.Array:
+		case *types.Slice, *types.Array, *types.Pointer:
 			return within(e.X)
 		}
+	case *ast.TypeAssertExpr:
+		return boxedSlot(p.Type(e.Type))
 	case *ast.UnaryExpr:
 		if e.Op == token.ARROW {
 			return elementSlot(p.Type(e))
@@ -107,6 +133,9 @@ func (p *Package) slotOf(e ast.Expr) slot {
 	case *ast.CallExpr:
 		if len(e.Args) > 0 && (p.Types[e.Fun].IsType() || p.Builtin(e) == "append") {
 			return within(e.Args[0])
+		}
+		if len(e.Args) == 1 && p.Builtin(e) == "new" {
+			return slot{pointeeSlot(p.Type(e.Args[0])).key, p.Type(e)}
 		}
 		if _, results := p.callSlots(e); len(results) == 1 {
 			return results[0]
@@ -162,10 +191,14 @@ func (p *Package) eachFlow(code ast.Node, results []slot, visit func(target, val
 		case *ast.ReturnStmt:
 			flow(results, p.slotsOf(node.Results...))
 		case *ast.SendStmt:
-			visit(elementSlot(p.Type(node.Value)), p.slotOf(node.Value))
+			visit(p.elementOf(node.Chan, node.Value), p.slotOf(node.Value))
 		case *ast.RangeStmt:
 			for _, target := range p.slotsOf(node.Key, node.Value) {
 				visit(target, elementSlot(target.Type))
+			}
+		case *ast.CaseClause:
+			if unboxed, ok := p.Implicits[node].(*types.Var); ok {
+				visit(variableSlot(unboxed), boxedSlot(unboxed.Type()))
 			}
 		case *ast.CompositeLit:
 			for i := range node.Elts {
@@ -179,7 +212,9 @@ func (p *Package) eachFlow(code ast.Node, results []slot, visit func(target, val
 			}
 		case *ast.CallExpr:
 			parameters, _ := p.callSlots(node)
-			if p.Builtin(node) == "" {
+			if p.Types[node.Fun].IsType() {
+				flow([]slot{{nil, p.Type(node)}}, p.slotsOf(node.Args...))
+			} else if p.Builtin(node) == "" {
 				flow(parameters, p.slotsOf(node.Args...))
 			} else if p.Builtin(node) == "append" && len(parameters) > 0 && !node.Ellipsis.IsValid() {
 				flow(parameters[1:], p.slotsOf(node.Args[1:]...))
@@ -198,7 +233,17 @@ func (p *Package) literalFlow(literal *ast.CompositeLit, i int) (target, value s
 	case isStruct && i < record.NumFields():
 		return variableSlot(record.Field(i)), p.slotOf(literal.Elts[i])
 	case hasKey:
-		return elementSlot(p.Type(pair.Value)), p.slotOf(pair.Value)
+		return p.elementOf(literal, pair.Value), p.slotOf(pair.Value)
 	}
-	return elementSlot(p.Type(literal.Elts[i])), p.slotOf(literal.Elts[i])
+	return p.elementOf(literal, literal.Elts[i]), p.slotOf(literal.Elts[i])
+}
+
+// Returns where a list, a map or a channel keeps a value. If its type is imported, the value's will do.
+func (p *Package) elementOf(container, value ast.Expr) slot {
+	if known, ok := pointee(p.Type(container)).Underlying().(interface{ Elem() types.Type }); ok {
+		if element := elementSlot(known.Elem()); element.key != nil {
+			return element
+		}
+	}
+	return elementSlot(p.Type(value))
 }

@@ -16,20 +16,13 @@ func (p *Package) findBoxedTypes() {
 			if !types.IsInterface(target.Type) {
 				return
 			}
-			box := boxName(target.Type)
+			box := typeKey(target.Type)
 			if pair := [2]string{box, value.String()}; !seen[pair] {
 				seen[pair] = true
 				p.boxed[box] = append(p.boxed[box], value.Type)
 			}
 		})
 	}
-}
-
-func boxName(t types.Type) string {
-	if unnamed, ok := types.Unalias(t).(*types.Interface); ok && unnamed.Empty() {
-		return "any"
-	}
-	return types.Unalias(t).String()
 }
 
 // HandedValues lists an argument and the values that it's built from on the spot.
@@ -71,7 +64,7 @@ func (p *Package) VisibleTypes(t types.Type) (visible []types.Type) {
 		switch inner := t.Underlying().(type) {
 		case *types.Interface:
 			if isOutermost {
-				for _, boxed := range p.boxed[boxName(t)] {
+				for _, boxed := range p.boxed[typeKey(t)] {
 					visit(boxed, true)
 				}
 			}

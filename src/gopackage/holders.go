@@ -17,16 +17,51 @@ func (p *Package) findHolders() {
 	p.holders = map[any]int{}
 	for _, file := range p.Files {
 		p.eachFlow(file, nil, func(target, value slot) {
+			if types.IsInterface(target.Type) && !mayShare(target.Type) {
+				target = boxedSlot(value.Type)
+			}
 			if target.key != nil && value.key != nil && mayShare(target.Type) && mayShare(value.Type) {
 				p.link(target.key, value.key)
 			}
 		})
 	}
+	p.linkStoresThroughPointers()
+	p.linkPointees()
 	p.eachField(func(name string, field *types.Var) {
 		if id, ok := p.holders[field]; ok && p.Holders[id].Field == "" {
 			p.Holders[id].Field = name
 		} else if ok { // Its struct goes by several names.
 			p.Holders[id].Field = "?." + field.Name()
+		}
+	})
+}
+
+// A store such as `*s = append(*s, v)` is left out, since it moves nothing anywhere new.
+func (p *Package) linkStoresThroughPointers() {
+	p.Inspect(func(node ast.Node) {
+		store, ok := node.(*ast.AssignStmt)
+		if !ok {
+			return
+		}
+		values := p.slotsOf(store.Rhs...)
+		for i, target := range store.Lhs[:min(len(store.Lhs), len(values))] {
+			_, isIndirect := ast.Unparen(target).(*ast.StarExpr)
+			stored, source := pointeeSlot(p.Type(target)), values[i].key
+			if isIndirect && mayShare(stored.Type) && stored.key != nil && source != nil && source != p.slotOf(target).key {
+				p.link(stored.key, source)
+			}
+		}
+	})
+}
+
+// What's stored through a pointer may end up in anything of its type whose address is taken.
+func (p *Package) linkPointees() {
+	p.Inspect(func(node ast.Node) {
+		if place := p.addressed(node); place != nil {
+			target, stored := p.slotOf(place), pointeeSlot(p.Type(place))
+			if target.key != nil && p.findHolder(stored) != nil {
+				p.link(target.key, stored.key)
+			}
 		}
 	})
 }
@@ -60,7 +95,7 @@ func (p *Package) holderId(key any) int {
 // HolderOf returns the holder that an expression names, or nil.
 func (p *Package) HolderOf(e ast.Expr) *int {
 	switch e := e.(type) {
-	case *ast.Ident, *ast.SelectorExpr, *ast.IndexExpr:
+	case *ast.Ident, *ast.SelectorExpr, *ast.IndexExpr, *ast.TypeAssertExpr:
 		return p.findHolder(p.slotOf(e))
 	case *ast.UnaryExpr:
 		if e.Op == token.ARROW {
@@ -78,6 +113,11 @@ func (p *Package) FieldHolder(field *types.Var) *int {
 // ElementHolder returns the holder of all the elements that have this type, or nil.
 func (p *Package) ElementHolder(t types.Type) *int {
 	return p.findHolder(elementSlot(t))
+}
+
+// BoxedHolder returns the holder of all the values of this type that are in interfaces, or nil.
+func (p *Package) BoxedHolder(t types.Type) *int {
+	return p.findHolder(boxedSlot(t))
 }
 
 func (p *Package) findHolder(of slot) *int {

@@ -82,6 +82,7 @@ func (p *Package) resolve() error {
 		Types:      map[ast.Expr]types.TypeAndValue{},
 		Defs:       map[*ast.Ident]types.Object{},
 		Uses:       map[*ast.Ident]types.Object{},
+		Implicits:  map[ast.Node]types.Object{},
 		Selections: map[*ast.SelectorExpr]*types.Selection{},
 	}
 	var conflict error
@@ -140,6 +141,15 @@ func (p *Package) resolveSkipped(code ast.Node) {
 		}
 		return true
 	})
+}
+
+// Inspect visits every node of every file.
+func (p *Package) Inspect(visit func(ast.Node)) {
+	for _, file := range p.Files {
+		for node := range ast.Preorder(file) {
+			visit(node)
+		}
+	}
 }
 
 // Locate returns where a position is, with its file as a position in Load's sources.
