@@ -200,3 +200,18 @@ test "renaming a closure to hide a function in the table doesn't change the find
   expect findings("1 -> 0\n{line}", body.replace("NAME", name), declared)
     == findings("1 -> 0\n{line}", body.replace("NAME", "other"), declared)
 }
+
+test "a method that only shares its name doesn't stand in for another package's" {
+  declared = `
+    var plugin interface{ Call(*VM) }
+    type Logger struct{}
+    func (Logger) Call(message string) {}
+    `
+  expect findings("1 -> 1", "plugin.Call(vm)", declared)
+    == "1: unchecked: `plugin.Call(vm)` runs code that may use the stack"
+}
+
+test "a copy of the machine shares its stack" {
+  expect findings("1 -> 1", "vm.dump()", `func (vm VM) dump() { value.Dump(vm) }`)
+    == "2: unchecked: `value.Dump(vm)` runs code that may use the stack"
+}
