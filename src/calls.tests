@@ -215,3 +215,10 @@ test "a copy of the machine shares its stack" {
   expect findings("1 -> 1", "vm.dump()", `func (vm VM) dump() { value.Dump(vm) }`)
     == "2: unchecked: `value.Dump(vm)` runs code that may use the stack"
 }
+
+test "the machine is noticed in an argument, whether it's a pointer or a copy" {
+  held = each("*VM", "VM")
+  argument = each("{held}", "[]{held}", "[1]{held}", "map[int]{held}", "struct\{ On {held} }")
+  expect findings("1 -> 1", "value.Dump(kept)", "var kept {argument}")
+    == "1: unchecked: `value.Dump(kept)` runs code that may use the stack"
+}

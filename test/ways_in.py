@@ -84,6 +84,9 @@ WAYS_TO_THE_MACHINE = [
     Way("opaque", 'f#(vm)', 'func f#(x any) { host.Invoke(x, "M#") }; func (vm *VM) M#() { INNER }'),
     Way("opaque", 'f#(vm)', 'func f#[T any](x T) { host.Invoke(x, "M#") }; func (vm *VM) M#() { INNER }'),
     Way("opaque", "host.Invoke(f#(vm))", 'func f#(vm *VM) (*VM, string) { return vm, "M#" }; func (vm *VM) M#() { INNER }'),
+    *(Way("opaque", 'kept#.Invoke(vm, "M#")', f"var kept# interface{{ Invoke(any, string) }}; func (vm *VM) M#() {{ INNER }}; type w# int; {own}",
+          "kept# = host.Plugin{}")
+      for own in ("", "func (w#) Invoke() {}", "func (w#) Invoke(any, int) {}", "func (w#) Invoke(any, string) int { return 0 }")),
     Way("opaque", 'host.Start(host.Job{On: vm, Method: "M#"})', "func (vm *VM) M#() { INNER }"),
 ]
 
@@ -180,12 +183,14 @@ import "reflect"
 
 type List []int
 type Map map[int]int
+type Plugin struct{}
 type Job struct{ On any; Method string }
 
 var (Seen int; Boxed, Frame, Machine any)
 
 func Call(f func()) { f() }
 func Run(x interface{ Run() }) { x.Run() }
+func (Plugin) Invoke(x any, method string) { Invoke(x, method) }
 func Start(job Job) { Invoke(job.On, job.Method) }
 func Invoke(x any, method string) { reflect.ValueOf(x).MethodByName(method).Call(nil) }
 """
