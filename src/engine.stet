@@ -121,7 +121,7 @@ fn Engine.uses_stack_itself(self, id: FunctionId, function: Function) -> Bool {
   function.fields.any(field => @role_of(field) is not none)
     or function.changed_fields.any(field => @is_opcode(field))
     or function.holders.any(holder => @is_view(holder))
-    or function.exported_types.any(type_name => @is_machine(type_name))
+    or function.exported_types.any(type_name => type_name.trim_prefix("*") == @machine_type())
 }
 
 pub fn Engine.is_error_call(self, function: FunctionId) -> Bool {

@@ -579,7 +579,7 @@ func (f *functionTranslator) callee(e ast.Expr, arguments []ast.Expr) (id Int, l
 	case isName && !isVariable, selector != nil && f.IsImported(selector):
 	case method != nil: // It's a method of an interface, or has no body.
 		function.Name, function.Callees = gopackage.FunctionName(method), f.methods[method.Name()]
-		if len(function.Callees) > 0 {
+		if f.MayImplement(method) {
 			function.ExportedTypes = nil
 		} else if selector != nil {
 			function.ExportedTypes = append(function.ExportedTypes, f.typeNames(selector.X)...)

@@ -3,6 +3,7 @@ package gopackage
 import (
 	"go/ast"
 	"go/types"
+	"slices"
 )
 
 // MayCall says whether a call of a value of type `called` may run a function of type `function`.
@@ -16,6 +17,22 @@ func MayCall(called types.Type, arguments int, function types.Type) bool {
 		return mayMatch(wanted.Params(), signature.Params()) && mayMatch(wanted.Results(), signature.Results())
 	}
 	return signature.Variadic() || signature.Params().Len() == arguments
+}
+
+// MayImplement says whether any of the package's own methods has this one's name and signature.
+func (p *Package) MayImplement(method *types.Func) bool {
+	return slices.ContainsFunc(p.methodTypes[method.Name()], func(own types.Type) bool {
+		return MayCall(method.Type(), method.Signature().Params().Len(), own)
+	})
+}
+
+func (p *Package) findMethodTypes() {
+	p.methodTypes = map[string][]types.Type{}
+	p.Inspect(func(node ast.Node) {
+		if method, ok := node.(*ast.FuncDecl); ok && method.Recv != nil && method.Body != nil {
+			p.methodTypes[method.Name.Name] = append(p.methodTypes[method.Name.Name], p.Type(method.Name))
+		}
+	})
 }
 
 // IsIterator says whether `range` can call a function of this type.

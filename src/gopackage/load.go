@@ -27,6 +27,7 @@ type Package struct {
 	checked     *types.Package
 	boxed       map[string][]types.Type
 	holders     map[any]int
+	methodTypes map[string][]types.Type
 	plainFlags  map[types.Object]bool
 	sentinels   map[*types.Var]bool
 	namedTypes  []*types.Named
@@ -68,6 +69,7 @@ func Load(sources []Source) (*Package, error) {
 	}
 	p.findChanges()
 	p.findFieldTypes()
+	p.findMethodTypes()
 	p.findHolders()
 	p.findBoxedTypes()
 	p.findSentinels()
