@@ -89,3 +89,8 @@ test "one condition with a billion ways through it is followed to its end" {
   condition = List.filled_by(30, i => "(a{i} || b{i})").join(" && ")
   expect check("0 -> 0", "{flags()}; if {condition} \{ vm.pc++ }") == "right"
 }
+
+test "an imported method may change the variable that it's called on" {
+  expect check("1 -> 1", `var all value.List = nil; all.Add(1); if all != nil { DROP }`)
+    .starts_with("1: wrong height")
+}
