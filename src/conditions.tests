@@ -94,3 +94,20 @@ test "an imported method may change the variable that it's called on" {
   expect check("1 -> 1", `var all value.List = nil; all.Add(1); if all != nil { DROP }`)
     .starts_with("1: wrong height")
 }
+
+test "a test of an imported type is decided just until a method may have changed its variable" {
+  (known, changed) = each(
+    ("var x value.List = nil", "x != nil"),
+    ("var x value.Flag = false", "x"),
+    ("var x value.Flag = true", "!x"),
+    (`x := value.Get(); if x != nil { return nil }`, "x != nil"),
+    (`x := value.Get(); if x { return nil }`, "x"),
+  )
+  (step, may_change) = each(
+    ("value.Use(x)", false),
+    ("value.Set(&x)", true),
+    ("x.Set()", true),
+    (`for vm.pc > 0 { (x).Set() }`, true),
+  )
+  expect (check("1 -> 1", "{known}; {step}; if {changed} \{ DROP }") == "right") == not may_change
+}
