@@ -198,7 +198,13 @@ fn Walker.take_address(
     return []
   }
 
-  if place is :field(_, _) { @note_rewrite(place, edit path) }
+  match place {
+    :field(_, _) => @note_rewrite(place, edit path)
+    // An imported method may change its receiver, but an error is still one after `err.Error()`.
+    :variable(variable) if value is not :not_nil => path.store(engine.program, variable, :unknown)
+    else => {}
+  }
+
   only(path, :not_nil)
 }
 
