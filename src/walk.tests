@@ -141,3 +141,9 @@ test "a slice of the stack isn't lost in an interface, behind a pointer or under
   expect findings("0 -> 0\nheight VM.sp", use, "{declared}; {enter}")
     .ends_with("may share memory with the stack or its height")
 }
+
+test "a builtin function may overwrite the machine later, too" {
+  body = "{each("defer", "go")} {each("clear(all)", "copy(all, all[1:])")}"
+  expect findings("1 -> 1", body, "var all []VM")
+    .ends_with("uses a stack that may not be this handler's")
+}
