@@ -851,7 +851,7 @@ func (f *functionTranslator) withOverwrites(s ast.Stmt, store Int, targets ...as
 // The arguments are evaluated now, and the function is handed over to be run at some other time.
 func (f *functionTranslator) postponed(s ast.Stmt, e *ast.CallExpr) Int {
 	if !f.isCall(e) {
-		return f.emitStatement(s, ActionEvaluate{f.other(s, f.exprs(e.Args...)...)})
+		return f.emitStatement(s, ActionEvaluate{f.expr(e)})
 	}
 	function, parts := f.callee(e.Fun, e.Args)
 	add(&f.body.Deferred, function)
