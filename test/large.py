@@ -57,3 +57,9 @@ for statement, link, end in SHAPES:
     body = f"{FLAGS}{statement.replace('REST', end)}\nvm.push(0)"
     code, lines = audit([body], ["0 -> 0"], "func bit(vm *VM) int { if vm.pc > 0 { return 1 }; return 0 }", seconds=60)
     assert code in (1, 3), (link, lines)
+
+# A list takes time in proportion to its length, wherever it's written.
+for statement, item in [("_ = []int{ITEMS}", "#,"), ("_ = map[int]int{ITEMS}", "#: 0,"), ("host.Sum(ITEMS)", "n,")]:
+    items = "".join(item.replace("#", str(i)) for i in range(100_000))
+    code, lines = audit([statement.replace("ITEMS", items)], ["0 -> 0"], seconds=20)
+    assert code == 0, (statement, lines)
