@@ -44,7 +44,10 @@ fn Walker.evaluate_all(
     for done, before in take outcomes {
       if done > 0 and not @take_step() { break }
       height = copy before.path.height
-      for after in take @evaluate(id, take before.path) {
+      var earlier = take before.values
+      results = @evaluate(id, take before.path)
+      last = results.size - 1
+      for way, after in take results {
         // In `vm.stack[vm.sp-1] = vm.pop()`, Go may read `vm.sp` before the call or after it.
         if after.path.height != height
             and ids.any(other => other != id and @reads_height(other, takes_stack)) {
@@ -52,7 +55,8 @@ fn Walker.evaluate_all(
           continue
         }
 
-        var values = copy before.values
+        // Copying the values for every item would make a long list slow.
+        var values = if way == last { replace(edit earlier, []) } else { copy earlier }
         if spreads_last and at == ids.size - 1 {
           values.extend(after.values)
         } else {
