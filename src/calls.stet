@@ -141,6 +141,10 @@ fn Walker.skip(
     result.is_empty() and @record.gaps.size == (old @record.gaps).size + 1
   }
 
+  claim if @engine.may_panic(id) and not @engine.uses_stack(id) {
+    @record.exits.last() is some(exit) and exit.way is :panicked and exit.path == old path
+  }
+
   if not @engine.uses_stack(id) { return @pass_over(id, site, path) }
   @give_up(site, path, reason)
   []

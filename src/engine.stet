@@ -17,12 +17,17 @@ pub type Engine {
   recoverers: Set<Int> = Set(),
 }
 
+spec fn names_stack(function: Function, layout: Table) -> Bool {
+  function.fields.has(layout.stack.text)
+    or (layout.height is some(height) and function.fields.has(height.name.text))
+}
+
 pub fn Engine.new(take program: Program, take promises: Table) -> Engine {
-  // A function counts as using the stack if it names it, or calls one that counts, at any remove.
+  // A function counts as using the stack if it names it or its height, or calls one that counts, at
+  // any remove.
   claim if succeeds {
     every id, function in result.program.functions {
-      if not result.is_declared(FunctionId(id))
-          and function.fields.has(result.promises.stack.text) {
+      if not result.is_declared(FunctionId(id)) and names_stack(function, result.promises) {
         result.uses_stack(FunctionId(id))
       }
     }
@@ -113,7 +118,7 @@ fn find_assumed(program: Program, assumption: Assumption) -> List<(FunctionId, A
 pub fn Engine.uses_stack(self, function: FunctionId) -> Bool { @stack_users.has(Int(function)) }
 
 fn Engine.uses_stack_itself(self, id: FunctionId, function: Function) -> Bool {
-  claim if not @is_declared(id) and function.fields.has(@promises.stack.text) { result }
+  claim if not @is_declared(id) and names_stack(function, @promises) { result }
 
   if @is_error_call(id) { return false }
   if @is_fetch(id) { return true }
