@@ -57,8 +57,10 @@ A formula is a whole multiple of the operand plus a whole number. A loop is coun
 Anything else that may affect the stack is **unchecked**:
 - other loops, recursion, `goto` and `select`
 - a closure or a deferred call that uses the stack
+- a handler that may recover from a panic
+- a registry whose entries may be replaced, as by `handlers[op] = f`. If that code only fills in the unused entries, vouch for its function, as in `assume fillGaps: 0 -> 0`
 - an index that isn't measured from the top
-- a slice of the stack, or a pointer to it or its height, that's kept in a field, a global or a list, or that was made before the instruction began
+- a slice of the stack, or a pointer to it or its height, that's kept in a field, a global, a list or an interface, or that was made before the instruction began
 - a store of a whole struct that may be the machine
 - a way around the dispatch switch that changes the height
 - code that can't be read, and is given the machine, the whole stack, or a function or a value whose exported methods use the stack
@@ -68,11 +70,15 @@ A condition on the operand is solved exactly. Any other is taken both ways, so a
 It takes these on trust:
 - The table's `assume`, `operand` and `error` lines are true, and the stack holds at least what an instruction takes.
 - `int` has 64 bits, and arithmetic on the height never wraps around.
-- A registry's entry isn't replaced through a key that's computed.
+- The registry is changed only by the package's own code, and each store to it is run.
 - A call through an interface or a function value runs one of the package's own functions, if any fits.
 - Another package only uses the stack during a call that's given a way to it, as above. The audit doesn't look for one in a variable of an imported type, or in an interface that was stored in a list or a struct.
-- A slice of the stack isn't kept for later in an interface, by another package, by `copy` or by a store through a pointer, and `unsafe` doesn't move a pointer along it.
-- An imported method doesn't change whether the variable that it's called on is nil.
+- No other goroutine uses the stack during an instruction.
+- Another package doesn't keep a slice of the stack for later, and `unsafe` doesn't move a pointer along it.
+- Another package doesn't change the instruction that's being run, and its methods don't set the variable that they're called on to nil.
+- Only a call of `panic` panics, and another package's function returns unless the table declares it an error.
+
+NOTES.md says which exits from the dispatch function belong to no instruction.
 
 ## What's proved, and what's tested
 The audit follows each path through a handler, and records how it ends, each *dig* below what the instruction takes, and each *gap* where it can't go on. That this record is true to the Go code is only tested. From the record to the exit code, it's proved.
@@ -86,13 +92,13 @@ These steps of following a path are proved too, for the values that they're give
 - Formulas add, subtract and scale exactly, with no limit on their size, and their bounds hold in every round of their loops.
 - A comparison of two formulas never rules out the branch that a run would take.
 - A use of the stack below what's promised, or a pop to there, is recorded as a dig for each operand that it can happen with. A position that isn't measured from the height is recorded as a gap.
-- A return is excused just when its last result is known to be false and the table has `error return false`, or it's known not to be nil and the table names its type. Every other exit from an instruction that was recorded is kept, to be compared with the table.
-- A function that names the stack's field, or calls one that does at any remove, counts as using the stack, unless the table describes it or a function on the way. Skipping a call of one records a gap.
+- A return is excused just when its last result is known to be false and the table has `error return false`, or it's known not to be nil and the table names its type. Every other exit that was recorded from the dispatch on is kept, to be compared with the table. An earlier one is kept or recorded as a gap, if it has changed the height or its path is marked as testing for the instruction.
+- A function that names the stack's field or the height's, or calls one that does at any remove, counts as using the stack, unless the table describes it or a function on the way. Skipping a call of one records a gap, and skipping any other call that's marked as able to panic records that exit.
 
 Only tested: reading the table and the Go source; finding the handlers, the uses of the stack and what each call may run; following statements, merging paths, summarizing helpers and counting loops; Go's other arithmetic; `error call` and `error goto`; and writing the report. Beside the examples in src/, these scripts test them:
 
 | Script | What it checks |
 |-|-|
 | test/against_go.py | Go runs 2,200 random handlers down their paths, in ten engines that between them have every kind of height, dispatch, operand and error. The audit has to miss nothing, and report nothing false. |
-| test/ways_in.py | Go runs handlers that get at the machine or its stack in about 90 ways, alone and one inside another. None that's faulty may pass, and none that's sound may be called wrong. |
+| test/ways_in.py | Go runs handlers that get at the machine or its stack in about 170 ways, alone and one inside another. None that's faulty may pass, and none that's sound may be called wrong. |
 | test/large.py | It audits 5,000 instructions, which takes about two seconds. |
