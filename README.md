@@ -100,5 +100,5 @@ Only tested: reading the table and the Go source; finding the handlers, the uses
 | Script | What it checks |
 |-|-|
 | test/against_go.py | Go runs 2,200 random handlers down their paths, in ten engines that between them have every kind of height, dispatch, operand and error. The audit has to miss nothing, and report nothing false. |
-| test/ways_in.py | Go runs handlers that get at the machine or its stack in about 170 ways, alone and one inside another. None that's faulty may pass, and none that's sound may be called wrong. |
+| test/ways_in.py | Go runs handlers that get at the machine or its stack in about 160 ways, alone and one inside another. None that's faulty may pass, and none that's sound may be called wrong. |
 | test/large.py | It audits 5,000 instructions, which takes about two seconds. |
