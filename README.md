@@ -102,3 +102,4 @@ Only tested: reading the table and the Go source; finding the handlers, the uses
 | test/against_go.py | Go runs 2,200 random handlers down their paths, in ten engines that between them have every kind of height, dispatch, operand and error. The audit has to miss nothing, and report nothing false. |
 | test/ways_in.py | Go runs handlers that get at the machine or its stack in about 160 ways, alone and one inside another. None that's faulty may pass, and none that's sound may be called wrong. |
 | test/large.py | It audits 5,000 instructions, which takes about two seconds. |
+| test/many_paths.py | A statement with a billion paths gets a report in good time, and a fault after it isn't passed. |

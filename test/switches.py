@@ -1,0 +1,21 @@
+"""A helper for the scripts that audit a dispatch switch, without running it."""
+import os
+import subprocess
+
+PRELUDE = """package vm
+type VM struct { stack []int; code []int; pc int }
+func (vm *VM) push(v int) { vm.stack = append(vm.stack, v) }
+func (vm *VM) pop() int { v := vm.stack[len(vm.stack)-1]; vm.stack = vm.stack[:len(vm.stack)-1]; return v }
+"""
+
+
+def audit(bodies, promises, helpers="", seconds=None):
+    constants = "".join(f"const Op{op} = {op}\n" for op in range(len(bodies)))
+    clauses = "".join(f"case Op{op}:\n{body}\n" for op, body in enumerate(bodies))
+    with open("vm.go", "w") as file:
+        file.write(f"{PRELUDE}{constants}func (vm *VM) step(op, n int) {{ switch op {{\n{clauses}}} }}\n{helpers}")
+    with open("ops.table", "w") as file:
+        file.write(f"stack VM.stack\ndispatch VM.step\noperand parameter 0..{2**32 - 1}\n")
+        file.writelines(f"Op{op}(n): {promise}\n" for op, promise in enumerate(promises))
+    run = subprocess.run([os.environ["PROGRAM"], "ops.table", "vm.go"], stdout=subprocess.PIPE, text=True, timeout=seconds)
+    return run.returncode, run.stdout.splitlines()
