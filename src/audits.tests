@@ -45,3 +45,34 @@ pub fn findings(promise: Str, body: Str, helpers: Str = "") -> Text {
     lines.join("\n").replace("vm.go:", "").replace(" Op:", "")
   }
 }
+
+const small_machine = """
+  package vm
+
+  const (
+  \tOpNop = iota
+  \tOpPop
+  \tOpOne
+  )
+
+  type VM struct \{
+  \tstack []int
+  \tcode  []byte
+  \tskip  [256]bool
+  \tdebug bool
+  \tstop  bool
+  }
+
+  func (vm *VM) push(v int) \{ vm.stack = append(vm.stack, v) }
+  func (vm *VM) pop()       \{ vm.stack = vm.stack[:len(vm.stack)-1] }
+  """
+
+// Audits an engine of three instructions. `run` is its dispatch function's body, from line 21.
+pub fn small_report(run: Str, helpers: Str = "", more_rows: Str = "") -> Text {
+  report_on(
+    "stack VM.stack\ndispatch VM.Run\nOpNop: 0 -> 0\nOpPop: 1 -> 0\nOpOne: 0 -> 1\n{more_rows}",
+    "{small_machine}\n\nfunc (vm *VM) Run() \{\n{run}\n}\n{helpers}",
+  )
+}
+
+pub const all_right = "3 instructions: 3 right\n"

@@ -1,5 +1,5 @@
 // Tests which exits are excused.
-import ./audits { findings, report_on }
+import ./audits { all_right, findings, report_on, small_report }
 
 const helpers = `
   type Thrown struct{}
@@ -171,4 +171,20 @@ test "a variable that hides a declared error isn't that error" {
   body = `fail := func() {}; if vm.pc > 0 { fail(); return nil }; vm.pop()`
   expect findings("1 -> 0\nerror call fail", body, `func fail() { panic("no") }`)
     .contains(missed_pop)
+}
+
+test "a panic that a helper recovers isn't an exit" {
+  run = `
+    for _, op := range vm.code {
+      switch op {
+      case OpNop:
+      case OpPop:
+        safe()
+        vm.pop()
+      case OpOne:
+        vm.push(1)
+      }
+    }
+    `
+  expect small_report(run, `func safe() { defer func() { recover() }(); panic("x") }`) == all_right
 }
