@@ -188,3 +188,44 @@ test "a panic that a helper recovers isn't an exit" {
     `
   expect small_report(run, `func safe() { defer func() { recover() }(); panic("x") }`) == all_right
 }
+
+test "a helper's panic is passed only if it's recovered, and is wrong only if it isn't" {
+  // Where it takes more than a plain reading to tell, the verdict is unchecked.
+  (body, verdict) = each(
+    (`defer func() { recover() }(); panic("x")`, "right"),
+    (`defer func() { _ = recover() }(); stop()`, "right"),
+    (`defer func() { if r := recover(); r != nil { value.Log(r) } }(); stop()`, "right"),
+    (`defer func() { value.Unlock(); if recover() == nil { return } }(); stop()`, "right"),
+    (`value.Lock(); defer value.Unlock(); if on { return }; defer ignore(); stop()`, "right"),
+    ("defer ignore(); value.Each(stop)", "right"),
+    ("defer value.Unlock(); select \{ default: stop() }", "wrong"),
+    (`func() { defer ignore() }(); stop()`, "wrong"),
+    ("stop(); defer ignore()", "unchecked"),
+    (`if on { defer ignore() }; stop()`, "unchecked"),
+    (`if on { goto late }; defer ignore(); late: stop()`, "unchecked"),
+    (`defer func() { if on { recover() } }(); stop()`, "unchecked"),
+    (`defer func() { if on { return }; recover() }(); stop()`, "unchecked"),
+    (`defer func() { _ = on && recover() != nil }(); stop()`, "unchecked"),
+    (`defer func() { panic(recover()) }(); stop()`, "unchecked"),
+    (`defer func() { ignore() }(); stop()`, "unchecked"),
+    ("defer recover(); stop()", "unchecked"),
+    ("defer hook(0); stop()", "unchecked"),
+    ("defer stop(); defer ignore()", "unchecked"),
+    ("go ignore(); stop()", "unchecked"),
+    ("defer ignore(); go stop()", "unchecked"),
+  )
+  call = each("helper()", "again(3)", "value.Each(helper)")
+  declared = """
+    var on bool
+    var hook = func(int) \{ recover() }
+    func ignore() \{ recover() }
+    func stop() \{ panic("no") }
+    func again(n int) \{ if n > 0 \{ again(n - 1) }; helper() }
+    func helper() \{ {body} }
+    """
+  found = findings("1 -> 0", "{call}; vm.pop()", declared)
+  expect found.contains("wrong") == (verdict == "wrong") and found.contains(verdict)
+
+  // Recovered or not, it does no harm once the instruction has done its work.
+  expect findings("1 -> 0", "vm.pop(); {call}", declared) == "right"
+}
