@@ -19,6 +19,7 @@
 
 ## Other rules
 - An exit that isn't excused is compared with the table like any other. That includes a call of `panic`, and a `continue` or a `break` of the dispatch loop. Code before and after that loop belongs to no instruction.
+- A helper's panic is no exit if the helper always defers a function that always calls `recover` itself, does so before anything that may panic, and defers nothing that may panic.
 - An error counts as not nil if it was tested, was just made by `errors.New`, `fmt.Errorf`, `new` or a literal, or is a constant or a global that starts that way and never changes. An error from another package, such as `io.EOF`, has to be tested or wrapped.
 - Of a dispatch function's switches, the one that names the most instructions is used. Its `default` handles no instruction, and nor does a registry's `nil`. An instruction that's registered twice has both handlers audited.
 - With `operand field`, the instruction that's being run is the variable that the switch's opcode comes from, or the one that's passed to a function which runs a single instruction. After a store that may reach it, its opcode or its operand is unknown, except in a plain copy. A function that may make such a store counts as using the stack.

@@ -57,7 +57,8 @@ A formula is a whole multiple of the operand plus a whole number. A loop is coun
 Anything else that may affect the stack is **unchecked**:
 - other loops, recursion, `goto` and `select`
 - a closure or a deferred call that uses the stack
-- a handler that may recover from a panic
+- a handler that may recover from a panic, or a helper that may and that uses the stack
+- a panic that a helper may or may not recover, if that exit would disagree with the table
 - a registry whose entries may be replaced, as by `handlers[op] = f`. If that code only fills in the unused entries, vouch for its function, as in `assume fillGaps: 0 -> 0`
 - an index that isn't measured from the top
 - a slice of the stack, or a pointer to it or its height, that's kept in a field, a global, a list or an interface, or that was made before the instruction began
@@ -85,7 +86,7 @@ The audit follows each path through a handler, and records how it ends, each *di
 
 Proved, for every input:
 - Every instruction in the table gets a verdict, which says whether a handler was found for it. Each handler that was found for it is followed.
-- Every wrong height, dig and gap in the record is in the verdict, for each operand that it can happen with, in any round of a loop. A wrong height or a dig is only called unchecked if its path is marked as testing a loop's counter. If there are no digs or gaps, and each path ends at the promised height by a formula with no loop's counter in it, there are no findings.
+- Every wrong height, dig and gap in the record is in the verdict, for each operand that it can happen with, in any round of a loop. A wrong height or a dig is only called unchecked if its path is marked as one that may not exist: it tests a loop's counter, or ends in a panic that may be recovered. If there are no digs or gaps, and each path ends at the promised height by a formula with no loop's counter in it, there are no findings.
 - The exit code of an audit is 0 just when every instruction has a handler with no findings, and every handler that was found is in the table. It's 1 just when a verdict has a wrong height or a dig, or a handler is missing or not in the table. Otherwise it's 3.
 
 These steps of following a path are proved too, for the values that they're given:

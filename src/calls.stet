@@ -38,9 +38,7 @@ fn Walker.call(
     return @skip(id, "is recursive, and uses the stack", site, path)
   }
 
-  if body.deferred.any(deferred => engine.may_recover(deferred)) {
-    return @skip(id, recovers, site, path)
-  }
+  if engine.defers_recovery(body) { return @skip(id, recovers, site, path) }
 
   var start = Path { ..path, variables: [], trail: [] }
   for at, argument in arguments.first_items(body.parameters.size) {
@@ -142,7 +140,14 @@ fn Walker.skip(
   }
 
   claim if @engine.may_panic(id) and not @engine.uses_stack(id) {
-    @record.exits.last() is some(exit) and exit.way is :panicked and exit.path == old path
+    @record.exits.last() is some(exit)
+      and exit.way is :panicked
+      and exit.path
+        == if @engine.may_panic_unguarded(id) {
+          old path
+        } else {
+          (old path).doubted(site, :recovery)
+        }
   }
 
   if not @engine.uses_stack(id) { return @pass_over(id, site, path) }
@@ -151,7 +156,11 @@ fn Walker.skip(
 }
 
 fn Walker.pass_over(edit self, id: FunctionId, site: Site, take path: Path) -> List<Outcome> {
-  if @engine.may_panic(id) { @leave(:panicked, site, path) }
+  if @engine.may_panic(id) {
+    is_unguarded = @engine.may_panic_unguarded(id)
+    @leave(:panicked, site, if is_unguarded { path } else { path.doubted(site, :recovery) })
+  }
+
   [Outcome { path }]
 }
 

@@ -68,17 +68,12 @@ fn Walker.decide_simple(edit self, id: ExprId, take path: Path) -> Branches {
     }
 
     is_choice = yes.any(a => no.any(b => a.intersect(b) is not none))
-    is_doubtful = outcome.values is [a, b] and tests_counter(a, b)
+    doubt: Doubt? = if outcome.values is [a, b] and tests_counter(a, b) { :counter } else { none }
     for (truth, spans) in [(true, yes), (false, no)] {
       for span in spans {
         var branch = outcome.path.within(span)
         if is_choice {
-          branch.trail.push_unique(Choice {
-            site: expr.site,
-            outcome: truth,
-            tests_counter: is_doubtful,
-          })
-
+          branch.trail.push_unique(Choice { site: expr.site, outcome: truth, doubt })
           @learn(expr.form, truth, edit branch)
         }
 

@@ -3,6 +3,7 @@ import ./graph
 import ./handlers { Handler }
 import ./linear { Linear }
 import ./promises { Assumption, Effect, GoName, Table, TableError }
+import ./recovery
 import ./syntax { Body, Function, FunctionId, Program, Site }
 
 pub type Engine {
@@ -14,6 +15,7 @@ pub type Engine {
   views: Set<Int> = Set(),
   stack_users: Set<Int> = Set(),
   panickers: Set<Int> = Set(),
+  unguarded_panickers: Set<Int> = Set(),
   recoverers: Set<Int> = Set(),
 }
 
@@ -74,12 +76,27 @@ pub fn Engine.new(take program: Program, take promises: Table) -> Engine {
   var engine = Engine { program, promises, handlers: found, assumed, opcode_field }
   engine.views = engine.find_views()
   direct_users = engine.functions_where((id, function) => engine.uses_stack_itself(id, function))
-  panics = engine.functions_where((id, _) => engine.is_panic(id) and not engine.is_error_call(id))
   recovers = engine.functions_where((_, function) => function.name == "recover")
   engine.stack_users = engine.leading_to(direct_users)
-  engine.panickers = engine.leading_to(panics)
   engine.recoverers = engine.leading_to(recovers)
+  (panickers, unguarded) = engine.find_panickers()
+  engine.panickers = panickers
+  engine.unguarded_panickers = unguarded
   engine
+}
+
+// Returns the functions that a panic may get out of, and those where nothing may even recover it.
+fn Engine.find_panickers(self) -> (Set<Int>, Set<Int>) {
+  panics = @functions_where((id, _) => @is_panic(id) and not @is_error_call(id))
+  sources = @leading_to(panics)
+  safe = @functions_where(
+    (_, function) => function.body is some(body)
+      and recovery.stops_panics(@program, body, callee => sources.has(Int(callee)))
+  )
+
+  guarded =
+    @functions_where((_, function) => function.body is some(body) and @defers_recovery(body))
+  (@leading_to(panics, Set.of(safe)), @leading_to(panics, Set.of(guarded)))
 }
 
 // `parameter` is the position of the argument that the effect's formulas are about.
@@ -139,22 +156,33 @@ pub fn Engine.is_declared(self, function: FunctionId) -> Bool {
   @assumed.has(function) or @is_error_call(function) or @is_fetch(function)
 }
 
-pub fn Engine.is_panic(self, id: FunctionId) -> Bool {
-  function = @program.function(id)
-  function.name == "panic" and function.body is none
-}
+pub fn Engine.is_panic(self, id: FunctionId) -> Bool { @program.function(id).is_builtin("panic") }
 
-// Says whether a function may lead to a call of `panic` that the table doesn't excuse.
+// Says whether a call of `panic` that the table doesn't excuse may get out of a function.
 pub fn Engine.may_panic(self, function: FunctionId) -> Bool { @panickers.has(Int(function)) }
+
+// Says whether it may do so with no function on the way that may recover.
+pub fn Engine.may_panic_unguarded(self, function: FunctionId) -> Bool {
+  @unguarded_panickers.has(Int(function))
+}
 
 pub fn Engine.may_recover(self, function: FunctionId) -> Bool { @recoverers.has(Int(function)) }
 
-// Returns the wanted functions, and all that may lead to one through code that the audit reads.
-fn Engine.leading_to(self, wanted: [Int]) -> Set<Int> {
+pub fn Engine.defers_recovery(self, body: Body) -> Bool {
+  body.deferred.any(deferred => @may_recover(deferred))
+}
+
+// Returns the wanted functions, and all that may lead to one through code that the audit reads,
+// other than that of `barriers`.
+fn Engine.leading_to(self, wanted: [Int], barriers: Set<Int> = Set()) -> Set<Int> {
   claim every id in wanted { result.has(id) }
   claim every caller, function in @program.functions {
     every callee in function.callees {
-      if result.has(Int(callee)) and not @is_declared(FunctionId(caller)) { result.has(caller) }
+      if result.has(Int(callee))
+          and not @is_declared(FunctionId(caller))
+          and not barriers.has(caller) {
+        result.has(caller)
+      }
     }
   }
 
@@ -162,11 +190,13 @@ fn Engine.leading_to(self, wanted: [Int]) -> Set<Int> {
   for id, function in @program.functions {
     invariant every caller in 0..id {
       every callee in @program.functions[caller].callees {
-        @is_declared(FunctionId(caller)) or graph.has_edge(callers, Int(callee), caller)
+        @is_declared(FunctionId(caller))
+          or barriers.has(caller)
+          or graph.has_edge(callers, Int(callee), caller)
       }
     }
 
-    if @is_declared(FunctionId(id)) { continue }
+    if @is_declared(FunctionId(id)) or barriers.has(id) { continue }
     graph.add_edges(edit callers, function.callees.map(callee => Int(callee)), id)
   }
 

@@ -84,7 +84,7 @@ fn Trial.doubts(self, site: Site, operands: Span) -> List<Choice> {
 
   if unsure.is_empty() { return [] }
   blamed = @ends.flat_map(end => end.doubts()).first()
-  [blamed else Choice { site, outcome: true, tests_counter: true }]
+  [blamed else Choice { site, outcome: true, doubt: :counter }]
 }
 
 fn Walker.keep_rounds(edit self, take found: Record, doubts: [Choice]) {

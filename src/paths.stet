@@ -66,9 +66,15 @@ pub fn Value.stored_in(self, variable: Variable) -> Value {
   }
 }
 
-// A condition that could have gone either way, and the way that it went. One that tests a loop's
-// counter really goes each way only in certain rounds, so the path may not exist.
-pub data Choice { site: Site, outcome: Bool, tests_counter: Bool = false }
+// A condition that could have gone either way, and the way that it went.
+pub data Choice { site: Site, outcome: Bool, doubt: Doubt? = none }
+
+// Why a path may not exist. A test of a loop's counter, for one, really goes each way only in
+// certain rounds. `reason` continues a sentence that begins with the choice's code.
+pub table Doubt | reason: Str {
+  counter       | "depends on a loop's counter, so the loop can't be counted"
+  recovery      | "may panic, and may not recover"
+}
 
 pub data Path {
   cases: Cases,
@@ -87,7 +93,11 @@ pub fn Path.value_of(self, variable: VariableId) -> Value {
   value
 }
 
-pub fn Path.doubts(self) -> List<Choice> { @trail.filter(choice => choice.tests_counter) }
+pub fn Path.doubts(self) -> List<Choice> { @trail.filter(choice => choice.doubt is not none) }
+
+pub fn Path.doubted(self, site: Site, doubt: Doubt) -> Path {
+  Path { ..self, trail: @trail + [Choice { site, outcome: true, doubt }] }
+}
 
 pub fn Path.has_value(self, variable: VariableId, expected: Value) -> Bool {
   match (@value_of(variable), expected) {

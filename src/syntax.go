@@ -856,7 +856,8 @@ func (f *functionTranslator) postponed(s ast.Stmt, e *ast.CallExpr) Int {
 	function, parts := f.callee(e.Fun, e.Args)
 	add(&f.body.Deferred, function)
 	parts = append(append(parts, f.exprs(e.Args...)...), f.emit(s, FormFunction{function}))
-	return f.block(s, f.emitStatement(s, ActionEvaluate{f.other(s, parts...)}), f.emitStatement(s, ActionPostpone{function}))
+	_, isDeferred := s.(*ast.DeferStmt)
+	return f.block(s, f.emitStatement(s, ActionEvaluate{f.other(s, parts...)}), f.emitStatement(s, ActionPostpone{function, isDeferred}))
 }
 
 func (f *functionTranslator) declaration(s *ast.DeclStmt) Int {

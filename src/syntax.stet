@@ -35,6 +35,38 @@ pub fn Program.variable(self, id: VariableId) -> read Variable { @variables[Int(
 pub fn Program.expr(self, id: ExprId) -> read Expr { @exprs[Int(id)] }
 pub fn Program.statement(self, id: StatementId) -> read Statement { @statements[Int(id)] }
 
+// Returns a statement and all those inside it.
+pub fn Program.statements_in(self, id: StatementId) -> List<StatementId> {
+  var found = Set<StatementId>(), pending: List<StatementId> = [id]
+  while pending.pop() is some(next) {
+    if found.has(next) { continue }
+    found.add(next)
+    pending.append(@statement(next).action.parts())
+  }
+
+  found.keys()
+}
+
+// Returns all the expressions in a statement, at any depth.
+pub fn Program.exprs_in(self, id: StatementId) -> List<ExprId> {
+  var found = List<ExprId>()
+  var pending = @statements_in(id).flat_map(inner => @statement(inner).action.exprs())
+  while pending.pop() is some(next) {
+    found.push(next)
+    pending.append(@expr(next).form.parts())
+  }
+
+  found
+}
+
+// Returns the functions that a statement calls or mentions.
+pub fn Program.calls_in(self, id: StatementId) -> List<FunctionId> {
+  @exprs_in(id).filter_map(inner => match @expr(inner).form {
+    :call(callee, _) | :function(callee) => some(callee)
+    else => none
+  })
+}
+
 // Anything that can be called. It has no body if it's in another package, or if it stands for a
 // call through an interface or a function value. The callees of that are all the functions that it
 // may be.
@@ -48,6 +80,8 @@ pub data Function {
   callees: List<FunctionId>,   // The functions that it calls or mentions.
   exported_types: List<Text>,  // The types of the arguments that it passes to code that isn't here.
 }
+
+pub fn Function.is_builtin(self, name: Str) -> Bool { @name == name and @body is none }
 
 // A method's first parameter is its receiver. Every path through `block` ends in a `return`.
 pub data Body {
@@ -154,18 +188,31 @@ pub type Action =
   | next_round(Target)  // This is `continue`.
   | leave(Target)       // This is `break`.
   | go_to(label: Text)
-  | postpone(FunctionId)  // This is `defer` or `go`, once its arguments have been evaluated.
+  // This is `defer` or `go`, once its arguments have been evaluated.
+  | postpone(function: FunctionId, is_deferred: Bool)
   | finish(results: List<ExprId>)
 
 // Returns the statements that are directly inside this one.
 pub fn Action.parts(self) -> List<StatementId> {
   match self {
     :evaluate(_) | :assign(_, _) | :next_round(_) | :leave(_) | :go_to(_) => []
-    :postpone(_) | :finish(_) => []
+    :postpone(_, _) | :finish(_) => []
     :block(steps) => steps
     :branch(_, then, otherwise) => [then, otherwise]
     :switch(switch) => switch.clauses.map(clause => clause.body) + [switch.otherwise]
     :repeat(cycle) => [cycle.body, cycle.post]
+  }
+}
+
+// Returns the expressions that are directly inside this statement.
+pub fn Action.exprs(self) -> List<ExprId> {
+  match self {
+    :block(_) | :next_round(_) | :leave(_) | :go_to(_) | :postpone(_, _) => []
+    :evaluate(expr) | :branch(expr, _, _) => [expr]
+    :assign(targets, values) => targets + values
+    :switch(switch) => switch.clauses.flat_map(clause => clause.tests)
+    :repeat(cycle) => [cycle.condition]
+    :finish(results) => results
   }
 }
 

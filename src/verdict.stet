@@ -29,9 +29,9 @@ spec fn reports(findings: [Finding], kind: Kind, n: Whole) -> Bool {
   any finding in findings { finding.says(kind, n) }
 }
 
-// A fault is only let off as unchecked if a test of a loop's counter may rule its path out.
+// A fault is only let off as unchecked if there's a doubt that its path exists.
 spec fn Kind.on(self, trail: [Choice]) -> Kind {
-  if any choice in trail { choice.tests_counter } { :unchecked } else { self }
+  if any choice in trail { choice.doubt is not none } { :unchecked } else { self }
 }
 
 // Says whether this run, along the exit's path, ends at another height than the table promises.
@@ -292,12 +292,9 @@ fn doubt(finding: Finding) -> Finding {
     }
   }
 
-  choice = finding.trail.first_where(each => each.tests_counter) else return finding
-  Finding {
-    problem: :unchecked("depends on a loop's counter, so the loop can't be counted"),
-    site: choice.site,
-    operands: finding.operands,
-  }
+  choice = finding.trail.first_where(each => each.doubt is not none) else return finding
+  why = choice.doubt else panic("that choice has a doubt")
+  Finding { problem: :unchecked(why.reason), site: choice.site, operands: finding.operands }
 }
 
 fn wrong_heights(exit: Exit, effect: Effect) -> List<Finding> {

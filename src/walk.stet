@@ -7,7 +7,9 @@ import ./errors
 import ./formula { Case, Cases, Formula, base, constant, counter, number, operand }
 import ./handlers { ClauseCode, Handler }
 import ./linear { Linear, Span, Whole, whole }
-import ./paths { Choice, Outcome, Path, Rewrites, Running, Value, blur, merge, tests_counter }
+import ./paths {
+  Choice, Doubt, Outcome, Path, Rewrites, Running, Value, blur, merge, tests_counter,
+}
 import ./promises { Instruction }
 import ./syntax {
   Body, Comparison, Expr, ExprId, Form, FunctionId, Loop, Operator, Program, Site, StatementId,
@@ -128,7 +130,7 @@ fn Walker.run(edit self, id: StatementId, take path: Path) -> List<Path> {
         @give_up(statement.site, path, "is a jump that the audit doesn't follow")
       }
     }
-    :postpone(function) => if path.is_dispatched and engine.may_recover(function) {
+    :postpone(function, _) => if path.is_dispatched and engine.may_recover(function) {
       @give_up(statement.site, path, recovers)
     } else {
       after = [path]
