@@ -66,6 +66,8 @@ Anything else that may affect the stack is **unchecked**:
 - a way around the dispatch switch that changes the height
 - code that can't be read, and is given the machine, the whole stack, or a function or a value whose exported methods use the stack
 
+Statements, expressions and calls can be nested 1,000 deep. Past that depth a handler may be unchecked, or its file refused with exit code 2.
+
 A condition on the operand is solved exactly. Any other is taken both ways, so a report may name a path that the engine's data never takes.
 
 It takes these on trust:
@@ -103,4 +105,5 @@ Only tested: reading the table and the Go source; finding the handlers, the uses
 | test/against_go.py | Go runs 2,200 random handlers down their paths, in ten engines that between them have every kind of height, dispatch, operand and error. The audit has to miss nothing, and report nothing false. |
 | test/ways_in.py | Go runs handlers that get at the machine or its stack in about 160 ways, alone and one inside another. None that's faulty may pass, and none that's sound may be called wrong. |
 | test/large.py | It audits 5,000 instructions, which takes about two seconds. |
+| test/deep.py | Code that's nested in any of 15 ways, up to 40,000 deep, gets its answer within ten seconds, and a fault in it isn't passed. |
 | test/many_paths.py | A statement with a billion paths gets a report in good time, and a fault after it isn't passed. |

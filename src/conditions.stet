@@ -4,9 +4,10 @@ part of walk
 type Branches { yes: List<Path> = [], no: List<Path> = [] }
 
 fn Walker.decide(edit self, id: ExprId, take path: Path) -> Branches {
+  if not @descend() { return Branches {} }
+
   engine = @engine
-  expr = engine.program.expr(id)
-  match expr.form {
+  branches = match engine.program.expr(id).form {
     :negation(inner) => {
       Branches { yes, no } = @decide(inner, path)
       Branches { yes: no, no: yes }
@@ -23,6 +24,9 @@ fn Walker.decide(edit self, id: ExprId, take path: Path) -> Branches {
     }
     else => @decide_simple(id, path)
   }
+
+  @ascend()
+  branches
 }
 
 fn Walker.decide_all(edit self, id: ExprId, take paths: List<Path>) -> Branches {

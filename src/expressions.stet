@@ -15,6 +15,8 @@ fn Walker.evaluate(edit self, id: ExprId, take path: Path) -> List<Outcome> {
     return []
   }
 
+  if not @descend() { return [] }
+
   var outcomes = List<Outcome>()
   takes_stack = expr.form is :call(function, _) and engine.is_declared(function)
   for parts in take @evaluate_all(expr.form.parts(), path, takes_stack: takes_stack) {
@@ -25,6 +27,7 @@ fn Walker.evaluate(edit self, id: ExprId, take path: Path) -> List<Outcome> {
     }
   }
 
+  @ascend()
   outcomes
 }
 

@@ -182,13 +182,16 @@ fn join(a: Path, b: Path) -> Path? {
 
 // If the two differ just in the outcome of one choice, then that choice made no difference.
 fn either_trail(a: [Choice], b: [Choice]) -> List<Choice> {
-  shared = a.filter(choice => b.has(choice))
-  if a.size == b.size == shared.size + 1
-      and a.all(choice => b.any(other => other.site == choice.site)) {
-    return shared
+  if a.size != b.size {
+    return if b.size < a.size { b } else { a }
   }
 
-  if b.size < a.size { b } else { a }
+  // In deeply nested code, the two have a long start in common.
+  var same = 0
+  while same < a.size and a[same] == b[same] { same += 1 }
+
+  [odd] = a[same..].filter(choice => not b.has(choice)) else return a
+  if b.any(other => other.site == odd.site) { a.filter(choice => choice != odd) } else { a }
 }
 
 // Forgets each variable that differs between paths of the same height, so that they can be merged.

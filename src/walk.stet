@@ -46,12 +46,16 @@ pub type Walker {
   pin: Pin? = none,
   inherited: List<VariableId> = [],  // The variables that were set before the instruction began.
   effort: Size = 0,  // How many more steps may be taken. At 0, the record is incomplete.
+  depth: Size = 0,  // How many statements, expressions and calls are open.
 }
 
 // Loops inside loops are followed several times over at each level, so some code would take years.
 // A helper that can't use the stack is only followed for its results, which seldom matter.
 const max_handler_effort = 200_000
 const max_bystander_effort = 1_000
+
+// Much more would overflow the audit's own stack. A level of Go source may take several of these.
+const max_depth = 8_000
 
 pub fn Walker.new(engine: Engine) -> Walker { Walker { engine } }
 
@@ -66,6 +70,20 @@ fn Walker.take_step(edit self) -> Bool {
   @effort -= 1
   true
 }
+
+// Returns false, and uses up the effort, if the code is too deep to go into. Otherwise the caller
+// has to `ascend` again.
+fn Walker.descend(edit self) -> Bool {
+  if @depth == max_depth {
+    @effort = 0
+    return false
+  }
+
+  @depth += 1
+  true
+}
+
+fn Walker.ascend(edit self) { @depth -= 1 }
 
 fn Walker.give_up_if_spent(edit self, site: Site, start: Path) {
   if @effort > 0 { return }
@@ -96,7 +114,7 @@ fn paths_of(take outcomes: List<Outcome>) -> List<Path> {
 
 // Returns the paths that go on to the next statement.
 fn Walker.run(edit self, id: StatementId, take path: Path) -> List<Path> {
-  if not @take_step() { return [] }
+  if not @take_step() or not @descend() { return [] }
 
   engine = @engine
   statement = engine.program.statement(id)
@@ -140,6 +158,7 @@ fn Walker.run(edit self, id: StatementId, take path: Path) -> List<Path> {
     }
   }
 
+  @ascend()
   for edit each in after {
     @decode(id, edit each)
     each.forget_after(engine.program, id)

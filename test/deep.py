@@ -43,12 +43,12 @@ SHAPES = {
 }
 PUSHED = "\nfunc (vm *VM) pushed() int { vm.push(0); return 0 }"
 for name, shape in SHAPES.items():
-    for depth in (1000, 2400, 4900, 9900, 40_000):
+    for depth in (1000, 1900, 2900, 5900, 40_000):
         body, functions = shape(depth)
         code, lines = audit([body], ["0 -> 0"], functions + PUSHED, seconds=10)
         assert code in ((1,) if depth == 1000 else (1, 2, 3)), (name, depth, code)
 
 # Loops inside loops are too much work long before that.
-for depth in (1000, 4900, 40_000):
+for depth in (1000, 2900, 40_000):
     code, lines = audit([nest("for vm.pc > 0 {", "}")(depth)[0]], ["0 -> 0"], seconds=10)
     assert code in (2, 3), (depth, code)

@@ -53,6 +53,9 @@ func Load(sources []Source) (*Package, error) {
 		if err != nil {
 			return nil, err
 		}
+		if deep := tooDeep(file); deep != nil {
+			return nil, fmt.Errorf("%s: the code is nested too deeply", p.fileSet.PositionFor(deep.Pos(), false))
+		}
 		if len(p.Files) > 0 && file.Name.Name != p.Files[0].Name.Name {
 			return nil, fmt.Errorf("%s is in package %s, not %s", source.Name, file.Name, p.Files[0].Name)
 		}
@@ -75,6 +78,27 @@ func Load(sources []Source) (*Package, error) {
 	p.findSentinels()
 	p.findPlainFlags()
 	return p, err
+}
+
+// go/types takes time by the square of the depth.
+const maxDepth = 6_000
+
+// Returns a node that's inside more than maxDepth others, or nil.
+func tooDeep(file *ast.File) (found ast.Node) {
+	depth := 0
+	ast.Inspect(file, func(node ast.Node) bool {
+		switch {
+		case node == nil:
+			depth--
+		case depth > maxDepth:
+			found = node
+			return false
+		default:
+			depth++
+		}
+		return true
+	})
+	return found
 }
 
 // Valid code has type errors when its imports are missing, so most are ignored. But if a name is
