@@ -32,3 +32,81 @@ test "a verifier's switch is left alone" {
   both = "if vm.debug \{ {interpreter(sound)}; return }; {interpreter(sound)}"
   expect small_report("{interpreter(verifying)}; {both}") == all_right
 }
+
+const forgetful = `case OpNop, OpPop: ; case OpOne: vm.push(1)`
+const pop_is_wrong = "3 instructions: 2 right, 1 wrong\n"
+
+test "a fault in either of two interpreters is found, wherever they and a verifier are" {
+  layout = each(
+    `if vm.debug { for _, op := range vm.code { A }; return }; for _, op := range vm.code { B }`,
+    `vm.push(0); for _, op := range vm.code { A }; vm.pop(); for _, op := range vm.code { B }`,
+    `for { for _, op := range vm.code { A }; vm.push(0); for _, op := range vm.code { B } }`,
+    `for { for _, op := range vm.code { A }; op := vm.code[0]; B }`,
+    `for { op := vm.code[0]; A; for _, op := range vm.code { B } }`,
+    `vm.push(0); if vm.debug { op := vm.code[0]; A; return }; for _, op := range vm.code { B }`,
+    `op := vm.code[0]; A; for _, op := range vm.code { B }; vm.pop()`,
+    `slow := func(vm *VM) { for _, op := range vm.code { A } }; slow(vm); for _, op := range vm.code { B }`,
+  )
+  (a, b) = each(
+    (sound, sound),
+    (sound, forgetful),
+    (forgetful, sound),
+    (forgetful, forgetful),
+    (sound, "case OpOne: vm.push(1)"),
+    ("case OpPop: vm.pop()", "case OpNop: ; case OpOne: vm.push(1)"),
+    ("case OpPop: vm.pop(); vm.push(1)", sound),
+  )
+  (first, last) = each(("", ""), (interpreter(verifying), ""), ("", interpreter(verifying)))
+  run = layout.replace("A", "switch op \{ {a} }").replace("B", "switch op \{ {b} }")
+  is_faulty = [a, b].any(clauses => clauses == forgetful or clauses.contains("pop(); vm.push"))
+  expect small_report("{first}; {run}; {last}")
+    .ends_with(if is_faulty { pop_is_wrong } else { all_right })
+}
+
+test "another loop is audited just when its switch may use the stack, or its round may change it" {
+  (round, verdicts) = each(
+    (`switch op { case OpPop: println(len(vm.stack)) }`, pop_is_wrong),
+    (
+      `grows := false; switch op { case OpPop: ; case OpOne: grows = true }; if grows { vm.push(1) }`,
+      pop_is_wrong,
+    ),
+    (`switch op { case OpPop: depth-- }; if depth > cap(vm.stack) { return }`, all_right),
+    (`switch op { case OpPop: depth -= vm.read() + vm.stop.Arg }`, all_right),
+    (`switch op { case OpUnlisted: vm.pop() }`, all_right),
+  )
+  run = "depth := 0; for _, op := range vm.code \{ {round} }; {interpreter(sound)}"
+  helpers = `type Instr struct{ Arg int }; func (vm *VM) read() int { return 0 }`
+  operand = each("", "operand call VM.read 0..9", "operand field Instr.Arg 0..9")
+  expect small_report(run, helpers, operand).ends_with(verdicts)
+}
+
+test "a verifier's case doesn't stand in for a handler" {
+  run = "{interpreter("case OpPop: vm.pop(); case OpOne: vm.push(1)")}; {interpreter(verifying)}"
+  expect small_report(run).ends_with("2 right, 1 without a handler\n")
+}
+
+test "a switch inside the audited round is only followed as part of it" {
+  round = each(
+    `switch op { case OpNop: ; case OpPop, OpOne: switch op { case OpPop: vm.pop(); default: vm.push(1) } }`,
+    `switch op { case OpNop, OpPop: ; case OpOne: vm.push(1) }; switch op { case OpPop: vm.pop() }`,
+    `switch op { case OpNop, OpPop, OpOne: }; for range 1 { switch op { case OpPop: vm.pop(); case OpOne: vm.push(1) } }`,
+  )
+  expect small_report("for _, op := range vm.code \{ {round} }") == all_right
+}
+
+test "an instruction needs no case in a loop for its shortcut there to count" {
+  round = `if op == OpPop { continue }; switch op { case OpOne: vm.push(1) }`
+  run = "for _, op := range vm.code \{ {round} }; {interpreter(sound)}"
+  expect small_report(run).ends_with(pop_is_wrong)
+}
+
+test "a loop that runs instructions with no switch on them leaves those unchecked" {
+  round = each(
+    `if op == OpPop { println("pop") } else if op == OpOne { vm.push(1) }`,
+    `switch { case op == OpPop: ; case op == OpOne: vm.push(1) }`,
+  )
+  expect small_report("for _, op := range vm.code \{ {round} }; {interpreter(sound)}")
+    .ends_with("1 right, 2 unchecked\n")
+  expect small_report("for \{ if vm.code[0] == OpPop \{ vm.push(1) }; {interpreter(sound)} }")
+    == all_right
+}
