@@ -4,7 +4,6 @@
 - **Is every loop that can't be counted unchecked?** Here a loop needs no count if each of its rounds leaves the stack as high as it found it, as a walk up a prototype chain does. Every other such loop is unchecked.
 - **May a handler take less than it promises?** Here it may, if its final height is right. A handler for `2 -> 1` that only pops once agrees.
 - **Whose is an exit before the dispatch switch?** If it changes the height and isn't an error, every instruction is unchecked. Otherwise it belongs to an instruction if its path found something equal to that opcode, as `op == OpPop` and `case OpPop` do. Any other belongs to none, as a check for an interrupt does. So a shortcut under `op <= OpPop` that forgets to pop is passed. The alternative is to leave every instruction unchecked wherever there's such an exit.
-- **What if the dispatch function has two interpreter loops?** Here just one switch is audited, so a second loop for debugging isn't read. Nor is the rest of an outer loop. Auditing every switch on opcodes would also fault one that only verifies the code.
 - **Is a panic that Go itself raises an exit?** Here a failed type assertion or a division by zero isn't, and nor is `log.Panic` or `os.Exit`. That holds even if the dispatch function recovers before its switch, and carries on. Otherwise nearly every statement would be an exit.
 - **May other packages supply native functions?** Here a call through an interface or a function value is taken to run the package's own code, if any fits. So an embedder's function that calls an exported `Pop` is missed, and so is a package that got the machine earlier, or inside a value of its own type. The alternative is an `assume` for each such call.
 - **Where is the table?** The spec doesn't say, so it's a text file, which also says how the engine is laid out and which exits are errors.
@@ -21,7 +20,9 @@
 - An exit that isn't excused is compared with the table like any other. That includes a call of `panic`, and a `continue` or a `break` of the dispatch loop. Code before and after that loop belongs to no instruction.
 - A helper's panic is no exit if the helper always defers a function that always calls `recover` itself, does so before anything that may panic, and defers nothing that may panic.
 - An error counts as not nil if it was tested, was just made by `errors.New`, `fmt.Errorf`, `new` or a literal, or is a constant or a global that starts that way and never changes. An error from another package, such as `io.EOF`, has to be tested or wrapped.
-- Of a dispatch function's switches, the one that names the most instructions is used. Its `default` handles no instruction, and nor does a registry's `nil`. An instruction that's registered twice has both handlers audited.
+- If none of a dispatch function's switches may use the stack, the one that names the most instructions is audited anyway. A switch's `default` handles no instruction, and nor does a registry's `nil`. An instruction that's registered twice has both handlers audited.
+- An instruction is followed up to each audited switch, even one that has no case for it. It's unchecked if it has changed the height by then.
+- A switch with no loop is followed with its whole function. But beside another interpreter's loop, a statement only counts if it mentions a variable that the switch tests or sets.
 - With `operand field`, the instruction that's being run is the variable that the switch's opcode comes from, or the one that's passed to a function which runs a single instruction. After a store that may reach it, its opcode or its operand is unknown, except in a plain copy. A function that may make such a store counts as using the stack.
 - A copy of the operand's variable is the operand only if it's made after the last statement before the switch that may set that variable.
 - A loop that has a count but whose rounds differ is followed round by round: to its end if it's fixed at 64 or fewer, and otherwise just for the operands that make it run once. Mistakes found that way are wrong, and the rest is unchecked.

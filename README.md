@@ -38,7 +38,7 @@ It begins with the engine's layout, and then has a line for each instruction. `#
 | `stack VM.stack` | The field that holds the values. Its length is the height, unless one of the next two is given. |
 | `height VM.sp` | The field that counts the values. |
 | `top VM.sp` | The field that has the top value's index. |
-| `dispatch VM.Run` | A function whose switch has a case for each instruction. The code around the switch counts too, for one round of its loop. |
+| `dispatch VM.Run` | A function with a switch that has a case for each instruction, or with [several](#several-switches). The code around the switch counts too, for one round of its loop. |
 | `dispatch handlers` | Or a global array or map of functions, such as `{OpAdd: opAdd}`. |
 | `operand parameter 0..255` | The operand is the handler's last parameter, and has this range. |
 | `operand variable arg 0..255` | Or it's this variable, as it is at the switch. |
@@ -50,6 +50,15 @@ It begins with the engine's layout, and then has a line for each instruction. `#
 | `assume VM.call(argc): argc + 1 -> 1` | Trust that this function has this effect, in terms of its parameter `argc`, and don't read it. |
 
 Helpers such as `push` and `pop` need no declaration, since they're summarized from their code. Use `assume` for one that's reported as unchecked, such as a call back into the interpreter, or the methods of a stack that has a type of its own.
+
+## Several switches
+Of the dispatch function's switches that may use the stack, the one that names the most instructions is audited, with one round of its loop. So is every other switch on instructions that's outside that round and may use the stack, such as that of a second loop for debugging. An instruction needs a case in only one of them, and gets one verdict for all. A switch that can't use the stack, such as a verifier's, is left alone, and its cases handle nothing.
+
+- A switch may use the stack if it mentions the stack or its height, or calls something that does, or if the rest of its round may change them. So a loop that has forgotten *all* its pushes and pops is taken for a verifier.
+- Any other switch inside a round is only followed as part of that round, unless it's outside the clauses and has a loop of its own that fetches opcodes.
+- A switch in a closure counts, and so does one in a function that another loop calls directly. One that's further away isn't read.
+- If another loop changes the stack and compares opcodes with no switch on them, the instructions that it names are unchecked.
+- Code outside these loops belongs to no instruction, and nor does the rest of an outer loop.
 
 ## What it can follow
 A formula is a whole multiple of the operand plus a whole number. A loop is counted if its number of rounds is such a formula, and each round changes the height by the same fixed amount.

@@ -70,7 +70,7 @@ const small_machine = """
 // Audits an engine of three instructions. `run` is its dispatch function's body, from line 21.
 pub fn small_report(run: Str, helpers: Str = "", more_rows: Str = "") -> Text {
   report_on(
-    "stack VM.stack\ndispatch VM.Run\nOpNop: 0 -> 0\nOpPop: 1 -> 0\nOpOne: 0 -> 1\n{more_rows}",
+    "stack VM.stack\ndispatch VM.Run\n{more_rows}\nOpNop: 0 -> 0\nOpPop: 1 -> 0\nOpOne: 0 -> 1",
     "{small_machine}\n\nfunc (vm *VM) Run() \{\n{run}\n}\n{helpers}",
   )
 }

@@ -11,8 +11,9 @@ pub fn Walker.follow(edit self, handler: Handler, instruction: Instruction) -> R
   @instruction = instruction.name
   match handler.code {
     :computed => @give_up(handler.site, start, "has a handler that's computed at run time")
+    :stray => @give_up(handler.site, start, "is in an interpreter loop that has no dispatch switch")
     :function(function) => @follow_function(function, none, handler.site, start)
-    :clause(clause) => @follow_function(clause.function, clause, handler.site, start)
+    :clause(clause) => @follow_function(clause.round.function, clause, handler.site, start)
   }
 
   @give_up_if_spent(handler.site, start)
@@ -35,7 +36,7 @@ fn Walker.follow_function(
   @clause = clause
   @pin = find_pin(engine, body, clause)
   @inherited = if clause is some(code) {
-    body.parameters + code.dispatcher.carried
+    body.parameters + code.round.dispatcher.carried
   } else {
     body.parameters
   }
@@ -44,7 +45,7 @@ fn Walker.follow_function(
   start.is_dispatched = clause is none
   start.may_fetch = clause is none and engine.fetches_operands()
   entered = @enter(body, start)
-  if clause?.dispatcher.enclosing_loop is some(id) {
+  if clause?.round.dispatcher.enclosing_loop is some(id) {
     cycle = loop_at(engine.program, id)
     for end in @round(cycle, site, entered) { @leave(:continued(cycle.target), site, end) }
   } else {
@@ -53,6 +54,12 @@ fn Walker.follow_function(
 
   _ = @active.swap_remove(function)
   sift_exits(edit @record, engine, body)
+}
+
+// Goes past another interpreter's code, whose changes of height are its own instructions'.
+fn pass_by(changed: Set<VariableId>, take path: Path) -> Path {
+  path.variables.retain(((id, _)) => not changed.has(id))
+  Path { ..path, rewrites: whole_instruction }
 }
 
 fn loop_at(program: Program, id: StatementId) -> Loop {
@@ -131,7 +138,16 @@ fn Walker.enter(self, body: Body, take path: Path) -> Path {
 // Takes the clause that's being audited, whose opcode is known from here on.
 fn Walker.dispatch(edit self, switch: Switch, clause: ClauseCode, take path: Path) -> List<Path> {
   program = @engine.program
-  @decode(clause.dispatcher.switch, edit path)
+  body = clause.body else {
+    if path.height != base() {
+      site = program.statement(clause.round.dispatcher.switch).site
+      @give_up(site, path, "has no case for it, and the height has changed")
+    }
+
+    return []
+  }
+
+  @decode(clause.round.dispatcher.switch, edit path)
   path.is_dispatched = true
   path.is_singled_out = false
   path.may_fetch = @engine.fetches_operands()
@@ -147,5 +163,5 @@ fn Walker.dispatch(edit self, switch: Switch, clause: ClauseCode, take path: Pat
   }
 
   earlier = @record.exits.size
-  @run(clause.body, path) + @take_exits(:broke(switch.target), earlier)
+  @run(body, path) + @take_exits(:broke(switch.target), earlier)
 }

@@ -4,15 +4,18 @@ import ./handlers { Handler }
 import ./linear { Linear }
 import ./promises { Assumption, Effect, GoName, Table, TableError }
 import ./recovery
-import ./syntax { Body, Function, FunctionId, Program, Site }
+import ./syntax { Body, Function, FunctionId, Program, Site, StatementId }
 
 pub type Engine {
   pub readonly program: Program,
   pub readonly promises: Table,
-  pub readonly handlers: List<Handler>,
+  pub readonly handlers: List<Handler> = [],
+  listed: Set<Text>,
   assumed: Map<FunctionId, Assumed>,
-  opcode_field: Text?,
+  opcode_fields: Set<Text> = Set(),
   views: Set<Int> = Set(),
+  stack_mentioners: Set<Int> = Set(),
+  stack_changers: Set<Int> = Set(),
   stack_users: Set<Int> = Set(),
   panickers: Set<Int> = Set(),
   unguarded_panickers: Set<Int> = Set(),
@@ -65,16 +68,15 @@ pub fn Engine.new(take program: Program, take promises: Table) -> Engine {
     some(:parameter | :variable(_)) | none => {}
   }
 
-  found = handlers.find(program, promises)
-    else fail not_found(promises.dispatch, "list of handlers or function with a switch")
+  listed = Set.of(promises.instructions.map(instruction => instruction.name))
   assumed = Map.of_pairs(promises.assumptions.flat_map(each => find_assumed(program, each)))
-  opcode_field = match found.first()?.code {
-    some(:clause(clause)) => handlers.opcode_field(program, clause).map(((_, name)) => copy name)
-    else => none
-  }
-
-  var engine = Engine { program, promises, handlers: found, assumed, opcode_field }
+  var engine = Engine { program, promises, listed, assumed }
   engine.views = engine.find_views()
+  engine.stack_mentioners = engine.find_affecters(:mention)
+  engine.stack_changers = engine.find_affecters(:change)
+  engine.handlers = handlers.find(engine)
+    else fail not_found(engine.promises.dispatch, "list of handlers or function with a switch")
+  engine.opcode_fields = engine.find_opcode_fields()
   direct_users = engine.functions_where((id, function) => engine.uses_stack_itself(id, function))
   recovers = engine.functions_where((_, function) => function.name == "recover")
   engine.stack_users = engine.leading_to(direct_users)
@@ -84,6 +86,15 @@ pub fn Engine.new(take program: Program, take promises: Table) -> Engine {
   engine.unguarded_panickers = unguarded
   engine
 }
+
+fn Engine.find_opcode_fields(self) -> Set<Text> {
+  Set.of(@handlers.filter_map(handler => {
+    :clause(clause) = handler.code else return none
+    handlers.opcode_field(@program, clause).map(((_, name)) => copy name)
+  }))
+}
+
+pub fn Engine.is_listed(self, instruction: Str) -> Bool { @listed.has(instruction) }
 
 // Returns the functions that a panic may get out of, and those where nothing may even recover it.
 fn Engine.find_panickers(self) -> (Set<Int>, Set<Int>) {
@@ -142,7 +153,43 @@ fn Engine.uses_stack_itself(self, id: FunctionId, function: Function) -> Bool {
   if @assumed.get(id) is some(assumed) { return assumed.uses_stack() }
   function.fields.any(field => @role_of(field) is not none)
     or function.changed_fields.any(field => @is_opcode(field))
-    or function.holders.any(holder => @is_view(holder))
+    or @shares_stack(function)
+}
+
+// Unlike a use, neither of these counts the operand.
+pub type StackAccess = mention | change
+
+// Says whether these statements may mention or change the stack, themselves or through a call.
+pub fn Engine.may_affect_stack(self, statements: [StatementId], access: StackAccess) -> Bool {
+  affecters = if access is :mention { @stack_mentioners } else { @stack_changers }
+  exprs = @program.exprs_of(statements)
+  places = if access is :mention {
+    @program.exprs_of(statements)
+  } else {
+    @program.targets_of(statements)
+  }
+
+  places.any(id => @program.expr(id).form is :field(_, name) and @is_stack_field(name))
+    or exprs.any(id => @program.expr(id).form is :overwrite(name) and @is_stack_field(name))
+    or exprs.any(id => @program.expr(id).holder is some(holder) and @is_view(holder))
+    or @program.calls_of(statements).any(callee => affecters.has(Int(callee)))
+}
+
+fn Engine.find_affecters(self, access: StackAccess) -> Set<Int> {
+  @leading_to(@functions_where((id, function) => {
+    if @assumed.get(id) is some(assumed) { return assumed.uses_stack() }
+    fields = if access is :mention { function.fields } else { function.changed_fields }
+    not @is_declared(id)
+      and (fields.any(field => @is_stack_field(field)) or @shares_stack(function))
+  }))
+}
+
+fn Engine.is_stack_field(self, field: Str) -> Bool {
+  @role_of(field) is some(:stack | :height | :machine)
+}
+
+fn Engine.shares_stack(self, function: Function) -> Bool {
+  function.holders.any(holder => @is_view(holder))
     or function.exported_types.any(type_name => type_name.trim_prefix("*") == @machine_type())
 }
 
@@ -262,9 +309,9 @@ pub fn Engine.is_instruction(self, type_name: Str) -> Bool {
     and type_name.trim_prefix("*") == operand.text.cut('.').0
 }
 
-// The opcode is the field of the instruction that the dispatch switch tests.
+// The opcode is the field of the instruction that a dispatch switch tests.
 pub fn Engine.is_opcode(self, field: Str) -> Bool {
-  @promises.operand is some(:field(_)) and @opcode_field is some(opcode) and may_name(field, opcode)
+  @promises.operand is some(:field(_)) and @opcode_fields.any(opcode => may_name(field, opcode))
 }
 
 pub fn Engine.fetches_operands(self) -> Bool { @promises.operand is some(:call(_)) }
@@ -274,7 +321,7 @@ pub fn Engine.is_fetch(self, function: FunctionId) -> Bool {
 }
 
 // A field of a value whose type isn't known may be any field of that name.
-fn may_name(field: Str, wanted: Str) -> Bool {
+pub fn may_name(field: Str, wanted: Str) -> Bool {
   field == wanted or (field.starts_with("?.") and field.cut('.').1 == wanted.cut('.').1)
 }
 

@@ -1,22 +1,24 @@
-// Finds each instruction's handler: an entry in a registry, or a clause of the dispatch switch.
+// Finds each instruction's handlers: entries in a registry, or clauses of the dispatch switches.
 import big { Integer }
-import ./promises { Table }
-import ./syntax { Body, Dispatcher, FunctionId, Program, Site, StatementId, Switch, VariableId }
+import ./engine { Engine }
+import ./rounds { Round }
+import ./syntax { FunctionId, Program, Site, StatementId, VariableId }
 
 pub data Handler { instruction: Text, site: Site, code: Code }
 
-pub type Code = function(FunctionId) | clause(ClauseCode) | computed
+// A `stray` is in a loop that has no switch on instructions.
+pub type Code = function(FunctionId) | clause(ClauseCode) | computed | stray
 
 pub data ClauseCode {
-  function: FunctionId,
-  dispatcher: Dispatcher,
-  body: StatementId,
-  opcode: Integer?,  // This is none if the constant is imported.
+  round: Frozen<Round>,
+  body: StatementId?,  // This is none if the instruction's case is in another switch.
+  opcode: Integer?,    // This is none if the constant is imported.
 }
 
 // Returns none if the source has nothing by the name that the table's `dispatch` gives.
-pub fn find(program: Program, promises: Table) -> List<Handler>? {
-  name = promises.dispatch.text
+pub fn find(engine: Engine) -> List<Handler>? {
+  program = engine.program
+  name = engine.promises.dispatch.text
   if program.registries.first_where(registry => registry.name == name) is some(registry) {
     return registry.entries.map(entry => Handler {
       instruction: entry.key,
@@ -28,45 +30,54 @@ pub fn find(program: Program, promises: Table) -> List<Handler>? {
   at = try program.functions.find_where(
     function => function.name == name and function.body is not none
   )
-  in_switch(program, promises, FunctionId(at), try program.functions[at].body)
+  in_switches(engine, FunctionId(at))
 }
 
-// Of the function's switches, the one that dispatches is the one that names the most instructions.
-// A switch comes after those inside it, so the last of several is the outermost.
-fn in_switch(
-  program: Program,
-  promises: Table,
-  function: FunctionId,
-  body: Body,
-) -> List<Handler>? {
-  listed = Set.of(promises.instructions.map(instruction => instruction.name))
-  candidates =
-    body.dispatchers.reversed().map(dispatcher => clauses_of(program, function, dispatcher))
-  best = try candidates.max_by(found => found.count(handler => listed.has(handler.instruction)))
-  best
-}
+fn in_switches(engine: Engine, function: FunctionId) -> List<Handler>? {
+  program = engine.program
+  interpreters = try rounds.find(engine, function)
+  all_rounds = interpreters.rounds.map(round => Frozen.of(round))
+  clauses = all_rounds.map(round => clauses_of(program, round))
+  var found = clauses.flat_map(own => copy own)
+  handled = Map.of(
+    found.filter(handler => engine.is_listed(handler.instruction)),
+    handler => (copy handler.instruction, copy handler),
+  )
 
-pub fn switch_of(program: Program, dispatcher: Dispatcher) -> read Switch {
-  :switch(switch) =
-    program.statement(dispatcher.switch).action else panic("a dispatcher is a switch")
-  switch
+  // An instruction may take a shortcut before a switch that has no case for it.
+  for at, round in all_rounds {
+    own = Set.of(clauses[at].map(handler => handler.instruction))
+    for instruction, handler in handled {
+      if own.has(instruction) or handler.code is not :clause(clause) { continue }
+      found.push(Handler { ..handler, code: :clause(ClauseCode { ..clause, round, body: none }) })
+    }
+  }
+
+  for test in interpreters.strays {
+    opcode = program.expr(rounds.opcode_in(engine, test) else panic("a stray names an opcode"))
+    if opcode.constant is some(instruction) and handled.has(instruction) {
+      found.push(Handler { instruction, site: program.expr(test).site, code: :stray })
+    }
+  }
+
+  found
 }
 
 // For `switch ins.Op`, returns the variable and the field's name.
 pub fn opcode_field(program: Program, clause: ClauseCode) -> (VariableId, Text)? {
   :field(owner, name) =
-    program.expr(try switch_of(program, clause.dispatcher).tag).form else return none
+    program.expr(try rounds.switch_of(program, clause.round.dispatcher).tag).form else return none
   if program.expr(owner).form is :variable(variable) { (variable, name) } else { none }
 }
 
-fn clauses_of(program: Program, function: FunctionId, dispatcher: Dispatcher) -> List<Handler> {
+fn clauses_of(program: Program, round: Frozen<Round>) -> List<Handler> {
   var found = List<Handler>()
-  for clause in switch_of(program, dispatcher).clauses {
+  for clause in rounds.switch_of(program, round.dispatcher).clauses {
     for test in clause.tests {
       :compare(_, _, constant) = program.expr(test).form else continue
       instruction = program.expr(constant).constant else continue
       opcode = if program.expr(constant).form is :number(n) { n } else { none }
-      code = Code.clause(ClauseCode { function, dispatcher, body: clause.body, opcode })
+      code = Code.clause(ClauseCode { round, body: clause.body, opcode })
       found.push(Handler { instruction, site: program.expr(constant).site, code })
     }
   }

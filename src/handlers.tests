@@ -100,6 +100,13 @@ test "an instruction needs no case in a loop for its shortcut there to count" {
   expect small_report(run).ends_with(pop_is_wrong)
 }
 
+test "a switch that another loop calls is audited too" {
+  (clauses, verdicts) = each((sound, all_right), (forgetful, pop_is_wrong))
+  run = "for _, op := range vm.code \{ vm.step(op) }; {interpreter(sound)}"
+  expect small_report(run, "func (vm *VM) step(op byte) \{ switch op \{ {clauses} } }")
+    .ends_with(verdicts)
+}
+
 test "a loop that runs instructions with no switch on them leaves those unchecked" {
   round = each(
     `if op == OpPop { println("pop") } else if op == OpOne { vm.push(1) }`,

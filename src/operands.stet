@@ -9,12 +9,19 @@ fn find_pin(engine: Engine, body: Body, clause: ClauseCode?) -> Pin? {
   pin = try find_holder(engine, body, clause)
   if clause is not some(code) or engine.promises.operand is some(:parameter) { return pin }
   round = round_of(engine.program, body, code)
-  Pin { ..pin, decoded_by: last_store(engine.program, round, code.dispatcher.switch, pin.variable) }
+  Pin {
+    ..pin,
+    decoded_by: last_store(engine.program, round, code.round.dispatcher.switch, pin.variable),
+  }
 }
 
 // Returns the code that runs for each instruction.
 fn round_of(program: Program, body: Body, clause: ClauseCode) -> StatementId {
-  if clause.dispatcher.enclosing_loop is some(id) { loop_at(program, id).body } else { body.block }
+  if clause.round.dispatcher.enclosing_loop is some(id) {
+    loop_at(program, id).body
+  } else {
+    body.block
+  }
 }
 
 // Looks in `id` for the last statement before the switch that may set a variable. A loop counts as
@@ -38,7 +45,7 @@ fn last_store(
 
 fn find_holder(engine: Engine, body: Body, clause: ClauseCode?) -> Pin? {
   program = engine.program
-  in_scope = clause?.dispatcher.variables else body.parameters
+  in_scope = clause?.round.dispatcher.variables else body.parameters
   match try engine.promises.operand {
     :parameter => operand_in(program, try body.parameters.last())
     :variable(name) =>
@@ -68,9 +75,16 @@ fn find_running(
     return owner
   }
 
-  var sources = variables_in(program, try handlers.switch_of(program, code.dispatcher).tag)
-  trace_back(program, round_of(program, body, code), code.dispatcher.switch, holders, edit sources)
-  passed = holders.filter(id => body.parameters.has(id) and code.dispatcher.enclosing_loop is none)
+  var sources = variables_in(program, try rounds.switch_of(program, code.round.dispatcher).tag)
+  trace_back(
+    program,
+    round_of(program, body, code),
+    code.round.dispatcher.switch,
+    holders,
+    edit sources,
+  )
+  passed =
+    holders.filter(id => body.parameters.has(id) and code.round.dispatcher.enclosing_loop is none)
   only_one(holders.filter(id => sources.has(id))) else only_one(passed)
 }
 
@@ -132,10 +146,15 @@ fn Walker.read_instruction_field(self, name: Str, owner: Value, path: Path) -> V
   match (@engine.role_of(name), running.opcode) {
     (some(:instruction), _) => owner
     (some(:operand), _) if not stale.operand => :number(operand())
-    (none, some(opcode)) if @engine.is_opcode(name) and not stale.opcode =>
-      :number(constant(opcode))
+    (none, some(opcode)) if @is_switched_on(name) and not stale.opcode => :number(constant(opcode))
     else => :unknown
   }
+}
+
+fn Walker.is_switched_on(self, field: Str) -> Bool {
+  @clause is some(clause)
+    and handlers.opcode_field(@engine.program, clause) is some((_, name))
+    and may_name(field, name)
 }
 
 const whole_instruction = Rewrites { opcode: true, operand: true }

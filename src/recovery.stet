@@ -13,7 +13,7 @@ pub fn stops_panics(program: Program, body: Body, may_panic: fn(FunctionId) -> B
     }
 
     if program.statements_in(step).any(id => program.statement(id).action is :go_to(_))
-        or program.calls_in(step).any(callee => may_panic(callee))
+        or program.calls_of(program.statements_in(step)).any(callee => may_panic(callee))
         or program.exprs_in(step).any(id => program.expr(id).form is :unsupported(_)) {
       return false
     }

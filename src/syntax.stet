@@ -47,10 +47,22 @@ pub fn Program.statements_in(self, id: StatementId) -> List<StatementId> {
   found.keys()
 }
 
-// Returns all the expressions in a statement, at any depth.
-pub fn Program.exprs_in(self, id: StatementId) -> List<ExprId> {
+// Returns `inner`, and then each statement around it as far as `outer`. It's empty unless `inner`
+// is in `outer`.
+pub fn Program.way_out(self, inner: StatementId, outer: StatementId) -> List<StatementId> {
+  var parents = Map<StatementId, StatementId>()
+  for id in @statements_in(outer) {
+    for part in @statement(id).action.parts() { parents[part] = id }
+  }
+
+  var way: List<StatementId> = [inner]
+  while parents.get(way[way.size - 1]) is some(parent) { way.push(parent) }
+  if way.last() == outer { way } else { [] }
+}
+
+// Returns these expressions and all those inside them.
+pub fn Program.parts_of(self, take pending: List<ExprId>) -> List<ExprId> {
   var found = List<ExprId>()
-  var pending = @statements_in(id).flat_map(inner => @statement(inner).action.exprs())
   while pending.pop() is some(next) {
     found.push(next)
     pending.append(@expr(next).form.parts())
@@ -59,12 +71,44 @@ pub fn Program.exprs_in(self, id: StatementId) -> List<ExprId> {
   found
 }
 
-// Returns the functions that a statement calls or mentions.
-pub fn Program.calls_in(self, id: StatementId) -> List<FunctionId> {
-  @exprs_in(id).filter_map(inner => match @expr(inner).form {
+// Returns all the expressions in a statement, at any depth.
+pub fn Program.exprs_in(self, id: StatementId) -> List<ExprId> { @exprs_of(@statements_in(id)) }
+
+// These three look at just the statements that they're given, and not at those inside them.
+pub fn Program.exprs_of(self, statements: [StatementId]) -> List<ExprId> {
+  @parts_of(statements.flat_map(id => @statement(id).action.exprs()))
+}
+
+// Returns the functions that are called or mentioned.
+pub fn Program.calls_of(self, statements: [StatementId]) -> List<FunctionId> {
+  @exprs_of(statements).filter_map(id => match @expr(id).form {
     :call(callee, _) | :function(callee) => some(callee)
     else => none
   })
+}
+
+// Returns what's stored to, or has its address taken.
+pub fn Program.targets_of(self, statements: [StatementId]) -> List<ExprId> {
+  var found = List<ExprId>()
+  for id in statements {
+    if @statement(id).action is :assign(targets, _) { found.extend(targets) }
+  }
+
+  for id in @exprs_of(statements) {
+    if @expr(id).form is :address(inner) { found.push(inner) }
+  }
+
+  found
+}
+
+// Returns the variables among these expressions.
+pub fn Program.variables_of(self, exprs: [ExprId]) -> Set<VariableId> {
+  var found = Set<VariableId>()
+  for id in exprs {
+    if @expr(id).form is :variable(variable) { found.add(variable) }
+  }
+
+  found
 }
 
 // Anything that can be called. It has no body if it's in another package, or if it stands for a
@@ -82,6 +126,7 @@ pub data Function {
 }
 
 pub fn Function.is_builtin(self, name: Str) -> Bool { @name == name and @body is none }
+pub fn Function.is_literal(self) -> Bool { @name == "a function literal" }
 
 // A method's first parameter is its receiver. Every path through `block` ends in a `return`.
 pub data Body {

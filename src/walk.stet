@@ -2,7 +2,7 @@
 part calls, conditions, dispatch, expressions, loops, operands, stack
 
 import big { Integer }
-import ./engine { Assumed, Engine, Role }
+import ./engine { Assumed, Engine, Role, may_name }
 import ./errors
 import ./formula { Case, Cases, Formula, base, constant, counter, number, operand }
 import ./handlers { ClauseCode, Handler }
@@ -11,6 +11,7 @@ import ./paths {
   Choice, Doubt, Outcome, Path, Rewrites, Running, Value, blur, merge, tests_counter,
 }
 import ./promises { Instruction }
+import ./rounds
 import ./syntax {
   Body, Comparison, Expr, ExprId, Form, FunctionId, Loop, Operator, Program, Site, StatementId,
   Switch, Target, VariableId,
@@ -114,6 +115,7 @@ fn paths_of(take outcomes: List<Outcome>) -> List<Path> {
 
 // Returns the paths that go on to the next statement.
 fn Walker.run(edit self, id: StatementId, take path: Path) -> List<Path> {
+  if @clause?.round.skipped.get(id) is some(changed) { return [pass_by(changed, path)] }
   if not @take_step() or not @descend() { return [] }
 
   engine = @engine
@@ -133,7 +135,7 @@ fn Walker.run(edit self, id: StatementId, take path: Path) -> List<Path> {
       after = @run_all(then, yes) + @run_all(otherwise, no)
     }
     :switch(switch) => after = match copy @clause {
-      some(clause) if clause.dispatcher.switch == id => @dispatch(switch, clause, path)
+      some(clause) if clause.round.dispatcher.switch == id => @dispatch(switch, clause, path)
       else => @run_switch(switch, path)
     }
     :repeat(cycle) => after = @run_loop(id, cycle, statement.site, path)

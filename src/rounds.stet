@@ -1,0 +1,183 @@
+// Picks the switches that are audited, and the code that's followed along with each.
+import ./engine { Engine }
+import ./syntax { Dispatcher, ExprId, FunctionId, Program, StatementId, Switch, VariableId }
+
+// A switch that dispatches, with the code that runs once for each instruction.
+pub data Round {
+  function: FunctionId,
+  dispatcher: Dispatcher,
+  // The statements in it that belong to another interpreter, and the variables that each may set.
+  skipped: Map<StatementId, Set<VariableId>>,
+}
+
+// `strays` are the comparisons with an opcode in loops that run instructions without a switch.
+pub data Interpreters { rounds: List<Round> = [], strays: List<ExprId> = [] }
+
+// Returns none if the function has no switch at all.
+pub fn find(engine: Engine, dispatch: FunctionId) -> Interpreters? {
+  program = engine.program
+  var found = Interpreters {}
+  var functions = Set.of([dispatch])
+  var pending: List<FunctionId> = [dispatch]
+  while pending.pop() is some(function) {
+    var own = rounds_in(engine, function)
+    if own.is_empty() and function == dispatch {
+      dispatcher = try by_size(engine, function).first()
+      own.push(Round { function, dispatcher, skipped: Map() })
+    }
+
+    rest = outside_of(program, function, own)
+    loops = other_loops(engine, rest, own)
+    found.strays.append(program.exprs_of(loops).filter(id => opcode_in(engine, id) is not none))
+    found.rounds.append(own)
+
+    // The switch may be in a closure, or in a function that a loop of its own calls.
+    closures = program.calls_of(rest).filter(id => program.function(id).is_literal())
+    for callee in closures + program.calls_of(loops) {
+      is_read = program.function(callee).body is not none and not engine.is_declared(callee)
+      if is_read and not functions.has(callee) {
+        functions.add(callee)
+        pending.push(callee)
+      }
+    }
+  }
+
+  found
+}
+
+// Returns the side of a comparison that names one of the table's instructions.
+pub fn opcode_in(engine: Engine, test: ExprId) -> ExprId? {
+  :compare(_, left, right) = engine.program.expr(test).form else return none
+  [right, left].first_where(
+    side => engine.program.expr(side).constant is some(name) and engine.is_listed(name)
+  )
+}
+
+pub fn switch_of(program: Program, dispatcher: Dispatcher) -> read Switch {
+  :switch(switch) =
+    program.statement(dispatcher.switch).action else panic("a dispatcher is a switch")
+  switch
+}
+
+fn count_cases(engine: Engine, dispatcher: Dispatcher) -> Int {
+  tests = engine.program.statement(dispatcher.switch).action.exprs()
+  tests.count(test => opcode_in(engine, test) is not none)
+}
+
+// Puts first the switches that name the most instructions. A switch comes after those inside it, so
+// the last of several is the outermost.
+fn by_size(engine: Engine, function: FunctionId) -> List<Dispatcher> {
+  engine.body(function).dispatchers.reversed().sorted_by(each => -count_cases(engine, each))
+}
+
+fn rounds_in(engine: Engine, function: FunctionId) -> List<Round> {
+  program = engine.program
+  candidates = by_size(engine, function).filter(each => count_cases(engine, each) > 0)
+  var largest = Map<StatementId, Dispatcher>()
+  for dispatcher in reverse candidates {
+    if dispatcher.enclosing_loop is some(id) { largest[id] = dispatcher }
+  }
+
+  largest.retain((id, dispatcher) => fetches_anew(program, id, dispatcher))
+  loops = largest.keys().filter(
+    id => runs_instructions(engine, round_around(program, function, largest[id], largest.keys()))
+  )
+
+  var rounds = List<Round>(), audited = Set<StatementId>()
+  for dispatcher in candidates {
+    if audited.has(dispatcher.switch) { continue }
+    round = round_around(program, function, dispatcher, loops)
+    if runs_instructions(engine, round) {
+      audited.extend(round.statements(program))
+      rounds.push(round)
+    }
+  }
+
+  rounds
+}
+
+// A verifier may look at the stack's size, but only an interpreter changes it.
+fn runs_instructions(engine: Engine, round: Round) -> Bool {
+  program = engine.program
+  engine.may_affect_stack(program.statements_in(round.dispatcher.switch), :mention)
+    or engine.may_affect_stack(round.statements(program), :change)
+}
+
+// Says whether a loop gets a new opcode for each round of its switch.
+fn fetches_anew(program: Program, cycle: StatementId, dispatcher: Dispatcher) -> Bool {
+  tag = switch_of(program, dispatcher).tag else panic("a dispatcher has a tag")
+  targets = program.targets_of(program.statements_in(cycle)).map(id => program.expr(id).form)
+  program.parts_of([tag]).any(id => match program.expr(id).form {
+    :index(_, _) | :call(_, _) => true
+    :field(_, name) => targets.any(target => target is :field(_, stored) and stored == name)
+    form => form is :variable(_) and targets.has(form)
+  })
+}
+
+// Returns the switch's loop, or else its whole function.
+pub fn Round.outline(self, program: Program) -> StatementId {
+  body = program.function(@function).body else panic("a switch is in a body")
+  @dispatcher.enclosing_loop else body.block
+}
+
+fn Round.statements(self, program: Program) -> List<StatementId> {
+  skipped = Set.of(@skipped.keys().flat_map(id => program.statements_in(id)))
+  program.statements_in(@outline(program)).filter(id => not skipped.has(id))
+}
+
+// Leaves out the `loops` of other interpreters. If the switch has no loop, the code beside theirs
+// is nobody's too, unless it mentions a variable that the switch tests or sets.
+fn round_around(
+  program: Program,
+  function: FunctionId,
+  dispatcher: Dispatcher,
+  loops: [StatementId],
+) -> Round {
+  var round = Round { function, dispatcher, skipped: Map() }
+  outline = round.outline(program)
+  around = Set.of(program.way_out(dispatcher.switch, outline))
+  ways = loops
+    .filter(id => not around.has(id))
+    .map(id => program.way_out(id, outline))
+    .filter(way => not way.has(dispatcher.switch))
+  var skipped = ways.filter_map(way => way.first())
+  if dispatcher.enclosing_loop is none {
+    shared = Set.of(ways.flat_map(way => copy way))
+    tests = program.parts_of(program.statement(dispatcher.switch).action.exprs())
+    own = set_in(program, dispatcher.switch).union(program.variables_of(tests))
+    beside = shared.intersection(around).keys().flat_map(id => program.statement(id).action.parts())
+    skipped = beside.filter(
+      id => not around.has(id)
+        and program.statement(id).action is not :finish(_)
+        and (shared.has(id) or not program.variables_of(program.exprs_in(id)).has_any(own))
+    )
+  }
+
+  for id in skipped { round.skipped[id] = set_in(program, id) }
+  round
+}
+
+fn set_in(program: Program, id: StatementId) -> Set<VariableId> {
+  program.variables_of(program.targets_of(program.statements_in(id)))
+}
+
+fn outside_of(program: Program, function: FunctionId, rounds: [Round]) -> List<StatementId> {
+  body = program.function(function).body else panic("only a function with a body is searched")
+  audited = Set.of(rounds.flat_map(round => round.statements(program)))
+  program.statements_in(body.block).filter(id => not audited.has(id))
+}
+
+// Returns the statements of each loop among these that may change the stack, and has no audited
+// switch inside it.
+fn other_loops(engine: Engine, statements: [StatementId], rounds: [Round]) -> List<StatementId> {
+  program = engine.program
+  var found = Set<StatementId>()
+  for id in statements {
+    if program.statement(id).action is not :repeat(_) or found.has(id) { continue }
+    inside = program.statements_in(id)
+    if rounds.any(round => inside.has(round.dispatcher.switch)) { continue }
+    if engine.may_affect_stack(inside, :change) { found.extend(inside) }
+  }
+
+  found.keys()
+}
