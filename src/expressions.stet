@@ -91,7 +91,7 @@ fn Walker.combine(edit self, expr: Expr, parts: [Value], take path: Path) -> Lis
     }
     :compare(_, _, _) | :negation(_) | :both(_, _) | :either(_, _) =>
       panic("a condition is decided")
-    :convert(_, limits) => fit(convert(parts[0], limits), limits, path)
+    :convert(_, limits, _) => fit(convert(parts[0], limits), limits, path)
     :index(_, _) => {
       if parts[0] is :stack(_) and not @reach(parts[1].as_number(), expr.site, path) { return [] }
       only(path, :unknown)

@@ -33,7 +33,15 @@ func Parse(files []SourceFile) (Program, error) {
 	t.translateFunctions()
 	t.linkFunctionValues()
 	t.linkHandovers()
+	for _, place := range source.Places() {
+		add(&t.program.Places, Place{placeKinds[place.Kind], place.IsByte, place.Overlaps})
+	}
 	return t.program, nil
+}
+
+var placeKinds = map[gopackage.PlaceKind]PlaceKind{
+	gopackage.Plain: PlaceKindPlain, gopackage.Copy: PlaceKindCopied, gopackage.Record: PlaceKindRecord,
+	gopackage.Field: PlaceKindField, gopackage.Elements: PlaceKindElements,
 }
 
 type translator struct {
@@ -51,6 +59,12 @@ type translator struct {
 func add[T any](list *[]T, item T) Int {
 	*list = append(*list, item)
 	return len(*list) - 1
+}
+
+func addIfAny(list *[]Int, item *Int) {
+	if item != nil {
+		add(list, *item)
+	}
 }
 
 func (t *translator) site(node ast.Node) Site {
@@ -180,7 +194,7 @@ func (f *functionTranslator) variableId(v *types.Var) Int {
 		} else if kind == KindRecord && (f.AddressTaken[v] || f.FieldChanged[v]) {
 			kind = KindOpenRecord
 		}
-		id = add(&f.program.Variables, Variable{Name: v.Name(), Kind: kind, TypeName: gopackage.TypeName(v.Type()), LastUse: len(f.program.Statements)})
+		id = add(&f.program.Variables, Variable{Name: v.Name(), Kind: kind, TypeName: gopackage.TypeName(v.Type()), LastUse: len(f.program.Statements), Place: f.VariablePlace(v)})
 		f.variables[v] = id
 	}
 	return id
@@ -282,7 +296,7 @@ func (f *functionTranslator) exprs(list ...ast.Expr) (ids []Int) {
 
 func (f *functionTranslator) expr(e ast.Expr) Int {
 	e = ast.Unparen(e)
-	id := f.emitHeld(e, f.form(e), f.HolderOf(e))
+	id := f.placed(f.emitHeld(e, f.form(e), f.HolderOf(e)), f.PlaceOf(e))
 	if name := f.ConstantName(e); name != "" {
 		f.program.Exprs[id].Constant = &name
 	}
@@ -294,6 +308,15 @@ func (f *functionTranslator) emitHeld(at ast.Node, form Form, holder *Int) Int {
 		add(&f.function.Holders, *holder)
 	}
 	return add(&f.program.Exprs, Expr{Site: f.site(at), Form: form, Holder: holder})
+}
+
+// A function's own variables have their places already.
+func (f *functionTranslator) placed(id Int, place *Int) Int {
+	if _, isOwn := f.program.Exprs[id].Form.(FormVariable); !isOwn {
+		f.program.Exprs[id].Place = place
+		addIfAny(&f.function.Places, place)
+	}
+	return id
 }
 
 func (f *functionTranslator) form(e ast.Expr) Form {
@@ -383,11 +406,16 @@ func (f *functionTranslator) overwrites(at ast.Node, t types.Type) (ids []Int) {
 }
 
 // Stands for a builtin function's stores to the elements of its first argument.
-func (f *functionTranslator) overwritesElements(call *ast.CallExpr) []Int {
-	if slice, ok := f.Type(call.Args[0]).Underlying().(*types.Slice); ok {
-		return f.overwrites(call, slice.Elem())
+func (f *functionTranslator) overwritesElements(call *ast.CallExpr) (ids []Int) {
+	list := call.Args[0]
+	if slice, ok := f.Type(list).Underlying().(*types.Slice); ok {
+		ids = f.overwrites(call, slice.Elem())
 	}
-	return nil
+	if f.Builtin(call) != "append" || !f.IsNamedList(list) { // Appending to a whole list leaves its items alone.
+		add(&ids, f.placed(f.emit(call, FormOverwrite{}), f.ElementsOf(list)))
+		addIfAny(&f.function.Stores, f.ElementsOf(list))
+	}
+	return ids
 }
 
 // Notes the fields among some expressions that are stored to, or have their address taken.
@@ -434,6 +462,7 @@ func (f *functionTranslator) owner(e *ast.SelectorExpr) (Int, types.Type) {
 	for _, step := range path[:len(path)-1] {
 		embedded := gopackage.StructOf(ownerType).Field(step)
 		owner = f.emitHeld(e, f.field(owner, f.FieldName(ownerType, embedded.Name())), f.FieldHolder(embedded))
+		f.placed(owner, f.FieldPlace(embedded.Name(), embedded.Type()))
 		ownerType = embedded.Type()
 	}
 	return owner, ownerType
@@ -519,7 +548,7 @@ func (f *functionTranslator) call(e *ast.CallExpr) Form {
 	least, greatest := gopackage.IntegerLimits(f.Type(e))
 	switch builtin := f.Builtin(e); {
 	case builtin == "" && len(arguments) == 1 && least != nil:
-		return FormConvert{arguments[0], Span{least, greatest}}
+		return FormConvert{arguments[0], Span{least, greatest}, gopackage.FitsIn(f.Type(e.Args[0]), f.Type(e))}
 	case builtin == "len" && len(arguments) == 1:
 		return FormLength{arguments[0]}
 	case builtin == "cap" && len(arguments) == 1:
@@ -530,7 +559,7 @@ func (f *functionTranslator) call(e *ast.CallExpr) Form {
 		return FormAppend{arguments[0], arguments[1], f.overwritesElements(e)}
 	case builtin == "append" && len(arguments) > 1:
 		return FormAppend{arguments[0], f.emit(e, FormList{arguments[1:]}), f.overwritesElements(e)}
-	case (builtin == "clear" || builtin == "copy") && len(arguments) > 0:
+	case (builtin == "clear" || builtin == "copy" || builtin == "delete") && len(arguments) > 0:
 		return FormOther{Parts: append(arguments, f.overwritesElements(e)...)}
 	default:
 		return FormOther{Parts: arguments, IsNeverNil: builtin == "new"}
@@ -589,6 +618,7 @@ func (f *functionTranslator) callee(e ast.Expr, arguments []ast.Expr) (id Int, l
 		if kindOf(f.Type(selector.X)) == KindImported { // The method may take its address.
 			leading[0] = f.emit(selector.X, f.address(leading[0]))
 		}
+		addIfAny(&function.Stores, f.ReceiverPlace(selector.X))
 		function.Callees, valueTypes = f.methods[selector.Sel.Name], f.FieldTypes[selector.Sel.Name]
 		function.ExportedTypes = append(function.ExportedTypes, f.typeNames(selector.X)...)
 		if gopackage.TypeName(f.Type(selector.X)) != "" {
@@ -709,6 +739,9 @@ func (t *translator) linkHandovers() {
 			continue
 		}
 		for _, argument := range call.arguments {
+			if !call.onlyPrints {
+				addIfAny(&t.program.Functions[call.id].Stores, t.PlaceBehind(argument))
+			}
 			for _, value := range t.HandedValues(argument) {
 				if defined := t.definedFunction(value); defined != nil {
 					add(&t.program.Functions[call.id].Callees, *defined)
@@ -754,6 +787,9 @@ func (t *translator) callbacks(handed types.Type, onlyPrints bool) Function {
 func (f *functionTranslator) emitStatement(at ast.Node, action Action) Int {
 	if store, ok := action.(ActionAssign); ok {
 		f.noteChanges(store.Targets...)
+		for _, target := range store.Targets {
+			addIfAny(&f.function.Stores, f.program.Exprs[target].Place)
+		}
 	}
 	return add(&f.program.Statements, Statement{f.site(at), action})
 }
@@ -1052,7 +1088,7 @@ func (f *functionTranslator) forLoop(s *ast.ForStmt) Int {
 }
 
 func (f *functionTranslator) rangeLoop(s *ast.RangeStmt) Int {
-	body := func(key Int) Int {
+	body := func(key Int, element Form) Int {
 		var steps []Int
 		for _, target := range []ast.Expr{s.Key, s.Value} {
 			if holder := f.ElementHolder(f.Type(target)); holder != nil {
@@ -1060,13 +1096,16 @@ func (f *functionTranslator) rangeLoop(s *ast.RangeStmt) Int {
 			}
 		}
 		next := ActionAssign{f.exprs(s.Key, s.Value), []Int{key}}
+		if s.Value != nil {
+			add(&next.Values, f.placed(f.emit(s, element), f.ElementsOf(s.X)))
+		}
 		return f.block(s, append(steps, f.withOverwrites(s, f.emitStatement(s, next), s.Key, s.Value), f.statement(s.Body))...)
 	}
 
 	setup, length, counterType := f.rangeLength(s.X)
 	if counterType == nil {
 		return f.block(s, setup, f.loop(s, func() (Int, Int, Int) {
-			return f.other(s), body(f.other(s)), f.block(s)
+			return f.other(s), body(f.other(s), FormOther{}), f.block(s)
 		}))
 	}
 
@@ -1074,7 +1113,11 @@ func (f *functionTranslator) rangeLoop(s *ast.RangeStmt) Int {
 	counter, setCounter := f.temporary(s, counterType, f.number(s, 0))
 	return f.block(s, setup, setLimit, setCounter, f.loop(s, func() (Int, Int, Int) {
 		condition := f.emit(s, FormCompare{ComparisonLess, f.read(s, counter), f.read(s, limit)})
-		round := body(f.read(s, counter))
+		var element Form = FormOther{}
+		if slice, ok := f.program.Exprs[length].Form.(FormLength); ok && s.Value != nil && kindOf(f.Type(s.X)) == KindSlice {
+			element = FormIndex{f.read(s, f.program.Exprs[slice.Value].Form.(FormVariable).Value), f.read(s, counter)}
+		}
+		round := body(f.read(s, counter), element)
 		next := f.emit(s, f.binary(token.ADD, f.read(s, counter), f.number(s, 1), counterType))
 		return condition, round, f.assign(s, f.read(s, counter), next)
 	}))

@@ -13,6 +13,7 @@ pub data Site { file: Int, line: Int, start: Int, end: Int }
 
 pub type FunctionId = distinct Int
 pub type VariableId = distinct Int
+pub type PlaceId = distinct Int
 pub type ExprId = distinct Int
 pub type StatementId = distinct Int  // A statement is numbered after those inside it and before it.
 
@@ -24,7 +25,15 @@ pub data Program {
   registries: List<Registry>,
   fields: List<Text>,  // Every field of a named struct, written as `VM.stack`.
   holders: List<Holder>,
+  places: List<Place>,
 }
+
+// A variable, all the fields that have one name, or some elements: those of the list in one field
+// or global, or all others of one type. A store to it may also change what it `overlaps`.
+pub data Place { kind: PlaceKind, is_byte: Bool, overlaps: List<PlaceId> }
+
+// The first three are variables. A struct is `copied` if it's only ever set whole.
+pub type PlaceKind = plain | copied | record | field | elements
 
 // A variable, a field or a kind of element that a slice or a pointer comes from or goes to. It may
 // share memory with its sources, which are positions in the list of holders.
@@ -32,6 +41,7 @@ pub data Holder { field: Text, sources: List<Int> }
 
 pub fn Program.function(self, id: FunctionId) -> read Function { @functions[Int(id)] }
 pub fn Program.variable(self, id: VariableId) -> read Variable { @variables[Int(id)] }
+pub fn Program.place(self, id: PlaceId) -> read Place { @places[Int(id)] }
 pub fn Program.expr(self, id: ExprId) -> read Expr { @exprs[Int(id)] }
 pub fn Program.statement(self, id: StatementId) -> read Statement { @statements[Int(id)] }
 
@@ -121,6 +131,8 @@ pub data Function {
   fields: List<Text>,          // The fields that it mentions.
   changed_fields: List<Text>,  // Of those, the ones that it stores to or takes the address of.
   holders: List<Int>,          // The holders that it mentions, apart from its own variables.
+  places: List<PlaceId>,       // The places that it mentions, likewise.
+  stores: List<PlaceId>,       // The places that it may store to, likewise.
   callees: List<FunctionId>,   // The functions that it calls or mentions.
   exported_types: List<Text>,  // The types of the arguments that it passes to code that isn't here.
 }
@@ -146,7 +158,7 @@ pub data Dispatcher {
 }
 
 // A function's own variable. Nothing needs its value once the statement `last_use` has finished.
-pub data Variable { name: Text, kind: Kind, type_name: Text, last_use: StatementId }
+pub data Variable { name: Text, kind: Kind, type_name: Text, last_use: StatementId, place: PlaceId }
 
 // A variable that a closure or a pointer might change is `untracked`, as is one of any other type.
 // But a struct is an `open_record` if a pointer may change it, or any code sets one of its fields.
@@ -161,8 +173,9 @@ pub type Kind =
   | imported
   | untracked
 
-// `constant` is its name, if it's like OpAdd or code.OpAdd.
-pub data Expr { site: Site, form: Form, holder: Int?, constant: Text? }
+// `constant` is its name, if it's like OpAdd or code.OpAdd. `place` is what it names, unless that's
+// one of the function's own variables.
+pub data Expr { site: Site, form: Form, holder: Int?, constant: Text?, place: PlaceId? }
 
 // `limits` are those of the result's type.
 pub type Form =
@@ -171,14 +184,16 @@ pub type Form =
   | nil
   | variable(VariableId)
   | field(owner: ExprId, name: Text)  // `*vm` is the field `VM.*`. An unknown type is written `?`.
-  | overwrite(name: Text)  // Some struct is stored whole. Its fields are named as in `VM.*`.
+  // Some struct is stored whole, and its fields are named as in `VM.*`. If the expression has a
+  // place instead, a builtin function stores to that.
+  | overwrite(name: Text)
   | address(ExprId)
   | arithmetic(operator: Operator, left: ExprId, right: ExprId, limits: Span)
   | compare(comparison: Comparison, left: ExprId, right: ExprId)
   | negation(ExprId)
   | both(left: ExprId, right: ExprId)
   | either(left: ExprId, right: ExprId)
-  | convert(inner: ExprId, limits: Span)
+  | convert(inner: ExprId, limits: Span, keeps_value: Bool)
   | index(items: ExprId, position: ExprId)
   | slice(items: ExprId, low: ExprId, high: ExprId?, capacity: ExprId?)
   | length(ExprId)
@@ -197,9 +212,11 @@ pub fn Form.parts(self) -> List<ExprId> {
   match self {
     :number(_) | :flag(_) | :nil | :variable(_) | :function(_) => []
     :overwrite(_) | :unsupported(_) => []
-    :field(inner, _) | :address(inner) | :convert(inner, _) | :length(inner) | :capacity(inner) => [
-      inner,
-    ]
+    :field(inner, _)
+      | :address(inner)
+      | :convert(inner, _, _)
+      | :length(inner)
+      | :capacity(inner) => [inner]
     :arithmetic(_, a, b, _) | :index(a, b) | :make(a, b) => [a, b]
     :append(items, added, overwrites) => [items, added] + overwrites
     :negation(inner) => [inner]

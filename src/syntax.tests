@@ -90,3 +90,34 @@ test calls {
   "value.Print(vm)" => "value.Print(a callback *VM)"
   "vm.missing()"    => "VM.missing(*VM)"
 }
+
+const placed = `
+  type Instr struct{ op byte }
+  type Frame struct{ code, flags []byte; last Instr; pc, sp int }
+  var op byte
+  func f(a, b *Frame, list []byte, ins *Instr, p *int) { _ = &a.sp; BODY }
+  `
+
+// Says whether a statement may store to what an expression reads.
+fn may_change(statement: Str, read_later: Str) -> Bool {
+  text = "package vm\n{placed.replace("BODY", "{statement}; _ = {read_later}")}"
+  program = Go.parse([SourceFile { name: "vm.go", text }])
+  reads = program.exprs.last_where(expr => expr.place is not none)?.place else return false
+  stores = program.functions.flat_map(function => copy function.stores)
+  stores.any(place => place == reads or program.place(place).overlaps.has(reads))
+}
+
+test may_change {
+  "a.pc++", "b.pc"                       => true
+  "a.pc++", "a.sp"                       => false
+  "*p = 1", "a.sp"                       => true
+  "*p = 1", "a.pc"                       => false
+  "a.flags[0] = 1", "a.code[0]"          => false
+  "a.flags[0] = 1", "list[0]"            => true
+  "copy(list, a.flags)", "a.code[0]"     => true
+  "_ = append(a.code, 1)", "a.code[0]"   => false
+  "_ = append(a.code[:0], 1)", "list[0]" => true
+  "a.last = *ins", "ins.op"              => true
+  "host.Read(&op)", "op"                 => true
+  "host.Read(op)", "op"                  => false
+}

@@ -12,10 +12,11 @@ type Changes struct {
 	AssignedElsewhere map[*types.Var]bool
 	AddressTaken      map[*types.Var]bool
 	FieldChanged      map[*types.Var]bool // One of its fields is assigned, or has its address taken.
+	SwitchedOn        map[*types.Var]bool // It's the tag of a switch.
 }
 
 func (p *Package) findChanges() {
-	p.Changes = Changes{map[*types.Var]bool{}, map[*types.Var]bool{}, map[*types.Var]bool{}}
+	p.Changes = Changes{map[*types.Var]bool{}, map[*types.Var]bool{}, map[*types.Var]bool{}, map[*types.Var]bool{}}
 	for _, file := range p.Files {
 		p.findChangesIn(file)
 	}
@@ -43,6 +44,8 @@ func (p *Package) findChangesIn(function ast.Node) {
 			assigns(node.X)
 		case *ast.RangeStmt:
 			assigns(node.Key, node.Value)
+		case *ast.SwitchStmt:
+			p.SwitchedOn[p.variable(node.Tag)] = true
 		}
 		if place := p.addressed(node); place != nil {
 			p.AddressTaken[p.variable(place)] = true

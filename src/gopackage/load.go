@@ -28,6 +28,8 @@ type Package struct {
 	boxed       map[string][]types.Type
 	holders     map[any]int
 	methodTypes map[string][]types.Type
+	places      []Place
+	placeIds    map[any]int
 	plainFlags  map[types.Object]bool
 	sentinels   map[*types.Var]bool
 	namedTypes  []*types.Named
@@ -41,6 +43,7 @@ type Source struct{ Name, Text string }
 // Load skips test files, so that a pattern such as *.go can name the package.
 func Load(sources []Source) (*Package, error) {
 	p := &Package{
+		placeIds:    map[any]int{},
 		structNames: map[types.Type][]string{},
 		fileSet:     token.NewFileSet(),
 		numbers:     map[*token.File]int{},
@@ -324,6 +327,17 @@ func IntegerLimits(t types.Type) (least, greatest *big.Int) {
 	}
 	count := new(big.Int).Lsh(big.NewInt(1), bits)
 	return least, count.Add(count, least).Sub(count, big.NewInt(1))
+}
+
+// FitsIn says whether converting to an integer type keeps every value of a type. An imported type is taken
+// to fit in 64 bits.
+func FitsIn(from, to types.Type) bool {
+	least, greatest := IntegerLimits(to)
+	first, last := IntegerLimits(from)
+	if first == nil {
+		return from.Underlying() == types.Typ[types.Invalid] && greatest.BitLen() >= 63
+	}
+	return least.Cmp(first) <= 0 && last.Cmp(greatest) <= 0
 }
 
 // Builtin returns the name of the builtin function that's called, or else is empty.
