@@ -12,9 +12,7 @@ pub fn stops_panics(program: Program, body: Body, may_panic: fn(FunctionId) -> B
       return true
     }
 
-    if program.statements_in(step).any(id => program.statement(id).action is :go_to(_))
-        or program.calls_of(program.statements_in(step)).any(callee => may_panic(callee))
-        or program.exprs_in(step).any(id => program.expr(id).form is :unsupported(_)) {
+    if program.may_go_astray(step) or program.calls_of(program.statements_in(step)).any(callee => may_panic(callee)) {
       return false
     }
   }
@@ -32,8 +30,7 @@ fn always_recovers(program: Program, deferred: FunctionId) -> Bool {
     }
 
     if first_exprs.any(id => always_calls_recover(program, id)) { return true }
-    if program.statements_in(step).any(id => program.statement(id).action is :go_to(_) | :finish(_))
-        or program.exprs_in(step).any(id => program.expr(id).form is :unsupported(_)) {
+    if program.may_go_astray(step) or program.statements_in(step).any(id => program.statement(id).action is :finish(_)) {
       return false
     }
   }

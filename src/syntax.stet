@@ -84,6 +84,13 @@ pub fn Program.parts_of(self, take pending: List<ExprId>) -> List<ExprId> {
 // Returns all the expressions in a statement, at any depth.
 pub fn Program.exprs_in(self, id: StatementId) -> List<ExprId> { @exprs_of(@statements_in(id)) }
 
+// Says whether a statement has a `goto` or a `select`, after which there's no telling what runs.
+pub fn Program.may_go_astray(self, id: StatementId) -> Bool {
+  statements = @statements_in(id)
+  statements.any(inner => @statement(inner).action is :go_to(_))
+    or @exprs_of(statements).any(inner => @expr(inner).form is :unsupported(_))
+}
+
 // These three look at just the statements that they're given, and not at those inside them.
 pub fn Program.exprs_of(self, statements: [StatementId]) -> List<ExprId> {
   @parts_of(statements.flat_map(id => @statement(id).action.exprs()))
