@@ -23,6 +23,7 @@
 - If none of a dispatch function's switches may use the stack, the one that names the most instructions is audited anyway. A switch's `default` handles no instruction, and nor does a registry's `nil`. An instruction that's registered twice has both handlers audited.
 - An instruction is followed up to each audited switch, even one that has no case for it. It's unchecked if it has changed the height by then.
 - A switch with no loop is followed with its whole function. But beside another interpreter's loop, a statement only counts if it mentions a variable that the switch tests or sets.
+- The opcode is whatever is sure to equal the switch's tag: the same variable, field, element or arithmetic, with no store in between that may reach it, or a copy. Where two opcodes' numbers aren't known, neither is their order, and a disagreement that depends on it is unchecked.
 - With `operand field`, the instruction that's being run is the variable that the switch's opcode comes from, or the one that's passed to a function which runs a single instruction. After a store that may reach it, its opcode or its operand is unknown, except in a plain copy. A function that may make such a store counts as using the stack.
 - A copy of the operand's variable is the operand only if it's made after the last statement before the switch that may set that variable.
 - A loop that has a count but whose rounds differ is followed round by round: to its end if it's fixed at 64 or fewer, and otherwise just for the operands that make it run once. Mistakes found that way are wrong, and the rest is unchecked.

@@ -77,7 +77,7 @@ Anything else that may affect the stack is **unchecked**:
 
 Statements, expressions and calls can be nested 1,000 deep. Past that depth a handler may be unchecked, or its file refused with exit code 2.
 
-A condition on the operand is solved exactly. Any other is taken both ways, so a report may name a path that the engine's data never takes.
+A condition on the operand is solved exactly. So is a comparison of the instruction's own opcode with a constant, anywhere in the round, once the opcode has been fetched and while nothing may change it. Any other is taken both ways, so a report may name a path that the engine's data never takes.
 
 It takes these on trust:
 - The table's `assume`, `operand` and `error` lines are true, and the stack holds at least what an instruction takes.
@@ -88,6 +88,8 @@ It takes these on trust:
 - No other goroutine uses the stack during an instruction.
 - Another package doesn't keep a slice of the stack for later, and `unsafe` doesn't move a pointer along it.
 - Another package doesn't change the instruction that's being run, and its methods don't set the variable that they're called on to nil.
+- Lists in two different fields or globals don't share memory with each other, where one holds opcodes.
+- Opcodes whose numbers aren't known, such as imported ones, differ if their names do. An imported method doesn't change the variable that a switch tests.
 - Only a call of `panic` panics, and another package's function returns unless the table declares it an error.
 
 NOTES.md says which exits from the dispatch function belong to no instruction.
@@ -97,7 +99,7 @@ The audit follows each path through a handler, and records how it ends, each *di
 
 Proved, for every input:
 - Every instruction in the table gets a verdict, which says whether a handler was found for it. Each handler that was found for it is followed.
-- Every wrong height, dig and gap in the record is in the verdict, for each operand that it can happen with, in any round of a loop. A wrong height or a dig is only called unchecked if its path is marked as one that may not exist: it tests a loop's counter, or ends in a panic that may be recovered. If there are no digs or gaps, and each path ends at the promised height by a formula with no loop's counter in it, there are no findings.
+- Every wrong height, dig and gap in the record is in the verdict, for each operand that it can happen with, in any round of a loop. A wrong height or a dig is only called unchecked if its path is marked as one that may not exist: it tests a loop's counter, compares opcodes whose numbers aren't known, or ends in a panic that may be recovered. If there are no digs or gaps, and each path ends at the promised height by a formula with no loop's counter in it, there are no findings.
 - The exit code of an audit is 0 just when every instruction has a handler with no findings, and every handler that was found is in the table. It's 1 just when a verdict has a wrong height or a dig, or a handler is missing or not in the table. Otherwise it's 3.
 
 These steps of following a path are proved too, for the values that they're given:

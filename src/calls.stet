@@ -1,9 +1,10 @@
 // Follows calls, by summarizing each helper once for the arguments and the height that it's given.
 part of walk
 
-// `start` has the helper's parameters for its variables, and an empty trail. Before the dispatch
-// switch, a helper may single out the instruction, so each has a summary of its own.
-data Entry { function: FunctionId, start: Path, instruction: Text? }
+// `start` has the helper's parameters for its variables, and an empty trail. A call that may look
+// at the opcode has a summary of its own for each instruction.
+data Entry { function: FunctionId, start: Path, setting: Setting? }
+data Setting { instruction: Text, switch: StatementId, frame: Int? }
 
 // A helper's ways of returning, and all else that following it found.
 data Summary { returns: List<Outcome>, record: Record }
@@ -15,10 +16,11 @@ fn Walker.call(
   edit self,
   id: FunctionId,
   arguments: [Value],
-  site: Site,
+  call: ExprId,
   take path: Path,
 ) -> List<Outcome> {
   engine = @engine
+  site = engine.program.expr(call).site
   if engine.is_error_call(id) {
     @record.errors += 1
     return []
@@ -45,8 +47,15 @@ fn Walker.call(
     start.store(engine.program, body.parameters[at], argument)
   }
 
-  instruction: Text? = if path.is_dispatched { none } else { copy @instruction }
-  summary = @summarize(Entry { function: id, start, instruction }, body, site)
+  frame = @current_facts()?.calls.get(call).map(at => copy at)
+  var setting: Setting? = none
+  if @clause is some(clause) and (frame is not none or not path.is_dispatched) {
+    setting = Setting { instruction: @instruction, switch: clause.round.dispatcher.switch, frame }
+  }
+
+  callers_frame = replace(edit @frame, frame)
+  summary = @summarize(Entry { function: id, start, setting }, body, site)
+  @frame = callers_frame
   if not summary.record.gaps.is_empty() and not engine.uses_stack(id) {
     return @pass_over(id, site, path)
   }

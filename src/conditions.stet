@@ -66,13 +66,23 @@ fn Walker.decide_simple(edit self, id: ExprId, take path: Path) -> Branches {
     })
 
     cases = outcome.path.cases
+    label = if sides.all(side => side is :number(_)) { none } else { @label_in(expr.form) }
     (yes, no) = match expr.form {
-      :compare(comparison, _, _) => solve(comparison, sides[0], sides[1], cases)
+      :compare(comparison, _, _) => if @compare_names(comparison, label) is some(truth) {
+        solve(:equal, :flag(truth), :flag(true), cases)
+      } else {
+        solve(comparison, sides[0], sides[1], cases)
+      }
       else => solve(:equal, sides[0], :flag(true), cases)
     }
 
     is_choice = yes.any(a => no.any(b => a.intersect(b) is not none))
-    doubt: Doubt? = if outcome.values is [a, b] and tests_counter(a, b) { :counter } else { none }
+    doubt: Doubt? = if outcome.values is [a, b] and tests_counter(a, b) {
+      :counter
+    } else {
+      label.map(_ => Doubt.constant)
+    }
+
     for (truth, spans) in [(true, yes), (false, no)] {
       for span in spans {
         var branch = outcome.path.within(span)

@@ -34,6 +34,11 @@ fn Walker.follow_function(
   engine = @engine
   body = engine.body(function)
   @clause = clause
+  @frame = clause.map(_ => 0)
+  if clause?.round is some(round) and not @facts.has(round.dispatcher.switch) {
+    @facts[round.dispatcher.switch] = opcode.find_facts(engine.program, round)
+  }
+
   @pin = find_pin(engine, body, clause)
   @inherited = if clause is some(code) {
     body.parameters + code.round.dispatcher.carried
@@ -107,6 +112,42 @@ fn Walker.singles_out(self, condition: Form, truth: Bool) -> Bool {
     and [left, right].any(side => @engine.program.expr(side).constant == @instruction)
 }
 
+fn Walker.current_facts(self) -> read Facts? {
+  @facts[(try @clause).round.dispatcher.switch][try @frame]
+}
+
+fn Walker.is_opcode(self, id: ExprId) -> Bool {
+  @current_facts() is some(facts) and facts.opcodes.has(id)
+}
+
+// Fills in the value of an expression that's the opcode.
+fn Walker.note_opcode(self, id: ExprId, edit outcomes: List<Outcome>) {
+  if not @is_opcode(id) or @clause?.opcode is not some(own) { return }
+  for edit outcome in outcomes {
+    if outcome.values is [] | [:unknown | :varying, ..] {
+      outcome.values =
+        [Value.number(constant(own))] + outcome.values.last_items(max(outcome.values.size - 1, 0))
+    }
+  }
+}
+
+// Returns the constant that a condition compares the opcode with.
+fn Walker.label_in(self, condition: Form) -> Expr? {
+  :compare(_, left, right) = condition else return none
+  if not @is_opcode(left) and not @is_opcode(right) { return none }
+  label = @engine.program.expr(if @is_opcode(left) { right } else { left })
+  if label.constant is not none or label.form is :number(_) { label } else { none }
+}
+
+// Compares the opcode with a constant where either's number isn't known, as when it's imported.
+fn Walker.compare_names(self, comparison: Comparison, label: Expr?) -> Bool? {
+  name = try label?.constant
+  if name == @instruction { return comparison is :equal | :at_most | :at_least }
+  is_other =
+    @engine.is_listed(name) or (@clause?.opcode is none and label?.form is not some(:number(_)))
+  if is_other and comparison is :equal | :unequal { comparison is :unequal } else { none }
+}
+
 fn Walker.is_in_handler(self) -> Bool { @active.size == 1 }
 
 fn is_excused(engine: Engine, handler: Body, exit: Exit) -> Bool {
@@ -152,12 +193,12 @@ fn Walker.dispatch(edit self, switch: Switch, clause: ClauseCode, take path: Pat
   path.is_singled_out = false
   path.may_fetch = @engine.fetches_operands()
   if path.height == base() { path.trail = [] }
-  if (switch.tag, clause.opcode) is (some(tag), some(opcode)) {
+  if (switch.tag, clause.opcode) is (some(tag), some(own)) {
     if program.expr(tag).form is :variable(variable) {
-      path.store(program, variable, :number(constant(opcode)))
+      path.store(program, variable, :number(constant(own)))
     } else if handlers.opcode_field(program, clause) is some((variable, _))
         and path.value_of(variable) is :instruction(_) {
-      path.store(program, variable, :instruction(Running { opcode }))
+      path.store(program, variable, :instruction(Running { opcode: own }))
       path.rewrites.opcode = false
     }
   }

@@ -23,11 +23,12 @@ fn Walker.evaluate(edit self, id: ExprId, take path: Path) -> List<Outcome> {
     if not takes_stack and misuses_stack(expr.form, parts.values) {
       @give_up(expr.site, parts.path, whole_stack)
     } else {
-      outcomes.append(@combine(expr, parts.values, take parts.path))
+      outcomes.append(@combine(id, parts.values, take parts.path))
     }
   }
 
   @ascend()
+  @note_opcode(id, edit outcomes)
   outcomes
 }
 
@@ -77,7 +78,9 @@ fn Walker.evaluate_all(
 }
 
 // Works out an expression from the values of its parts.
-fn Walker.combine(edit self, expr: Expr, parts: [Value], take path: Path) -> List<Outcome> {
+fn Walker.combine(edit self, id: ExprId, parts: [Value], take path: Path) -> List<Outcome> {
+  engine = @engine
+  expr = engine.program.expr(id)
   match expr.form {
     :number(n) => only(path, :number(constant(n)))
     :flag(truth) => only(path, :flag(truth))
@@ -102,7 +105,7 @@ fn Walker.combine(edit self, expr: Expr, parts: [Value], take path: Path) -> Lis
     :make(_, _) => only(path, list_of(parts[0].as_number()))
     :append(_, _, _) => @append(parts[0], parts[1], expr.site, path)
     :list(items) => only(path, :list(number(items.size)))
-    :call(function, _) => @call(function, parts, expr.site, path)
+    :call(function, _) => @call(function, parts, id, path)
     :function(function) => {
       if not @engine.uses_stack(function) { return only(path, :not_nil) }
       @give_up(expr.site, path, "lets other code use the stack")

@@ -33,7 +33,7 @@ fn any_fetch() -> (Str, Str, Str) {
   each(
     ("for _, op := range vm.code \{", "op", "op"),
     ("for i, op := range vm.code \{", "vm.code[i]", "op"),
-    ("for op := host.Byte(); ; op = host.Byte() \{", "op", "op"),
+    ("var op byte; for op = host.Next(); ; op = host.Next() \{", "op", "op"),
     ("for \{ b := vm.code[frame.pc]; op := Op(b)", "b", "op"),
     ("for \{ op := vm.code[frame.pc]; again := op", "again", "int(op)"),
     ("for \{ frame.pc++", "vm.code[frame.pc]", "vm.code[frame.pc+1-1]"),

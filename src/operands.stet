@@ -146,7 +146,7 @@ fn Walker.read_instruction_field(self, name: Str, owner: Value, path: Path) -> V
   match (@engine.role_of(name), running.opcode) {
     (some(:instruction), _) => owner
     (some(:operand), _) if not stale.operand => :number(operand())
-    (none, some(opcode)) if @is_switched_on(name) and not stale.opcode => :number(constant(opcode))
+    (none, some(own)) if @is_switched_on(name) and not stale.opcode => :number(constant(own))
     else => :unknown
   }
 }

@@ -60,7 +60,7 @@ test "nothing else is taken for the operand" {
       "field Instr.Arg",
       `ins := vm.code[0]; switch ins.Op { case OpDrop: ins.Arg++; vm.drop(int(ins.Arg)) }`,
     ),
-    ("variable arg", `arg := vm.pc; switch vm.pc { case OpDrop: arg = vm.pc; vm.drop(arg) }`),
+    ("variable arg", `arg := vm.pc; switch vm.bytes[0] { case OpDrop: arg = vm.pc; vm.drop(arg) }`),
     ("call VM.read", `switch vm.read() { case OpDrop: vm.read(); vm.drop(int(vm.read())) }`),
     (
       "call VM.read",
@@ -78,11 +78,11 @@ test "a registry's handlers may be given the whole instruction" {
 
 test "what the operand's variable held before it was last set isn't the operand" {
   wide = `arg := vm.pc; low := arg; if vm.pc > 0 { arg = arg<<8 | vm.pc }`
-  expect audit("variable arg", "{wide}; switch vm.pc \{ case OpDrop: vm.drop(low) }")
+  expect audit("variable arg", "{wide}; switch vm.bytes[0] \{ case OpDrop: vm.drop(low) }")
     .ends_with("1 instruction: 1 unchecked\n")
 
   biased = `arg := vm.pc; if arg == 0 { continue }; arg--`
-  handler = `switch vm.pc { case OpDrop: if arg > 0 { vm.drop(1) } }`
+  handler = `switch vm.bytes[0] { case OpDrop: if arg > 0 { vm.drop(1) } }`
   expect audit("variable arg", "{biased}; {handler}", "OpDrop: 1 -> 0")
     .contains("wrong height: changes it by 0, but `1 -> 0` promises -1\n  when operand is 0\n")
 }
@@ -93,7 +93,7 @@ test "a copy is taken for the operand just when nothing can have changed that si
   steps: List<Decoding>,
 ) {
   (source, type_name, fresh, tag, field) = each(
-    ("variable v", "int", "vm.pc", "vm.pc", ""),
+    ("variable v", "int", "vm.pc", "vm.bytes[0]", ""),
     ("field Instr.Arg", "Instr", "vm.code[vm.pc]", "v.Op", ".Arg"),
   )
   var round = "", is_current = false

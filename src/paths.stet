@@ -73,6 +73,7 @@ pub data Choice { site: Site, outcome: Bool, doubt: Doubt? = none }
 // certain rounds. `reason` continues a sentence that begins with the choice's code.
 pub table Doubt | reason: Str {
   counter       | "depends on a loop's counter, so the loop can't be counted"
+  constant      | "compares the opcode with a constant, and their numbers aren't both known"
   recovery      | "may panic, and may not recover"
 }
 

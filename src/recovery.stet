@@ -12,7 +12,8 @@ pub fn stops_panics(program: Program, body: Body, may_panic: fn(FunctionId) -> B
       return true
     }
 
-    if program.may_go_astray(step) or program.calls_of(program.statements_in(step)).any(callee => may_panic(callee)) {
+    if program.may_go_astray(step)
+        or program.calls_of(program.statements_in(step)).any(callee => may_panic(callee)) {
       return false
     }
   }
@@ -30,7 +31,8 @@ fn always_recovers(program: Program, deferred: FunctionId) -> Bool {
     }
 
     if first_exprs.any(id => always_calls_recover(program, id)) { return true }
-    if program.may_go_astray(step) or program.statements_in(step).any(id => program.statement(id).action is :finish(_)) {
+    if program.may_go_astray(step)
+        or program.statements_in(step).any(id => program.statement(id).action is :finish(_)) {
       return false
     }
   }

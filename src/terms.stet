@@ -16,15 +16,17 @@ pub type Shape =
   | convert(inner: Term, limits: Span)
   | load(place: PlaceId, version: Term, owner: Term, position: Term?)
   // These only say where a value came from.
-  | any_in(PlaceId)                          // It was read from somewhere in the place.
-  | store(owner: Term?, value: Term)         // A version. With `owner`, that one's field was set.
-  | snapshot(of: Term, taken: Int)  // A copy of a struct, as it was then.
+  | any_in(PlaceId)                   // It was read from somewhere in the place.
+  | store(owner: Term?, value: Term)  // A version. With `owner`, that one's field was set.
+  | snapshot(of: Term, taken: Int)    // A copy of a struct, as it was then.
   | slice(of: Term)
-  | choice                                   // It's one of its `sources`.
-  | answer(function: Text, position: Int?)    // A result of a call that wasn't traced, or what it stored.
+  | choice  // It's one of its `sources`.
+  // A result of a call that wasn't traced, or what it stored.
+  | answer(function: Text, position: Int?)
   | mixture
 
-// It's made from its `sources`. Its `influences` only had a say in it, as a position or a test does.
+// It's made from its `sources`. Its `influences` only had a say in it, as a position or a test
+// does.
 pub data Node { shape: Shape, sources: List<Term> = [], influences: List<Term> = [] }
 
 pub type Terms { pub readonly nodes: List<Node>, known: Map<Shape, Term> }
@@ -72,10 +74,19 @@ pub fn Terms.split(self, term: Term) -> (Term?, Integer) {
 }
 
 // Sums with a number are put in one form, so that `pc + 1 - 1` is `pc`. A narrow one may wrap.
-pub fn Terms.calculate(edit self, operator: Operator, left: Term, right: Term, limits: Span) -> Term {
+pub fn Terms.calculate(
+  edit self,
+  operator: Operator,
+  left: Term,
+  right: Term,
+  limits: Span,
+) -> Term {
   is_wide = limits.last.compare(whole(i32.max_value())) > 0
   (from, offset) = @split(left)
-  if is_wide and operator is :add | :subtract and from is some(start) and @split(right) is (none, n) {
+  if is_wide
+      and operator is :add | :subtract
+      and from is some(start)
+      and @split(right) is (none, n) {
     amount = if operator is :add { offset.add(n) } else { offset.sub(n) }
     if amount.is_zero() { return start }
     return @share(Node { shape: :offset(start, amount), sources: [start] })

@@ -7,6 +7,7 @@ import ./errors
 import ./formula { Case, Cases, Formula, base, constant, counter, number, operand }
 import ./handlers { ClauseCode, Handler }
 import ./linear { Linear, Span, Whole, whole }
+import ./opcode { Facts }
 import ./paths {
   Choice, Doubt, Outcome, Path, Rewrites, Running, Value, blur, merge, tests_counter,
 }
@@ -44,6 +45,8 @@ pub type Walker {
   active: Set<FunctionId> = Set(),  // The handler, and the helpers that are being summarized.
   clause: ClauseCode? = none,       // The handler, if it's a clause of the dispatch switch.
   instruction: Text = "",
+  facts: Map<StatementId, List<Facts>> = Map(),  // Those of each dispatch switch's round.
+  frame: Int? = none,  // Which of this round's facts are about the call that's being followed.
   pin: Pin? = none,
   inherited: List<VariableId> = [],  // The variables that were set before the instruction began.
   effort: Size = 0,  // How many more steps may be taken. At 0, the record is incomplete.

@@ -329,15 +329,11 @@ func IntegerLimits(t types.Type) (least, greatest *big.Int) {
 	return least, count.Add(count, least).Sub(count, big.NewInt(1))
 }
 
-// FitsIn says whether converting to an integer type keeps every value of a type. An imported type is taken
-// to fit in 64 bits.
+// FitsIn says whether converting to an integer type keeps every value of a type.
 func FitsIn(from, to types.Type) bool {
 	least, greatest := IntegerLimits(to)
 	first, last := IntegerLimits(from)
-	if first == nil {
-		return from.Underlying() == types.Typ[types.Invalid] && greatest.BitLen() >= 63
-	}
-	return least.Cmp(first) <= 0 && last.Cmp(greatest) <= 0
+	return first != nil && least.Cmp(first) <= 0 && last.Cmp(greatest) <= 0
 }
 
 // Builtin returns the name of the builtin function that's called, or else is empty.
