@@ -120,3 +120,31 @@ test "imported opcodes are told apart by their names, but their order isn't know
   report = small_report("for \{ var op code.Op = host.Next(); {round} }")
   expect (named(report, "wrong"), named(report, "unchecked")) == (wrong, unchecked)
 }
+
+test "a shortcut that forgets to pop is wrong" {
+  expect with_loop("if op <= OpPop \{\ncontinue\n}") == """
+    vm.go:27: OpPop: wrong height: changes it by 0, but `1 -> 0` promises -1
+      vm.go:21: `for _, op := range vm.code` is true
+      vm.go:22: `op <= OpPop` is true
+    3 instructions: 2 right, 1 wrong
+
+    """
+}
+
+test "a shortcut that any instruction may take leaves those unchecked that would disagree" {
+  expect with_loop("if vm.skip[op] \{\ncontinue\n}") == """
+    vm.go:22: OpPop: unchecked: `vm.skip[op]` may let it skip the dispatch switch
+    vm.go:22: OpOne: unchecked: `vm.skip[op]` may let it skip the dispatch switch
+    3 instructions: 1 right, 2 unchecked
+
+    """
+}
+
+test "a shortcut that does its instruction's work is right" {
+  expect with_loop("if op == OpPop \{\nvm.pop()\ncontinue\n}", "") == all_right
+}
+
+test "an interrupt is nobody's, even after a test of the opcode" {
+  tests = `if op < OpPop { continue }; if op == OpPop { println("pop") }`
+  expect with_loop("{tests}; if vm.stop \{ return }") == all_right
+}
