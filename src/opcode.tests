@@ -148,3 +148,135 @@ test "an interrupt is nobody's, even after a test of the opcode" {
   tests = `if op < OpPop { continue }; if op == OpPop { println("pop") }`
   expect with_loop("{tests}; if vm.stop \{ return }") == all_right
 }
+
+// Returns a way to skip the switch just when the condition `IF` is true.
+fn any_shortcut() -> Str {
+  each(
+    `if IF { continue }`,
+    `if !(IF) {} else if vm.debug { return }`,
+    `if vm.debug && IF { break }`,
+    `if vm.stop || IF { continue }`,
+    `switch { case IF: continue; case vm.stop: return }`,
+    `skips := IF; if skips { continue }`,
+    `skips := true; if !(IF) { skips = false }; if skips { continue }`,
+    `vm.debug = IF; if vm.debug { continue }`,
+    `if func() bool { if IF { return true }; return false }() { continue }`,
+    `func() { if IF { panic("no") } }()`,
+  )
+}
+
+test "a shortcut is wrong for just the instructions that take it and would have changed the height" {
+  (fetch, (condition, passing)) = (any_fetch(), any_comparison())
+  report = any_engine(fetch, `if IF { continue }`.replace("IF", condition))
+  expect named(report, "wrong") == passing.replace("OpNop", "").trim()
+  expect named(report, "unchecked") == ""
+}
+
+test "however a shortcut is written, an instruction that takes it isn't passed" {
+  (condition, passing) = any_comparison()
+  shortcut = any_shortcut().replace("IF", condition)
+  report = any_engine(("for _, op := range vm.code \{", "op", "op"), shortcut)
+  faulty = passing.replace("OpNop", "").trim()
+  if shortcut.starts_with("vm.debug =") {
+    // What's in a field isn't followed.
+    expect named(report, "wrong") == "" and named(report, "unchecked") == "OpPop OpOne"
+  } else {
+    expect named(report, "wrong") == faulty and named(report, "unchecked") == ""
+  }
+}
+
+test "however the opcode is fetched, a shortcut that can't be decided is unchecked and never wrong" {
+  condition = each("vm.skip[OP]", "host.IsCheap(OP)", "OP|1 == 1")
+  (fetch, shortcut) = each(
+    (any_fetch(), `if IF { continue }`),
+    (("for _, op := range vm.code \{", "op", "op"), any_shortcut()),
+  )
+  report = any_engine(fetch, shortcut.replace("IF", condition))
+  expect named(report, "wrong") == "" and named(report, "unchecked") == "OpPop OpOne"
+}
+
+test "a shortcut under a test of what the opcode comes from isn't passed" {
+  (start, condition, tag) = each(
+    ("for _, word := range vm.code \{", "word == 1", "word & 7"),
+    ("for _, raw := range vm.code \{", "raw == 1", each("vm.code[raw]", "host.Decode(raw)")),
+    ("for _, op := range vm.code \{", "op == OpPop", "op = vm.code[0]; op"),
+    ("for _, op := range vm.code \{", "vm.code[frame.pc] <= OpPop", "op"),
+    ("for _, op := range vm.code \{ f := func() bool \{ return op == 1 }", "f()", "op"),
+    ("for _, op := range vm.code \{ _, ok := host.Fast[op]", "ok", "op"),
+    ("for _, op := range vm.code \{ host.Classify(op, &vm.debug)", "vm.debug", "op"),
+    ("for _, op := range vm.code \{ n := 0; for n < int(op) \{ n++ }", "n == 1", "op"),
+    ("for _, ins := range frame.code \{", each("host.IsCheap(ins)", "ins == log[0]"), "ins.Op"),
+    ("for \{", "host.HasPrefix(vm.code[frame.pc:])", "vm.code[frame.pc]"),
+    ("for \{", each("host.Peek() == OpPop", "host.Next() < 2"), "host.Next()"),
+    ("for \{", "host.Current == 1", "host.Current"),
+  )
+  report = any_engine((start, "", tag), "if {condition} \{ continue }")
+  expect report.contains(": OpPop: ")
+}
+
+test "code that goes around the switch, or runs instructions ahead of it, isn't passed" {
+  switch = `switch op { case OpNop: ; case OpPop: vm.pop(); case OpOne: vm.push(1) }`
+  run = each(
+    `for _, op := range vm.code { if op > OpPop { SWITCH } }`,
+    `for op := vm.code[0]; op != OpPop; op = vm.code[1] { SWITCH }`,
+    `for _, op := range vm.code { if vm.debug { if op == OpOne { vm.push(1) }; continue }; SWITCH }`,
+    `for _, op := range vm.code { if vm.debug { switch op { case OpOne: vm.push(1) } } else { SWITCH } }`,
+    `for _, op := range vm.code { if vm.debug { vm.fast(op); continue }; SWITCH }`,
+  )
+  fast = `func (vm *VM) fast(op byte) { if op == OpOne { vm.push(1) } }`
+  expect small_report(run.replace("SWITCH", switch), fast).ends_with("2 right, 1 wrong\n")
+}
+
+test "an exit that doesn't depend on the opcode is nobody's, whatever is done with that around it" {
+  round = each(
+    `if OP == OpNop { continue } else if vm.stop { return }`,
+    `if OP == OpNop || vm.stop { continue }`,
+    `switch { case OP == OpNop: continue; case vm.stop: return }`,
+    `switch OP { case OpNop, OpPop, OpOne: default: return }; if vm.stop { return }`,
+    `if vm.stop { if OP == OpPop { println(len(vm.stack)) }; return }`,
+    `if vm.debug { if OP == OpNop { continue }; if vm.stop { return } }`,
+    `if vm.skip[OP] { println() }; if vm.stop { return }`,
+    `vm.skip[OP] = true; host.Trace(OP); if vm.stop || host.Done() { return }`,
+    `if frame.pc >= len(vm.code) || len(frame.code) == 0 { return }`,
+  )
+  expect any_engine(any_fetch(), round) == all_right
+}
+
+test "nor is one that depends on an operand, another instruction or the end of the code" {
+  (start, condition, tag) = each(
+    ("for _, ins := range frame.code \{", "ins.Arg == 0", "ins.Op"),
+    ("for \{ ins := &frame.code[frame.pc]", "ins == nil", "ins.Op"),
+    ("for \{ op := vm.code[frame.pc]; frame.pc++", "vm.code[frame.pc] == OpPop", "op"),
+    ("for \{ op := vm.code[0]; vm.code = vm.code[1:]", "len(vm.code) == 0", "op"),
+    ("for \{ op, err := host.ReadByte()", "err != nil", "op"),
+    ("var op byte; for \{", "op == OpPop", "op = vm.code[0]; op"),
+    ("for _, op := range vm.code \{", "current == OpPop", "current = op; op"),
+  )
+  expect any_engine((start, "", tag), "if {condition} \{ return }") == all_right
+}
+
+test "a dig in a shortcut that may not be taken is unchecked, and one that's always made is wrong" {
+  report = with_loop(`if vm.skip[op] { vm.pop(); continue }`)
+  expect report.ends_with("1 right, 2 unchecked\n") and not report.contains("OpPop")
+  expect with_loop(`vm.pop(); vm.push(0); if vm.skip[op] { continue }`).contains("OpOne: too deep")
+}
+
+test "a shortcut that can't be decided doesn't hide a later one that can" {
+  later = each("op == OpPop", "op&1 == 1")
+  report = with_loop("if vm.skip[op] \{ continue }; if {later} \{ continue }")
+  expect named(report, "wrong") == "OpPop"
+}
+
+test "an exit that's declared an error is excused under any test of the opcode" {
+  round = `if vm.skip[op] || op == OpPop { panic("no") }`
+  switch = `switch op { case OpNop: ; case OpPop: vm.pop(); case OpOne: vm.push(1) }`
+  run = "for _, op := range vm.code \{ {round}; {switch} }"
+  expect small_report(run, "", "error call panic") == all_right
+}
+
+test "the operand's variable isn't taken for part of the opcode that it's packed with" {
+  round = `op, arg := word&7, word>>3; if arg == 0 { return }`
+  switch = `switch op { case OpNop: ; case OpPop: vm.pop(); case OpOne: vm.push(1) }`
+  run = "for _, word := range vm.code \{ {round}; {switch} }"
+  expect small_report(run, "", "operand variable arg 0..31") == all_right
+}
