@@ -3,7 +3,6 @@
 - **Does an error exit excuse digging?** The spec says that digging too deep fails, and that error exits are excused. Here an error exit excuses only the height that it leaves. A dig on the way to one still fails, since the damage is done by then.
 - **Is every loop that can't be counted unchecked?** Here a loop needs no count if each of its rounds leaves the stack as high as it found it, as a walk up a prototype chain does. Every other such loop is unchecked.
 - **May a handler take less than it promises?** Here it may, if its final height is right. A handler for `2 -> 1` that only pops once agrees.
-- **Whose is an exit before the dispatch switch?** If it changes the height and isn't an error, every instruction is unchecked. Otherwise it belongs to an instruction if its path found something equal to that opcode, as `op == OpPop` and `case OpPop` do. Any other belongs to none, as a check for an interrupt does. So a shortcut under `op <= OpPop` that forgets to pop is passed. The alternative is to leave every instruction unchecked wherever there's such an exit.
 - **Is a panic that Go itself raises an exit?** Here a failed type assertion or a division by zero isn't, and nor is `log.Panic` or `os.Exit`. That holds even if the dispatch function recovers before its switch, and carries on. Otherwise nearly every statement would be an exit.
 - **May other packages supply native functions?** Here a call through an interface or a function value is taken to run the package's own code, if any fits. So an embedder's function that calls an exported `Pop` is missed, and so is a package that got the machine earlier, or inside a value of its own type. The alternative is an `assume` for each such call.
 - **Where is the table?** The spec doesn't say, so it's a text file, which also says how the engine is laid out and which exits are errors.
@@ -15,6 +14,8 @@
 4. No exit is excused unless the table declares it an error.
 5. What the audit can't follow, such as a loop that it can't count, is reported as unchecked. It's never passed.
 6. Every instruction in the table gets a verdict, and one that lacks a handler is reported.
+7. A faulty instruction is never passed because its code is in a shortcut before the switch, or in another interpreter loop of the dispatch function.
+8. No instruction is blamed for a branch that a comparison of its opcode with a constant rules out.
 
 ## Other rules
 - An exit that isn't excused is compared with the table like any other. That includes a call of `panic`, and a `continue` or a `break` of the dispatch loop. Code before and after that loop belongs to no instruction.
@@ -24,6 +25,8 @@
 - An instruction is followed up to each audited switch, even one that has no case for it. It's unchecked if it has changed the height by then.
 - A switch with no loop is followed with its whole function. But beside another interpreter's loop, a statement only counts if it mentions a variable that the switch tests or sets.
 - The opcode is whatever is sure to equal the switch's tag: the same variable, field, element or arithmetic, with no store in between that may reach it, or a copy. Where two opcodes' numbers aren't known, neither is their order, and a disagreement that depends on it is unchecked.
+- In `if op == OpHalt || vm.stop { return }`, the exit is OpHalt's, and the interrupt is nobody's. Where a branch never gets to the switch and the opcode picks what it does to the stack, its exit belongs to every instruction, even one that it has no code for.
+- A test of what the opcode may be made from, such as the word that it's packed in or its value before a change, depends on the opcode but can't be decided. A test of the operand, of another field of the instruction or of the program counter doesn't depend on it. A dig in a shortcut that can't be decided is unchecked, like its exit.
 - With `operand field`, the instruction that's being run is the variable that the switch's opcode comes from, or the one that's passed to a function which runs a single instruction. After a store that may reach it, its opcode or its operand is unknown, except in a plain copy. A function that may make such a store counts as using the stack.
 - A copy of the operand's variable is the operand only if it's made after the last statement before the switch that may set that variable.
 - A loop that has a count but whose rounds differ is followed round by round: to its end if it's fixed at 64 or fewer, and otherwise just for the operands that make it run once. Mistakes found that way are wrong, and the rest is unchecked.

@@ -51,6 +51,14 @@ It begins with the engine's layout, and then has a line for each instruction. `#
 
 Helpers such as `push` and `pop` need no declaration, since they're summarized from their code. Use `assume` for one that's reported as unchecked, such as a call back into the interpreter, or the methods of a stack that has a type of its own.
 
+## Before the switch
+An exit before the switch that depends on the opcode, such as `if op <= OpPop { continue }`, belongs to each instruction that can take it, and is compared with that instruction's row. If the audit can't tell whether an instruction takes it, as under `if vm.skip[op]`, and the exit would disagree with the row, that instruction is unchecked.
+
+An exit that doesn't depend on the opcode, such as a check for an interrupt, belongs to no instruction, even after an unrelated test of the opcode. If it has changed the height and isn't an error, each instruction that can get there is unchecked.
+
+- Dependence is followed through variables, fields, elements, helpers and earlier branches, but only within one round. So a flag that was worked out in an earlier round, or is kept by another package, doesn't count.
+- The instruction is the one that reaches the switch. One that's passed over by fetching again, as a prefix is, isn't audited for that.
+
 ## Several switches
 Of the dispatch function's switches that may use the stack, the one that names the most instructions is audited, with one round of its loop. So is every other switch on instructions that's outside that round and may use the stack, such as that of a second loop for debugging. An instruction needs a case in only one of them, and gets one verdict for all. A switch that can't use the stack, such as a verifier's, is left alone, and its cases handle nothing.
 
@@ -72,7 +80,7 @@ Anything else that may affect the stack is **unchecked**:
 - an index that isn't measured from the top
 - a slice of the stack, or a pointer to it or its height, that's kept in a field, a global, a list or an interface, or that was made before the instruction began
 - a store of a whole struct that may be the machine
-- a way around the dispatch switch that changes the height
+- a way around the dispatch switch that changes the height, and doesn't depend on the opcode
 - code that can't be read, and is given the machine, the whole stack, or a function or a value whose exported methods use the stack
 
 Statements, expressions and calls can be nested 1,000 deep. Past that depth a handler may be unchecked, or its file refused with exit code 2.
@@ -92,24 +100,22 @@ It takes these on trust:
 - Opcodes whose numbers aren't known, such as imported ones, differ if their names do. An imported method doesn't change the variable that a switch tests.
 - Only a call of `panic` panics, and another package's function returns unless the table declares it an error.
 
-NOTES.md says which exits from the dispatch function belong to no instruction.
-
 ## What's proved, and what's tested
 The audit follows each path through a handler, and records how it ends, each *dig* below what the instruction takes, and each *gap* where it can't go on. That this record is true to the Go code is only tested. From the record to the exit code, it's proved.
 
 Proved, for every input:
 - Every instruction in the table gets a verdict, which says whether a handler was found for it. Each handler that was found for it is followed.
-- Every wrong height, dig and gap in the record is in the verdict, for each operand that it can happen with, in any round of a loop. A wrong height or a dig is only called unchecked if its path is marked as one that may not exist: it tests a loop's counter, compares opcodes whose numbers aren't known, or ends in a panic that may be recovered. If there are no digs or gaps, and each path ends at the promised height by a formula with no loop's counter in it, there are no findings.
+- Every wrong height, dig and gap in the record is in the verdict, for each operand that it can happen with, in any round of a loop. A wrong height or a dig is only called unchecked if its path is marked as one that may not exist: it tests a loop's counter, compares opcodes whose numbers aren't known, takes a shortcut that couldn't be decided, or ends in a panic that may be recovered. If there are no digs or gaps, and each path ends at the promised height by a formula with no loop's counter in it, there are no findings.
 - The exit code of an audit is 0 just when every instruction has a handler with no findings, and every handler that was found is in the table. It's 1 just when a verdict has a wrong height or a dig, or a handler is missing or not in the table. Otherwise it's 3.
 
 These steps of following a path are proved too, for the values that they're given:
 - Formulas add, subtract and scale exactly, with no limit on their size, and their bounds hold in every round of their loops.
 - A comparison of two formulas never rules out the branch that a run would take.
 - A use of the stack below what's promised, or a pop to there, is recorded as a dig for each operand that it can happen with. A position that isn't measured from the height is recorded as a gap.
-- A return is excused just when its last result is known to be false and the table has `error return false`, or it's known not to be nil and the table names its type. Every other exit that was recorded from the dispatch on is kept, to be compared with the table. An earlier one is kept or recorded as a gap, if it has changed the height or its path is marked as testing for the instruction.
+- A return is excused just when its last result is known to be false and the table has `error return false`, or it's known not to be nil and the table names its type. Every other exit that was recorded from the dispatch on is kept, to be compared with the table. An earlier one is kept just when its path is marked as depending on the opcode, and is otherwise recorded as a gap if it has changed the height.
 - A function that names the stack's field or the height's, or calls one that does at any remove, counts as using the stack, unless the table describes it or a function on the way. Skipping a call of one records a gap, and skipping any other call that's marked as able to panic records that exit.
 
-Only tested: reading the table and the Go source; finding the handlers, the uses of the stack and what each call may run; following statements, merging paths, summarizing helpers and counting loops; Go's other arithmetic; `error call` and `error goto`; and writing the report. Beside the examples in src/, these scripts test them:
+Only tested: reading the table and the Go source; finding the handlers, the uses of the stack and what each call may run; which values are the opcode, and which exits depend on it; which switches are audited; which panics are recovered; following statements, merging paths, summarizing helpers and counting loops; Go's other arithmetic; `error call` and `error goto`; and writing the report. Beside the examples in src/, these scripts test them:
 
 | Script | What it checks |
 |-|-|

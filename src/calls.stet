@@ -4,7 +4,7 @@ part of walk
 // `start` has the helper's parameters for its variables, and an empty trail. A call that may look
 // at the opcode has a summary of its own for each instruction.
 data Entry { function: FunctionId, start: Path, setting: Setting? }
-data Setting { instruction: Text, switch: StatementId, frame: Int? }
+data Setting { instruction: Text, switch: StatementId, frame: Int }
 
 // A helper's ways of returning, and all else that following it found.
 data Summary { returns: List<Outcome>, record: Record }
@@ -34,6 +34,29 @@ fn Walker.call(
 
   if engine.assumption_about(id) is some(assumed) { return @assume(assumed, arguments, site, path) }
 
+  // Where a helper's tests of the opcode weren't traced, any of them may be one.
+  frame = @current_facts()?.calls.get(call).map(at => copy at)
+  shortcut = path.shortcut
+  if frame is none and @depends_on_opcode(call, path) { path.shortcut = :guessed(site) }
+
+  var outcomes = @enter_helper(id, arguments, frame, site, path)
+  was_read = frame is not none or engine.program.function(id).body is none
+  if was_read and not engine.may_change_stack(id) {
+    for edit outcome in outcomes { outcome.path.shortcut = shortcut }
+  }
+
+  outcomes
+}
+
+fn Walker.enter_helper(
+  edit self,
+  id: FunctionId,
+  arguments: [Value],
+  frame: Int?,
+  site: Site,
+  take path: Path,
+) -> List<Outcome> {
+  engine = @engine
   function = engine.program.function(id)
   body = function.body else return @skip(id, "runs code that may use the stack", site, path)
   if @active.has(id) {
@@ -47,10 +70,13 @@ fn Walker.call(
     start.store(engine.program, body.parameters[at], argument)
   }
 
-  frame = @current_facts()?.calls.get(call).map(at => copy at)
   var setting: Setting? = none
-  if @clause is some(clause) and (frame is not none or not path.is_dispatched) {
-    setting = Setting { instruction: @instruction, switch: clause.round.dispatcher.switch, frame }
+  if @clause is some(clause) and frame is some(at) {
+    setting = Setting {
+      instruction: @instruction,
+      switch: clause.round.dispatcher.switch,
+      frame: at,
+    }
   }
 
   callers_frame = replace(edit @frame, frame)

@@ -6,6 +6,8 @@ type Branches { yes: List<Path> = [], no: List<Path> = [] }
 fn Walker.decide(edit self, id: ExprId, take path: Path) -> Branches {
   if not @descend() { return Branches {} }
 
+  // Where the second half of `a && b` or `a || b` settles it, the first made no difference.
+  shortcut = path.shortcut
   engine = @engine
   branches = match engine.program.expr(id).form {
     :negation(inner) => {
@@ -14,13 +16,13 @@ fn Walker.decide(edit self, id: ExprId, take path: Path) -> Branches {
     }
     :both(left, right) => {
       first = @decide(left, path)
-      second = @decide_all(right, first.yes)
-      Branches { yes: second.yes, no: merge_paths(first.no + second.no) }
+      second = @decide_all(right, marked(first.yes, shortcut))
+      Branches { yes: marked_also(second.yes, first.yes), no: merge_paths(first.no + second.no) }
     }
     :either(left, right) => {
       first = @decide(left, path)
-      second = @decide_all(right, first.no)
-      Branches { yes: merge_paths(first.yes + second.yes), no: second.no }
+      second = @decide_all(right, marked(first.no, shortcut))
+      Branches { yes: merge_paths(first.yes + second.yes), no: marked_also(second.no, first.no) }
     }
     else => @decide_simple(id, path)
   }
@@ -52,6 +54,7 @@ fn Walker.decide_simple(edit self, id: ExprId, take path: Path) -> Branches {
   var all = Branches {}
   parts: List<ExprId> = if expr.form is :compare(_, left, right) { [left, right] } else { [id] }
   names_nil = parts.any(side => engine.program.expr(side).form is :nil)
+  (tests_opcode, earlier) = (@depends_on_opcode(id, path), path.trail.size)
   for outcome in @evaluate_all(parts, path) {
     if outcome.values.any(value => value is :stack(_)) {
       @give_up(expr.site, outcome.path, whole_stack)
@@ -86,15 +89,17 @@ fn Walker.decide_simple(edit self, id: ExprId, take path: Path) -> Branches {
     for (truth, spans) in [(true, yes), (false, no)] {
       for span in spans {
         var branch = outcome.path.within(span)
-        if is_choice {
-          branch.trail.push_unique(Choice { site: expr.site, outcome: truth, doubt })
-          @learn(expr.form, truth, edit branch)
+        if is_choice or tests_opcode {
+          branch.trail.push_unique(Choice {
+            site: expr.site,
+            outcome: truth,
+            doubt: if is_choice { doubt } else { none },
+            is_guess: is_choice and tests_opcode,
+          })
         }
 
-        if not branch.is_dispatched and @singles_out(expr.form, truth) {
-          branch.is_singled_out = true
-        }
-
+        if is_choice { @learn(expr.form, truth, edit branch) }
+        if tests_opcode { @mark(id, earlier, edit branch) }
         if truth { all.yes.push(branch) } else { all.no.push(branch) }
       }
     }
@@ -191,8 +196,10 @@ fn Walker.evaluate_condition(edit self, id: ExprId, take path: Path) -> List<Out
 
 fn Walker.run_switch(edit self, switch: Switch, take path: Path) -> List<Path> {
   earlier = @record.exits.size
+  shortcut = path.shortcut
+  bodies = switch.clauses.map(clause => clause.body) + [switch.otherwise]
   var undecided: List<Path> = [path], after = List<Path>()
-  for clause in switch.clauses {
+  for at, clause in switch.clauses {
     var chosen = List<Path>()
     for test in clause.tests {
       Branches { yes, no } = @decide_all(test, undecided)
@@ -200,7 +207,10 @@ fn Walker.run_switch(edit self, switch: Switch, take path: Path) -> List<Path> {
       undecided = no
     }
 
-    after.append(@run_all(clause.body, merge_paths(chosen)))
+    Branches { yes, no } =
+      @rejoin(Branches { yes: chosen, no: undecided }, clause.body, bodies[at + 1..], shortcut)
+    undecided = no
+    after.append(@run_all(clause.body, merge_paths(yes)))
   }
 
   after + @run_all(switch.otherwise, undecided) + @take_exits(:broke(switch.target), earlier)

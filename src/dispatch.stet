@@ -36,7 +36,7 @@ fn Walker.follow_function(
   @clause = clause
   @frame = clause.map(_ => 0)
   if clause?.round is some(round) and not @facts.has(round.dispatcher.switch) {
-    @facts[round.dispatcher.switch] = opcode.find_facts(engine.program, round)
+    @facts[round.dispatcher.switch] = opcode.find_facts(engine, round)
   }
 
   @pin = find_pin(engine, body, clause)
@@ -58,6 +58,7 @@ fn Walker.follow_function(
   }
 
   _ = @active.swap_remove(function)
+  for edit exit in @record.exits { doubt_guess(edit exit.path) }
   sift_exits(edit @record, engine, body)
 }
 
@@ -73,44 +74,39 @@ fn loop_at(program: Program, id: StatementId) -> Loop {
 }
 
 // Keeps the exits that have to be compared with the table. One that comes before the dispatch
-// switch may have run any instruction, if it has changed the height. If it hasn't, it only belongs
-// to an instruction that was singled out on the way.
+// switch is the instruction's if the opcode led to it. Any other is nobody's, unless it has changed
+// the height, when it may have run any instruction.
 fn sift_exits(edit record: Record, engine: Engine, handler: Body) {
   claim every exit in (old record).exits {
-    if exit.path.is_dispatched and not is_excused(engine, handler, exit) { record.exits.has(exit) }
+    if (exit.path.is_dispatched or exit.path.shortcut is not none)
+        and not is_excused(engine, handler, exit) {
+      record.exits.has(exit)
+    }
   }
 
-  // Wherever an exit is, only the table can make its change of height go unnoticed. That goes for
-  // an instruction's own shortcut too, even if it changes nothing.
+  // Wherever an exit is, only the table can make its change of height go unnoticed.
   claim every exit in (old record).exits {
-    if (exit.path.height != base() or exit.path.is_singled_out)
-        and not is_excused(engine, handler, exit) {
+    if exit.path.height != base() and not is_excused(engine, handler, exit) {
       record.exits.has(exit) or any gap in record.gaps { gap.operands == exit.path.cases.operands }
     }
   }
 
+  // No instruction is blamed for an exit that's nobody's.
+  claim every exit in record.exits { exit.path.is_dispatched or exit.path.shortcut is not none }
   claim record.digs == (old record).digs and (old record).gaps.is_prefix_of(record.gaps)
 
   record.exits.retain(exit => not is_excused(engine, handler, exit))
-  shortcuts =
-    record.exits.filter(exit => not exit.path.is_dispatched and exit.path.height != base())
-  record.gaps.append(shortcuts.map(exit => Gap {
+  unowned = record.exits.filter(exit => not is_owned(exit) and exit.path.height != base())
+  record.gaps.append(unowned.map(exit => Gap {
     site: exit.site,
     reason: "skips the dispatch switch after the height has changed",
     operands: exit.path.cases.operands,
   }))
 
-  record.exits.retain(
-    exit => exit.path.is_dispatched or (exit.path.is_singled_out and exit.path.height == base())
-  )
+  record.exits.retain(exit => is_owned(exit))
 }
 
-// Says whether a condition, going this way, has found something to equal the instruction's opcode.
-fn Walker.singles_out(self, condition: Form, truth: Bool) -> Bool {
-  :compare(comparison, left, right) = condition else return false
-  (comparison, truth) is (:equal, true) | (:unequal, false)
-    and [left, right].any(side => @engine.program.expr(side).constant == @instruction)
-}
+fn is_owned(exit: Exit) -> Bool { exit.path.is_dispatched or exit.path.shortcut is not none }
 
 fn Walker.current_facts(self) -> read Facts? {
   @facts[(try @clause).round.dispatcher.switch][try @frame]
@@ -190,7 +186,7 @@ fn Walker.dispatch(edit self, switch: Switch, clause: ClauseCode, take path: Pat
 
   @decode(clause.round.dispatcher.switch, edit path)
   path.is_dispatched = true
-  path.is_singled_out = false
+  path.shortcut = none
   path.may_fetch = @engine.fetches_operands()
   if path.height == base() { path.trail = [] }
   if (switch.tag, clause.opcode) is (some(tag), some(own)) {

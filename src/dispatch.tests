@@ -77,14 +77,15 @@ test "code around the switch counts for every instruction" {
   expect audit("OpNeg: 0 -> 0", step).contains("too deep")
 }
 
-test "a shortcut around the switch is unchecked if it changes the height, and isn't an error" {
+test "a way around the switch isn't passed if it changes the height, and isn't an error" {
+  (condition, if_changed) = each(("vm.pc > 0", "unchecked"), ("op == OpNeg", "wrong"))
   (shortcut, verdict) = each(
-    ("vm.pop(); continue", "unchecked"),
-    ("vm.push(0); return nil", "unchecked"),
+    ("vm.pop(); continue", if_changed),
+    ("vm.push(0); return nil", if_changed),
     ("vm.push(-vm.pop()); continue", "right"),
     (`vm.pop(); return &struct{ error }{}`, "right"),
   )
-  round = "if op == OpNeg \{ {shortcut} }; switch op \{ case OpNeg: }"
+  round = "if {condition} \{ {shortcut} }; switch op \{ case OpNeg: }"
   run = "func (vm *VM) run() error \{ for _, op := range vm.code \{ {round} }; return nil }"
   expect audit("error return error\nOpNeg: 1 -> 1", run).ends_with("1 instruction: 1 {verdict}\n")
 }

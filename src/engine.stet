@@ -175,6 +175,10 @@ pub fn Engine.may_affect_stack(self, statements: [StatementId], access: StackAcc
     or @program.calls_of(statements).any(callee => affecters.has(Int(callee)))
 }
 
+pub fn Engine.may_change_stack(self, function: FunctionId) -> Bool {
+  @stack_changers.has(Int(function))
+}
+
 fn Engine.find_affecters(self, access: StackAccess) -> Set<Int> {
   @leading_to(@functions_where((id, function) => {
     if @assumed.get(id) is some(assumed) { return assumed.uses_stack() }

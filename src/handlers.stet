@@ -49,7 +49,12 @@ fn in_switches(engine: Engine, function: FunctionId) -> List<Handler>? {
     own = Set.of(clauses[at].map(handler => handler.instruction))
     for instruction, handler in handled {
       if own.has(instruction) or handler.code is not :clause(clause) { continue }
-      found.push(Handler { ..handler, code: :clause(ClauseCode { ..clause, round, body: none }) })
+      site = program.statement(round.dispatcher.switch).site
+      found.push(Handler {
+        instruction,
+        site,
+        code: :clause(ClauseCode { ..clause, round, body: none }),
+      })
     }
   }
 

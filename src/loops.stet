@@ -57,7 +57,10 @@ fn Walker.round(edit self, cycle: Loop, site: Site, take path: Path) -> List<Pat
   Branches { yes, no } = @decide(cycle.condition, path)
   for finished in take no { @leave(:broke(cycle.target), site, finished) }
   earlier = @record.exits.size
-  ends = @run_all(cycle.body, yes) + @take_exits(:continued(cycle.target), earlier)
+  is_interpreter = @clause?.round.dispatcher.enclosing_loop is some(id)
+    and loop_at(@engine.program, id).target == cycle.target
+  ends = @run_all(cycle.body, if is_interpreter { marked(yes, none) } else { yes })
+    + @take_exits(:continued(cycle.target), earlier)
   @run_all(cycle.post, ends)
 }
 

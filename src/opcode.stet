@@ -1,32 +1,83 @@
-// Works out which expressions in a dispatch switch's round are its opcode.
+// Works out which expressions in a dispatch switch's round are its opcode, and which depend on it.
+import ./dependence
+import ./engine { Engine }
 import ./rounds { Round }
-import ./syntax { ExprId, Program }
-import ./trace
+import ./routes { Routes }
+import ./syntax { ExprId, FunctionId }
+import ./terms { Term }
+import ./trace { Trace }
 
-// What's known of one call of a function. `calls` has those of its own calls that have any facts,
-// as positions in the round's list.
-pub data Facts { opcodes: Set<ExprId> = Set(), calls: Map<ExprId, Int> = Map() }
+// What's known of one call of a function. `dependents` are those before the switch that may depend
+// on the opcode. `calls` has its own calls that have any facts, as positions in the round's list.
+pub data Facts {
+  opcodes: Set<ExprId> = Set(),
+  dependents: Set<ExprId> = Set(),
+  calls: Map<ExprId, Int> = Map(),
+  routes: Frozen<Routes>,
+}
 
 // The first are the round's own.
-pub fn find_facts(program: Program, round: Round) -> List<Facts> {
-  traced = trace.trace(program, round)
-  var all = List.filled(traced.frames.size, Facts {})
+pub fn find_facts(engine: Engine, round: Round) -> List<Facts> {
+  traced = trace.trace(engine.program, round)
+  nothing = Facts { routes: Frozen.of(Routes {}) }
+  var all = List.filled(traced.frames.size, nothing)
   tag = traced.tag else return all
   if traced.terms.node(tag).shape is :number(_) { return all }
 
+  dependents = find_dependents(engine, traced, tag)
+  var known_routes = Map<FunctionId, Frozen<Routes>>()
+
   // A call comes after its caller.
   for at, frame in reverse traced.frames {
-    var facts = Facts {}
+    var facts = copy nothing
     for visit in frame.visits {
       if visit.term == tag { facts.opcodes.add(visit.expr) }
+      if not visit.is_dispatched and dependents.has(Int(visit.term)) {
+        facts.dependents.add(visit.expr)
+      }
     }
 
     for site, callee in frame.calls {
-      if all[callee] != Facts {} { facts.calls[site] = callee }
+      if all[callee] != nothing { facts.calls[site] = callee }
     }
 
+    if facts == nothing { continue }
+    facts.routes =
+      known_routes.get_or_insert_by(frame.function, () => routes_in(engine, round, frame.function))
     all[at] = facts
   }
 
   all
+}
+
+fn routes_in(engine: Engine, round: Round, function: FunctionId) -> Frozen<Routes> {
+  Frozen.of(
+    if function == round.function {
+      routes.find(engine, round.outline(engine.program), round.dispatcher.switch)
+    } else {
+      routes.find(engine, engine.body(function).block, none)
+    }
+  )
+}
+
+fn find_dependents(engine: Engine, traced: Trace, tag: Term) -> Set<Int> {
+  program = engine.program
+  var suspects = List<Term>(), operands = Set<Term>()
+  for at, frame in traced.frames {
+    for visit in frame.visits.filter(each => not each.is_dispatched) {
+      form = program.expr(visit.expr).form
+      if rounds.opcode_in(engine, visit.expr) is some(label) {
+        side = if form is :compare(_, left, _) and left == label { 1 } else { 0 }
+        if traced.terms.node(visit.term).sources.get(side) is some(other) { suspects.push(other) }
+      }
+
+      if at == 0
+          and (form, engine.promises.operand) is (:variable(id), some(:variable(name)))
+          and program.variable(id).name == name {
+        operands.add(visit.term)
+      }
+    }
+  }
+
+  dependence.dependents(program, traced, tag, suspects, operands)
 }

@@ -66,24 +66,30 @@ pub fn Value.stored_in(self, variable: Variable) -> Value {
   }
 }
 
-// A condition that could have gone either way, and the way that it went.
-pub data Choice { site: Site, outcome: Bool, doubt: Doubt? = none }
+// A condition that could have gone either way, and the way that it went. Before the dispatch
+// switch, a test of the opcode counts as one. It's a guess if the audit can't tell which way it
+// goes.
+pub data Choice { site: Site, outcome: Bool, doubt: Doubt? = none, is_guess: Bool = false }
 
 // Why a path may not exist. A test of a loop's counter, for one, really goes each way only in
 // certain rounds. `reason` continues a sentence that begins with the choice's code.
 pub table Doubt | reason: Str {
   counter       | "depends on a loop's counter, so the loop can't be counted"
   constant      | "compares the opcode with a constant, and their numbers aren't both known"
+  shortcut      | "may let it skip the dispatch switch"
   recovery      | "may panic, and may not recover"
 }
+
+// How sure the audit is that this instruction goes where a test of the opcode has led.
+pub type Shortcut = sure | guessed(condition: Site)
 
 pub data Path {
   cases: Cases,
   height: Formula,
   variables: List<(VariableId, Value)> = [],  // Those that are known, in order of their ids.
   trail: List<Choice> = [],
-  is_dispatched: Bool = true,    // This is false in the code before the dispatch switch.
-  is_singled_out: Bool = false,  // Whether that code has tested for this instruction, and found it.
+  is_dispatched: Bool = true,  // This is false in the code before the dispatch switch.
+  shortcut: Shortcut? = none,  // There, it's none unless the opcode has brought the path here.
   // Whether the next call that reads an operand reads the one in the table.
   may_fetch: Bool = false,
   rewrites: Rewrites = Rewrites {},
@@ -96,8 +102,10 @@ pub fn Path.value_of(self, variable: VariableId) -> Value {
 
 pub fn Path.doubts(self) -> List<Choice> { @trail.filter(choice => choice.doubt is not none) }
 
-pub fn Path.doubted(self, site: Site, doubt: Doubt) -> Path {
-  Path { ..self, trail: @trail + [Choice { site, outcome: true, doubt }] }
+// The first doubt in a trail is the one that's reported.
+pub fn Path.doubted(take self, site: Site, doubt: Doubt) -> Path {
+  first = Choice { site, outcome: true, doubt }
+  Path { ..self, trail: [first] + @trail.filter(choice => choice != first) }
 }
 
 pub fn Path.has_value(self, variable: VariableId, expected: Value) -> Bool {

@@ -9,7 +9,7 @@ import ./terms { Node, Term, Terms }
 pub data Trace { terms: Terms, tag: Term?, frames: List<Frame>, bytes: Set<Term> }
 
 // One call of a function. Its own calls lead to other frames, if they were traced.
-pub data Frame { visits: List<Visit> = [], calls: Map<ExprId, Int> = Map() }
+pub data Frame { function: FunctionId, visits: List<Visit> = [], calls: Map<ExprId, Int> = Map() }
 pub data Visit { expr: ExprId, term: Term, is_dispatched: Bool }
 
 // A place that isn't here is as it was at the start.
@@ -30,7 +30,7 @@ type Tracer {
   callees: List<List<Int>>,
   terms: Terms = Terms.new(),
   tag: Term? = none,
-  frames: List<Frame> = [Frame {}],
+  frames: List<Frame>,
   bytes: Set<Term> = Set(),  // The values that were read from a place that holds a byte.
   snapshots: List<Versions> = [],
   frame: Int = 0,
@@ -46,7 +46,13 @@ const effort_after_switch = 100
 
 pub fn trace(program: Program, round: Round) -> Trace {
   callees = program.functions.map(function => function.callees.map(callee => Int(callee)))
-  var tracer = Tracer { program, round, callees, active: [round.function] }
+  var tracer = Tracer {
+    program,
+    round,
+    callees,
+    frames: [Frame { function: round.function }],
+    active: [round.function],
+  }
 
   // A loop is in a block with its setup, which says what list a `range` is over.
   body = program.function(round.function).body else panic("a switch is in a body")
@@ -409,7 +415,7 @@ fn Tracer.call(
     (caller, first_jump) = (@frame, @jumps.size)
     @frames[caller].calls[site] = @frames.size
     @frame = @frames.size
-    @frames.push(Frame {})
+    @frames.push(Frame { function: callee })
     @active.push(callee)
 
     var inside = copy scene

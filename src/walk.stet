@@ -1,5 +1,5 @@
 // Follows every path through a handler, keeping the stack's height as a formula.
-part calls, conditions, dispatch, expressions, loops, operands, stack
+part calls, conditions, dispatch, expressions, loops, operands, shortcuts, stack
 
 import big { Integer }
 import ./engine { Assumed, Engine, Role, may_name }
@@ -9,7 +9,7 @@ import ./handlers { ClauseCode, Handler }
 import ./linear { Linear, Span, Whole, whole }
 import ./opcode { Facts }
 import ./paths {
-  Choice, Doubt, Outcome, Path, Rewrites, Running, Value, blur, merge, tests_counter,
+  Choice, Doubt, Outcome, Path, Rewrites, Running, Shortcut, Value, blur, merge, tests_counter,
 }
 import ./promises { Instruction }
 import ./rounds
@@ -123,7 +123,11 @@ fn Walker.run(edit self, id: StatementId, take path: Path) -> List<Path> {
 
   engine = @engine
   statement = engine.program.statement(id)
-  (trail, was_dispatched) = (copy path.trail, path.is_dispatched)
+  if path.shortcut is not none and @frame is not none and not @leads_on([id]) {
+    doubt_guess(edit path)
+  }
+
+  (trail, was_dispatched, shortcut) = (copy path.trail, path.is_dispatched, path.shortcut)
   (ended_before, errors_before) = (@record.ended_paths(), @record.errors)
   var after = List<Path>()
   match statement.action {
@@ -134,7 +138,7 @@ fn Walker.run(edit self, id: StatementId, take path: Path) -> List<Path> {
       for step in steps { after = @run_all(step, after) }
     }
     :branch(condition, then, otherwise) => {
-      Branches { yes, no } = @decide(condition, path)
+      Branches { yes, no } = @rejoin(@decide(condition, path), then, [otherwise], shortcut)
       after = @run_all(then, yes) + @run_all(otherwise, no)
     }
     :switch(switch) => after = match copy @clause {
@@ -169,11 +173,14 @@ fn Walker.run(edit self, id: StatementId, take path: Path) -> List<Path> {
     each.forget_after(engine.program, id)
   }
 
+  is_marked = after.any(each => not each.is_dispatched and each.shortcut != shortcut)
+  if is_marked and not @outlasts(id) { after = marked(after, shortcut) }
   after = merge_paths(after)
 
   // If all the paths through a statement come out as one, it doesn't matter which was taken.
   if after is [one]
       and one.is_dispatched == was_dispatched
+      and one.shortcut == shortcut
       and @record.ended_paths() == ended_before {
     after[0].trail = shortened(trail, one, @record.errors > errors_before)
   }
