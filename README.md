@@ -120,6 +120,7 @@ Only tested: reading the table and the Go source; finding the handlers, the uses
 | Script | What it checks |
 |-|-|
 | test/against_go.py | Go runs 2,200 random handlers down their paths, in ten engines that between them have every kind of height, dispatch, operand and error. The audit has to miss nothing, and report nothing false. |
+| test/around_switch.py | Go runs 400 random engines, each with two interpreter loops that test the opcode and take shortcuts. No faulty instruction may pass, and each verdict has to be exact unless a condition can't be decided. |
 | test/ways_in.py | Go runs handlers that get at the machine or its stack in about 160 ways, alone and one inside another. None that's faulty may pass, and none that's sound may be called wrong. |
 | test/large.py | It audits 5,000 instructions, which takes about two seconds. |
 | test/deep.py | Code that's nested in any of 15 ways, up to 40,000 deep, gets its answer within ten seconds, and a fault in it isn't passed. |
