@@ -79,8 +79,11 @@ fn rounds_in(engine: Engine, function: FunctionId) -> List<Round> {
   }
 
   largest.retain((id, dispatcher) => fetches_anew(program, id, dispatcher))
-  loops = largest.keys().filter(
-    id => runs_instructions(engine, round_around(program, function, largest[id], largest.keys()))
+  fetching = Set.of(largest.keys())
+  loops = Set.of(
+    largest.keys().filter(
+      id => runs_instructions(engine, round_around(program, function, largest[id], fetching))
+    )
   )
 
   var rounds = List<Round>(), audited = Set<StatementId>()
@@ -131,18 +134,26 @@ fn round_around(
   program: Program,
   function: FunctionId,
   dispatcher: Dispatcher,
-  loops: [StatementId],
+  loops: Set<StatementId>,
 ) -> Round {
   var round = Round { function, dispatcher, skipped: Map() }
   outline = round.outline(program)
   around = Set.of(program.way_out(dispatcher.switch, outline))
-  ways = loops
-    .filter(id => not around.has(id))
-    .map(id => program.way_out(id, outline))
-    .filter(way => not way.has(dispatcher.switch))
-  var skipped = ways.filter_map(way => way.first())
+  var skipped = List<StatementId>()
+  var seen = Set<StatementId>()
+  var pending: List<StatementId> = [outline]
+  while pending.pop() is some(id) {
+    if id == dispatcher.switch or seen.has(id) { continue }
+    seen.add(id)
+    if loops.has(id) and not around.has(id) {
+      skipped.push(id)
+    } else {
+      pending.append(program.statement(id).action.parts())
+    }
+  }
+
   if dispatcher.enclosing_loop is none {
-    shared = Set.of(ways.flat_map(way => copy way))
+    shared = Set.of(skipped.flat_map(id => program.way_out(id, outline)))
     tests = program.parts_of(program.statement(dispatcher.switch).action.exprs())
     own = set_in(program, dispatcher.switch).union(program.variables_of(tests))
     beside = shared.intersection(around).keys().flat_map(id => program.statement(id).action.parts())

@@ -358,7 +358,7 @@ fn combine(a: Finding, b: Finding) -> Finding? {
 
   // Once a path has dug too deep, each later use of that depth or less is no news.
   if a.problem is :too_deep(_) and b.problem is :too_deep(_) and a.operands == b.operands {
-    if b.trail.first_items(a.trail.size) == a.trail and is_no_deeper(b, a) { return a }
+    if leads_on_from(b.trail, a.trail) and is_no_deeper(b, a) { return a }
   }
 
   if (a.site.file, a.site.line) != (b.site.file, b.site.line) or a.trail != b.trail { return none }
@@ -366,6 +366,12 @@ fn combine(a: Finding, b: Finding) -> Finding? {
   if a.problem == b.problem and a.site == b.site { return Finding { ..a, operands } }
   if describes(b.problem, a) { return Finding { ..b, operands } }
   if describes(a.problem, b) { Finding { ..a, operands } } else { none }
+}
+
+// Two long trails usually differ near their ends.
+fn leads_on_from(trail: [Choice], start: [Choice]) -> Bool {
+  shared = trail.first_items(start.size)
+  shared.last() == start.last() and shared == start
 }
 
 fn is_no_deeper(a: Finding, b: Finding) -> Bool {

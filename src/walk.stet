@@ -50,7 +50,7 @@ pub type Walker {
   pin: Pin? = none,
   inherited: List<VariableId> = [],  // The variables that were set before the instruction began.
   effort: Size = 0,  // How many more steps may be taken. At 0, the record is incomplete.
-  depth: Size = 0,  // How many statements, expressions and calls are open.
+  depth: Size = 0,  // How deep the statements and expressions that are open go.
 }
 
 // Loops inside loops are followed several times over at each level, so some code would take years.
@@ -58,8 +58,10 @@ pub type Walker {
 const max_handler_effort = 200_000
 const max_bystander_effort = 1_000
 
-// Much more would overflow the audit's own stack. A level of Go source may take several of these.
-const max_depth = 8_000
+// Much more would overflow the audit's own stack. A level of Go source may take three statements,
+// which count double since each branch on the way also makes every path's trail longer.
+const max_depth = 10_000
+const statement_depth = 2
 
 pub fn Walker.new(engine: Engine) -> Walker { Walker { engine } }
 
@@ -77,17 +79,17 @@ fn Walker.take_step(edit self) -> Bool {
 
 // Returns false, and uses up the effort, if the code is too deep to go into. Otherwise the caller
 // has to `ascend` again.
-fn Walker.descend(edit self) -> Bool {
-  if @depth == max_depth {
+fn Walker.descend(edit self, levels: Size = 1) -> Bool {
+  if @depth + levels > max_depth {
     @effort = 0
     return false
   }
 
-  @depth += 1
+  @depth += levels
   true
 }
 
-fn Walker.ascend(edit self) { @depth -= 1 }
+fn Walker.ascend(edit self, levels: Size = 1) { @depth -= levels }
 
 fn Walker.give_up_if_spent(edit self, site: Site, start: Path) {
   if @effort > 0 { return }
@@ -119,7 +121,7 @@ fn paths_of(take outcomes: List<Outcome>) -> List<Path> {
 // Returns the paths that go on to the next statement.
 fn Walker.run(edit self, id: StatementId, take path: Path) -> List<Path> {
   if @clause?.round.skipped.get(id) is some(changed) { return [pass_by(changed, path)] }
-  if not @take_step() or not @descend() { return [] }
+  if not @take_step() or not @descend(statement_depth) { return [] }
 
   engine = @engine
   statement = engine.program.statement(id)
@@ -167,7 +169,7 @@ fn Walker.run(edit self, id: StatementId, take path: Path) -> List<Path> {
     }
   }
 
-  @ascend()
+  @ascend(statement_depth)
   for edit each in after {
     @decode(id, edit each)
     each.forget_after(engine.program, id)

@@ -43,12 +43,22 @@ SHAPES = {
 }
 PUSHED = "\nfunc (vm *VM) pushed() int { vm.push(0); return 0 }"
 for name, shape in SHAPES.items():
-    for depth in (1000, 1900, 2900, 5900, 40_000):
+    for depth in (1000, 1600, 2900, 5900, 40_000):
         body, functions = shape(depth)
         code, lines = audit([body], ["0 -> 0"], functions + PUSHED, seconds=10)
         assert code in ((1,) if depth == 1000 else (1, 2, 3)), (name, depth, code)
 
 # Loops inside loops are too much work long before that.
-for depth in (1000, 2900, 40_000):
+for depth in (1000, 1600, 40_000):
     code, lines = audit([nest("for vm.pc > 0 {", "}")(depth)[0]], ["0 -> 0"], seconds=10)
     assert code in (2, 3), (depth, code)
+
+# Before the switch, the code is followed for every instruction, and searched for other interpreters.
+for depth in (1000, 1600, 40_000):
+    for before in [
+        "if vm.pc == 0 { vm.push(vm.pop()) } else " * depth + "{}",
+        "if vm.code[op] == 0 { return } else " * depth + "{}",
+        "for vm.pc > 0 { switch vm.code[0] { case Op0: vm.pop(); " * (depth // 2) + "}}" * (depth // 2),
+    ]:
+        code, lines = audit([""], ["0 -> 1"], before=before, seconds=10)
+        assert code in (1, 2, 3), (before[:60], depth, code)
