@@ -205,6 +205,11 @@ test "a shortcut under a test of what the opcode comes from isn't passed" {
     ("for _, op := range vm.code \{ _, ok := host.Fast[op]", "ok", "op"),
     ("for _, op := range vm.code \{ host.Classify(op, &vm.debug)", "vm.debug", "op"),
     ("for _, op := range vm.code \{ n := 0; for n < int(op) \{ n++ }", "n == 1", "op"),
+    (
+      "for _, op := range vm.code \{ n := 0; switch x := any(op).(type) \{ case byte: n = int(x) }",
+      "n == 1",
+      "op",
+    ),
     ("for _, ins := range frame.code \{", each("host.IsCheap(ins)", "ins == log[0]"), "ins.Op"),
     ("for \{", "host.HasPrefix(vm.code[frame.pc:])", "vm.code[frame.pc]"),
     ("for \{", each("host.Peek() == OpPop", "host.Next() < 2"), "host.Next()"),

@@ -379,9 +379,6 @@ fn Tracer.combine(edit self, expr: Expr, parts: [Term], edit scene: Scene) -> Te
     :slice(_, _, _, _) => @terms.add(Node { shape: :slice(parts[0]), influences: parts })
     :compare(_, left, right) if [left, right].any(side => program.expr(side).form is :nil) =>
       @terms.mix([], parts)
-    // Nothing sets the variable of a type switch, which is new for each call of a helper.
-    :variable(id) if @frame > 0 and not scene.versions.has(program.variable(id).place) =>
-      @terms.mix([])
     :overwrite(_) | :other([_, ..], _) => @terms.mix(parts)
     else => if @place_of(expr) is some(place) {
       @load(place, parts, scene)

@@ -52,7 +52,10 @@ func (p *Package) VariablePlace(v *types.Var) int {
 			kind = Record
 		}
 	}
-	return *p.place(v, kind, v.Type())
+	if v.Name() == "" {
+		return *p.place(v, kind, v.Type())
+	}
+	return *p.place(v.Pos(), kind, v.Type()) // A type switch has a variable for each clause, all in one place.
 }
 
 func (p *Package) FieldPlace(name string, t types.Type) *int {
@@ -73,6 +76,9 @@ func (p *Package) PlaceOf(e ast.Expr) *int {
 		if v := p.variable(e); v != nil && e.Name != "_" && !v.IsField() {
 			id := p.VariablePlace(v)
 			return &id
+		}
+		if object, isDeclared := p.Defs[e]; isDeclared && object == nil && e.Name != "_" {
+			return p.place(e.Pos(), Plain, p.Type(e))
 		}
 	case *ast.SelectorExpr:
 		if p.IsImported(e) { // It's treated like an element, since it may change at any time.
