@@ -110,7 +110,7 @@ Proved, for every input:
 
 These steps of following a path are proved too, for the values that they're given:
 - Formulas add, subtract and scale exactly, with no limit on their size, and their bounds hold in every round of their loops.
-- A comparison of two formulas never rules out the branch that a run would take.
+- A comparison of two formulas never rules out the branch that a run would take. If they're constants, as opcodes are, or formulas in the operand alone, it takes no other branch.
 - A use of the stack below what's promised, or a pop to there, is recorded as a dig for each operand that it can happen with. A position that isn't measured from the height is recorded as a gap.
 - A return is excused just when its last result is known to be false and the table has `error return false`, or it's known not to be nil and the table names its type. Every other exit that was recorded from the dispatch on is kept, to be compared with the table. An earlier one is kept just when its path is marked as depending on the opcode, and is otherwise recorded as a gap if it has changed the height.
 - A function that names the stack's field or the height's, or calls one that does at any remove, counts as using the stack, unless the table describes it or a function on the way. Skipping a call of one records a gap, and skipping any other call that's marked as able to panic records that exit.

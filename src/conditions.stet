@@ -156,6 +156,15 @@ fn solve_numbers(
     }
   }
 
+  // Between constants, such as opcodes, or formulas in the operand, no other branch is taken.
+  claim if a.is_in_operand_alone() and b.is_in_operand_alone() {
+    every n: Whole {
+      truth = is_true(comparison, a.linear.value(n), b.linear.value(n))
+      (every span in result.0 { truth or not span.holds(n) })
+        and (every span in result.1 { not truth or not span.holds(n) })
+    }
+  }
+
   below = spans([cases.where_may_exceed(b, a)])
   above = spans([cases.where_may_exceed(a, b)])
   at_most = cases.where_may_reach(b, a)

@@ -44,6 +44,7 @@ pub fn operand() -> Formula { Formula.of(Linear.of(1, 0)) }
 pub fn number(n: Int) -> Formula {
   claim every case: Case { result.value(case) == n }
   claim result.is_in_operand_alone()
+    and every any_operand: Whole { result.linear.value(any_operand) == n }
 
   constant(whole(n))
 }
@@ -304,6 +305,15 @@ pub fn Cases.where_may_reach(self, larger: Formula, smaller: Formula) -> Span? {
     }
   }
 
+  // Unless the height or a counter is involved, there's no other operand among them.
+  claim if larger.is_in_operand_alone()
+      and smaller.is_in_operand_alone()
+      and result is some(found) {
+    every n: Whole {
+      if found.holds(n) { larger.linear.value(n) >= smaller.linear.value(n) }
+    }
+  }
+
   highest = @highest(larger.minus(smaller)) else return @operands
   highest.where_at_least(Linear.of(0, 0), @operands)
 }
@@ -313,6 +323,15 @@ pub fn Cases.where_may_exceed(self, larger: Formula, smaller: Formula) -> Span? 
   claim every case: Case {
     if @allows(case) and larger.value(case) > smaller.value(case) {
       result is some(found) and found.holds(case.operand)
+    }
+  }
+
+  // Unless the height or a counter is involved, there's no other operand among them.
+  claim if larger.is_in_operand_alone()
+      and smaller.is_in_operand_alone()
+      and result is some(found) {
+    every n: Whole {
+      if found.holds(n) { larger.linear.value(n) > smaller.linear.value(n) }
     }
   }
 
