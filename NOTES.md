@@ -1,11 +1,6 @@
 # Notes
 ## Open questions about the spec
-- **Does an error exit excuse digging?** The spec says that digging too deep fails, and that error exits are excused. Here an error exit excuses only the height that it leaves. A dig on the way to one still fails, since the damage is done by then.
-- **Is every loop that can't be counted unchecked?** Here a loop needs no count if each of its rounds leaves the stack as high as it found it, as a walk up a prototype chain does. Every other such loop is unchecked.
-- **May a handler take less than it promises?** Here it may, if its final height is right. A handler for `2 -> 1` that only pops once agrees.
-- **Is a panic that Go itself raises an exit?** Here a failed type assertion or a division by zero isn't, and nor is `log.Panic` or `os.Exit`. That holds even if the dispatch function recovers before its switch, and carries on. Otherwise nearly every statement would be an exit.
-- **May other packages supply native functions?** Here a call through an interface or a function value is taken to run the package's own code, if any fits. So an embedder's function that calls an exported `Pop` is missed, and so is a package that got the machine earlier, or inside a value of its own type. The alternative is an `assume` for each such call.
-- **Where is the table?** The spec doesn't say, so it's a text file, which also says how the engine is laid out and which exits are errors.
+None.
 
 ## Rules that must always hold
 1. A handler is never passed if some path through it, for some operand, ends at another height than the table promises.
@@ -18,6 +13,11 @@
 8. No instruction is blamed for a branch that a comparison of its opcode with a constant rules out.
 
 ## Other rules
+- An error exit excuses only the height that it leaves. A dig on the way to one still fails.
+- A loop needs no count if each of its rounds leaves the stack as high as it found it, as a walk up a prototype chain does.
+- A handler may take less than it promises, if its final height is right. One for `2 -> 1` that only pops once agrees.
+- A panic that Go itself raises, as for a failed type assertion or a division by zero, isn't an exit, and nor is `log.Panic` or `os.Exit`. That holds even if the dispatch function recovers before its switch, and carries on.
+- A call through an interface or a function value is taken to run the package's own code, if any fits. So the audit doesn't see an embedder's function that calls an exported `Pop`, or a package that got the machine earlier or inside a value of its own type.
 - An exit that isn't excused is compared with the table like any other. That includes a call of `panic`, and a `continue` or a `break` of the dispatch loop. Code before and after that loop belongs to no instruction.
 - A helper's panic is no exit if the helper always defers a function that always calls `recover` itself, does so before anything that may panic, and defers nothing that may panic.
 - An error counts as not nil if it was tested, was just made by `errors.New`, `fmt.Errorf`, `new` or a literal, or is a constant or a global that starts that way and never changes. An error from another package, such as `io.EOF`, has to be tested or wrapped.
@@ -26,12 +26,13 @@
 - A switch with no loop is followed with its whole function. But beside another interpreter's loop, a statement only counts if it mentions a variable that the switch tests or sets.
 - The opcode is whatever is sure to equal the switch's tag: the same variable, field, element or arithmetic, with no store in between that may reach it, or a copy. Where two opcodes' numbers aren't known, neither is their order, and a disagreement that depends on it is unchecked.
 - In `if op == OpHalt || vm.stop { return }`, the exit is OpHalt's, and the interrupt is nobody's. Where a branch never gets to the switch and the opcode picks what it does to the stack, its exit belongs to every instruction, even one that it has no code for.
-- A test of what the opcode may be made from, such as the word that it's packed in or its value before a change, depends on the opcode but can't be decided. A test of the operand, of another field of the instruction or of the program counter doesn't depend on it. A dig in a shortcut that can't be decided is unchecked, like its exit.
+- A test of what the opcode may be made from, such as the word that it's packed in or its value before a change, depends on the opcode but can't be decided. A test of the operand's variable, of another field of the instruction or of the program counter doesn't depend on it. A dig in a shortcut that can't be decided is unchecked, like its exit. Helpers are traced for 2,000 steps from each call before the switch, and 100 after it. Past that, what a helper returns or stores may depend on all that it reads, and it knows the opcode only as an argument.
 - With `operand field`, the instruction that's being run is the variable that the switch's opcode comes from, or the one that's passed to a function which runs a single instruction. After a store that may reach it, its opcode or its operand is unknown, except in a plain copy. A function that may make such a store counts as using the stack.
 - A copy of the operand's variable is the operand only if it's made after the last statement before the switch that may set that variable.
 - A loop that has a count but whose rounds differ is followed round by round: to its end if it's fixed at 64 or fewer, and otherwise just for the operands that make it run once. Mistakes found that way are wrong, and the rest is unchecked.
 - A disagreement on a path that a test of a loop's counter may rule out is unchecked, and not wrong.
 - A handler is unchecked if it has over 4,096 different paths at once, or takes over 200,000 steps to follow. Past 256 paths, what's known of their variables may be dropped. A helper that can't use the stack is passed over, with unknown results, if it can't be followed or takes over 1,000 steps.
+- A file whose syntax tree is over 6,000 deep is refused. A handler whose statements, expressions and calls go too deep together, which takes about 1,600 `if`s, is unchecked as taking too long to follow.
 - A statement that reads the height beside a call that changes it, as `vm.stack[vm.sp-1] = vm.pop()` does, is unchecked, since Go leaves the order open.
 - If any code in the package puts a slice of the stack, or a pointer to it or its height, in a field, a global or a variable that a closure shares, then every read of that is unchecked. The elements of all lists, maps and channels count as one such place for each type, and so do the values in all interfaces. What's stored through a pointer may be in anything of its type whose address is taken. A function's own variable may hold one, unless it's a handler's parameter or was declared before the dispatch loop.
 - Another package may call any exported method of what it's handed, but `fmt` and `log` call only `Error`, `Format`, `GoString`, `String` and `Write`. An interface may hold any type that the package ever puts in one of that type.

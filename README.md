@@ -83,7 +83,7 @@ Anything else that may affect the stack is **unchecked**:
 - a way around the dispatch switch that changes the height, and doesn't depend on the opcode
 - code that can't be read, and is given the machine, the whole stack, or a function or a value whose exported methods use the stack
 
-Statements, expressions and calls can be nested 1,000 deep. Past that depth a handler may be unchecked, or its file refused with exit code 2.
+Statements, expressions and calls can be nested 1,000 deep, within the limits on paths and effort that NOTES.md gives. Past that depth a handler may be unchecked, or its file refused with exit code 2.
 
 A condition on the operand is solved exactly. So is a comparison of the instruction's own opcode with a constant, anywhere in the round, once the opcode has been fetched and while nothing may change it. Any other is taken both ways, so a report may name a path that the engine's data never takes.
 
