@@ -29,6 +29,8 @@ pub fn dependents(
     else => found.has((term, :key))
   })
 
+  readings =
+    sources.filter(term => terms.node(term).shape is :load(_, _, _, _) | :any_in(_) | :answer(_, _))
   var users = List.filled(terms.nodes.size, List<Int>()), unpacked = copy users
   for at, node in terms.nodes {
     inputs = (node.sources + node.influences).map(term => Int(term))
@@ -39,7 +41,7 @@ pub fn dependents(
       and node.sources.any(
         part => holders.any(held => may_be(program, terms, whole_of(terms, part), held))
       )
-    if takes_holder or sources.any(source => may_be(program, terms, Term(at), source)) {
+    if takes_holder or readings.any(reading => may_be(program, terms, Term(at), reading)) {
       starts.push(Term(at))
     }
   }

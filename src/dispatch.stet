@@ -120,10 +120,8 @@ fn Walker.is_opcode(self, id: ExprId) -> Bool {
 fn Walker.note_opcode(self, id: ExprId, edit outcomes: List<Outcome>) {
   if not @is_opcode(id) or @clause?.opcode is not some(own) { return }
   for edit outcome in outcomes {
-    if outcome.values is [] | [:unknown | :varying, ..] {
-      outcome.values =
-        [Value.number(constant(own))] + outcome.values.last_items(max(outcome.values.size - 1, 0))
-    }
+    if outcome.values.is_empty() { outcome.values.push(:unknown) }
+    if outcome.values[0] is :unknown | :varying { outcome.values[0] = :number(constant(own)) }
   }
 }
 

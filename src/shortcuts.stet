@@ -17,9 +17,8 @@ fn Walker.mark(self, condition: ExprId, earlier: Size, edit branch: Path) {
       and not @is_opcode(id)
   )
 
-  if branch.trail[if reads_result { 0 } else { min(earlier, branch.trail.size) }..].any(
-    choice => choice.is_guess
-  ) {
+  first = if reads_result { 0 } else { min(earlier, branch.trail.size) }
+  if branch.trail[first..].any(choice => choice.is_guess) {
     branch.shortcut = :guessed(program.expr(condition).site)
   } else if branch.shortcut is none {
     branch.shortcut = :sure
