@@ -1,6 +1,8 @@
 # Notes
 ## Open questions about the spec
-None.
+1. Is a flag that a case sets a test of the opcode? In `if taken { pc = to }` after the switch it's taken not to be, so that store isn't a jump. `jump variable taken` describes such an engine.
+2. Must each audited switch have a path that jumps? One is taken to be enough, since "never jumps" is said of the instruction.
+3. Is `*frame = saved` a jump? It's taken to be one that the audit can't tell.
 
 ## Rules that must always hold
 1. A handler is never passed if some path through it, for some operand, ends at another height than the table promises.
@@ -11,6 +13,8 @@ None.
 6. Every instruction in the table gets a verdict, and one that lacks a handler is reported.
 7. A faulty instruction is never passed because its code is in a shortcut before the switch, or in another interpreter loop of the dispatch function.
 8. No instruction is blamed for a branch that a comparison of its opcode with a constant rules out.
+9. An instruction is never passed if some path, for some operand, leaves another height than its row promises for the way that path went, even if it's the height for the other way.
+10. A table with no `jump` line gets the report that it would if the audit knew nothing of jumps, and so does a row without `on jump`.
 
 ## Other rules
 - An error exit excuses only the height that it leaves. A dig on the way to one still fails.
@@ -36,5 +40,8 @@ None.
 - A statement that reads the height beside a call that changes it, as `vm.stack[vm.sp-1] = vm.pop()` does, is unchecked, since Go leaves the order open.
 - If any code in the package puts a slice of the stack, or a pointer to it or its height, in a field, a global or a variable that a closure shares, then every read of that is unchecked. The elements of all lists, maps and channels count as one such place for each type, and so do the values in all interfaces. What's stored through a pointer may be in anything of its type whose address is taken. A function's own variable may hold one, unless it's a handler's parameter or was declared before the dispatch loop.
 - Another package may call any exported method of what it's handed, but `fmt` and `log` call only `Error`, `Format`, `GoString`, `String` and `Write`. An interface may hold any type that the package ever puts in one of that type.
-- A row whose formula is negative for an operand in range is refused.
+- A row whose formula is negative for an operand in range is refused. That includes its count `on jump`.
+- A `jump` line may come before or after the rows.
+- A path that may or may not jump is unchecked for just the operands where the row's two counts differ, even if it meets neither. For any other operand it's compared with the row, and a wrong height doesn't say which way it went. Such a path is enough to rule out "never jumps".
+- An instruction's first handler is its first case or registry entry in the source, with the files in the order that they're given.
 - Imports aren't read, so type errors are ignored, but a name that's declared twice is refused. Build tags aren't looked at. Files that end in `_test.go` are skipped.
