@@ -14,7 +14,8 @@ pub fn Effect.show(self) -> Text {
   "{@takes.show(@variable_name())} -> {@leaves.show(@variable_name())}"
 }
 
-pub data Instruction { name: Text, line: Int, operands: Span, effect: Effect }
+// `on_jump` is what it leaves when it jumps, if the row says.
+pub data Instruction { name: Text, line: Int, operands: Span, effect: Effect, on_jump: Linear? }
 
 // A name from the Go source, such as `VM.stack`, with the line of the table that gives it.
 pub data GoName { text: Text, line: Int }
@@ -34,12 +35,16 @@ pub type ErrorExit =
   | calling(function: GoName)
   | going_to(label: Text)
 
+// What a jump is: a store to the program counter, or a call of a function.
+pub type JumpSign = field(GoName) | variable(GoName) | call(GoName)
+
 pub data Table {
   stack: GoName,
   height: HeightField?,  // Without this field, the height is the length of `stack`.
   dispatch: GoName,
   operand: OperandSource?,
   errors: List<ErrorExit>,
+  jumps: List<JumpSign>,
   assumptions: List<Assumption>,
   instructions: List<Instruction>,
 }
@@ -53,6 +58,7 @@ type Draft {
   dispatch: GoName? = none,
   operand: (OperandSource, Span)? = none,
   errors: List<ErrorExit> = [],
+  jumps: List<JumpSign> = [],
   assumptions: Map<Text, Assumption> = Map(),
   instructions: Map<Text, Instruction> = Map(),
 }
@@ -70,12 +76,18 @@ pub fn parse(text: Str) -> Table {
   stack = draft.stack else fail lacks("a `stack` line")
   dispatch = draft.dispatch else fail lacks("a `dispatch` line")
   if draft.instructions.is_empty() { fail lacks("any instructions") }
+  if draft.jumps.is_empty()
+      and draft.instructions.values().first_where(row => row.on_jump is not none) is some(row) {
+    fail TableError { line: row.line, message: "a `jump` line has to say what a jump is" }
+  }
+
   Table {
     stack,
     height: draft.height,
     dispatch,
     operand: draft.operand.map(((source, _)) => source),
     errors: draft.errors,
+    jumps: draft.jumps,
     assumptions: draft.assumptions.values(),
     instructions: draft.instructions.values(),
   }
@@ -99,6 +111,7 @@ fn Draft.read(edit self, edit line: Line) {
       set_once(edit @operand, (source, line.span()), line)
     }
     "error" => @errors.push(line.error_exit())
+    "jump" => @jumps.push(line.jump_sign())
     "assume" => @read_assumption(edit line)
     else => fail line.error("expected a setting, or an instruction such as `{word}: 2 -> 1`")
   }
@@ -123,7 +136,8 @@ fn Draft.read_instruction(edit self, name: Str, edit line: Line) {
   }
 
   effect = line.effect(variable)
-  for count in [effect.takes, effect.leaves] {
+  on_jump = line.count_on_jump(variable)
+  for count in [effect.takes, effect.leaves, on_jump else effect.leaves] {
     if Linear.of(0, 0).where_above(count, operands) is some(span) {
       operand = effect.variable_name()
       fail line.error("`{count.show(operand)}` is negative when {operand} is {span.show()}")
@@ -131,7 +145,7 @@ fn Draft.read_instruction(edit self, name: Str, edit line: Line) {
   }
 
   if @instructions.has(name) { fail line.error("{name} is in the table twice") }
-  @instructions[name] = Instruction { name, line: line.number, operands, effect }
+  @instructions[name] = Instruction { name, line: line.number, operands, effect, on_jump }
 }
 
 fn Draft.read_assumption(edit self, edit line: Line) {
@@ -144,6 +158,9 @@ fn Draft.read_assumption(edit self, edit line: Line) {
 
   if @assumptions.has(function.text) { fail line.error("{function.text} is assumed twice") }
   @assumptions[function.text] = Assumption { function, effect: line.effect(variable) }
+  if line.count_on_jump(variable) is not none {
+    fail line.error("only an instruction can have a count `on jump`")
+  }
 }
 
 type Line { input: Scanner, number: Int }
@@ -199,6 +216,15 @@ fn Line.error_exit(edit self) -> ErrorExit {
   }
 }
 
+fn Line.jump_sign(edit self) -> JumpSign {
+  match @name() {
+    "field" => :field(@field_name())
+    "variable" => :variable(@go_name())
+    "call" => :call(@go_name())
+    else => fail @error("expected `field`, `variable` or `call`")
+  }
+}
+
 fn Line.span(edit self) -> Span {
   first = @signed_number()
   @skip("..")
@@ -222,6 +248,16 @@ fn Line.effect(edit self, variable: Text?) -> Effect {
   takes = @formula(variable)
   @skip("->")
   Effect { variable, takes, leaves: @formula(variable) }
+}
+
+fn Line.count_on_jump(edit self, variable: Text?) -> Linear? {
+  if not @input.eat_token(",") { return none }
+  count = @formula(variable)
+  if not @input.eat_keyword("on", name_bytes) or not @input.eat_keyword("jump", name_bytes) {
+    fail @error("expected `on jump`")
+  }
+
+  count
 }
 
 fn Line.formula(edit self, variable: Text?) -> Linear {

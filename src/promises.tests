@@ -69,3 +69,39 @@ test mistake {
 test "an instruction can't name an operand that has no source" {
   expect parse("stack VM.stack\ndispatch run\nOp(n): n -> 0") fails TableError { line: 3, .. }
 }
+
+test "a row may give a count on jump, before or after the lines that say what a jump is" {
+  parsed = parse(
+    settings + """
+      jump field Frame.ip
+      OpMatch(on): on + 1 -> 0, on on jump
+      jump: 0 -> 0
+      jump variable pc
+      jump call VM.branch
+      """
+  )
+  expect parsed.instructions.map(row => row.on_jump) == [some(Linear.of(1, 0)), none]
+  expect parsed.jumps == [
+    :field(GoName { text: "Frame.ip", line: 4 }),
+    :variable(GoName { text: "pc", line: 7 }),
+    :call(GoName { text: "VM.branch", line: 8 }),
+  ]
+}
+
+test "a mistake in the forms for jumps is refused at its line" {
+  (rows, message) = each(
+    ("A: 0 -> 0\nOp: 1 -> 0, 1 on jump", "5: a `jump` line has to say what a jump is"),
+    (
+      "jump call f\nassume f: 1 -> 0, 1 on jump",
+      "5: only an instruction can have a count `on jump`",
+    ),
+    ("jump call f\nOp(n): 1 -> 0, 254 - n on jump", "5: `254 - n` is negative when n is 255"),
+    ("jump call f\nOp(n in 1..9): 1 -> 0, n - 1 on jump", "none"),
+    ("jump call f\nOp: 1 -> 0, 1", "5: expected `on jump`"),
+    ("jump call f\nOp: 1 -> 0, 1 on jumps", "5: expected `on jump`"),
+    ("jump call f\nOp: 1 -> 0, 1 on jump, 2 on jump", "5: expected the end of the line"),
+    ("jump label top", "4: expected `field`, `variable` or `call`"),
+    ("jump field ip", "4: expected a type and its field, such as VM.stack"),
+  )
+  expect mistake(rows) == message
+}
