@@ -26,6 +26,7 @@ fn Walker.call(
     return []
   }
 
+  if engine.jumps.is_jump(id) { jump(edit path) }
   if engine.is_fetch(id) { return fetch_operand(path) }
   if engine.is_panic(id) {
     @leave(:panicked, site, path)

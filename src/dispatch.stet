@@ -7,8 +7,18 @@ part of walk
 pub fn Walker.follow(edit self, handler: Handler, instruction: Instruction) -> Record {
   cases = Cases { operands: instruction.operands, least_base: instruction.effect.takes }
   start = Path { cases, height: base() }
-  @effort = max_handler_effort
   @instruction = instruction.name
+  plain = @follow_from(handler, start)
+  if instruction.on_jump is none { return plain }
+
+  // Keeping apart the paths that jump would report a dig once for each way.
+  charge: Charge = if handler.code is :clause(_) { :nobody } else { :handler }
+  split = @follow_from(handler, Path { ..start, flow: Flow { charge } })
+  Record { exits: split.exits, digs: plain.digs, gaps: plain.gaps + split.gaps }
+}
+
+fn Walker.follow_from(edit self, handler: Handler, start: Path) -> Record {
+  @effort = max_handler_effort
   match handler.code {
     :computed => @give_up(handler.site, start, "has a handler that's computed at run time")
     :stray => @give_up(handler.site, start, "is in an interpreter loop that has no dispatch switch")
@@ -185,6 +195,7 @@ fn Walker.dispatch(edit self, switch: Switch, clause: ClauseCode, take path: Pat
   @decode(clause.round.dispatcher.switch, edit path)
   path.is_dispatched = true
   path.shortcut = none
+  set_charge(edit path, :handler)
   path.may_fetch = @engine.fetches_operands()
   if path.height == base() { path.trail = [] }
   if (switch.tag, clause.opcode) is (some(tag), some(own)) {

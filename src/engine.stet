@@ -1,6 +1,7 @@
 // Matches the names in the table with the Go source, and works out which functions matter.
 import ./graph
 import ./handlers { Handler }
+import ./jumps { Jumps }
 import ./linear { Linear }
 import ./promises { Assumption, Effect, GoName, Table, TableError }
 import ./recovery
@@ -10,6 +11,7 @@ pub type Engine {
   pub readonly program: Program,
   pub readonly promises: Table,
   pub readonly handlers: List<Handler> = [],
+  pub readonly jumps: Jumps = jumps.nothing(),
   listed: Set<Text>,
   assumed: Map<FunctionId, Assumed>,
   opcode_fields: Set<Text> = Set(),
@@ -76,6 +78,7 @@ pub fn Engine.new(take program: Program, take promises: Table) -> Engine {
   engine.stack_changers = engine.find_affecters(:change)
   engine.handlers = handlers.find(engine)
     else fail not_found(engine.promises.dispatch, "list of handlers or function with a switch")
+  engine.jumps = jumps.find(engine)
   engine.opcode_fields = engine.find_opcode_fields()
   direct_users = engine.functions_where((id, function) => engine.uses_stack_itself(id, function))
   recovers = engine.functions_where((_, function) => function.name == "recover")
@@ -254,7 +257,7 @@ fn Engine.leading_to(self, wanted: [Int], barriers: Set<Int> = Set()) -> Set<Int
   graph.reachable(callers, wanted)
 }
 
-fn Engine.functions_where(self, is_wanted: fn(FunctionId, Function) -> Bool) -> List<Int> {
+pub fn Engine.functions_where(self, is_wanted: fn(FunctionId, Function) -> Bool) -> List<Int> {
   claim every id, function in @program.functions {
     if is_wanted(FunctionId(id), function) { result.has(id) }
   }
@@ -342,7 +345,7 @@ pub fn Engine.body(self, handler: FunctionId) -> read Body {
   @program.function(handler).body else panic("a handler's code is in the package")
 }
 
-fn not_found(name: GoName, kind: Str) -> TableError {
+pub fn not_found(name: GoName, kind: Str) -> TableError {
   TableError { line: name.line, message: "the Go files have no {kind} named {name.text}" }
 }
 

@@ -54,6 +54,7 @@ fn Walker.repeat(edit self, cycle: Loop, site: Site, start: Path, second: Path?)
 
 // Returns the paths that come back to the loop's head. The others become exits.
 fn Walker.round(edit self, cycle: Loop, site: Site, take path: Path) -> List<Path> {
+  charge = path.flow?.charge
   Branches { yes, no } = @decide(cycle.condition, path)
   for finished in take no { @leave(:broke(cycle.target), site, finished) }
   earlier = @record.exits.size
@@ -61,7 +62,7 @@ fn Walker.round(edit self, cycle: Loop, site: Site, take path: Path) -> List<Pat
     and loop_at(@engine.program, id).target == cycle.target
   ends = @run_all(cycle.body, if is_interpreter { marked(yes, none) } else { yes })
     + @take_exits(:continued(cycle.target), earlier)
-  @run_all(cycle.post, ends)
+  @run_all(cycle.post, charged(ends, charge))
 }
 
 fn Walker.try_round(edit self, cycle: Loop, site: Site, take path: Path) -> Trial {

@@ -17,6 +17,10 @@ pub fn Effect.show(self) -> Text {
 // `on_jump` is what it leaves when it jumps, if the row says.
 pub data Instruction { name: Text, line: Int, operands: Span, effect: Effect, on_jump: Linear? }
 
+pub fn Instruction.effect_when(self, jumps: Bool) -> Effect {
+  if jumps and @on_jump is some(leaves) { Effect { ..@effect, leaves } } else { @effect }
+}
+
 // A name from the Go source, such as `VM.stack`, with the line of the table that gives it.
 pub data GoName { text: Text, line: Int }
 

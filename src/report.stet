@@ -59,13 +59,19 @@ fn amount(formula: Linear, operands: Span, name: Str) -> Text {
 }
 
 fn describe(finding: Finding, instruction: Instruction, files: [SourceFile]) -> List<Text> {
-  effect = instruction.effect
+  effect = instruction.effect_when(finding.jumps is some(true))
   name = effect.variable_name()
   promise = "`{effect.show()}`"
   problem = match finding.problem {
     :wrong_height(change) => {
       promised = amount(effect.change(), finding.operands, name)
-      "wrong height: changes it by {amount(change, finding.operands, name)}, but {promise} promises {promised}"
+      way = match finding.jumps {
+        some(true) => " when it jumps"
+        some(false) => " when it doesn't jump"
+        none => ""
+      }
+
+      "wrong height: changes it by {amount(change, finding.operands, name)}{way}, but {promise} promises {promised}"
     }
     :too_deep(depth) => {
       takes = amount(effect.takes, finding.operands, name)

@@ -5,14 +5,21 @@ import ./formula { Case, base }
 import ./handlers { Handler }
 import ./linear { Linear, Span, Whole }
 import ./paths { Choice }
-import ./promises { Effect, Instruction }
+import ./promises { Instruction }
 import ./syntax { Site }
 import ./walk { Exit, Record, Walker }
 
 pub type Problem = wrong_height(change: Linear) | too_deep(depth: Linear) | unchecked(reason: Text)
 
 // A problem that arises for these operands, on the path that makes the choices in `trail`.
-pub data Finding { problem: Problem, site: Site, operands: Span, trail: List<Choice> = [] }
+// `jumps` says which way a wrong height's path went, if the row has a count for each.
+pub data Finding {
+  problem: Problem,
+  site: Site,
+  operands: Span,
+  trail: List<Choice> = [],
+  jumps: Bool? = none,
+}
 
 spec type Kind = wrong_height | too_deep | unchecked
 
@@ -34,29 +41,34 @@ spec fn Kind.on(self, trail: [Choice]) -> Kind {
   if any choice in trail { choice.doubt is not none } { :unchecked } else { self }
 }
 
+// What a row promises to add to the height, on a run that jumps or one that doesn't.
+spec fn promised(row: Instruction, jumps: Bool, n: Whole) -> Int {
+  leaves = if jumps and row.on_jump is some(count) { count } else { row.effect.leaves }
+  leaves.value(n) - row.effect.takes.value(n)
+}
+
 // Says whether this run, along the exit's path, ends at another height than the table promises.
-spec fn ends_wrong(exit: Exit, effect: Effect, case: Case) -> Bool {
+spec fn ends_wrong(exit: Exit, row: Instruction, case: Case) -> Bool {
   opaque
   exit.path.cases.allows(case)
-    and exit.path.height.value(case)
-      != case.base - effect.takes.value(case.operand) + effect.leaves.value(case.operand)
+    and exit.path.height.value(case) != case.base + promised(row, exit.path.jumps(), case.operand)
 }
 
 // Says whether the exit has the promised height, whichever rounds its loops were left in.
-spec fn ends_right(exit: Exit, effect: Effect) -> Bool {
+spec fn ends_right(exit: Exit, row: Instruction) -> Bool {
   height = exit.path.height
   height.counters.is_empty() and every n: Whole {
     if exit.path.cases.operands.holds(n) {
-      height.linear.value(n) == effect.leaves.value(n) - effect.takes.value(n)
+      height.linear.value(n) == promised(row, exit.path.jumps(), n)
     }
   }
 }
 
 // Says whether every wrong height, dig and gap in a record is reported, for each of its operands.
-spec fn accounts_for(findings: [Finding], record: Record, effect: Effect) -> Bool {
+spec fn accounts_for(findings: [Finding], record: Record, row: Instruction) -> Bool {
   (every exit in record.exits {
     every case: Case {
-      if ends_wrong(exit, effect, case) {
+      if ends_wrong(exit, row, case) {
         reports(findings, Kind.wrong_height.on(exit.path.trail), case.operand)
       }
     }
@@ -73,10 +85,10 @@ spec fn accounts_for(findings: [Finding], record: Record, effect: Effect) -> Boo
     })
 }
 
-spec fn is_faultless(record: Record, effect: Effect) -> Bool {
+spec fn is_faultless(record: Record, row: Instruction) -> Bool {
   record.digs.is_empty()
     and record.gaps.is_empty()
-    and every exit in record.exits { ends_right(exit, effect) }
+    and every exit in record.exits { ends_right(exit, row) }
 }
 
 pub data Verdict { instruction: Instruction, has_handler: Bool, findings: List<Finding> }
@@ -120,7 +132,7 @@ pub fn audit(engine: Engine) -> Audit {
         any Walker.follow(_, followed, row) returned record {
           followed == handler
             and row == verdict.instruction
-            and accounts_for(verdict.findings, record, row.effect)
+            and accounts_for(verdict.findings, record, row)
         }
       }
     }
@@ -130,7 +142,7 @@ pub fn audit(engine: Engine) -> Audit {
   claim every verdict in result.verdicts {
     verdict.findings.is_empty()
       or any Walker.follow(_, _, row) returned record {
-        row == verdict.instruction and not is_faultless(record, row.effect)
+        row == verdict.instruction and not is_faultless(record, row)
       }
   }
 
@@ -154,14 +166,14 @@ fn judge(engine: Engine, instruction: Instruction, edit walker: Walker) -> Verdi
       any Walker.follow(_, followed, row) returned record {
         followed == handler
           and row == instruction
-          and accounts_for(result.findings, record, instruction.effect)
+          and accounts_for(result.findings, record, instruction)
       }
     }
   }
 
   claim if not result.findings.is_empty() {
     any Walker.follow(_, _, row) returned record {
-      row == instruction and not is_faultless(record, instruction.effect)
+      row == instruction and not is_faultless(record, instruction)
     }
   }
 
@@ -186,17 +198,17 @@ fn judge(engine: Engine, instruction: Instruction, edit walker: Walker) -> Verdi
 }
 
 fn findings_in_all(records: [Record], instruction: Instruction) -> List<Finding> {
-  claim every record in records { accounts_for(result, record, instruction.effect) }
-  claim result.is_empty() or any record in records { not is_faultless(record, instruction.effect) }
+  claim every record in records { accounts_for(result, record, instruction) }
+  claim result.is_empty() or any record in records { not is_faultless(record, instruction) }
 
   found = records.flat_map(record => findings_in(record, instruction))
   spec untidy = found
   findings = tidy(found)
 
   // A record's findings survive being joined with the others, and then being tidied.
-  prove every record in records { accounts_for(findings, record, instruction.effect) } by {
-    still_accounts_for(findings_in(record, instruction), untidy, record, instruction.effect)
-    still_accounts_for(untidy, findings, record, instruction.effect)
+  prove every record in records { accounts_for(findings, record, instruction) } by {
+    still_accounts_for(findings_in(record, instruction), untidy, record, instruction)
+    still_accounts_for(untidy, findings, record, instruction)
   }
 
   findings
@@ -206,23 +218,23 @@ proof fn still_accounts_for(
   some_findings: [Finding],
   more: [Finding],
   record: Record,
-  effect: Effect,
+  row: Instruction,
 ) {
-  require accounts_for(some_findings, record, effect)
+  require accounts_for(some_findings, record, row)
   require every kind: Kind {
     every n: Whole {
       if reports(some_findings, kind, n) { reports(more, kind, n) }
     }
   }
 
-  claim accounts_for(more, record, effect)
+  claim accounts_for(more, record, row)
 }
 
 fn findings_in(record: Record, instruction: Instruction) -> List<Finding> {
   // A handler is never passed after a dig, or with a path that wasn't followed to its end.
   claim if result.is_empty() { record.digs.is_empty() and record.gaps.is_empty() }
-  claim accounts_for(result, record, instruction.effect)
-  claim if is_faultless(record, instruction.effect) { result.is_empty() }
+  claim accounts_for(result, record, instruction)
+  claim if is_faultless(record, instruction) { result.is_empty() }
 
   digs = record.digs.map(dig => Finding {
     problem: :too_deep(dig.depth),
@@ -237,7 +249,7 @@ fn findings_in(record: Record, instruction: Instruction) -> List<Finding> {
     operands: gap.operands,
   })
 
-  heights = record.exits.flat_map(exit => wrong_heights(exit, instruction.effect))
+  heights = record.exits.flat_map(exit => wrong_heights(exit, instruction))
   spec at_exits = heights
   suspected = digs + gaps + heights
   findings = suspected.map(finding => doubt(finding))
@@ -271,7 +283,7 @@ fn findings_in(record: Record, instruction: Instruction) -> List<Finding> {
 
   prove every exit in record.exits {
     every case: Case {
-      if ends_wrong(exit, instruction.effect, case) {
+      if ends_wrong(exit, instruction, case) {
         reports(findings, Kind.wrong_height.on(exit.path.trail), case.operand)
       }
     }
@@ -297,19 +309,20 @@ fn doubt(finding: Finding) -> Finding {
   Finding { problem: :unchecked(why.reason), site: choice.site, operands: finding.operands }
 }
 
-fn wrong_heights(exit: Exit, effect: Effect) -> List<Finding> {
+fn wrong_heights(exit: Exit, row: Instruction) -> List<Finding> {
   claim every case: Case {
-    if ends_wrong(exit, effect, case) { reports(result, :wrong_height, case.operand) }
+    if ends_wrong(exit, row, case) { reports(result, :wrong_height, case.operand) }
   }
 
   claim every finding in result { finding.trail == exit.path.trail }
-  claim if ends_right(exit, effect) { result.is_empty() }
+  claim if ends_right(exit, row) { result.is_empty() }
 
   cases = exit.path.cases
   change = exit.path.height.minus(base())
   lowest = cases.lowest(change) else panic("a height is the base plus a change")
   highest = cases.highest(change) else panic("a height is the base plus a change")
-  misses = compare.misses(lowest, highest, effect.change(), cases.operands)
+  jumps = exit.path.jumps()
+  misses = compare.misses(lowest, highest, row.effect_when(jumps).change(), cases.operands)
   prove if misses is [miss, ..] {
     miss.operands.holds(Whole { value: miss.operands.first.value() })
   }
@@ -319,6 +332,7 @@ fn wrong_heights(exit: Exit, effect: Effect) -> List<Finding> {
     site: exit.site,
     operands: miss.operands,
     trail: exit.path.trail,
+    jumps: row.on_jump.map(_ => jumps),
   })
 }
 
@@ -362,6 +376,7 @@ fn combine(a: Finding, b: Finding) -> Finding? {
   }
 
   if (a.site.file, a.site.line) != (b.site.file, b.site.line) or a.trail != b.trail { return none }
+  if a.jumps != b.jumps { return none }
   operands = try a.operands.join(b.operands)
   if a.problem == b.problem and a.site == b.site { return Finding { ..a, operands } }
   if describes(b.problem, a) { return Finding { ..b, operands } }

@@ -1,9 +1,10 @@
 // Follows every path through a handler, keeping the stack's height as a formula.
-part calls, conditions, dispatch, expressions, loops, operands, shortcuts, stack
+part calls, conditions, dispatch, expressions, jumping, loops, operands, shortcuts, stack
 
 import big { Integer }
 import ./engine { Assumed, Engine, Role, may_name }
 import ./errors
+import ./flow { Charge, Flow }
 import ./formula { Case, Cases, Formula, base, constant, counter, number, operand }
 import ./handlers { ClauseCode, Handler }
 import ./linear { Linear, Span, Whole, whole }
@@ -131,6 +132,7 @@ fn Walker.run(edit self, id: StatementId, take path: Path) -> List<Path> {
 
   (trail, was_dispatched, shortcut) = (copy path.trail, path.is_dispatched, path.shortcut)
   (ended_before, errors_before) = (@record.ended_paths(), @record.errors)
+  charge = path.flow?.charge
   var after = List<Path>()
   match statement.action {
     :evaluate(expr) => after = paths_of(@evaluate(expr, path))
@@ -173,6 +175,7 @@ fn Walker.run(edit self, id: StatementId, take path: Path) -> List<Path> {
   for edit each in after {
     @decode(id, edit each)
     each.forget_after(engine.program, id)
+    set_charge(edit each, charge)
   }
 
   is_marked = after.any(each => not each.is_dispatched and each.shortcut != shortcut)

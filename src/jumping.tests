@@ -1,0 +1,82 @@
+import ./audits { findings, small_report }
+import ./promises { TableError }
+
+const by_call = "\njump call VM.branch"
+const branch = `func (vm *VM) branch() { vm.pc++ }`
+
+test "a path that jumps is compared with the second count, and any other with the first" {
+  (body, expected) = each(
+    (`if vm.sp > 0 { vm.branch() } else { vm.pop() }`, "right"),
+    (`if vm.sp > 0 { vm.branch(); vm.branch() } else { vm.pop() }`, "right"),
+    (
+      `if vm.sp > 0 { vm.branch() }; vm.pop()`,
+      "1: wrong height: changes it by -1 when it jumps, but `1 -> 1` promises 0\n  1: `vm.sp > 0` is true",
+    ),
+    (
+      `if vm.sp > 0 { vm.branch() }`,
+      "1: wrong height: changes it by 0 when it doesn't jump, but `1 -> 0` promises -1\n  1: `vm.sp > 0` is false",
+    ),
+  )
+  expect findings("1 -> 0, 1 on jump{by_call}", body, branch) == expected
+}
+
+test "the height for the other way is wrong" {
+  expect findings("1 -> 0, 1 on jump{by_call}", `if n > 9 { vm.branch(); vm.pop() }`, branch) == """
+    1: wrong height: changes it by 0 when it doesn't jump, but `1 -> 0` promises -1
+      when n is 0..9
+    1: wrong height: changes it by -1 when it jumps, but `1 -> 1` promises 0
+      when n is 10..255
+    """
+}
+
+test "one wrong height is reported for each way" {
+  report = findings(
+    "0 -> 0, 1 on jump{by_call}",
+    `vm.push(0); vm.push(0); if n > 9 { vm.branch() }`,
+    branch,
+  )
+  expect report.count("when it jumps") == 1 and report.count("when it doesn't jump") == 1
+}
+
+test "a row without a count on jump is audited as if nothing jumped" {
+  body = `if vm.sp > 0 { vm.branch() }; vm.pop()`
+  row = each("1 -> 0", "1 -> 1", "0 -> 0")
+  expect findings("{row}{by_call}", body, branch) == findings(row, body, branch)
+}
+
+test "a dig is reported once, and quotes the first effect" {
+  body = `if vm.sp > 0 { vm.branch() }; vm.peek(1)`
+  expect findings("1 -> 1, 1 on jump{by_call}", body, branch) == findings("1 -> 1", body, branch)
+  expect findings("1 -> 0, 1 on jump{by_call}", `vm.branch(); vm.peek(1)`, branch)
+    == "1: too deep: reaches down 2, but `1 -> 0` takes only 1"
+}
+
+test "a declared error is excused after a jump, and no other exit is" {
+  row = "1 -> 0, 1 on jump{by_call}"
+  body = `vm.branch(); if vm.sp > 0 { vm.pop(); return errors.New("far") }`
+  expect findings("{row}\nerror return error", body, branch) == "right"
+  expect findings(row, body, branch).contains("changes it by -1 when it jumps")
+}
+
+test "a call that's a jump uses the stack as before" {
+  (line, helper) =
+    each(("", `func (vm *VM) branch() { vm.push(nil) }`), ("\nassume VM.branch: 0 -> 1", branch))
+  expect findings("0 -> 0, 1 on jump{by_call}{line}", `if vm.sp > 0 { vm.branch() }`, helper)
+    == "right"
+}
+
+test "a jump in the code around the switch is nobody's" {
+  run = each(
+    `for { vm.branch(); switch vm.code[0] { CASES } }`,
+    `for { switch vm.code[0] { CASES }; vm.branch() }`,
+    `for ; ; vm.branch() { switch vm.code[0] { CASES; continue } }`,
+  )
+  cases = `case OpNop: ; case OpPop: vm.pop(); case OpOne: vm.push(0); case 9, OpAnd: if vm.stop { vm.branch() } else { vm.pop() }`
+  helpers = `const OpAnd = 3; func (vm *VM) branch() {}`
+  expect small_report(run.replace("CASES", cases), helpers, "{by_call}\nOpAnd: 1 -> 0, 1 on jump")
+    == "4 instructions: 4 right\n"
+}
+
+test "a jump line has to name something in the source" {
+  expect findings("0 -> 0\njump call VM.leap", "") fails TableError { line: 5, .. }
+}
