@@ -89,3 +89,9 @@ fn clauses_of(program: Program, round: Frozen<Round>) -> List<Handler> {
 
   found
 }
+
+// Returns where the first of these is in the source, leaving out a switch that has no case.
+pub fn first_site(found: [Handler]) -> Site? {
+  written = found.filter(handler => handler.code is not :clause(ClauseCode { body: none, .. }))
+  written.min_by(handler => (handler.site.file, handler.site.start))?.site
+}

@@ -80,3 +80,50 @@ test "a jump in the code around the switch is nobody's" {
 test "a jump line has to name something in the source" {
   expect findings("0 -> 0\njump call VM.leap", "") fails TableError { line: 5, .. }
 }
+
+const never_jumps = "never jumps, but the table says that it can"
+
+test "an instruction that can only jump on the way to an error never jumps" {
+  body = each(
+    `vm.pop()`,
+    `vm.pop(); if n > 255 { vm.branch() }`,
+    `vm.pop(); if vm.sp > 0 { vm.branch(); return errors.New("far") }`,
+  )
+  expect findings("1 -> 0, 1 on jump{by_call}\nerror return error", body, branch)
+    == "9: {never_jumps}"
+}
+
+test "an instruction that never jumps is told of its other faults too" {
+  expect findings("1 -> 0, 1 on jump{by_call}", "", branch)
+    == "1: wrong height: changes it by 0 when it doesn't jump, but `1 -> 0` promises -1\n9: {never_jumps}"
+}
+
+test "an instruction may always jump, and one that's unchecked may jump unseen" {
+  row = "1 -> 0, 1 on jump{by_call}"
+  expect findings(row, `vm.branch()`, branch) == "right"
+  expect findings(row, `if n == 3 { vm.stack = nil }; vm.pop()`, branch)
+    == "1: unchecked: `vm.stack = nil` replaces the stack\n  when n is 3"
+}
+
+fn two_switches(first: Str, second: Str) -> Text {
+  small_report(
+    """
+      if vm.debug \{
+        for \{ switch vm.code[0] \{ case OpOne: vm.push(0) } }
+      }
+      for vm.stop \{ switch vm.code[0] \{ case OpPop: vm.pop(); case OpAnd: {first} } }
+      for \{ switch vm.code[0] \{ case OpNop: ; case OpPop: vm.pop(); case OpAnd: {second} } }
+      """,
+    `const OpAnd = 3; func (vm *VM) branch() {}`,
+    "{by_call}\nOpAnd: 1 -> 0, 1 on jump",
+  )
+}
+
+test "each switch is held to the same row, and one of them has to jump" {
+  sound = `if vm.stop { vm.branch() } else { vm.pop() }`
+  expect two_switches(sound, "vm.pop()") == "4 instructions: 4 right\n"
+  expect two_switches("vm.branch(); vm.pop()", sound).starts_with("vm.go:24: OpAnd: wrong height")
+  expect two_switches(sound, "vm.branch(); vm.pop()").starts_with("vm.go:25: OpAnd: wrong height")
+  expect two_switches("vm.pop()", "vm.pop()")
+    == "vm.go:24: OpAnd: {never_jumps}\n4 instructions: 3 right, 1 wrong\n"
+}

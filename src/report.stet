@@ -16,7 +16,9 @@ pub fn exit_code(audit: Audit) -> u8 {
     == (not audit.unlisted.is_empty()
       or audit.verdicts.any(
         verdict => not verdict.has_handler
-          or verdict.findings.any(finding => finding.problem is :wrong_height(_) | :too_deep(_))
+          or verdict.findings.any(
+            finding => finding.problem is :wrong_height(_) | :too_deep(_) | :never_jumps
+          )
       ))
 
   claim result is 0 | 1 | 3
@@ -77,6 +79,7 @@ fn describe(finding: Finding, instruction: Instruction, files: [SourceFile]) -> 
       takes = amount(effect.takes, finding.operands, name)
       "too deep: reaches down {amount(depth, finding.operands, name)}, but {promise} takes only {takes}"
     }
+    :never_jumps => "never jumps, but the table says that it can"
     :unchecked(reason) => "unchecked: {quote(finding.site, files)} {reason}"
   }
 

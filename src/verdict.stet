@@ -9,7 +9,11 @@ import ./promises { Instruction }
 import ./syntax { Site }
 import ./walk { Exit, Record, Walker }
 
-pub type Problem = wrong_height(change: Linear) | too_deep(depth: Linear) | unchecked(reason: Text)
+pub type Problem =
+  | wrong_height(change: Linear)
+  | too_deep(depth: Linear)
+  | never_jumps
+  | unchecked(reason: Text)
 
 // A problem that arises for these operands, on the path that makes the choices in `trail`.
 // `jumps` says which way a wrong height's path went, if the row has a count for each.
@@ -21,13 +25,14 @@ pub data Finding {
   jumps: Bool? = none,
 }
 
-spec type Kind = wrong_height | too_deep | unchecked
+spec type Kind = wrong_height | too_deep | never_jumps | unchecked
 
 spec fn Finding.says(self, kind: Kind, n: Whole) -> Bool {
   opaque
   @operands.holds(n) and match @problem {
     :wrong_height(_) => kind is :wrong_height
     :too_deep(_) => kind is :too_deep
+    :never_jumps => kind is :never_jumps
     :unchecked(_) => kind is :unchecked
   }
 }
@@ -102,7 +107,9 @@ pub fn Verdict.status(self) -> Status {
   // What's unchecked in a handler never hides what's wrong in it.
   claim (result == :disagrees)
     == (@has_handler
-      and @findings.any(finding => finding.problem is :wrong_height(_) | :too_deep(_)))
+      and @findings.any(
+        finding => finding.problem is :wrong_height(_) | :too_deep(_) | :never_jumps
+      ))
 
   if not @has_handler { return :no_handler }
   if @findings.is_empty() { return :agrees }
@@ -138,9 +145,9 @@ pub fn audit(engine: Engine) -> Audit {
     }
   }
 
-  // And it has no findings unless there's one of those.
+  // And it has no findings unless there's one of those, or it can't make the jump that it promises.
   claim every verdict in result.verdicts {
-    verdict.findings.is_empty()
+    verdict.findings.all(finding => finding.problem is :never_jumps)
       or any Walker.follow(_, _, row) returned record {
         row == verdict.instruction and not is_faultless(record, row)
       }
@@ -171,7 +178,7 @@ fn judge(engine: Engine, instruction: Instruction, edit walker: Walker) -> Verdi
     }
   }
 
-  claim if not result.findings.is_empty() {
+  claim if not result.findings.all(finding => finding.problem is :never_jumps) {
     any Walker.follow(_, _, row) returned record {
       row == instruction and not is_faultless(record, instruction)
     }
@@ -190,11 +197,22 @@ fn judge(engine: Engine, instruction: Instruction, edit walker: Walker) -> Verdi
     records.push(walker.follow(handler, instruction))
   }
 
-  Verdict {
-    instruction,
-    has_handler: not own.is_empty(),
-    findings: findings_in_all(records, instruction),
+  var findings = findings_in_all(records, instruction)
+  if lacks_jump(records, instruction, findings) and handlers.first_site(own) is some(site) {
+    at = findings.partition_point(
+      each => (each.site.file, each.site.line) <= (site.file, site.line)
+    )
+    findings.insert(at, Finding { problem: :never_jumps, site, operands: instruction.operands })
   }
+
+  Verdict { instruction, has_handler: not own.is_empty(), findings }
+}
+
+// A record has no exit for a path that ends in a declared error.
+fn lacks_jump(records: [Record], row: Instruction, findings: [Finding]) -> Bool {
+  row.on_jump is not none
+    and not findings.any(finding => finding.problem is :unchecked(_))
+    and not records.any(record => record.exits.any(exit => exit.path.jumps()))
 }
 
 fn findings_in_all(records: [Record], instruction: Instruction) -> List<Finding> {
