@@ -26,7 +26,7 @@ fn Walker.call(
     return []
   }
 
-  if engine.jumps.is_jump(id) { jump(edit path) }
+  if engine.jumps.is_jump(id) { steer(edit path, :jumps) }
   if engine.is_fetch(id) { return fetch_operand(path) }
   if engine.is_panic(id) {
     @leave(:panicked, site, path)
@@ -58,14 +58,11 @@ fn Walker.enter_helper(
   take path: Path,
 ) -> List<Outcome> {
   engine = @engine
-  function = engine.program.function(id)
-  body = function.body else return @skip(id, "runs code that may use the stack", site, path)
-  if @active.has(id) {
-    return @skip(id, "is recursive, and uses the stack", site, path)
+  if @obstacle_to(id) is some(reason) {
+    return @skip(id, reason, site, @past_unread(id, site, path))
   }
 
-  if engine.defers_recovery(body) { return @skip(id, recovers, site, path) }
-
+  body = engine.body(id)
   var start = Path { ..path, variables: [], trail: [] }
   for at, argument in arguments.first_items(body.parameters.size) {
     start.store(engine.program, body.parameters[at], argument)
@@ -84,17 +81,24 @@ fn Walker.enter_helper(
   summary = @summarize(Entry { function: id, start, setting }, body, site)
   @frame = callers_frame
   if not summary.record.gaps.is_empty() and not engine.uses_stack(id) {
-    return @pass_over(id, site, path)
+    return @pass_over(id, site, @past_unread(id, site, path))
   }
 
   @apply(summary, site, path)
+}
+
+// Returns why a function can't be followed from here, in words for one that uses the stack.
+fn Walker.obstacle_to(self, id: FunctionId) -> Text? {
+  body = @engine.program.function(id).body else return "runs code that may use the stack"
+  if @active.has(id) { return "is recursive, and uses the stack" }
+  if @engine.defers_recovery(body) { recovers } else { none }
 }
 
 fn Walker.summarize(edit self, entry: Entry, body: Body, site: Site) -> Frozen<Summary> {
   if @summaries.get(entry) is some(known) { return known }
 
   callers = replace(edit @record, Record {})
-  held_back = if @engine.uses_stack(entry.function) {
+  held_back = if @engine.uses_stack(entry.function) or @may_jump(entry.function, entry.start) {
     0
   } else {
     max(@effort - max_bystander_effort, 0)

@@ -228,7 +228,7 @@ pub fn Engine.defers_recovery(self, body: Body) -> Bool {
 
 // Returns the wanted functions, and all that may lead to one through code that the audit reads,
 // other than that of `barriers`.
-fn Engine.leading_to(self, wanted: [Int], barriers: Set<Int> = Set()) -> Set<Int> {
+pub fn Engine.leading_to(self, wanted: [Int], barriers: Set<Int> = Set()) -> Set<Int> {
   claim every id in wanted { result.has(id) }
   claim every caller, function in @program.functions {
     every callee in function.callees {

@@ -127,3 +127,54 @@ test "each switch is held to the same row, and one of them has to jump" {
   expect two_switches("vm.pop()", "vm.pop()")
     == "vm.go:24: OpAnd: {never_jumps}\n4 instructions: 3 right, 1 wrong\n"
 }
+
+const unfollowed = `
+  func (vm *VM) branch() { vm.pc++ }
+  type brancher interface{ branch() }
+  func (vm *VM) again() { if vm.sp > 0 { vm.again() }; vm.pc++ }
+  func (vm *VM) astray() { goto end; end: vm.branch() }
+  func (vm *VM) guarded() { defer func() { recover() }(); vm.branch() }
+  func (vm *VM) quiet() { goto end; end: vm.pc++ }
+  `
+
+test "a path through code that isn't followed may or may not jump" {
+  (before, code) = each(
+    ("", `brancher(vm).branch()`),
+    ("f := vm.branch; ", `f()`),
+    ("", `vm.astray()`),
+    ("", `vm.guarded()`),
+    ("", `defer vm.branch()`),
+    ("", `go vm.astray()`),
+  )
+  expect findings("1 -> 0, 1 on jump{by_call}", "{before}{code}", unfollowed)
+    == "1: unchecked: `{code}` may or may not jump"
+  expect findings("1 -> 1, 1 on jump{by_call}", "{before}{code}", unfollowed) == "right"
+
+  // One sure jump settles it.
+  body = each("{before}{code}; vm.branch()", "vm.branch(); {before}{code}")
+  expect findings("1 -> 0, 1 on jump{by_call}", body, unfollowed) == "right"
+}
+
+test "code that isn't followed makes no jump if it has none, or if it's assumed" {
+  code = each(`vm.again()`, `vm.quiet()`, `fmt.Println(vm.pc)`, `vm.astray()`, `_ = vm.branch`)
+  row = "1 -> 0, 1 on jump{by_call}\nassume VM.astray: 0 -> 0"
+  expect findings(row, "{code}; if n > 0 \{ vm.pop() } else \{ vm.branch() }", unfollowed)
+    == "right"
+}
+
+test "where the two counts are the same, a path that may jump is still compared" {
+  expect findings("3 -> 3, n on jump{by_call}", `vm.astray(); vm.pop()`, unfollowed) == """
+    1: unchecked: `vm.astray()` may or may not jump
+      when n is 0..2
+    1: wrong height: changes it by -1, but `3 -> 3` promises 0
+      when n is 3
+    1: unchecked: `vm.astray()` may or may not jump
+      when n is 4..255
+    """
+}
+
+test "a jump is found at the end of a long chain of helpers that never use the stack" {
+  var helpers = `func (vm *VM) branch() {}; func f500(vm *VM) { vm.branch() }`
+  for at in 0..500 { helpers.add("; func f{at}(vm *VM) \{ f{at + 1}(vm) }") }
+  expect findings("1 -> 0, 1 on jump{by_call}", `f0(vm)`, helpers) == "right"
+}

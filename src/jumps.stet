@@ -2,7 +2,7 @@
 import ./engine { Engine, not_found }
 import ./syntax { FunctionId }
 
-pub type Jumps { calls: Set<Int> = Set() }
+pub type Jumps { calls: Set<Int> = Set(), jumpers: Set<Int> = Set() }
 
 pub fn nothing() -> Jumps { Jumps {} }
 
@@ -15,7 +15,11 @@ pub fn find(engine: Engine) -> Jumps {
     found.calls.extend(named)
   }
 
+  found.jumpers = engine.leading_to(found.calls.keys())
   found
 }
 
 pub fn Jumps.is_jump(self, function: FunctionId) -> Bool { @calls.has(Int(function)) }
+
+// Says whether a function may jump, itself or through any other.
+pub fn Jumps.may_jump(self, function: FunctionId) -> Bool { @jumpers.has(Int(function)) }

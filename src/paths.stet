@@ -1,6 +1,6 @@
 // What's known on one path through a handler, and how paths that have come to the same are merged.
 import big { Integer }
-import ./flow { Flow }
+import ./flow { Course, Flow }
 import ./formula { Cases, Formula, number }
 import ./linear { Span, whole }
 import ./syntax { Program, Site, StatementId, Variable, VariableId }
@@ -97,7 +97,7 @@ pub data Path {
   flow: Flow? = none,
 }
 
-pub fn Path.jumps(self) -> Bool { @flow is some(flow) and flow.course is :jumps }
+pub fn Path.course(self) -> Course { @flow?.course else :stays }
 
 pub fn Path.value_of(self, variable: VariableId) -> Value {
   (_, value) = @variables.first_where(((id, _)) => id == variable) else return :unknown

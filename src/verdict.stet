@@ -16,7 +16,8 @@ pub type Problem =
   | unchecked(reason: Text)
 
 // A problem that arises for these operands, on the path that makes the choices in `trail`.
-// `jumps` says which way a wrong height's path went, if the row has a count for each.
+// `jumps` says which way a wrong height's path went, if that's known and the row has a count for
+// each.
 pub data Finding {
   problem: Problem,
   site: Site,
@@ -52,11 +53,20 @@ spec fn promised(row: Instruction, jumps: Bool, n: Whole) -> Int {
   leaves.value(n) - row.effect.takes.value(n)
 }
 
+// Says whether there's no telling which of two different counts applies to an exit.
+spec fn is_undecided(exit: Exit, row: Instruction, n: Whole) -> Bool {
+  exit.path.cases.operands.holds(n)
+    and exit.path.course() is :unsure(_)
+    and promised(row, true, n) != promised(row, false, n)
+}
+
 // Says whether this run, along the exit's path, ends at another height than the table promises.
 spec fn ends_wrong(exit: Exit, row: Instruction, case: Case) -> Bool {
   opaque
   exit.path.cases.allows(case)
-    and exit.path.height.value(case) != case.base + promised(row, exit.path.jumps(), case.operand)
+    and not is_undecided(exit, row, case.operand)
+    and exit.path.height.value(case)
+      != case.base + promised(row, exit.path.course() is :jumps, case.operand)
 }
 
 // Says whether the exit has the promised height, whichever rounds its loops were left in.
@@ -64,7 +74,8 @@ spec fn ends_right(exit: Exit, row: Instruction) -> Bool {
   height = exit.path.height
   height.counters.is_empty() and every n: Whole {
     if exit.path.cases.operands.holds(n) {
-      height.linear.value(n) == promised(row, exit.path.jumps(), n)
+      height.linear.value(n) == promised(row, exit.path.course() is :jumps, n)
+        and not is_undecided(exit, row, n)
     }
   }
 }
@@ -78,6 +89,11 @@ spec fn accounts_for(findings: [Finding], record: Record, row: Instruction) -> B
       }
     }
   })
+    and (every exit in record.exits {
+      every n: Whole {
+        if is_undecided(exit, row, n) { reports(findings, :unchecked, n) }
+      }
+    })
     and (every dig in record.digs {
       every n: Whole {
         if dig.operands.holds(n) { reports(findings, Kind.too_deep.on(dig.trail), n) }
@@ -212,7 +228,7 @@ fn judge(engine: Engine, instruction: Instruction, edit walker: Walker) -> Verdi
 fn lacks_jump(records: [Record], row: Instruction, findings: [Finding]) -> Bool {
   row.on_jump is not none
     and not findings.any(finding => finding.problem is :unchecked(_))
-    and not records.any(record => record.exits.any(exit => exit.path.jumps()))
+    and not records.any(record => record.exits.any(exit => exit.path.course() is not :stays))
 }
 
 fn findings_in_all(records: [Record], instruction: Instruction) -> List<Finding> {
@@ -269,7 +285,8 @@ fn findings_in(record: Record, instruction: Instruction) -> List<Finding> {
 
   heights = record.exits.flat_map(exit => wrong_heights(exit, instruction))
   spec at_exits = heights
-  suspected = digs + gaps + heights
+  open = record.exits.flat_map(exit => undecided(exit, instruction))
+  suspected = digs + gaps + heights + open
   findings = suspected.map(finding => doubt(finding))
 
   // Whatever is suspected is reported, and each dig, gap and wrong height is suspected.
@@ -327,6 +344,30 @@ fn doubt(finding: Finding) -> Finding {
   Finding { problem: :unchecked(why.reason), site: choice.site, operands: finding.operands }
 }
 
+fn undecided(exit: Exit, row: Instruction) -> List<Finding> {
+  claim every n: Whole { reports(result, :unchecked, n) == is_undecided(exit, row, n) }
+  claim if ends_right(exit, row) { result.is_empty() }
+
+  (:unsure(site), some(on_jump)) = (exit.path.course(), row.on_jump) else return []
+  (leaves, all) = (row.effect.leaves, exit.path.cases.operands)
+  spans = [leaves.where_above(on_jump, all), on_jump.where_above(leaves, all)]
+  spans
+    .filter_map(span => span)
+    .map(operands => Finding { problem: :unchecked("may or may not jump"), site, operands })
+}
+
+// Returns the operands for which it's known which count applies to an exit.
+fn decided(exit: Exit, row: Instruction) -> Span? {
+  claim every n: Whole {
+    (result is some(span) and span.holds(n))
+      == (exit.path.cases.operands.holds(n) and not is_undecided(exit, row, n))
+  }
+
+  (leaves, all) = (row.effect.leaves, exit.path.cases.operands)
+  (:unsure(_), some(on_jump)) = (exit.path.course(), row.on_jump) else return all
+  on_jump.where_at_least(leaves, try leaves.where_at_least(on_jump, all))
+}
+
 fn wrong_heights(exit: Exit, row: Instruction) -> List<Finding> {
   claim every case: Case {
     if ends_wrong(exit, row, case) { reports(result, :wrong_height, case.operand) }
@@ -339,8 +380,9 @@ fn wrong_heights(exit: Exit, row: Instruction) -> List<Finding> {
   change = exit.path.height.minus(base())
   lowest = cases.lowest(change) else panic("a height is the base plus a change")
   highest = cases.highest(change) else panic("a height is the base plus a change")
-  jumps = exit.path.jumps()
-  misses = compare.misses(lowest, highest, row.effect_when(jumps).change(), cases.operands)
+  operands = decided(exit, row) else return []
+  course = exit.path.course()
+  misses = compare.misses(lowest, highest, row.effect_when(course is :jumps).change(), operands)
   prove if misses is [miss, ..] {
     miss.operands.holds(Whole { value: miss.operands.first.value() })
   }
@@ -350,7 +392,7 @@ fn wrong_heights(exit: Exit, row: Instruction) -> List<Finding> {
     site: exit.site,
     operands: miss.operands,
     trail: exit.path.trail,
-    jumps: row.on_jump.map(_ => jumps),
+    jumps: if row.on_jump is none or course is :unsure(_) { none } else { course is :jumps },
   })
 }
 

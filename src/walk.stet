@@ -4,7 +4,7 @@ part calls, conditions, dispatch, expressions, jumping, loops, operands, shortcu
 import big { Integer }
 import ./engine { Assumed, Engine, Role, may_name }
 import ./errors
-import ./flow { Charge, Flow }
+import ./flow { Charge, Course, Flow }
 import ./formula { Case, Cases, Formula, base, constant, counter, number, operand }
 import ./handlers { ClauseCode, Handler }
 import ./linear { Linear, Span, Whole, whole }
@@ -164,7 +164,7 @@ fn Walker.run(edit self, id: StatementId, take path: Path) -> List<Path> {
     :postpone(function, _) => if path.is_dispatched and engine.may_recover(function) {
       @give_up(statement.site, path, recovers)
     } else {
-      after = [path]
+      after = [@past_unread(function, statement.site, path)]
     }
     :finish(results) => for outcome in @evaluate_all(results, path) {
       @leave(:returned(outcome.values), statement.site, outcome.path)
