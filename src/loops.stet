@@ -5,8 +5,15 @@ part of walk
 // What one round adds to the height, and to each variable that changes steadily or not at all.
 data Steps { height: Integer, variables: List<(VariableId, Integer)> }
 
-// A round that has been followed, but whose findings aren't in the record yet.
-data Trial { ends: List<Path>, record: Record }
+fn Steps.of(self, variable: VariableId) -> Integer? {
+  @variables.first_where(((id, _)) => id == variable).map(((_, amount)) => amount)
+}
+
+const uncounted = "is a loop that can't be counted"
+
+// A round that has been followed, but whose findings aren't in the record yet. `turns` are the ends
+// whose course it changed, as by a first jump. The rounds after those are followed apart.
+data Trial { ends: List<Path>, turns: List<Path>, record: Record }
 
 // The loop goes on while `margin` isn't negative, and each round takes `stride` from it.
 data Pace { margin: Formula, stride: Integer }
@@ -20,16 +27,7 @@ fn Walker.run_loop(
 ) -> List<Path> {
   path.may_fetch = false  // The rounds would read different operands.
   earlier = @record.exits.size
-  first = @try_round(cycle, site, path)
-  if first.ends.is_empty() {
-    @keep(first.record)
-  } else {
-    for end in first.ends { path.rewrites.add(end.rewrites) }
-    for operands in path.cases.operands.cut_at(first.ends.map(end => end.cases.operands)) {
-      end = first.ends.first_where(each => each.cases.operands.intersect(operands) is not none)
-      @repeat(cycle, site, path.within(operands), end.map(each => each.within(operands)))
-    }
-  }
+  @follow_rounds(cycle, site, path)
 
   var after = @take_exits(:broke(cycle.target), earlier)
   for edit each in after {
@@ -41,6 +39,22 @@ fn Walker.run_loop(
   }
 
   after
+}
+
+// Each way out of the loop is recorded as an exit.
+fn Walker.follow_rounds(edit self, cycle: Loop, site: Site, take path: Path) {
+  first = @try_round(cycle, site, path)
+  if first.ends.is_empty() {
+    @keep(first.record)
+    for turn in first.turns { @follow_rounds(cycle, site, turn) }
+    return
+  }
+
+  for end in first.ends { path.rewrites.add(end.rewrites) }
+  for operands in path.cases.operands.cut_at(first.ends.map(end => end.cases.operands)) {
+    end = first.ends.first_where(each => each.cases.operands.intersect(operands) is not none)
+    @repeat(cycle, site, path.within(operands), end.map(each => each.within(operands)))
+  }
 }
 
 // `second` is a path that has come back from the first round, if any does.
@@ -67,8 +81,11 @@ fn Walker.round(edit self, cycle: Loop, site: Site, take path: Path) -> List<Pat
 
 fn Walker.try_round(edit self, cycle: Loop, site: Site, take path: Path) -> Trial {
   kept = replace(edit @record, Record {})
-  ends = @round(cycle, site, path)
-  Trial { ends, record: replace(edit @record, kept) }
+  course = path.course()
+  var ends = @round(cycle, site, path)
+  turns = ends.filter(end => end.course() != course)
+  ends.retain(end => end.course() == course)
+  Trial { ends, turns, record: replace(edit @record, kept) }
 }
 
 fn Walker.keep(edit self, take found: Record) {
@@ -127,9 +144,20 @@ fn Walker.distance(edit self, left: ExprId, right: ExprId, path: Path) -> Formul
 // records nothing, if the loop doesn't turn out to be that regular.
 fn Walker.count(edit self, cycle: Loop, site: Site, start: Path, next: Path, pace: Pace) -> Bool {
   last = pace.margin.floor_div(pace.stride) else return false
+  steps = steps_between(start, next) else return false
+  @count_to(last, cycle, site, start, steps)
+}
+
+fn Walker.count_to(
+  edit self,
+  last: Formula,
+  cycle: Loop,
+  site: Site,
+  start: Path,
+  take steps: Steps,
+) -> Bool {
   if start.cases.where_may_exceed(number(0), last) is not none { return false }
 
-  var steps = steps_between(start, next) else return false
   var counting = start
 
   // allow(slow-guard): the list has just one formula for each loop around this one
@@ -141,10 +169,50 @@ fn Walker.count(edit self, cycle: Loop, site: Site, start: Path, next: Path, pac
   doubts = rounds.doubts(site, start.cases.operands)
   finish.trail = followed_by(finish.trail, doubts)
   closing = @try_round(cycle, site, finish)
-  if not closing.ends.is_empty() { return false }
+  if not closing.ends.is_empty() or not closing.turns.is_empty() { return false }
   @keep_rounds(rounds.record, doubts)
   @keep(closing.record)
+  for turn in rounds.turns {
+    if not @count_rest(last, cycle, site, turn, steps, start.cases.last_rounds.size) {
+      @give_up(site, turn, uncounted)
+    }
+  }
+
   true
+}
+
+// Follows the rounds after a turn, which may have come in any round of the loop at `level`. If they
+// keep to the same steps, then a turn in the first round stands for them all.
+fn Walker.count_rest(
+  edit self,
+  last: Formula,
+  cycle: Loop,
+  site: Site,
+  turn: Path,
+  steps: Steps,
+  level: Size,
+) -> Bool {
+  own = Steps {
+    height: steps.height,
+    variables: turn.variables.map(((id, _)) => (id, steps.of(id) else whole(0))),
+  }
+
+  var second = advance(turn, own, counter(level).times(whole(-1)))
+  if second.height.counters.size > level { return false }
+  second.cases.last_rounds.truncate(level)
+  second.variables = second.variables.filter_map(((id, value)) => {
+    is_steady = (value.as_number() else value.length()) is not some(n) or n.counters.size <= level
+    (id, if is_steady { value } else { try advance_value(value, none) })
+  })
+
+  longer = second.cases.where_may_exceed(last, number(0))
+  all = second.cases.operands
+  for operands in longer.map(span => all.outside(span)) else [all] {
+    @unroll(cycle, site, second.within(operands), 1)
+  }
+
+  longer is not some(span)
+    or @count_to(last.minus(number(1)), cycle, site, second.within(span), own)
 }
 
 // A loop needs no count if every round leaves the height as it was.
@@ -155,7 +223,12 @@ fn Walker.settle(edit self, cycle: Loop, site: Site, start: Path) -> Bool {
   }
 
   rounds = @bear_out(cycle, site, start, number(0), edit steps) else return false
-  @keep_rounds(rounds.record, rounds.doubts(site, start.cases.operands))
+  doubts = rounds.doubts(site, start.cases.operands)
+  @keep_rounds(rounds.record, doubts)
+  for turn in rounds.turns {
+    @follow_rounds(cycle, site, Path { ..turn, trail: followed_by(turn.trail, doubts) })
+  }
+
   true
 }
 
@@ -202,10 +275,9 @@ fn step_of(before: Value, after: Value) -> Integer? {
 
 // Returns how things stand after this many rounds.
 fn advance(start: Path, steps: Steps, rounds: Formula) -> Path {
-  variables = start.variables.filter_map(((id, value)) => {
-    step = steps.variables.first_where(((stepped, _)) => stepped == id).map(((_, amount)) => amount)
-    (id, try advance_value(value, step.map(amount => rounds.times(amount))))
-  })
+  variables = start.variables.filter_map(
+    ((id, value)) => (id, try advance_value(value, steps.of(id).map(step => rounds.times(step))))
+  )
 
   Path { ..start, height: start.height.plus(rounds.times(steps.height)), variables }
 }
@@ -236,7 +308,8 @@ fn rounds_to_unroll(pace: Pace, cases: Cases) -> Int {
   2
 }
 
-// Follows the rounds one by one. A path that's still in the loop after that is a gap.
+// Follows the rounds one by one. A path that's still in the loop after that is a gap, unless it
+// has turned.
 fn Walker.unroll(edit self, cycle: Loop, site: Site, start: Path, rounds: Int) {
   var paths: List<Path> = [start]
   for _ in 0..rounds {
@@ -247,5 +320,11 @@ fn Walker.unroll(edit self, cycle: Loop, site: Site, start: Path, rounds: Int) {
     paths = paths_of(@thin_out(ends, site))
   }
 
-  for path in paths { @give_up(site, path, "is a loop that can't be counted") }
+  for path in paths {
+    if path.course() == start.course() {
+      @give_up(site, path, uncounted)
+    } else {
+      @follow_rounds(cycle, site, path)
+    }
+  }
 }

@@ -149,3 +149,41 @@ test "a loop's limit may be the round that a helper's loop was left in" {
   expect findings("n -> 0", `for i := 0; i < vm.find(n); i++ { vm.pop() }`, search)
     .contains("is a loop that can't be counted")
 }
+
+fn with_jumps(row: Str, body: Str) -> Text {
+  findings("{row} on jump\njump call VM.branch", body, `func (vm *VM) branch() {}`)
+}
+
+test "a jump in any round of a loop is remembered after it" {
+  (takes, body) = each(
+    ("n", `for range n { if vm.pop() == nil { vm.branch(); done = true } }`),
+    ("n", `for range n { vm.pop(); vm.branch(); done = true }`),
+    ("n", `for i := range n { vm.pop(); if i == 2 { vm.branch(); done = true } }`),
+    ("n", `for range n { vm.pop(); if n > 3 { vm.branch(); done = true } }`),
+    ("3*n", `for range 3 { for range n { if vm.pop() == nil { vm.branch(); done = true } } }`),
+    ("0", `for vm.sp > 0 { if vm.pc > 0 { vm.branch(); done = true } }`),
+    ("0", `for vm.sp > 0 { vm.branch(); done = true }`),
+    ("0", `for range n { if vm.pc > 0 { vm.branch(); done = true; break } }`),
+  )
+  code = "done := false; {body}; if done \{ vm.push(0) }"
+  expect with_jumps("{takes} -> 0, 1", code) == "right"
+  expect with_jumps("{takes} -> 0, 0", code) != "right"
+  expect with_jumps("{takes} -> 1, 1", code) != "right"
+}
+
+test "a loop that jumps in each round jumps for just the operands that make it run" {
+  expect with_jumps("n -> 0, 1", `for range n { vm.pop(); vm.branch() }; vm.push(0)`)
+    == "1: wrong height: changes it by 1 when it doesn't jump, but `n -> 0` promises 0\n  when n is 0"
+}
+
+test "an exit from a later round has the jump of an earlier one" {
+  body = `for range n { if vm.sp > 0 { return nil }; if vm.pc > 0 { vm.branch() } }; vm.branch(); vm.push(0)`
+  expect with_jumps("0 -> 0, 1", body).starts_with(
+    "1: wrong height: changes it by 0 when it jumps, but `0 -> 1` promises 1\n  when n is 2..255"
+  )
+}
+
+test "a loop whose rounds are different after a jump can't be counted" {
+  body = `done := false; for range n { if !done { vm.pop() }; if vm.pc > 0 { vm.branch(); done = true } }`
+  expect with_jumps("n -> 0, 0", body).contains("is a loop that can't be counted")
+}
