@@ -27,6 +27,7 @@ fn Walker.call(
   }
 
   if engine.jumps.is_jump(id) { steer(edit path, :jumps) }
+  if engine.jumps.may_move(id) { outdate(edit path) }
   if engine.is_fetch(id) { return fetch_operand(path) }
   if engine.is_panic(id) {
     @leave(:panicked, site, path)

@@ -131,7 +131,9 @@ fn Walker.note_opcode(self, id: ExprId, edit outcomes: List<Outcome>) {
   if not @is_opcode(id) or @clause?.opcode is not some(own) { return }
   for edit outcome in outcomes {
     if outcome.values.is_empty() { outcome.values.push(:unknown) }
-    if outcome.values[0] is :unknown | :varying { outcome.values[0] = :number(constant(own)) }
+    if outcome.values[0] is :unknown | :varying | :clue(_) {
+      outcome.values[0] = :number(constant(own))
+    }
   }
 }
 

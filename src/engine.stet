@@ -349,6 +349,6 @@ pub fn not_found(name: GoName, kind: Str) -> TableError {
   TableError { line: name.line, message: "the Go files have no {kind} named {name.text}" }
 }
 
-fn require_field(program: Program, name: GoName) {
+pub fn require_field(program: Program, name: GoName) {
   if not program.fields.has(name.text) { fail not_found(name, "field") }
 }

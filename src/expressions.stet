@@ -23,7 +23,8 @@ fn Walker.evaluate(edit self, id: ExprId, take path: Path) -> List<Outcome> {
     if not takes_stack and misuses_stack(expr.form, parts.values) {
       @give_up(expr.site, parts.path, whole_stack)
     } else {
-      outcomes.append(@combine(id, parts.values, take parts.path))
+      clue = @clue_in(id, parts.values, parts.path)
+      outcomes.append(with_clue(@combine(id, parts.values, take parts.path), clue))
     }
   }
 

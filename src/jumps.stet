@@ -1,25 +1,157 @@
 // Matches the table's `jump` lines with the Go source.
-import ./engine { Engine, not_found }
-import ./syntax { FunctionId }
+import ./engine { Engine, may_name, not_found, require_field }
+import ./handlers { Handler }
+import ./rounds
+import ./syntax { ExprId, FunctionId, PlaceId, Program, Site, VariableId }
 
-pub type Jumps { calls: Set<Int> = Set(), jumpers: Set<Int> = Set() }
+pub type Jumps {
+  calls: Set<Int> = Set(),
+  fields: List<Text> = [],
+  variables: Set<PlaceId> = Set(),
+  jumpers: Set<Int> = Set(),
+  anchors: Set<PlaceId> = Set(),  // The counters, and all that helps to say whose counter it is.
+  movers: Set<Int> = Set(),       // The functions that may store to one of those.
+  // The spellings of a counter's owner, and of what it's set to.
+  copies: Set<(Text, Text)> = Set(),
+}
 
 pub fn nothing() -> Jumps { Jumps {} }
 
 pub fn find(engine: Engine) -> Jumps {
+  program = engine.program
   var found = Jumps {}
+  if engine.promises.jumps.is_empty() { return found }
+
   for sign in engine.promises.jumps {
-    :call(name) = sign else continue
-    named = engine.functions_where((_, function) => function.name == name.text)
-    if named.is_empty() { fail not_found(name, "function") }
-    found.calls.extend(named)
+    match sign {
+      :field(name) => {
+        require_field(program, name)
+        found.fields.push(name.text)
+      }
+      :variable(name) => {
+        sites = Set.of(engine.handlers.filter_map(handler => entrance(engine, handler)))
+        named = variables_at(program, name.text, sites.keys())
+        if named.is_empty() {
+          fail not_found(name, "variable at the switch, or handler's parameter,")
+        }
+
+        found.variables.extend(named)
+      }
+      :call(name) => {
+        named = engine.functions_where((_, function) => function.name == name.text)
+        if named.is_empty() { fail not_found(name, "function") }
+        found.calls.extend(named)
+      }
+    }
   }
+
+  all = List.filled_by(program.exprs.size, id => ExprId(id))
+  counters = all.filter(id => found.names(program, id) is not none)
+  found.copies = find_copies(program, Set.of(counters.filter_map(id => owner_of(program, id))))
+  parts = program.parts_of(counters)
+  found.anchors = Set.of(parts.filter_map(id => program.place_of(id)))
+  for id in program.reachable(program.calls_in(parts)) {
+    found.anchors.extend(program.function(id).places)
+  }
+
+  found.movers = program.callers_of(
+    engine.functions_where((_, function) => function.stores.any(id => found.moves(program, id)))
+  )
 
   found.jumpers = engine.leading_to(found.calls.keys())
   found
 }
 
+// Returns where a handler starts, which for a clause is its switch's tag.
+fn entrance(engine: Engine, handler: Handler) -> Site? {
+  program = engine.program
+  match handler.code {
+    :function(id) => program.statement(engine.body(id).block).site
+    :clause(clause) => program.expr(try rounds.switch_of(program, clause.round.dispatcher).tag).site
+    :computed | :stray => none
+  }
+}
+
+// Returns what a name means at each of these sites. An inner variable hides an outer one.
+fn variables_at(program: Program, name: Str, sites: [Site]) -> List<PlaceId> {
+  named = List
+    .filled_by(program.places.size, id => PlaceId(id))
+    .filter(id => program.place(id).name == name)
+  sites.filter_map(
+    site => named
+      .filter(id => program.place(id).scope is not some(scope) or scope.contains(site))
+      .max_by(id => program.place(id).scope?.start else -1)
+      .map(id => copy id)
+  )
+}
+
+fn owner_of(program: Program, id: ExprId) -> Text? {
+  if program.expr(id).form is :field(owner, _) { spell(program, owner) } else { none }
+}
+
+fn find_copies(program: Program, owners: Set<Text>) -> Set<(Text, Text)> {
+  var found = Set<(Text, Text)>()
+  for statement in program.statements {
+    :assign(targets, values) = statement.action else continue
+    for at, value in values.first_items(targets.size) {
+      target = spell(program, targets[at])
+      if owners.has(target) { found.add((target, spell(program, value))) }
+    }
+  }
+
+  found
+}
+
+// Says whether some code sets the owner of one of two counters to that of the other.
+pub fn Jumps.may_share_owner(self, program: Program, a: ExprId, b: ExprId) -> Bool {
+  (some(x), some(y)) = (owner_of(program, a), owner_of(program, b)) else return false
+  @copies.has((x, y)) or @copies.has((y, x))
+}
+
+// `likely` is a field of the counter's name, in a value that may have its type.
+pub type Match = sure | likely
+
+// Says whether an expression is a program counter.
+pub fn Jumps.names(self, program: Program, id: ExprId) -> Match? {
+  :field(owner, name) = program.expr(id).form else {
+    return if @variables.has(try program.place_of(id)) { :sure } else { none }
+  }
+
+  if not @fields.any(field => may_name(name, field)) { return none }
+  own_type = program.expr(owner).type_name else name.cut('.').0
+  if @fields.has("{own_type}.{name.cut('.').1 else ""}") { :sure } else { :likely }
+}
+
+// Says whether a store to a place may leave an earlier reading of a counter out of date.
+pub fn Jumps.moves(self, program: Program, place: PlaceId) -> Bool {
+  @anchors.has(place) or program.place(place).overlaps.any(other => @anchors.has(other))
+}
+
+pub fn Jumps.may_move(self, function: FunctionId) -> Bool { @movers.has(Int(function)) }
+
 pub fn Jumps.is_jump(self, function: FunctionId) -> Bool { @calls.has(Int(function)) }
 
 // Says whether a function may jump, itself or through any other.
 pub fn Jumps.may_jump(self, function: FunctionId) -> Bool { @jumpers.has(Int(function)) }
+
+// Writes an expression so that two which name the same thing in the same way come out the same.
+// All the `machines` hold the handler's own machine.
+pub fn spell(program: Program, id: ExprId, machines: [VariableId] = []) -> Text {
+  expr = program.expr(id)
+  head = match expr.form {
+    :variable(variable) if machines.has(variable) => "machine"
+    :address(inner) | :convert(inner, _, _) => return spell(program, inner, machines)
+    :field(pointer, name) if name.ends_with(".*") => return spell(program, pointer, machines)
+    :number(n) => "{n}"
+    :arithmetic(operator, _, _, _) => copy operator.name
+    :length(_) => "len"
+    :call(function, _) => program.function(function).name
+    else => if program.place_of(id) is some(place) {
+      "place {Int(place)}"
+    } else {
+      "code {expr.site.file} {expr.site.start}"
+    }
+  }
+
+  "{head}({expr.form.parts().map(part => spell(program, part, machines)).join(", ")})"
+}

@@ -26,6 +26,7 @@ fn Walker.run_loop(
   take path: Path,
 ) -> List<Path> {
   path.may_fetch = false  // The rounds would read different operands.
+  if @may_move_in(id, path) { outdate(edit path) }
   earlier = @record.exits.size
   @follow_rounds(cycle, site, path)
 

@@ -1,6 +1,6 @@
 // What's known on one path through a handler, and how paths that have come to the same are merged.
 import big { Integer }
-import ./flow { Course, Flow }
+import ./flow { Clue, Course, Flow }
 import ./formula { Cases, Formula, number }
 import ./linear { Span, whole }
 import ./syntax { Program, Site, StatementId, Variable, VariableId }
@@ -17,6 +17,7 @@ pub type Value =
   | machine                  // A pointer to the machine that the handler was given.
   | instruction(Running)     // The instruction that's being run, or a pointer to it.
   | stack(length: Formula?)  // The machine's stack, from its bottom.
+  | clue(Clue)               // Only a path that has a flow has these.
 
 // It's `open` unless it's a copy that no store to an instruction's fields can reach.
 pub data Running { opcode: Integer? = none, is_open: Bool = false }
@@ -55,6 +56,8 @@ pub fn Value.length(self) -> Formula? {
 pub fn Value.stored_in(self, variable: Variable) -> Value {
   match (variable.kind, self) {
     (:integer, :number(_) | :varying) | (:flag | :imported, :flag(_)) | (:slice, :list(_)) => self
+    (:integer, :clue(_)) => self
+    (_, :clue(_)) => :unknown
     (:slice, :nil) => :list(number(0))
     (:pointer | :imported, :nil) | (:pointer, :typed_nil) => :typed_nil
     (:pointer, :machine) | (:interface, :nil) | (:record, :instruction(_)) => self

@@ -9,6 +9,7 @@ import (
 	"go/types"
 	"math/big"
 	"slices"
+	"strings"
 
 	"stackaudit/src/gopackage"
 )
@@ -34,9 +35,21 @@ func Parse(files []SourceFile) (Program, error) {
 	t.linkFunctionValues()
 	t.linkHandovers()
 	for _, place := range source.Places() {
-		add(&t.program.Places, Place{placeKinds[place.Kind], place.IsByte, place.Overlaps})
+		add(&t.program.Places, t.place(place))
 	}
 	return t.program, nil
+}
+
+func (t *translator) place(from gopackage.Place) Place {
+	place := Place{Kind: placeKinds[from.Kind], IsByte: from.IsByte, Overlaps: from.Overlaps}
+	if v := from.Variable; v != nil && v.Parent() != nil {
+		place.Name = v.Name()
+		if v.Parent() != t.Scope {
+			scope := t.site(&ast.BadStmt{From: v.Pos(), To: v.Parent().End()})
+			place.Scope = &scope
+		}
+	}
+	return place
 }
 
 var placeKinds = map[gopackage.PlaceKind]PlaceKind{
@@ -447,7 +460,12 @@ func (f *functionTranslator) selector(e *ast.SelectorExpr) Form {
 		return FormOther{Parts: []Int{f.emit(e, field), f.emit(e, FormFunction{method})}}
 	}
 	owner, ownerType := f.owner(e)
-	return f.field(owner, f.FieldName(ownerType, e.Sel.Name))
+	name := f.FieldName(ownerType, e.Sel.Name)
+	if name[0] == '?' {
+		own := strings.TrimPrefix(gopackage.TypeName(ownerType), "*")
+		f.program.Exprs[owner].TypeName = &own
+	}
+	return f.field(owner, name)
 }
 
 // Returns the value that a selected field or method belongs to, spelling out any embedded fields.

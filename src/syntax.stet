@@ -3,6 +3,7 @@
 // Nodes refer to each other by position in the Program's lists, since a deeply nested value can't
 // be passed from Go.
 import big { Integer }
+import ./graph
 import ./linear { Span }
 
 pub data SourceFile { name: Text, text: Text }
@@ -10,6 +11,10 @@ pub data SourceFile { name: Text, text: Text }
 // A stretch of source. `file` is a position in the list of files, and `start` and `end` count
 // bytes.
 pub data Site { file: Int, line: Int, start: Int, end: Int }
+
+pub fn Site.contains(self, inner: Site) -> Bool {
+  @file == inner.file and @start <= inner.start and inner.end <= @end
+}
 
 pub type FunctionId = distinct Int
 pub type VariableId = distinct Int
@@ -30,7 +35,13 @@ pub data Program {
 
 // A variable, all the fields that have one name, or some elements: those of the list in one field
 // or global, or all others of one type. A store to it may also change what it `overlaps`.
-pub data Place { kind: PlaceKind, is_byte: Bool, overlaps: List<PlaceId> }
+pub data Place {
+  kind: PlaceKind,
+  is_byte: Bool,
+  overlaps: List<PlaceId>,
+  name: Text,    // This is empty unless it's a variable.
+  scope: Site?,  // Where that name can be used, unless it's a global's.
+}
 
 // The first three are variables. A struct is `copied` if it's only ever set whole.
 pub type PlaceKind = plain | copied | record | field | elements
@@ -44,6 +55,27 @@ pub fn Program.variable(self, id: VariableId) -> read Variable { @variables[Int(
 pub fn Program.place(self, id: PlaceId) -> read Place { @places[Int(id)] }
 pub fn Program.expr(self, id: ExprId) -> read Expr { @exprs[Int(id)] }
 pub fn Program.statement(self, id: StatementId) -> read Statement { @statements[Int(id)] }
+
+pub fn Program.place_of(self, id: ExprId) -> PlaceId? {
+  expr = @expr(id)
+  if expr.form is :variable(variable) { @variable(variable).place } else { expr.place }
+}
+
+// Returns these functions, and all that they may lead to.
+pub fn Program.reachable(self, functions: [FunctionId]) -> List<FunctionId> {
+  callees = @functions.map(function => function.callees.map(callee => Int(callee)))
+  graph.reachable(callees, functions.map(id => Int(id))).keys().map(id => FunctionId(id))
+}
+
+// Returns these functions, and all that may lead to them.
+pub fn Program.callers_of(self, functions: [Int]) -> Set<Int> {
+  var callers = List.filled(@functions.size, List<Int>())
+  for id, function in @functions {
+    graph.add_edges(edit callers, function.callees.map(callee => Int(callee)), id)
+  }
+
+  graph.reachable(callers, functions)
+}
 
 // Returns a statement and all those inside it.
 pub fn Program.statements_in(self, id: StatementId) -> List<StatementId> {
@@ -98,7 +130,11 @@ pub fn Program.exprs_of(self, statements: [StatementId]) -> List<ExprId> {
 
 // Returns the functions that are called or mentioned.
 pub fn Program.calls_of(self, statements: [StatementId]) -> List<FunctionId> {
-  @exprs_of(statements).filter_map(id => match @expr(id).form {
+  @calls_in(@exprs_of(statements))
+}
+
+pub fn Program.calls_in(self, exprs: [ExprId]) -> List<FunctionId> {
+  exprs.filter_map(id => match @expr(id).form {
     :call(callee, _) | :function(callee) => some(callee)
     else => none
   })
@@ -182,7 +218,14 @@ pub type Kind =
 
 // `constant` is its name, if it's like OpAdd or code.OpAdd. `place` is what it names, unless that's
 // one of the function's own variables.
-pub data Expr { site: Site, form: Form, holder: Int?, constant: Text?, place: PlaceId? }
+pub data Expr {
+  site: Site,
+  form: Form,
+  holder: Int?,
+  constant: Text?,
+  place: PlaceId?,
+  type_name: Text?,  // The owner of a field has this, if its struct goes by several names.
+}
 
 // `limits` are those of the result's type.
 pub type Form =

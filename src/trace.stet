@@ -2,7 +2,7 @@
 // This goes over the code just once for all instructions, and joins the paths wherever they meet.
 import ./graph
 import ./rounds { Round }
-import ./syntax { Expr, ExprId, FunctionId, Loop, PlaceId, Program, StatementId, Switch, Target }
+import ./syntax { ExprId, FunctionId, Loop, PlaceId, Program, StatementId, Switch, Target }
 import ./terms { Node, Term, Terms }
 
 // `tag` is the switch's, unless no path gets there. The first frame is the round's own.
@@ -225,17 +225,13 @@ fn Tracer.assign(edit self, targets: [ExprId], values: [ExprId], edit scene: Sce
   }
 
   for at, target in targets {
-    if @place_of(program.expr(target)) is some(place) {
+    if program.place_of(target) is some(place) {
       @store(place, owners[at], results[at], edit scene)
     }
   }
 }
 
 // Places
-
-fn Tracer.place_of(self, expr: Expr) -> PlaceId? {
-  if expr.form is :variable(id) { @program.variable(id).place } else { expr.place }
-}
 
 fn Tracer.version(edit self, place: PlaceId, scene: Scene) -> Term {
   scene.versions.get(place) else @terms.share(Node { shape: :start(place) })
@@ -309,7 +305,7 @@ fn Tracer.stores_in(self, id: StatementId) -> List<PlaceId> {
 
   called = @reachable(program.calls_of(statements))
   @with_overlaps(
-    stored.filter_map(expr => @place_of(program.expr(expr)))
+    stored.filter_map(expr => program.place_of(expr))
       + called.flat_map(callee => copy program.function(callee).stores)
   )
 }
@@ -338,7 +334,7 @@ fn Tracer.evaluate_results(edit self, id: ExprId, count: Size, edit scene: Scene
       if form is :call(callee, _) {
         @call(id, callee, parts, max(count, 1), edit scene)
       } else {
-        [@combine(expr, parts, edit scene)]
+        [@combine(id, parts, edit scene)]
       }
     }
   }
@@ -349,7 +345,7 @@ fn Tracer.evaluate_results(edit self, id: ExprId, count: Size, edit scene: Scene
     results.push(@terms.mix([], node.sources + node.influences))
   }
 
-  if @place_of(expr) is some(place) and program.place(place).is_byte { @bytes.add(results[0]) }
+  if program.place_of(id) is some(place) and program.place(place).is_byte { @bytes.add(results[0]) }
   @frames[@frame].visits.push(Visit {
     expr: id,
     term: results[0],
@@ -359,8 +355,9 @@ fn Tracer.evaluate_results(edit self, id: ExprId, count: Size, edit scene: Scene
   results
 }
 
-fn Tracer.combine(edit self, expr: Expr, parts: [Term], edit scene: Scene) -> Term {
+fn Tracer.combine(edit self, id: ExprId, parts: [Term], edit scene: Scene) -> Term {
   program = @program
+  expr = program.expr(id)
   for part in expr.form.parts() {
     if program.expr(part).form is :overwrite(_) and program.expr(part).place is some(place) {
       @store(place, [], @terms.mix(parts), edit scene)
@@ -380,7 +377,7 @@ fn Tracer.combine(edit self, expr: Expr, parts: [Term], edit scene: Scene) -> Te
     :compare(_, left, right) if [left, right].any(side => program.expr(side).form is :nil) =>
       @terms.mix([], parts)
     :overwrite(_) | :other([_, ..], _) => @terms.mix(parts)
-    else => if @place_of(expr) is some(place) {
+    else => if program.place_of(id) is some(place) {
       @load(place, parts, scene)
     } else {
       @terms.mix(parts)

@@ -4,9 +4,10 @@ part calls, conditions, dispatch, expressions, jumping, loops, operands, shortcu
 import big { Integer }
 import ./engine { Assumed, Engine, Role, may_name }
 import ./errors
-import ./flow { Charge, Course, Flow }
+import ./flow { Charge, Clue, Course, Flow, Reading }
 import ./formula { Case, Cases, Formula, base, constant, counter, number, operand }
 import ./handlers { ClauseCode, Handler }
+import ./jumps
 import ./linear { Linear, Span, Whole, whole }
 import ./opcode { Facts }
 import ./paths {
@@ -235,6 +236,7 @@ fn Walker.assign(
     for at, target in targets {
       value = outcome.values.get(targets.size + at) else Value.unknown
       target_expr = engine.program.expr(target)
+      for edit each in paths { @note_store(target, value, site, edit each) }
       paths = paths.filter_map(each => @store(target_expr, outcome.values[at], value, site, each))
     }
 

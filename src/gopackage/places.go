@@ -12,7 +12,8 @@ import (
 type Place struct {
 	Kind     PlaceKind
 	IsByte   bool
-	Overlaps []int // The other places that a store to this one may change.
+	Overlaps []int      // The other places that a store to this one may change.
+	Variable *types.Var // If it's a variable with a name.
 
 	types     []types.Type
 	isExposed bool // A pointer or a slice may lead to it.
@@ -55,7 +56,9 @@ func (p *Package) VariablePlace(v *types.Var) int {
 	if v.Name() == "" {
 		return *p.place(v, kind, v.Type())
 	}
-	return *p.place(v.Pos(), kind, v.Type()) // A type switch has a variable for each clause, all in one place.
+	id := *p.place(v.Pos(), kind, v.Type()) // A type switch has a variable for each clause, all in one place.
+	p.places[id].Variable = v
+	return id
 }
 
 func (p *Package) FieldPlace(name string, t types.Type) *int {
