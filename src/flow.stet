@@ -8,7 +8,8 @@ pub type Course = stays | jumps | unsure(Site)
 // Whose code a path is in. A jump in code that's nobody's doesn't count.
 pub type Charge = nobody | handler
 
-pub data Flow { charge: Charge, course: Course = :stays }
+// It's `blurred` once the path may have forgotten a variable that held a step.
+pub data Flow { charge: Charge, course: Course = :stays, is_blurred: Bool = false }
 
 // Adds what one piece of code does.
 pub fn Flow.add(edit self, course: Course) {
@@ -16,20 +17,27 @@ pub fn Flow.add(edit self, course: Course) {
   if course is :jumps or @course is :stays { @course = course }
 }
 
-// What a value has to do with the program counter.
-pub type Clue = reading(Reading)
+// What a value has to do with the program counter. `constant` may be one whose number isn't known,
+// as when it's imported.
+pub type Clue = reading(Reading) | constant
 
-// What a counter was when `source` read it, and a constant more. It's `stale` once the counter may
-// have changed, or its spelling may have come to mean another.
-pub data Reading { source: ExprId, spelling: Text, added: Integer, is_stale: Bool = false }
+// A counter, and a constant more. It's `stale` once the counter may have changed, or its spelling
+// may have come to mean another.
+pub data Reading {
+  source: (ExprId, Text)?,  // What read it, and its spelling. It's none for a store's own target.
+  added: Integer?,          // This is none if it isn't known.
+  is_stale: Bool = false,
+}
 
 // Says what a store of this value to the counter that's spelled `target` does. `is_other` says that
 // the reading is surely of another counter.
 pub fn course_of_store(target: Str, value: Reading?, is_other: Bool, site: Site) -> Course {
-  reading = value else return :jumps
-  if reading.added.sign() < 0 or is_other { return :jumps }
-  if reading.spelling == target and not reading.is_stale { return :stays }
+  if value is not some(reading) or is_other { return :jumps }
+  added = reading.added else return :unsure(site)
+  if added.sign() < 0 { return :jumps }
+  (_, spelling) = reading.source else return :stays
+  if spelling == target and not reading.is_stale { return :stays }
 
   // To put back a copy is to jump, but a copy with more added may be just ahead.
-  if reading.added.is_zero() { :jumps } else { :unsure(site) }
+  if added.is_zero() { :jumps } else { :unsure(site) }
 }

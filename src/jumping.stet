@@ -41,26 +41,63 @@ fn Walker.clue_in(self, id: ExprId, parts: [Value], path: Path) -> Clue? {
   if path.flow is none { return none }
   program = @engine.program
   if @engine.jumps.names(program, id) is not none {
-    return :reading(Reading { source: id, spelling: @spell(id, path), added: whole(0) })
+    return :reading(Reading { source: (id, @spell(id, path)), added: whole(0) })
   }
 
-  match program.expr(id).form {
-    :arithmetic(:add, _, _, _) => shifted(parts[0], parts[1], 1) else shifted(parts[1], parts[0], 1)
-    :arithmetic(:subtract, _, _, _) => shifted(parts[0], parts[1], -1)
-    :convert(_, _, _) if parts[0] is :clue(clue) => clue
+  expr = program.expr(id)
+  match (expr.form, expr.operator, parts) {
+    (:arithmetic(operator, _, _, limits), _, [a, b]) =>
+      clue_of(operator, a, unless_wrapped(b, limits))
+    (:other(_, _), some(operator), [a, b]) => clue_of(operator, a, b)
+    (:other(_, _), some(operator), [b]) =>
+      clue_of(operator, :clue(:reading(Reading { source: none, added: whole(0) })), b)
+    (:convert(_, _, _), _, [:clue(clue)]) => clue
+    (:other(_, false), _, _) if expr.constant is not none => :constant
+    // This may be a conversion to an imported type.
+    (:call(callee, _), _, [only]) if program.function(callee).body is none and only.is_constant() =>
+      :constant
+    else => none
+  }
+}
+
+// To add nearly all that an unsigned type holds may be to subtract.
+fn unless_wrapped(amount: Value, limits: Span) -> Value {
+  n = amount.as_number()?.as_constant() else return amount
+  if limits.first.is_zero() and n.mul_int(2).compare(limits.last) > 0 {
+    :clue(:constant)
+  } else {
+    amount
+  }
+}
+
+fn clue_of(operator: Operator, a: Value, b: Value) -> Clue? {
+  if a.is_constant() and b.is_constant() { return :constant }
+  match operator {
+    :add => shifted(a, b, 1) else shifted(b, a, 1)
+    :subtract => shifted(a, b, -1)
     else => none
   }
 }
 
 fn shifted(start: Value, amount: Value, sign: Int) -> Clue? {
-  reading = try reading_in(start)
-  n = try (try amount.as_number()).as_constant()
-  :reading(Reading { ..reading, added: reading.added.add(n.mul_int(sign)) })
+  if reading_in(start) is not some(reading) or not amount.is_constant() { return none }
+  added = match (reading.added, amount.as_number()?.as_constant()) {
+    (some(so_far), some(n)) => some(so_far.add(n.mul_int(sign)))
+    else => none
+  }
+
+  :reading(Reading { ..reading, added })
 }
 
+// A number that's been worked out says more than that it's a constant.
 fn with_clue(take outcomes: List<Outcome>, clue: Clue?) -> List<Outcome> {
   found = clue else return outcomes
-  for edit outcome in outcomes { outcome.values = [:clue(found)] }
+  for edit outcome in outcomes {
+    if found is not :constant or outcome.values is [] | [:unknown] {
+      outcome.values = [:clue(found)]
+    }
+  }
+
   outcomes
 }
 
@@ -89,14 +126,21 @@ fn Walker.moves(self, target: ExprId) -> Bool {
 // Stores
 
 fn Walker.note_store(self, target: ExprId, value: Value, site: Site, edit path: Path) {
-  if path.flow is none { return }
+  is_blurred = path.flow?.is_blurred else return
   if @engine.jumps.names(@engine.program, target) is some(certainty) {
     reading = reading_in(value)
     spelling = @spell(target, path)
-    is_other =
-      reading is some(read) and read.spelling != spelling and @are_apart(read.source, target, site)
+    is_other = reading?.source is some((source, spelled))
+      and spelled != spelling
+      and @are_apart(source, target, site)
     course = flow.course_of_store(spelling, reading, is_other, site)
-    steer(edit path, if course is :jumps and certainty is :likely { :unsure(site) } else { course })
+    is_sure = certainty is :sure and not (is_blurred and value is :unknown)
+    steer(edit path, if course is :jumps and not is_sure { :unsure(site) } else { course })
+
+    // Paths that differ only in how far they've stepped can then be merged.
+    if @engine.program.expr(target).form is :variable(id) {
+      path.store(@engine.program, id, :unknown)
+    }
   }
 
   if @moves(target) { outdate(edit path) }

@@ -168,3 +168,45 @@ test "a jump line that names what the source doesn't have is refused" {
   )
   expect course(`inner := 0; _ = inner`, signs: "jump {sign}") fails TableError { line: 4, .. }
 }
+
+test "a counter whose owner is a call's result is stepped too" {
+  expect course(each(`vm.top().ip++`, `vm.top().ip += two`, `vm.top().move(1)`)) == "stays"
+  expect course(each(`vm.top().ip--`, `vm.top().ip += n`, `vm.top().ip *= 2`, `vm.top().ip |= 1`))
+    == "jumps"
+}
+
+test "an imported constant may be a step" {
+  (before, store) = each(
+    ("", `vm.ip += isa.Width`),
+    ("", `pc = pc + 2*int(isa.Width) - 1`),
+    ("const width = isa.Width", `pc += width`),
+    ("by := isa.Width", `vm.top().ip += by`),
+  )
+  expect course("{before}; {store}") == unsure(store)
+  expect course(`vm.move(isa.Width)`).ends_with(unsure(`vm.ip += by`))
+  expect course(each(`pc = isa.Start`, `pc += isa.Offset(vm.code)`, `pc += n * isa.Width`))
+    == "jumps"
+}
+
+test "a counter may have an imported or an unsigned type" {
+  signs = "jump variable at"
+  skip = `var at isa.Address; func skip(by isa.Address) { at += by }`
+  expect course(each(`at++`, `at += 2`, `at = at + 1`, `to := at + 1; at = to`), skip, signs: signs)
+    == "stays"
+  expect course(each(`at--`, `at = 4`, `at += isa.Address(n)`), skip, signs: signs) == "jumps"
+  expect course(each(`skip(2)`, `at += isa.Address(2)`), skip, signs: signs)
+    .ends_with("may or may not jump")
+  expect course(`by := -2; at += uint32(by)`, `var at uint32`, signs: signs)
+    == unsure(`at += uint32(by)`)
+}
+
+test "a step that's forgotten among too many paths isn't taken for a jump" {
+  names = List.filled_by(9, at => "by{at}")
+  choices = names.map(name => "{name} := 1; if vm.fp > 0 \{ {name} = 2 }").join("; ")
+  store = "pc += {names.join(" + ")}"
+  expect course("{choices}; {store}") == unsure(store)
+}
+
+test "paths that differ only in their steps are one path" {
+  expect course(`if vm.fp > 0 { pc += 2 } else { pc++ }; `.repeat(20) + "pc = vm.fp") == "jumps"
+}

@@ -1,6 +1,6 @@
 // What's known on one path through a handler, and how paths that have come to the same are merged.
 import big { Integer }
-import ./flow { Clue, Course, Flow }
+import ./flow { Clue, Course, Flow, Reading }
 import ./formula { Cases, Formula, number }
 import ./linear { Span, whole }
 import ./syntax { Program, Site, StatementId, Variable, VariableId }
@@ -34,6 +34,10 @@ pub fn Value.as_number(self) -> Formula? {
   if self is :number(n) { n } else { none }
 }
 
+pub fn Value.is_constant(self) -> Bool {
+  self is :clue(:constant) or self is :number(n) and n.as_constant() is not none
+}
+
 // Says whether comparing two values would tell one round of a loop from another.
 pub fn tests_counter(left: Value, right: Value) -> Bool {
   match (left, right) {
@@ -56,7 +60,9 @@ pub fn Value.length(self) -> Formula? {
 pub fn Value.stored_in(self, variable: Variable) -> Value {
   match (variable.kind, self) {
     (:integer, :number(_) | :varying) | (:flag | :imported, :flag(_)) | (:slice, :list(_)) => self
-    (:integer, :clue(_)) => self
+    (:integer | :imported, :clue(_)) => self
+    (:untracked, :clue(:reading(reading))) => :clue(:reading(Reading { ..reading, added: none }))
+    (:untracked, :clue(_)) => self
     (_, :clue(_)) => :unknown
     (:slice, :nil) => :list(number(0))
     (:pointer | :imported, :nil) | (:pointer, :typed_nil) => :typed_nil
@@ -124,7 +130,8 @@ pub fn Path.has_value(self, variable: VariableId, expected: Value) -> Bool {
 
 pub fn Path.store(edit self, program: Program, variable: VariableId, value: Value) {
   @variables.retain(((id, _)) => id != variable)
-  kept = value.stored_in(program.variable(variable))
+  var kept = value.stored_in(program.variable(variable))
+  if kept is :unknown and @flow is not none and value.is_constant() { kept = :clue(:constant) }
   if kept is :unknown { return }
   @variables.insert(@variables.partition_point(((id, _)) => id < variable), (variable, kept))
 }
@@ -221,7 +228,12 @@ pub fn blur(take outcomes: List<Outcome>) -> List<Outcome> {
 
   for edit outcome in outcomes {
     shared = common[outcome.path.height]
+    loses_step = outcome.path.variables.any(
+      binding => (binding.1 is :clue(_) or binding.1.is_constant()) and not shared.has(binding)
+    )
+
     outcome.path.variables.retain(binding => binding.1 is :instruction(_) or shared.has(binding))
+    if loses_step and edit outcome.path.flow is some(flow) { flow.is_blurred = true }
   }
 
   outcomes

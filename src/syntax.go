@@ -313,6 +313,17 @@ func (f *functionTranslator) expr(e ast.Expr) Int {
 	if name := f.ConstantName(e); name != "" {
 		f.program.Exprs[id].Constant = &name
 	}
+	if binary, ok := e.(*ast.BinaryExpr); ok {
+		f.withOperator(id, binary.Op)
+	}
+	return id
+}
+
+func (f *functionTranslator) withOperator(id Int, op token.Token) Int {
+	if _, isOther := f.program.Exprs[id].Form.(FormOther); isOther && operators[op] != "" {
+		operator := operators[op]
+		f.program.Exprs[id].Operator = &operator
+	}
 	return id
 }
 
@@ -935,9 +946,9 @@ func (f *functionTranslator) declaration(s *ast.DeclStmt) Int {
 // Translates `target op= amount`, in which any call in the target runs just once.
 func (f *functionTranslator) update(at ast.Node, target ast.Expr, op token.Token, amount Int) Int {
 	if f.hasCall(target) {
-		return f.assign(at, f.expr(target), f.other(at, amount))
+		return f.assign(at, f.expr(target), f.withOperator(f.other(at, amount), op))
 	}
-	return f.assign(at, f.expr(target), f.emit(at, f.binary(op, f.expr(target), amount, f.Type(target))))
+	return f.assign(at, f.expr(target), f.withOperator(f.emit(at, f.binary(op, f.expr(target), amount, f.Type(target))), op))
 }
 
 func (f *functionTranslator) results(at ast.Node) (ids []Int) {

@@ -225,6 +225,10 @@ pub data Expr {
   constant: Text?,
   place: PlaceId?,
   type_name: Text?,  // The owner of a field has this, if its struct goes by several names.
+
+  // What an `other` does to its two parts, if their type is imported. In `f().x += 1` there's just
+  // one part, and the target stands for the first.
+  operator: Operator?,
 }
 
 // `limits` are those of the result's type.

@@ -236,8 +236,8 @@ fn Walker.assign(
     for at, target in targets {
       value = outcome.values.get(targets.size + at) else Value.unknown
       target_expr = engine.program.expr(target)
-      for edit each in paths { @note_store(target, value, site, edit each) }
       paths = paths.filter_map(each => @store(target_expr, outcome.values[at], value, site, each))
+      for edit each in paths { @note_store(target, value, site, edit each) }
     }
 
     after.append(paths)
