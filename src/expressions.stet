@@ -24,7 +24,9 @@ fn Walker.evaluate(edit self, id: ExprId, take path: Path) -> List<Outcome> {
       @give_up(expr.site, parts.path, whole_stack)
     } else {
       clue = @clue_in(id, parts.values, parts.path)
-      outcomes.append(with_clue(@combine(id, parts.values, take parts.path), clue))
+      var onward = take parts.path
+      @note_effect(expr, edit onward)
+      outcomes.append(with_clue(@combine(id, parts.values, onward), clue))
     }
   }
 

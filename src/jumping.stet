@@ -143,7 +143,35 @@ fn Walker.note_store(self, target: ExprId, value: Value, site: Site, edit path: 
     }
   }
 
+  if @replaces_frame(target, value) { steer(edit path, :unsure(site)) }
   if @moves(target) { outdate(edit path) }
+}
+
+// A frame that was just made is a new one, unless it goes where a pointer already leads. One in a
+// variable of the instruction's own is only a copy.
+fn Walker.replaces_frame(self, target: ExprId, value: Value) -> Bool {
+  program = @engine.program
+  if program.place_of(target) is not some(place) or not @engine.jumps.holds_frame(program, place) {
+    return false
+  }
+
+  match program.expr(target).form {
+    :variable(id) if not @inherited.has(id) => false
+    :field(_, name) if name.ends_with(".*") => true
+    else => value is not :not_nil
+  }
+}
+
+// Notes what an expression may do to a counter without a store. To append a frame is to make one.
+fn Walker.note_effect(self, expr: Expr, edit path: Path) {
+  if path.flow is none { return }
+  program = @engine.program
+  :other(parts, _) = expr.form else return
+  for part in parts.map(id => copy program.expr(id)) {
+    if (part.form, part.place) is not (:overwrite(_), some(place)) { continue }
+    if @engine.jumps.holds_frame(program, place) { steer(edit path, :unsure(expr.site)) }
+    if @engine.jumps.moves(program, place) { outdate(edit path) }
+  }
 }
 
 // Two counters that one statement spells differently are different, unless one's owner may be a

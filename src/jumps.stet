@@ -2,7 +2,7 @@
 import ./engine { Engine, may_name, not_found, require_field }
 import ./handlers { Handler }
 import ./rounds
-import ./syntax { ExprId, FunctionId, PlaceId, Program, Site, VariableId }
+import ./syntax { Action, ExprId, Function, FunctionId, PlaceId, Program, Site, VariableId }
 
 pub type Jumps {
   calls: Set<Int> = Set(),
@@ -58,8 +58,66 @@ pub fn find(engine: Engine) -> Jumps {
     engine.functions_where((_, function) => function.stores.any(id => found.moves(program, id)))
   )
 
-  found.jumpers = engine.leading_to(found.calls.keys())
+  counter_places = Set.of(counters.filter_map(id => program.place_of(id)))
+  found.jumpers = engine.leading_to(
+    engine.functions_where(
+      (id, function) => found.is_jump(id)
+        or (not engine.is_declared(id) and found.may_set_counter(program, function, counter_places))
+    )
+  )
+
   found
+}
+
+// Says whether a function's own code may do more to a counter than step it.
+fn Jumps.may_set_counter(
+  self,
+  program: Program,
+  function: Function,
+  counters: Set<PlaceId>,
+) -> Bool {
+  if function.exported_types.any(type_name => @is_frame(type_name.trim_prefix("*")))
+      or function.stores.any(place => @holds_frame(program, place)) {
+    return true
+  }
+
+  if function.body is not some(body) or not function.places.any(place => counters.has(place)) {
+    return false
+  }
+
+  // The clauses of a `select` aren't among its statements.
+  statements = program.statements_in(body.block)
+  (program.may_go_astray(body.block) and function.stores.any(place => counters.has(place)))
+    or program.exprs_of(statements)
+      .any(id => program.expr(id).form is :address(inner) and @names(program, inner) is not none)
+    or statements.any(id => @may_jump_in(program, program.statement(id).action))
+}
+
+fn Jumps.may_jump_in(self, program: Program, action: Action) -> Bool {
+  :assign(targets, values) = action else return false
+  targets.any(target => @names(program, target) is not none)
+    and not ((targets, values) is ([target], [value]) and is_plain_step(program, target, value))
+}
+
+// Says whether a store is written like `ip++` or `ip = ip + 2`.
+fn is_plain_step(program: Program, target: ExprId, value: ExprId) -> Bool {
+  expr = program.expr(value)
+  if expr.form is not :arithmetic(:add, _, _, _) and expr.operator is not some(:add) {
+    return false
+  }
+
+  parts = expr.form.parts()
+  amounts = parts.filter(part => spell(program, part) != spell(program, target))
+  amounts is [amount] and program.expr(amount).form is :number(n) and n.sign() >= 0
+}
+
+// A frame is a struct that has a counter.
+pub fn Jumps.is_frame(self, type_name: Str) -> Bool {
+  @fields.any(field => field.cut('.').0 == type_name)
+}
+
+pub fn Jumps.holds_frame(self, program: Program, place: PlaceId) -> Bool {
+  program.place(place).structs.any(name => @is_frame(name))
 }
 
 // Returns where a handler starts, which for a clause is its switch's tag.

@@ -210,3 +210,68 @@ test "a step that's forgotten among too many paths isn't taken for a jump" {
 test "paths that differ only in their steps are one path" {
   expect course(`if vm.fp > 0 { pc += 2 } else { pc++ }; `.repeat(20) + "pc = vm.fp") == "jumps"
 }
+
+test "code that isn't followed may jump if it may do more than step" {
+  (before, call) = each(
+    (`leap := func() { pc = 0 }`, `leap()`),
+    (`leap := func(by int) { pc += by }`, `leap(2)`),
+    (`var f interface{ set(int) } = vm.frame`, `f.set(n)`),
+    (`var f interface{ set(int) } = vm.frame`, `defer f.set(n)`),
+    ("", `vm.wait(nil)`),
+    ("", `vm.reset()`),
+    ("", `isa.Resume(vm.frame)`),
+    ("", `isa.Sort(vm.frames)`),
+  )
+  helpers = `func (vm *VM) wait(c chan int) { select { case vm.ip = <-c: } }; func (vm *VM) reset() { goto l; l: *vm.frame = Frame{} }`
+  expect course(call, helpers, before) == unsure(call)
+}
+
+test "code that isn't followed doesn't jump if it only steps" {
+  (before, call) = each(
+    (`read := func() byte { pc++; return vm.code[pc-1] }`, `read()`),
+    (`var in interface{ next() int } = vm`, `in.next()`),
+    ("", `vm.words(n)`),
+    ("", `fmt.Println(vm.ip, pc, vm.frame.ip)`),
+  )
+  words = `func (vm *VM) words(n int) { if n > 0 { vm.top().ip += 2; vm.ip = 1 + vm.ip; vm.words(n - 1) } }`
+  expect course(call, words, before) == "stays"
+}
+
+test "a function that's assumed, or fetches the operand, jumps only if it's named" {
+  (line, function, call) = each(
+    ("assume VM.set: 0 -> 0", "VM.set", `vm.set(n)`),
+    ("assume isa.Resume: 0 -> 0", "isa.Resume", `isa.Resume(vm.frame)`),
+  )
+  expect course(call, signs: "{all_signs}\n{line}") == "stays"
+  expect course(call, signs: "{all_signs}\n{line}\njump call {function}") == "jumps"
+
+  rows = "operand call VM.wide 0..9\nOp: 0 -> 0, 0 on jump\njump field VM.ip"
+  handler = `func(vm *VM) { vm.wide() }}; func (vm *VM) wide() int { vm.ip += vm.fp; return 0`
+  source = "package vm; var handlers = []any\{Op: {handler}}\n{machine}"
+  expect report_on("stack VM.stack\ndispatch handlers\n{rows}", source).contains("never jumps")
+  expect report_on("stack VM.stack\ndispatch handlers\n{rows}\njump call VM.wide", source)
+    == "1 instruction: 1 right\n"
+}
+
+test "making a new frame isn't a store" {
+  code = each(
+    `vm.frame = &Frame{ip: n}`,
+    `vm.frames = append(vm.frames, Frame{ip: n})`,
+    `vm.fp++; vm.frames[vm.fp] = Frame{ip: n}`,
+    `vm.frames[vm.fp] = start(n)`,
+    `vm.frames = vm.frames[:vm.fp]; vm.frame = vm.top()`,
+    `saved := *vm.frame; _ = saved`,
+  )
+  expect course(code, `func start(at int) Frame { return Frame{ip: at} }`) == "stays"
+}
+
+test "a store of a whole frame may be a jump" {
+  code = each(
+    `*vm.frame = vm.frames[0]`,
+    `*vm.frame = Frame{ip: n}`,
+    `vm.frames[1] = vm.frames[0]`,
+    `current = vm.frames[0]`,
+    `copy(vm.frames, vm.frames[1:])`,
+  )
+  expect course(code, before: `var current Frame`) == unsure(code)
+}

@@ -41,7 +41,7 @@ func Parse(files []SourceFile) (Program, error) {
 }
 
 func (t *translator) place(from gopackage.Place) Place {
-	place := Place{Kind: placeKinds[from.Kind], IsByte: from.IsByte, Overlaps: from.Overlaps}
+	place := Place{Kind: placeKinds[from.Kind], IsByte: from.IsByte, Overlaps: from.Overlaps, Structs: from.Structs}
 	if v := from.Variable; v != nil && v.Parent() != nil {
 		place.Name = v.Name()
 		if v.Parent() != t.Scope {

@@ -39,8 +39,9 @@ pub data Place {
   kind: PlaceKind,
   is_byte: Bool,
   overlaps: List<PlaceId>,
-  name: Text,    // This is empty unless it's a variable.
-  scope: Site?,  // Where that name can be used, unless it's a global's.
+  structs: List<Text>,  // Those that a store to it may replace whole.
+  name: Text,           // This is empty unless it's a variable.
+  scope: Site?,         // Where that name can be used, unless it's a global's.
 }
 
 // The first three are variables. A struct is `copied` if it's only ever set whole.

@@ -14,6 +14,7 @@ type Place struct {
 	IsByte   bool
 	Overlaps []int      // The other places that a store to this one may change.
 	Variable *types.Var // If it's a variable with a name.
+	Structs  []string   // The structs that a store to it may replace.
 
 	types     []types.Type
 	isExposed bool // A pointer or a slice may lead to it.
@@ -156,6 +157,7 @@ func (p *Package) Places() []Place {
 	})
 	for id, place := range p.places {
 		for _, t := range place.types {
+			p.places[id].Structs = append(p.places[id].Structs, p.StructsIn(t)...)
 			if shared, ok := p.placeIds[pointedTo(typeKey(t.Underlying()))]; ok && place.isExposed && shared != id {
 				p.places[id].Overlaps = append(p.places[id].Overlaps, shared)
 				p.places[shared].Overlaps = append(p.places[shared].Overlaps, id)
