@@ -60,7 +60,7 @@ fn Walker.enter_helper(
 ) -> List<Outcome> {
   engine = @engine
   if @obstacle_to(id) is some(reason) {
-    return @skip(id, reason, site, @past_unread(id, site, path))
+    return @skip(id, reason, site, @past_unread(id, arguments, site, path))
   }
 
   body = engine.body(id)
@@ -82,7 +82,7 @@ fn Walker.enter_helper(
   summary = @summarize(Entry { function: id, start, setting }, body, site)
   @frame = callers_frame
   if not summary.record.gaps.is_empty() and not engine.uses_stack(id) {
-    return @pass_over(id, site, @past_unread(id, site, path))
+    return @pass_over(id, site, @past_unread(id, arguments, site, path))
   }
 
   @apply(summary, site, path)

@@ -122,6 +122,7 @@ fn solve(
     (:flag(a), :flag(b)) => a == b
     (:nil | :typed_nil, :nil) | (:nil, :typed_nil) => true
     (:nil, :not_nil | :machine) | (:not_nil | :machine, :nil) => false
+    (:nil, :clue(:pointer(:sure))) | (:clue(:pointer(:sure)), :nil) => false
     else => return (always, always)
   }
 

@@ -25,7 +25,7 @@ fn Walker.evaluate(edit self, id: ExprId, take path: Path) -> List<Outcome> {
     } else {
       clue = @clue_in(id, parts.values, parts.path)
       var onward = take parts.path
-      @note_effect(expr, edit onward)
+      @note_effect(expr, parts.values, edit onward)
       outcomes.append(with_clue(@combine(id, parts.values, onward), clue))
     }
   }

@@ -19,7 +19,10 @@ pub fn Flow.add(edit self, course: Course) {
 
 // What a value has to do with the program counter. `constant` may be one whose number isn't known,
 // as when it's imported.
-pub type Clue = reading(Reading) | constant
+pub type Clue = reading(Reading) | constant | pointer(Match)
+
+// How sure it is that something is a counter.
+pub type Match = sure | possible
 
 // A counter, and a constant more. It's `stale` once the counter may have changed, or its spelling
 // may have come to mean another.

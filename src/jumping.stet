@@ -9,9 +9,17 @@ fn Walker.may_jump(self, function: FunctionId, path: Path) -> Bool {
   path.flow is not none and @engine.jumps.may_jump(function)
 }
 
+fn has_pointer(values: [Value]) -> Bool { values.any(value => value is :clue(:pointer(_))) }
+
 // Returns the path after a function that runs without being followed.
-fn Walker.past_unread(self, function: FunctionId, site: Site, take path: Path) -> Path {
-  if @may_jump(function, path) { steer(edit path, :unsure(site)) }
+fn Walker.past_unread(
+  self,
+  function: FunctionId,
+  arguments: [Value],
+  site: Site,
+  take path: Path,
+) -> Path {
+  if @may_jump(function, path) or has_pointer(arguments) { steer(edit path, :unsure(site)) }
   path
 }
 
@@ -36,16 +44,29 @@ fn Walker.spell(self, id: ExprId, path: Path) -> Text {
   jumps.spell(@engine.program, id, machines)
 }
 
+// Says whether an expression is a counter, given the value of its first part.
+fn Walker.counter_at(self, id: ExprId, owner: Value) -> Match? {
+  program = @engine.program
+  if jumps.is_pointee(program, id) and owner is :clue(:pointer(certainty)) { return certainty }
+  @engine.jumps.names(program, id)
+}
+
 // Works out what an expression has to do with the counter, from the values of its parts.
 fn Walker.clue_in(self, id: ExprId, parts: [Value], path: Path) -> Clue? {
   if path.flow is none { return none }
   program = @engine.program
-  if @engine.jumps.names(program, id) is not none {
+  if @engine.jumps.is_pointer(program, id) { return :pointer(:sure) }
+  if @counter_at(id, parts.first() else Value.unknown) is not none {
     return :reading(Reading { source: (id, @spell(id, path)), added: whole(0) })
   }
 
   expr = program.expr(id)
+  if expr.form is :variable(variable) and path.value_of(variable) is :clue(_) { return none }
+  if expr.holder is some(holder) and @engine.jumps.is_view(holder) { return :pointer(:possible) }
   match (expr.form, expr.operator, parts) {
+    (:address(inner), _, [:clue(:reading(_))]) if jumps.is_pointee(program, inner) =>
+      :pointer(:possible)
+    (:address(inner), _, _) => :pointer(try @engine.jumps.names(program, inner))
     (:arithmetic(operator, _, _, limits), _, [a, b]) =>
       clue_of(operator, a, unless_wrapped(b, limits))
     (:other(_, _), some(operator), [a, b]) => clue_of(operator, a, b)
@@ -125,9 +146,16 @@ fn Walker.moves(self, target: ExprId) -> Bool {
 
 // Stores
 
-fn Walker.note_store(self, target: ExprId, value: Value, site: Site, edit path: Path) {
+fn Walker.note_store(
+  self,
+  target: ExprId,
+  owner: Value,
+  value: Value,
+  site: Site,
+  edit path: Path,
+) {
   is_blurred = path.flow?.is_blurred else return
-  if @engine.jumps.names(@engine.program, target) is some(certainty) {
+  if @counter_at(target, owner) is some(certainty) {
     reading = reading_in(value)
     spelling = @spell(target, path)
     is_other = reading?.source is some((source, spelled))
@@ -143,7 +171,9 @@ fn Walker.note_store(self, target: ExprId, value: Value, site: Site, edit path: 
     }
   }
 
-  if @replaces_frame(target, value) { steer(edit path, :unsure(site)) }
+  // A pointer is followed only while it's in the function's own variables.
+  loses_pointer = has_pointer([value]) and @engine.program.expr(target).place is not none
+  if loses_pointer or @replaces_frame(target, value) { steer(edit path, :unsure(site)) }
   if @moves(target) { outdate(edit path) }
 }
 
@@ -163,8 +193,12 @@ fn Walker.replaces_frame(self, target: ExprId, value: Value) -> Bool {
 }
 
 // Notes what an expression may do to a counter without a store. To append a frame is to make one.
-fn Walker.note_effect(self, expr: Expr, edit path: Path) {
+fn Walker.note_effect(self, expr: Expr, values: [Value], edit path: Path) {
   if path.flow is none { return }
+  if expr.form is :other(_, _) | :list(_) and has_pointer(values) {
+    steer(edit path, :unsure(expr.site))
+  }
+
   program = @engine.program
   :other(parts, _) = expr.form else return
   for part in parts.map(id => copy program.expr(id)) {
@@ -174,10 +208,11 @@ fn Walker.note_effect(self, expr: Expr, edit path: Path) {
   }
 }
 
-// Two counters that one statement spells differently are different, unless one's owner may be a
-// copy of the other's.
+// Two counters that one statement spells differently are different, unless one is behind a pointer,
+// or its owner may be a copy of the other's.
 fn Walker.are_apart(self, source: ExprId, target: ExprId, site: Site) -> Bool {
   program = @engine.program
   site.contains(program.expr(source).site)
+    and not [source, target].any(id => jumps.is_pointee(program, id))
     and not @engine.jumps.may_share_owner(program, source, target)
 }

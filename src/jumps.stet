@@ -1,13 +1,19 @@
 // Matches the table's `jump` lines with the Go source.
 import ./engine { Engine, may_name, not_found, require_field }
+import ./flow { Match }
+import ./graph
 import ./handlers { Handler }
 import ./rounds
-import ./syntax { Action, ExprId, Function, FunctionId, PlaceId, Program, Site, VariableId }
+import ./syntax {
+  Action, ExprId, Function, FunctionId, PlaceId, Program, Site, Variable, VariableId,
+}
 
 pub type Jumps {
   calls: Set<Int> = Set(),
   fields: List<Text> = [],
   variables: Set<PlaceId> = Set(),
+  pointers: Set<PlaceId> = Set(),  // Those of the variables that only point to a counter.
+  views: Set<Int> = Set(),         // The holders that may have a pointer to one.
   jumpers: Set<Int> = Set(),
   anchors: Set<PlaceId> = Set(),  // The counters, and all that helps to say whose counter it is.
   movers: Set<Int> = Set(),       // The functions that may store to one of those.
@@ -48,7 +54,15 @@ pub fn find(engine: Engine) -> Jumps {
   all = List.filled_by(program.exprs.size, id => ExprId(id))
   counters = all.filter(id => found.names(program, id) is not none)
   found.copies = find_copies(program, Set.of(counters.filter_map(id => owner_of(program, id))))
-  parts = program.parts_of(counters)
+  found.pointers = Set.of(
+    program.variables
+      .filter(each => found.variables.has(each.place) and is_plain_pointer(program, each))
+      .map(each => each.place)
+  )
+
+  found.views = found.find_views(program, all)
+  pointees = all.filter(id => not found.views.is_empty() and is_pointee(program, id))
+  parts = program.parts_of(counters + pointees)
   found.anchors = Set.of(parts.filter_map(id => program.place_of(id)))
   for id in program.reachable(program.calls_in(parts)) {
     found.anchors.extend(program.function(id).places)
@@ -77,6 +91,7 @@ fn Jumps.may_set_counter(
   counters: Set<PlaceId>,
 ) -> Bool {
   if function.exported_types.any(type_name => @is_frame(type_name.trim_prefix("*")))
+      or function.holders.any(holder => @views.has(holder))
       or function.stores.any(place => @holds_frame(program, place)) {
     return true
   }
@@ -143,6 +158,39 @@ fn variables_at(program: Program, name: Str, sites: [Site]) -> List<PlaceId> {
   )
 }
 
+fn is_plain_pointer(program: Program, variable: Variable) -> Bool {
+  owner = "{variable.type_name.trim_prefix("*")}."
+  variable.kind is :pointer and not program.fields.any(field => field.starts_with(owner))
+}
+
+// Says whether an expression is like `*p`, and isn't a struct.
+pub fn is_pointee(program: Program, id: ExprId) -> Bool { program.expr(id).form is :field(_, ".*") }
+
+fn Jumps.find_views(self, program: Program, all: [ExprId]) -> Set<Int> {
+  var targets = List.filled(program.holders.size, List<Int>()), pointers = List<Int>()
+  var addressed = List<Int>()
+  for id, holder in program.holders { graph.add_edges(edit targets, holder.sources, id) }
+  for id in all {
+    if @is_pointer(program, id) and program.expr(id).holder is some(holder) {
+      pointers.push(holder)
+    }
+
+    if program.expr(id).form is :address(inner)
+        and @names(program, inner) is not none
+        and program.expr(inner).holder is some(holder) {
+      addressed.push(holder)
+    }
+  }
+
+  graph.reachable(targets, pointers + addressed).difference(Set.of(addressed))
+}
+
+pub fn Jumps.is_pointer(self, program: Program, id: ExprId) -> Bool {
+  program.place_of(id) is some(place) and @pointers.has(place)
+}
+
+pub fn Jumps.is_view(self, holder: Int) -> Bool { @views.has(holder) }
+
 fn owner_of(program: Program, id: ExprId) -> Text? {
   if program.expr(id).form is :field(owner, _) { spell(program, owner) } else { none }
 }
@@ -166,10 +214,8 @@ pub fn Jumps.may_share_owner(self, program: Program, a: ExprId, b: ExprId) -> Bo
   @copies.has((x, y)) or @copies.has((y, x))
 }
 
-// `likely` is a field of the counter's name, in a value that may have its type.
-pub type Match = sure | likely
-
-// Says whether an expression is a program counter.
+// Says whether an expression is a program counter. A field of its name possibly is, if its owner
+// may have the counter's type.
 pub fn Jumps.names(self, program: Program, id: ExprId) -> Match? {
   :field(owner, name) = program.expr(id).form else {
     return if @variables.has(try program.place_of(id)) { :sure } else { none }
@@ -177,7 +223,7 @@ pub fn Jumps.names(self, program: Program, id: ExprId) -> Match? {
 
   if not @fields.any(field => may_name(name, field)) { return none }
   own_type = program.expr(owner).type_name else name.cut('.').0
-  if @fields.has("{own_type}.{name.cut('.').1 else ""}") { :sure } else { :likely }
+  if @fields.has("{own_type}.{name.cut('.').1 else ""}") { :sure } else { :possible }
 }
 
 // Says whether a store to a place may leave an earlier reading of a counter out of date.

@@ -275,3 +275,45 @@ test "a store of a whole frame may be a jump" {
   )
   expect course(code, before: `var current Frame`) == unsure(code)
 }
+
+const by_pointer =
+  `func bump(at *int, by int) { if at != nil { *at += by } }; var kept *int; var box any`
+
+test "a pointer to the counter is followed through variables and helpers" {
+  counter = each("vm.ip", "pc", "vm.top().ip")
+  (code, expected) = each(
+    ("p := &X; *p++", "stays"),
+    ("bump(&X, 2)", "stays"),
+    ("p := &X; q := p; *q = *q + 1", "stays"),
+    ("p := &X; *p = 2", "jumps"),
+    ("bump(&X, n)", "jumps"),
+    ("bump(&X, 1); read := func() \{ X++ }; read()", "stays"),
+    ("cell := new(int); *cell = n; bump(&X, 1)", "stays"),
+  )
+  expect course(code.replace("X", counter), by_pointer) == expected
+}
+
+test "a pointer to the counter that isn't followed may be used to jump" {
+  counter = each("vm.ip", "pc", "vm.frame.ip")
+  (before, setup, code) = each(
+    ("", "", "fmt.Sscan(vm.text, &X)"),
+    ("", "p := &X; ", "fmt.Sscan(vm.text, p)"),
+    ("", "var p any = &X; ", "fmt.Sscan(vm.text, p)"),
+    ("", "_ = ", "[]any\{&X}"),
+    ("", "", "box = &X"),
+    ("", "", "defer bump(&X, 1)"),
+    ("", "p := &X; ", "*p = X + 1"),
+    ("p := &X", "", "*p = n"),
+    ("kept = &X", "", "*kept = n"),
+    ("kept = &X", "", "fmt.Sscan(vm.text, kept)"),
+    ("kept = &X; leap := func() \{ *kept = 0 }", "", "leap()"),
+    ("leap := func() \{ fmt.Sscan(vm.text, &X) }", "", "leap()"),
+  )
+  expect course("{setup}{code}".replace("X", counter), by_pointer, before.replace("X", counter))
+    == unsure(code.replace("X", counter))
+}
+
+test "a handler's parameter may point to the counter" {
+  handler = `func(vm *VM, pc *uint64) { if vm.fp > 0 { vm.push(); *pc = 9 } else { *pc += 2 } }`
+  expect in_registry("jump variable pc", handler) == "1 instruction: 1 right\n"
+}

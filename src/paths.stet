@@ -60,7 +60,8 @@ pub fn Value.length(self) -> Formula? {
 pub fn Value.stored_in(self, variable: Variable) -> Value {
   match (variable.kind, self) {
     (:integer, :number(_) | :varying) | (:flag | :imported, :flag(_)) | (:slice, :list(_)) => self
-    (:integer | :imported, :clue(_)) => self
+    (:untracked, :clue(:pointer(_))) => :clue(:pointer(:possible))
+    (:integer | :imported, :clue(_)) | (_, :clue(:pointer(_))) => self
     (:untracked, :clue(:reading(reading))) => :clue(:reading(Reading { ..reading, added: none }))
     (:untracked, :clue(_)) => self
     (_, :clue(_)) => :unknown

@@ -4,7 +4,7 @@ part calls, conditions, dispatch, expressions, jumping, loops, operands, shortcu
 import big { Integer }
 import ./engine { Assumed, Engine, Role, may_name }
 import ./errors
-import ./flow { Charge, Clue, Course, Flow, Reading }
+import ./flow { Charge, Clue, Course, Flow, Match, Reading }
 import ./formula { Case, Cases, Formula, base, constant, counter, number, operand }
 import ./handlers { ClauseCode, Handler }
 import ./jumps
@@ -165,7 +165,7 @@ fn Walker.run(edit self, id: StatementId, take path: Path) -> List<Path> {
     :postpone(function, _) => if path.is_dispatched and engine.may_recover(function) {
       @give_up(statement.site, path, recovers)
     } else {
-      after = [@past_unread(function, statement.site, path)]
+      after = [@past_unread(function, [], statement.site, path)]
     }
     :finish(results) => for outcome in @evaluate_all(results, path) {
       @leave(:returned(outcome.values), statement.site, outcome.path)
@@ -237,7 +237,9 @@ fn Walker.assign(
       value = outcome.values.get(targets.size + at) else Value.unknown
       target_expr = engine.program.expr(target)
       paths = paths.filter_map(each => @store(target_expr, outcome.values[at], value, site, each))
-      for edit each in paths { @note_store(target, value, site, edit each) }
+      for edit each in paths {
+        @note_store(target, outcome.values[at], value, site, edit each)
+      }
     }
 
     after.append(paths)
