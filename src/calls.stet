@@ -26,7 +26,7 @@ fn Walker.call(
     return []
   }
 
-  if engine.jumps.is_jump(id) { steer(edit path, :jumps) }
+  if engine.jumps.is_jump(id) { steer(edit path, :jumps, site) }
   if engine.jumps.may_move(id) { outdate(edit path) }
   if engine.is_fetch(id) { return fetch_operand(path) }
   if engine.is_panic(id) {
@@ -41,7 +41,13 @@ fn Walker.call(
   shortcut = path.shortcut
   if frame is none and @depends_on_opcode(call, path) { path.shortcut = :guessed(site) }
 
+  charge = path.flow?.charge
+  if frame is none and charge is some(:nobody) and @steers(call, charge) {
+    set_charge(edit path, :unclear)
+  }
+
   var outcomes = @enter_helper(id, arguments, frame, site, path)
+  for edit outcome in outcomes { set_charge(edit outcome.path, charge) }
   was_read = frame is not none or engine.program.function(id).body is none
   if was_read and not engine.may_change_stack(id) {
     for edit outcome in outcomes { outcome.path.shortcut = shortcut }

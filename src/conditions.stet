@@ -7,7 +7,7 @@ fn Walker.decide(edit self, id: ExprId, take path: Path) -> Branches {
   if not @descend() { return Branches {} }
 
   // Where the second half of `a && b` or `a || b` settles it, the first made no difference.
-  shortcut = path.shortcut
+  (shortcut, charge) = (path.shortcut, path.flow?.charge)
   engine = @engine
   branches = match engine.program.expr(id).form {
     :negation(inner) => {
@@ -17,12 +17,14 @@ fn Walker.decide(edit self, id: ExprId, take path: Path) -> Branches {
     :both(left, right) => {
       first = @decide(left, path)
       second = @decide_all(right, marked(first.yes, shortcut))
-      Branches { yes: marked_also(second.yes, first.yes), no: merge_paths(first.no + second.no) }
+      no = merge_paths(first.no + @settled_by(right, second.no, charge))
+      Branches { yes: marked_also(second.yes, first.yes), no }
     }
     :either(left, right) => {
       first = @decide(left, path)
       second = @decide_all(right, marked(first.no, shortcut))
-      Branches { yes: merge_paths(first.yes + second.yes), no: marked_also(second.no, first.no) }
+      yes = merge_paths(first.yes + @settled_by(right, second.yes, charge))
+      Branches { yes, no: marked_also(second.no, first.no) }
     }
     else => @decide_simple(id, path)
   }
@@ -55,6 +57,7 @@ fn Walker.decide_simple(edit self, id: ExprId, take path: Path) -> Branches {
   parts: List<ExprId> = if expr.form is :compare(_, left, right) { [left, right] } else { [id] }
   names_nil = parts.any(side => engine.program.expr(side).form is :nil)
   (tests_opcode, earlier) = (@depends_on_opcode(id, path), path.trail.size)
+  steers = @steers(id, path.flow?.charge)
   for outcome in @evaluate_all(parts, path) {
     if outcome.values.any(value => value is :stack(_)) {
       @give_up(expr.site, outcome.path, whole_stack)
@@ -94,12 +97,16 @@ fn Walker.decide_simple(edit self, id: ExprId, take path: Path) -> Branches {
             site: expr.site,
             outcome: truth,
             doubt: if is_choice { doubt } else { none },
-            is_guess: is_choice and tests_opcode,
+            is_guess: is_choice and (tests_opcode or steers),
           })
         }
 
         if is_choice { @learn(expr.form, truth, edit branch) }
         if tests_opcode { @mark(id, earlier, edit branch) }
+        if steers {
+          put_under_test(edit branch, @is_guessed(id, earlier, branch))
+        }
+
         if truth { all.yes.push(branch) } else { all.no.push(branch) }
       }
     }
@@ -206,7 +213,7 @@ fn Walker.evaluate_condition(edit self, id: ExprId, take path: Path) -> List<Out
 
 fn Walker.run_switch(edit self, switch: Switch, take path: Path) -> List<Path> {
   earlier = @record.exits.size
-  shortcut = path.shortcut
+  (shortcut, charge) = (path.shortcut, path.flow?.charge)
   bodies = switch.clauses.map(clause => clause.body) + [switch.otherwise]
   var undecided: List<Path> = [path], after = List<Path>()
   for at, clause in switch.clauses {
@@ -217,8 +224,9 @@ fn Walker.run_switch(edit self, switch: Switch, take path: Path) -> List<Path> {
       undecided = no
     }
 
-    Branches { yes, no } =
-      @rejoin(Branches { yes: chosen, no: undecided }, clause.body, bodies[at + 1..], shortcut)
+    rest = bodies[at + 1..]
+    branches = @rejoin(Branches { yes: chosen, no: undecided }, clause.body, rest, shortcut)
+    Branches { yes, no } = @recharge(branches, clause.body, rest, charge)
     undecided = no
     after.append(@run_all(clause.body, merge_paths(yes)))
   }

@@ -9,14 +9,18 @@ import ./trace { Trace }
 // say nothing of it. A `key` only helped to find it, as a program counter does.
 type Role = source | holder | key
 
+// Some values, and the tests that decided some choices.
+pub data Ignored { values: Set<Term> = Set(), choices: (Int, Int) = (0, 0) }
+
 // `suspects` are compared with an instruction's name. `operands` are the operand variable's values,
-// which may be packed in one word with the opcode.
+// which may be packed in one word with the opcode. Nothing depends on it through what's `ignored`.
 pub fn dependents(
   program: Program,
   traced: Trace,
   tag: Term,
   suspects: [Term],
   operands: Set<Term>,
+  ignored: Ignored = Ignored {},
 ) -> Set<Int> {
   terms = traced.terms
   found = origins(program, traced, tag)
@@ -33,7 +37,9 @@ pub fn dependents(
     sources.filter(term => terms.node(term).shape is :load(_, _, _, _) | :any_in(_) | :answer(_, _))
   var users = List.filled(terms.nodes.size, List<Int>()), unpacked = copy users
   for at, node in terms.nodes {
-    inputs = (node.sources + node.influences).map(term => Int(term))
+    if ignored.values.has(Term(at)) { continue }
+    is_untested = node.shape is :choice and ignored.choices.0 <= at < ignored.choices.1
+    inputs = (node.sources + if is_untested { [] } else { node.influences }).map(term => Int(term))
     graph.add_edges(edit users, inputs, at)
     if not operands.has(Term(at)) { graph.add_edges(edit unpacked, inputs, at) }
 

@@ -186,9 +186,11 @@ fn Walker.enter(self, body: Body, take path: Path) -> Path {
 fn Walker.dispatch(edit self, switch: Switch, clause: ClauseCode, take path: Path) -> List<Path> {
   program = @engine.program
   body = clause.body else {
+    site = program.statement(clause.round.dispatcher.switch).site
     if path.height != base() {
-      site = program.statement(clause.round.dispatcher.switch).site
       @give_up(site, path, "has no case for it, and the height has changed")
+    } else if path.course() is not :stays {
+      @give_up(site, path, "has no case for it, and it may have jumped")
     }
 
     return []
@@ -199,7 +201,7 @@ fn Walker.dispatch(edit self, switch: Switch, clause: ClauseCode, take path: Pat
   path.shortcut = none
   set_charge(edit path, :handler)
   path.may_fetch = @engine.fetches_operands()
-  if path.height == base() { path.trail = [] }
+  if path.height == base() and path.course() is :stays { path.trail = [] }
   if (switch.tag, clause.opcode) is (some(tag), some(own)) {
     if program.expr(tag).form is :variable(variable) {
       path.store(program, variable, :number(constant(own)))

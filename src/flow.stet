@@ -5,16 +5,18 @@ import ./syntax { ExprId, Site }
 // A path is `unsure` once it has been through code that may or may not jump.
 pub type Course = stays | jumps | unsure(Site)
 
-// Whose code a path is in. A jump in code that's nobody's doesn't count.
-pub type Charge = nobody | handler
+// Whose code a path is in. A jump in code that's nobody's doesn't count. Outside the cases, code
+// that's under a test of the opcode is `tested`, or `unclear` if it may not be this instruction's.
+pub type Charge = nobody | tested | unclear | handler
 
 // It's `blurred` once the path may have forgotten a variable that held a step.
 pub data Flow { charge: Charge, course: Course = :stays, is_blurred: Bool = false }
 
-// Adds what one piece of code does.
-pub fn Flow.add(edit self, course: Course) {
-  if @charge is :nobody { return }
-  if course is :jumps or @course is :stays { @course = course }
+// Adds what the code at `site` does.
+pub fn Flow.add(edit self, course: Course, site: Site) {
+  if @charge is :nobody or course is :stays { return }
+  own = if @charge is :unclear { Course.unsure(site) } else { course }
+  if own is :jumps or @course is :stays { @course = own }
 }
 
 // What a value has to do with the program counter. `constant` may be one whose number isn't known,

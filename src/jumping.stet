@@ -1,9 +1,11 @@
 // Notes on a path whether it jumps.
 part of walk
 
-fn steer(edit path: Path, course: Course) {
-  if edit path.flow is some(flow) { flow.add(course) }
+fn steer(edit path: Path, course: Course, site: Site) {
+  if edit path.flow is some(flow) { flow.add(course, site) }
 }
+
+fn unsettle(edit path: Path, site: Site) { steer(edit path, :unsure(site), site) }
 
 fn Walker.may_jump(self, function: FunctionId, path: Path) -> Bool {
   path.flow is not none and @engine.jumps.may_jump(function)
@@ -19,17 +21,8 @@ fn Walker.past_unread(
   site: Site,
   take path: Path,
 ) -> Path {
-  if @may_jump(function, path) or has_pointer(arguments) { steer(edit path, :unsure(site)) }
+  if @may_jump(function, path) or has_pointer(arguments) { unsettle(edit path, site) }
   path
-}
-
-fn set_charge(edit path: Path, charge: Charge?) {
-  if edit path.flow is some(flow) and charge is some(given) { flow.charge = given }
-}
-
-fn charged(take paths: List<Path>, charge: Charge?) -> List<Path> {
-  for edit path in paths { set_charge(edit path, charge) }
-  paths
 }
 
 // Readings of the counter
@@ -163,7 +156,7 @@ fn Walker.note_store(
       and @are_apart(source, target, site)
     course = flow.course_of_store(spelling, reading, is_other, site)
     is_sure = certainty is :sure and not (is_blurred and value is :unknown)
-    steer(edit path, if course is :jumps and not is_sure { :unsure(site) } else { course })
+    steer(edit path, if course is :jumps and not is_sure { :unsure(site) } else { course }, site)
 
     // Paths that differ only in how far they've stepped can then be merged.
     if @engine.program.expr(target).form is :variable(id) {
@@ -173,7 +166,7 @@ fn Walker.note_store(
 
   // A pointer is followed only while it's in the function's own variables.
   loses_pointer = has_pointer([value]) and @engine.program.expr(target).place is not none
-  if loses_pointer or @replaces_frame(target, value) { steer(edit path, :unsure(site)) }
+  if loses_pointer or @replaces_frame(target, value) { unsettle(edit path, site) }
   if @moves(target) { outdate(edit path) }
 }
 
@@ -195,15 +188,13 @@ fn Walker.replaces_frame(self, target: ExprId, value: Value) -> Bool {
 // Notes what an expression may do to a counter without a store. To append a frame is to make one.
 fn Walker.note_effect(self, expr: Expr, values: [Value], edit path: Path) {
   if path.flow is none { return }
-  if expr.form is :other(_, _) | :list(_) and has_pointer(values) {
-    steer(edit path, :unsure(expr.site))
-  }
+  if expr.form is :other(_, _) | :list(_) and has_pointer(values) { unsettle(edit path, expr.site) }
 
   program = @engine.program
   :other(parts, _) = expr.form else return
   for part in parts.map(id => copy program.expr(id)) {
     if (part.form, part.place) is not (:overwrite(_), some(place)) { continue }
-    if @engine.jumps.holds_frame(program, place) { steer(edit path, :unsure(expr.site)) }
+    if @engine.jumps.holds_frame(program, place) { unsettle(edit path, expr.site) }
     if @engine.jumps.moves(program, place) { outdate(edit path) }
   }
 }

@@ -75,7 +75,7 @@ fn Walker.round(edit self, cycle: Loop, site: Site, take path: Path) -> List<Pat
   earlier = @record.exits.size
   is_interpreter = @clause?.round.dispatcher.enclosing_loop is some(id)
     and loop_at(@engine.program, id).target == cycle.target
-  ends = @run_all(cycle.body, if is_interpreter { marked(yes, none) } else { yes })
+  ends = @run_all(cycle.body, if is_interpreter { charged(marked(yes, none), charge) } else { yes })
     + @take_exits(:continued(cycle.target), earlier)
   @run_all(cycle.post, charged(ends, charge))
 }

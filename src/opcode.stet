@@ -1,5 +1,5 @@
 // Works out which expressions in a dispatch switch's round are its opcode, and which depend on it.
-import ./dependence
+import ./dependence { Ignored }
 import ./engine { Engine }
 import ./rounds { Round }
 import ./routes { Routes }
@@ -12,6 +12,10 @@ import ./trace { Trace }
 pub data Facts {
   opcodes: Set<ExprId> = Set(),
   dependents: Set<ExprId> = Set(),
+
+  // Those outside the cases whose test puts a jump under the opcode. They depend on it, but not
+  // just through the program counter or through which case ran.
+  steering: Set<ExprId> = Set(),
   calls: Map<ExprId, Int> = Map(),
   routes: Frozen<Routes>,
 }
@@ -24,7 +28,8 @@ pub fn find_facts(engine: Engine, round: Round) -> List<Facts> {
   tag = traced.tag else return all
   if traced.terms.node(tag).shape is :number(_) { return all }
 
-  dependents = find_dependents(engine, traced, tag)
+  dependents = find_dependents(engine, traced, tag, Ignored {})
+  steering = find_steering(engine, traced, tag)
   var known_routes = Map<FunctionId, Frozen<Routes>>()
 
   // A call comes after its caller.
@@ -35,6 +40,8 @@ pub fn find_facts(engine: Engine, round: Round) -> List<Facts> {
       if not visit.is_dispatched and dependents.has(Int(visit.term)) {
         facts.dependents.add(visit.expr)
       }
+
+      if not visit.is_in_case and steering.has(Int(visit.term)) { facts.steering.add(visit.expr) }
     }
 
     for site, callee in frame.calls {
@@ -60,7 +67,19 @@ fn routes_in(engine: Engine, round: Round, function: FunctionId) -> Frozen<Route
   )
 }
 
-fn find_dependents(engine: Engine, traced: Trace, tag: Term) -> Set<Int> {
+fn find_steering(engine: Engine, traced: Trace, tag: Term) -> Set<Int> {
+  if engine.promises.jumps.is_empty() { return Set() }
+  visits = traced.frames.flat_map(frame => copy frame.visits)
+  counters = visits.filter(visit => engine.jumps.names(engine.program, visit.expr) is not none)
+  ignored = Ignored {
+    values: Set.of(counters.map(visit => visit.term)),
+    choices: traced.cases else (0, 0),
+  }
+
+  find_dependents(engine, traced, tag, ignored)
+}
+
+fn find_dependents(engine: Engine, traced: Trace, tag: Term, ignored: Ignored) -> Set<Int> {
   program = engine.program
   var suspects = List<Term>(), operands = Set<Term>()
   for at, frame in traced.frames {
@@ -79,5 +98,5 @@ fn find_dependents(engine: Engine, traced: Trace, tag: Term) -> Set<Int> {
     }
   }
 
-  dependence.dependents(program, traced, tag, suspects, operands)
+  dependence.dependents(program, traced, tag, suspects, operands, ignored)
 }

@@ -9,6 +9,14 @@ fn Walker.depends_on_opcode(self, id: ExprId, path: Path) -> Bool {
 // Marks a branch of a condition that depends on the opcode. `earlier` is how long the trail was
 // before the condition was evaluated.
 fn Walker.mark(self, condition: ExprId, earlier: Size, edit branch: Path) {
+  if @is_guessed(condition, earlier, branch) {
+    branch.shortcut = :guessed(@engine.program.expr(condition).site)
+  } else if branch.shortcut is none {
+    branch.shortcut = :sure
+  }
+}
+
+fn Walker.is_guessed(self, condition: ExprId, earlier: Size, branch: Path) -> Bool {
   // A condition that goes just one way may still be reading the result of a guess.
   program = @engine.program
   reads_result = program.parts_of([condition]).any(
@@ -18,11 +26,7 @@ fn Walker.mark(self, condition: ExprId, earlier: Size, edit branch: Path) {
   )
 
   first = if reads_result { 0 } else { min(earlier, branch.trail.size) }
-  if branch.trail[first..].any(choice => choice.is_guess) {
-    branch.shortcut = :guessed(program.expr(condition).site)
-  } else if branch.shortcut is none {
-    branch.shortcut = :sure
-  }
+  branch.trail[first..].any(choice => choice.is_guess)
 }
 
 fn marked(take paths: List<Path>, shortcut: Shortcut?) -> List<Path> {

@@ -6,11 +6,18 @@ import ./syntax { ExprId, FunctionId, Loop, PlaceId, Program, StatementId, Switc
 import ./terms { Node, Term, Terms }
 
 // `tag` is the switch's, unless no path gets there. The first frame is the round's own.
-pub data Trace { terms: Terms, tag: Term?, frames: List<Frame>, bytes: Set<Term> }
+// `cases` has the first term that was made in the switch's cases, and the first after them.
+pub data Trace {
+  terms: Terms,
+  tag: Term?,
+  frames: List<Frame>,
+  bytes: Set<Term>,
+  cases: (Int, Int)?,
+}
 
 // One call of a function. Its own calls lead to other frames, if they were traced.
 pub data Frame { function: FunctionId, visits: List<Visit> = [], calls: Map<ExprId, Int> = Map() }
-pub data Visit { expr: ExprId, term: Term, is_dispatched: Bool }
+pub data Visit { expr: ExprId, term: Term, is_dispatched: Bool, is_in_case: Bool }
 
 // A place that isn't here is as it was at the start.
 type Versions = Map<PlaceId, Term>
@@ -30,6 +37,7 @@ type Tracer {
   callees: List<List<Int>>,
   terms: Terms = Terms.new(),
   tag: Term? = none,
+  cases: (Int, Int)? = none,
   frames: List<Frame>,
   bytes: Set<Term> = Set(),  // The values that were read from a place that holds a byte.
   snapshots: List<Versions> = [],
@@ -58,7 +66,13 @@ pub fn trace(program: Program, round: Round) -> Trace {
   body = program.function(round.function).body else panic("a switch is in a body")
   around = program.way_out(round.outline(program), body.block)
   _ = tracer.run(around.get(1) else body.block, Scene {})
-  Trace { terms: tracer.terms, tag: tracer.tag, frames: tracer.frames, bytes: tracer.bytes }
+  Trace {
+    terms: tracer.terms,
+    tag: tracer.tag,
+    frames: tracer.frames,
+    bytes: tracer.bytes,
+    cases: tracer.cases,
+  }
 }
 
 fn Tracer.spend(edit self) { @effort = max(@effort - 1, 0) }
@@ -87,8 +101,11 @@ fn Tracer.run(edit self, id: StatementId, take scene: Scene) -> Scene? {
       return @join(ends.filter_map(end => copy end), first_test)
     }
     :switch(switch) => {
+      first_term = @terms.nodes.size
       ends = @run_clauses(id, switch, scene)
-      return @join(ends + @take_jumps(:broke(switch.target), first_jump), first_test)
+      after = @join(ends + @take_jumps(:broke(switch.target), first_jump), first_test)
+      if id == @round.dispatcher.switch { @cases = (first_term, @terms.nodes.size) }
+      return after
     }
     :repeat(cycle) => return @run_loop(id, cycle, scene)
     :next_round(target) => return @jump(:continued(target), scene)
@@ -350,6 +367,7 @@ fn Tracer.evaluate_results(edit self, id: ExprId, count: Size, edit scene: Scene
     expr: id,
     term: results[0],
     is_dispatched: scene.is_dispatched,
+    is_in_case: scene.is_dispatched and @cases is none,
   })
 
   results

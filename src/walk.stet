@@ -1,5 +1,5 @@
 // Follows every path through a handler, keeping the stack's height as a formula.
-part calls, conditions, dispatch, expressions, jumping, loops, operands, shortcuts, stack
+part calls, charges, conditions, dispatch, expressions, jumping, loops, operands, shortcuts, stack
 
 import big { Integer }
 import ./engine { Assumed, Engine, Role, may_name }
@@ -129,6 +129,11 @@ fn Walker.run(edit self, id: StatementId, take path: Path) -> List<Path> {
   statement = engine.program.statement(id)
   if path.shortcut is not none and @frame is not none and not @leads_on([id]) {
     doubt_guess(edit path)
+
+    // That doubt already covers the guess, so the jump needn't be in doubt too.
+    if path.shortcut is some(:guessed(_)) and path.flow?.charge is some(:unclear) {
+      set_charge(edit path, :tested)
+    }
   }
 
   (trail, was_dispatched, shortcut) = (copy path.trail, path.is_dispatched, path.shortcut)
@@ -143,7 +148,8 @@ fn Walker.run(edit self, id: StatementId, take path: Path) -> List<Path> {
       for step in steps { after = @run_all(step, after) }
     }
     :branch(condition, then, otherwise) => {
-      Branches { yes, no } = @rejoin(@decide(condition, path), then, [otherwise], shortcut)
+      branches = @rejoin(@decide(condition, path), then, [otherwise], shortcut)
+      Branches { yes, no } = @recharge(branches, then, [otherwise], charge)
       after = @run_all(then, yes) + @run_all(otherwise, no)
     }
     :switch(switch) => after = match copy @clause {
@@ -173,10 +179,10 @@ fn Walker.run(edit self, id: StatementId, take path: Path) -> List<Path> {
   }
 
   @ascend(statement_depth)
+  after = charged(after, @charge_after(id, charge))
   for edit each in after {
     @decode(id, edit each)
     each.forget_after(engine.program, id)
-    set_charge(edit each, charge)
   }
 
   is_marked = after.any(each => not each.is_dispatched and each.shortcut != shortcut)
