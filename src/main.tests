@@ -107,3 +107,331 @@ test "input that can't be audited exits with 2" with scenarios {
   expect outcome.exit_code == 2 and outcome.stdout.is_empty()
   expect outcome.stderr.starts_with("stackaudit: {message}")
 }
+
+// Rows with a count on jump
+
+const jumping_machine = """
+  type VM struct \{
+  \tstack []int
+  \tcode  []byte
+  \ttext  string
+  \tip    int
+  }
+
+  func (vm *VM) push(v int) \{ vm.stack = append(vm.stack, v) }
+  func (vm *VM) drop(n int) \{ vm.stack = vm.stack[:len(vm.stack)-n] }
+  func (vm *VM) top() int   \{ return vm.stack[len(vm.stack)-1] }
+  func (vm *VM) next() int  \{ vm.ip++; return int(vm.code[vm.ip-1]) }
+
+  """
+
+// `head` goes between the package's name and the machine, and `code` after the machine.
+fn run_jumping(rows: Str, head: Str, code: Str) -> CommandResult {
+  var outcome = CommandResult {}
+  go = "package vm\n\n{head}\n\n{jumping_machine}\n{code}\n"
+  files: List<(Str, [u8])> = [("ops.table", rows.bytes), ("vm.go", go.bytes)]
+  scenarios.run(
+    main,
+    autostart: false,
+    files: files,
+    () => outcome = run_command("ops.table vm.go"),
+  )
+  outcome
+}
+
+test "handlers that keep their value when they jump are right" with scenarios {
+  rows = """
+    stack VM.stack
+    dispatch VM.Run
+    jump field VM.ip
+    error return error
+
+    OpAnd: 1 -> 0, 1 on jump
+    OpNext: 1 -> 2, 0 on jump
+    OpJump: 0 -> 0
+    """
+  head = "import \"errors\"\n\nconst (\n\tOpAnd = iota\n\tOpNext\n\tOpJump\n)"
+  code = """
+    func (vm *VM) move(by int) \{ vm.ip += by }
+
+    func (vm *VM) Run() error \{
+    \tfor vm.ip < len(vm.code) \{
+    \t\tswitch vm.next() \{
+    \t\tcase OpAnd:
+    \t\t\tif vm.top() == 0 \{
+    \t\t\t\tvm.ip = int(vm.code[vm.ip])
+    \t\t\t} else \{
+    \t\t\t\tvm.drop(1)
+    \t\t\t\tvm.ip = vm.ip + 1
+    \t\t\t}
+    \t\tcase OpNext:
+    \t\t\tif vm.top() > 0 \{
+    \t\t\t\tvm.push(vm.top() - 1)
+    \t\t\t\tvm.move(1)
+    \t\t\t\tcontinue
+    \t\t\t}
+    \t\t\tvm.move(vm.next())
+    \t\t\tif vm.ip > len(vm.code) \{
+    \t\t\t\treturn errors.New("bad target")
+    \t\t\t}
+    \t\t\tvm.drop(1)
+    \t\tcase OpJump:
+    \t\t\tvm.ip = vm.next()
+    \t\t}
+    \t}
+    \treturn nil
+    }
+    """
+  expect run_jumping(rows, head, code) == CommandResult {
+    exit_code: 0,
+    stdout: """
+      3 instructions: 3 right
+
+      """,
+  }
+}
+
+test "a wrong height says which way the path went" with scenarios {
+  rows = """
+    stack VM.stack
+    dispatch VM.Run
+    jump field VM.ip
+
+    OpAnd: 1 -> 0, 1 on jump
+    OpOr: 1 -> 0, 1 on jump
+    """
+  head = "const (\n\tOpAnd = iota\n\tOpOr\n)"
+  code = """
+    func (vm *VM) Run() \{
+    \tfor vm.ip < len(vm.code) \{
+    \t\tswitch vm.next() \{
+    \t\tcase OpAnd:
+    \t\t\tto := vm.next()
+    \t\t\tif vm.top() == 0 \{
+    \t\t\t\tvm.ip = to
+    \t\t\t}
+    \t\t\tvm.drop(1)
+    \t\tcase OpOr:
+    \t\t\tto := vm.next()
+    \t\t\tif vm.top() != 0 \{
+    \t\t\t\tvm.ip = to
+    \t\t\t}
+    \t\t}
+    \t}
+    }
+    """
+  expect run_jumping(rows, head, code) == CommandResult {
+    exit_code: 1,
+    stdout: """
+      vm.go:23: OpAnd: wrong height: changes it by -1 when it jumps, but `1 -> 1` promises 0
+        vm.go:25: `vm.top() == 0` is true
+      vm.go:29: OpOr: wrong height: changes it by 0 when it doesn't jump, but `1 -> 0` promises -1
+        vm.go:31: `vm.top() != 0` is false
+      2 instructions: 2 wrong
+
+      """,
+  }
+}
+
+test "a variable can be the counter, and a shortcut can jump" with scenarios {
+  rows = """
+    stack VM.stack
+    dispatch VM.Run
+    jump variable pc
+
+    OpAnd: 1 -> 0, 1 on jump
+    OpOr: 1 -> 0, 1 on jump
+    """
+  head = "const (\n\tOpAnd = iota\n\tOpOr\n)"
+  code = """
+    var width = [...]int\{OpAnd: 2, OpOr: 3}
+
+    func (vm *VM) Run() \{
+    \tpc := 0
+    \tfor pc < len(vm.code) \{
+    \t\top, to := vm.code[pc], int(vm.code[pc+1])
+    \t\tpc += width[op]
+    \t\tif op == OpAnd && vm.top() == 0 \{
+    \t\t\tpc = to
+    \t\t\tcontinue
+    \t\t}
+    \t\tswitch op \{
+    \t\tcase OpAnd:
+    \t\t\tvm.drop(1)
+    \t\tcase OpOr:
+    \t\t\tif vm.top() != 0 \{
+    \t\t\t\tpc = to
+    \t\t\t} else \{
+    \t\t\t\tvm.drop(1)
+    \t\t\t}
+    \t\t}
+    \t}
+    }
+    """
+  expect run_jumping(rows, head, code) == CommandResult {
+    exit_code: 0,
+    stdout: """
+      2 instructions: 2 right
+
+      """,
+  }
+}
+
+test "a call can be a jump, with a formula for each way" with scenarios {
+  rows = """
+    stack VM.stack
+    dispatch handlers
+    operand parameter 0..255
+    jump call VM.branch
+
+    OpMatch(n): n + 1 -> 0, 1 on jump
+    """
+  head = "const (\n\tOpMatch = iota\n)"
+  code = """
+    func (vm *VM) branch() \{ vm.ip++ }
+
+    func opMatch(vm *VM, n int) \{
+    \tif vm.top() == 0 \{
+    \t\tvm.branch()
+    \t\treturn
+    \t}
+    \tvm.drop(n + 1)
+    }
+
+    var handlers = [...]func(*VM, int)\{OpMatch: opMatch}
+    """
+  expect run_jumping(rows, head, code) == CommandResult {
+    exit_code: 1,
+    stdout: """
+      vm.go:24: OpMatch: wrong height: changes it by 0 when it jumps, but `n + 1 -> 1` promises -n
+        when n is 1..255
+        vm.go:22: `vm.top() == 0` is true
+      1 instruction: 1 wrong
+
+      """,
+  }
+}
+
+test "a dig on the way to a jump quotes the first effect" with scenarios {
+  rows = """
+    stack VM.stack
+    dispatch VM.Run
+    jump field VM.ip
+
+    OpAnd: 1 -> 0, 1 on jump
+    """
+  head = "const (\n\tOpAnd = iota\n)"
+  code = """
+    func (vm *VM) Run() \{
+    \tfor vm.ip < len(vm.code) \{
+    \t\tswitch vm.next() \{
+    \t\tcase OpAnd:
+    \t\t\tif vm.top() == 0 \{
+    \t\t\t\tvm.ip = vm.stack[len(vm.stack)-2]
+    \t\t\t} else \{
+    \t\t\t\tvm.drop(1)
+    \t\t\t}
+    \t\t}
+    \t}
+    }
+    """
+  expect run_jumping(rows, head, code) == CommandResult {
+    exit_code: 1,
+    stdout: """
+      vm.go:24: OpAnd: too deep: reaches down 2, but `1 -> 0` takes only 1
+        vm.go:23: `vm.top() == 0` is true
+      1 instruction: 1 wrong
+
+      """,
+  }
+}
+
+test "a handler that only steps never jumps" with scenarios {
+  rows = """
+    stack VM.stack
+    dispatch VM.Run
+    jump field VM.ip
+
+    OpAnd: 1 -> 0, 1 on jump
+    """
+  head = "const (\n\tOpAnd = iota\n)"
+  code = """
+    func (vm *VM) Run() \{
+    \tfor vm.ip < len(vm.code) \{
+    \t\tswitch vm.next() \{
+    \t\tcase OpAnd:
+    \t\t\tvm.ip += 2
+    \t\t\tvm.drop(1)
+    \t\t}
+    \t}
+    }
+    """
+  expect run_jumping(rows, head, code) == CommandResult {
+    exit_code: 1,
+    stdout: """
+      vm.go:22: OpAnd: never jumps, but the table says that it can
+      1 instruction: 1 wrong
+
+      """,
+  }
+}
+
+test "another package that's given the counter may jump" with scenarios {
+  rows = """
+    stack VM.stack
+    dispatch VM.Run
+    jump field VM.ip
+
+    OpAnd: 1 -> 0, 1 on jump
+    OpJump: 0 -> 0
+    """
+  head = "import \"fmt\"\n\nconst (\n\tOpAnd = iota\n\tOpJump\n)"
+  code = """
+    func (vm *VM) Run() \{
+    \tfor vm.ip < len(vm.code) \{
+    \t\tswitch vm.next() \{
+    \t\tcase OpAnd:
+    \t\t\tif vm.top() == 0 \{
+    \t\t\t\tfmt.Sscan(vm.text, &vm.ip)
+    \t\t\t} else \{
+    \t\t\t\tvm.drop(1)
+    \t\t\t}
+    \t\tcase OpJump:
+    \t\t\tfmt.Sscan(vm.text, &vm.ip)
+    \t\t}
+    \t}
+    }
+    """
+  expect run_jumping(rows, head, code) == CommandResult {
+    exit_code: 3,
+    stdout: """
+      vm.go:27: OpAnd: unchecked: `fmt.Sscan(vm.text, &vm.ip)` may or may not jump
+      2 instructions: 1 right, 1 unchecked
+
+      """,
+  }
+}
+
+test "a count on jump needs a jump line" with scenarios {
+  rows = """
+    stack VM.stack
+    dispatch VM.Run
+
+    OpAnd: 1 -> 0, 1 on jump
+    """
+  head = "const (\n\tOpAnd = iota\n)"
+  code = """
+    func (vm *VM) Run() \{
+    \tfor vm.ip < len(vm.code) \{
+    \t\tswitch vm.next() \{
+    \t\tcase OpAnd:
+    \t\t\tvm.drop(1)
+    \t\t}
+    \t}
+    }
+    """
+  expect run_jumping(rows, head, code) == CommandResult {
+    exit_code: 2,
+    stderr: "stackaudit: ops.table:4: a `jump` line has to say what a jump is\n",
+  }
+}
