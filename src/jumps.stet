@@ -241,11 +241,19 @@ pub fn Jumps.may_jump(self, function: FunctionId) -> Bool { @jumpers.has(Int(fun
 // Writes an expression so that two which name the same thing in the same way come out the same.
 // All the `machines` hold the handler's own machine.
 pub fn spell(program: Program, id: ExprId, machines: [VariableId] = []) -> Text {
+  var text = ""
+  add_spelling(edit text, program, id, machines)
+  text
+}
+
+fn add_spelling(edit text: Text, program: Program, id: ExprId, machines: [VariableId]) {
   expr = program.expr(id)
   head = match expr.form {
     :variable(variable) if machines.has(variable) => "machine"
-    :address(inner) | :convert(inner, _, _) => return spell(program, inner, machines)
-    :field(pointer, name) if name.ends_with(".*") => return spell(program, pointer, machines)
+    :address(inner) | :convert(inner, _, _) =>
+      return add_spelling(edit text, program, inner, machines)
+    :field(pointer, name) if name.ends_with(".*") =>
+      return add_spelling(edit text, program, pointer, machines)
     :number(n) => "{n}"
     :arithmetic(operator, _, _, _) => copy operator.name
     :length(_) => "len"
@@ -257,5 +265,7 @@ pub fn spell(program: Program, id: ExprId, machines: [VariableId] = []) -> Text 
     }
   }
 
-  "{head}({expr.form.parts().map(part => spell(program, part, machines)).join(", ")})"
+  text.add("{head}(")
+  for part in expr.form.parts() { add_spelling(edit text, program, part, machines) }
+  text.add(")")
 }

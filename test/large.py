@@ -8,6 +8,13 @@ bodies[1234] += "\nif n == 3_000_000_000 { vm.pop() }"
 code, lines = audit(bodies, ["n -> 1"] * 5000)
 assert code == 1 and lines[1:] == ["  when n is 3000000000", "5,000 instructions: 4,999 right, 1 wrong"], lines
 
+# So is one of 5,000 that may jump in any round of a loop.
+bodies = ["vm.pc++\nfor range n { if vm.pop() > 0 { vm.pc = n; vm.push(0); vm.pop() } }"] * 5000
+bodies[1234] += "\nif n == 3_000_000_000 { vm.pc--; vm.push(0) }"
+code, lines = audit(bodies, ["n -> 0, 0 on jump"] * 5000, settings="jump field VM.pc\n")
+assert code == 1 and " when it jumps, " in lines[0] and lines[1] == "  when n is 3000000000", lines
+assert lines[-1] == "5,000 instructions: 4,999 right, 1 wrong", lines
+
 deep = [
     "vm.push(vm.pop()" + " + vm.pc" * 5000 + ")",
     " else ".join(f"if vm.pc == {i} {{ vm.push(vm.pop()) }}" for i in range(1000)),
