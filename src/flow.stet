@@ -14,6 +14,14 @@ pub data Flow { charge: Charge, course: Course = :stays, is_blurred: Bool = fals
 
 // Adds what the code at `site` does.
 pub fn Flow.add(edit self, course: Course, site: Site) {
+  // One jump is enough, whatever comes before or after it, and nothing else makes a path jump.
+  claim (@course is :jumps)
+    == (old @course is :jumps or (course is :jumps and @charge is :tested | :handler))
+
+  // A path is only taken not to jump if none of its own code may have.
+  claim (@course is :stays) == (old @course is :stays and (course is :stays or @charge is :nobody))
+  claim @charge == old @charge
+
   if @charge is :nobody or course is :stays { return }
   own = if @charge is :unclear { Course.unsure(site) } else { course }
   if own is :jumps or @course is :stays { @course = own }

@@ -1,6 +1,7 @@
 // Gives each instruction its verdict.
 import ./compare
 import ./engine { Engine }
+import ./flow { Course }
 import ./formula { Case, base }
 import ./handlers { Handler }
 import ./linear { Linear, Span, Whole }
@@ -51,6 +52,10 @@ spec fn Kind.on(self, trail: [Choice]) -> Kind {
 spec fn promised(row: Instruction, jumps: Bool, n: Whole) -> Int {
   leaves = if jumps and row.on_jump is some(count) { count } else { row.effect.leaves }
   leaves.value(n) - row.effect.takes.value(n)
+}
+
+spec fn may_have_gone(course: Course, jumped: Bool) -> Bool {
+  if jumped { course is not :stays } else { course is not :jumps }
 }
 
 // Says whether there's no telling which of two different counts applies to an exit.
@@ -163,7 +168,7 @@ pub fn audit(engine: Engine) -> Audit {
 
   // And it has no findings unless there's one of those, or it can't make the jump that it promises.
   claim every verdict in result.verdicts {
-    verdict.findings.all(finding => finding.problem is :never_jumps)
+    only_lacks_jump(verdict.findings, verdict.instruction)
       or any Walker.follow(_, _, row) returned record {
         row == verdict.instruction and not is_faultless(record, row)
       }
@@ -194,7 +199,7 @@ fn judge(engine: Engine, instruction: Instruction, edit walker: Walker) -> Verdi
     }
   }
 
-  claim if not result.findings.all(finding => finding.problem is :never_jumps) {
+  claim if not only_lacks_jump(result.findings, instruction) {
     any Walker.follow(_, _, row) returned record {
       row == instruction and not is_faultless(record, instruction)
     }
@@ -213,22 +218,58 @@ fn judge(engine: Engine, instruction: Instruction, edit walker: Walker) -> Verdi
     records.push(walker.follow(handler, instruction))
   }
 
-  var findings = findings_in_all(records, instruction)
-  if lacks_jump(records, instruction, findings) and handlers.first_site(own) is some(site) {
-    at = findings.partition_point(
-      each => (each.site.file, each.site.line) <= (site.file, site.line)
-    )
-    findings.insert(at, Finding { problem: :never_jumps, site, operands: instruction.operands })
+  found = findings_in_all(records, instruction)
+  Verdict {
+    instruction,
+    has_handler: not own.is_empty(),
+    findings: with_missing_jump(found, records, instruction, handlers.first_site(own)),
   }
-
-  Verdict { instruction, has_handler: not own.is_empty(), findings }
 }
 
-// A record has no exit for a path that ends in a declared error.
-fn lacks_jump(records: [Record], row: Instruction, findings: [Finding]) -> Bool {
-  row.on_jump is not none
-    and not findings.any(finding => finding.problem is :unchecked(_))
-    and not records.any(record => record.exits.any(exit => exit.path.course() is not :stays))
+// Says whether all that's found is that a promised jump is never made.
+spec fn only_lacks_jump(findings: [Finding], row: Instruction) -> Bool {
+  every finding in findings { finding.problem is :never_jumps and row.on_jump is not none }
+}
+
+// `first` is where the first handler is. A record has no exit for a path that's excused as an
+// error.
+fn with_missing_jump(
+  found: [Finding],
+  records: [Record],
+  row: Instruction,
+  first: Site?,
+) -> List<Finding> {
+  claim every record in records {
+    if accounts_for(found, record, row) { accounts_for(result, record, row) }
+  }
+
+  claim if found.is_empty() { only_lacks_jump(result, row) }
+
+  // With nothing else found, an instruction is passed just if it promises no jump or may make one.
+  claim if found.is_empty() and first is not none {
+    result.is_empty()
+      == (row.on_jump is none or any record in records {
+        any exit in record.exits { exit.path.course() is not :stays }
+      })
+  }
+
+  var findings = copy found
+  if row.on_jump is not none
+      and first is some(site)
+      and not found.any(finding => finding.problem is :unchecked(_))
+      and records.all(record => record.exits.all(exit => exit.path.course() is :stays)) {
+    at = found.count(each => (each.site.file, each.site.line) <= (site.file, site.line))
+    findings.insert(at, Finding { problem: :never_jumps, site, operands: row.operands })
+  }
+
+  prove every finding in found { findings.has(finding) }
+  prove every record in records {
+    if accounts_for(found, record, row) { accounts_for(findings, record, row) }
+  } by {
+    still_accounts_for(found, findings, record, row)
+  }
+
+  findings
 }
 
 fn findings_in_all(records: [Record], instruction: Instruction) -> List<Finding> {
@@ -270,6 +311,19 @@ fn findings_in(record: Record, instruction: Instruction) -> List<Finding> {
   claim accounts_for(result, record, instruction)
   claim if is_faultless(record, instruction) { result.is_empty() }
 
+  // Nor is it passed with the wrong height for a way that a run may have gone.
+  claim if result.is_empty() {
+    every exit in record.exits {
+      every case: Case {
+        every jumped: Bool {
+          if exit.path.cases.allows(case) and may_have_gone(exit.path.course(), jumped) {
+            exit.path.height.value(case) == case.base + promised(instruction, jumped, case.operand)
+          }
+        }
+      }
+    }
+  }
+
   digs = record.digs.map(dig => Finding {
     problem: :too_deep(dig.depth),
     site: dig.site,
@@ -286,6 +340,7 @@ fn findings_in(record: Record, instruction: Instruction) -> List<Finding> {
   heights = record.exits.flat_map(exit => wrong_heights(exit, instruction))
   spec at_exits = heights
   open = record.exits.flat_map(exit => undecided(exit, instruction))
+  spec unsettled = open
   suspected = digs + gaps + heights + open
   findings = suspected.map(finding => doubt(finding))
 
@@ -328,6 +383,14 @@ fn findings_in(record: Record, instruction: Instruction) -> List<Finding> {
     }
   }
 
+  prove every exit in record.exits {
+    every n: Whole {
+      if is_undecided(exit, instruction, n) { reports(findings, :unchecked, n) }
+    }
+  } by {
+    prove any finding in unsettled { finding.says(:unchecked, n) }
+  }
+
   findings
 }
 
@@ -351,6 +414,12 @@ fn undecided(exit: Exit, row: Instruction) -> List<Finding> {
   (:unsure(site), some(on_jump)) = (exit.path.course(), row.on_jump) else return []
   (leaves, all) = (row.effect.leaves, exit.path.cases.operands)
   spans = [leaves.where_above(on_jump, all), on_jump.where_above(leaves, all)]
+  prove every span in spans {
+    if span is some(operands) {
+      is_undecided(exit, row, Whole { value: operands.first.value() })
+    }
+  }
+
   spans
     .filter_map(span => span)
     .map(operands => Finding { problem: :unchecked("may or may not jump"), site, operands })
