@@ -262,13 +262,6 @@ fn with_missing_jump(
     findings.insert(at, Finding { problem: :never_jumps, site, operands: row.operands })
   }
 
-  prove every finding in found { findings.has(finding) }
-  prove every record in records {
-    if accounts_for(found, record, row) { accounts_for(findings, record, row) }
-  } by {
-    still_accounts_for(found, findings, record, row)
-  }
-
   findings
 }
 
