@@ -35,7 +35,7 @@
 - A copy of the operand's variable is the operand only if it's made after the last statement before the switch that may set that variable.
 - A loop that has a count but whose rounds differ is followed round by round: to its end if it's fixed at 64 or fewer, and otherwise just for the operands that make it run once. Mistakes found that way are wrong, and the rest is unchecked.
 - A disagreement on a path that a test of a loop's counter may rule out is unchecked, and not wrong.
-- A handler is unchecked if it has over 4,096 different paths at once, or takes over 200,000 steps to follow. Past 256 paths, what's known of their variables may be dropped. A helper that can't use the stack is passed over, with unknown results, if it can't be followed or takes over 1,000 steps.
+- A handler is unchecked if it has over 4,096 different paths at once, or takes over 200,000 steps to follow. Past 256 paths, what's known of their variables may be dropped. A helper that can't use the stack is passed over, with unknown results, if it can't be followed or takes over 1,000 steps. For a row with a count on jump, one that may jump gets the handler's steps.
 - A file whose syntax tree is over 6,000 deep is refused. A handler whose statements, expressions and calls go too deep together, which takes about 1,600 `if`s, is unchecked as taking too long to follow.
 - A statement that reads the height beside a call that changes it, as `vm.stack[vm.sp-1] = vm.pop()` does, is unchecked, since Go leaves the order open.
 - If any code in the package puts a slice of the stack, or a pointer to it or its height, in a field, a global or a variable that a closure shares, then every read of that is unchecked. The elements of all lists, maps and channels count as one such place for each type, and so do the values in all interfaces. What's stored through a pointer may be in anything of its type whose address is taken. A function's own variable may hold one, unless it's a handler's parameter or was declared before the dispatch loop.
@@ -43,5 +43,8 @@
 - A row whose formula is negative for an operand in range is refused. That includes its count `on jump`.
 - A `jump` line may come before or after the rows.
 - A path that may or may not jump is unchecked for just the operands where the row's two counts differ, even if it meets neither. For any other operand it's compared with the row, and a wrong height doesn't say which way it went. Such a path is enough to rule out "never jumps".
+- `jump variable` names the innermost variable of that name at each switch or handler, even a global or one that a closure shares. It's refused only if none of them has one.
+- An instruction that may have jumped by a switch that has no case for it is unchecked.
+- A struct with just the same fields as a counter's may be one, so a store to its field of that name, other than a step, may or may not jump. So may adding over half of an unsigned counter's range, or storing an unknown value once a path's constants were dropped among too many paths.
 - An instruction's first handler is its first case or registry entry in the source, with the files in the order that they're given.
 - Imports aren't read, so type errors are ignored, but a name that's declared twice is refused. Build tags aren't looked at. Files that end in `_test.go` are skipped.

@@ -28,10 +28,12 @@ It begins with the engine's layout, and then has a line for each instruction. `#
     dispatch VM.Run
     operand field Instr.Arg 0..255
     error return error
+    jump field Frame.ip
 
     OpAdd: 2 -> 1                         # takes two values, and leaves one
     OpCall(argc): argc + 1 -> 1           # names its operand
     OpObject(pairs in 1..9): 2*pairs -> 1 # has a range of its own
+    OpAnd: 1 -> 0, 1 on jump              # leaves one if it jumps, and none if not
 
 | Line | Meaning |
 |-|-|
@@ -47,9 +49,43 @@ It begins with the engine's layout, and then has a line for each instruction. `#
 | `error return error` | A return is an error if its last result has this type and can't be nil. `error return false` works too. |
 | `error call panic` | A call of this function, such as `panic` or `VM.throw`, is an error, and the instruction ends there. |
 | `error goto failed` | So is a handler's jump to this label. |
+| `jump field Frame.ip` | This field, in any value of its type, is a program counter. See [Jumps](#jumps). |
+| `jump variable pc` | So is the variable of this name at the switch, or a handler's parameter. |
+| `jump call VM.branch` | Each call of this function is a jump. Its use of the stack counts like any other's. |
 | `assume VM.call(argc): argc + 1 -> 1` | Trust that this function has this effect, in terms of its parameter `argc`, and don't read it. |
 
 Helpers such as `push` and `pop` need no declaration, since they're summarized from their code. Use `assume` for one that's reported as unchecked, such as a call back into the interpreter, or the methods of a stack that has a type of its own.
+
+## Jumps
+A row may end with what the instruction leaves when it jumps. It takes the same either way. A path that jumps is compared with that second count, and any other with the first. Declared errors are excused, even after a jump, and each audited switch is held to the same row. A row without `on jump` is audited alike whether or not its handler jumps.
+
+    vm.go:23: OpAnd: wrong height: changes it by -1 when it jumps, but `1 -> 1` promises 0
+    vm.go:29: OpOr: wrong height: changes it by 0 when it doesn't jump, but `1 -> 0` promises -1
+    vm.go:35: OpNext: never jumps, but the table says that it can
+    vm.go:41: OpScan: unchecked: `fmt.Sscan(vm.text, &vm.ip)` may or may not jump
+
+A dig quotes the first effect. An instruction "never jumps" if nothing in it is unchecked, and no path but an error's can jump.
+
+The table says what a jump is, in any number of `jump` lines. It's refused if it has `on jump` with no such line or in an `assume`, if a second count can be negative, or if a `jump` line names something that the source doesn't have.
+
+- A store that adds a constant of zero or more to a counter only *steps* over operands, as `ip++`, `ip += 2` and `ip = ip + 1` do. The constant or the sum may come through variables and helpers. Any other store is a jump, including one that adds the operand.
+- Making a new frame isn't a store, and nor is switching to another: `vm.frame = &Frame{…}`, `append(vm.frames, f)`, `vm.frames[n] = Frame{…}`.
+- A path jumps if it does so at least once, in its handler or in a helper at any remove, even one that never uses the stack. A function that's assumed, or that fetches the operand, jumps only if a `jump call` line names it.
+- A pointer to a counter is followed through variables and helpers. If the variable in a `jump` line is a pointer, as in `pc *int`, what it points to is the counter.
+- Outside the switch's cases, a jump counts only under a test of the opcode, as in a shortcut. So the loop's own `pc += width[op]` isn't one, even after `if op == OpNop { continue }`. Code in a helper or after the switch is also under a test if it follows `if op != OpAnd { return }`.
+
+If the two counts differ, the instruction is **unchecked** where a path with no sure jump has one of these:
+- code that isn't followed, such as a closure in a variable, a call through an interface, recursion or a deferred call, that may make a jump call or any store to a counter but a plain step like `ip += 2`
+- another package that's given a frame or a pointer to a counter
+- a pointer to a counter that's put in a field, a global or a list, or a store through one that was kept, unless that's a step
+- a store of a whole frame, as in `*frame = saved`, unless it puts a new one in a list or a field
+- a store that adds an imported constant, or a constant to a copy that may be out of date or another frame's, as in `at := vm.ip; vm.next(); vm.ip = at + 3`
+- a jump outside the cases under a test that can't be decided, such as `if isJump[op]`, or after a guard on a range, such as `if op < OpJump { return }`
+
+The rules have these limits:
+- A number that's kept in a field, a global variable or a list, or that a call which isn't followed returns, is no constant. So `vm.ip += vm.width` is a jump, and so is `vm.ip = vm.nextIP`.
+- Putting back an earlier copy of a counter is a jump, and so is storing a copy that a loop has changed. So is `a.ip = b.ip + 1`, unless some code sets `a` to `b` or `b` to `a`, when it's unchecked.
+- A flag that a case sets isn't the opcode, so `if taken { pc = to }` after the switch is no jump. Write `jump variable taken` for such an engine. Nor is a store a jump if it's on the only side of a test that leads on to the switch.
 
 ## Before the switch
 An exit before the switch that depends on the opcode, such as `if op <= OpPop { continue }`, belongs to each instruction that can take it, and is compared with that instruction's row. If the audit can't tell whether an instruction takes it, as under `if vm.skip[op]`, and the exit would disagree with the row, that instruction is unchecked.
@@ -85,43 +121,47 @@ Anything else that may affect the stack is **unchecked**:
 
 Statements, expressions and calls can be nested 1,000 deep, within the limits on paths and effort that NOTES.md gives. Past that depth a handler may be unchecked, or its file refused with exit code 2.
 
-A condition on the operand is solved exactly. So is a comparison of the instruction's own opcode with a constant, anywhere in the round, once the opcode has been fetched and while nothing may change it. Any other is taken both ways, so a report may name a path that the engine's data never takes.
+A condition on the operand is solved exactly. So is a comparison of the instruction's own opcode with a constant, anywhere in the round, once the opcode has been fetched and while nothing may change it. Any other is taken both ways, so a report may name a path that the engine's data never takes. That includes a test of a flag that a loop has changed.
 
 It takes these on trust:
-- The table's `assume`, `operand` and `error` lines are true, and the stack holds at least what an instruction takes.
+- The table's `assume`, `operand`, `error` and `jump` lines are true, and the stack holds at least what an instruction takes.
 - `int` has 64 bits, and arithmetic on the height never wraps around.
 - The registry is changed only by the package's own code, and each store to it is run.
 - A call through an interface or a function value runs one of the package's own functions, if any fits.
 - Another package only uses the stack during a call that's given a way to it, as above. The audit doesn't look for one in a variable of an imported type, or in an interface that was stored in a list or a struct.
 - No other goroutine uses the stack during an instruction.
-- Another package doesn't keep a slice of the stack for later, and `unsafe` doesn't move a pointer along it.
+- Another package doesn't keep a slice of the stack or a way to a program counter for later, and `unsafe` doesn't move a pointer along it.
 - Another package doesn't change the instruction that's being run, and its methods don't set the variable that they're called on to nil.
 - Lists in two different fields or globals don't share memory with each other, where one holds opcodes.
 - Opcodes whose numbers aren't known, such as imported ones, differ if their names do. An imported method doesn't change the variable that a switch tests.
 - Only a call of `panic` panics, and another package's function returns unless the table declares it an error.
 
 ## What's proved, and what's tested
-The audit follows each path through a handler, and records how it ends, each *dig* below what the instruction takes, and each *gap* where it can't go on. That this record is true to the Go code is only tested. From the record to the exit code, it's proved.
+The audit follows each path through a handler, and records how it ends, whether it has jumped, each *dig* below what the instruction takes, and each *gap* where it can't go on. That this record is true to the Go code is only tested. From the record to the exit code, it's proved.
 
 Proved, for every input:
 - Every instruction in the table gets a verdict, which says whether a handler was found for it. Each handler that was found for it is followed.
-- Every wrong height, dig and gap in the record is in the verdict, for each operand that it can happen with, in any round of a loop. A wrong height or a dig is only called unchecked if its path is marked as one that may not exist: it tests a loop's counter, compares opcodes whose numbers aren't known, takes a shortcut that couldn't be decided, or ends in a panic that may be recovered. If there are no digs or gaps, and each path ends at the promised height by a formula with no loop's counter in it, there are no findings.
-- The exit code of an audit is 0 just when every instruction has a handler with no findings, and every handler that was found is in the table. It's 1 just when a verdict has a wrong height or a dig, or a handler is missing or not in the table. Otherwise it's 3.
+- Every wrong height, dig and gap in the record is in the verdict, for each operand that it can happen with, in any round of a loop. A wrong height or a dig is only called unchecked if its path is marked as one that may not exist: it tests a loop's counter, compares opcodes whose numbers aren't known, takes a shortcut that couldn't be decided, or ends in a panic that may be recovered. If there are no digs or gaps, and each path ends at the promised height by a formula with no loop's counter in it, there are no findings, apart from the two about jumps that follow.
+- A path's height is compared with the count for the way that the record says it went. If the record can't say, the path is unchecked for each operand where the two counts differ. So no handler is passed with the wrong height for a way that it may have gone.
+- If nothing else is found in its handlers, a row with a count on jump is passed just when some path in the record may jump.
+- The exit code of an audit is 0 just when every instruction has a handler with no findings, and every handler that was found is in the table. It's 1 just when a verdict has a wrong height, a dig or a jump that's never made, or a handler is missing or not in the table. Otherwise it's 3.
 
 These steps of following a path are proved too, for the values that they're given:
 - Formulas add, subtract and scale exactly, with no limit on their size, and their bounds hold in every round of their loops.
 - A comparison of two formulas never rules out the branch that a run would take. If they're constants, as opcodes are, or formulas in the operand alone, it takes no other branch.
 - A use of the stack below what's promised, or a pop to there, is recorded as a dig for each operand that it can happen with. A position that isn't measured from the height is recorded as a gap.
 - A return is excused just when its last result is known to be false and the table has `error return false`, or it's known not to be nil and the table names its type. Every other exit that was recorded from the dispatch on is kept, to be compared with the table. An earlier one is kept just when its path is marked as depending on the opcode, and is otherwise recorded as a gap if it has changed the height.
+- Adding a jump to a path makes it one that jumps, if the code is marked as surely the instruction's, and adding anything else never does that or undoes it. A path stays one that doesn't jump just while all that's added is a step, or is marked as nobody's.
 - A function that names the stack's field or the height's, or calls one that does at any remove, counts as using the stack, unless the table describes it or a function on the way. Skipping a call of one records a gap, and skipping any other call that's marked as able to panic records that exit.
 
-Only tested: reading the table and the Go source; finding the handlers, the uses of the stack and what each call may run; which values are the opcode, and which exits depend on it; which switches are audited; which panics are recovered; following statements, merging paths, summarizing helpers and counting loops; Go's other arithmetic; `error call` and `error goto`; and writing the report. Beside the examples in src/, these scripts test them:
+Only tested: reading the table and the Go source; finding the handlers, the uses of the stack and what each call may run; which values are the opcode, and which exits depend on it; which switches are audited; which panics are recovered; which code jumps or steps, and whose it is; following statements, merging paths, summarizing helpers and counting loops; Go's other arithmetic; `error call` and `error goto`; and writing the report. Beside the examples in src/, these scripts test them:
 
 | Script | What it checks |
 |-|-|
 | test/against_go.py | Go runs 2,200 random handlers down their paths, in ten engines that between them have every kind of height, dispatch, operand and error. The audit has to miss nothing, and report nothing false. |
 | test/around_switch.py | Go runs 400 random engines, each with two interpreter loops that test the opcode and take shortcuts. No faulty instruction may pass, and each verdict has to be exact unless a condition can't be decided. |
+| test/jumps.py | Go runs 1,500 random handlers that step and jump, in loops, helpers and shortcuts, with each kind of counter. The audit has to miss no wrong height for either way, and report none that's false unless it hangs on a flag. |
 | test/ways_in.py | Go runs handlers that get at the machine or its stack in about 160 ways, alone and one inside another. None that's faulty may pass, and none that's sound may be called wrong. |
-| test/large.py | It audits 5,000 instructions, which takes about two seconds. |
+| test/large.py | It audits 5,000 instructions, with jumps and without, which takes about two seconds each. |
 | test/deep.py | Code that's nested in any of 15 ways, up to 40,000 deep, gets its answer within ten seconds, and a fault in it isn't passed. |
 | test/many_paths.py | A statement with a billion paths gets a report in good time, and a fault after it isn't passed. |
