@@ -143,7 +143,7 @@ Proved, for every input:
 - Every instruction in the table gets a verdict, which says whether a handler was found for it. Each handler that was found for it is followed.
 - Every wrong height, dig and gap in the record is in the verdict, for each operand that it can happen with, in any round of a loop. A wrong height or a dig is only called unchecked if its path is marked as one that may not exist: it tests a loop's counter, compares opcodes whose numbers aren't known, takes a shortcut that couldn't be decided, or ends in a panic that may be recovered. If there are no digs or gaps, and each path ends at the promised height by a formula with no loop's counter in it, there are no findings, apart from the two about jumps that follow.
 - A path's height is compared with the count for the way that the record says it went. If the record can't say, the path is unchecked for each operand where the two counts differ. So no handler is passed with the wrong height for a way that it may have gone.
-- If nothing else is found in its handlers, a row with a count on jump is passed just when some path in the record may jump.
+- If nothing else is found in its handlers, a row with a count on jump is passed just when some path in the record may jump. That takes a first handler to report it at, and picking that one is only tested.
 - The exit code of an audit is 0 just when every instruction has a handler with no findings, and every handler that was found is in the table. It's 1 just when a verdict has a wrong height, a dig or a jump that's never made, or a handler is missing or not in the table. Otherwise it's 3.
 
 These steps of following a path are proved too, for the values that they're given:
