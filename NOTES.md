@@ -1,8 +1,7 @@
 # Notes
 ## Open questions about the spec
-1. Is a flag that a case sets a test of the opcode? In `if taken { pc = to }` after the switch it's taken not to be, so that store isn't a jump. `jump variable taken` describes such an engine.
-2. Must each audited switch have a path that jumps? One is taken to be enough, since "never jumps" is said of the instruction.
-3. Is `*frame = saved` a jump? It's taken to be one that the audit can't tell.
+1. What is "the code" that a slot number is read from? The table doesn't say, so it's taken to be the lists that opcodes or the operand are fetched from, and the instructions in them. A number from any other list is no slot.
+2. Is an element at the base still a local after the instruction has set a base itself, as in `frame.base = vm.sp - 3`? It's taken to be unchecked, since that could hide a dig.
 
 ## Rules that must always hold
 1. A handler is never passed if some path through it, for some operand, ends at another height than the table promises.
@@ -15,6 +14,8 @@
 8. No instruction is blamed for a branch that a comparison of its opcode with a constant rules out.
 9. An instruction is never passed if some path, for some operand, leaves another height than its row promises for the way that path went, even if it's the height for the other way.
 10. A table with no `jump` line gets the report that it would if the audit knew nothing of jumps, and so does a row without `on jump`.
+11. With a `locals` line, an instruction that only gets or sets locals, and pushes and pops what its row says, is right.
+12. A table with no `locals` line gets the report that it would if the audit knew nothing of locals.
 
 ## Other rules
 - An error exit excuses only the height that it leaves. A dig on the way to one still fails.
@@ -44,7 +45,10 @@
 - A `jump` line may come before or after the rows.
 - A path that may or may not jump is unchecked for just the operands where the row's two counts differ, even if it meets neither. For any other operand it's compared with the row, and a wrong height doesn't say which way it went. Such a path is enough to rule out "never jumps".
 - `jump variable` names the innermost variable of that name at each switch or handler, even a global or one that a closure shares. It's refused only if none of them has one.
+- One audited switch with a path that jumps is enough to rule out "never jumps".
 - An instruction that may have jumped by a switch that has no case for it is unchecked.
 - A struct with just the same fields as a counter's may be one, so a store to its field of that name, other than a step, may or may not jump. So may adding over half of an unsigned counter's range, or storing an unknown value once a path's constants were dropped among too many paths.
+- The `locals` line may come before or after the rows.
+- An index that's below the base for some of a path's operands leaves that path unchecked for all of them.
 - An instruction's first handler is its first case or registry entry in the source, with the files in the order that they're given.
 - Imports aren't read, so type errors are ignored, but a name that's declared twice is refused. Build tags aren't looked at. Files that end in `_test.go` are skipped.
