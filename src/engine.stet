@@ -62,6 +62,7 @@ pub fn Engine.new(take program: Program, take promises: Table) -> Engine {
     }
   }
 
+  if promises.locals is some(field) { require_field(program, field) }
   match promises.operand {
     some(:field(field)) => require_field(program, field)
     some(:call(fetch)) => if not program.functions.any(function => function.name == fetch.text) {

@@ -435,3 +435,12 @@ test "a count on jump needs a jump line" with scenarios {
     stderr: "stackaudit: ops.table:4: a `jump` line has to say what a jump is\n",
   }
 }
+
+test "a `locals` line that names no field, or is the second, is refused" with scenarios {
+  (lines, message) = each(
+    ("locals VM.bottom", "3: the Go files have no field named VM.bottom"),
+    ("locals VM.stack\nlocals VM.stack", "4: this setting is given twice"),
+  )
+  expect run_with("{settings}{lines}\nOpNop: 0 -> 0")
+    == CommandResult { exit_code: 2, stderr: "stackaudit: ops:{message}\n" }
+}

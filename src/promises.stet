@@ -49,6 +49,7 @@ pub data Table {
   operand: OperandSource?,
   errors: List<ErrorExit>,
   jumps: List<JumpSign>,
+  locals: GoName?,  // The field that has the index of the running function's first local.
   assumptions: List<Assumption>,
   instructions: List<Instruction>,
 }
@@ -63,6 +64,7 @@ type Draft {
   operand: (OperandSource, Span)? = none,
   errors: List<ErrorExit> = [],
   jumps: List<JumpSign> = [],
+  locals: GoName? = none,
   assumptions: Map<Text, Assumption> = Map(),
   instructions: Map<Text, Instruction> = Map(),
 }
@@ -92,6 +94,7 @@ pub fn parse(text: Str) -> Table {
     operand: draft.operand.map(((source, _)) => source),
     errors: draft.errors,
     jumps: draft.jumps,
+    locals: draft.locals,
     assumptions: draft.assumptions.values(),
     instructions: draft.instructions.values(),
   }
@@ -116,6 +119,7 @@ fn Draft.read(edit self, edit line: Line) {
     }
     "error" => @errors.push(line.error_exit())
     "jump" => @jumps.push(line.jump_sign())
+    "locals" => set_once(edit @locals, line.field_name(), line)
     "assume" => @read_assumption(edit line)
     else => fail line.error("expected a setting, or an instruction such as `{word}: 2 -> 1`")
   }

@@ -105,3 +105,11 @@ test "a mistake in the forms for jumps is refused at its line" {
   )
   expect mistake(rows) == message
 }
+
+test "a table has at most one `locals` line, before or after the rows" {
+  expect parse("{settings}locals: 0 -> 0").locals is none
+  expect parse("{settings}Op: 0 -> 0\nlocals Frame.base").locals
+    == GoName { text: "Frame.base", line: 5 }
+  expect mistake("locals Frame.base\nlocals Frame.base") == "5: this setting is given twice"
+  expect mistake("locals base") == "4: expected a type and its field, such as VM.stack"
+}
