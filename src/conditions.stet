@@ -198,7 +198,7 @@ fn Walker.learn(self, condition: Form, truth: Bool, edit path: Path) {
     :compare(comparison, left, right) => {
       sides = (program.expr(left).form, program.expr(right).form)
       if sides is (:variable(variable), :nil) | (:nil, :variable(variable))
-          and path.value_of(variable) is :unknown | :clue(:constant) {
+          and path.value_of(variable) is :unknown | :clue(:constant) | :offset(_) {
         path.store(program, variable, if truth == (comparison is :equal) { :nil } else { :not_nil })
       }
     }

@@ -6,9 +6,16 @@ part of walk
 // it.
 pub fn Walker.follow(edit self, handler: Handler, instruction: Instruction) -> Record {
   cases = Cases { operands: instruction.operands, least_base: instruction.effect.takes }
-  start = Path { cases, height: base() }
+  var start = Path { cases, height: base() }
   @instruction = instruction.name
-  plain = @follow_from(handler, start)
+  var plain = @follow_from(handler, start)
+
+  // Knowing which values may lead to a local keeps more paths apart, so it's only done at need.
+  if @engine.locals is not none and plain.gaps.any(gap => gap.reason == no_formula) {
+    start.seeks_locals = true
+    plain = @follow_from(handler, start)
+  }
+
   if instruction.on_jump is none { return plain }
 
   // Keeping apart the paths that jump would report a dig once for each way.
@@ -131,7 +138,7 @@ fn Walker.note_opcode(self, id: ExprId, edit outcomes: List<Outcome>) {
   if not @is_opcode(id) or @clause?.opcode is not some(own) { return }
   for edit outcome in outcomes {
     if outcome.values.is_empty() { outcome.values.push(:unknown) }
-    if outcome.values[0] is :unknown | :varying | :clue(_) {
+    if outcome.values[0] is :unknown | :varying | :clue(_) | :offset(_) {
       outcome.values[0] = :number(constant(own))
     }
   }

@@ -3,6 +3,7 @@ import ./graph
 import ./handlers { Handler }
 import ./jumps { Jumps }
 import ./linear { Linear }
+import ./locals { Locals }
 import ./promises { Assumption, Effect, GoName, Table, TableError }
 import ./recovery
 import ./syntax { Body, Function, FunctionId, Program, Site, StatementId }
@@ -12,6 +13,7 @@ pub type Engine {
   pub readonly promises: Table,
   pub readonly handlers: List<Handler> = [],
   pub readonly jumps: Jumps = jumps.nothing(),
+  pub readonly locals: Locals? = none,
   listed: Set<Text>,
   assumed: Map<FunctionId, Assumed>,
   opcode_fields: Set<Text> = Set(),
@@ -62,7 +64,6 @@ pub fn Engine.new(take program: Program, take promises: Table) -> Engine {
     }
   }
 
-  if promises.locals is some(field) { require_field(program, field) }
   match promises.operand {
     some(:field(field)) => require_field(program, field)
     some(:call(fetch)) => if not program.functions.any(function => function.name == fetch.text) {
@@ -80,6 +81,7 @@ pub fn Engine.new(take program: Program, take promises: Table) -> Engine {
   engine.handlers = handlers.find(engine)
     else fail not_found(engine.promises.dispatch, "list of handlers or function with a switch")
   engine.jumps = jumps.find(engine)
+  engine.locals = locals.find(engine)
   engine.opcode_fields = engine.find_opcode_fields()
   direct_users = engine.functions_where((id, function) => engine.uses_stack_itself(id, function))
   recovers = engine.functions_where((_, function) => function.name == "recover")

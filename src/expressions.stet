@@ -24,9 +24,10 @@ fn Walker.evaluate(edit self, id: ExprId, take path: Path) -> List<Outcome> {
       @give_up(expr.site, parts.path, whole_stack)
     } else {
       clue = @clue_in(id, parts.values, parts.path)
+      offset = @offset_in(id, parts.values, parts.path)
       var onward = take parts.path
       @note_effect(expr, parts.values, edit onward)
-      outcomes.append(with_clue(@combine(id, parts.values, onward), clue))
+      outcomes.append(with_offset(with_clue(@combine(id, parts.values, onward), clue), offset))
     }
   }
 
@@ -99,7 +100,7 @@ fn Walker.combine(edit self, id: ExprId, parts: [Value], take path: Path) -> Lis
       panic("a condition is decided")
     :convert(_, limits, _) => fit(convert(parts[0], limits), limits, path)
     :index(_, _) => {
-      if parts[0] is :stack(_) and not @reach(parts[1].as_number(), expr.site, path) { return [] }
+      if parts[0] is :stack(_) and not @reach_element(parts[1], expr.site, path) { return [] }
       only(path, :unknown)
     }
     :slice(_, _, _, _) => @slice(parts, expr.site, path)

@@ -217,13 +217,12 @@ pub fn Jumps.may_share_owner(self, program: Program, a: ExprId, b: ExprId) -> Bo
 // Says whether an expression is a program counter. A field of its name possibly is, if its owner
 // may have the counter's type.
 pub fn Jumps.names(self, program: Program, id: ExprId) -> Match? {
-  :field(owner, name) = program.expr(id).form else {
+  :field(_, name) = program.expr(id).form else {
     return if @variables.has(try program.place_of(id)) { :sure } else { none }
   }
 
   if not @fields.any(field => may_name(name, field)) { return none }
-  own_type = program.expr(owner).type_name else name.cut('.').0
-  if @fields.has("{own_type}.{name.cut('.').1 else ""}") { :sure } else { :possible }
+  if @fields.has(try program.field_of(id)) { :sure } else { :possible }
 }
 
 // Says whether a store to a place may leave an earlier reading of a counter out of date.

@@ -3,6 +3,7 @@ import big { Integer }
 import ./flow { Clue, Course, Flow, Reading }
 import ./formula { Cases, Formula, number }
 import ./linear { Span, whole }
+import ./offset { Offset }
 import ./syntax { Program, Site, StatementId, Variable, VariableId }
 
 pub type Value =
@@ -18,6 +19,7 @@ pub type Value =
   | instruction(Running)     // The instruction that's being run, or a pointer to it.
   | stack(length: Formula?)  // The machine's stack, from its bottom.
   | clue(Clue)               // Only a path that has a flow has these.
+  | offset(Offset)           // Only a path that seeks locals has these.
 
 // It's `open` unless it's a copy that no store to an instruction's fields can reach.
 pub data Running { opcode: Integer? = none, is_open: Bool = false }
@@ -32,6 +34,10 @@ pub fn Rewrites.add(edit self, more: Rewrites) {
 
 pub fn Value.as_number(self) -> Formula? {
   if self is :number(n) { n } else { none }
+}
+
+pub fn Value.as_offset(self, cases: Cases) -> Offset? {
+  if self is :offset(offset) { offset } else { Offset.of(try @as_number(), cases) }
 }
 
 pub fn Value.is_constant(self) -> Bool {
@@ -60,6 +66,8 @@ pub fn Value.length(self) -> Formula? {
 pub fn Value.stored_in(self, variable: Variable) -> Value {
   match (variable.kind, self) {
     (:integer, :number(_) | :varying) | (:flag | :imported, :flag(_)) | (:slice, :list(_)) => self
+    (:integer | :imported, :offset(_)) => self
+    (_, :offset(_)) => :unknown
     (:untracked, :clue(:pointer(_))) => :clue(:pointer(:possible))
     (:integer | :imported, :clue(_)) | (_, :clue(:pointer(_))) => self
     (:untracked, :clue(:reading(reading))) => :clue(:reading(Reading { ..reading, added: none }))
@@ -105,6 +113,7 @@ pub data Path {
   may_fetch: Bool = false,
   rewrites: Rewrites = Rewrites {},
   flow: Flow? = none,
+  seeks_locals: Bool = false,
 }
 
 pub fn Path.course(self) -> Course { @flow?.course else :stays }

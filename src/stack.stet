@@ -2,6 +2,7 @@
 part of walk
 
 const whole_stack = "uses the whole stack, and not just its top"
+const no_formula = "goes to a depth that has no formula"
 const other_machine = "uses a stack that may not be this handler's"
 const unordered = "changes the height beside a read of it, in an order that Go leaves open"
 
@@ -82,7 +83,7 @@ fn Walker.reach(edit self, position: Formula?, site: Site, path: Path) -> Bool {
   }
 
   if position is not some(known) or known.base != whole(1) {
-    @give_up(site, path, "goes to a depth that has no formula")
+    @give_up(site, path, no_formula)
     return false
   }
 

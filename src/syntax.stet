@@ -62,6 +62,13 @@ pub fn Program.place_of(self, id: ExprId) -> PlaceId? {
   if expr.form is :variable(variable) { @variable(variable).place } else { expr.place }
 }
 
+// Names a field after its owner's own type, even if other structs have the same fields.
+pub fn Program.field_of(self, id: ExprId) -> Text? {
+  :field(owner, name) = @expr(id).form else return none
+  (type_name, field) = name.cut('.')
+  "{@expr(owner).type_name else type_name}.{try field}"
+}
+
 // Returns these functions, and all that they may lead to.
 pub fn Program.reachable(self, functions: [FunctionId]) -> List<FunctionId> {
   callees = @functions.map(function => function.callees.map(callee => Int(callee)))

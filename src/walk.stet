@@ -1,5 +1,6 @@
 // Follows every path through a handler, keeping the stack's height as a formula.
 part calls, charges, conditions, dispatch, expressions, jumping, loops, operands, shortcuts, stack
+part slots
 
 import big { Integer }
 import ./engine { Assumed, Engine, Role, may_name }
@@ -9,6 +10,7 @@ import ./formula { Case, Cases, Formula, base, constant, counter, number, operan
 import ./handlers { ClauseCode, Handler }
 import ./jumps
 import ./linear { Linear, Span, Whole, whole }
+import ./offset { Offset, frame_base }
 import ./opcode { Facts }
 import ./paths {
   Choice, Doubt, Outcome, Path, Rewrites, Running, Shortcut, Value, blur, merge, tests_counter,

@@ -1,0 +1,48 @@
+// Numbers that have no formula, but may lead to a local: a frame's base, and what's added to it.
+import ./formula { Cases, Formula }
+import ./linear { Linear, Span, whole }
+
+// A number that's `least` or more, counting from a frame's base or else from zero.
+pub data Offset { is_from_base: Bool, least: Linear }
+
+pub fn frame_base() -> Offset { Offset { is_from_base: true, least: Linear.of(0, 0) } }
+
+// Returns none for a formula in the stack's height, which is no slot number.
+pub fn Offset.of(known: Formula, cases: Cases) -> Offset? {
+  if not known.base.is_zero() { return none }
+  Offset { is_from_base: false, least: try cases.lowest(known) }
+}
+
+// Returns none for the sum of two bases.
+pub fn Offset.plus(self, other: Offset) -> Offset? {
+  if @is_from_base and other.is_from_base { return none }
+  Offset { is_from_base: @is_from_base or other.is_from_base, least: @least.plus(other.least) }
+}
+
+pub fn Offset.minus(self, amount: Formula, cases: Cases) -> Offset? {
+  @plus(try Offset.of(amount.times(whole(-1)), cases))
+}
+
+fn Offset.may_be_negative(self, operands: Span) -> Bool {
+  Linear.of(0, 0).where_above(@least, operands) is not none
+}
+
+pub fn Offset.is_local(self, operands: Span) -> Bool {
+  @is_from_base and not @may_be_negative(operands)
+}
+
+// Returns what's known of a sum once it has been made to fit its type. Like the height, a base is
+// taken not to wrap around, but to add nearly all that an unsigned type holds may be to subtract.
+pub fn Offset.fitted(self, limits: Span, operands: Span) -> Offset? {
+  most = if limits.first.is_zero() { limits.last.shr(1) } else { limits.last }
+  if @least.where_above(Linear { slope: whole(0), constant: most }, operands) is none {
+    self
+  } else {
+    none
+  }
+}
+
+// As with the height, a base is taken to fit in 32 bits, but in no fewer.
+pub fn Offset.converted(self, limits: Span, operands: Span) -> Offset? {
+  if limits.last.compare(whole(i32.max_value())) < 0 { none } else { @fitted(limits, operands) }
+}

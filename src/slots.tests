@@ -1,0 +1,117 @@
+import ./audits { findings }
+
+const frames = `
+  type Frame struct{ base, mark int; parent *Frame }
+  type Block struct{ base int }
+  type Call struct{ Frame; depth uint32 }
+  var (frame *Frame; calls []Call; block Block)
+  func (f *Frame) at(slot int) int { return f.base + slot }
+  func (vm *VM) local(slot int) *value.Value { return &vm.stack[frame.at(slot)] }
+  `
+
+fn with_locals(promise: Str, body: Str, helpers: Str = "") -> Text {
+  findings("{promise}\nlocals Frame.base", body, "{helpers}\n{frames}")
+}
+
+fn no_formula_at(code: Str) -> Text { "1: unchecked: `{code}` goes to a depth that has no formula" }
+
+test "an element at the base, alone or plus a constant or the operand, is a local" {
+  index = each(
+    "frame.base",
+    "frame.base + 3",
+    "n + frame.base",
+    "frame.base + 2*n + 1",
+    "frame.base - 1 + (n + 1)",
+    "frame.base + 255 - n",
+    "frame.parent.base + n",
+    "calls[len(calls)-1].base + n",
+    "uint32(frame.base) + uint32(n)",
+    "frame.at(n)",
+  )
+  expect with_locals("0 -> 1", "vm.push(vm.stack[{index}])") == "right"
+  expect with_locals("1 -> 0", "vm.stack[{index}] = vm.pop()") == "right"
+  expect findings("0 -> 1", "vm.push(vm.stack[{index}])", frames)
+    == no_formula_at("vm.stack[{index}]")
+}
+
+test "a local may be reached through variables, helpers and counted loops" {
+  body = each(
+    `f := *frame; base, slot := f.base, n; at := base; at += slot; vm.stack[at] = vm.stack[base]`,
+    `*vm.local(n) = *vm.local(0)`,
+    `p := &vm.stack[frame.base+n]; *p = nil`,
+    `for i := range n { vm.stack[frame.base+n-1-i] = nil }`,
+    `if n > 0 { vm.stack[frame.base+n-1] = nil }`,
+  )
+  expect with_locals("0 -> 0", body) == "right"
+}
+
+test "the rest of a handler that uses a local is audited as ever" {
+  expect with_locals("1 -> 0", `vm.stack[frame.base+n] = vm.peek(0)`)
+    == "1: wrong height: changes it by 0, but `1 -> 0` promises -1"
+  expect with_locals("1 -> 1", `vm.stack[frame.base+n] = vm.peek(1)`)
+    == "1: too deep: reaches down 2, but `1 -> 1` takes only 1"
+}
+
+test "an index that may be below the base, or isn't the base plus a slot, is unchecked" {
+  index = each(
+    "frame.base - 1",
+    "frame.base - n",
+    "frame.base + n - 1",
+    "n - frame.base",
+    "frame.at(-1)",
+    "frame.mark + 1",
+    "block.base + 1",
+    "frame.base + frame.mark",
+    "frame.base + frame.base",
+    "2 * frame.base",
+    "frame.base + len(vm.stack)",
+    "frame.base + value.Slot",
+    "uint8(frame.base)",
+    "uint32(frame.base) + ^uint32(0)",
+    "n",
+  )
+  expect with_locals("0 -> 0", "_ = vm.stack[{index}]") == no_formula_at("vm.stack[{index}]")
+}
+
+test "an operand that's read as signed is a slot only where it isn't negative" {
+  code = "vm.stack[frame.base+int(int8(n))]"
+  expect with_locals("0 -> 0", "_ = {code}") == "{no_formula_at(code)}\n  when n is 128..255"
+}
+
+test "a slice from the base, and a height that's set from it, are unchecked in the same words" {
+  body = each(
+    `_ = vm.stack[frame.base:]`,
+    `_ = vm.stack[frame.base : frame.base+n][0]`,
+    `vm.stack = vm.stack[:frame.base]`,
+    `vm.stack = append(vm.stack[:frame.base+1], nil)`,
+  )
+  expect with_locals("0 -> 0", body) == findings("0 -> 0", body, frames)
+  expect with_locals("0 -> 0", body).starts_with("1: unchecked: ")
+}
+
+test "a loop that goes up from the base may leave the locals" {
+  (body, code) = each(
+    (`for i := frame.base; i < len(vm.stack); i++ { _ = vm.stack[i] }`, "vm.stack[i]"),
+    (`for i := 0; vm.sp > 0; i++ { _ = vm.stack[frame.base+i] }`, "vm.stack[frame.base+i]"),
+    (`at := frame.base + 1; for range n { _ = vm.stack[at]; at-- }`, "vm.stack[at]"),
+  )
+  expect with_locals("0 -> 0", body).starts_with(no_formula_at(code))
+}
+
+test "the base of a struct that only has the same fields is another field" {
+  twin = `type Saved Frame; var saved Saved`
+  expect with_locals("0 -> 0", `_ = vm.stack[frame.base]`, twin) == "right"
+  expect with_locals("0 -> 0", `_ = vm.stack[saved.base]`, twin)
+    == no_formula_at("vm.stack[saved.base]")
+}
+
+test "a handler that indexes no local gets the same report with the line as without" {
+  body = `at := frame.mark; if vm.sp > 0 { at = frame.base }; vm.pop(); vm.pc = at`
+  expect with_locals("0 -> 0", body) == findings("0 -> 0", body, frames)
+}
+
+test "a row with a count on jump may use locals" {
+  row = "0 -> 1, 0 on jump\njump field VM.pc"
+  expect with_locals(row, `if v := *vm.local(n); v == nil { vm.pc = n } else { vm.push(v) }`)
+    == "right"
+}
