@@ -82,7 +82,8 @@ fn Walker.follow_function(
 // Goes past another interpreter's code, whose changes of height are its own instructions'.
 fn pass_by(changed: Set<VariableId>, take path: Path) -> Path {
   path.variables.retain(((id, _)) => not changed.has(id))
-  Path { ..path, rewrites: whole_instruction }
+  path.rewrites.add(whole_instruction)
+  path
 }
 
 fn loop_at(program: Program, id: StatementId) -> Loop {

@@ -27,6 +27,7 @@ fn Walker.evaluate(edit self, id: ExprId, take path: Path) -> List<Outcome> {
       offset = @offset_in(id, parts.values, parts.path)
       var onward = take parts.path
       @note_effect(expr, parts.values, edit onward)
+      @note_new_base(edit onward, known => known.sets_base(engine.program, id))
       outcomes.append(with_offset(with_clue(@combine(id, parts.values, onward), clue), offset))
     }
   }

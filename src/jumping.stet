@@ -22,6 +22,7 @@ fn Walker.past_unread(
   take path: Path,
 ) -> Path {
   if @may_jump(function, path) or has_pointer(arguments) { unsettle(edit path, site) }
+  @note_new_base(edit path, known => known.may_set_base(function))
   path
 }
 

@@ -1,14 +1,54 @@
 // Matches the table's `locals` line with the Go source.
-import ./engine { Engine, require_field }
-import ./syntax { ExprId, Program }
+import ./engine { Engine, may_name, require_field }
+import ./syntax { ExprId, Function, PlaceId, Program, FunctionId }
 
-pub type Locals { base: Text }
+pub type Locals {
+  base: Text,
+  pointees: Set<PlaceId> = Set(),  // What a pointer to a base may lead to.
+  setters: Set<Int> = Set(),       // The functions that may set a base, at any remove.
+}
 
 // Returns none if the table has no such line.
 pub fn find(engine: Engine) -> Locals? {
   name = try engine.promises.locals
-  require_field(engine.program, name)
-  Locals { base: name.text }
+  program = engine.program
+  require_field(program, name)
+  var found = Locals { base: name.text }
+  all = List.filled_by(program.exprs.size, id => ExprId(id))
+  if all.first_where(id => found.is_base(program, id)) is some(reading)
+      and program.place_of(reading) is some(place) {
+    found.pointees.extend(program.place(place).overlaps)
+  }
+
+  found.setters =
+    engine.leading_to(engine.functions_where((_, function) => found.is_setter(program, function)))
+  found
 }
 
 pub fn Locals.is_base(self, program: Program, id: ExprId) -> Bool { program.field_of(id) == @base }
+
+fn Locals.frame_type(self) -> Str { @base.cut('.').0 }
+
+// Says whether a store to an expression may set a base. To store a whole frame only copies one.
+pub fn Locals.may_be_base(self, program: Program, target: ExprId) -> Bool {
+  (program.expr(target).form is :field(_, name) and may_name(name, @base))
+    or (program.place_of(target) is some(place) and @pointees.has(place))
+}
+
+// Says whether an expression makes a frame, or lets other code set its base.
+pub fn Locals.sets_base(self, program: Program, id: ExprId) -> Bool {
+  match program.expr(id).form {
+    :other(_, true) => program.expr(id).type_name == @frame_type()
+    :address(inner) => @may_be_base(program, inner)
+    else => false
+  }
+}
+
+fn Locals.is_setter(self, program: Program, function: Function) -> Bool {
+  function.changed_fields.any(field => may_name(field, @base))
+    or function.stores.any(place => @pointees.has(place))
+    or (function.body is some(body)
+      and program.exprs_in(body.block).any(id => @sets_base(program, id)))
+}
+
+pub fn Locals.may_set_base(self, function: FunctionId) -> Bool { @setters.has(Int(function)) }

@@ -235,7 +235,7 @@ fn Walker.settle(edit self, cycle: Loop, site: Site, start: Path) -> Bool {
 
 // The inductive step: if `passed` rounds have each taken these steps, so does the next. A variable
 // that doesn't is dropped, and so has no formula. Returns that round, or none if the
-// height doesn't keep to its step, or it rewrites more of the instruction.
+// height doesn't keep to its step, or it rewrites more than those before it.
 fn Walker.bear_out(
   edit self,
   cycle: Loop,

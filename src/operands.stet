@@ -164,7 +164,7 @@ fn Walker.note_rewrite(self, target: Form, edit path: Path) {
   match target {
     :field(_, name) if @engine.is_opcode(name) => path.rewrites.opcode = true
     :variable(id) if @engine.program.variable(id).kind is :open_record => {
-      if path.value_of(id) is :instruction(_) { path.rewrites = whole_instruction }
+      if path.value_of(id) is :instruction(_) { path.rewrites.add(whole_instruction) }
     }
     else => {}
   }

@@ -24,12 +24,14 @@ pub type Value =
 // It's `open` unless it's a copy that no store to an instruction's fields can reach.
 pub data Running { opcode: Integer? = none, is_open: Bool = false }
 
-// The fields of the instruction that a store may have reached.
-pub data Rewrites { opcode: Bool = false, operand: Bool = false }
+// The fields of the instruction that a store may have reached, and whether one has set the base of
+// any frame.
+pub data Rewrites { opcode: Bool = false, operand: Bool = false, base: Bool = false }
 
 pub fn Rewrites.add(edit self, more: Rewrites) {
   @opcode = @opcode or more.opcode
   @operand = @operand or more.operand
+  @base = @base or more.base
 }
 
 pub fn Value.as_number(self) -> Formula? {

@@ -12,8 +12,8 @@ fn Walker.reach_element(edit self, position: Value, site: Site, path: Path) -> B
 fn Walker.offset_in(self, id: ExprId, parts: [Value], path: Path) -> Offset? {
   if not path.seeks_locals { return none }
   program = @engine.program
-  locals = try @engine.locals
-  if locals.is_base(program, id) { return frame_base() }
+  known = try @engine.locals
+  if known.is_base(program, id) and not path.rewrites.base { return frame_base() }
 
   match (program.expr(id).form, parts) {
     (:arithmetic(operator, _, _, limits), [a, b]) => offset_from(operator, a, b, limits, path.cases)
@@ -42,4 +42,11 @@ fn with_offset(take outcomes: List<Outcome>, offset: Offset?) -> List<Outcome> {
   }
 
   outcomes
+}
+
+// A base that the instruction has set itself may be anywhere, even among the values under its own.
+fn Walker.note_new_base(self, edit path: Path, is_set: fn(Locals) -> Bool) {
+  if path.seeks_locals and @engine.locals is some(known) and is_set(known) {
+    path.rewrites.base = true
+  }
 }

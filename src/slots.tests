@@ -115,3 +115,43 @@ test "a row with a count on jump may use locals" {
   expect with_locals(row, `if v := *vm.local(n); v == nil { vm.pc = n } else { vm.push(v) }`)
     == "right"
 }
+
+const setters = `
+  type Entry interface{ enter() }
+  var (entry Entry; kept = &frame.base)
+  func (f *Frame) enter() { f.base -= 3 }
+  func sink(depth int) { if depth > 0 { sink(depth - 1) } else { frame = &Frame{} } }
+  func later() { defer frame.enter() }
+  `
+
+test "a base that the instruction may have set itself can't hide a dig" {
+  change = each(
+    `frame.base = len(vm.stack) - 3`,
+    `frame.base--`,
+    `frame = &Frame{base: len(vm.stack) - 3}`,
+    `*frame = Frame{len(vm.stack) - 3, 0, nil}`,
+    `frame = []*Frame{{base: -1}}[0]`,
+    `*kept = -1`,
+    `fmt.Sscan("-1", &frame.base)`,
+    `frame.enter()`,
+    `entry.enter()`,
+    `sink(n + 1)`,
+    `later()`,
+  )
+  expect with_locals("0 -> 0", "{change}; _ = vm.stack[frame.base]", setters)
+    == no_formula_at("vm.stack[frame.base]")
+  expect with_locals("0 -> 0", "for range 2 \{ _ = vm.stack[frame.base]; {change} }", setters)
+    == no_formula_at("vm.stack[frame.base]")
+  expect with_locals("0 -> 0", "base := frame.base; {change}; _ = vm.stack[base]", setters)
+    == "right"
+}
+
+test "a frame that was there before has its locals after a switch to it" {
+  change = each(`frame = frame.parent`, `*frame = calls[0].Frame`, `frame.mark++`, `block.base = 0`)
+  expect with_locals("0 -> 0", "{change}; _ = vm.stack[frame.base]", setters) == "right"
+}
+
+test "a function that the table vouches for leaves the base alone" {
+  expect with_locals("0 -> 0\nassume sink: 0 -> 0", `sink(n); _ = vm.stack[frame.base]`, setters)
+    == "right"
+}

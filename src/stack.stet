@@ -180,7 +180,7 @@ fn Walker.overwrite(edit self, name: Str, site: Site, take path: Path) -> List<O
     return []
   }
 
-  if role is some(:instruction) { path.rewrites = whole_instruction }
+  if role is some(:instruction) { path.rewrites.add(whole_instruction) }
   only(path, :unknown)
 }
 

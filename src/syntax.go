@@ -313,8 +313,13 @@ func (f *functionTranslator) expr(e ast.Expr) Int {
 	if name := f.ConstantName(e); name != "" {
 		f.program.Exprs[id].Constant = &name
 	}
-	if binary, ok := e.(*ast.BinaryExpr); ok {
-		f.withOperator(id, binary.Op)
+	switch e := e.(type) {
+	case *ast.BinaryExpr:
+		f.withOperator(id, e.Op)
+	case *ast.CompositeLit:
+		if name := strings.TrimPrefix(gopackage.TypeName(f.Type(e)), "*"); name != "" {
+			f.program.Exprs[id].TypeName = &name
+		}
 	}
 	return id
 }

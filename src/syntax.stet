@@ -232,7 +232,9 @@ pub data Expr {
   holder: Int?,
   constant: Text?,
   place: PlaceId?,
-  type_name: Text?,  // The owner of a field has this, if its struct goes by several names.
+
+  // A literal has this, and so does the owner of a field whose struct goes by several names.
+  type_name: Text?,
 
   // What an `other` does to its two parts, if their type is imported. In `f().x += 1` there's just
   // one part, and the target stands for the first.

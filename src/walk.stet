@@ -10,6 +10,7 @@ import ./formula { Case, Cases, Formula, base, constant, counter, number, operan
 import ./handlers { ClauseCode, Handler }
 import ./jumps
 import ./linear { Linear, Span, Whole, whole }
+import ./locals { Locals }
 import ./offset { Offset, frame_base }
 import ./opcode { Facts }
 import ./paths {
@@ -247,6 +248,7 @@ fn Walker.assign(
       paths = paths.filter_map(each => @store(target_expr, outcome.values[at], value, site, each))
       for edit each in paths {
         @note_store(target, outcome.values[at], value, site, edit each)
+        @note_new_base(edit each, known => known.may_be_base(engine.program, target))
       }
     }
 
