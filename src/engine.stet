@@ -278,19 +278,16 @@ pub fn Engine.functions_where(self, is_wanted: fn(FunctionId, Function) -> Bool)
 pub fn Engine.is_view(self, holder: Int) -> Bool { @views.has(holder) }
 
 fn Engine.find_views(self) -> Set<Int> {
-  holders = @program.holders
-  var targets = List.filled(holders.size, List<Int>()), own = List<Int>()
-  for id, holder in holders {
-    graph.add_edges(edit targets, holder.sources, id)
+  var own = List<Int>()
+  for id, holder in @program.holders {
     if @role_of(holder.field) is some(:stack | :height) { own.push(id) }
   }
 
-  origins = graph.reachable(holders.map(holder => holder.sources), own)
-  graph.reachable(targets, origins.keys()).difference(Set.of(own))
+  @program.sharing_with(own).difference(Set.of(own))
 }
 
 // The machine is the struct that has the stack.
-fn Engine.machine_type(self) -> Str { @promises.stack.text.cut('.').0 }
+pub fn Engine.machine_type(self) -> Str { @promises.stack.text.cut('.').0 }
 
 pub fn Engine.is_machine(self, type_name: Str) -> Bool {
   type_name.strip_prefix("*") == @machine_type()

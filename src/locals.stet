@@ -1,9 +1,12 @@
 // Matches the table's `locals` line with the Go source.
+import ./bytecode { Bytecode }
 import ./engine { Engine, may_name, require_field }
+import ./origins
 import ./syntax { ExprId, Function, PlaceId, Program, FunctionId }
 
 pub type Locals {
   base: Text,
+  pub readonly code: Bytecode,
   pointees: Set<PlaceId> = Set(),  // What a pointer to a base may lead to.
   setters: Set<Int> = Set(),       // The functions that may set a base, at any remove.
 }
@@ -13,7 +16,12 @@ pub fn find(engine: Engine) -> Locals? {
   name = try engine.promises.locals
   program = engine.program
   require_field(program, name)
-  var found = Locals { base: name.text }
+  bearers = [name.text.cut('.').0, engine.machine_type()]
+  var found = Locals {
+    base: name.text,
+    code: bytecode.find(engine, origins.find(program), bearers),
+  }
+
   all = List.filled_by(program.exprs.size, id => ExprId(id))
   if all.first_where(id => found.is_base(program, id)) is some(reading)
       and program.place_of(reading) is some(place) {

@@ -7,6 +7,9 @@ pub data Offset { is_from_base: Bool, least: Linear }
 
 pub fn frame_base() -> Offset { Offset { is_from_base: true, least: Linear.of(0, 0) } }
 
+// A number that's read from the code is taken not to be negative.
+pub fn any_slot() -> Offset { Offset { is_from_base: false, least: Linear.of(0, 0) } }
+
 // Returns none for a formula in the stack's height, which is no slot number.
 pub fn Offset.of(known: Formula, cases: Cases) -> Offset? {
   if not known.base.is_zero() { return none }

@@ -47,6 +47,7 @@ pub data Table {
   height: HeightField?,  // Without this field, the height is the length of `stack`.
   dispatch: GoName,
   operand: OperandSource?,
+  operands: Span?,  // The range in the `operand` line.
   errors: List<ErrorExit>,
   jumps: List<JumpSign>,
   locals: GoName?,  // The field that has the index of the running function's first local.
@@ -92,6 +93,7 @@ pub fn parse(text: Str) -> Table {
     height: draft.height,
     dispatch,
     operand: draft.operand.map(((source, _)) => source),
+    operands: draft.operand.map(((_, span)) => span),
     errors: draft.errors,
     jumps: draft.jumps,
     locals: draft.locals,

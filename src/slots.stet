@@ -13,14 +13,29 @@ fn Walker.offset_in(self, id: ExprId, parts: [Value], path: Path) -> Offset? {
   if not path.seeks_locals { return none }
   program = @engine.program
   known = try @engine.locals
-  if known.is_base(program, id) and not path.rewrites.base { return frame_base() }
+  if known.is_base(program, id) {
+    return if path.rewrites.base { none } else { frame_base() }
+  }
 
   match (program.expr(id).form, parts) {
+    (:index(_, _), [:stack(_), _]) => none
+    (:call(callee, _), _) if @engine.is_fetch(callee) => @any_operand()
+    (:field(_, name), _) if @engine.role_of(name) is some(:operand) => @any_operand()
+    (_, _) if known.code.is_reading(@engine, id) => any_slot()
+    // An instruction may have parts of its own, or a type that's imported.
+    (:field(_, _) | :index(_, _), [:offset(whole_value), ..]) if not whole_value.is_from_base =>
+      any_slot()
     (:arithmetic(operator, _, _, limits), [a, b]) => offset_from(operator, a, b, limits, path.cases)
     (:convert(_, _, true), [:offset(inner)]) => inner
     (:convert(_, limits, false), [:offset(inner)]) => inner.converted(limits, path.cases.operands)
     else => none
   }
+}
+
+// Stands for an operand other than the one in the instruction's row.
+fn Walker.any_operand(self) -> Offset? {
+  lowest = (try @engine.promises.operands).first
+  if lowest.sign() < 0 { none } else { any_slot() }
 }
 
 fn offset_from(operator: Operator, a: Value, b: Value, limits: Span, cases: Cases) -> Offset? {

@@ -85,6 +85,14 @@ pub fn Program.callers_of(self, functions: [Int]) -> Set<Int> {
   graph.reachable(callers, functions)
 }
 
+// Returns these holders, and all that may share memory with them.
+pub fn Program.sharing_with(self, holders: [Int]) -> Set<Int> {
+  var targets = List.filled(@holders.size, List<Int>())
+  for id, holder in @holders { graph.add_edges(edit targets, holder.sources, id) }
+  origins = graph.reachable(@holders.map(holder => holder.sources), holders)
+  graph.reachable(targets, origins.keys())
+}
+
 // Returns a statement and all those inside it.
 pub fn Program.statements_in(self, id: StatementId) -> List<StatementId> {
   var found = Set<StatementId>(), pending: List<StatementId> = [id]
