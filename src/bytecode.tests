@@ -10,6 +10,7 @@ const machine = `
   	data    []byte
   	program []Instr
   	other   []isa.Instr
+  	bytes   isa.Instructions
   	frame   *Frame
   	ip, op  int
   }
@@ -91,4 +92,76 @@ test "a registry's code is where its keys come from, or else any list of bytes" 
   handlers =
     "var handlers = [...]func(*VM)\{Op: func(vm *VM) \{ vm.stack[vm.frame.base + {slot}]++ }}"
   expect status("dispatch handlers", "{handlers}\nfunc (vm *VM) Run() \{ {run} }") == expected
+}
+
+// `a` and `b` are bytes of the code, and `word` is a wider number from it.
+fn worked_out(slot: Str) -> Text {
+  reads = "word, n := uint32(vm.next()), vm.next(); a, b := vm.data[vm.ip+1], vm.data[vm.ip+2]"
+  slot_status("{reads}; switch vm.data[vm.ip]", slot, "operand call VM.next 0..255")
+}
+
+test "a slot may be put together from several numbers in the code, or be part of one" {
+  slot = each(
+    "(int(a)<<8 | int(b))",
+    "int(uint16(a)<<8 + uint16(b))",
+    "int(a)*256 + int(b)",
+    "int(word >> 8 & 0xff)",
+    "int(uint8(word))",
+    "int(word) / 16 % 16",
+    "int(a + 1)",
+    "n + 1 - 1",
+    "vm.next() >> 4",
+    "vm.next() & 15",
+    "int(uint8(vm.next() * 9))",
+  )
+  expect worked_out(slot) == "right"
+}
+
+test "a number that's worked out from the code is no slot if it may be negative" {
+  slot = each(
+    "n - 1",
+    "int(a) - int(b)",
+    "-n",
+    "^n",
+    "int(int8(a))",
+    "int(int32(word)) >> 8",
+    "int(int16(a)<<8 | int16(b))",
+    "n << 56 >> 56",
+    "n * -1",
+    "int(a + 1) - 1",
+    "int(uint(n - 1))",
+    "(n | vm.ip)",
+  )
+  expect worked_out(slot) == "unchecked"
+}
+
+test "another package's function may read a slot from the code" {
+  (slot, expected) = each(
+    ("int(binary.BigEndian.Uint16(vm.data[vm.ip+1:]))", "right"),
+    ("isa.ReadSlot(vm.data, vm.ip+1)", "right"),
+    ("int(int16(binary.BigEndian.Uint16(vm.data[vm.ip+1:])))", "unchecked"),
+    ("isa.ReadSlot(vm.data, vm.ip+1) - 1", "unchecked"),
+    ("isa.Sum(vm.globals)", "unchecked"),
+    ("isa.Negate(n)", "unchecked"),
+  )
+  expect worked_out(slot) == expected
+}
+
+test "the code and its instructions may have imported types" {
+  head = each(
+    "ins := vm.other[vm.ip]; slot := ins.A; switch ins.Op",
+    "ins := vm.bytes; slot := isa.ReadUint8(ins[vm.ip+1:]); switch isa.Opcode(ins[vm.ip])",
+    "word := vm.bytes[vm.ip]; slot := word >> 8; switch word & 255",
+  )
+  expect slot_status(head, "int(slot)") == "right"
+}
+
+test "an error from a function that's given the code is still known to be one" {
+  run = `
+    func (vm *VM) Run() error { for { switch vm.data[vm.ip] { case Op:
+    	if err := isa.Check(vm.data); err != nil { vm.stack = append(vm.stack, 0); return err }
+    	vm.stack[vm.frame.base] = 0
+    } } }
+    `
+  expect status("dispatch VM.Run\nerror return error", run) == "right"
 }

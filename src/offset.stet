@@ -34,18 +34,35 @@ pub fn Offset.is_local(self, operands: Span) -> Bool {
   @is_from_base and not @may_be_negative(operands)
 }
 
-// Returns what's known of a sum once it has been made to fit its type. Like the height, a base is
-// taken not to wrap around, but to add nearly all that an unsigned type holds may be to subtract.
-pub fn Offset.fitted(self, limits: Span, operands: Span) -> Offset? {
-  most = if limits.first.is_zero() { limits.last.shr(1) } else { limits.last }
-  if @least.where_above(Linear { slope: whole(0), constant: most }, operands) is none {
-    self
-  } else {
-    none
-  }
+// Says whether it's a slot number, which is one that isn't negative.
+pub fn Offset.is_slot(self, operands: Span) -> Bool {
+  not @is_from_base and not @may_be_negative(operands)
 }
 
-// As with the height, a base is taken to fit in 32 bits, but in no fewer.
+fn holds_bits(limits: Span, bits: Size) -> Bool {
+  limits.last.add_int(1).compare(whole(1).shl(bits)) >= 0
+}
+
+// Returns what's known of a slot number that may have wrapped around to fit its type.
+pub fn wrapped_slot(limits: Span) -> Offset? {
+  if limits.first.is_zero() or holds_bits(limits, 63) { any_slot() } else { none }
+}
+
+// Returns what's known of a sum in a type with these limits. Like the height, a base is taken not
+// to wrap around, but to add nearly all that an unsigned type holds may be to subtract.
+pub fn Offset.fitted(self, limits: Span, operands: Span) -> Offset? {
+  most = if limits.first.is_zero() { limits.last.shr(1) } else { limits.last }
+  if @least.where_above(Linear { slope: whole(0), constant: most }, operands) is not none {
+    return none
+  }
+
+  if @is_from_base or holds_bits(limits, 31) { return self }
+  if @is_slot(operands) { wrapped_slot(limits) } else { none }
+}
+
+// This is for a conversion that may not keep every value. As with the height, a base is taken to
+// fit in 32 bits, but in no fewer.
 pub fn Offset.converted(self, limits: Span, operands: Span) -> Offset? {
-  if limits.last.compare(whole(i32.max_value())) < 0 { none } else { @fitted(limits, operands) }
+  if holds_bits(limits, if @is_from_base { 31 } else { 63 }) { return @fitted(limits, operands) }
+  if @is_slot(operands) { wrapped_slot(limits) } else { none }
 }

@@ -17,7 +17,8 @@ fn Walker.offset_in(self, id: ExprId, parts: [Value], path: Path) -> Offset? {
     return if path.rewrites.base { none } else { frame_base() }
   }
 
-  match (program.expr(id).form, parts) {
+  expr = program.expr(id)
+  match (expr.form, parts) {
     (:index(_, _), [:stack(_), _]) => none
     (:call(callee, _), _) if @engine.is_fetch(callee) => @any_operand()
     (:field(_, name), _) if @engine.role_of(name) is some(:operand) => @any_operand()
@@ -25,9 +26,17 @@ fn Walker.offset_in(self, id: ExprId, parts: [Value], path: Path) -> Offset? {
     // An instruction may have parts of its own, or a type that's imported.
     (:field(_, _) | :index(_, _), [:offset(whole_value), ..]) if not whole_value.is_from_base =>
       any_slot()
+    // This may be `binary.BigEndian.Uint16(code[ip:])`.
+    (:call(callee, arguments), _)
+      if program.function(callee).body is none
+        and arguments.any(argument => known.code.is_list(@engine, argument)) => any_slot()
+    (_, [a, b]) if expr.is_bit_or and are_slots(a, b, path.cases) => any_slot()
+    (:other(_, _), [a, b]) => offset_from(try expr.operator, a, b, int_limits(), path.cases)
+    (:other(_, _), [:offset(inner)]) => inner.converted(try expr.limits, path.cases.operands)
     (:arithmetic(operator, _, _, limits), [a, b]) => offset_from(operator, a, b, limits, path.cases)
     (:convert(_, _, true), [:offset(inner)]) => inner
-    (:convert(_, limits, false), [:offset(inner)]) => inner.converted(limits, path.cases.operands)
+    (:convert(_, limits, _), [inner]) =>
+      (try inner.as_offset(path.cases)).converted(limits, path.cases.operands)
     else => none
   }
 }
@@ -38,15 +47,33 @@ fn Walker.any_operand(self) -> Offset? {
   if lowest.sign() < 0 { none } else { any_slot() }
 }
 
+// An imported type is taken to be as wide as `int`.
+fn int_limits() -> Span {
+  Span { first: whole(Int.min_value()), last: whole(Int.max_value()) }
+}
+
+fn are_slots(a: Value, b: Value, cases: Cases) -> Bool {
+  [a, b].all(value => value.as_offset(cases) is some(offset) and offset.is_slot(cases.operands))
+}
+
 fn offset_from(operator: Operator, a: Value, b: Value, limits: Span, cases: Cases) -> Offset? {
   left = try a.as_offset(cases)
-  exact = try match operator {
-    :add => left.plus(try b.as_offset(cases))
-    :subtract => left.minus(try b.as_number(), cases)
-    else => none
+  match operator {
+    :add => (try left.plus(try b.as_offset(cases))).fitted(limits, cases.operands)
+    :subtract => (try left.minus(try b.as_number(), cases)).fitted(limits, cases.operands)
+    _ if not are_slots(a, b, cases) => none
+    :divide | :remainder | :shift_right | :bit_and => any_slot()
+    :multiply => wrapped_slot(limits)
+    :shift_left => {
+      // A longer shift may be there to spread the sign, as in `n << 56 >> 56`.
+      places = try b.as_number()?.as_constant()
+      if limits.first.is_zero() or places.compare(whole(32)) < 0 {
+        wrapped_slot(limits)
+      } else {
+        none
+      }
+    }
   }
-
-  if exact.is_from_base { exact.fitted(limits, cases.operands) } else { none }
 }
 
 // An offset only stands in for a value of which nothing else is known.

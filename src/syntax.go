@@ -316,6 +316,12 @@ func (f *functionTranslator) expr(e ast.Expr) Int {
 	switch e := e.(type) {
 	case *ast.BinaryExpr:
 		f.withOperator(id, e.Op)
+	case *ast.CallExpr:
+		if _, isOther := f.program.Exprs[id].Form.(FormOther); isOther && f.Types[e.Fun].IsType() {
+			if least, greatest := gopackage.IntegerLimits(f.Type(e.Fun)); least != nil {
+				f.program.Exprs[id].Limits = &Span{least, greatest}
+			}
+		}
 	case *ast.CompositeLit:
 		if name := strings.TrimPrefix(gopackage.TypeName(f.Type(e)), "*"); name != "" {
 			f.program.Exprs[id].TypeName = &name
@@ -325,6 +331,7 @@ func (f *functionTranslator) expr(e ast.Expr) Int {
 }
 
 func (f *functionTranslator) withOperator(id Int, op token.Token) Int {
+	f.program.Exprs[id].IsBitOr = op == token.OR
 	if _, isOther := f.program.Exprs[id].Form.(FormOther); isOther && operators[op] != "" {
 		operator := operators[op]
 		f.program.Exprs[id].Operator = &operator

@@ -247,6 +247,8 @@ pub data Expr {
   // What an `other` does to its two parts, if their type is imported. In `f().x += 1` there's just
   // one part, and the target stands for the first.
   operator: Operator?,
+  is_bit_or: Bool,  // An `other` may be `a | b`, in any type.
+  limits: Span?,    // Where an `other` converts a value of an imported type, those of the result.
 }
 
 // `limits` are those of the result's type.

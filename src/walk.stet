@@ -11,7 +11,7 @@ import ./handlers { ClauseCode, Handler }
 import ./jumps
 import ./linear { Linear, Span, Whole, whole }
 import ./locals { Locals }
-import ./offset { Offset, any_slot, frame_base }
+import ./offset { Offset, any_slot, frame_base, wrapped_slot }
 import ./opcode { Facts }
 import ./paths {
   Choice, Doubt, Outcome, Path, Rewrites, Running, Shortcut, Value, blur, merge, tests_counter,
