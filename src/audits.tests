@@ -46,7 +46,7 @@ pub fn findings(promise: Str, body: Str, helpers: Str = "") -> Text {
   }
 }
 
-const small_machine = """
+pub const small_machine = """
   package vm
 
   const (

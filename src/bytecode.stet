@@ -112,15 +112,25 @@ fn whole_lists(program: Program, sources: Origins, take pending: List<ExprId>) -
 pub fn Bytecode.is_list(self, engine: Engine, id: ExprId) -> Bool {
   program = engine.program
   whole_lists(program, @sources, [id]).any(whole => match program.expr(whole).holder {
+    _ if program.expr(whole).form is :field(_, name) and engine.role_of(name) is not none => false
     some(holder) if engine.is_view(holder) => false
     some(holder) if @holders.has(holder) => true
     else => program.place_of(whole) is some(place) and @lists.has(place)
   })
 }
 
-// Says whether an expression is an element of the code, or a field of an instruction.
+// Says whether an expression reads a number from the code, other than an operand that the table
+// says may be negative.
 pub fn Bytecode.is_reading(self, engine: Engine, id: ExprId) -> Bool {
   program = engine.program
-  if program.expr(id).form is :index(items, _) { return @is_list(engine, items) }
-  program.field_of(id) is some(name) and @instructions.has(struct_of(name))
+  are_operands_slots = engine.promises.operands is some(span) and span.first.sign() >= 0
+  match program.expr(id).form {
+    :index(items, _) => @is_list(engine, items)
+    :call(callee, _) if engine.is_fetch(callee) => are_operands_slots
+    // This may be `binary.BigEndian.Uint16(code[ip:])`.
+    :call(callee, arguments) => program.function(callee).body is none
+      and arguments.any(argument => @is_list(engine, argument))
+    :field(_, name) if engine.role_of(name) is some(:operand) => are_operands_slots
+    else => program.field_of(id) is some(name) and @instructions.has(struct_of(name))
+  }
 }

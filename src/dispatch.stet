@@ -180,11 +180,17 @@ fn is_excused(engine: Engine, handler: Body, exit: Exit) -> Bool {
   errors.is_excused(engine.promises.errors, result_type, last)
 }
 
-// Gives a handler its machine and its operand.
+// Gives a handler its machine, its operand, and what it inherits of the locals.
 fn Walker.enter(self, body: Body, take path: Path) -> Path {
   program = @engine.program
   machine = body.parameters.first_where(id => @engine.is_machine(program.variable(id).type_name))
   if machine is some(id) { path.store(program, id, :machine) }
+  if path.seeks_locals and @engine.locals is some(known) {
+    for id in @inherited {
+      if known.inherited.get(id) is some(held) { path.store(program, id, :offset(held)) }
+    }
+  }
+
   if @pin is some(pin) and pin.decoded_by is none { path.store(program, pin.variable, pin.value) }
 
   path

@@ -1,12 +1,15 @@
 // Matches the table's `locals` line with the Go source.
 import ./bytecode { Bytecode }
 import ./engine { Engine, may_name, require_field }
-import ./origins
-import ./syntax { ExprId, Function, PlaceId, Program, FunctionId }
+import ./offset { Offset, any_slot, frame_base }
+import ./origins { Origins }
+import ./syntax { ExprId, Function, FunctionId, PlaceId, Program, VariableId }
 
 pub type Locals {
   base: Text,
   pub readonly code: Bytecode,
+  // The variables from before an instruction that only ever hold a base, or else a slot.
+  pub readonly inherited: Map<VariableId, Offset> = Map(),
   pointees: Set<PlaceId> = Set(),  // What a pointer to a base may lead to.
   setters: Set<Int> = Set(),       // The functions that may set a base, at any remove.
 }
@@ -17,10 +20,9 @@ pub fn find(engine: Engine) -> Locals? {
   program = engine.program
   require_field(program, name)
   bearers = [name.text.cut('.').0, engine.machine_type()]
-  var found = Locals {
-    base: name.text,
-    code: bytecode.find(engine, origins.find(program), bearers),
-  }
+  sources = origins.find(program)
+  var found = Locals { base: name.text, code: bytecode.find(engine, sources, bearers) }
+  found.inherited = found.find_inherited(engine, sources)
 
   all = List.filled_by(program.exprs.size, id => ExprId(id))
   if all.first_where(id => found.is_base(program, id)) is some(reading)
@@ -30,6 +32,26 @@ pub fn find(engine: Engine) -> Locals? {
 
   found.setters =
     engine.leading_to(engine.functions_where((_, function) => found.is_setter(program, function)))
+  found
+}
+
+fn Locals.find_inherited(self, engine: Engine, sources: Origins) -> Map<VariableId, Offset> {
+  program = engine.program
+  var candidates = Set<VariableId>(), found = Map<VariableId, Offset>()
+  for handler in engine.handlers {
+    :clause(clause) = handler.code else continue
+    candidates.extend(engine.body(clause.round.function).parameters)
+    candidates.extend(clause.round.dispatcher.carried)
+  }
+
+  for variable in candidates {
+    if sources.only_gives(program, variable, id => @is_base(program, id)) {
+      found[variable] = frame_base()
+    } else if sources.only_gives(program, variable, id => @code.is_reading(engine, id)) {
+      found[variable] = any_slot()
+    }
+  }
+
   found
 }
 

@@ -17,19 +17,13 @@ fn Walker.offset_in(self, id: ExprId, parts: [Value], path: Path) -> Offset? {
     return if path.rewrites.base { none } else { frame_base() }
   }
 
+  if known.code.is_reading(@engine, id) { return any_slot() }
+
   expr = program.expr(id)
   match (expr.form, parts) {
-    (:index(_, _), [:stack(_), _]) => none
-    (:call(callee, _), _) if @engine.is_fetch(callee) => @any_operand()
-    (:field(_, name), _) if @engine.role_of(name) is some(:operand) => @any_operand()
-    (_, _) if known.code.is_reading(@engine, id) => any_slot()
     // An instruction may have parts of its own, or a type that's imported.
-    (:field(_, _) | :index(_, _), [:offset(whole_value), ..]) if not whole_value.is_from_base =>
-      any_slot()
-    // This may be `binary.BigEndian.Uint16(code[ip:])`.
-    (:call(callee, arguments), _)
-      if program.function(callee).body is none
-        and arguments.any(argument => known.code.is_list(@engine, argument)) => any_slot()
+    (:field(_, name), [:offset(_)]) if @engine.role_of(name) is none => any_slot()
+    (:index(_, _), [:offset(_), _]) => any_slot()
     (_, [a, b]) if expr.is_bit_or and are_slots(a, b, path.cases) => any_slot()
     (:other(_, _), [a, b]) => offset_from(try expr.operator, a, b, int_limits(), path.cases)
     (:other(_, _), [:offset(inner)]) => inner.converted(try expr.limits, path.cases.operands)
@@ -39,12 +33,6 @@ fn Walker.offset_in(self, id: ExprId, parts: [Value], path: Path) -> Offset? {
       (try inner.as_offset(path.cases)).converted(limits, path.cases.operands)
     else => none
   }
-}
-
-// Stands for an operand other than the one in the instruction's row.
-fn Walker.any_operand(self) -> Offset? {
-  lowest = (try @engine.promises.operands).first
-  if lowest.sign() < 0 { none } else { any_slot() }
 }
 
 // An imported type is taken to be as wide as `int`.
