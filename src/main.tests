@@ -127,8 +127,11 @@ const jumping_machine = """
 
 // `head` goes between the package's name and the machine, and `code` after the machine.
 fn run_jumping(rows: Str, head: Str, code: Str) -> CommandResult {
+  run_on(rows, "package vm\n\n{head}\n\n{jumping_machine}\n{code}\n")
+}
+
+fn run_on(rows: Str, go: Str) -> CommandResult {
   var outcome = CommandResult {}
-  go = "package vm\n\n{head}\n\n{jumping_machine}\n{code}\n"
   files: List<(Str, [u8])> = [("ops.table", rows.bytes), ("vm.go", go.bytes)]
   scenarios.run(
     main,
@@ -443,4 +446,198 @@ test "a `locals` line that names no field, or is the second, is refused" with sc
   )
   expect run_with("{settings}{lines}\nOpNop: 0 -> 0")
     == CommandResult { exit_code: 2, stderr: "stackaudit: ops:{message}\n" }
+}
+
+const framed_machine = """
+  type Frame struct\{ ip, base, mark int }
+
+  type VM struct \{
+  \tstack []int
+  \tsp    int
+  \tcode  []byte
+  \tframe *Frame
+  }
+
+  func (vm *VM) push(v int) \{ vm.stack[vm.sp] = v; vm.sp++ }
+  func (vm *VM) pop() int   \{ vm.sp--; return vm.stack[vm.sp] }
+  func (vm *VM) next() int  \{ vm.frame.ip++; return int(vm.code[vm.frame.ip-1]) }
+  """
+
+// `rows` come after the lines that every such table has. The opcodes are those that they name.
+fn run_framed(rows: Str, code: Str) -> CommandResult {
+  layout = "stack VM.stack\nheight VM.sp\ndispatch VM.Run\noperand call VM.next 0..255"
+  names = rows.lines().filter(row => row.starts_with("Op")).map(row => copy row.cut(':').0)
+  head = "const (\n\t{names[0]} = iota\n\t{names[1..].join("\n\t")}\n)"
+  run_on("{layout}\n{rows}\n", "package vm\n\n{head}\n\n{framed_machine}\n\n{code}\n")
+}
+
+const get_and_set = """
+  func (vm *VM) Run() \{
+  \tfor vm.frame.ip < len(vm.code) \{
+  \t\tswitch vm.code[vm.frame.ip] \{
+  \t\tcase OpGetLocal:
+  \t\t\tvm.push(vm.stack[vm.frame.base+vm.next()])
+  \t\tcase OpSetLocal:
+  \t\t\tslot := vm.next()
+  \t\t\tv := vm.pop()
+  \t\t\tvm.stack[vm.frame.base+slot] = v
+  \t\tcase OpThis:
+  \t\t\tvm.push(vm.stack[vm.frame.base])
+  \t\t}
+  \t\tvm.frame.ip++
+  \t}
+  }
+  """
+
+test "handlers that get and set locals are right" with scenarios {
+  rows = """
+    locals Frame.base
+
+    OpGetLocal: 0 -> 1
+    OpSetLocal: 1 -> 0
+    OpThis: 0 -> 1
+    """
+  expect run_framed(rows, get_and_set) == CommandResult { stdout: "3 instructions: 3 right\n" }
+}
+
+test "without a `locals` line they're unchecked" with scenarios {
+  rows = """
+
+    OpGetLocal: 0 -> 1
+    OpSetLocal: 1 -> 0
+    OpThis: 0 -> 1
+    """
+  expect run_framed(rows, get_and_set) == CommandResult {
+    exit_code: 3,
+    stdout: """
+      vm.go:26: OpGetLocal: unchecked: `vm.stack[vm.frame.base+vm.next()]` goes to a depth that has no formula
+      vm.go:30: OpSetLocal: unchecked: `vm.stack[vm.frame.base+slot]` goes to a depth that has no formula
+      vm.go:32: OpThis: unchecked: `vm.stack[vm.frame.base]` goes to a depth that has no formula
+      3 instructions: 3 unchecked
+
+      """,
+  }
+}
+
+test "locals may be reached through helpers and variables, beside a jump" with scenarios {
+  rows = """
+    locals Frame.base
+    jump field Frame.ip
+
+    OpAddLocals: 0 -> 1
+    OpIncLocal: 0 -> 0
+    OpNextLocal: 0 -> 1, 0 on jump
+    """
+  code = """
+    func (vm *VM) local(slot int) int \{ return vm.stack[vm.frame.base+slot] }
+
+    func (vm *VM) Run() \{
+    \tfor vm.frame.ip < len(vm.code) \{
+    \t\tswitch vm.code[vm.frame.ip] \{
+    \t\tcase OpAddLocals:
+    \t\t\ta := vm.next()
+    \t\t\tb := vm.next()
+    \t\t\tvm.push(vm.local(a) + vm.local(b))
+    \t\tcase OpIncLocal:
+    \t\t\tf := vm.frame
+    \t\t\ti := int(vm.code[f.ip+1]) + f.base
+    \t\t\tvm.stack[i]++
+    \t\tcase OpNextLocal:
+    \t\t\tbase := vm.frame.base
+    \t\t\tif vm.stack[base+1] == 0 \{
+    \t\t\t\tvm.frame.ip = vm.next()
+    \t\t\t} else \{
+    \t\t\t\tvm.push(vm.stack[base+1])
+    \t\t\t}
+    \t\t}
+    \t\tvm.frame.ip++
+    \t}
+    }
+    """
+  expect run_framed(rows, code) == CommandResult { stdout: "3 instructions: 3 right\n" }
+}
+
+test "a handler that uses a local still has to push and pop what it promises" with scenarios {
+  rows = """
+    locals Frame.base
+
+    OpGetLocal: 0 -> 1
+    OpSetLocal: 1 -> 0
+    """
+  code = """
+    func (vm *VM) Run() \{
+    \tfor vm.frame.ip < len(vm.code) \{
+    \t\tswitch vm.code[vm.frame.ip] \{
+    \t\tcase OpGetLocal:
+    \t\t\tv := vm.stack[vm.frame.base+vm.next()]
+    \t\t\tif v != 0 \{
+    \t\t\t\tvm.push(v)
+    \t\t\t}
+    \t\tcase OpSetLocal:
+    \t\t\tslot := vm.next()
+    \t\t\tvm.stack[vm.frame.base+slot] = vm.stack[vm.sp-1]
+    \t\t}
+    \t\tvm.frame.ip++
+    \t}
+    }
+    """
+  expect run_framed(rows, code) == CommandResult {
+    exit_code: 1,
+    stdout: """
+      vm.go:24: OpGetLocal: wrong height: changes it by 0, but `0 -> 1` promises 1
+        vm.go:26: `v != 0` is false
+      vm.go:29: OpSetLocal: wrong height: changes it by 0, but `1 -> 0` promises -1
+      2 instructions: 2 wrong
+
+      """,
+  }
+}
+
+test "a return, an index below the base and one from another field stay unchecked" with scenarios {
+  rows = """
+    locals Frame.base
+
+    OpLeave: 0 -> 0
+    OpCallee: 0 -> 1
+    OpMarked: 0 -> 1
+    """
+  code = """
+    func (vm *VM) Run() \{
+    \tfor vm.frame.ip < len(vm.code) \{
+    \t\tswitch vm.code[vm.frame.ip] \{
+    \t\tcase OpLeave:
+    \t\t\tvm.sp = vm.frame.base
+    \t\tcase OpCallee:
+    \t\t\tvm.push(vm.stack[vm.frame.base-1])
+    \t\tcase OpMarked:
+    \t\t\tvm.push(vm.stack[vm.frame.mark+1])
+    \t\t}
+    \t\tvm.frame.ip++
+    \t}
+    }
+    """
+  expect run_framed(rows, code) == CommandResult {
+    exit_code: 3,
+    stdout: """
+      vm.go:26: OpLeave: unchecked: `vm.sp = vm.frame.base` goes to a depth that has no formula
+      vm.go:28: OpCallee: unchecked: `vm.stack[vm.frame.base-1]` goes to a depth that has no formula
+      vm.go:30: OpMarked: unchecked: `vm.stack[vm.frame.mark+1]` goes to a depth that has no formula
+      3 instructions: 3 unchecked
+
+      """,
+  }
+}
+
+test "a `locals` line has to name a field of the source" with scenarios {
+  rows = """
+    locals Frame.bottom
+
+    OpGetLocal: 0 -> 1
+    OpSetLocal: 1 -> 0
+    OpThis: 0 -> 1
+    """
+  expect run_framed(rows, get_and_set) == CommandResult {
+    exit_code: 2,
+    stderr: "stackaudit: ops.table:5: the Go files have no field named Frame.bottom\n",
+  }
 }
