@@ -32,3 +32,9 @@ for statement, item in [("_ = []int{ITEMS}", "#,"), ("_ = map[int]int{ITEMS}", "
     items = "".join(item.replace("#", str(i)) for i in range(100_000))
     code, lines = audit([statement.replace("ITEMS", items)], ["0 -> 0"], seconds=20)
     assert code == 0, (statement, lines)
+
+# One of 5,000 that use locals may go below the base.
+bodies = ["vm.stack[vm.pc+n] = vm.stack[vm.pc]\nvm.push(vm.stack[vm.pc+1])"] * 5000
+bodies[1234] += "\nif n > 0 { vm.stack[vm.pc+n-1]++ } else { vm.stack[vm.pc-1]++ }"
+code, lines = audit(bodies, ["0 -> 1"] * 5000, settings="locals VM.pc\n", seconds=60)
+assert code == 3 and lines[1:] == ["  when n is 0", "5,000 instructions: 4,999 right, 1 unchecked"], lines
