@@ -93,14 +93,16 @@ fn lists_of_bytes(program: Program) -> List<ExprId> {
 
 // Returns the lists that these may be slices of, or be returned from.
 fn whole_lists(program: Program, sources: Origins, take pending: List<ExprId>) -> List<ExprId> {
-  var found = List<ExprId>(), called = Set<FunctionId>()
+  var found = List<ExprId>(), seen = Set<ExprId>()
   while pending.pop() is some(id) {
+    if seen.has(id) { continue }
+    seen.add(id)
     match program.expr(id).form {
       :slice(inner, _, _, _) | :field(inner, ".*") => pending.push(inner)
-      :call(callee, _) => if not called.has(callee) {
-        called.add(callee)
-        pending.append(sources.results_of(program, callee))
-      }
+      :call(callee, _) => pending.append(sources.results_of(program, callee))
+      // A `range` keeps its list in a variable that has no name, and so no holder.
+      :variable(variable) if program.variable(variable).name.is_empty() =>
+        pending.append(sources.of(program.variable(variable).place))
       else => found.push(id)
     }
   }

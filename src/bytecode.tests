@@ -17,6 +17,7 @@ const machine = `
   var decode [256]int
   func (f *Frame) code() []byte { return f.fn.code }
   func (vm *VM) next() int { vm.ip++; return int(vm.frame.code()[vm.ip-1]) }
+  func twice(n int) int { return 2 * n }
   func at(list []byte, i int) int { return int(list[i]) }
   `
 
@@ -139,6 +140,7 @@ test "another package's function may read a slot from the code" {
   (slot, expected) = each(
     ("int(binary.BigEndian.Uint16(vm.data[vm.ip+1:]))", "right"),
     ("isa.ReadSlot(vm.data, vm.ip+1)", "right"),
+    ("twice(isa.ReadSlot(vm.data, vm.ip+1))", "right"),
     ("int(int16(binary.BigEndian.Uint16(vm.data[vm.ip+1:])))", "unchecked"),
     ("isa.ReadSlot(vm.data, vm.ip+1) - 1", "unchecked"),
     ("isa.Sum(vm.globals)", "unchecked"),
@@ -164,4 +166,11 @@ test "an error from a function that's given the code is still known to be one" {
     } } }
     `
   expect status("dispatch VM.Run\nerror return error", run) == "right"
+}
+
+test "a loop may go over slots that are listed in the code" {
+  (list, expected) = each(("vm.words[vm.ip+1:][:3]", "right"), ("vm.globals", "unchecked"))
+  body = "for _, slot := range {list} \{ vm.stack[vm.frame.base+slot] = 0 }"
+  run = "func (vm *VM) Run() \{ for \{ switch vm.words[vm.ip] \{ case Op: {body} } } }"
+  expect status("dispatch VM.Run", run) == expected
 }

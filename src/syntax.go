@@ -613,7 +613,12 @@ func (f *functionTranslator) arguments(e *ast.CallExpr) []Int {
 	// In f(g()), all of g's results are arguments. They're left unknown.
 	if len(e.Args) == 1 && f.isCall(ast.Unparen(e.Args[0])) {
 		if _, isTuple := f.Type(e.Args[0]).(*types.Tuple); isTuple || f.Type(e.Args[0]) == types.Typ[types.Invalid] {
-			return []Int{f.other(e, arguments...)}
+			id := f.other(e, arguments...)
+			if !isTuple { // If it's a single number, it's passed on as it is.
+				least, greatest := gopackage.IntegerLimits(types.Typ[types.Int])
+				f.program.Exprs[id].Limits = &Span{least, greatest}
+			}
+			return []Int{id}
 		}
 	}
 

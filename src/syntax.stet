@@ -248,7 +248,7 @@ pub data Expr {
   // one part, and the target stands for the first.
   operator: Operator?,
   is_bit_or: Bool,  // An `other` may be `a | b`, in any type.
-  limits: Span?,    // Where an `other` converts a value of an imported type, those of the result.
+  limits: Span?,    // Those of its result, if an `other` converts or passes on an imported value.
 }
 
 // `limits` are those of the result's type.
