@@ -4,6 +4,27 @@ part of walk
 
 // Notes that the path uses one element of the stack. Returns false if it has to stop.
 fn Walker.reach_element(edit self, position: Value, site: Site, path: Path) -> Bool {
+  // A local takes nothing from the stack, and isn't reported.
+  claim if position is :offset(offset) and offset.is_local(path.cases.operands) {
+    result and @record == old @record
+  }
+
+  // Any other element that isn't measured from the height stops the path, with a gap.
+  claim result or @record.gaps.size == (old @record.gaps).size + 1
+  claim if result {
+    (position is :offset(offset) and offset.is_local(path.cases.operands))
+      or (position is :number(known) and known.base.value() == 1)
+  }
+
+  // One that is measured from the height is never let off as a local.
+  claim if result and position is :number(known) {
+    every case: Case {
+      if is_too_deep(known, path.cases, case) {
+        @record.digs.last() is some(dig) and dig.operands.holds(case.operand)
+      }
+    }
+  }
+
   if position is :offset(offset) and offset.is_local(path.cases.operands) { return true }
   @reach(position.as_number(), site, path)
 }
