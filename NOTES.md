@@ -1,7 +1,7 @@
 # Notes
 ## Open questions about the spec
 1. What is "the code" that a slot number is read from? The table doesn't say, so it's taken to be the lists that opcodes or the operand are fetched from, and the instructions in them. A number from any other list is no slot.
-2. Is an element at the base still a local after the instruction has set a base itself, as in `frame.base = vm.sp - 3`? It's taken to be unchecked, since that could hide a dig.
+2. Is an element at the base still a local after the instruction has set a base itself, as in `frame.base = vm.sp - 3`? It's taken to be unchecked, since that could hide a dig (rule 2).
 
 ## Rules that must always hold
 1. A handler is never passed if some path through it, for some operand, ends at another height than the table promises.

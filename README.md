@@ -52,6 +52,7 @@ It begins with the engine's layout, and then has a line for each instruction. `#
 | `jump field Frame.ip` | This field, in any value of its type, is a program counter. See [Jumps](#jumps). |
 | `jump variable pc` | So is the variable of this name at the switch, or a handler's parameter. |
 | `jump call VM.branch` | Each call of this function is a jump. Its use of the stack counts like any other's. |
+| `locals Frame.base` | This field, in any value of its type, has the index of the running function's first local. See [Locals](#locals). |
 | `assume VM.call(argc): argc + 1 -> 1` | Trust that this function has this effect, in terms of its parameter `argc`, and don't read it. |
 
 Helpers such as `push` and `pop` need no declaration, since they're summarized from their code. Use `assume` for one that's reported as unchecked, such as a call back into the interpreter, or the methods of a stack that has a type of its own.
@@ -87,6 +88,25 @@ The rules have these limits:
 - Putting back an earlier copy of a counter is a jump, and so is storing a copy that a loop has changed. So is `a.ip = b.ip + 1`, unless some code sets `a` to `b` or `b` to `a`, when it's unchecked.
 - A flag that a case sets isn't the opcode, so `if taken { pc = to }` after the switch is no jump. Write `jump variable taken` for such an engine. Nor is a store a jump if it's on the only side of a test that leads on to the switch.
 
+## Locals
+With a `locals` line, an element of the stack at the base, alone or plus a slot number, is a local, as in `vm.stack[frame.base+slot]`. Reading or writing one takes nothing from the stack, leaves nothing on it and isn't reported. The rest of the handler is audited as ever, so `OpGetLocal: 0 -> 1` still has to push once. A second `locals` line is refused, and so is one that names a field that the source doesn't have.
+
+- A slot number is a constant, the operand, a counted loop's counter or a number that's read from the code. It may be worked out from those, as in `n - 1`, `hi<<8 | lo` or `word >> 8`, so long as the index can't fall below the base.
+- The code is the lists that opcodes or the `operand call` are fetched from, and whatever may share memory with them. If the package shows no such fetch, it's every list of bytes. An instruction's fields are code too, and so is what another package returns when it's given the code, as `binary.BigEndian.Uint16(code[ip:])` is.
+- The base, the slot and their sum may come through variables and helpers. A variable from before the dispatch loop, or a parameter of the dispatch function, counts if the package only ever gives it a base, or only numbers straight from the code, apart from starting it at 0.
+
+These stay **unchecked**, as going to a depth that has no formula:
+- setting the height from the base, as a return does, and a slice from the base
+- an index that may be below the base, such as `base-1`, `base+n-1` where `n` may be 0, or `base+int(int8(b))`
+- an index from any other field, or a slot from another field, another list, the stack or its height
+- a base that's read after the instruction may have set one, by a store to that field or by a frame's literal. Switching to a frame that was already there is fine
+
+The rules have these limits:
+- The audit doesn't know how many locals there are. It trusts that each slot is one of them, and that a number which is read from the code isn't negative, unless it's an operand whose range says that it may be.
+- Only a test of the operand narrows a slot. So `if b > 0 { … base+b-1 … }` is unchecked for any other number in the code.
+- An imported constant is no slot, and nor is a number that has been through a field, another package's arithmetic or a loop that changes it without a count. A loop's own index, as in `for i := base; i < end; i++`, is unchecked too.
+- A registry's handler has to find the base in its field. Of its integer parameters, only the operand is a slot.
+
 ## Before the switch
 An exit before the switch that depends on the opcode, such as `if op <= OpPop { continue }`, belongs to each instruction that can take it, and is compared with that instruction's row. If the audit can't tell whether an instruction takes it, as under `if vm.skip[op]`, and the exit would disagree with the row, that instruction is unchecked.
 
@@ -113,7 +133,7 @@ Anything else that may affect the stack is **unchecked**:
 - a handler that may recover from a panic, or a helper that may and that uses the stack
 - a panic that a helper may or may not recover, if that exit would disagree with the table
 - a registry whose entries may be replaced, as by `handlers[op] = f`. If that code only fills in the unused entries, vouch for its function, as in `assume fillGaps: 0 -> 0`
-- an index that isn't measured from the top
+- an index that isn't measured from the top, unless it's a [local](#locals)
 - a slice of the stack, or a pointer to it or its height, that's kept in a field, a global, a list or an interface, or that was made before the instruction began
 - a store of a whole struct that may be the machine
 - a way around the dispatch switch that changes the height, and doesn't depend on the opcode
@@ -124,14 +144,14 @@ Statements, expressions and calls can be nested 1,000 deep, within the limits on
 A condition on the operand is solved exactly. So is a comparison of the instruction's own opcode with a constant, anywhere in the round, once the opcode has been fetched and while nothing may change it. Any other is taken both ways, so a report may name a path that the engine's data never takes. That includes a test of a flag that a loop has changed.
 
 It takes these on trust:
-- The table's `assume`, `operand`, `error` and `jump` lines are true, and the stack holds at least what an instruction takes.
-- `int` has 64 bits, and arithmetic on the height never wraps around.
+- The table's `assume`, `operand`, `error`, `jump` and `locals` lines are true, and the stack holds at least what an instruction takes.
+- `int` has 64 bits, and arithmetic on the height, a frame's base or a slot of 32 bits or more never wraps around.
 - The registry is changed only by the package's own code, and each store to it is run.
 - A call through an interface or a function value runs one of the package's own functions, if any fits.
 - Another package only uses the stack during a call that's given a way to it, as above. The audit doesn't look for one in a variable of an imported type, or in an interface that was stored in a list or a struct.
 - No other goroutine uses the stack during an instruction.
 - Another package doesn't keep a slice of the stack or a way to a program counter for later, and `unsafe` doesn't move a pointer along it.
-- Another package doesn't change the instruction that's being run, and its methods don't set the variable that they're called on to nil.
+- Another package doesn't change the instruction that's being run or the base of a frame that it's given, and its methods don't set the variable that they're called on to nil.
 - Lists in two different fields or globals don't share memory with each other, where one holds opcodes.
 - Opcodes whose numbers aren't known, such as imported ones, differ if their names do. An imported method doesn't change the variable that a switch tests.
 - Only a call of `panic` panics, and another package's function returns unless the table declares it an error.
@@ -149,19 +169,21 @@ Proved, for every input:
 These steps of following a path are proved too, for the values that they're given:
 - Formulas add, subtract and scale exactly, with no limit on their size, and their bounds hold in every round of their loops.
 - A comparison of two formulas never rules out the branch that a run would take. If they're constants, as opcodes are, or formulas in the operand alone, it takes no other branch.
-- A use of the stack below what's promised, or a pop to there, is recorded as a dig for each operand that it can happen with. A position that isn't measured from the height is recorded as a gap.
+- A use of the stack below what's promised, or a pop to there, is recorded as a dig for each operand that it can happen with. A position that isn't measured from the height is recorded as a gap, unless it's an element that's taken for a local, which records nothing.
+- An index is taken for a local just when it's marked as counting from a base, and its lower bound isn't below that base for any of the path's operands. Adding two such bounds, or subtracting a formula from one, gives a true bound. A formula in the height has none, and nor has the sum of two bases.
 - A return is excused just when its last result is known to be false and the table has `error return false`, or it's known not to be nil and the table names its type. Every other exit that was recorded from the dispatch on is kept, to be compared with the table. An earlier one is kept just when its path is marked as depending on the opcode, and is otherwise recorded as a gap if it has changed the height.
 - Adding a jump to a path makes it one that jumps, if the code is marked as surely the instruction's, and adding anything else never does that or undoes it. A path stays one that doesn't jump just while all that's added is a step, or is marked as nobody's.
 - A function that names the stack's field or the height's, or calls one that does at any remove, counts as using the stack, unless the table describes it or a function on the way. Skipping a call of one records a gap, and skipping any other call that's marked as able to panic records that exit.
 
-Only tested: reading the table and the Go source; finding the handlers, the uses of the stack and what each call may run; which values are the opcode, and which exits depend on it; which switches are audited; which panics are recovered; which code jumps or steps, and whose it is; following statements, merging paths, summarizing helpers and counting loops; Go's other arithmetic; `error call` and `error goto`; and writing the report. Beside the examples in src/, these scripts test them:
+Only tested: reading the table and the Go source; finding the handlers, the uses of the stack and what each call may run; which values are the opcode, and which exits depend on it; which switches are audited; which panics are recovered; which code jumps or steps, and whose it is; which values are a base or a slot, and their bounds after a conversion, wrapping or any other arithmetic; following statements, merging paths, summarizing helpers and counting loops; Go's other arithmetic; `error call` and `error goto`; and writing the report. Beside the examples in src/, these scripts test them:
 
 | Script | What it checks |
 |-|-|
 | test/against_go.py | Go runs 2,200 random handlers down their paths, in ten engines that between them have every kind of height, dispatch, operand and error. The audit has to miss nothing, and report nothing false. |
 | test/around_switch.py | Go runs 400 random engines, each with two interpreter loops that test the opcode and take shortcuts. No faulty instruction may pass, and each verdict has to be exact unless a condition can't be decided. |
 | test/jumps.py | Go runs 1,500 random handlers that step and jump, in loops, helpers and shortcuts, with each kind of counter. The audit has to miss no wrong height for either way, and report none that's false unless it hangs on a flag. |
+| test/locals.py | Go runs 2,000 random handlers that index from the base. None may pass that reads below it, or at a place that depends on the height or on other fields, and each that only uses plain slots has to pass. |
 | test/ways_in.py | Go runs handlers that get at the machine or its stack in about 160 ways, alone and one inside another. None that's faulty may pass, and none that's sound may be called wrong. |
-| test/large.py | It audits 5,000 instructions, with jumps and without, which takes about two seconds each. |
+| test/large.py | It audits 5,000 instructions, plain, with jumps and with locals, which takes about two seconds each. |
 | test/deep.py | Code that's nested in any of 15 ways, up to 40,000 deep, gets its answer within ten seconds, and a fault in it isn't passed. |
 | test/many_paths.py | A statement with a billion paths gets a report in good time, and a fault after it isn't passed. |
