@@ -104,7 +104,7 @@ These stay **unchecked**, as going to a depth that has no formula:
 The rules have these limits:
 - The audit doesn't know how many locals there are. It trusts that each slot is one of them, and that a number which is read from the code isn't negative, unless it's an operand whose range says that it may be.
 - Only a test of the operand narrows a slot. So `if b > 0 { … base+b-1 … }` is unchecked for any other number in the code.
-- An imported constant is no slot, and nor is a number that has been through a field, another package's arithmetic or a loop that changes it without a count. A loop's own index, as in `for i := base; i < end; i++`, is unchecked too.
+- An imported constant is no slot, and nor is a number that has been through a field or another package's arithmetic. A variable that a loop moves on from the base, as in `for i := base; i < end; i++`, is unchecked too.
 - A registry's handler has to find the base in its field. Of its integer parameters, only the operand is a slot.
 
 ## Before the switch
