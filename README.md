@@ -157,25 +157,37 @@ It takes these on trust:
 - Only a call of `panic` panics, and another package's function returns unless the table declares it an error.
 
 ## What's proved, and what's tested
-The audit follows each path through a handler, and records how it ends, whether it has jumped, each *dig* below what the instruction takes, and each *gap* where it can't go on. That this record is true to the Go code is only tested. From the record to the exit code, it's proved.
+The audit works in two stages. First it follows each path through a handler, and makes a *record*: how the path ends, whether it has jumped, each *dig* below what the instruction takes, and each *gap* where the audit can't go on. Then it compares that record with the table. **That the record is true to the Go code is only tested**, so a pass isn't a proof that a handler is right.
 
-Proved, for every input:
+Proved of the comparison, for every record:
 - Every instruction in the table gets a verdict, which says whether a handler was found for it. Each handler that was found for it is followed.
-- Every wrong height, dig and gap in the record is in the verdict, for each operand that it can happen with, in any round of a loop. A wrong height or a dig is only called unchecked if its path is marked as one that may not exist: it tests a loop's counter, compares opcodes whose numbers aren't known, takes a shortcut that couldn't be decided, or ends in a panic that may be recovered. If there are no digs or gaps, and each path ends at the promised height by a formula with no loop's counter in it, there are no findings, apart from the two about jumps that follow.
-- A path's height is compared with the count for the way that the record says it went. If the record can't say, the path is unchecked for each operand where the two counts differ. So no handler is passed with the wrong height for a way that it may have gone.
-- If nothing else is found in its handlers, a row with a count on jump is passed just when some path in the record may jump. That takes a first handler to report it at, and picking that one is only tested.
-- The exit code of an audit is 0 just when every instruction has a handler with no findings, and every handler that was found is in the table. It's 1 just when a verdict has a wrong height, a dig or a jump that's never made, or a handler is missing or not in the table. Otherwise it's 3.
+- Every wrong height, dig and gap in the record is in the verdict, for each operand that it can happen with, in any round of a loop.
+- A wrong height or a dig is only called unchecked if the record doubts that its path exists. It has that doubt after a test of a loop's counter, a comparison of opcodes whose numbers aren't known, a shortcut that couldn't be decided, or a panic that may be recovered.
+- A path's height is compared with the count for the way that it went, jumping or not. If the record can't say which, the path is unchecked for each operand where the two counts differ.
+- If there are no digs or gaps, and each path ends at the promised height by a formula with no loop's counter in it, nothing is reported but "never jumps" or "may or may not jump".
+- The exit code of an audit is 0 just when every instruction has a handler with no findings, and every handler that was found is in the table. It's 1 just when a verdict has a wrong height, a dig or "never jumps", or a handler is missing or not in the table. Otherwise it's 3.
 
-These steps of following a path are proved too, for the values that they're given:
-- Formulas add, subtract and scale exactly, with no limit on their size, and their bounds hold in every round of their loops.
-- A comparison of two formulas never rules out the branch that a run would take. If they're constants, as opcodes are, or formulas in the operand alone, it takes no other branch.
-- A use of the stack below what's promised, or a pop to there, is recorded as a dig for each operand that it can happen with. A position that isn't measured from the height is recorded as a gap, unless it's an element that's taken for a local, which records nothing.
-- An index is taken for a local just when it's marked as counting from a base, and its lower bound isn't below that base for any of the path's operands. Adding two such bounds, or subtracting a formula from one, gives a true bound. A formula in the height has none, and nor has the sum of two bases.
-- A return is excused just when its last result is known to be false and the table has `error return false`, or it's known not to be nil and the table names its type. Every other exit that was recorded from the dispatch on is kept, to be compared with the table. An earlier one is kept just when its path is marked as depending on the opcode, and is otherwise recorded as a gap if it has changed the height.
-- Adding a jump to a path makes it one that jumps, if the code is marked as surely the instruction's, and adding anything else never does that or undoes it. A path stays one that doesn't jump just while all that's added is a step, or is marked as nobody's.
-- A function that names the stack's field or the height's, or calls one that does at any remove, counts as using the stack, unless the table describes it or a function on the way. Skipping a call of one records a gap, and skipping any other call that's marked as able to panic records that exit.
+These single steps are proved too. That each is run where it should be, and is given the right facts, is only tested.
+- **Formulas** add, subtract and scale exactly, with no limit on their size, and their bounds hold in every round of their loops.
+- **Branches.** A comparison of two formulas never rules out the branch that a run would take. If they're constants, as opcodes are, or formulas in the operand alone, it takes no other branch.
+- **Digs.** A use of the stack below what's promised, or a pop to there, is recorded as a dig for each operand that it can happen with. A position that isn't measured from the height is a gap, unless it's taken for a local.
+- **Locals.** An index is taken for a local just when it's known to count from a base, and the least that it can be isn't below that base, for any of the path's operands. A local records nothing. That least value stays true when two numbers are added or a formula is subtracted. A formula in the height is no slot, and the sum of two bases is no local.
+- **Errors.** A return is excused just when its last result is known to be false and the table has `error return false`, or it's known not to be nil and the table names its type.
+- **Other exits** are all compared with the table, except one before the switch that isn't taken to depend on the opcode. That one is a gap if it has changed the height.
+- **Jumps.** A path jumps just when it has a sure jump in code that's surely the instruction's, whatever comes before or after. It's taken not to jump just when all of its own code only steps.
+- **"Never jumps".** If nothing else is found in its handlers, a row with a count on jump passes just when some path in the record may jump.
+- **Helpers.** A function counts as using the stack if it names the stack's field or the height's, or calls one that does at any remove, unless the table describes it or a function on the way. Skipping a call of one records a gap. Skipping any other call that's taken to be able to panic records that exit.
 
-Only tested: reading the table and the Go source; finding the handlers, the uses of the stack and what each call may run; which values are the opcode, and which exits depend on it; which switches are audited; which panics are recovered; which code jumps or steps, and whose it is; which values are a base or a slot, and their bounds after a conversion, wrapping or any other arithmetic; following statements, merging paths, summarizing helpers and counting loops; Go's other arithmetic; `error call` and `error goto`; and writing the report. Beside the examples in src/, these scripts test them:
+Only tested:
+- reading the table and the Go source, and writing the report
+- finding the handlers, the switches to audit, the uses of the stack and what each call may run
+- which values are the operand or the opcode, and which exits depend on the opcode
+- which errors can't be nil, which panics are recovered, and `error call` and `error goto`
+- which code jumps or steps, and whose it is
+- which values are a base or a slot, and how low they can be after a conversion or any other arithmetic
+- following statements, merging paths, summarizing helpers, counting loops, and the rest of Go's arithmetic
+
+Beside the examples in src/, these scripts test them:
 
 | Script | What it checks |
 |-|-|
