@@ -197,5 +197,5 @@ Beside the examples in src/, these scripts test them:
 | test/locals.py | Go runs 2,000 random handlers that index from the base. None may pass that reads below it, or at a place that depends on the height or on other fields, and each that only uses plain slots has to pass. |
 | test/ways_in.py | Go runs handlers that get at the machine or its stack in about 160 ways, alone and one inside another. None that's faulty may pass, and none that's sound may be called wrong. |
 | test/large.py | It audits 5,000 instructions, plain, with jumps and with locals, which takes about two seconds each. |
-| test/deep.py | Code that's nested in any of 15 ways, up to 40,000 deep, gets its answer within ten seconds, and a fault in it isn't passed. |
+| test/deep.py | Code that's nested in any of 15 ways, up to 40,000 deep, gets its answer within ten seconds of processor time, and a fault in it isn't passed. |
 | test/many_paths.py | A statement with a billion paths gets a report in good time, and a fault after it isn't passed. |

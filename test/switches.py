@@ -1,5 +1,6 @@
 """A helper for the scripts that audit a dispatch switch, without running it."""
 import os
+import resource
 import subprocess
 
 PRELUDE = """package vm
@@ -17,5 +18,7 @@ def audit(bodies, promises, helpers="", before="", settings="", seconds=None):
     with open("ops.table", "w") as file:
         file.write(f"stack VM.stack\ndispatch VM.step\noperand parameter 0..{2**32 - 1}\n{settings}")
         file.writelines(f"Op{op}(n): {promise}\n" for op, promise in enumerate(promises))
-    run = subprocess.run([os.environ["PROGRAM"], "ops.table", "vm.go"], stdout=subprocess.PIPE, text=True, timeout=seconds)
+    # The scripts run side by side, so the limit is on processor time and not on the clock's.
+    limit = seconds and (lambda: resource.setrlimit(resource.RLIMIT_CPU, (seconds, seconds)))
+    run = subprocess.run([os.environ["PROGRAM"], "ops.table", "vm.go"], stdout=subprocess.PIPE, text=True, preexec_fn=limit)
     return run.returncode, run.stdout.splitlines()
