@@ -641,3 +641,78 @@ test "a `locals` line has to name a field of the source" with scenarios {
     stderr: "stackaudit: ops.table:5: the Go files have no field named Frame.bottom\n",
   }
 }
+
+const counted_machine = """
+  type VM struct \{
+  \tstack []int
+  \tsp    int
+  \tcode  []byte
+  \tfast  bool
+  \tdebug bool
+  \tstop  chan int
+  }
+
+  func (vm *VM) push(v int) \{ vm.stack[vm.sp] = v; vm.sp++ }
+  func (vm *VM) pop() int   \{ vm.sp--; return vm.stack[vm.sp] }
+  """
+
+fn run_counted(rows: Str, head: Str, code: Str) -> CommandResult {
+  run_on(
+    "stack VM.stack\nheight VM.sp\n{rows}\n",
+    "package vm\n\n{head}\n\n{counted_machine}\n\n{code}\n",
+  )
+}
+
+test "a shortcut that changes the operand's variable is held to the new number" with scenarios {
+  rows = """
+    dispatch VM.Run
+    operand variable arg 0..255
+
+    OpDrop(n): n -> 0
+    OpPairs(n): 2*n -> 0
+    """
+  head = """
+    const (
+    \tOpDrop = 1
+    \tOpPairs = 2
+    )
+    """
+  code = """
+    func (vm *VM) Run() \{
+    \tfor pc := 0; pc < len(vm.code); pc += 2 \{
+    \t\top, arg := vm.code[pc], int(vm.code[pc+1])
+    \t\tif op == OpDrop && vm.fast \{
+    \t\t\targ++
+    \t\t\tvm.sp -= arg // one too many
+    \t\t\tcontinue
+    \t\t}
+    \t\tif op == OpPairs && vm.fast \{
+    \t\t\targ *= 2
+    \t\t\tvm.sp -= arg // as promised
+    \t\t\tcontinue
+    \t\t}
+    \t\tswitch op \{
+    \t\tcase OpDrop:
+    \t\t\tvm.sp -= arg
+    \t\tcase OpPairs:
+    \t\t\tvm.sp -= 2 * arg
+    \t\t}
+    \t}
+    }
+    """
+  expect run_counted(rows, head, code) == CommandResult {
+    exit_code: 1,
+    stdout: """
+      vm.go:25: OpDrop: too deep: reaches down n + 1, but `n -> 0` takes only n
+        vm.go:21: `pc < len(vm.code)` is true
+        vm.go:23: `op == OpDrop` is true
+        vm.go:23: `vm.fast` is true
+      vm.go:34: OpDrop: wrong height: changes it by -n - 1, but `n -> 0` promises -n
+        vm.go:21: `pc < len(vm.code)` is true
+        vm.go:23: `op == OpDrop` is true
+        vm.go:23: `vm.fast` is true
+      2 instructions: 1 right, 1 wrong
+
+      """,
+  }
+}
