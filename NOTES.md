@@ -1,7 +1,6 @@
 # Notes
 ## Open questions about the spec
-1. What is "the code" that a slot number is read from? The table doesn't say, so it's taken to be the lists that opcodes or the operand are fetched from, and the instructions in them. A number from any other list is no slot.
-2. Is an element at the base still a local after the instruction has set a base itself, as in `frame.base = vm.sp - 3`? It's taken to be unchecked, since that could hide a dig (rule 2).
+None.
 
 ## Rules that must always hold
 1. A handler is never passed if some path through it, for some operand, ends at another height than the table promises.
@@ -16,6 +15,7 @@
 10. A table with no `jump` line gets the report that it would if the audit knew nothing of jumps, and so does a row without `on jump`.
 11. With a `locals` line, an instruction that only gets or sets locals, and pushes and pops what its row says, is right.
 12. A table with no `locals` line gets the report that it would if the audit knew nothing of locals.
+13. A number that has been changed, or that belongs to another instruction, is never taken for the operand.
 
 ## Other rules
 - An error exit excuses only the height that it leaves. A dig on the way to one still fails.
@@ -32,8 +32,8 @@
 - The opcode is whatever is sure to equal the switch's tag: the same variable, field, element or arithmetic, with no store in between that may reach it, or a copy. Where two opcodes' numbers aren't known, neither is their order, and a disagreement that depends on it is unchecked.
 - In `if op == OpHalt || vm.stop { return }`, the exit is OpHalt's, and the interrupt is nobody's. Where a branch never gets to the switch and the opcode picks what it does to the stack, its exit belongs to every instruction, even one that it has no code for.
 - A test of what the opcode may be made from, such as the word that it's packed in or its value before a change, depends on the opcode but can't be decided. A test of the operand's variable, of another field of the instruction or of the program counter doesn't depend on it. A dig in a shortcut that can't be decided is unchecked, like its exit. Helpers are traced for 2,000 steps from each call before the switch, and 100 after it. Past that, what a helper returns or stores may depend on all that it reads, and it knows the opcode only as an argument.
-- With `operand field`, the instruction that's being run is the variable that the switch's opcode comes from, or the one that's passed to a function which runs a single instruction. After a store that may reach it, its opcode or its operand is unknown, except in a plain copy. A function that may make such a store counts as using the stack.
-- A copy of the operand's variable is the operand only if it's made after the last statement before the switch that may set that variable.
+- With `operand field`, the instruction that's being run is the variable that the switch's opcode comes from, as it was when that was read, or the one that's passed to a function which runs a single instruction. After a store that may reach it, its opcode or its operand is unknown, except in a plain copy. A function that may make such a store counts as using the stack.
+- A store to the operand's variable is part of decoding it if its value may get to the switch, going by the exits and the function's own flags on the way. A copy or a shortcut has the operand only after the last such store.
 - A loop that has a count but whose rounds differ is followed round by round: to its end if it's fixed at 64 or fewer, and otherwise just for the operands that make it run once. Mistakes found that way are wrong, and the rest is unchecked.
 - A disagreement on a path that a test of a loop's counter may rule out is unchecked, and not wrong.
 - A handler is unchecked if it has over 4,096 different paths at once, or takes over 200,000 steps to follow. Past 256 paths, what's known of their variables may be dropped. A helper that can't use the stack is passed over, with unknown results, if it can't be followed or takes over 1,000 steps. For a row with a count on jump, one that may jump gets the handler's steps.

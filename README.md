@@ -113,6 +113,7 @@ An exit before the switch that depends on the opcode, such as `if op <= OpPop { 
 An exit that doesn't depend on the opcode, such as a check for an interrupt, belongs to no instruction, even after an unrelated test of the opcode. If it has changed the height and isn't an error, each instruction that can get there is unchecked.
 
 - Dependence is followed through variables, fields, elements, helpers and earlier branches, but only within one round. So a flag that was worked out in an earlier round, or is kept by another package, doesn't count.
+- A shortcut has the operand once all of it has been decoded. If it then changes the variable, as by `arg++`, it's held to the new number.
 - The instruction is the one that reaches the switch. One that's passed over by fetching again, as a prefix is, isn't audited for that.
 
 ## Several switches

@@ -54,9 +54,15 @@ fn Walker.follow_function(
   @frame = clause.map(_ => 0)
   if clause?.round is some(round) and not @facts.has(round.dispatcher.switch) {
     @facts[round.dispatcher.switch] = opcode.find_facts(engine, round)
+    if find_pin(engine, body, clause) is some(pin) { @pins[round.dispatcher.switch] = pin }
   }
 
-  @pin = find_pin(engine, body, clause)
+  @pin = if clause?.round is some(round) {
+    @pins.get(round.dispatcher.switch).map(pin => copy pin)
+  } else {
+    find_pin(engine, body, none)
+  }
+
   @inherited = if clause is some(code) {
     body.parameters + code.round.dispatcher.carried
   } else {
@@ -80,9 +86,10 @@ fn Walker.follow_function(
 }
 
 // Goes past another interpreter's code, whose changes of height are its own instructions'.
-fn pass_by(changed: Set<VariableId>, take path: Path) -> Path {
+fn Walker.pass_by(self, skipped: StatementId, changed: Set<VariableId>, take path: Path) -> Path {
   path.variables.retain(((id, _)) => not changed.has(id))
   path.rewrites.add(whole_instruction)
+  @decode(skipped, edit path)
   path
 }
 
@@ -191,7 +198,13 @@ fn Walker.enter(self, body: Body, take path: Path) -> Path {
     }
   }
 
-  if @pin is some(pin) and pin.decoded_by is none { path.store(program, pin.variable, pin.value) }
+  if @pin is some(pin) {
+    if pin.decoding.last is none {
+      path.store(program, pin.decoding.variable, pin.value)
+    } else {
+      path.is_decoding = pin.decoding.is_inherited
+    }
+  }
 
   path
 }
@@ -212,6 +225,7 @@ fn Walker.dispatch(edit self, switch: Switch, clause: ClauseCode, take path: Pat
 
   @decode(clause.round.dispatcher.switch, edit path)
   path.is_dispatched = true
+  path.is_decoding = false
   path.shortcut = none
   set_charge(edit path, :handler)
   path.may_fetch = @engine.fetches_operands()

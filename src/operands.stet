@@ -1,60 +1,24 @@
 // Works out which of a handler's variables has the operand, and follows it from there.
 part of walk
 
-// A variable that has this value once the instruction has been decoded. That's from the start,
-// unless a statement before the dispatch switch may set it. Then `decoded_by` is the last that may.
-data Pin { variable: VariableId, value: Value, decoded_by: StatementId? = none }
+// A variable that has this value once the instruction has been decoded.
+data Pin { value: Value, decoding: Decoding }
 
 fn find_pin(engine: Engine, body: Body, clause: ClauseCode?) -> Pin? {
-  pin = try find_holder(engine, body, clause)
-  if clause is not some(code) or engine.promises.operand is some(:parameter) { return pin }
-  round = round_of(engine.program, body, code)
-  Pin {
-    ..pin,
-    decoded_by: last_store(engine.program, round, code.round.dispatcher.switch, pin.variable),
-  }
-}
-
-// Returns the code that runs for each instruction.
-fn round_of(program: Program, body: Body, clause: ClauseCode) -> StatementId {
-  if clause.round.dispatcher.enclosing_loop is some(id) {
-    loop_at(program, id).body
-  } else {
-    body.block
-  }
-}
-
-// Looks in `id` for the last statement before the switch that may set a variable. A loop counts as
-// one statement, since its next round may set the variable again.
-fn last_store(
-  program: Program,
-  id: StatementId,
-  switch: StatementId,
-  variable: VariableId,
-) -> StatementId? {
-  if id == switch { return none }
-  action = program.statement(id).action
-  if action is :assign(targets, _) {
-    sets_it = targets.any(target => program.expr(target).form is :variable(set) and set == variable)
-    return if sets_it and id < switch { id } else { none }
-  }
-
-  last = try action.parts().filter_map(part => last_store(program, part, switch, variable)).max()
-  if action is :repeat(_) { id } else { last }
-}
-
-fn find_holder(engine: Engine, body: Body, clause: ClauseCode?) -> Pin? {
   program = engine.program
   in_scope = clause?.round.dispatcher.variables else body.parameters
   match try engine.promises.operand {
-    :parameter => operand_in(program, try body.parameters.last())
-    :variable(name) =>
-      operand_in(program, try only_one(in_scope.filter(id => program.variable(id).name == name)))
+    :parameter => operand_in(program, Decoding { variable: try body.parameters.last() })
+    :variable(name) => {
+      [variable] = in_scope.filter(id => program.variable(id).name == name) else return none
+      code = clause else return operand_in(program, Decoding { variable })
+      operand_in(program, try decoding.of_variable(engine, code.round, variable))
+    }
     :field(_) => {
       holders = in_scope.filter(id => engine.is_instruction(program.variable(id).type_name))
       Pin {
-        variable: try find_running(program, body, clause, holders),
         value: :instruction(Running {}),
+        decoding: try find_running(engine, body, clause, holders),
       }
     }
     :call(_) => none
@@ -65,77 +29,35 @@ fn find_holder(engine: Engine, body: Body, clause: ClauseCode?) -> Pin? {
 // comes from. Failing that, it's the one that's passed to a function which runs just one
 // instruction.
 fn find_running(
-  program: Program,
+  engine: Engine,
   body: Body,
   clause: ClauseCode?,
   holders: [VariableId],
-) -> VariableId? {
-  code = clause else return only_one(holders)
-  if handlers.opcode_field(program, code) is some((owner, _)) and holders.has(owner) {
-    return owner
+) -> Decoding? {
+  if clause?.round is some(round) {
+    found = decoding.of_instruction(engine, round, holders)
+    if found is not none or round.dispatcher.enclosing_loop is not none { return found }
   }
 
-  var sources = variables_in(program, try rounds.switch_of(program, code.round.dispatcher).tag)
-  trace_back(
-    program,
-    round_of(program, body, code),
-    code.round.dispatcher.switch,
-    holders,
-    edit sources,
-  )
-  passed =
-    holders.filter(id => body.parameters.has(id) and code.round.dispatcher.enclosing_loop is none)
-  only_one(holders.filter(id => sources.has(id))) else only_one(passed)
+  [variable] = holders.filter(id => body.parameters.has(id)) else return none
+  Decoding { variable }
 }
 
-// Adds the variables that `sources` are set from before the switch, but goes no further than
-// `ends`.
-fn trace_back(
-  program: Program,
-  id: StatementId,
-  switch: StatementId,
-  ends: [VariableId],
-  edit sources: Set<VariableId>,
-) {
-  if id == switch { return }
-  action = program.statement(id).action
-  for part in reverse action.parts() { trace_back(program, part, switch, ends, edit sources) }
-
-  if id > switch { return }
-  :assign(targets, values) = action else return
-  for at, target in targets {
-    :variable(set) = program.expr(target).form else continue
-    if not sources.has(set) or ends.has(set) { continue }
-
-    // In `op, ins := vm.fetch()`, the results of one call belong together.
-    origins = if values.size == targets.size { values[at..=at] } else { values + targets }
-    for origin in origins { sources.add_all(variables_in(program, origin)) }
-  }
-}
-
-fn variables_in(program: Program, id: ExprId) -> Set<VariableId> {
-  form = program.expr(id).form
-  if form is :variable(variable) { return Set.of([variable]) }
-  Set.of(form.parts().flat_map(part => variables_in(program, part).keys()))
-}
-
-fn only_one(ids: [VariableId]) -> VariableId? {
-  if ids is [id] { id } else { none }
-}
-
-fn operand_in(program: Program, variable: VariableId) -> Pin? {
-  if program.variable(variable).kind is :integer {
-    Pin { variable, value: :number(operand()) }
+fn operand_in(program: Program, take found: Decoding) -> Pin? {
+  if program.variable(found.variable).kind is :integer {
+    Pin { value: :number(operand()), decoding: found }
   } else {
     none
   }
 }
 
-// Gives the variable its value, if nothing between `reached` and the switch may set it.
-fn Walker.decode(self, reached: StatementId, edit path: Path) {
+// Gives the variable its value, if the decoding is complete and nothing else has set it since.
+fn Walker.decode(self, finished: StatementId, edit path: Path) {
   if path.is_dispatched or not @is_in_handler() { return }
-  if @pin is some(pin) and pin.decoded_by is some(last) and reached >= last {
-    path.store(@engine.program, pin.variable, pin.value)
+  pin = @pin else return
+  if pin.decoding.stores.get(finished) is some(decodes) { path.is_decoding = decodes }
+  if path.is_decoding and pin.decoding.last is some(last) and finished >= last {
+    path.store(@engine.program, pin.decoding.variable, pin.value)
   }
 }
 
@@ -165,6 +87,11 @@ fn Walker.note_rewrite(self, target: Form, edit path: Path) {
     :field(_, name) if @engine.is_opcode(name) => path.rewrites.opcode = true
     :variable(id) if @engine.program.variable(id).kind is :open_record => {
       if path.value_of(id) is :instruction(_) { path.rewrites.add(whole_instruction) }
+      if @pin is some(pin) and pin.decoding.pointees.has(id) {
+        path.variables.retain(
+          ((_, value)) => value is not :instruction(Running { is_open: true, .. })
+        )
+      }
     }
     else => {}
   }

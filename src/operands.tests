@@ -87,10 +87,10 @@ test "what the operand's variable held before it was last set isn't the operand"
     .contains("wrong height: changes it by 0, but `1 -> 0` promises -1\n  when operand is 0\n")
 }
 
-type Decoding = set | maybe_set | save | repeat_save_and_set
+type Step = set | maybe_set | save | repeat_save_and_set
 
 test "a copy is taken for the operand just when nothing can have changed that since" (
-  steps: List<Decoding>,
+  steps: List<Step>,
 ) {
   (source, type_name, fresh, tag, field) = each(
     ("variable v", "int", "vm.pc", "vm.bytes[0]", ""),

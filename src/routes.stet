@@ -1,7 +1,7 @@
 // Works out where a path may still get to its goal. In a round that's the dispatch switch, and in a
 // helper it's a return.
 import ./engine { Engine }
-import ./syntax { StatementId, Target }
+import ./syntax { ExprId, StatementId, Target }
 
 // These say from which statements the goal can be reached, at their starts and after their ends.
 pub data Routes { from_start: Set<StatementId> = Set(), from_end: Set<StatementId> = Set() }
@@ -28,9 +28,8 @@ fn Finder.leads_there(edit self, id: StatementId, from_end: Bool) -> Bool {
   engine = @engine
   action = engine.program.statement(id).action
   from_start = id == @switch or match action {
-    :evaluate(expr) if engine.program.expr(expr).form is :call(callee, _) =>
-      from_end and not engine.is_panic(callee) and not engine.is_error_call(callee)
-    :evaluate(_) | :assign(_, _) | :postpone(_, _) => from_end
+    :evaluate(expr) => from_end and not never_returns(engine, expr)
+    :assign(_, _) | :postpone(_, _) => from_end
     :block(steps) => {
       var is_open = from_end
       for step in reverse steps { is_open = @leads_there(step, is_open) }
@@ -57,4 +56,9 @@ fn Finder.leads_there(edit self, id: StatementId, from_end: Bool) -> Bool {
 
 fn Finder.any_leads_there(edit self, ids: [StatementId], from_end: Bool) -> Bool {
   ids.sorted().count(id => @leads_there(id, from_end)) > 0
+}
+
+pub fn never_returns(engine: Engine, id: ExprId) -> Bool {
+  engine.program.expr(id).form is :call(callee, _)
+    and (engine.is_panic(callee) or engine.is_error_call(callee))
 }

@@ -3,6 +3,7 @@ part calls, charges, conditions, dispatch, expressions, jumping, loops, operands
 part slots
 
 import big { Integer }
+import ./decoding { Decoding }
 import ./engine { Assumed, Engine, Role, may_name }
 import ./errors
 import ./flow { Charge, Clue, Course, Flow, Match, Reading }
@@ -17,7 +18,6 @@ import ./paths {
   Choice, Doubt, Outcome, Path, Rewrites, Running, Shortcut, Value, blur, merge, tests_counter,
 }
 import ./promises { Instruction }
-import ./rounds
 import ./syntax {
   Body, Comparison, Expr, ExprId, Form, FunctionId, Loop, Operator, Program, Site, StatementId,
   Switch, Target, VariableId,
@@ -52,6 +52,7 @@ pub type Walker {
   instruction: Text = "",
   facts: Map<StatementId, List<Facts>> = Map(),  // Those of each dispatch switch's round.
   frame: Int? = none,  // Which of this round's facts are about the call that's being followed.
+  pins: Map<StatementId, Pin> = Map(),  // That of each round, if it has one.
   pin: Pin? = none,
   inherited: List<VariableId> = [],  // The variables that were set before the instruction began.
   effort: Size = 0,  // How many more steps may be taken. At 0, the record is incomplete.
@@ -125,7 +126,7 @@ fn paths_of(take outcomes: List<Outcome>) -> List<Path> {
 
 // Returns the paths that go on to the next statement.
 fn Walker.run(edit self, id: StatementId, take path: Path) -> List<Path> {
-  if @clause?.round.skipped.get(id) is some(changed) { return [pass_by(changed, path)] }
+  if @clause?.round.skipped.get(id) is some(changed) { return [@pass_by(id, changed, path)] }
   if not @take_step() or not @descend(statement_depth) { return [] }
 
   engine = @engine
