@@ -716,3 +716,35 @@ test "a shortcut that changes the operand's variable is held to the new number" 
       """,
   }
 }
+
+test "two handlers that are stored under one number are unchecked" with scenarios {
+  rows = """
+    dispatch handlers
+
+    OpDrop: 1 -> 0
+    OpNil: 0 -> 1
+    """
+  head = """
+    const (
+    \tOpDrop = 1
+    \tOpNil = 1
+    )
+    """
+  code = """
+    var handlers [256]func(*VM)
+
+    func init() \{
+    \thandlers[OpDrop] = func(vm *VM) \{ vm.pop() }
+    \thandlers[OpNil] = func(vm *VM) \{ vm.push(0) }
+    }
+    """
+  expect run_counted(rows, head, code) == CommandResult {
+    exit_code: 3,
+    stdout: """
+      vm.go:24: OpDrop: unchecked: `handlers` may have its handlers replaced here
+      vm.go:24: OpNil: unchecked: `handlers` may have its handlers replaced here
+      2 instructions: 2 unchecked
+
+      """,
+  }
+}
