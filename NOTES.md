@@ -1,6 +1,6 @@
 # Notes
 ## Open questions about the spec
-None.
+1. Are two stores of the whole registry unchecked even if the later one has every instruction of the earlier? They're taken not to be, since nothing is lost: each instruction is registered twice, and has both handlers audited.
 
 ## Rules that must always hold
 1. A handler is never passed if some path through it, for some operand, ends at another height than the table promises.
@@ -16,6 +16,7 @@ None.
 11. With a `locals` line, an instruction that only gets or sets locals, and pushes and pops what its row says, is right.
 12. A table with no `locals` line gets the report that it would if the audit knew nothing of locals.
 13. A number that has been changed, or that belongs to another instruction, is never taken for the operand.
+14. An instruction is never passed on a handler that another store has replaced.
 
 ## Other rules
 - An error exit excuses only the height that it leaves. A dig on the way to one still fails.
@@ -27,6 +28,8 @@ None.
 - A helper's panic is no exit if the helper always defers a function that always calls `recover` itself, does so before anything that may panic, and defers nothing that may panic.
 - An error counts as not nil if it was tested, was just made by `errors.New`, `fmt.Errorf`, `new` or a literal, or is a constant or a global that starts that way and never changes. An error from another package, such as `io.EOF`, has to be tested or wrapped.
 - If none of a dispatch function's switches may use the stack, the one that names the most instructions is audited anyway. A switch's `default` handles no instruction, and nor does a registry's `nil`. An instruction that's registered twice has both handlers audited.
+- A store of the whole registry loses an instruction unless that's registered again: in that store, further on in its function or in all of its callers, in a later `init` of the same file, or in code that only runs after start-up. It loses nothing if it comes straight after a test that the registry is nil or empty, or if it's the only store that makes a nil one and its function has at most one call.
+- Where one store wipes out another's entry, just the instructions in those stores are unchecked, at the last such store in the source. No `assume` line vouches for it.
 - An instruction is followed up to each audited switch, even one that has no case for it. It's unchecked if it has changed the height by then.
 - A switch with no loop is followed with its whole function. But beside another interpreter's loop, a statement only counts if it mentions a variable that the switch tests or sets.
 - The opcode is whatever is sure to equal the switch's tag: the same variable, field, element or arithmetic, with no store in between that may reach it, or a copy. Where two opcodes' numbers aren't known, neither is their order, and a disagreement that depends on it is unchecked.

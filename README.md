@@ -134,6 +134,7 @@ Anything else that may affect the stack is **unchecked**:
 - a handler that may recover from a panic, or a helper that may and that uses the stack
 - a panic that a helper may or may not recover, if that exit would disagree with the table
 - a registry whose entries may be replaced, as by `handlers[op] = f`. If that code only fills in the unused entries, vouch for its function, as in `assume fillGaps: 0 -> 0`
+- entries in a registry under two names for one number, and a store of the whole registry that wipes out another's entry
 - an index that isn't measured from the top, unless it's a [local](#locals)
 - a slice of the stack, or a pointer to it or its height, that's kept in a field, a global, a list or an interface, or that was made before the instruction began
 - a store of a whole struct that may be the machine

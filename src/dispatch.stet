@@ -34,7 +34,7 @@ fn Walker.follow_from(edit self, handler: Handler, start: Path) -> Record {
   }
 
   @give_up_if_spent(handler.site, start)
-  if @engine.replacements() is [site, ..] {
+  if @engine.replaced.get(handler.instruction) is some(site) {
     @give_up(site, start, "may have its handlers replaced here")
   }
 

@@ -6,6 +6,7 @@ import ./linear { Linear }
 import ./locals { Locals }
 import ./promises { Assumption, Effect, GoName, Table, TableError }
 import ./recovery
+import ./registry
 import ./syntax { Body, Function, FunctionId, Program, Site, StatementId }
 
 pub type Engine {
@@ -14,6 +15,8 @@ pub type Engine {
   pub readonly handlers: List<Handler> = [],
   pub readonly jumps: Jumps = jumps.nothing(),
   pub readonly locals: Locals? = none,
+  // The instructions whose entries in the registry may be replaced, and where.
+  pub readonly replaced: Map<Text, Site>,
   listed: Set<Text>,
   assumed: Map<FunctionId, Assumed>,
   opcode_fields: Set<Text> = Set(),
@@ -74,7 +77,8 @@ pub fn Engine.new(take program: Program, take promises: Table) -> Engine {
 
   listed = Set.of(promises.instructions.map(instruction => instruction.name))
   assumed = Map.of_pairs(promises.assumptions.flat_map(each => find_assumed(program, each)))
-  var engine = Engine { program, promises, listed, assumed }
+  replaced = registry.find_replaced(program, promises)
+  var engine = Engine { program, promises, replaced, listed, assumed }
   engine.views = engine.find_views()
   engine.stack_mentioners = engine.find_affecters(:mention)
   engine.stack_changers = engine.find_affecters(:change)
@@ -330,15 +334,6 @@ pub fn Engine.is_fetch(self, function: FunctionId) -> Bool {
 // A field of a value whose type isn't known may be any field of that name.
 pub fn may_name(field: Str, wanted: Str) -> Bool {
   field == wanted or (field.starts_with("?.") and field.cut('.').1 == wanted.cut('.').1)
-}
-
-// Returns the places where the registry may be given other handlers than those that were found.
-pub fn Engine.replacements(self) -> List<Site> {
-  registry =
-    @program.registries.first_where(each => each.name == @promises.dispatch.text) else return []
-  registry.edits
-    .filter(change => not @promises.assumptions.any(each => each.function.text == change.function))
-    .map(change => change.site)
 }
 
 pub fn Engine.body(self, handler: FunctionId) -> read Body {

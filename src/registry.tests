@@ -40,6 +40,8 @@ test "an instruction passes only if running the stores leaves it its own handler
     }
   }
 
+  if stored.is_empty() { return }  // With no entries it's no registry, and the table is refused.
+
   layout = each(
     `func init() { #0; #1; #2 }`,
     `func init() { #0 }; func init() { #1 }; func init() { #2 }`,

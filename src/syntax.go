@@ -180,16 +180,23 @@ func parameters(signature *types.Signature) (all []*types.Var) {
 // Registries
 
 func (t *translator) findRegistries() {
-	entries, edits := t.Registries()
+	stores := t.Registries()
 	ids := map[*types.Var]Int{}
-	for _, entry := range entries {
-		if _, ok := ids[entry.Registry]; !ok {
-			ids[entry.Registry] = add(&t.program.Registries, Registry{Name: entry.Registry.Name()})
+	for _, entry := range stores.Entries {
+		global := t.Global(entry.Registry)
+		if _, ok := ids[global]; !ok {
+			declaration := t.site(&ast.Ident{NamePos: global.Pos(), Name: global.Name()})
+			ids[global] = add(&t.program.Registries, Registry{Name: global.Name(), Declaration: declaration, StartsNil: stores.StartsNil[global]})
 		}
-		registry := &t.program.Registries[ids[entry.Registry]]
-		add(&registry.Entries, Entry{t.ConstantName(entry.Key), t.site(entry.Key), t.definedFunction(entry.Value)})
+		registry := &t.program.Registries[ids[global]]
+		add(&registry.Entries, Entry{t.ConstantName(entry.Key), t.ConstantValue(entry.Key), t.site(entry.Key), t.site(entry.Registry), t.definedFunction(entry.Value)})
 	}
-	for _, edit := range edits {
+	for _, reset := range stores.Resets {
+		if id, ok := ids[t.Global(reset)]; ok {
+			add(&t.program.Registries[id].Resets, t.site(reset))
+		}
+	}
+	for _, edit := range stores.Edits {
 		if id, ok := ids[t.Global(edit.Name)]; ok {
 			add(&t.program.Registries[id].Edits, RegistryEdit{t.site(edit.Name), edit.Function})
 		}

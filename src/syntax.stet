@@ -363,13 +363,25 @@ pub data Switch { target: Target, tag: ExprId?, clauses: List<Clause>, otherwise
 pub data Clause { tests: List<ExprId>, body: StatementId }
 
 // A package-level array, slice or map whose keys are named constants.
-pub data Registry { name: Text, entries: List<Entry>, edits: List<RegistryEdit> }
+pub data Registry {
+  name: Text,
+  declaration: Site,  // This and each store's site are those of the registry's name.
+  starts_nil: Bool,
+  entries: List<Entry>,
+  resets: List<Site>,  // The stores of a whole new one, which is empty or has only plain entries.
+  edits: List<RegistryEdit>,
+}
 
 // Code that may change any of a registry's entries, with the name of the function that it's in.
 pub data RegistryEdit { site: Site, function: Text }
 
-// `function` is none if the entry isn't plainly a function, as when a call computes it.
-pub data Entry { key: Text, site: Site, function: FunctionId? }
+pub data Entry {
+  key: Text,
+  value: Text?,  // The key's, if that's known.
+  site: Site,
+  store: Site,
+  function: FunctionId?,  // It's none if the entry isn't plainly one, as when a call computes it.
+}
 
 pub data InvalidSource { message: Text }
 

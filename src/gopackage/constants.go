@@ -20,6 +20,20 @@ func (p *Package) IsSureConstant(e ast.Expr) bool {
 	return true
 }
 
+// ConstantValue writes out the value of a constant's name, or returns nil if that isn't known.
+func (p *Package) ConstantValue(name ast.Expr) *string {
+	value := p.Types[name].Value
+	// go/types skips the keys in a literal of an imported type.
+	if declared, ok := p.Scope.Lookup(p.ConstantName(name)).(*types.Const); ok && value == nil {
+		value = declared.Val()
+	}
+	if value == nil || value.Kind() == constant.Unknown {
+		return nil
+	}
+	text := value.ExactString()
+	return &text
+}
+
 func (p *Package) isPredeclared(e ast.Expr) bool {
 	name, ok := e.(*ast.Ident)
 	return ok && p.Uses[name] != nil && p.Uses[name].Parent() == types.Universe

@@ -7,10 +7,7 @@ import (
 )
 
 // An Entry is a value that's put in a global array, slice or map, under the name of a constant.
-type Entry struct {
-	Registry   *types.Var
-	Key, Value ast.Expr
-}
+type Entry struct{ Registry, Key, Value ast.Expr }
 
 // An Edit is any other use of a global that may change what it holds.
 type Edit struct {
@@ -18,29 +15,38 @@ type Edit struct {
 	Function string // The function that it's in, if any.
 }
 
+// Stores lists what's done to the globals.
+type Stores struct {
+	Entries   []Entry
+	Resets    []ast.Expr // The targets that are given a whole new list or map.
+	Edits     []Edit
+	StartsNil map[*types.Var]bool
+}
+
 type registryFinder struct {
 	*Package
-	entries   []Entry
+	Stores
 	places    map[ast.Expr]bool // What's stored to, or has its address taken.
 	explained map[ast.Expr]bool // The uses that only read, or only make entries.
 }
 
 // Registries lists what the globals are filled with. Handlers often refer back to their registry, and
 // then Go makes an init function fill it in.
-func (p *Package) Registries() (entries []Entry, edits []Edit) {
+func (p *Package) Registries() Stores {
 	r := registryFinder{Package: p, places: map[ast.Expr]bool{}, explained: map[ast.Expr]bool{}}
+	r.StartsNil = map[*types.Var]bool{}
 	for _, file := range p.Files {
 		for _, declaration := range file.Decls {
 			// A name is visited after the code around it, which may explain it.
 			for node := range ast.Preorder(declaration) {
 				r.visit(node)
 				if name, ok := node.(*ast.Ident); ok && r.isEdit(name) {
-					edits = append(edits, Edit{name, p.declaredFunction(declaration)})
+					r.Edits = append(r.Edits, Edit{name, p.declaredFunction(declaration)})
 				}
 			}
 		}
 	}
-	return r.entries, edits
+	return r.Stores
 }
 
 func (p *Package) declaredFunction(declaration ast.Decl) string {
@@ -64,6 +70,9 @@ func (r *registryFinder) visit(node ast.Node) {
 	switch node := node.(type) {
 	case *ast.ValueSpec:
 		for i, name := range node.Names {
+			if _, isArray := r.Type(name).Underlying().(*types.Array); len(node.Values) == 0 && !isArray {
+				r.StartsNil[r.Global(name)] = true
+			}
 			if len(node.Values) == 0 || len(node.Values) == len(node.Names) && r.register(name, node.Values[i]) {
 				explain(name)
 			} else {
@@ -74,6 +83,9 @@ func (r *registryFinder) visit(node ast.Node) {
 		for i, target := range node.Lhs {
 			if len(node.Rhs) == len(node.Lhs) && r.register(target, node.Rhs[i]) {
 				explain(target)
+				if r.Global(target) != nil {
+					r.Resets = append(r.Resets, ast.Unparen(target))
+				}
 			} else {
 				change(target)
 			}
@@ -131,6 +143,6 @@ func (r *registryFinder) addEntry(registry, key, value ast.Expr) bool {
 	if r.Global(registry) == nil || r.ConstantName(key) == "" {
 		return false
 	}
-	r.entries = append(r.entries, Entry{r.Global(registry), key, value})
+	r.Entries = append(r.Entries, Entry{ast.Unparen(registry), key, value})
 	return true
 }
