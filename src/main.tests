@@ -748,3 +748,48 @@ test "two handlers that are stored under one number are unchecked" with scenario
       """,
   }
 }
+
+test "a second loop with a `select` counts like any other" with scenarios {
+  rows = """
+    dispatch VM.Run
+
+    OpDrop: 1 -> 0
+    """
+  head = """
+    const (
+    \tOpDrop = 1
+    )
+    """
+  code = """
+    func (vm *VM) Run() \{
+    \tif vm.debug \{
+    \t\tfor _, op := range vm.code \{
+    \t\t\tselect \{
+    \t\t\tcase <-vm.stop:
+    \t\t\t\treturn
+    \t\t\tdefault:
+    \t\t\t\tif op == OpDrop \{
+    \t\t\t\t\tvm.pop()
+    \t\t\t\t\tvm.pop()
+    \t\t\t\t}
+    \t\t\t}
+    \t\t}
+    \t\treturn
+    \t}
+    \tfor _, op := range vm.code \{
+    \t\tswitch op \{
+    \t\tcase OpDrop:
+    \t\t\tvm.pop()
+    \t\t}
+    \t}
+    }
+    """
+  expect run_counted(rows, head, code) == CommandResult {
+    exit_code: 3,
+    stdout: """
+      vm.go:26: OpDrop: unchecked: `op == OpDrop` is in an interpreter loop that has no dispatch switch
+      1 instruction: 1 unchecked
+
+      """,
+  }
+}
