@@ -117,3 +117,82 @@ test "a loop that runs instructions with no switch on them leaves those unchecke
   expect small_report("for \{ if vm.code[0] == OpPop \{ vm.push(1) }; {interpreter(sound)} }")
     == all_right
 }
+
+// Returns a loop that runs ROUND for each opcode.
+fn any_loop() -> Str {
+  each(
+    `for _, op := range vm.code { ROUND }`,
+    `for _, op := range vm.code { select { case <-host.Stop: return; default: ROUND } }`,
+    `for { select { case op := <-host.Ops: ROUND; break } }`,
+    `for _, op := range vm.code { select { default: }; ROUND }`,
+    `again: op := vm.code[0]; ROUND; if !vm.stop { goto again }`,
+    `again: if !vm.stop { op := vm.code[0]; ROUND; goto again }`,
+    `goto test; body: { op := vm.code[0]; ROUND }; test: if !vm.stop { goto body }`,
+    `var op byte; again: op = vm.code[0]; goto run; back: goto again; run: ROUND; goto back`,
+    `for op := range vm.ops { ROUND }`,
+    `vm.ops(func(op byte) bool { ROUND; return true })`,
+    `for range func(yield func() bool) { for _, op := range vm.code { ROUND; yield() } } {}`,
+  )
+}
+
+test "however a second loop is made, and however it picks a faulty instruction, that isn't passed" {
+  round = each(
+    `if op == OpPop { vm.pop(); vm.pop() }`,
+    `switch op { case OpPop: vm.pop(); vm.pop() }`,
+    `switch { case op == OpPop: vm.push(0) }`,
+    `vm.pop(); switch op { case OpPop: vm.pop() }`,
+    "vm.step(op)",
+    "vm.compare(op)",
+  )
+  helpers = `
+    func (vm *VM) ops(yield func(byte) bool) { for _, op := range vm.code { yield(op) } }
+    func (vm *VM) step(op byte) { switch op { case OpPop: vm.pop(); vm.pop() } }
+    func (vm *VM) compare(op byte) { if op == OpPop { vm.pop(); vm.pop() } }
+    `
+  layout = each(
+    `if vm.debug { SECOND; return }; FIRST`,
+    "SECOND; FIRST",
+    "FIRST; SECOND",
+    `restart: { SECOND }; FIRST; goto restart`,
+  )
+  second = any_loop().replace("ROUND", round)
+  run = layout.replace("SECOND", second).replace("FIRST", interpreter(sound))
+  expect small_report(run, helpers).contains(": OpPop: ")
+}
+
+test "however a loop is made, it's left alone unless it both tests opcodes and changes the stack" {
+  round = each(`if op == OpPop { println(len(vm.stack)) }`, "vm.push(int(op))")
+  helpers = `func (vm *VM) ops(yield func(byte) bool) { yield(0) }`
+  run = "{any_loop().replace("ROUND", round)}; vm.push(0); {interpreter(sound)}"
+  expect small_report(run, helpers) == all_right
+}
+
+test "a loop over an iterator passes just when that leaves the stack's values alone" {
+  (before, is_harmless) = each(
+    (`if op == OpPop { vm.pop() }`, false),
+    ("vm.push(0)", false),
+    ("vm.stack[len(vm.stack)-3]++", false),
+    (`if op == OpPop { println(len(vm.stack)) }`, true),
+    ("op = vm.read()", true),
+  )
+  (setup, over) = each(("", "vm.ops"), ("", "vm.all()"), ("f := vm.ops", "f"))
+  helpers = """
+    func (vm *VM) ops(yield func(byte) bool) \{ for _, op := range vm.code \{ {before}; yield(op) } }
+    func (vm *VM) all() iter.Seq[byte] \{ return vm.ops }
+    func (vm *VM) read() byte \{ return vm.code[0] }
+    """
+  other = each("", interpreter(sound))
+  run = "{setup}; for op := range {over} \{ switch op \{ {sound} } }; {other}"
+  report = small_report(run, helpers, "operand call VM.read 0..9")
+  expect if is_harmless { report == all_right } else { report.contains("OpPop: unchecked") }
+}
+
+test "an iterator that runs instructions itself is another loop" {
+  (over, round) = (each("vm.ops", "vm.all()"), each("println(op)", `switch op { case OpPop: }`))
+  helpers = `
+    func (vm *VM) ops(yield func(byte) bool) { for _, op := range vm.code { if op == OpPop { vm.push(0) }; yield(op) } }
+    func (vm *VM) all() iter.Seq[byte] { return vm.ops }
+    `
+  expect small_report("for op := range {over} \{ {round} }; {interpreter(sound)}", helpers)
+    .contains(": OpPop: ")
+}
