@@ -122,7 +122,9 @@ Of the dispatch function's switches that may use the stack, the one that names t
 - A switch may use the stack if it mentions the stack or its height, or calls something that does, or if the rest of its round may change them. So a loop that has forgotten *all* its pushes and pops is taken for a verifier.
 - Any other switch inside a round is only followed as part of that round, unless it's outside the clauses and has a loop of its own that fetches opcodes.
 - A switch in a closure counts, and so does one in a function that another loop calls directly. One that's further away isn't read.
-- If another loop changes the stack and compares opcodes with no switch on them, the instructions that it names are unchecked.
+- If another loop changes the stack and compares opcodes with no switch on them, the instructions that it names are unchecked. So they are if a closure does that, or a function that such a loop calls directly.
+- A loop counts even if it has a `select`, or is made by a `goto` to an earlier label.
+- If a switch's loop is over an iterator that may do more with the stack than read its height, the instructions are unchecked.
 - Code outside these loops belongs to no instruction, and nor does the rest of an outer loop.
 
 ## What it can follow

@@ -144,7 +144,7 @@ fn Finder.go_back(edit self, id: StatementId, take after: Way?, end: StatementId
     :repeat(cycle) => @before_loop(cycle, after, inner_end)
     :leave(target) => copy try @after_breaks.get(target)
     :next_round(target) => copy try @heads.get(target)
-    :go_to(_) | :finish(_) => none
+    :go_to(_, _) | :finish(_) => none
   }
 }
 

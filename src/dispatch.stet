@@ -34,6 +34,10 @@ fn Walker.follow_from(edit self, handler: Handler, start: Path) -> Record {
   }
 
   @give_up_if_spent(handler.site, start)
+  if handler.code is :clause(clause) and clause.round.meddler is some(iterator) {
+    @give_up(@engine.program.expr(iterator).site, start, "may use the stack between instructions")
+  }
+
   if @engine.replaced.get(handler.instruction) is some(site) {
     @give_up(site, start, "may have its handlers replaced here")
   }

@@ -189,6 +189,25 @@ pub fn Engine.may_change_stack(self, function: FunctionId) -> Bool {
   @stack_changers.has(Int(function))
 }
 
+// Says whether a function may do more with the stack than measure it.
+pub fn Engine.may_use_values(self, function: FunctionId) -> Bool {
+  if @may_change_stack(function) { return true }
+
+  program = @program
+  program.reachable([function]).any(callee => {
+    if not @stack_mentioners.has(Int(callee)) { return false }
+    exprs = program.exprs_in(program.function(callee).body?.block else return false)
+    measured = exprs
+      .filter(id => program.expr(id).form is :length(_) | :capacity(_))
+      .flat_map(id => program.expr(id).form.parts())
+    exprs.any(
+      id => program.expr(id).form is :field(_, name)
+        and @role_of(name) is some(:stack)
+        and not measured.has(id)
+    )
+  })
+}
+
 fn Engine.find_affecters(self, access: StackAccess) -> Set<Int> {
   @leading_to(@functions_where((id, function) => {
     if @assumed.get(id) is some(assumed) { return assumed.uses_stack() }

@@ -100,10 +100,8 @@ fn Jumps.may_set_counter(
     return false
   }
 
-  // The clauses of a `select` aren't among its statements.
   statements = program.statements_in(body.block)
-  (program.may_go_astray(body.block) and function.stores.any(place => counters.has(place)))
-    or program.exprs_of(statements)
+  program.exprs_of(statements)
       .any(id => program.expr(id).form is :address(inner) and @names(program, inner) is not none)
     or statements.any(id => @may_jump_in(program, program.statement(id).action))
 }

@@ -1,6 +1,6 @@
 // Picks the switches that are audited, and the code that's followed along with each.
 import ./engine { Engine }
-import ./syntax { Dispatcher, ExprId, FunctionId, Program, StatementId, Switch, VariableId }
+import ./syntax { Dispatcher, ExprId, FunctionId, Program, Site, StatementId, Switch, VariableId }
 
 // A switch that dispatches, with the code that runs once for each instruction.
 pub data Round {
@@ -8,6 +8,7 @@ pub data Round {
   dispatcher: Dispatcher,
   // The statements in it that belong to another interpreter, and the variables that each may set.
   skipped: Map<StatementId, Set<VariableId>>,
+  meddler: ExprId? = none,  // An iterator that may use the stack between one round and the next.
 }
 
 // `strays` are the comparisons with an opcode in loops that run instructions without a switch.
@@ -18,7 +19,7 @@ pub fn find(engine: Engine, dispatch: FunctionId) -> Interpreters? {
   program = engine.program
   var found = Interpreters {}
   var functions = Set.of([dispatch])
-  var pending: List<FunctionId> = [dispatch]
+  var pending: List<FunctionId> = [dispatch], callers = List<StatementId>()
   while pending.pop() is some(function) {
     var own = rounds_in(engine, function)
     if own.is_empty() and function == dispatch {
@@ -28,12 +29,17 @@ pub fn find(engine: Engine, dispatch: FunctionId) -> Interpreters? {
 
     rest = outside_of(program, function, own)
     loops = other_loops(engine, rest, own)
-    found.strays.append(program.exprs_of(loops).filter(id => opcode_in(engine, id) is not none))
+    callers.extend(loops)
+
+    // A function with no switch may be the body of its caller's loop.
+    unaudited = if own.is_empty() and engine.may_change_stack(function) { rest } else { loops }
+    tests = program.exprs_of(unaudited).filter(id => opcode_in(engine, id) is not none)
+    found.strays.append(tests)
     found.rounds.append(own)
 
     // The switch may be in a closure, or in a function that a loop of its own calls.
     closures = program.calls_of(rest).filter(id => program.function(id).is_literal())
-    for callee in closures + program.calls_of(loops) {
+    for callee in closures + program.calls_of(loops) + iterator_values(program, loops) {
       is_read = program.function(callee).body is not none and not engine.is_declared(callee)
       if is_read and not functions.has(callee) {
         functions.add(callee)
@@ -42,7 +48,34 @@ pub fn find(engine: Engine, dispatch: FunctionId) -> Interpreters? {
     }
   }
 
+  callers.retain(id => iterator_of(program, id) is not none)
+  for edit round in found.rounds { round.meddler = find_meddler(engine, round, callers) }
   found
+}
+
+fn iterator_of(program: Program, id: StatementId) -> ExprId? {
+  if program.statement(id).action is :repeat(cycle) { cycle.iterator } else { none }
+}
+
+// Returns the functions that these loops may be over, where their iterators are only values.
+fn iterator_values(program: Program, loops: [StatementId]) -> List<FunctionId> {
+  program.calls_in(loops.filter_map(id => iterator_of(program, id)))
+    .filter(id => program.function(id).body is none)
+    .flat_map(id => copy program.function(id).callees)
+}
+
+// A round with no loop of its own may be called from one of the `others`.
+fn find_meddler(engine: Engine, round: Round, others: [StatementId]) -> ExprId? {
+  program = engine.program
+  loops: List<StatementId> = if round.dispatcher.enclosing_loop is some(own) {
+    [own]
+  } else {
+    others.filter(id => program.calls_of(program.statements_in(id)).has(round.function))
+  }
+
+  loops
+    .filter_map(id => iterator_of(program, id))
+    .first_where(id => program.calls_in([id]).any(function => engine.may_use_values(function)))
 }
 
 // Returns the side of a comparison that names one of the table's instructions.
@@ -82,14 +115,14 @@ fn rounds_in(engine: Engine, function: FunctionId) -> List<Round> {
   fetching = Set.of(largest.keys())
   loops = Set.of(
     largest.keys().filter(
-      id => runs_instructions(engine, round_around(program, function, largest[id], fetching))
+      id => runs_instructions(engine, round_around(engine, function, largest[id], fetching))
     )
   )
 
   var rounds = List<Round>(), audited = Set<StatementId>()
   for dispatcher in candidates {
     if audited.has(dispatcher.switch) { continue }
-    round = round_around(program, function, dispatcher, loops)
+    round = round_around(engine, function, dispatcher, loops)
     if runs_instructions(engine, round) {
       audited.extend(round.statements(program))
       rounds.push(round)
@@ -129,13 +162,15 @@ fn Round.statements(self, program: Program) -> List<StatementId> {
 }
 
 // Leaves out the `loops` of other interpreters. If the switch has no loop, the code beside theirs
-// is nobody's too, unless it mentions a variable that the switch tests or sets.
+// is nobody's too, unless it mentions a variable that the switch tests or sets, or uses the stack
+// in a loop that a `goto` makes around the switch.
 fn round_around(
-  program: Program,
+  engine: Engine,
   function: FunctionId,
   dispatcher: Dispatcher,
   loops: Set<StatementId>,
 ) -> Round {
+  program = engine.program
   var round = Round { function, dispatcher, skipped: Map() }
   outline = round.outline(program)
   around = Set.of(program.way_out(dispatcher.switch, outline))
@@ -157,10 +192,22 @@ fn round_around(
     tests = program.parts_of(program.statement(dispatcher.switch).action.exprs())
     own = set_in(program, dispatcher.switch).union(program.variables_of(tests))
     beside = shared.intersection(around).keys().flat_map(id => program.statement(id).action.parts())
+    cycles = if skipped.is_empty() {
+      []
+    } else {
+      goto_loops(program, program.statements_in(outline), skipped)
+    }
+
+    spans = cycles.filter(span => starts_in(program, dispatcher.switch, span))
     skipped = beside.filter(
       id => not around.has(id)
         and program.statement(id).action is not :finish(_)
         and (shared.has(id) or not program.variables_of(program.exprs_in(id)).has_any(own))
+    )
+
+    skipped.retain(
+      id => not spans.any(span => starts_in(program, id, span))
+        or not engine.may_affect_stack(program.statements_in(id), :mention)
     )
   }
 
@@ -190,5 +237,39 @@ fn other_loops(engine: Engine, statements: [StatementId], rounds: [Round]) -> Li
     if engine.may_affect_stack(inside, :change) { found.extend(inside) }
   }
 
+  for span in goto_loops(program, statements, rounds.map(round => round.dispatcher.switch)) {
+    inside = statements.filter(id => starts_in(program, id, span))
+    if engine.may_affect_stack(inside, :change) { found.extend(inside) }
+  }
+
   found.keys()
+}
+
+// Returns the outermost stretches that a `goto` among these statements may repeat, of those that
+// have none of the `excluded` inside them.
+fn goto_loops(program: Program, statements: [StatementId], excluded: [StatementId]) -> List<Site> {
+  var spans = List<Site>()
+  for id in statements.sorted() {
+    statement = program.statement(id)
+    :go_to(_, label) = statement.action else continue
+    if label.start > statement.site.start { continue }
+    span = Site { ..label, end: statement.site.end }
+
+    // It may lead to an earlier `goto`, which goes further back.
+    further = spans.filter(earlier => earlier.end > label.start).min_by(earlier => earlier.start)
+    if further?.start is some(start) and start < span.start { spans.push(Site { ..span, start }) }
+    spans.push(span)
+  }
+
+  var outermost = List<Site>()
+  for span in spans.sorted_by(each => each.start - each.end) {
+    if excluded.any(id => starts_in(program, id, span)) { continue }
+    if not outermost.any(outer => outer.contains(span)) { outermost.push(span) }
+  }
+
+  outermost
+}
+
+fn starts_in(program: Program, id: StatementId, span: Site) -> Bool {
+  span.start <= program.statement(id).site.start < span.end
 }

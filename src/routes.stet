@@ -45,7 +45,7 @@ fn Finder.leads_there(edit self, id: StatementId, from_end: Bool) -> Bool {
       @any_leads_there(action.parts(), from_end) or from_end
     }
     :next_round(target) | :leave(target) => @open_targets.has(target)
-    :go_to(_) => false
+    :go_to(_, _) => false
     :finish(_) => @switch is none
   }
 

@@ -904,7 +904,7 @@ func (f *functionTranslator) statement(s ast.Stmt) Int {
 		return f.block(s, append(steps, f.emitStatement(s, branch))...)
 	case *ast.LabeledStmt:
 		return f.labeled(s.Stmt, s.Label.Name)
-	case *ast.SwitchStmt, *ast.TypeSwitchStmt, *ast.ForStmt, *ast.RangeStmt:
+	case *ast.SwitchStmt, *ast.TypeSwitchStmt, *ast.SelectStmt, *ast.ForStmt, *ast.RangeStmt:
 		return f.labeled(s, "")
 	case *ast.BranchStmt:
 		return f.jump(s)
@@ -912,13 +912,6 @@ func (f *functionTranslator) statement(s ast.Stmt) Int {
 		return f.postponed(s, s.Call)
 	case *ast.GoStmt:
 		return f.postponed(s, s.Call)
-	case *ast.SelectStmt:
-		// The clauses aren't followed, but translating them notes the fields and functions that they use.
-		for _, clause := range s.Body.List {
-			f.statements(clause.(*ast.CommClause).Comm)
-			f.statements(clause.(*ast.CommClause).Body...)
-		}
-		return f.unsupported(s, "a wait on channels")
 	}
 	return f.unsupported(s, "this kind of statement")
 }
@@ -1004,6 +997,8 @@ func (f *functionTranslator) labeled(s ast.Stmt, label string) Int {
 		return f.valueSwitch(s)
 	case *ast.TypeSwitchStmt:
 		return f.typeSwitch(s)
+	case *ast.SelectStmt:
+		return f.selection(s)
 	case *ast.ForStmt:
 		return f.forLoop(s)
 	case *ast.RangeStmt:
@@ -1020,7 +1015,11 @@ func (f *functionTranslator) jump(s *ast.BranchStmt) Int {
 	case token.FALLTHROUGH:
 		return f.block(s)
 	case token.GOTO:
-		return f.emitStatement(s, ActionGoTo{s.Label.Name})
+		destination := *s.Label
+		if label := f.Uses[s.Label]; label != nil {
+			destination.NamePos = label.Pos()
+		}
+		return f.emitStatement(s, ActionGoTo{s.Label.Name, f.site(&destination)})
 	}
 	for _, outer := range slices.Backward(f.enclosing) {
 		if s.Label != nil && s.Label.Name != outer.label {
@@ -1064,6 +1063,17 @@ func (f *functionTranslator) typeSwitch(s *ast.TypeSwitchStmt) Int {
 	steps := f.statements(s.Init, s.Assign)
 	anyType := func(label ast.Expr) Int { return f.emitHeld(label, FormOther{}, f.BoxedHolder(f.Type(label))) }
 	return f.block(s, append(steps, f.clauses(s, s.Body, nil, anyType))...)
+}
+
+// No path is followed into a `select`, but its clauses are still part of the code around it.
+func (f *functionTranslator) selection(s *ast.SelectStmt) Int {
+	wait := f.unsupported(s, "a wait on channels")
+	action := Switch{Target: Int(s.Pos()), Otherwise: f.block(s)}
+	for _, clause := range s.Body.List {
+		steps := append(f.statements(clause.(*ast.CommClause).Comm), f.statements(clause.(*ast.CommClause).Body...)...)
+		add(&action.Clauses, Clause{[]Int{f.other(clause)}, f.block(clause, steps...)})
+	}
+	return f.block(s, wait, f.emitStatement(s, ActionSwitch{action}))
 }
 
 // All the labels come before any of the bodies, as they do when the switch runs.
@@ -1110,10 +1120,10 @@ func fallsThrough(body []ast.Stmt) bool {
 
 // `parts` translates what runs in each round. The variables from before it that it uses are needed
 // until the whole loop has finished.
-func (f *functionTranslator) loop(s ast.Stmt, parts func() (condition, body, post Int)) Int {
+func (f *functionTranslator) loop(s ast.Stmt, iterator *Int, parts func() (condition, body, post Int)) Int {
 	firstVariable, firstStatement := len(f.program.Variables), len(f.program.Statements)
 	condition, body, post := parts()
-	id := f.emitStatement(s, ActionRepeat{Loop{Int(s.Pos()), condition, body, post}})
+	id := f.emitStatement(s, ActionRepeat{Loop{Int(s.Pos()), condition, body, post, iterator}})
 	for _, variable := range f.variables {
 		if variable < firstVariable && f.program.Variables[variable].LastUse >= firstStatement {
 			f.program.Variables[variable].LastUse = id
@@ -1131,7 +1141,7 @@ func (f *functionTranslator) loop(s ast.Stmt, parts func() (condition, body, pos
 
 func (f *functionTranslator) forLoop(s *ast.ForStmt) Int {
 	steps := f.statements(s.Init)
-	return f.block(s, append(steps, f.loop(s, func() (Int, Int, Int) {
+	return f.block(s, append(steps, f.loop(s, nil, func() (Int, Int, Int) {
 		condition := f.emit(s, FormFlag{true})
 		if s.Cond != nil {
 			condition = f.expr(s.Cond)
@@ -1155,16 +1165,16 @@ func (f *functionTranslator) rangeLoop(s *ast.RangeStmt) Int {
 		return f.block(s, append(steps, f.withOverwrites(s, f.emitStatement(s, next), s.Key, s.Value), f.statement(s.Body))...)
 	}
 
-	setup, length, counterType := f.rangeLength(s.X)
+	setup, length, counterType, iterator := f.rangeLength(s.X)
 	if counterType == nil {
-		return f.block(s, setup, f.loop(s, func() (Int, Int, Int) {
+		return f.block(s, setup, f.loop(s, iterator, func() (Int, Int, Int) {
 			return f.other(s), body(f.other(s), FormOther{}), f.block(s)
 		}))
 	}
 
 	limit, setLimit := f.temporary(s, counterType, length)
 	counter, setCounter := f.temporary(s, counterType, f.number(s, 0))
-	return f.block(s, setup, setLimit, setCounter, f.loop(s, func() (Int, Int, Int) {
+	return f.block(s, setup, setLimit, setCounter, f.loop(s, nil, func() (Int, Int, Int) {
 		condition := f.emit(s, FormCompare{ComparisonLess, f.read(s, counter), f.read(s, limit)})
 		var element Form = FormOther{}
 		if slice, ok := f.program.Exprs[length].Form.(FormLength); ok && s.Value != nil && kindOf(f.Type(s.X)) == KindSlice {
@@ -1177,33 +1187,35 @@ func (f *functionTranslator) rangeLoop(s *ast.RangeStmt) Int {
 }
 
 // Returns what runs before a `range` starts, and then its number of rounds, unless the type is nil.
-func (f *functionTranslator) rangeLength(e ast.Expr) (setup, length Int, counterType types.Type) {
+// Then it may have an iterator instead.
+func (f *functionTranslator) rangeLength(e ast.Expr) (setup, length Int, counterType types.Type, iterator *Int) {
 	evaluate := func(parts ...Int) Int { return f.emitStatement(e, ActionEvaluate{f.other(e, parts...)}) }
 	// The iterator runs between the rounds, so it mustn't use the stack. It may still panic.
-	iterate := func(iterator Int, parts ...Int) Int {
-		start := FormCall{Function: f.unread(Function{Name: "a range", Callees: []Int{iterator}})}
-		return evaluate(append(parts, f.emit(e, FormFunction{iterator}), f.emit(e, start))...)
+	iterate := func(function Int, parts ...Int) (Int, Int, types.Type, *Int) {
+		start := FormCall{Function: f.unread(Function{Name: "a range", Callees: []Int{function}})}
+		mention := f.emit(e, FormFunction{function})
+		return evaluate(append(parts, mention, f.emit(e, start))...), 0, nil, &mention
 	}
 	switch over := f.Type(e).Underlying().(type) {
 	case *types.Basic, *types.Interface:
 		if kindOf(over) == KindInteger {
-			return f.block(e), f.expr(e), over
+			return f.block(e), f.expr(e), over, nil
 		}
 		if kindOf(over) != KindUntracked { // An imported type or a type parameter may be an iter.Seq.
-			iterator := f.unread(Function{Name: "an iterator"})
-			add(&f.valueCalls, valueCall{iterator, gopackage.IsIterator, true})
-			return iterate(iterator, f.expr(e)), 0, nil
+			function := f.unread(Function{Name: "an iterator"})
+			add(&f.valueCalls, valueCall{function, gopackage.IsIterator, true})
+			return iterate(function, f.expr(e))
 		}
 	case *types.Slice:
 		items, store := f.temporary(e, over, f.expr(e))
-		return store, f.emit(e, FormLength{f.read(e, items)}), types.Typ[types.Int]
+		return store, f.emit(e, FormLength{f.read(e, items)}), types.Typ[types.Int], nil
 	case *types.Array:
 		if over.Len() >= 0 {
-			return evaluate(f.expr(e)), f.number(e, over.Len()), types.Typ[types.Int]
+			return evaluate(f.expr(e)), f.number(e, over.Len()), types.Typ[types.Int], nil
 		}
 	case *types.Signature:
-		iterator, parts := f.callee(e, nil)
-		return iterate(iterator, parts...), 0, nil
+		function, parts := f.callee(e, nil)
+		return iterate(function, parts...)
 	}
-	return evaluate(f.expr(e)), 0, nil
+	return evaluate(f.expr(e)), 0, nil, nil
 }

@@ -135,7 +135,7 @@ pub fn Program.exprs_in(self, id: StatementId) -> List<ExprId> { @exprs_of(@stat
 // Says whether a statement has a `goto` or a `select`, after which there's no telling what runs.
 pub fn Program.may_go_astray(self, id: StatementId) -> Bool {
   statements = @statements_in(id)
-  statements.any(inner => @statement(inner).action is :go_to(_))
+  statements.any(inner => @statement(inner).action is :go_to(_, _))
     or @exprs_of(statements).any(inner => @expr(inner).form is :unsupported(_))
 }
 
@@ -323,7 +323,7 @@ pub type Action =
   | repeat(Loop)
   | next_round(Target)  // This is `continue`.
   | leave(Target)       // This is `break`.
-  | go_to(label: Text)
+  | go_to(label: Text, destination: Site)
   // This is `defer` or `go`, once its arguments have been evaluated.
   | postpone(function: FunctionId, is_deferred: Bool)
   | finish(results: List<ExprId>)
@@ -331,7 +331,7 @@ pub type Action =
 // Returns the statements that are directly inside this one.
 pub fn Action.parts(self) -> List<StatementId> {
   match self {
-    :evaluate(_) | :assign(_, _) | :next_round(_) | :leave(_) | :go_to(_) => []
+    :evaluate(_) | :assign(_, _) | :next_round(_) | :leave(_) | :go_to(_, _) => []
     :postpone(_, _) | :finish(_) => []
     :block(steps) => steps
     :branch(_, then, otherwise) => [then, otherwise]
@@ -343,11 +343,11 @@ pub fn Action.parts(self) -> List<StatementId> {
 // Returns the expressions that are directly inside this statement.
 pub fn Action.exprs(self) -> List<ExprId> {
   match self {
-    :block(_) | :next_round(_) | :leave(_) | :go_to(_) | :postpone(_, _) => []
+    :block(_) | :next_round(_) | :leave(_) | :go_to(_, _) | :postpone(_, _) => []
     :evaluate(expr) | :branch(expr, _, _) => [expr]
     :assign(targets, values) => targets + values
     :switch(switch) => switch.clauses.flat_map(clause => clause.tests)
-    :repeat(cycle) => [cycle.condition]
+    :repeat(cycle) => [cycle.condition] + [cycle.iterator].filter_map(id => id)
     :finish(results) => results
   }
 }
@@ -356,7 +356,13 @@ pub fn Action.exprs(self) -> List<ExprId> {
 pub type Target = distinct Int
 
 // A `range` is written out, with variables of its own.
-pub data Loop { target: Target, condition: ExprId, body: StatementId, post: StatementId }
+pub data Loop {
+  target: Target,
+  condition: ExprId,
+  body: StatementId,
+  post: StatementId,
+  iterator: ExprId?,  // The function that runs between the rounds, if it's a `range` over one.
+}
 
 // A clause that falls through has the next one's code at the end of its body.
 pub data Switch { target: Target, tag: ExprId?, clauses: List<Clause>, otherwise: StatementId }

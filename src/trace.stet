@@ -111,7 +111,7 @@ fn Tracer.run(edit self, id: StatementId, take scene: Scene) -> Scene? {
     :next_round(target) => return @jump(:continued(target), scene)
     :leave(target) => return @jump(:broke(target), scene)
     :finish(_) => return @jump(:returned, scene)
-    :go_to(_) => return none  // The audit goes no further either.
+    :go_to(_, _) => return none  // The audit goes no further either.
     :postpone(_, _) => {}
   }
 

@@ -163,7 +163,7 @@ fn Walker.run(edit self, id: StatementId, take path: Path) -> List<Path> {
     :repeat(cycle) => after = @run_loop(id, cycle, statement.site, path)
     :next_round(target) => @leave(:continued(target), statement.site, path)
     :leave(target) => @leave(:broke(target), statement.site, path)
-    :go_to(label) => {
+    :go_to(label, _) => {
       // In a helper, it would only end the helper.
       is_error = @is_in_handler() and engine.promises.errors.has(:going_to(label))
       if is_error {
