@@ -793,3 +793,91 @@ test "a second loop with a `select` counts like any other" with scenarios {
       """,
   }
 }
+
+test "the operand's variable may be set from another package's function" with scenarios {
+  rows = """
+    dispatch VM.Run
+    operand variable arg 0..65535
+
+    OpDrop(n): n -> 0
+    OpMaybe(n in 0..1): n -> 0
+    OpCut(n): n -> 0
+    """
+  head = """
+    import "encoding/binary"
+
+    const (
+    \tOpDrop = 1
+    \tOpMaybe = 2
+    \tOpCut = 3
+    )
+    """
+  code = """
+    func (vm *VM) Run() \{
+    \tfor pc := 0; pc < len(vm.code); pc += 3 \{
+    \t\targ := int(binary.BigEndian.Uint16(vm.code[pc+1:]))
+    \t\tswitch vm.code[pc] \{
+    \t\tcase OpDrop:
+    \t\t\tvm.sp -= arg
+    \t\tcase OpMaybe:
+    \t\t\tif arg == 1 \{
+    \t\t\t\tvm.pop()
+    \t\t\t}
+    \t\tcase OpCut:
+    \t\t\tvm.sp -= arg + 1
+    \t\t}
+    \t}
+    }
+    """
+  expect run_counted(rows, head, code) == CommandResult {
+    exit_code: 1,
+    stdout: """
+      vm.go:33: OpCut: wrong height: changes it by -n - 1, but `n -> 0` promises -n
+      vm.go:34: OpCut: too deep: reaches down n + 1, but `n -> 0` takes only n
+      3 instructions: 2 right, 1 wrong
+
+      """,
+  }
+}
+
+test "the operand may be what another package's function returns" with scenarios {
+  rows = """
+    dispatch VM.Run
+    operand call code.ReadUint16 0..65535
+
+    OpDrop(n): n -> 0
+    OpArray(n): n -> 1
+    """
+  head = """
+    import "engine/code"
+
+    const (
+    \tOpDrop = 1
+    \tOpArray = 2
+    )
+    """
+  code = """
+    func (vm *VM) Run() \{
+    \tfor pc := 0; pc < len(vm.code); pc += 3 \{
+    \t\tswitch vm.code[pc] \{
+    \t\tcase OpDrop:
+    \t\t\tn := int(code.ReadUint16(vm.code[pc+1:]))
+    \t\t\tvm.sp -= n
+    \t\tcase OpArray:
+    \t\t\tn := int(code.ReadUint16(vm.code[pc+1:]))
+    \t\t\tfor i := 0; i < n; i++ \{
+    \t\t\t\tvm.pop()
+    \t\t\t}
+    \t\t\tvm.push(0)
+    \t\t}
+    \t}
+    }
+    """
+  expect run_counted(rows, head, code) == CommandResult {
+    exit_code: 0,
+    stdout: """
+      2 instructions: 2 right
+
+      """,
+  }
+}
