@@ -183,3 +183,69 @@ test "a variable is the instruction that's being run just when the opcode comes 
   found = audit("field Instr.Arg", "{declared}; {head} \{ case OpDrop: vm.drop(int({used}.Arg)) }")
   expect found.ends_with(if used == source { "1 right\n" } else { "1 unchecked\n" })
 }
+
+// Returns a use of the count `n`, with its row and its verdict.
+fn any_use() -> (Str, Str, Str) {
+  each(
+    ("vm.drop(int(n))", "n", "right"),
+    ("vm.drop(int(n))", "n + 1", "wrong"),
+    ("m := n; twice := 2*int(m) + 1; vm.drop(twice)", "2*n + 1", "right"),
+    (`for i := 0; i < int(n); i++ { vm.drop(1) }`, "n", "right"),
+    (`for range int(n) { vm.drop(1) }`, "n", "right"),
+    (`if n == 1 { vm.drop(1) } else { vm.drop(int(n)) }`, "n", "right"),
+    (`if n > 9 { vm.drop(1) }`, "0", "wrong"),
+  )
+}
+
+test "an operand that another package decodes is followed like one that this package does" {
+  reader = each("vm.read()", "binary.BigEndian.Uint16(vm.bytes)", "code.Read(vm.bytes)")
+  declared = each(
+    "n := int(#)",
+    "n := #",
+    "var n = #",
+    "var n int = int(#)",
+    "n := count(uint32(#))",
+  ).replace("#", reader)
+  (use, takes, verdict) = any_use()
+  (source, before, inside) = each(
+    ("variable n", declared, ""),
+    ("call {reader.cut('(').0.replace("vm", "VM")}", "", declared),
+  )
+  round = "type count int; {before}; switch vm.bytes[0] \{ case OpDrop: {inside}; {use} }"
+  expect audit(source, round, "OpDrop(n): {takes} -> 0").ends_with("1 instruction: 1 {verdict}\n")
+}
+
+test "another package's number is an int where Go allows nothing else" {
+  use = each(
+    "vm.drop(code.Read())",
+    "vm.stack = vm.stack[:len(vm.stack)-code.Read()]",
+    "n := code.Read(); vm.stack = vm.stack[:len(vm.stack)-n-1+1]",
+  )
+  expect audit("call code.Read", "switch vm.bytes[0] \{ case OpDrop: {use} }")
+    == "1 instruction: 1 right\n"
+}
+
+test "another package's number that may have been cut short, wrapped or changed is no count" {
+  use = each(
+    "n := int(int8(code.Read()))",
+    "n := int(code.Read() + 1) - 1",
+    "n := int(code.Read() * 2) / 2",
+    "n := int(code.Narrow(code.Read()))",
+    "m := code.Read(); n := int8(m)",
+    "m := code.Read(); m++; n := int(m) - 1",
+    "n := code.Read(); n.Bump()",
+    `n := code.Read(); func() { n.Bump() }()`,
+    "n := code.Read(); bump := n.Bump; bump()",
+    "n := code.Read(); code.Bump(&n)",
+    "n := code.Read(); n = code.Read()",
+    "_, n := code.Read()",
+  )
+  expect audit("call code.Read", "switch vm.bytes[0] \{ case OpDrop: {use}; vm.drop(int(n)) }")
+    .ends_with("goes to a depth that has no formula\n1 instruction: 1 unchecked\n")
+}
+
+test "an imported type that the operand is put in may be an interface, which compares otherwise" {
+  use = `var v code.Value = code.Read(); if v == 1 { vm.drop(1) }`
+  round = "switch vm.bytes[0] \{ case OpDrop: {use} }"
+  expect audit("call code.Read", round, "OpDrop(n in 0..1): n -> 0").ends_with("1 wrong\n")
+}
