@@ -55,6 +55,8 @@ It begins with the engine's layout, and then has a line for each instruction. `#
 | `locals Frame.base` | This field, in any value of its type, has the index of the running function's first local. See [Locals](#locals). |
 | `assume VM.call(argc): argc + 1 -> 1` | Trust that this function has this effect, in terms of its parameter `argc`, and don't read it. |
 
+Another package may decode the operand, as in `arg := int(binary.BigEndian.Uint16(…))` or `operand call code.ReadUint16`. The width of its type isn't known, so convert it before any arithmetic. A count is unchecked if it's worked out in that type, or goes from there to one that may not hold it.
+
 Helpers such as `push` and `pop` need no declaration, since they're summarized from their code. Use `assume` for one that's reported as unchecked, such as a call back into the interpreter, or the methods of a stack that has a type of its own.
 
 ## Jumps

@@ -1,6 +1,7 @@
 // Matches the names in the table with the Go source, and works out which functions matter.
 import ./graph
 import ./handlers { Handler }
+import ./imported
 import ./jumps { Jumps }
 import ./linear { Linear }
 import ./locals { Locals }
@@ -75,6 +76,7 @@ pub fn Engine.new(take program: Program, take promises: Table) -> Engine {
     some(:parameter | :variable(_)) | none => {}
   }
 
+  imported.find_integers(edit program, promises)
   listed = Set.of(promises.instructions.map(instruction => instruction.name))
   assumed = Map.of_pairs(promises.assumptions.flat_map(each => find_assumed(program, each)))
   replaced = registry.find_replaced(program, promises)

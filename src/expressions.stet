@@ -116,6 +116,8 @@ fn Walker.combine(edit self, id: ExprId, parts: [Value], take path: Path) -> Lis
       @give_up(expr.site, path, "lets other code use the stack")
       []
     }
+    :other(_, _) if expr.limits is some(limits) and parts is [inner] =>
+      only(path, if_intact(inner, limits, path.cases))
     :other(_, is_never_nil) => only(path, if is_never_nil { :not_nil } else { :unknown })
     :unsupported(construct) => {
       @give_up(expr.site, path, "is {construct}, which the audit doesn't follow")
@@ -161,6 +163,16 @@ fn convert(value: Value, limits: Span) -> Formula? {
   known = try value.as_number()
   is_narrow = limits.last.compare(whole(i32.max_value())) < 0
   if is_narrow and not known.base.is_zero() { none } else { known }
+}
+
+// A number of an imported type is only followed into a type that's sure to hold it.
+fn if_intact(value: Value, limits: Span, cases: Cases) -> Value {
+  known = value.as_number() else return :unknown
+  if known.base.is_zero() and cases.where_fits(known, limits) == cases.operands {
+    value
+  } else {
+    :unknown
+  }
 }
 
 // Wraps a result around to fit its type, as Go does. It's unknown for the operands where it wraps

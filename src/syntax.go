@@ -595,7 +595,7 @@ func (f *functionTranslator) call(e *ast.CallExpr) Form {
 	arguments := f.exprs(e.Args...)
 	least, greatest := gopackage.IntegerLimits(f.Type(e))
 	switch builtin := f.Builtin(e); {
-	case builtin == "" && len(arguments) == 1 && least != nil:
+	case builtin == "" && len(arguments) == 1 && least != nil && !f.IsUnknown(e.Args[0]):
 		return FormConvert{arguments[0], Span{least, greatest}, gopackage.FitsIn(f.Type(e.Args[0]), f.Type(e))}
 	case builtin == "len" && len(arguments) == 1:
 		return FormLength{arguments[0]}
@@ -887,8 +887,11 @@ func (f *functionTranslator) statement(s ast.Stmt) Int {
 		return f.update(s, s.X, token.SUB, f.number(s, 1))
 	case *ast.AssignStmt:
 		if s.Tok == token.ASSIGN || s.Tok == token.DEFINE {
-			store := f.emitStatement(s, ActionAssign{f.exprs(s.Lhs...), f.exprs(s.Rhs...)})
-			return f.withOverwrites(s, store, s.Lhs...)
+			action := ActionAssign{f.exprs(s.Lhs...), f.exprs(s.Rhs...)}
+			for i, value := range action.Values[:min(len(s.Lhs), len(s.Rhs))] {
+				f.inferType(s.Lhs[i], value)
+			}
+			return f.withOverwrites(s, f.emitStatement(s, action), s.Lhs...)
 		}
 		// go/token lists the operators such as += in the same order as those such as +.
 		return f.update(s, s.Lhs[0], s.Tok-token.ADD_ASSIGN+token.ADD, f.expr(s.Rhs[0]))
@@ -948,16 +951,25 @@ func (f *functionTranslator) declaration(s *ast.DeclStmt) Int {
 	for _, spec := range declaration.Specs {
 		if spec, ok := spec.(*ast.ValueSpec); ok && declaration.Tok == token.VAR {
 			action := ActionAssign{Values: f.exprs(spec.Values...)}
-			for _, name := range spec.Names {
+			for i, name := range spec.Names {
 				add(&action.Targets, f.expr(name))
 				if len(spec.Values) == 0 {
 					add(&action.Values, f.zero(name, f.Type(name)))
+				} else if spec.Type == nil && i < len(spec.Values) {
+					f.inferType(name, action.Values[i])
 				}
 			}
 			add(&steps, f.emitStatement(spec, action))
 		}
 	}
 	return f.block(s, steps...)
+}
+
+// Notes the value that a target takes its type from, if it's a variable that's declared here.
+func (f *functionTranslator) inferType(target ast.Expr, value Int) {
+	if name, ok := target.(*ast.Ident); ok && f.Defs[name] != nil && f.ownVariable(name) != nil {
+		f.program.Variables[f.variableId(f.ownVariable(name))].TypedLike = &value
+	}
 }
 
 // Translates `target op= amount`, in which any call in the target runs just once.

@@ -217,7 +217,14 @@ pub data Dispatcher {
 }
 
 // A function's own variable. Nothing needs its value once the statement `last_use` has finished.
-pub data Variable { name: Text, kind: Kind, type_name: Text, last_use: StatementId, place: PlaceId }
+pub data Variable {
+  name: Text,
+  kind: Kind,
+  type_name: Text,
+  typed_like: ExprId?,  // Its first value, if it's declared with no type of its own.
+  last_use: StatementId,
+  place: PlaceId,
+}
 
 // A variable that a closure or a pointer might change is `untracked`, as is one of any other type.
 // But a struct is an `open_record` if a pointer may change it, or any code sets one of its fields.

@@ -70,9 +70,13 @@ func Load(sources []Source) (*Package, error) {
 	for err == nil && p.hideMapTypes() {
 		err = p.resolve()
 	}
+	if err == nil {
+		err = p.resolveConversions()
+	}
 	for _, file := range p.Files {
 		p.resolveSkipped(file)
 	}
+	p.resolveArithmetic()
 	p.findChanges()
 	p.findFieldTypes()
 	p.findMethodTypes()
