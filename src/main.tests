@@ -881,3 +881,103 @@ test "the operand may be what another package's function returns" with scenarios
       """,
   }
 }
+
+test "an error is excused if deferred code only wraps or replaces it" with scenarios {
+  rows = """
+    dispatch VM.Run
+    error return error
+
+    OpDiv: 2 -> 1
+    """
+  head = """
+    import "errors"
+    import "fmt"
+
+    const (
+    \tOpDiv = 1
+    )
+    """
+  code = """
+    func (vm *VM) Run() (err error) \{
+    \tdefer func() \{
+    \t\tif err != nil \{
+    \t\t\terr = fmt.Errorf("run: %w", err)
+    \t\t}
+    \t}()
+    \tdefer func() \{
+    \t\tif r := recover(); r != nil \{
+    \t\t\terr = fmt.Errorf("%v", r)
+    \t\t}
+    \t}()
+    \tfor _, op := range vm.code \{
+    \t\tswitch op \{
+    \t\tcase OpDiv:
+    \t\t\tb, a := vm.pop(), vm.pop()
+    \t\t\tif b == 0 \{
+    \t\t\t\treturn errors.New("division by zero")
+    \t\t\t}
+    \t\t\tvm.push(a / b)
+    \t\t}
+    \t}
+    \treturn nil
+    }
+    """
+  expect run_counted(rows, head, code) == CommandResult {
+    exit_code: 0,
+    stdout: """
+      1 instruction: 1 right
+
+      """,
+  }
+}
+
+test "an error isn't excused if deferred code may clear it" with scenarios {
+  rows = """
+    dispatch VM.Run
+    error return error
+
+    OpDiv: 2 -> 1
+    """
+  head = """
+    import "errors"
+    import "fmt"
+
+    const (
+    \tOpDiv = 1
+    )
+    """
+  code = """
+    func (vm *VM) Run() (err error) \{
+    \tdefer func() \{
+    \t\tif vm.debug \{
+    \t\t\terr = nil
+    \t\t}
+    \t}()
+    \tdefer func() \{
+    \t\tif r := recover(); r != nil \{
+    \t\t\terr = fmt.Errorf("%v", r)
+    \t\t}
+    \t}()
+    \tfor _, op := range vm.code \{
+    \t\tswitch op \{
+    \t\tcase OpDiv:
+    \t\t\tb, a := vm.pop(), vm.pop()
+    \t\t\tif b == 0 \{
+    \t\t\t\treturn errors.New("division by zero")
+    \t\t\t}
+    \t\t\tvm.push(a / b)
+    \t\t}
+    \t}
+    \treturn nil
+    }
+    """
+  expect run_counted(rows, head, code) == CommandResult {
+    exit_code: 1,
+    stdout: """
+      vm.go:38: OpDiv: wrong height: changes it by -2, but `2 -> 1` promises -1
+        vm.go:37: `b == 0` is true
+      1 instruction: 1 wrong
+
+      """,
+  }
+}
