@@ -46,7 +46,7 @@ It begins with the engine's layout, and then has a line for each instruction. `#
 | `operand variable arg 0..255` | Or it's this variable, as it is at the switch. |
 | `operand field Instr.Arg 0..255` | Or it's this field of the instruction that's being run. |
 | `operand call VM.readByte 0..255` | Or it's what the handler's first call of this returns. |
-| `error return error` | A return is an error if its last result has this type and can't be nil. `error return false` works too. |
+| `error return error` | A return is an error if its last result has this type and can't be nil. Deferred code may wrap or replace it, but mustn't be able to clear it. `error return false` works too. |
 | `error call panic` | A call of this function, such as `panic` or `VM.throw`, is an error, and the instruction ends there. |
 | `error goto failed` | So is a handler's jump to this label. |
 | `jump field Frame.ip` | This field, in any value of its type, is a program counter. See [Jumps](#jumps). |

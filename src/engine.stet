@@ -8,6 +8,7 @@ import ./locals { Locals }
 import ./promises { Assumption, Effect, GoName, Table, TableError }
 import ./recovery
 import ./registry
+import ./results
 import ./syntax { Body, Function, FunctionId, Program, Site, StatementId }
 
 pub type Engine {
@@ -77,6 +78,7 @@ pub fn Engine.new(take program: Program, take promises: Table) -> Engine {
   }
 
   imported.find_integers(edit program, promises)
+  results.find_lasting_errors(edit program, promises.errors)
   listed = Set.of(promises.instructions.map(instruction => instruction.name))
   assumed = Map.of_pairs(promises.assumptions.flat_map(each => find_assumed(program, each)))
   replaced = registry.find_replaced(program, promises)

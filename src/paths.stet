@@ -4,7 +4,7 @@ import ./flow { Clue, Course, Flow, Reading }
 import ./formula { Cases, Formula, number }
 import ./linear { Span, whole }
 import ./offset { Offset }
-import ./syntax { Program, Site, StatementId, Variable, VariableId }
+import ./syntax { Kind, Program, Site, StatementId, Variable, VariableId }
 
 pub type Value =
   | unknown
@@ -66,7 +66,13 @@ pub fn Value.length(self) -> Formula? {
 
 // Returns what's known of a value once it's in a variable.
 pub fn Value.stored_in(self, variable: Variable) -> Value {
-  match (variable.kind, self) {
+  if variable.kind is not :lasting_error { return @held_as(variable.kind) }
+  kept = @held_as(variable.type_kind)
+  if kept is :not_nil | :flag(false) { kept } else { @held_as(:untracked) }
+}
+
+fn Value.held_as(self, kind: Kind) -> Value {
+  match (kind, self) {
     (:integer, :number(_) | :varying) | (:flag | :imported, :flag(_)) | (:slice, :list(_)) => self
     (:integer | :imported, :offset(_)) => self
     (_, :offset(_)) => :unknown

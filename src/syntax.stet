@@ -220,6 +220,7 @@ pub data Dispatcher {
 pub data Variable {
   name: Text,
   kind: Kind,
+  type_kind: Kind,  // The kind that it would have if no closure or pointer could change it.
   type_name: Text,
   typed_like: ExprId?,  // Its first value, if it's declared with no type of its own.
   last_use: StatementId,
@@ -237,6 +238,7 @@ pub type Kind =
   | record
   | open_record
   | imported
+  | lasting_error  // It's a result that they may set, but can't clear. results.stet finds these.
   | untracked
 
 // `constant` is its name, if it's like OpAdd or code.OpAdd. `place` is what it names, unless that's
@@ -254,6 +256,8 @@ pub data Expr {
   // What an `other` does to its two parts, if their type is imported. In `f().x += 1` there's just
   // one part, and the target stands for the first.
   operator: Operator?,
+  // An interface that's given its value isn't nil, as its type or an assertion shows.
+  is_concrete: Bool,
   is_bit_or: Bool,  // An `other` may be `a | b`, in any type.
   limits: Span?,    // Those of its result, if an `other` converts or passes on an imported value.
 }

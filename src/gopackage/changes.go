@@ -10,13 +10,14 @@ import (
 type Changes struct {
 	// By a function that doesn't declare it: a closure, or any function if it's a global.
 	AssignedElsewhere map[*types.Var]bool
+	Assigned          map[*types.Var]bool // By any function.
 	AddressTaken      map[*types.Var]bool
 	FieldChanged      map[*types.Var]bool // One of its fields is assigned, or has its address taken.
 	SwitchedOn        map[*types.Var]bool // It's the tag of a switch.
 }
 
 func (p *Package) findChanges() {
-	p.Changes = Changes{map[*types.Var]bool{}, map[*types.Var]bool{}, map[*types.Var]bool{}, map[*types.Var]bool{}}
+	p.Changes = Changes{map[*types.Var]bool{}, map[*types.Var]bool{}, map[*types.Var]bool{}, map[*types.Var]bool{}, map[*types.Var]bool{}}
 	for _, file := range p.Files {
 		p.findChangesIn(file)
 	}
@@ -25,6 +26,7 @@ func (p *Package) findChanges() {
 func (p *Package) findChangesIn(function ast.Node) {
 	assigns := func(targets ...ast.Expr) {
 		for _, target := range targets {
+			p.Assigned[p.variable(target)] = true
 			p.FieldChanged[p.ownerOf(target)] = true
 			if v := p.variable(target); v != nil && (v.Pos() < function.Pos() || v.Pos() >= function.End()) {
 				p.AssignedElsewhere[v] = true

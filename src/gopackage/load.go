@@ -27,6 +27,7 @@ type Package struct {
 	checked     *types.Package
 	boxed       map[string][]types.Type
 	holders     map[any]int
+	matched     map[*types.Var]bool
 	methodTypes map[string][]types.Type
 	places      []Place
 	placeIds    map[any]int
@@ -83,6 +84,7 @@ func Load(sources []Source) (*Package, error) {
 	p.findHolders()
 	p.findBoxedTypes()
 	p.findSentinels()
+	p.findMatched()
 	p.findPlainFlags()
 	return p, err
 }

@@ -1,0 +1,347 @@
+// Finds the results that closures and pointers may set, but can't clear once they hold an error.
+import ./graph
+import ./promises { ErrorExit }
+import ./syntax {
+  Body, Clause, ExprId, FunctionId, PlaceId, Program, StatementId, Target, VariableId,
+}
+
+// Gives each of them the kind `lasting_error`.
+pub fn find_lasting_errors(edit program: Program, declared: [ErrorExit]) {
+  var candidates = List<(FunctionId, VariableId)>()
+  for at, function in program.functions {
+    id = function.body?.results.last() else continue
+    last = program.variable(id)
+    exit: ErrorExit = if last.type_kind is :flag {
+      :returning_false
+    } else {
+      :returning(last.type_name)
+    }
+
+    if last.kind is :untracked and declared.has(exit) { candidates.push((FunctionId(at), id)) }
+  }
+
+  if candidates.is_empty() { return }
+
+  callees = program.functions.map(function => function.callees.map(callee => Int(callee)))
+  var closures = List.filled(program.places.size, List<Int>())
+  for at, function in program.functions {
+    graph.add_edges(edit closures, Set.of(function.places).map(place => Int(place)), at)
+  }
+
+  for (function, id) in candidates {
+    uses = find_uses(program, closures, function, id) else continue
+    meanwhile = graph.reachable(callees, running_beside(program, function))
+    var checker = Checker { program, is_interface: program.variable(id).type_kind is :interface }
+    if uses.all(use => not meanwhile.has(Int(use.function)) and checker.keeps_error(use)) {
+      program.variables[Int(id)].kind = :lasting_error
+    }
+  }
+}
+
+// A function that can get at the result, as the variable in `place` or as what that points to.
+data Use { function: FunctionId, place: PlaceId, is_pointer: Bool }
+
+fn Use.is_result(self, program: Program, id: ExprId) -> Bool {
+  if not @is_pointer { return program.place_of(id) == @place }
+  program.expr(id).form is :field(pointer, ".*") and program.place_of(pointer) == @place
+}
+
+fn Use.leads_to_result(self, program: Program, id: ExprId) -> Bool {
+  if program.expr(id).form is :address(inner) { return @is_result(program, inner) }
+  @is_pointer and program.place_of(id) == @place
+}
+
+fn body_of(program: Program, function: FunctionId) -> read Body {
+  program.function(function).body else panic("a variable is used in a body")
+}
+
+// Lists all but the owner's own use. Returns none if a pointer to the result may go anywhere else.
+fn find_uses(
+  program: Program,
+  closures: [List<Int>],
+  owner: FunctionId,
+  variable: VariableId,
+) -> List<Use>? {
+  own = Use { function: owner, place: program.variable(variable).place, is_pointer: false }
+  var found = Set<Use>(), pending: List<Use> = [own]
+  while pending.pop() is some(use) {
+    if found.has(use) { continue }
+    found.add(use)
+    pending.extend(closures[Int(use.place)].map(at => Use { ..use, function: FunctionId(at) }))
+
+    exprs = program.exprs_in(body_of(program, use.function).block)
+    var pointers = Set.of(exprs.filter(id => use.leads_to_result(program, id)))
+    for id in exprs {
+      parts = program.expr(id).form.parts()
+      for at, part in parts {
+        if not pointers.has(part) { continue }
+        _ = pointers.swap_remove(part)
+        if use.is_result(program, id) or only_reads(program, id) { continue }
+        pending.push(try receiver_of(program, id, at))
+      }
+    }
+
+    if not pointers.is_empty() { return none }
+  }
+
+  found.keys().filter(use => use != own)
+}
+
+// In `(*p).Error()`, the pointer stands for the receiver.
+fn only_reads(program: Program, id: ExprId) -> Bool {
+  form = program.expr(id).form
+  form is :compare(_, _, _)
+    or (form is :call(callee, _) and program.function(callee).name == "error.Error")
+}
+
+// Returns the parameter that a pointer goes to, if it's a part of a call. One that's deferred has
+// its function after its arguments.
+fn receiver_of(program: Program, call: ExprId, position: Size) -> Use? {
+  function = match program.expr(call).form {
+    :call(callee, _) => callee
+    :other([.., last], _) if program.expr(last).form is :function(callee) => callee
+    else => return none
+  }
+
+  parameter = program.variable(try program.function(function).body?.parameters.get(position))
+  if parameter.kind is not :pointer { return none }
+  Use { function, place: parameter.place, is_pointer: true }
+}
+
+// An iterator or a goroutine may read the result before its owner sets it, and put that back later.
+fn running_beside(program: Program, owner: FunctionId) -> List<Int> {
+  program.statements_in(body_of(program, owner).block)
+    .filter_map(id => match program.statement(id).action {
+      :repeat(cycle) =>
+        program.calls_in([try cycle.iterator]).first().map(function => Int(function))
+      :postpone(function, false) => some(Int(function))
+      else => none
+    })
+}
+
+// A variable holds an error, or with `flag`, does so if that's true.
+data Fact { variable: VariableId, flag: VariableId? = none }
+
+// Follows code that starts with an error in the result. Where it has no facts, not even an empty
+// set of them, the code can't be reached.
+type Checker {
+  program: read Program,
+  is_interface: Bool,
+  use: Use? = none,  // This is none in a helper, which is followed for what it returns.
+  is_lost: Bool = false,
+  breaks: Map<Target, Set<Fact>> = Map(),
+  helpers: Map<(FunctionId, List<Fact>), Bool> = Map(),
+  depth: Size = 0,
+}
+
+// Much more would overflow the audit's own stack.
+const max_depth = 10_000
+
+fn Checker.keeps_error(edit self, use: Use) -> Bool { @follow(use.function, use, Set()) }
+
+fn Checker.follow(edit self, function: FunctionId, use: Use?, take facts: Set<Fact>) -> Bool {
+  program = @program
+  block = body_of(program, function).block
+  if program.statements_in(block).any(id => program.statement(id).action is :go_to(_, _)) {
+    return false
+  }
+
+  (callers_use, was_lost) = (replace(edit @use, use), replace(edit @is_lost, false))
+  callers_breaks = replace(edit @breaks, Map())
+  _ = @run(block, facts)
+  @use = callers_use
+  @breaks = callers_breaks
+  not replace(edit @is_lost, was_lost)
+}
+
+fn Checker.run(edit self, id: StatementId, take before: Set<Fact>?) -> Set<Fact>? {
+  facts = try before
+  if @depth > max_depth { @is_lost = true }
+  if @is_lost { return none }
+
+  @depth += 1
+  after = @run_action(id, facts)
+  @depth -= 1
+  after
+}
+
+fn Checker.run_action(edit self, id: StatementId, take facts: Set<Fact>) -> Set<Fact>? {
+  program = @program
+  match program.statement(id).action {
+    :evaluate(expr)
+      if program.expr(expr).form is :call(callee, _)
+        and program.function(callee).is_builtin("panic") => none
+    :evaluate(_) | :postpone(_, _) => facts
+    :assign(targets, values) => @assign(targets, values, facts)
+    :block(steps) => {
+      var after: Set<Fact>? = facts
+      for step in steps { after = @run(step, after) }
+      after
+    }
+    :branch(condition, then, otherwise) =>
+      @choose([Clause { tests: [condition], body: then }], otherwise, facts)
+    :switch(switch) => {
+      ends = @choose(switch.clauses, switch.otherwise, facts)
+      common(ends, @breaks.swap_remove(switch.target))
+    }
+    :repeat(cycle) => {
+      forget(edit facts, program.variables_of(program.targets_of(program.statements_in(id))))
+      for part in [cycle.body, cycle.post] { _ = @run(part, facts) }
+      facts
+    }
+    :leave(target) => {
+      @breaks[target] = @breaks.get(target).map(known => known.intersection(facts)) else facts
+      none
+    }
+    :finish(results) => {
+      if @use is none and not @is_error(results[0], facts) { @is_lost = true }
+      none
+    }
+    :next_round(_) | :go_to(_, _) => none
+  }
+}
+
+fn Checker.choose(
+  edit self,
+  clauses: [Clause],
+  otherwise: StatementId,
+  facts: Set<Fact>,
+) -> Set<Fact>? {
+  var rest: Set<Fact>? = facts, ends: Set<Fact>? = none
+  for clause in clauses {
+    var chosen: Set<Fact>? = none
+    for test in clause.tests {
+      chosen = common(chosen, @given(test, true, rest))
+      rest = @given(test, false, rest)
+    }
+
+    ends = common(ends, @run(clause.body, chosen))
+  }
+
+  common(ends, @run(otherwise, rest))
+}
+
+fn common(take first: Set<Fact>?, take second: Set<Fact>?) -> Set<Fact>? {
+  if (first, second) is (some(a), some(b)) { a.intersection(b) } else { first else second }
+}
+
+fn forget(edit facts: Set<Fact>, changed: Set<VariableId>) {
+  facts.retain(
+    fact => not changed.has(fact.variable) and not (fact.flag is some(flag) and changed.has(flag))
+  )
+}
+
+fn Checker.assign(
+  edit self,
+  targets: [ExprId],
+  values: [ExprId],
+  take facts: Set<Fact>,
+) -> Set<Fact> {
+  program = @program
+  var learned = List<Fact>()
+  for at, target in targets {
+    if values.size == targets.size and @is_error(values[at], facts) {
+      if @tracked(target) is some(variable) { learned.push(Fact { variable }) }
+    } else if @is_result(target) {
+      @is_lost = true
+    }
+  }
+
+  // This is `e, ok := r.(error)`.
+  if (targets, values) is ([first, second], [value])
+      and program.expr(value).is_concrete
+      and (@tracked(first), @tracked(second)) is (some(variable), some(flag)) {
+    learned.push(Fact { variable, flag })
+  }
+
+  forget(edit facts, program.variables_of(targets))
+  facts.extend(learned)
+  facts
+}
+
+fn Checker.given(self, condition: ExprId, truth: Bool, take before: Set<Fact>?) -> Set<Fact>? {
+  var facts = try before
+  match (@program.expr(condition).form, truth) {
+    (:negation(inner), _) => return @given(inner, not truth, facts)
+    (:both(left, right), true) | (:either(left, right), false) =>
+      return @given(right, truth, @given(left, truth, facts))
+    (:variable(flag), true) => {
+      vouched = facts.keys().filter(fact => fact.flag == flag)
+      facts.extend(vouched.map(fact => Fact { variable: fact.variable }))
+    }
+    (:compare(comparison, tested, other), _) if @program.expr(other).form is :nil => {
+      is_nil = truth == (comparison is :equal)
+      if is_nil and @is_result(tested) { return none }
+      variable = @tracked(tested) else return facts
+      if not is_nil {
+        facts.add(Fact { variable })
+      } else if facts.has(Fact { variable }) and not @may_be_typed_nil(variable) {
+        return none
+      }
+    }
+    else => {}
+  }
+
+  facts
+}
+
+// A nil pointer makes an error that isn't nil, once it's in an interface.
+fn Checker.may_be_typed_nil(self, id: VariableId) -> Bool {
+  @is_interface and @program.variable(id).kind is not :interface
+}
+
+fn Checker.tracked(self, id: ExprId) -> VariableId? {
+  :variable(variable) = @program.expr(id).form else return none
+  kind = @program.variable(variable).kind
+  if kind is :interface | :pointer | :imported | :flag { variable } else { none }
+}
+
+fn Checker.is_result(self, id: ExprId) -> Bool { @use is some(use) and use.is_result(@program, id) }
+
+// Says whether an expression would surely be an error, if it were put in the result.
+fn Checker.is_error(edit self, id: ExprId, facts: Set<Fact>) -> Bool {
+  program = @program
+  if @is_result(id) or (@is_interface and program.expr(id).is_concrete) { return true }
+  match program.expr(id).form {
+    :flag(false) | :address(_) | :other(_, true) => true
+    :variable(variable) => facts.has(Fact { variable })
+    :call(callee, arguments) => {
+      @depth += 1
+      are_errors = arguments.map(argument => @is_error(argument, facts))
+      returns_error = @returns_error(callee, are_errors)
+      @depth -= 1
+      returns_error
+    }
+    else => false
+  }
+}
+
+fn Checker.returns_error(edit self, id: FunctionId, are_errors: [Bool]) -> Bool {
+  program = @program
+  function = program.function(id)
+
+  // A single argument may be a list, as in `errors.Join(all...)`.
+  body = function.body
+    else return function.name == "errors.Join" and are_errors.size > 1 and are_errors.has(true)
+
+  // What it defers may recover from a panic, and then it returns nil.
+  if body.results.size != 1
+      or body.parameters.size != are_errors.size
+      or not body.deferred.is_empty() {
+    return false
+  }
+
+  var facts = List<Fact>()
+  for at, variable in body.parameters {
+    if are_errors[at] and program.variable(variable).kind is not :untracked {
+      facts.push(Fact { variable })
+    }
+  }
+
+  key = (id, copy facts)
+  if @helpers.get(key) is some(known) { return known }
+  @helpers[key] = false
+  found = @follow(id, none, Set.of(facts))
+  @helpers[key] = found
+  found
+}
