@@ -229,3 +229,9 @@ test "a helper's panic is passed only if it's recovered, and is wrong only if it
   // Recovered or not, it does no harm once the instruction has done its work.
   expect findings("1 -> 0", "vm.pop(); {call}", declared) == "right"
 }
+
+test "a panic in a helper's deferred call is an exit" {
+  declared = `func (vm *VM) check() { if vm.pc > 0 { panic(1) } }; func (vm *VM) neg(a int) int { defer vm.check(); return -a }`
+  expect findings("1 -> 1", "vm.push(vm.neg(vm.pop()))", declared)
+    == "2: wrong height: changes it by -1, but `1 -> 1` promises 0"
+}
