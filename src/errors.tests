@@ -235,3 +235,40 @@ test "a panic in a helper's deferred call is an exit" {
   expect findings("1 -> 1", "vm.push(vm.neg(vm.pop()))", declared)
     == "2: wrong height: changes it by -1, but `1 -> 1` promises 0"
 }
+
+test "a deferred panic gets the verdict that it would if it came last in its function" {
+  call = each(
+    "stop()",
+    "panic(1)",
+    `func() { if vm.pc > 0 { stop() } }()`,
+    `func() { defer stop() }()`,
+    "hook()",
+    "value.Each(stop)",
+    "value.Unlock()",
+  )
+  form = each(
+    "CALL",
+    `if n == 1 { CALL }`,
+    `if n > 255 { CALL }`,
+    `for range n { CALL }`,
+    `for vm.pc > 0 { CALL }`,
+  )
+  (inside, after) = each(("vm.pop()", ""), ("", "vm.pop()"), ("vm.pop(); vm.push(0)", "vm.pop()"))
+  rows = each("1 -> 0", "1 -> 0\nerror call panic")
+  reports = [
+    "{form.replace("CALL", "defer {call}")}; {inside}",
+    "{inside}; {form.replace("CALL", call)}",
+  ].map(body => {
+    declared = "func help(vm *VM, n int) \{ {body} }; func stop() \{ panic(1) }; var hook = stop"
+    findings(rows, "help(vm, n); {after}", declared)
+  })
+
+  expect reports[0].contains(missed_pop) == reports[1].contains(missed_pop)
+  expect (reports[0] == "right") == (reports[1] == "right")
+}
+
+test "an error that's returned doesn't excuse a panic that was deferred" {
+  body = "defer must(vm.pc); if n > 0 \{ return errType }; vm.pop()"
+  expect findings("1 -> 0\nerror return error", body, helpers).contains(missed_pop)
+  expect findings("1 -> 0\nerror return error\nerror call panic", body, helpers) == "right"
+}
