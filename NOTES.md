@@ -27,6 +27,7 @@
 - A panic that Go itself raises, as for a failed type assertion or a division by zero, isn't an exit, and nor is `log.Panic` or `os.Exit`. That holds even if the dispatch function recovers before its switch, and carries on.
 - A call through an interface or a function value is taken to run the package's own code, if any fits. So the audit doesn't see an embedder's function that calls an exported `Pop`, or a package that got the machine earlier or inside a value of its own type.
 - An exit that isn't excused is compared with the table like any other. That includes a call of `panic`, and a `continue` or a `break` of the dispatch loop. Code before and after that loop belongs to no instruction.
+- A deferred call that may panic is an exit where its function returns, even with an error, and is reported at the `defer`. One that the dispatch function defers before its switch is no exit if it may also recover.
 - A helper's panic is no exit if the helper always defers a function that always calls `recover` itself, does so before anything that may panic, and defers nothing that may panic.
 - An error counts as not nil if it was tested, was just made by `errors.New`, `fmt.Errorf`, `new` or a literal, or is a constant or a global that starts that way and never changes. An error from another package, such as `io.EOF`, has to be tested or wrapped.
 - In deferred code, so does the error that's already in the result, a value that passed a type assertion, one whose type is no pointer or interface, `errors.Join` of one of those and more, and what a helper makes of them. Such code may clear the error if it has a `goto`, or if a pointer to the result goes anywhere but to a parameter of the package's own functions.

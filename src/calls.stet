@@ -70,7 +70,7 @@ fn Walker.enter_helper(
   }
 
   body = engine.body(id)
-  var start = Path { ..path, variables: [], trail: [] }
+  var start = Path { ..path, variables: [], trail: [], late_panic: none }
   for at, argument in arguments.first_items(body.parameters.size) {
     start.store(engine.program, body.parameters[at], argument)
   }
@@ -121,7 +121,7 @@ fn Walker.summarize(edit self, entry: Entry, body: Body, site: Site) -> Frozen<S
   var returns = List<Outcome>()
   for exit in replace(edit @record.exits, []) {
     if exit.way is :returned(values) {
-      var path = Path { ..exit.path, variables: [] }
+      var path = Path { ..exit.path, variables: [], late_panic: none }
       path.drop_counters(entry.start.cases.last_rounds.size, values)
       returns.push(Outcome { path, values })
     } else {
@@ -167,7 +167,12 @@ fn Walker.apply(edit self, summary: Summary, site: Site, caller: Path) -> List<O
 }
 
 fn resume(caller: Path, helper: Path) -> Path {
-  Path { ..helper, variables: caller.variables, trail: followed_by(caller.trail, helper.trail) }
+  Path {
+    ..helper,
+    variables: caller.variables,
+    late_panic: caller.late_panic,
+    trail: followed_by(caller.trail, helper.trail),
+  }
 }
 
 fn followed_by(trail: [Choice], more: [Choice]) -> List<Choice> {

@@ -12,7 +12,8 @@ fn Steps.of(self, variable: VariableId) -> Integer? {
 const uncounted = "is a loop that can't be counted"
 
 // A round that has been followed, but whose findings aren't in the record yet. `turns` are the ends
-// whose course it changed, as by a first jump. The rounds after those are followed apart.
+// whose course it changed, as by a first jump, or that have deferred a panic. The rounds after
+// those are followed apart.
 data Trial { ends: List<Path>, turns: List<Path>, record: Record }
 
 // The loop goes on while `margin` isn't negative, and each round takes `stride` from it.
@@ -80,12 +81,14 @@ fn Walker.round(edit self, cycle: Loop, site: Site, take path: Path) -> List<Pat
   @run_all(cycle.post, charged(ends, charge))
 }
 
+fn bearing_of(path: Path) -> (Course, Bool) { (path.course(), path.late_panic is not none) }
+
 fn Walker.try_round(edit self, cycle: Loop, site: Site, take path: Path) -> Trial {
   kept = replace(edit @record, Record {})
-  course = path.course()
+  bearing = bearing_of(path)
   var ends = @round(cycle, site, path)
-  turns = ends.filter(end => end.course() != course)
-  ends.retain(end => end.course() == course)
+  turns = ends.filter(end => bearing_of(end) != bearing)
+  ends.retain(end => bearing_of(end) == bearing)
   Trial { ends, turns, record: replace(edit @record, kept) }
 }
 
@@ -322,7 +325,7 @@ fn Walker.unroll(edit self, cycle: Loop, site: Site, start: Path, rounds: Int) {
   }
 
   for path in paths {
-    if path.course() == start.course() {
+    if bearing_of(path) == bearing_of(start) {
       @give_up(site, path, uncounted)
     } else {
       @follow_rounds(cycle, site, path)

@@ -4,7 +4,7 @@ import ./flow { Clue, Course, Flow, Reading }
 import ./formula { Cases, Formula, number }
 import ./linear { Span, whole }
 import ./offset { Offset }
-import ./syntax { Kind, Program, Site, StatementId, Variable, VariableId }
+import ./syntax { FunctionId, Kind, Program, Site, StatementId, Variable, VariableId }
 
 pub type Value =
   | unknown
@@ -122,6 +122,8 @@ pub data Path {
   // Whether the next call that reads an operand reads the one in the table.
   may_fetch: Bool = false,
   rewrites: Rewrites = Rewrites {},
+  // The first call that may panic, of those that the function it's in has deferred.
+  late_panic: (FunctionId, Site)? = none,
   flow: Flow? = none,
   seeks_locals: Bool = false,
 }

@@ -172,12 +172,21 @@ fn Walker.run(edit self, id: StatementId, take path: Path) -> List<Path> {
         @give_up(statement.site, path, "is a jump that the audit doesn't follow")
       }
     }
-    :postpone(function, _) => if path.is_dispatched and engine.may_recover(function) {
+    :postpone(function, is_deferred) => if path.is_dispatched and engine.may_recover(function) {
       @give_up(statement.site, path, recovers)
     } else {
+      // One that recovers belongs to the whole dispatch function, and may just pass a panic on.
+      if is_deferred and engine.may_panic(function) and not engine.may_recover(function) {
+        path.late_panic = path.late_panic else (function, statement.site)
+      }
+
       after = [@past_unread(function, [], statement.site, path)]
     }
     :finish(results) => for outcome in @evaluate_all(results, path) {
+      if outcome.path.late_panic is some((function, site)) {
+        _ = @pass_over(function, site, outcome.path)
+      }
+
       @leave(:returned(outcome.values), statement.site, outcome.path)
     }
   }
