@@ -155,3 +155,8 @@ test "a function that the table vouches for leaves the base alone" {
   expect with_locals("0 -> 0\nassume sink: 0 -> 0", `sink(n); _ = vm.stack[frame.base]`, setters)
     == "right"
 }
+
+test "a struct that's converted to a frame has a base that the instruction has set" {
+  made = `g := struct{ base, mark int; parent *Frame }{len(vm.stack) - 1, 0, nil}; f := Frame(g)`
+  expect with_locals("0 -> 0", "{made}; _ = vm.stack[f.base]") == no_formula_at("vm.stack[f.base]")
+}
