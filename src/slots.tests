@@ -160,3 +160,28 @@ test "a struct that's converted to a frame has a base that the instruction has s
   made = `g := struct{ base, mark int; parent *Frame }{len(vm.stack) - 1, 0, nil}; f := Frame(g)`
   expect with_locals("0 -> 0", "{made}; _ = vm.stack[f.base]") == no_formula_at("vm.stack[f.base]")
 }
+
+test "however a frame is made, its base is no way to a local" {
+  made = each(
+    `f := Frame(Twin{base: -1})`,
+    `f := (*Frame)(&FIELDS{base: -1})`,
+    `var f Frame = FIELDS{base: -1}`,
+    `var g FIELDS = Twin{base: -1}; var f Frame = g`,
+    `f := FIELDS{base: -1}`,
+    `f := []FIELDS{{base: -1}}[0]`,
+    `type Own FIELDS; f := Frame(Own{base: -1})`,
+    "f := Frame(spare)",
+    "f := Frame(value.Make(-1))",
+    "f := new(Frame)",
+  ).replace("FIELDS", `struct{ base, mark int; parent *Frame }`)
+  body = each(
+    "{made}; _ = vm.stack[f.base]",
+    "_ = vm.stack[func() int \{ {made}; return f.base }()]",
+    "unread := func() \{ {made} }; unread(); _ = vm.stack[frame.base]",
+  )
+  twin = each("", "type Twin Frame; var spare Twin")
+  if twin == "" and (made.contains("Twin") or made.contains("spare")) { return }
+
+  expect with_locals("0 -> 0", body, twin).ends_with("goes to a depth that has no formula")
+  expect with_locals("0 -> 0", "f := Frame(*frame); _ = vm.stack[f.base]", twin) == "right"
+}
