@@ -101,7 +101,7 @@ These stay **unchecked**, as going to a depth that has no formula:
 - setting the height from the base, as a return does, and a slice from the base
 - an index that may be below the base, such as `base-1`, `base+n-1` where `n` may be 0, or `base+int(int8(b))`
 - an index from any other field, or a slot from another field, another list, the stack or its height
-- a base that's read after the instruction may have set one, by a store to that field or by a frame's literal. Switching to a frame that was already there is fine
+- a base that's read after the instruction may have set one, by a store to that field or by making a frame: with `new`, a conversion, or a literal of any struct that has its fields. Switching to a frame that was already there is fine
 
 The rules have these limits:
 - The audit doesn't know how many locals there are. It trusts that each slot is one of them, and that a number which is read from the code isn't negative, unless it's an operand whose range says that it may be.

@@ -67,11 +67,8 @@ pub fn Locals.may_be_base(self, program: Program, target: ExprId) -> Bool {
 
 // Says whether an expression makes a frame, or lets other code set its base.
 pub fn Locals.sets_base(self, program: Program, id: ExprId) -> Bool {
-  match program.expr(id).form {
-    :other(_, true) => program.expr(id).type_name == @frame_type()
-    :address(inner) => @may_be_base(program, inner)
-    else => false
-  }
+  expr = program.expr(id)
+  expr.makes.has(@frame_type()) or (expr.form is :address(inner) and @may_be_base(program, inner))
 }
 
 fn Locals.is_setter(self, program: Program, function: Function) -> Bool {

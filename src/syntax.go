@@ -321,6 +321,7 @@ func (f *functionTranslator) expr(e ast.Expr) Int {
 		f.program.Exprs[id].Constant = &name
 	}
 	f.program.Exprs[id].IsConcrete = f.IsConcrete(e)
+	f.program.Exprs[id].Makes = f.StructMadeBy(e)
 	switch e := e.(type) {
 	case *ast.BinaryExpr:
 		f.withOperator(id, e.Op)
@@ -329,10 +330,6 @@ func (f *functionTranslator) expr(e ast.Expr) Int {
 			if least, greatest := gopackage.IntegerLimits(f.Type(e.Fun)); least != nil {
 				f.program.Exprs[id].Limits = &Span{least, greatest}
 			}
-		}
-	case *ast.CompositeLit:
-		if name := strings.TrimPrefix(gopackage.TypeName(f.Type(e)), "*"); name != "" {
-			f.program.Exprs[id].TypeName = &name
 		}
 	}
 	return id

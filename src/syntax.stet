@@ -250,8 +250,9 @@ pub data Expr {
   constant: Text?,
   place: PlaceId?,
 
-  // A literal has this, and so does the owner of a field whose struct goes by several names.
+  // The owner of a field has this, if its struct goes by several names.
   type_name: Text?,
+  makes: List<Text>,  // Those names, if it makes a new struct or converts another type to one.
 
   // What an `other` does to its two parts, if their type is imported. In `f().x += 1` there's just
   // one part, and the target stands for the first.

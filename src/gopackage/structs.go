@@ -1,6 +1,7 @@
 package gopackage
 
 import (
+	"go/ast"
 	"go/types"
 	"slices"
 )
@@ -41,6 +42,24 @@ func (p *Package) StructNames(t types.Type) []string {
 	}
 	p.structNames[t] = names
 	return names
+}
+
+// StructMadeBy returns every name of the struct that a literal, a call of new or a conversion from
+// another type makes.
+func (p *Package) StructMadeBy(e ast.Expr) []string {
+	if _, isLiteral := e.(*ast.CompositeLit); isLiteral {
+		return p.StructNames(pointee(p.Type(e)))
+	}
+	if call, ok := e.(*ast.CallExpr); ok && len(call.Args) == 1 {
+		to, from := p.Type(call.Fun), p.Type(call.Args[0])
+		if p.Builtin(call) == "new" {
+			return p.StructNames(from)
+		}
+		if p.Types[call.Fun].IsType() && !types.Identical(to, from) {
+			return p.StructNames(pointee(to))
+		}
+	}
+	return nil
 }
 
 // StructsIn names the structs that a value of this type is or holds, not counting those that it points to.
