@@ -285,3 +285,7 @@ test "the operand's variable isn't taken for part of the opcode that it's packed
   run = "for _, word := range vm.code \{ {round}; {switch} }"
   expect small_report(run, "", "operand variable arg 0..31") == all_right
 }
+
+test "an interrupt is nobody's, even if it shares a flag with a test of the opcode" {
+  expect with_loop("done := op == OpNop || vm.stop\nif done \{\nreturn\n}") == all_right
+}
