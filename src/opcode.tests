@@ -289,3 +289,42 @@ test "the operand's variable isn't taken for part of the opcode that it's packed
 test "an interrupt is nobody's, even if it shares a flag with a test of the opcode" {
   expect with_loop("done := op == OpNop || vm.stop\nif done \{\nreturn\n}") == all_right
 }
+
+test "a condition that goes through a flag gets the verdicts that it would in the `if`" {
+  (test, _) = any_comparison()
+  condition = each(
+    "{test} || vm.stop",
+    "vm.stop || {test}",
+    "{test} && vm.debug",
+    "!({test} && vm.debug)",
+    "vm.debug && ({test} || vm.stop)",
+    "vm.skip[op] && vm.debug || {test}",
+  )
+  flagged = each(
+    `done := IF; if done { return }`,
+    `more := !(IF); done := !more; if done == true { return }`,
+    `done := IF; again := done; if op == OpOne { println() }; if again { return }`,
+    `done := false; if IF { done = true }; if done { return }`,
+    `done := true; if !(IF) { done = false }; if done { return }`,
+    `if func(op byte) bool { return IF }(op) { return }`,
+  )
+  fetch = ("for _, op := range vm.code \{", "op", "op")
+  direct = any_engine(fetch, "if {condition} \{ return }")
+  report = any_engine(fetch, flagged.replace("IF", condition))
+  for kind in ["wrong", "unchecked"] { expect named(report, kind) == named(direct, kind) }
+}
+
+test "a flag that the opcode has left alone depends on it, whatever first set it" {
+  start = each("done := true", "done := op == OpNop || vm.stop")
+  narrowing = each(
+    `if op != OpPop { done = false }`,
+    "done = done && op == OpPop",
+    `switch op { case OpNop, OpOne: done = false }`,
+    `switch { case op != OpPop: done = false; case vm.debug: return }`,
+    `switch { default: if op == OpPop { break }; done = false }`,
+    `for range 1 { if op == OpPop { continue }; done = false }`,
+    `for op != OpPop { done = false; break }`,
+    `done = func(op byte, d bool) bool { if op != OpPop { return false }; return d }(op, done)`,
+  )
+  expect named(with_loop("{start}; {narrowing}; if done \{ continue }"), "wrong") == "OpPop"
+}
