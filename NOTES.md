@@ -37,7 +37,7 @@
 - An instruction is followed up to each audited switch, even one that has no case for it. It's unchecked if it has changed the height by then.
 - A switch with no loop is followed with its whole function. But beside another interpreter's loop, a statement only counts if it mentions a variable that the switch tests or sets.
 - The opcode is whatever is sure to equal the switch's tag: the same variable, field, element or arithmetic, with no store in between that may reach it, or a copy. Where two opcodes' numbers aren't known, neither is their order, and a disagreement that depends on it is unchecked.
-- In `if op == OpHalt || vm.stop { return }`, the exit is OpHalt's, and the interrupt is nobody's. Where a branch never gets to the switch and the opcode picks what it does to the stack, its exit belongs to every instruction, even one that it has no code for.
+- In `if op == OpHalt || vm.stop { return }`, the exit is OpHalt's, and the interrupt is nobody's. So they are if the condition is put in a flag, or sets one by an `if`. But a flag that the opcode may have picked by a switch, a loop or an early return always depends on it. Where a branch never gets to the switch and the opcode picks what it does to the stack, its exit belongs to every instruction, even one that it has no code for.
 - A test of what the opcode may be made from, such as the word that it's packed in or its value before a change, depends on the opcode but can't be decided. A test of the operand's variable, of another field of the instruction or of the program counter doesn't depend on it. A dig in a shortcut that can't be decided is unchecked, like its exit. Helpers are traced for 2,000 steps from each call before the switch, and 100 after it. Past that, what a helper returns or stores may depend on all that it reads, and it knows the opcode only as an argument.
 - With `operand field`, the instruction that's being run is the variable that the switch's opcode comes from, as it was when that was read, or the one that's passed to a function which runs a single instruction. After a store that may reach it, its opcode or its operand is unknown, except in a plain copy. A function that may make such a store counts as using the stack.
 - A variable of an imported type holds the operand only if the table names it or it takes its type from the operand, as by `:=`, and none of its methods is used.

@@ -56,19 +56,22 @@ fn Walker.decide_simple(edit self, id: ExprId, take path: Path) -> Branches {
   var all = Branches {}
   parts: List<ExprId> = if expr.form is :compare(_, left, right) { [left, right] } else { [id] }
   names_nil = parts.any(side => engine.program.expr(side).form is :nil)
-  (tests_opcode, earlier) = (@depends_on_opcode(id, path), path.trail.size)
-  steers = @steers(id, path.flow?.charge)
+  (may_test_opcode, earlier) = (@depends_on_opcode(id, path), path.trail.size)
+  may_steer = @steers(id, path.flow?.charge)
   for outcome in @evaluate_all(parts, path) {
     if outcome.values.any(value => value is :stack(_)) {
       @give_up(expr.site, outcome.path, whole_stack)
       continue
     }
 
+    is_free = @is_free(id, outcome.values, outcome.path)
+    (tests_opcode, steers) = (may_test_opcode and not is_free, may_steer and not is_free)
+
     // A nil pointer equals the word `nil`, but not an interface that's nil.
     sides = outcome.values.map(value => if value is :typed_nil and not names_nil {
       Value.unknown
     } else {
-      value
+      value.plain()
     })
 
     cases = outcome.path.cases
@@ -101,7 +104,7 @@ fn Walker.decide_simple(edit self, id: ExprId, take path: Path) -> Branches {
           })
         }
 
-        if is_choice { @learn(expr.form, truth, edit branch) }
+        if is_choice { @learn(expr.form, truth, tests_opcode, edit branch) }
         if tests_opcode { @mark(id, earlier, edit branch) }
         if steers {
           put_under_test(edit branch, @is_guessed(id, earlier, branch))
@@ -191,10 +194,11 @@ fn solve_numbers(
 fn spans(found: [Span?]) -> List<Span> { found.filter_map(span => span) }
 
 // Remembers what a choice showed about a variable, so that a second test of it goes the same way.
-fn Walker.learn(self, condition: Form, truth: Bool, edit path: Path) {
+fn Walker.learn(self, condition: Form, truth: Bool, tests_opcode: Bool, edit path: Path) {
   program = @engine.program
   match condition {
-    :variable(variable) => path.store(program, variable, :flag(truth))
+    :variable(variable) =>
+      path.store(program, variable, if tests_opcode { :opcode_flag(truth) } else { :flag(truth) })
     :compare(comparison, left, right) => {
       sides = (program.expr(left).form, program.expr(right).form)
       if sides is (:variable(variable), :nil) | (:nil, :variable(variable))

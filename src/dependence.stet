@@ -55,6 +55,19 @@ pub fn dependents(
   graph.reachable(users, [Int(tag)]).union(graph.reachable(unpacked, starts.map(term => Int(term))))
 }
 
+// Returns the values that the opcode may have picked from several, other than by a plain `if`.
+pub fn picked(traced: Trace, found: Set<Int>) -> Set<Int> {
+  var users = List.filled(traced.terms.nodes.size, List<Int>()), picks = List<Int>()
+  for at in found {
+    node = traced.terms.node(Term(at))
+    graph.add_edges(edit users, node.sources.map(term => Int(term)), at)
+    is_tested = node.influences.any(test => found.has(Int(test)))
+    if node.shape is :choice and is_tested and not traced.forks.has(Term(at)) { picks.push(at) }
+  }
+
+  graph.reachable(users, picks)
+}
+
 fn origins(program: Program, traced: Trace, tag: Term) -> Set<(Term, Role)> {
   terms = traced.terms
   var found = Set<(Term, Role)>(), pending: List<(Term, Role)> = [(tag, :source)]

@@ -231,6 +231,7 @@ fn Walker.dispatch(edit self, switch: Switch, clause: ClauseCode, take path: Pat
   path.is_dispatched = true
   path.is_decoding = false
   path.shortcut = none
+  for edit binding in path.variables { binding.1 = binding.1.plain() }
   set_charge(edit path, :handler)
   path.may_fetch = @engine.fetches_operands()
   if path.height == base() and path.course() is :stays { path.trail = [] }

@@ -12,6 +12,7 @@ import ./trace { Trace }
 pub data Facts {
   opcodes: Set<ExprId> = Set(),
   dependents: Set<ExprId> = Set(),
+  picked: Set<ExprId> = Set(),  // Of those, the ones that it may have picked by a loop or a jump.
 
   // Those outside the cases whose test puts a jump under the opcode. They depend on it, but not
   // just through the program counter or through which case ran.
@@ -29,6 +30,7 @@ pub fn find_facts(engine: Engine, round: Round) -> List<Facts> {
   if traced.terms.node(tag).shape is :number(_) { return all }
 
   dependents = find_dependents(engine, traced, tag, Ignored {})
+  picked = dependence.picked(traced, dependents)
   steering = find_steering(engine, traced, tag)
   var known_routes = Map<FunctionId, Frozen<Routes>>()
 
@@ -39,6 +41,7 @@ pub fn find_facts(engine: Engine, round: Round) -> List<Facts> {
       if visit.term == tag { facts.opcodes.add(visit.expr) }
       if not visit.is_dispatched and dependents.has(Int(visit.term)) {
         facts.dependents.add(visit.expr)
+        if picked.has(Int(visit.term)) { facts.picked.add(visit.expr) }
       }
 
       if not visit.is_in_case and steering.has(Int(visit.term)) { facts.steering.add(visit.expr) }

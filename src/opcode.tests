@@ -311,7 +311,8 @@ test "a condition that goes through a flag gets the verdicts that it would in th
   fetch = ("for _, op := range vm.code \{", "op", "op")
   direct = any_engine(fetch, "if {condition} \{ return }")
   report = any_engine(fetch, flagged.replace("IF", condition))
-  for kind in ["wrong", "unchecked"] { expect named(report, kind) == named(direct, kind) }
+  expect named(report, "wrong") == named(direct, "wrong")
+  expect named(report, "") == named(direct, "")
 }
 
 test "a flag that the opcode has left alone depends on it, whatever first set it" {

@@ -11,6 +11,7 @@ pub type Value =
   | number(Formula)
   | varying  // A number that changes with the rounds of a loop that's running, but has no formula.
   | flag(Bool)
+  | opcode_flag(Bool)  // Before the dispatch switch, one that's as it is because of the opcode.
   | nil
   | typed_nil  // It equals nil, but may not once it's put in an interface.
   | not_nil
@@ -36,6 +37,10 @@ pub fn Rewrites.add(edit self, more: Rewrites) {
 
 pub fn Value.as_number(self) -> Formula? {
   if self is :number(n) { n } else { none }
+}
+
+pub fn Value.plain(self) -> Value {
+  if self is :opcode_flag(truth) { :flag(truth) } else { self }
 }
 
 pub fn Value.as_offset(self, cases: Cases) -> Offset? {
@@ -68,12 +73,13 @@ pub fn Value.length(self) -> Formula? {
 pub fn Value.stored_in(self, variable: Variable) -> Value {
   if variable.kind is not :lasting_error { return @held_as(variable.kind) }
   kept = @held_as(variable.type_kind)
-  if kept is :not_nil | :flag(false) { kept } else { @held_as(:untracked) }
+  if kept.plain() is :not_nil | :flag(false) { kept } else { @held_as(:untracked) }
 }
 
 fn Value.held_as(self, kind: Kind) -> Value {
   match (kind, self) {
-    (:integer, :number(_) | :varying) | (:flag | :imported, :flag(_)) | (:slice, :list(_)) => self
+    (:integer, :number(_) | :varying) | (:slice, :list(_)) => self
+    (:flag | :imported, :flag(_) | :opcode_flag(_)) => self
     (:integer | :imported, :offset(_)) => self
     (_, :offset(_)) => :unknown
     (:untracked, :clue(:pointer(_))) => :clue(:pointer(:possible))

@@ -185,7 +185,7 @@ fn Checker.run_action(edit self, id: StatementId, take facts: Set<Fact>) -> Set<
       common(ends, @breaks.swap_remove(switch.target))
     }
     :repeat(cycle) => {
-      forget(edit facts, program.variables_of(program.targets_of(program.statements_in(id))))
+      forget(edit facts, program.set_in(id))
       for part in [cycle.body, cycle.post] { _ = @run(part, facts) }
       facts
     }

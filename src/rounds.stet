@@ -190,7 +190,7 @@ fn round_around(
   if dispatcher.enclosing_loop is none {
     shared = Set.of(skipped.flat_map(id => program.way_out(id, outline)))
     tests = program.parts_of(program.statement(dispatcher.switch).action.exprs())
-    own = set_in(program, dispatcher.switch).union(program.variables_of(tests))
+    own = program.set_in(dispatcher.switch).union(program.variables_of(tests))
     beside = shared.intersection(around).keys().flat_map(id => program.statement(id).action.parts())
     cycles = if skipped.is_empty() {
       []
@@ -211,12 +211,8 @@ fn round_around(
     )
   }
 
-  for id in skipped { round.skipped[id] = set_in(program, id) }
+  for id in skipped { round.skipped[id] = program.set_in(id) }
   round
-}
-
-fn set_in(program: Program, id: StatementId) -> Set<VariableId> {
-  program.variables_of(program.targets_of(program.statements_in(id)))
 }
 
 fn outside_of(program: Program, function: FunctionId, rounds: [Round]) -> List<StatementId> {

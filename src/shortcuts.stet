@@ -6,6 +6,27 @@ fn Walker.depends_on_opcode(self, id: ExprId, path: Path) -> Bool {
   not path.is_dispatched and @current_facts() is some(facts) and facts.dependents.has(id)
 }
 
+// Says whether a condition only reads flags that the opcode has had no say in, on this path.
+fn Walker.is_free(self, condition: ExprId, values: [Value], path: Path) -> Bool {
+  not path.is_dispatched
+    and path.shortcut is none
+    and values.all(value => value is :flag(_))
+    and @current_facts() is some(facts)
+    and not facts.picked.has(condition)
+}
+
+// Where the opcode has chosen a path's way through a statement, it has had a say in each flag that
+// the statement may set, even one that this path left alone.
+fn Walker.mark_flags(edit self, id: StatementId, edit path: Path) {
+  engine = @engine
+  for edit binding in path.variables {
+    :flag(truth) = binding.1 else continue
+    if @set_variables.get_or_insert_by(id, () => engine.program.set_in(id)).has(binding.0) {
+      binding.1 = :opcode_flag(truth)
+    }
+  }
+}
+
 // Marks a branch of a condition that depends on the opcode. `earlier` is how long the trail was
 // before the condition was evaluated.
 fn Walker.mark(self, condition: ExprId, earlier: Size, edit branch: Path) {

@@ -170,6 +170,11 @@ pub fn Program.targets_of(self, statements: [StatementId]) -> List<ExprId> {
   found
 }
 
+// Returns the variables that a statement may set, at any depth.
+pub fn Program.set_in(self, id: StatementId) -> Set<VariableId> {
+  @variables_of(@targets_of(@statements_in(id)))
+}
+
 // Returns the variables among these expressions.
 pub fn Program.variables_of(self, exprs: [ExprId]) -> Set<VariableId> {
   var found = Set<VariableId>()

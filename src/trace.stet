@@ -13,6 +13,7 @@ pub data Trace {
   frames: List<Frame>,
   bytes: Set<Term>,
   cases: (Int, Int)?,
+  forks: Set<Term>,  // The terms that were made where the two sides of an `if` meet.
 }
 
 // One call of a function. Its own calls lead to other frames, if they were traced.
@@ -38,6 +39,7 @@ type Tracer {
   terms: Terms = Terms.new(),
   tag: Term? = none,
   cases: (Int, Int)? = none,
+  forks: Set<Term> = Set(),
   frames: List<Frame>,
   bytes: Set<Term> = Set(),  // The values that were read from a place that holds a byte.
   snapshots: List<Versions> = [],
@@ -72,6 +74,7 @@ pub fn trace(program: Program, round: Round) -> Trace {
     frames: tracer.frames,
     bytes: tracer.bytes,
     cases: tracer.cases,
+    forks: tracer.forks,
   }
 }
 
@@ -98,7 +101,10 @@ fn Tracer.run(edit self, id: StatementId, take scene: Scene) -> Scene? {
 
       // allow(repeated-copy): each side needs a scene of its own
       ends = [@run(then, scene), @run(otherwise, scene)]
-      return @join(ends.filter_map(end => copy end), first_test)
+      first_term = @terms.nodes.size
+      after = @join(ends.filter_map(end => copy end), first_test)
+      for at in first_term..@terms.nodes.size { @forks.add(Term(at)) }
+      return after
     }
     :switch(switch) => {
       first_term = @terms.nodes.size

@@ -51,6 +51,7 @@ pub type Walker {
   clause: ClauseCode? = none,       // The handler, if it's a clause of the dispatch switch.
   instruction: Text = "",
   facts: Map<StatementId, List<Facts>> = Map(),  // Those of each dispatch switch's round.
+  set_variables: Map<StatementId, Set<VariableId>> = Map(),  // A cache of `Program.set_in`.
   frame: Int? = none,  // Which of this round's facts are about the call that's being followed.
   pins: Map<StatementId, Pin> = Map(),  // That of each round, if it has one.
   pin: Pin? = none,
@@ -187,7 +188,13 @@ fn Walker.run(edit self, id: StatementId, take path: Path) -> List<Path> {
         _ = @pass_over(function, site, outcome.path)
       }
 
-      @leave(:returned(outcome.values), statement.site, outcome.path)
+      values = if @is_in_handler() {
+        outcome.values.map(value => value.plain())
+      } else {
+        outcome.values
+      }
+
+      @leave(:returned(values), statement.site, outcome.path)
     }
   }
 
@@ -198,7 +205,13 @@ fn Walker.run(edit self, id: StatementId, take path: Path) -> List<Path> {
     each.forget_after(engine.program, id)
   }
 
-  is_marked = after.any(each => not each.is_dispatched and each.shortcut != shortcut)
+  var is_marked = false
+  for edit each in after {
+    if each.is_dispatched or each.shortcut == shortcut { continue }
+    is_marked = true
+    @mark_flags(id, edit each)
+  }
+
   if is_marked and not @outlasts(id) { after = marked(after, shortcut) }
   after = merge_paths(after)
 
