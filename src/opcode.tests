@@ -329,3 +329,8 @@ test "a flag that the opcode has left alone depends on it, whatever first set it
   )
   expect named(with_loop("{start}; {narrowing}; if done \{ continue }"), "wrong") == "OpPop"
 }
+
+test "a branch that swaps one opcode for another isn't held against a third" {
+  report = with_loop(`if op == OpNop { vm.pop(); op = OpPop }`)
+  expect named(report, "wrong") == "OpNop OpPop" and not report.contains("OpOne")
+}
