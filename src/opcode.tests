@@ -334,3 +334,29 @@ test "a branch that swaps one opcode for another isn't held against a third" {
   report = with_loop(`if op == OpNop { vm.pop(); op = OpPop }`)
   expect named(report, "wrong") == "OpNop OpPop" and not report.contains("OpOne")
 }
+
+test "a swap is held against the instructions that take it, and the one that they become" {
+  (start, opcode) = each(
+    ("for _, op := range vm.code \{", "op"),
+    ("for _, current = range vm.code \{", "current"),
+    ("for _, ins := range frame.code \{", "ins.Op"),
+    ("for _, op := range vm.code \{ frame.op = op", "frame.op"),
+  )
+  ((condition, passing), target) = (any_comparison(), each("OpNop", "OpPop", "OpOne", "9"))
+  swap = each(
+    "if {condition} \{ vm.push(0); OP = {target} }",
+    "if {condition} \{ OP = {target}; vm.pop() }",
+    "switch \{ case {condition}: vm.pop(); if vm.debug \{ OP = {target} } }",
+    "if {condition} \{ vm.pop(); OP = {target} }; if vm.stop \{ OP = 8 }",
+  )
+  report = any_engine((start, opcode, opcode), swap)
+  blamed = ["OpNop", "OpPop", "OpOne"].filter(name => passing.contains(name) or name == target)
+  expect named(report, "wrong") == blamed.join(" ") and named(report, "") == blamed.join(" ")
+}
+
+test "so is a swap of imported opcodes" {
+  swap = `if op == code.OpNop { vm.pop(); op = code.OpPop }`
+  clauses = "case code.OpNop: ; case code.OpPop: vm.pop(); case code.OpOne: vm.push(1)"
+  report = small_report("for \{ op := host.Next(); {swap}; switch op \{ {clauses} } }")
+  expect named(report, "") == "OpNop OpPop"
+}
