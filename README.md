@@ -117,6 +117,7 @@ An exit that doesn't depend on the opcode, such as a check for an interrupt, bel
 - Dependence is followed through variables, fields, elements, helpers and earlier branches, but only within one round. So a flag that was worked out in an earlier round, or is kept by another package, doesn't count.
 - A shortcut has the operand once all of it has been decoded. If it then changes the variable, as by `arg++`, it's held to the new number.
 - The instruction is the one that reaches the switch. One that's passed over by fetching again, as a prefix is, isn't audited for that.
+- A branch that swaps the opcode for a constant, as in `if op == OpNop { vm.pop(); op = OpPop }`, counts for the instructions that take it and for the one that they become. That one may have been any opcode before, so it's held to every earlier branch, even another swap's.
 
 ## Several switches
 Of the dispatch function's switches that may use the stack, the one that names the most instructions is audited, with one round of its loop. So is every other switch on instructions that's outside that round and may use the stack, such as that of a second loop for debugging. An instruction needs a case in only one of them, and gets one verdict for all. A switch that can't use the stack, such as a verifier's, is left alone, and its cases handle nothing.

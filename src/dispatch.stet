@@ -142,7 +142,15 @@ fn Walker.current_facts(self) -> read Facts? {
 }
 
 fn Walker.is_opcode(self, id: ExprId) -> Bool {
-  @current_facts() is some(facts) and facts.opcodes.has(id)
+  facts = @current_facts() else return false
+  facts.opcodes.has(id)
+    or (facts.originals.has(id) and facts.substitutes.all(label => @is_another_opcode(label)))
+}
+
+fn Walker.is_another_opcode(self, id: ExprId) -> Bool {
+  label = @engine.program.expr(id)
+  if (label.form, @clause?.opcode) is (:number(n), some(own)) { return n != own }
+  @compare_names(:unequal, label) == true
 }
 
 // Fills in the value of an expression that's the opcode.

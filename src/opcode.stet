@@ -4,13 +4,16 @@ import ./engine { Engine }
 import ./rounds { Round }
 import ./routes { Routes }
 import ./syntax { ExprId, FunctionId }
-import ./terms { Term }
+import ./terms { Term, Terms }
 import ./trace { Trace }
 
 // What's known of one call of a function. `dependents` are those before the switch that may depend
 // on the opcode. `calls` has its own calls that have any facts, as positions in the round's list.
 pub data Facts {
   opcodes: Set<ExprId> = Set(),
+  // The opcode as it was before any of these constants may have been put in its place.
+  originals: Set<ExprId> = Set(),
+  substitutes: List<ExprId> = [],
   dependents: Set<ExprId> = Set(),
   picked: Set<ExprId> = Set(),  // Of those, the ones that it may have picked by a loop or a jump.
 
@@ -30,6 +33,7 @@ pub fn find_facts(engine: Engine, round: Round) -> List<Facts> {
   if traced.terms.node(tag).shape is :number(_) { return all }
 
   dependents = find_dependents(engine, traced, tag, Ignored {})
+  swaps = find_swaps(engine, traced, tag)
   picked = dependence.picked(traced, dependents)
   steering = find_steering(engine, traced, tag)
   var known_routes = Map<FunctionId, Frozen<Routes>>()
@@ -39,6 +43,7 @@ pub fn find_facts(engine: Engine, round: Round) -> List<Facts> {
     var facts = copy nothing
     for visit in frame.visits {
       if visit.term == tag { facts.opcodes.add(visit.expr) }
+      if visit.term == swaps?.original { facts.originals.add(visit.expr) }
       if not visit.is_dispatched and dependents.has(Int(visit.term)) {
         facts.dependents.add(visit.expr)
         if picked.has(Int(visit.term)) { facts.picked.add(visit.expr) }
@@ -52,12 +57,32 @@ pub fn find_facts(engine: Engine, round: Round) -> List<Facts> {
     }
 
     if facts == nothing { continue }
+    facts.substitutes = swaps?.substitutes else []
     facts.routes =
       known_routes.get_or_insert_by(frame.function, () => routes_in(engine, round, frame.function))
     all[at] = facts
   }
 
   all
+}
+
+data Swaps { original: Term, substitutes: List<ExprId> }
+
+// Returns none unless the tag is a choice between one value and some constants.
+fn find_swaps(engine: Engine, traced: Trace, tag: Term) -> Swaps? {
+  var labels = Map<Term, ExprId>()
+  for frame in traced.frames {
+    for visit in frame.visits {
+      expr = engine.program.expr(visit.expr)
+      if expr.form is :number(_) or (expr.constant is some(name) and engine.is_listed(name)) {
+        labels[visit.term] = visit.expr
+      }
+    }
+  }
+
+  values = try traced.terms.alternatives(tag)
+  [original] = values.filter(term => not labels.has(term)) else return none
+  Swaps { original, substitutes: values.filter(term => term != original).map(term => labels[term]) }
 }
 
 fn routes_in(engine: Engine, round: Round, function: FunctionId) -> Frozen<Routes> {

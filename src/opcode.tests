@@ -83,7 +83,7 @@ test "a stray push under a test of the opcode is blamed on just the instructions
 test "a test that's made before the opcode is fetched or changed says nothing of it" {
   (start, opcode, change) = each(
     ("for _, op := range vm.code \{", "op", each("op = vm.code[0]", "op ^= 1", "op++")),
-    ("for _, op := range vm.code \{", "op", `if vm.debug { op = OpPop }`),
+    ("for _, op := range vm.code \{", "op", `if vm.debug { op = vm.code[0] }`),
     ("for _, op := range vm.code \{", "op", `for vm.debug { op = vm.code[0] }`),
     ("for _, op := range vm.code \{", "op", each(`func() { op = 1 }()`, "host.Read(&op)")),
     ("for _, op := range vm.code \{ p := &op", "op", "*p = 1"),
@@ -359,4 +359,9 @@ test "so is a swap of imported opcodes" {
   clauses = "case code.OpNop: ; case code.OpPop: vm.pop(); case code.OpOne: vm.push(1)"
   report = small_report("for \{ op := host.Next(); {swap}; switch op \{ {clauses} } }")
   expect named(report, "") == "OpNop OpPop"
+}
+
+test "an instruction that may be swapped in can't count on an earlier test of the opcode" {
+  report = with_loop(`if op == OpPop { vm.pop() }; if vm.debug { op = OpPop }`, "")
+  expect named(report, "wrong") == "OpPop" and named(report, "") == "OpPop"
 }

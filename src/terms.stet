@@ -64,6 +64,39 @@ pub fn Terms.widen(edit self, choice: Term, source: Term, tests: [Term]) {
   @nodes[Int(choice)].influences.extend(tests)
 }
 
+// Returns the values that a term may be, by the branches that were taken on the way to it. It's
+// none if one of them has no term.
+pub fn Terms.alternatives(self, term: Term) -> List<Term>? {
+  :load(place, version, owner, position) = @node(term).shape else return @branches_of(term)
+  var found = Set<Term>()
+  for each in @branches_of(version) {
+    if @node(each).shape is :store(stored_in, value) and stored_in == owner {
+      found.add(value)
+    } else {
+      found.add(try @known.get(:load(place, each, owner, position)))
+    }
+  }
+
+  found.keys()
+}
+
+// A choice with no test comes after a loop or a call, inside which one term may be several values.
+fn Terms.branches_of(self, term: Term) -> List<Term> {
+  var found = List<Term>(), seen = Set<Term>(), pending: List<Term> = [term]
+  while pending.pop() is some(next) {
+    if seen.has(next) { continue }
+    seen.add(next)
+    node = @node(next)
+    if node.shape is :choice and not node.influences.is_empty() {
+      pending.extend(node.sources)
+    } else {
+      found.push(next)
+    }
+  }
+
+  found
+}
+
 // Splits `pc + 1` into `pc` and 1. A plain number has no first part.
 pub fn Terms.split(self, term: Term) -> (Term?, Integer) {
   match @node(term).shape {
