@@ -18,11 +18,12 @@ pub data Decoding {
 
 // What's so on the ways from one point to the switch.
 data Way {
-  // The variables whose values get there, each with any store to a holder that it passes.
+  // The variables whose values get there, each with the end of any store to a holder that it
+  // passes.
   wanted: Set<(VariableId, StatementId?)>,
   flags: Set<(VariableId, Bool)> = Set(),  // What these have to be, for any of it to happen.
   decoders: Set<(VariableId, StatementId)> = Set(),
-  late_stores: Set<(VariableId, StatementId)> = Set(),
+  late_stores: Set<(VariableId, StatementId)> = Set(),  // These are given by their ends too.
 }
 
 type Finder {
@@ -35,6 +36,8 @@ type Finder {
   stores: Map<(VariableId, StatementId), StatementId> = Map(),
   after_breaks: Map<Target, Way> = Map(),
   heads: Map<Target, Way> = Map(),
+  // The ways from each one's end and start, when last seen.
+  loops: Map<Target, (Way?, Way?)> = Map(),
 }
 
 // The operand is whatever this variable holds at the switch.
@@ -70,7 +73,7 @@ fn find(engine: Engine, round: Round, holders: [VariableId], wanted: [VariableId
   for (holder, id), end in finder.stores {
     if holder != variable { continue }
     is_decoder = way.decoders.has((holder, id))
-    is_in_time = not way.late_stores.has((holder, id))
+    is_in_time = not way.late_stores.has((holder, end))
     found.stores[id] = is_decoder and is_in_time
     if round.skipped.has(end) {
       found.stores[end] = is_in_time and found.stores.get(end) != false
@@ -128,7 +131,7 @@ fn Finder.go_back(edit self, id: StatementId, take after: Way?, end: StatementId
     :assign(targets, values) => {
       set = @holders_set_by(targets)
       for holder in set { @stores[(holder, id)] = end else id }
-      @before_store(id, targets, values, set, try after)
+      @before_store(id, end else id, targets, values, set, try after)
     }
     :block(steps) => {
       for step in reverse steps { after = @go_back(step, after, inner_end) }
@@ -170,18 +173,31 @@ fn Finder.before_choice(
   rest
 }
 
-// One way stands for both the loop's head and the end of its body.
-fn Finder.before_loop(edit self, cycle: Loop, take after: Way?, end: StatementId?) -> Way? {
-  if after is some(way) { @after_breaks[cycle.target] = way }
-  var head = join(after, @heads.swap_remove(cycle.target))
-  loop {
-    if head is some(way) { @heads[cycle.target] = way }
-    rounds_more = join(@go_back(cycle.body, head, end), @go_back(cycle.post, head, end))
-    wider = join(head, rounds_more)
-    if wider == head { return head }
-    head = wider
+// One way stands for both the loop's head and the end of its body. The stores that were found
+// aren't taken around it, so that an inner loop only has to be gone over again if more is wanted of
+// it.
+fn Finder.before_loop(edit self, cycle: Loop, after: Way?, end: StatementId?) -> Way? {
+  exit = after.map(way => way.without_stores())
+  var head: Way? = none
+  if @loops.get(cycle.target) is some((known_exit, known_head)) {
+    if known_exit == exit { return join(after, known_head) }
+    head = known_head
   }
+
+  if exit is some(way) { @after_breaks[cycle.target] = way }
+  head = join(exit, head)
+  loop {
+    onward = head.map(way => way.without_stores())
+    if onward is some(way) { @heads[cycle.target] = way }
+    for part in [cycle.body, cycle.post] { head = join(head, @go_back(part, onward, end)) }
+    if head.map(way => way.without_stores()) == onward { break }
+  }
+
+  @loops[cycle.target] = (exit, head)
+  join(after, head)
 }
+
+fn Way.without_stores(self) -> Way { Way { wanted: @wanted, flags: @flags } }
 
 fn join(take first: Way?, take second: Way?) -> Way? {
   (some(a), some(b)) = (first, second) else return first else second
@@ -218,6 +234,7 @@ fn Finder.holders_set_by(self, targets: [ExprId]) -> List<VariableId> {
 fn Finder.before_store(
   self,
   id: StatementId,
+  end: StatementId,
   targets: [ExprId],
   values: [ExprId],
   set_holders: [VariableId],
@@ -253,7 +270,7 @@ fn Finder.before_store(
 
     for source in sources {
       @want(source, passed, edit way)
-      if not set_holders.is_empty() { @want(source, id, edit way) }
+      if not set_holders.is_empty() { @want(source, end, edit way) }
     }
   }
 

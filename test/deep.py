@@ -62,3 +62,8 @@ for depth in (1000, 1600, 40_000):
     ]:
         code, lines = audit([""], ["0 -> 1"], before=before, seconds=10)
         assert code in (1, 2, 3), (before[:60], depth, code)
+
+# So are the stores to the operand's variable.
+before = "f := false; " + "for vm.pc > 0 { f = vm.pc > 1; n++; " * 500 + "; if f { return } }" * 500
+code, lines = audit([""], ["0 -> 1"], before=before, operand="variable n", seconds=10)
+assert code in (1, 3), code

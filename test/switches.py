@@ -10,13 +10,13 @@ func (vm *VM) pop() int { v := vm.stack[len(vm.stack)-1]; vm.stack = vm.stack[:l
 """
 
 
-def audit(bodies, promises, helpers="", before="", settings="", seconds=None):
+def audit(bodies, promises, helpers="", before="", settings="", operand="parameter", seconds=None):
     constants = "".join(f"const Op{op} = {op}\n" for op in range(len(bodies)))
     clauses = "".join(f"case Op{op}:\n{body}\n" for op, body in enumerate(bodies))
     with open("vm.go", "w") as file:
         file.write(f"{PRELUDE}{constants}func (vm *VM) step(op, n int) {{ {before}\nswitch op {{\n{clauses}}} }}\n{helpers}")
     with open("ops.table", "w") as file:
-        file.write(f"stack VM.stack\ndispatch VM.step\noperand parameter 0..{2**32 - 1}\n{settings}")
+        file.write(f"stack VM.stack\ndispatch VM.step\noperand {operand} 0..{2**32 - 1}\n{settings}")
         file.writelines(f"Op{op}(n): {promise}\n" for op, promise in enumerate(promises))
     # The scripts run side by side, so the limit is on processor time and not on the clock's.
     limit = seconds and (lambda: resource.setrlimit(resource.RLIMIT_CPU, (seconds, seconds)))
