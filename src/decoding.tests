@@ -7,6 +7,7 @@ const declarations = `
   const (OpDrop = iota; OpFused)
   func (vm *VM) drop(count int) { vm.stack = vm.stack[:len(vm.stack)-count] }
   func (vm *VM) fetch() (byte, Instr) { return vm.code[vm.pc].Op, vm.code[vm.pc] }
+  func (vm *VM) advance(in Instr) (byte, Instr) { return in.Op, *in.next }
   `
 
 // Returns OpDrop's verdict, where `run` is the dispatch function from its parameters on.
@@ -27,6 +28,7 @@ fn any_shortcut() -> Str {
     `if op == OpDrop && vm.fast { CHANGE; DROP } else { SWITCH }`,
     `if op != OpDrop || !vm.fast { SWITCH } else { CHANGE; DROP }`,
     `switch { case op == OpDrop && vm.fast: CHANGE; DROP; continue }; SWITCH`,
+    `if op == OpDrop { for range 1 { CHANGE }; DROP; continue }; SWITCH`,
     `for vm.fast { if op == OpDrop { CHANGE; DROP; return } }; SWITCH`,
     `done := false; if op == OpDrop && vm.fast { CHANGE; DROP; done = true }; if !done { SWITCH }`,
     `fast := op == OpDrop && vm.fast; if fast { CHANGE }; if fast { DROP; continue }; SWITCH`,
@@ -89,6 +91,13 @@ test "a shortcut has the operand just when all of it has been decoded" {
     (`arg = vm.pc; FAST; SWITCH`, "right"),
     (`arg = vm.pc; if vm.wide { arg = arg<<8 | vm.pc }; FAST; SWITCH`, "right"),
     (`arg = vm.pc; FAST; if vm.wide { arg = arg<<8 | vm.pc }; SWITCH`, "unchecked"),
+    (`arg = vm.pc; if vm.fast { arg++; FAST }; SWITCH`, "unchecked"),
+    (`arg = 0; if vm.wide { arg = vm.pc; FAST }; SWITCH`, "right"),
+    (`arg = 0; for range 2 { arg = arg<<8 | vm.pc }; FAST; SWITCH`, "right"),
+    (
+      `arg = vm.pc; if op == OpDrop { for ; arg > 0; arg-- { vm.drop(1) }; continue }; SWITCH`,
+      "right",
+    ),
     (`FAST; arg = vm.pc; SWITCH`, "unchecked"),
     (`if !vm.fast { arg = vm.pc } else { FAST; continue }; SWITCH`, "unchecked"),
     (`if !vm.fast { arg = vm.pc; SWITCH } else { FAST }`, "unchecked"),
@@ -141,6 +150,13 @@ test "however a loop fetches ahead, the next instruction's operand isn't this on
   (run, expected) = each(
     (`(in Instr) { for { op := in.Op; in = vm.code[0]; SWITCH } }`, "unchecked"),
     (`(in Instr) { for { last := in.Op; in = vm.code[0]; op := last; SWITCH } }`, "unchecked"),
+    (`(in Instr) { for { op := in.Op; for range 2 { in = vm.code[0] }; SWITCH } }`, "unchecked"),
+    (`(in Instr) { for { op := in.Op; for vm.fast { in = vm.code[0] }; SWITCH } }`, "unchecked"),
+    (
+      `(in Instr) { for { op := in.Op; for i := range 9 { if i == 5 { in = vm.code[0] } }; SWITCH } }`,
+      "unchecked",
+    ),
+    (`(op byte, in Instr) { for { op, in = vm.advance(in); SWITCH } }`, "unchecked"),
     (`(op byte, in Instr) { in = vm.code[0]; SWITCH }`, "unchecked"),
     (`(in *Instr) { for { op := in.next.Op; SWITCH } }`, "unchecked"),
     (`(own Instr) { in := &own; for { op := in.Op; own = vm.code[0]; SWITCH } }`, "unchecked"),
