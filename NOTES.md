@@ -2,6 +2,7 @@
 ## Open questions about the spec
 1. Are two stores of the whole registry unchecked even if the later one has every instruction of the earlier? They're taken not to be, since nothing is lost: each instruction is registered twice, and has both handlers audited.
 2. Does a count from another package stay unchecked if it's cut short only after it has a type that's known, as in `byte(arg)` after `arg := int(…)`? It's taken to be followed exactly from there, as with `var arg int`, so such a handler may be wrong.
+3. Is `if vm.fast { arg++ }` a change to the operand if it goes on to the switch? It's taken to be part of decoding it, since the operand is the variable as it is at the switch.
 
 ## Rules that must always hold
 1. A handler is never passed if some path through it, for some operand, ends at another height than the table promises.
@@ -41,7 +42,7 @@
 - A test of what the opcode may be made from, such as the word that it's packed in or its value before a change, depends on the opcode but can't be decided. A test of the operand's variable, of another field of the instruction or of the program counter doesn't depend on it. A dig in a shortcut that can't be decided is unchecked, like its exit. Helpers are traced for 2,000 steps from each call before the switch, and 100 after it. Past that, what a helper returns or stores may depend on all that it reads, and it knows the opcode only as an argument.
 - With `operand field`, the instruction that's being run is the variable that the switch's opcode comes from, as it was when that was read, or the one that's passed to a function which runs a single instruction. After a store that may reach it, its opcode or its operand is unknown, except in a plain copy. A function that may make such a store counts as using the stack.
 - A variable of an imported type holds the operand only if the table names it or it takes its type from the operand, as by `:=`, and none of its methods is used.
-- A store to the operand's variable is part of decoding it if its value may get to the switch, going by the exits and the function's own flags on the way. A copy or a shortcut has the operand only after the last such store.
+- A store to the operand's variable is part of decoding it if its value may get to the switch, going by the exits and the function's own flags on the way. A copy or a shortcut has the operand only after the last such store, and after the end of any branch in which such a store reads the variable, as `arg++` does.
 - A loop that has a count but whose rounds differ is followed round by round: to its end if it's fixed at 64 or fewer, and otherwise just for the operands that make it run once. Mistakes found that way are wrong, and the rest is unchecked.
 - A disagreement on a path that a test of a loop's counter may rule out is unchecked, and not wrong.
 - A handler is unchecked if it has over 4,096 different paths at once, or takes over 200,000 steps to follow. Past 256 paths, what's known of their variables may be dropped. A helper that can't use the stack is passed over, with unknown results, if it can't be followed or takes over 1,000 steps. For a row with a count on jump, one that may jump gets the handler's steps.

@@ -16,14 +16,16 @@ pub data Decoding {
   last: StatementId? = none,  // The decoding is complete once this has finished.
 }
 
-// What's so on the ways from one point to the switch.
+// What's so on the ways from one point to the switch. A holder is a variable that may have the
+// operand or the instruction. A store's end is the outermost loop that it's in, or else the store
+// itself.
 data Way {
-  // The variables whose values get there, each with the end of any store to a holder that it
-  // passes.
+  // The variables whose values get there, each with the end of any store to a holder in between.
   wanted: Set<(VariableId, StatementId?)>,
   flags: Set<(VariableId, Bool)> = Set(),  // What these have to be, for any of it to happen.
-  decoders: Set<(VariableId, StatementId)> = Set(),
-  late_stores: Set<(VariableId, StatementId)> = Set(),  // These are given by their ends too.
+  decoders: Set<(VariableId, StatementId)> = Set(),  // The stores whose values get there.
+  // The ends of those after the opcode is read.
+  late_stores: Set<(VariableId, StatementId)> = Set(),
 }
 
 type Finder {
@@ -32,7 +34,7 @@ type Finder {
   holders: List<VariableId>,
   pointers: List<(VariableId, VariableId)>,  // A holder, and a variable that it's set to point to.
   goal: Way,
-  // The stores to each holder, with the statement that has to finish before each is over.
+  // The stores to each holder, and their ends.
   stores: Map<(VariableId, StatementId), StatementId> = Map(),
   after_breaks: Map<Target, Way> = Map(),
   heads: Map<Target, Way> = Map(),
@@ -70,19 +72,35 @@ fn find(engine: Engine, round: Round, holders: [VariableId], wanted: [VariableId
     is_inherited: way.wanted.has((variable, none)),
   }
 
+  var ends = List<StatementId>(), changes = List<StatementId>()
   for (holder, id), end in finder.stores {
     if holder != variable { continue }
     is_decoder = way.decoders.has((holder, id))
     is_in_time = not way.late_stores.has((holder, end))
     found.stores[id] = is_decoder and is_in_time
-    if round.skipped.has(end) {
-      found.stores[end] = is_in_time and found.stores.get(end) != false
-    }
-
-    if is_decoder { found.last = max(end, found.last else end) }
+    if not is_decoder { continue }
+    if round.skipped.has(end) { found.stores[end] = is_in_time }
+    ends.push(end)
+    if is_change(program, id, variable) { changes.push(id) }
   }
 
+  // A change such as `arg++` may be meant for a shortcut in the same branch.
+  if changes.max() is some(id) {
+    ends.extend(
+      program.way_out(id, outline).filter(
+        outer => outer < round.dispatcher.switch
+          and program.statement(outer).action is not :block(_)
+      )
+    )
+  }
+
+  found.last = ends.max()
   found
+}
+
+fn is_change(program: Program, store: StatementId, variable: VariableId) -> Bool {
+  program.statement(store).action is :assign(_, values)
+    and program.variables_of(program.parts_of(values)).has(variable)
 }
 
 fn find_pointers(program: Program, code: StatementId) -> List<(VariableId, VariableId)> {
@@ -116,8 +134,8 @@ fn is_part(program: Program, id: ExprId) -> Bool {
   form is :index(_, _) or (form is :field(_, name) and not name.ends_with(".*"))
 }
 
-// Returns the ways from a statement's start, given those from its end. None leads to the switch if
-// it's none. `end` is the outermost loop around it, or other code that counts as one statement.
+// Returns the ways from a statement's start, if there are any, given those from its end. `end` is
+// the outermost loop around it, or another interpreter's code, which counts as one statement too.
 fn Finder.go_back(edit self, id: StatementId, take after: Way?, end: StatementId?) -> Way? {
   if id == @round.dispatcher.switch { return @goal }
 
@@ -251,12 +269,13 @@ fn Finder.before_store(
       continue
     }
 
-    // In `op, ins := vm.fetch()`, the results of one call belong together.
+    // In `op, ins := vm.fetch()`, the results of one call belong together, unless it's given `ins`.
     is_result = set.has(variable) and values.size != targets.size
     if is_result and not set_holders.is_empty() {
-      way.decoders.extend(set_holders.map(holder => (holder, id)))
-      if passed is some(later) {
-        way.late_stores.extend(set_holders.map(each => (each, later)))
+      for holder in set_holders {
+        way.decoders.add((holder, id))
+        if passed is some(later) { way.late_stores.add((holder, later)) }
+        if is_change(program, id, holder) { way.late_stores.add((holder, end)) }
       }
 
       continue

@@ -28,7 +28,6 @@ fn any_shortcut() -> Str {
     `if op == OpDrop && vm.fast { CHANGE; DROP } else { SWITCH }`,
     `if op != OpDrop || !vm.fast { SWITCH } else { CHANGE; DROP }`,
     `switch { case op == OpDrop && vm.fast: CHANGE; DROP; continue }; SWITCH`,
-    `if op == OpDrop { for range 1 { CHANGE }; DROP; continue }; SWITCH`,
     `for vm.fast { if op == OpDrop { CHANGE; DROP; return } }; SWITCH`,
     `done := false; if op == OpDrop && vm.fast { CHANGE; DROP; done = true }; if !done { SWITCH }`,
     `fast := op == OpDrop && vm.fast; if fast { CHANGE }; if fast { DROP; continue }; SWITCH`,
@@ -44,7 +43,7 @@ fn with_shortcut(fetch: Str, change: Str, count: Str) -> Text {
   "() \{ for \{ {fetch}; {round} } }"
 }
 
-type Change = keep | increment | double | replace
+type Change = keep | increment | increment_in_loop | double | replace
 
 test "a shortcut drops by whatever its changes have made of the operand" {
   var code = "", slope = 1, added = 0, is_known = true
@@ -54,6 +53,10 @@ test "a shortcut drops by whatever its changes have made of the operand" {
       :increment => {
         code.add("arg++; ")
         added += 1
+      }
+      :increment_in_loop => {
+        code.add(`for range 2 { arg++ }; `)
+        added += 2
       }
       :double => {
         code.add("arg *= 2; ")
@@ -79,6 +82,7 @@ test "a shortcut that moves on to another instruction has the operand only in a 
   (count, expected) = each(("int(in.Arg)", "unchecked"), ("n", "right"))
   (fetch, change) = each(
     ("in := vm.code[0]", "in = vm.code[1]"),
+    ("in := vm.code[0]", `for range 2 { in = vm.code[1] }`),
     ("in := &vm.code[0]", "in = in.next"),
     ("own := vm.code[0]; in := &own", "own = vm.code[1]"),
   )

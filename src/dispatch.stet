@@ -235,9 +235,7 @@ fn Walker.dispatch(edit self, switch: Switch, clause: ClauseCode, take path: Pat
     return []
   }
 
-  @decode(clause.round.dispatcher.switch, edit path)
   path.is_dispatched = true
-  path.is_decoding = false
   path.shortcut = none
   for edit binding in path.variables { binding.1 = binding.1.plain() }
   set_charge(edit path, :handler)

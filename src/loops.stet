@@ -52,7 +52,11 @@ fn Walker.follow_rounds(edit self, cycle: Loop, site: Site, take path: Path) {
     return
   }
 
-  for end in first.ends { path.rewrites.add(end.rewrites) }
+  for end in first.ends {
+    path.rewrites.add(end.rewrites)
+    path.is_decoding = path.is_decoding and end.is_decoding
+  }
+
   for operands in path.cases.operands.cut_at(first.ends.map(end => end.cases.operands)) {
     end = first.ends.first_where(each => each.cases.operands.intersect(operands) is not none)
     @repeat(cycle, site, path.within(operands), end.map(each => each.within(operands)))
@@ -252,6 +256,7 @@ fn Walker.bear_out(
     expected = advance(start, steps, passed.plus(number(1)))
     if trial.ends.any(end => not end.cases.are_equal(end.height, expected.height)) { return none }
     if trial.ends.any(end => end.rewrites != start.rewrites) { return none }
+    if start.is_decoding and trial.ends.any(end => not end.is_decoding) { return none }
 
     guessed = steps.variables.size
     steps.variables.retain(

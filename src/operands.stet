@@ -58,6 +58,7 @@ fn Walker.decode(self, finished: StatementId, edit path: Path) {
   if pin.decoding.stores.get(finished) is some(decodes) { path.is_decoding = decodes }
   if path.is_decoding and pin.decoding.last is some(last) and finished >= last {
     path.store(@engine.program, pin.decoding.variable, pin.value)
+    path.is_decoding = false
   }
 }
 

@@ -123,7 +123,7 @@ pub data Path {
   trail: List<Choice> = [],
   is_dispatched: Bool = true,  // This is false in the code before the dispatch switch.
   shortcut: Shortcut? = none,  // There, it's none unless the opcode has brought the path here.
-  // There too, whether the last store to the operand's variable was part of decoding it.
+  // There too, whether the operand's variable will hold the operand once the decoding is over.
   is_decoding: Bool = false,
   // Whether the next call that reads an operand reads the one in the table.
   may_fetch: Bool = false,
