@@ -269,7 +269,8 @@ fn Checker.given(self, condition: ExprId, truth: Bool, take before: Set<Fact>?) 
       vouched = facts.keys().filter(fact => fact.flag == flag)
       facts.extend(vouched.map(fact => Fact { variable: fact.variable }))
     }
-    (:compare(comparison, tested, other), _) if @program.expr(other).form is :nil => {
+    (:compare(comparison, left, right), _) => {
+      [tested] = [left, right].filter(id => @program.expr(id).form is not :nil) else return facts
       is_nil = truth == (comparison is :equal)
       if is_nil and @is_result(tested) { return none }
       variable = @tracked(tested) else return facts

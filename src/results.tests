@@ -41,6 +41,7 @@ fn any_change() -> (Str, Bool) {
     ("ERR = wrap(wrap(ERR))", true),
     ("ERR = errors.Join(ERR, host.Close())", true),
     (`if e := host.Close(); e != nil && vm.debug { ERR = e }`, true),
+    (`if e := host.Close(); nil != e { ERR = e }`, true),
     (`if ERR == nil { ERR = host.Close() }`, true),
     (`for range 3 { ERR = wrap(ERR) }`, true),
     ("mark(POINTER)", true),
