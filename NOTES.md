@@ -32,6 +32,7 @@
 - A helper's panic is no exit if the helper always defers a function that always calls `recover` itself, does so before anything that may panic, and defers nothing that may panic.
 - An error counts as not nil if it was tested, was just made by `errors.New`, `fmt.Errorf`, `new` or a literal, or is a constant or a global that starts that way and never changes. An error from another package, such as `io.EOF`, has to be tested or wrapped.
 - In deferred code, so does the error that's already in the result, a value that passed a type assertion, one whose type is no pointer or interface, `errors.Join` of one of those and more, and what a helper makes of them. Such code may clear the error if it has a `goto`, or if a pointer to the result goes anywhere but to a parameter of the package's own functions.
+- Where another package's number is cut short as it's converted, as in `uint8(code.ReadUint16(…))`, the count is unchecked for all of the path's operands, even those that fit.
 - If none of a dispatch function's switches may use the stack, the one that names the most instructions is audited anyway. A switch's `default` handles no instruction, and nor does a registry's `nil`. An instruction that's registered twice has both handlers audited.
 - A store of the whole registry loses an instruction unless that's registered again: in that store, further on in its function or in all of its callers, in a later `init` of the same file, or in code that only runs after start-up. It loses nothing if it comes straight after a test that the registry is nil or empty, or if it's the only store that makes a nil one and its function has at most one call.
 - Where one store wipes out another's entry, just the instructions in those stores are unchecked, at the last such store in the source. No `assume` line vouches for it.

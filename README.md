@@ -187,9 +187,9 @@ These single steps are proved too. That each is run where it should be, and is g
 
 Only tested:
 - reading the table and the Go source, and writing the report
-- finding the handlers, the switches to audit, the uses of the stack and what each call may run
+- finding the handlers and the stores that replace them, the loops and switches to audit, the uses of the stack and what each call may run
 - which values are the operand or the opcode, and which exits depend on the opcode
-- which errors can't be nil, which panics are recovered, and `error call` and `error goto`
+- which errors can't be nil or be cleared by deferred code, which panics are deferred or recovered, and `error call` and `error goto`
 - which code jumps or steps, and whose it is
 - which values are a base or a slot, and how low they can be after a conversion or any other arithmetic
 - following statements, merging paths, summarizing helpers, counting loops, and the rest of Go's arithmetic

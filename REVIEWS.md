@@ -1,4 +1,6 @@
 # Reviews
+Bugs 1 and 3 of the first review have been fixed, and so have 1 to 5 of the second. The rest are open.
+
 ## 2027-01-08, at feebc86
 I ran the built program on about 200 handlers written by hand: ways to reach a local and to miss one, errors, hidden pops, loops, jumps, and shortcuts before the switch. The code was held as bytes, words, structs, a string and an imported type. I also put an engine inside each of ten of Go's own packages, of up to 29,000 lines, and none took over 1.3 seconds. Missing, repeated, linked, cut and CRLF files, bad `locals` lines and a full disk all got the right answer. Nothing panicked.
 
