@@ -1,4 +1,6 @@
+import server/scenarios { CommandResult }
 import ./audits { report_on }
+import ./main { run_engine }
 
 const machine = `
   const (OpNop = iota; OpAnd; OpJump)
@@ -88,6 +90,42 @@ test "a shortcut that jumps is compared with the second count" {
   expect audit("if {test_code} \{ vm.ip = vm.to; vm.pop(); continue }", sound)
     .contains("by -1 when it jumps")
   expect audit("if {test_code} \{ continue }", sound).contains("by 0 when it doesn't jump")
+}
+
+test "a variable can be the counter, and a shortcut can jump" with scenarios {
+  rows = """
+    dispatch VM.Run
+    jump variable pc
+
+    OpAnd: 1 -> 0, 1 on jump
+    OpOr: 1 -> 0, 1 on jump
+    """
+  code = `
+    var width = [...]int{OpAnd: 2, OpOr: 3}
+
+    func (vm *VM) Run() {
+      pc := 0
+      for pc < len(vm.code) {
+        op, to := vm.code[pc], int(vm.code[pc+1])
+        pc += width[op]
+        if op == OpAnd && vm.top() == 0 {
+          pc = to
+          continue
+        }
+        switch op {
+        case OpAnd:
+          vm.drop(1)
+        case OpOr:
+          if vm.top() != 0 {
+            pc = to
+          } else {
+            vm.drop(1)
+          }
+        }
+      }
+    }
+    `
+  expect run_engine(rows, code) == CommandResult { stdout: "2 instructions: 2 right\n" }
 }
 
 test "the code after a guard on one instruction is that instruction's" {

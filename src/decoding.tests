@@ -1,5 +1,7 @@
 // Tests which of the stores before the switch give an instruction its operand.
+import server/scenarios { CommandResult }
 import ./audits { report_on }
+import ./main { run_engine }
 
 const declarations = `
   type Instr struct { Op byte; Arg uint16; next *Instr }
@@ -76,6 +78,54 @@ test "a shortcut drops by whatever its changes have made of the operand" {
     .replace("PROMISED", takes.replace("n", "arg"))
   expected = if not is_known { "unchecked" } else if takes == real { "right" } else { "wrong" }
   expect verdict("variable arg", run, takes) == expected
+}
+
+test "a shortcut that changes the operand's variable is held to the new number" with scenarios {
+  rows = """
+    dispatch VM.Run
+    operand variable arg 0..255
+
+    OpDrop(n): n -> 0
+    OpPairs(n): 2*n -> 0
+    """
+  code = `
+    func (vm *VM) Run() {
+      for pc := 0; pc < len(vm.code); pc += 2 {
+        op, arg := vm.code[pc], int(vm.code[pc+1])
+        if op == OpDrop && vm.fast {
+          arg++
+          vm.sp -= arg // one too many
+          continue
+        }
+        if op == OpPairs && vm.fast {
+          arg *= 2
+          vm.sp -= arg // as promised
+          continue
+        }
+        switch op {
+        case OpDrop:
+          vm.sp -= arg
+        case OpPairs:
+          vm.sp -= 2 * arg
+        }
+      }
+    }
+    `
+  expect run_engine(rows, code) == CommandResult {
+    exit_code: 1,
+    stdout: """
+      vm.go:6: OpDrop: too deep: reaches down n + 1, but `n -> 0` takes only n
+        vm.go:2: `pc < len(vm.code)` is true
+        vm.go:4: `op == OpDrop` is true
+        vm.go:4: `vm.fast` is true
+      vm.go:15: OpDrop: wrong height: changes it by -n - 1, but `n -> 0` promises -n
+        vm.go:2: `pc < len(vm.code)` is true
+        vm.go:4: `op == OpDrop` is true
+        vm.go:4: `vm.fast` is true
+      2 instructions: 1 right, 1 wrong
+
+      """,
+  }
 }
 
 test "a shortcut that moves on to another instruction has the operand only in a copy" {

@@ -1,5 +1,7 @@
 // Tests which of a dispatch function's switches are audited.
+import server/scenarios { CommandResult }
 import ./audits { all_right, small_report }
+import ./main { run_engine }
 
 const sound = `case OpNop: ; case OpPop: vm.pop(); case OpOne: vm.push(1)`
 const verifying = `case OpNop, OpPop, OpOne: ; default: return`
@@ -162,6 +164,46 @@ test "however a second loop is made, and however it picks a faulty instruction, 
 
   run = layout.replace("SECOND", second).replace("FIRST", interpreter(sound))
   expect small_report(run, helpers).contains(": OpPop: ")
+}
+
+test "a second loop with a `select` counts like any other" with scenarios {
+  rows = """
+    dispatch VM.Run
+
+    OpDrop: 1 -> 0
+    """
+  code = `
+    func (vm *VM) Run() {
+      if vm.debug {
+        for _, op := range vm.code {
+          select {
+          case <-vm.stop:
+            return
+          default:
+            if op == OpDrop {
+              vm.pop()
+              vm.pop()
+            }
+          }
+        }
+        return
+      }
+      for _, op := range vm.code {
+        switch op {
+        case OpDrop:
+          vm.pop()
+        }
+      }
+    }
+    `
+  expect run_engine(rows, code) == CommandResult {
+    exit_code: 3,
+    stdout: """
+      vm.go:8: OpDrop: unchecked: `op == OpDrop` is in an interpreter loop that has no dispatch switch
+      1 instruction: 1 unchecked
+
+      """,
+  }
 }
 
 test "however a loop is made, it's left alone unless it both tests opcodes and changes the stack" {

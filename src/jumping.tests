@@ -1,4 +1,6 @@
+import server/scenarios { CommandResult }
 import ./audits { findings, small_report }
+import ./main { run_engine }
 import ./promises { TableError }
 
 const by_call = "\njump call VM.branch"
@@ -20,6 +22,50 @@ test "a path that jumps is compared with the second count, and any other with th
   expect findings("1 -> 0, 1 on jump{by_call}", body, branch) == expected
 }
 
+test "handlers that keep their value when they jump are right" with scenarios {
+  rows = """
+    dispatch VM.Run
+    jump field VM.ip
+    error return error
+
+    OpAnd: 1 -> 0, 1 on jump
+    OpNext: 1 -> 2, 0 on jump
+    OpJump: 0 -> 0
+    """
+  code = `
+    func (vm *VM) move(by int) { vm.ip += by }
+
+    func (vm *VM) Run() error {
+      for vm.ip < len(vm.code) {
+        switch vm.next() {
+        case OpAnd:
+          if vm.top() == 0 {
+            vm.ip = int(vm.code[vm.ip])
+          } else {
+            vm.drop(1)
+            vm.ip = vm.ip + 1
+          }
+        case OpNext:
+          if vm.top() > 0 {
+            vm.push(vm.top() - 1)
+            vm.move(1)
+            continue
+          }
+          vm.move(vm.next())
+          if vm.ip > len(vm.code) {
+            return errors.New("bad target")
+          }
+          vm.drop(1)
+        case OpJump:
+          vm.ip = vm.next()
+        }
+      }
+      return nil
+    }
+    `
+  expect run_engine(rows, code) == CommandResult { stdout: "3 instructions: 3 right\n" }
+}
+
 test "the height for the other way is wrong" {
   expect findings("1 -> 0, 1 on jump{by_call}", `if n > 9 { vm.branch(); vm.pop() }`, branch) == """
     1: wrong height: changes it by 0 when it doesn't jump, but `1 -> 0` promises -1
@@ -38,6 +84,46 @@ test "one wrong height is reported for each way" {
   expect report.count("when it jumps") == 1 and report.count("when it doesn't jump") == 1
 }
 
+test "a wrong height says which way the path went" with scenarios {
+  rows = """
+    dispatch VM.Run
+    jump field VM.ip
+
+    OpAnd: 1 -> 0, 1 on jump
+    OpOr: 1 -> 0, 1 on jump
+    """
+  code = `
+    func (vm *VM) Run() {
+      for vm.ip < len(vm.code) {
+        switch vm.next() {
+        case OpAnd:
+          to := vm.next()
+          if vm.top() == 0 {
+            vm.ip = to
+          }
+          vm.drop(1)
+        case OpOr:
+          to := vm.next()
+          if vm.top() != 0 {
+            vm.ip = to
+          }
+        }
+      }
+    }
+    `
+  expect run_engine(rows, code) == CommandResult {
+    exit_code: 1,
+    stdout: """
+      vm.go:4: OpAnd: wrong height: changes it by -1 when it jumps, but `1 -> 1` promises 0
+        vm.go:6: `vm.top() == 0` is true
+      vm.go:10: OpOr: wrong height: changes it by 0 when it doesn't jump, but `1 -> 0` promises -1
+        vm.go:12: `vm.top() != 0` is false
+      2 instructions: 2 wrong
+
+      """,
+  }
+}
+
 test "a row without a count on jump is audited as if nothing jumped" {
   body = `if vm.sp > 0 { vm.branch() }; vm.pop()`
   row = each("1 -> 0", "1 -> 1", "0 -> 0")
@@ -49,6 +135,38 @@ test "a dig is reported once, and quotes the first effect" {
   expect findings("1 -> 1, 1 on jump{by_call}", body, branch) == findings("1 -> 1", body, branch)
   expect findings("1 -> 0, 1 on jump{by_call}", `vm.branch(); vm.peek(1)`, branch)
     == "1: too deep: reaches down 2, but `1 -> 0` takes only 1"
+}
+
+test "a dig on the way to a jump quotes the first effect" with scenarios {
+  rows = """
+    dispatch VM.Run
+    jump field VM.ip
+
+    OpAnd: 1 -> 0, 1 on jump
+    """
+  code = `
+    func (vm *VM) Run() {
+      for vm.ip < len(vm.code) {
+        switch vm.next() {
+        case OpAnd:
+          if vm.top() == 0 {
+            vm.ip = vm.stack[vm.sp-2]
+          } else {
+            vm.drop(1)
+          }
+        }
+      }
+    }
+    `
+  expect run_engine(rows, code) == CommandResult {
+    exit_code: 1,
+    stdout: """
+      vm.go:6: OpAnd: too deep: reaches down 2, but `1 -> 0` takes only 1
+        vm.go:5: `vm.top() == 0` is true
+      1 instruction: 1 wrong
+
+      """,
+  }
 }
 
 test "a declared error is excused after a jump, and no other exit is" {
@@ -63,6 +181,39 @@ test "a call that's a jump uses the stack as before" {
     each(("", `func (vm *VM) branch() { vm.push(nil) }`), ("\nassume VM.branch: 0 -> 1", branch))
   expect findings("0 -> 0, 1 on jump{by_call}{line}", `if vm.sp > 0 { vm.branch() }`, helper)
     == "right"
+}
+
+test "a call can be a jump, with a formula for each way" with scenarios {
+  rows = """
+    dispatch handlers
+    operand parameter 0..255
+    jump call VM.branch
+
+    OpMatch(n): n + 1 -> 0, 1 on jump
+    """
+  code = `
+    func (vm *VM) branch() { vm.ip++ }
+
+    func opMatch(vm *VM, n int) {
+      if vm.top() == 0 {
+        vm.branch()
+        return
+      }
+      vm.drop(n + 1)
+    }
+
+    var handlers = [...]func(*VM, int){OpMatch: opMatch}
+    `
+  expect run_engine(rows, code) == CommandResult {
+    exit_code: 1,
+    stdout: """
+      vm.go:6: OpMatch: wrong height: changes it by 0 when it jumps, but `n + 1 -> 1` promises -n
+        when n is 1..255
+        vm.go:4: `vm.top() == 0` is true
+      1 instruction: 1 wrong
+
+      """,
+  }
 }
 
 test "a jump in the code around the switch is nobody's" {
@@ -91,6 +242,34 @@ test "an instruction that can only jump on the way to an error never jumps" {
   )
   expect findings("1 -> 0, 1 on jump{by_call}\nerror return error", body, branch)
     == "9: {never_jumps}"
+}
+
+test "a handler that only steps never jumps" with scenarios {
+  rows = """
+    dispatch VM.Run
+    jump field VM.ip
+
+    OpAnd: 1 -> 0, 1 on jump
+    """
+  code = `
+    func (vm *VM) Run() {
+      for vm.ip < len(vm.code) {
+        switch vm.next() {
+        case OpAnd:
+          vm.ip += 2
+          vm.drop(1)
+        }
+      }
+    }
+    `
+  expect run_engine(rows, code) == CommandResult {
+    exit_code: 1,
+    stdout: """
+      vm.go:4: OpAnd: never jumps, but the table says that it can
+      1 instruction: 1 wrong
+
+      """,
+  }
 }
 
 test "an instruction that never jumps is told of its other faults too" {
@@ -153,6 +332,40 @@ test "a path through code that isn't followed may or may not jump" {
   // One sure jump settles it.
   body = each("{before}{code}; vm.branch()", "vm.branch(); {before}{code}")
   expect findings("1 -> 0, 1 on jump{by_call}", body, unfollowed) == "right"
+}
+
+test "another package that's given the counter may jump" with scenarios {
+  rows = """
+    dispatch VM.Run
+    jump field VM.ip
+
+    OpAnd: 1 -> 0, 1 on jump
+    OpJump: 0 -> 0
+    """
+  code = `
+    func (vm *VM) Run() {
+      for vm.ip < len(vm.code) {
+        switch vm.next() {
+        case OpAnd:
+          if vm.top() == 0 {
+            fmt.Sscan(vm.text, &vm.ip)
+          } else {
+            vm.drop(1)
+          }
+        case OpJump:
+          fmt.Sscan(vm.text, &vm.ip)
+        }
+      }
+    }
+    `
+  expect run_engine(rows, code) == CommandResult {
+    exit_code: 3,
+    stdout: """
+      vm.go:6: OpAnd: unchecked: `fmt.Sscan(vm.text, &vm.ip)` may or may not jump
+      2 instructions: 1 right, 1 unchecked
+
+      """,
+  }
 }
 
 test "code that isn't followed makes no jump if it has none, or if it's assumed" {

@@ -1,4 +1,6 @@
+import server/scenarios { CommandResult }
 import ./audits { report_on }
+import ./main { run_engine }
 
 const declarations = `
   type Instr struct { Op byte; Arg uint16 }
@@ -213,6 +215,71 @@ test "an operand that another package decodes is followed like one that this pac
   )
   round = "type count int; {before}; switch vm.bytes[0] \{ case OpDrop: {inside}; {use} }"
   expect audit(source, round, "OpDrop(n): {takes} -> 0").ends_with("1 instruction: 1 {verdict}\n")
+}
+
+test "the operand's variable may be set from another package's function" with scenarios {
+  rows = """
+    dispatch VM.Run
+    operand variable arg 0..65535
+
+    OpDrop(n): n -> 0
+    OpMaybe(n in 0..1): n -> 0
+    OpCut(n): n -> 0
+    """
+  code = `
+    func (vm *VM) Run() {
+      for pc := 0; pc < len(vm.code); pc += 3 {
+        arg := int(binary.BigEndian.Uint16(vm.code[pc+1:]))
+        switch vm.code[pc] {
+        case OpDrop:
+          vm.sp -= arg
+        case OpMaybe:
+          if arg == 1 {
+            vm.pop()
+          }
+        case OpCut:
+          vm.sp -= arg + 1
+        }
+      }
+    }
+    `
+  expect run_engine(rows, code) == CommandResult {
+    exit_code: 1,
+    stdout: """
+      vm.go:11: OpCut: wrong height: changes it by -n - 1, but `n -> 0` promises -n
+      vm.go:12: OpCut: too deep: reaches down n + 1, but `n -> 0` takes only n
+      3 instructions: 2 right, 1 wrong
+
+      """,
+  }
+}
+
+test "the operand may be what another package's function returns" with scenarios {
+  rows = """
+    dispatch VM.Run
+    operand call code.ReadUint16 0..65535
+
+    OpDrop(n): n -> 0
+    OpArray(n): n -> 1
+    """
+  code = `
+    func (vm *VM) Run() {
+      for pc := 0; pc < len(vm.code); pc += 3 {
+        switch vm.code[pc] {
+        case OpDrop:
+          n := int(code.ReadUint16(vm.code[pc+1:]))
+          vm.sp -= n
+        case OpArray:
+          n := int(code.ReadUint16(vm.code[pc+1:]))
+          for i := 0; i < n; i++ {
+            vm.pop()
+          }
+          vm.push(0)
+        }
+      }
+    }
+    `
+  expect run_engine(rows, code) == CommandResult { stdout: "2 instructions: 2 right\n" }
 }
 
 test "another package's number is an int where Go allows nothing else" {

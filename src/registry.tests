@@ -1,5 +1,7 @@
 // Tests which of a registry's handlers may be replaced by another store.
+import server/scenarios { CommandResult }
 import ./audits { report_on }
+import ./main { run_engine }
 
 const declarations = `
   type VM struct{ stack []int }
@@ -107,4 +109,31 @@ test "any other name for a handler's key may replace it, and no other handler" {
     2 instructions: 1 right, 1 unchecked; 1 handler not in the table
 
     """
+}
+
+test "two handlers that are stored under one number are unchecked" with scenarios {
+  rows = """
+    dispatch handlers
+
+    OpDrop: 1 -> 0
+    OpNil: 0 -> 1
+    """
+  code = `
+    const (OpDrop = 1; OpNil = 1)
+    var handlers [256]func(*VM)
+
+    func init() {
+      handlers[OpDrop] = func(vm *VM) { vm.pop() }
+      handlers[OpNil] = func(vm *VM) { vm.push(0) }
+    }
+    `
+  expect run_engine(rows, code) == CommandResult {
+    exit_code: 3,
+    stdout: """
+      vm.go:6: OpDrop: unchecked: `handlers` may have its handlers replaced here
+      vm.go:6: OpNil: unchecked: `handlers` may have its handlers replaced here
+      2 instructions: 2 unchecked
+
+      """,
+  }
 }

@@ -1,5 +1,7 @@
 // Tests which errors are still errors once deferred code has run.
+import server/scenarios { CommandResult }
 import ./audits { report_on }
+import ./main { run_engine }
 
 const declarations = `
   type VM struct{ stack []int; debug bool; saved error; kept *error }
@@ -95,6 +97,84 @@ test "an error is excused just when no deferred code can clear it" {
     "func run(vm *VM, op int) (err error) \{ {deferral}; for \{ switch op \{ case Op: {exit} } } }"
   expect verdict("error", "{run}; func (vm *VM) catch(p *error) \{ {pointed} }")
     == if is_kept { "right" } else { "wrong" }
+}
+
+test "an error is excused if deferred code only wraps or replaces it" with scenarios {
+  rows = """
+    dispatch VM.Run
+    error return error
+
+    OpDiv: 2 -> 1
+    """
+  code = `
+    func (vm *VM) Run() (err error) {
+      defer func() {
+        if err != nil {
+          err = fmt.Errorf("run: %w", err)
+        }
+      }()
+      defer func() {
+        if r := recover(); r != nil {
+          err = fmt.Errorf("%v", r)
+        }
+      }()
+      for _, op := range vm.code {
+        switch op {
+        case OpDiv:
+          b, a := vm.pop(), vm.pop()
+          if b == 0 {
+            return errors.New("division by zero")
+          }
+          vm.push(a / b)
+        }
+      }
+      return nil
+    }
+    `
+  expect run_engine(rows, code) == CommandResult { stdout: "1 instruction: 1 right\n" }
+}
+
+test "an error isn't excused if deferred code may clear it" with scenarios {
+  rows = """
+    dispatch VM.Run
+    error return error
+
+    OpDiv: 2 -> 1
+    """
+  code = `
+    func (vm *VM) Run() (err error) {
+      defer func() {
+        if vm.debug {
+          err = nil
+        }
+      }()
+      defer func() {
+        if r := recover(); r != nil {
+          err = fmt.Errorf("%v", r)
+        }
+      }()
+      for _, op := range vm.code {
+        switch op {
+        case OpDiv:
+          b, a := vm.pop(), vm.pop()
+          if b == 0 {
+            return errors.New("division by zero")
+          }
+          vm.push(a / b)
+        }
+      }
+      return nil
+    }
+    `
+  expect run_engine(rows, code) == CommandResult {
+    exit_code: 1,
+    stdout: """
+      vm.go:17: OpDiv: wrong height: changes it by -2, but `2 -> 1` promises -1
+        vm.go:16: `b == 0` is true
+      1 instruction: 1 wrong
+
+      """,
+  }
 }
 
 test "a return that may be nil isn't excused because deferred code may make an error of it" {

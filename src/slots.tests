@@ -1,4 +1,6 @@
+import server/scenarios { CommandResult }
 import ./audits { findings }
+import ./main { run_engine }
 
 const frames = `
   type Frame struct{ base, mark int; parent *Frame }
@@ -34,6 +36,74 @@ test "an element at the base, alone or plus a constant or the operand, is a loca
     == no_formula_at("vm.stack[{index}]")
 }
 
+const get_and_set = `
+  func (vm *VM) Run() {
+    for vm.frame.ip < len(vm.code) {
+      switch vm.code[vm.frame.ip] {
+      case OpGetLocal:
+        vm.push(vm.stack[vm.frame.base+vm.next()])
+      case OpSetLocal:
+        slot := vm.next()
+        v := vm.pop()
+        vm.stack[vm.frame.base+slot] = v
+      case OpThis:
+        vm.push(vm.stack[vm.frame.base])
+      }
+      vm.frame.ip++
+    }
+  }
+  `
+
+test "handlers that get and set locals are right" with scenarios {
+  rows = """
+    dispatch VM.Run
+    operand call VM.next 0..255
+    locals Frame.base
+
+    OpGetLocal: 0 -> 1
+    OpSetLocal: 1 -> 0
+    OpThis: 0 -> 1
+    """
+  expect run_engine(rows, get_and_set) == CommandResult { stdout: "3 instructions: 3 right\n" }
+}
+
+test "without a `locals` line they're unchecked" with scenarios {
+  rows = """
+    dispatch VM.Run
+    operand call VM.next 0..255
+
+    OpGetLocal: 0 -> 1
+    OpSetLocal: 1 -> 0
+    OpThis: 0 -> 1
+    """
+  expect run_engine(rows, get_and_set) == CommandResult {
+    exit_code: 3,
+    stdout: """
+      vm.go:5: OpGetLocal: unchecked: `vm.stack[vm.frame.base+vm.next()]` goes to a depth that has no formula
+      vm.go:9: OpSetLocal: unchecked: `vm.stack[vm.frame.base+slot]` goes to a depth that has no formula
+      vm.go:11: OpThis: unchecked: `vm.stack[vm.frame.base]` goes to a depth that has no formula
+      3 instructions: 3 unchecked
+
+      """,
+  }
+}
+
+test "a `locals` line has to name a field of the source" with scenarios {
+  rows = """
+    dispatch VM.Run
+    operand call VM.next 0..255
+    locals Frame.bottom
+
+    OpGetLocal: 0 -> 1
+    OpSetLocal: 1 -> 0
+    OpThis: 0 -> 1
+    """
+  expect run_engine(rows, get_and_set) == CommandResult {
+    exit_code: 2,
+    stderr: "stackaudit: ops.table:5: the Go files have no field named Frame.bottom\n",
+  }
+}
+
 test "a local may be reached through variables, helpers and counted loops" {
   body = each(
     `f := *frame; base, slot := f.base, n; at := base; at += slot; vm.stack[at] = vm.stack[base]`,
@@ -45,11 +115,89 @@ test "a local may be reached through variables, helpers and counted loops" {
   expect with_locals("0 -> 0", body) == "right"
 }
 
+test "locals may be reached through helpers and variables, beside a jump" with scenarios {
+  rows = """
+    dispatch VM.Run
+    operand call VM.next 0..255
+    locals Frame.base
+    jump field Frame.ip
+
+    OpAddLocals: 0 -> 1
+    OpIncLocal: 0 -> 0
+    OpNextLocal: 0 -> 1, 0 on jump
+    """
+  code = `
+    func (vm *VM) local(slot int) int { return vm.stack[vm.frame.base+slot] }
+
+    func (vm *VM) Run() {
+      for vm.frame.ip < len(vm.code) {
+        switch vm.code[vm.frame.ip] {
+        case OpAddLocals:
+          a := vm.next()
+          b := vm.next()
+          vm.push(vm.local(a) + vm.local(b))
+        case OpIncLocal:
+          f := vm.frame
+          i := int(vm.code[f.ip+1]) + f.base
+          vm.stack[i]++
+        case OpNextLocal:
+          base := vm.frame.base
+          if vm.stack[base+1] == 0 {
+            vm.frame.ip = vm.next()
+          } else {
+            vm.push(vm.stack[base+1])
+          }
+        }
+        vm.frame.ip++
+      }
+    }
+    `
+  expect run_engine(rows, code) == CommandResult { stdout: "3 instructions: 3 right\n" }
+}
+
 test "the rest of a handler that uses a local is audited as ever" {
   expect with_locals("1 -> 0", `vm.stack[frame.base+n] = vm.peek(0)`)
     == "1: wrong height: changes it by 0, but `1 -> 0` promises -1"
   expect with_locals("1 -> 1", `vm.stack[frame.base+n] = vm.peek(1)`)
     == "1: too deep: reaches down 2, but `1 -> 1` takes only 1"
+}
+
+test "a handler that uses a local still has to push and pop what it promises" with scenarios {
+  rows = """
+    dispatch VM.Run
+    operand call VM.next 0..255
+    locals Frame.base
+
+    OpGetLocal: 0 -> 1
+    OpSetLocal: 1 -> 0
+    """
+  code = `
+    func (vm *VM) Run() {
+      for vm.frame.ip < len(vm.code) {
+        switch vm.code[vm.frame.ip] {
+        case OpGetLocal:
+          v := vm.stack[vm.frame.base+vm.next()]
+          if v != 0 {
+            vm.push(v)
+          }
+        case OpSetLocal:
+          slot := vm.next()
+          vm.stack[vm.frame.base+slot] = vm.stack[vm.sp-1]
+        }
+        vm.frame.ip++
+      }
+    }
+    `
+  expect run_engine(rows, code) == CommandResult {
+    exit_code: 1,
+    stdout: """
+      vm.go:4: OpGetLocal: wrong height: changes it by 0, but `0 -> 1` promises 1
+        vm.go:6: `v != 0` is false
+      vm.go:9: OpSetLocal: wrong height: changes it by 0, but `1 -> 0` promises -1
+      2 instructions: 2 wrong
+
+      """,
+  }
 }
 
 test "an index that may be below the base, or isn't the base plus a slot, is unchecked" {
@@ -71,6 +219,43 @@ test "an index that may be below the base, or isn't the base plus a slot, is unc
     "n",
   )
   expect with_locals("0 -> 0", "_ = vm.stack[{index}]") == no_formula_at("vm.stack[{index}]")
+}
+
+test "a return, an index below the base and one from another field stay unchecked" with scenarios {
+  rows = """
+    dispatch VM.Run
+    operand call VM.next 0..255
+    locals Frame.base
+
+    OpLeave: 0 -> 0
+    OpCallee: 0 -> 1
+    OpMarked: 0 -> 1
+    """
+  code = `
+    func (vm *VM) Run() {
+      for vm.frame.ip < len(vm.code) {
+        switch vm.code[vm.frame.ip] {
+        case OpLeave:
+          vm.sp = vm.frame.base
+        case OpCallee:
+          vm.push(vm.stack[vm.frame.base-1])
+        case OpMarked:
+          vm.push(vm.stack[vm.frame.mark+1])
+        }
+        vm.frame.ip++
+      }
+    }
+    `
+  expect run_engine(rows, code) == CommandResult {
+    exit_code: 3,
+    stdout: """
+      vm.go:5: OpLeave: unchecked: `vm.sp = vm.frame.base` goes to a depth that has no formula
+      vm.go:7: OpCallee: unchecked: `vm.stack[vm.frame.base-1]` goes to a depth that has no formula
+      vm.go:9: OpMarked: unchecked: `vm.stack[vm.frame.mark+1]` goes to a depth that has no formula
+      3 instructions: 3 unchecked
+
+      """,
+  }
 }
 
 test "an operand that's read as signed is a slot only where it isn't negative" {
