@@ -11,6 +11,11 @@ pub fn report_on(rows: Str, source: Str) -> Text {
   report.render(audit, "ops", files)
 }
 
+// Returns "right", "wrong" or "unchecked", from the report on a table that has one row.
+pub fn sole_verdict(report: Str) -> Text {
+  report.trim().cut_last(' ').1 else panic("a report ends with a count")
+}
+
 const settings = "stack VM.stack\ndispatch handlers\noperand parameter 0..255\n"
 
 const machine = `

@@ -1,6 +1,6 @@
 // Tests which errors are still errors once deferred code has run.
 import server/scenarios { CommandResult }
-import ./audits { report_on }
+import ./audits { report_on, sole_verdict }
 import ./main { run_engine }
 
 const declarations = `
@@ -21,11 +21,9 @@ const declarations = `
   `
 
 fn verdict(declared: Str, code: Str, dispatch: Str = "run") -> Text {
-  report = report_on(
-    "stack VM.stack\ndispatch {dispatch}\nerror return {declared}\nOp: 1 -> 0",
-    "package vm; import (\"errors\"; \"fmt\"; \"host\"); {code}\n{declarations}",
-  )
-  report.trim().cut_last(' ').1 else panic("a report ends with a count")
+  rows = "stack VM.stack\ndispatch {dispatch}\nerror return {declared}\nOp: 1 -> 0"
+  imports = `import ("errors"; "fmt"; "host")`
+  sole_verdict(report_on(rows, "package vm; {imports}; {code}\n{declarations}"))
 }
 
 // Returns code that's deferred, and whether it always leaves an error in ERR if it finds one.
