@@ -112,54 +112,6 @@ test "a handler that runs the interpreter again is unchecked" {
   expect audit("OpNeg: 1 -> 0", step).contains("`vm.run()` is recursive, and uses the stack")
 }
 
-test "a handler that's computed is unchecked" {
-  source =
-    `package vm; type VM struct{ stack []int }; var ops = map[int]func(){code.OpAdd: binary(1)}`
-  expect report_on("stack VM.stack\ndispatch ops\nOpAdd: 2 -> 1", source).starts_with(
-    "vm.go:1: OpAdd: unchecked: `code.OpAdd` has a handler that's computed at run time"
-  )
-}
-
-fn audit_registry(registry: Str, setup: Str, rows: Str = "") -> Text {
-  functions = `func add(vm *VM) { vm.push(vm.pop() + vm.pop()) }; func nop(*VM) {}`
-  source = "var ops = {registry}func(*VM)\{OpAdd: add}; func setup(op Op) \{ {setup} }"
-  report_on(
-    "stack VM.stack\ndispatch ops\nOpAdd: 2 -> 1\n{rows}",
-    "package vm; {source}\n{functions}\n{declarations}",
-  )
-}
-
-test "a handler that may be replaced is unchecked, unless the table vouches for that code" {
-  expect audit_registry("[]", "ops[op] = nop")
-    .starts_with("vm.go:1: OpAdd: unchecked: `ops` may have its handlers replaced here\n")
-  expect audit_registry("[]", "ops[op] = nop", "assume setup: 0 -> 0").ends_with("1 right\n")
-}
-
-test "a registry's handler is passed just when nothing can take its place" {
-  (registry, setup, may_replace) = each(
-    ("[]", "ops[op](nil); _ = len(ops) + cap(ops)", false),
-    ("[]", `for _, run := range (ops) { run(nil) }`, false),
-    ("[]", "(ops[OpAdd]) = add", false),
-    ("[9]", "mine := ops; mine[op] = nop", false),
-    ("map[Op]", `if ops == nil { ops = make(map[Op]func(*VM)); ops[OpAdd] = add }`, false),
-    ("[]", "ops[OpAdd] = nop", true),
-    ("[]", "ops[0] = nop", true),
-    ("[]", "ops[int(OpAdd)] = nop", true),
-    ("[]", "ops[OpAdd] = nil", true),
-    ("[]", "_, ops[OpAdd] = host.Pair()", true),
-    ("[]", `for _, ops[op] = range host.All {}`, true),
-    ("[]", `ops = []func(*VM){nop}`, true),
-    ("[]", `ops = []func(*VM){0: nop}`, true),
-    ("[]", "ops = host.All", true),
-    ("[]", "same := ops; same[op] = nop", true),
-    ("[]", "entry := &ops[op]; *entry = nop", true),
-    ("[9]", "copy(ops[:], host.All)", true),
-    ("[9]", "host.Fill(&ops)", true),
-    ("map[Op]", "delete(ops, op)", true),
-  )
-  expect audit_registry(registry, setup).ends_with("1 right\n") == not may_replace
-}
-
 test "a shortcut that's taken for one instruction is compared with its row" {
   round = `if op == OpJump && vm.pc == 0 { continue }; switch op { case OpJump, OpNeg: vm.pop() }`
   run = "func (vm *VM) run() \{ for _, op := range vm.code \{ {round} } }"

@@ -1,10 +1,11 @@
-// Tests which of a registry's handlers may be replaced by another store.
+// Tests which of a registry's handlers can be counted on, and which another store may replace.
 import server/scenarios { CommandResult }
 import ./audits { report_on }
 import ./main { run_engine }
 
 const declarations = `
   type VM struct{ stack []int }
+  type Op byte
   type Table map[int]func(*VM)
   const (OpDrop = 1; OpNil = OpDrop; OpNop = 2)
   func drop(vm *VM) { vm.stack = vm.stack[:len(vm.stack)-1] }
@@ -12,11 +13,56 @@ const declarations = `
   func nop(vm *VM) {}
   `
 
-fn audit(code: Str, rows: Str = "") -> Text {
-  report_on(
-    "stack VM.stack\ndispatch ops\nOpDrop: 1 -> 0\nOpNop: 0 -> 0\n{rows}",
-    "package vm; {code}\n{declarations}",
+const drop_row = "OpDrop: 1 -> 0"
+const both_rows = "{drop_row}\nOpNop: 0 -> 0"
+
+fn audit(code: Str, rows: Str = both_rows) -> Text {
+  report_on("stack VM.stack\ndispatch ops\n{rows}", "package vm; {code}\n{declarations}")
+}
+
+test "a handler that's computed is unchecked" {
+  source =
+    `package vm; type VM struct{ stack []int }; var ops = map[int]func(){code.OpAdd: binary(1)}`
+  expect report_on("stack VM.stack\ndispatch ops\nOpAdd: 2 -> 1", source).starts_with(
+    "vm.go:1: OpAdd: unchecked: `code.OpAdd` has a handler that's computed at run time"
   )
+}
+
+// `registry` is the start of its type, as in `[]`.
+fn with_setup(registry: Str, setup: Str) -> Text {
+  "var ops = {registry}func(*VM)\{OpDrop: drop}; func setup(op Op) \{ {setup} }"
+}
+
+test "a handler that may be replaced is unchecked, unless the table vouches for that code" {
+  code = with_setup("[]", "ops[op] = nop")
+  expect audit(code, drop_row)
+    .starts_with("vm.go:1: OpDrop: unchecked: `ops` may have its handlers replaced here\n")
+  expect audit(code, "{drop_row}\nassume setup: 0 -> 0").ends_with("1 right\n")
+}
+
+test "a registry's handler is passed just when nothing can take its place" {
+  (registry, setup, may_replace) = each(
+    ("[]", "ops[op](nil); _ = len(ops) + cap(ops)", false),
+    ("[]", `for _, run := range (ops) { run(nil) }`, false),
+    ("[]", "(ops[OpDrop]) = drop", false),
+    ("[9]", "mine := ops; mine[op] = nop", false),
+    ("map[Op]", `if ops == nil { ops = make(map[Op]func(*VM)); ops[OpDrop] = drop }`, false),
+    ("[]", "ops[OpDrop] = nop", true),
+    ("[]", "ops[1] = nop", true),
+    ("[]", "ops[int(OpDrop)] = nop", true),
+    ("[]", "ops[OpDrop] = nil", true),
+    ("[]", "_, ops[OpDrop] = host.Pair()", true),
+    ("[]", `for _, ops[op] = range host.All {}`, true),
+    ("[]", `ops = []func(*VM){nop}`, true),
+    ("[]", `ops = []func(*VM){1: nop}`, true),
+    ("[]", "ops = host.All", true),
+    ("[]", "same := ops; same[op] = nop", true),
+    ("[]", "entry := &ops[op]; *entry = nop", true),
+    ("[9]", "copy(ops[:], host.All)", true),
+    ("[9]", "host.Fill(&ops)", true),
+    ("map[Op]", "delete(ops, op)", true),
+  )
+  expect audit(with_setup(registry, setup), drop_row).ends_with("1 right\n") == not may_replace
 }
 
 table Opcode | label: Str | number: Int | handler: Str {
@@ -53,7 +99,7 @@ test "an instruction passes only if running the stores leaves it its own handler
     `func init() { #1; #2 }; var _ = first(); func first() int { #0; return 0 }`,
   )
   code = layout.replace("#0", lines[0]).replace("#1", lines[1]).replace("#2", lines[2])
-  report = audit("var ops = Table\{}; {code}", "OpNil: 0 -> 1")
+  report = audit("var ops = Table\{}; {code}", "{both_rows}\nOpNil: 0 -> 1")
   for op in stored {
     is_passed = not report.contains(": {op.label}: ")
     if held.get(op.number) != op {
@@ -102,7 +148,7 @@ test "any other name for a handler's key may replace it, and no other handler" {
     (`var ops = [9]func(*VM){OpDrop: drop, OpNop: nop}`, "OpNil"),
     (`var ops = host.Table{OpDrop: drop, OpNop: nop}`, "OpNil"),
   )
-  rows = each("", "assume init: 0 -> 0")
+  rows = each(both_rows, "{both_rows}\nassume init: 0 -> 0")
   expect audit("\nfunc init() \{ ops[{key}] = push }\n{declared}", rows) == """
     vm.go:2: OpDrop: unchecked: `ops` may have its handlers replaced here
     vm.go:2: OpNil: not in the table
