@@ -1,4 +1,6 @@
+import server/scenarios { CommandResult }
 import ./audits { findings, report_on }
+import ./main { run_engine }
 import ./promises { TableError }
 
 test "helpers are summarized, with their arguments and results" {
@@ -112,6 +114,44 @@ test "the table can give the effect of code that can't be followed" {
     .ends_with("uses a stack that may not be this handler's")
   expect findings("0 -> 0\nassume VM.gone: 0 -> 0", "") fails TableError { line: 5, .. }
   expect findings("0 -> 0\nassume VM.peek(k): k -> k", "") fails TableError { line: 5, .. }
+}
+
+test "a call back into the interpreter can be assumed, beside a loop that can't be counted"
+    with scenarios {
+  rows = """
+    dispatch VM.Run
+    operand variable arg 0..255
+    assume VM.call(argc): argc + 1 -> 1
+
+    OpCall(n): n + 1 -> 1
+    OpUnwind(n): n -> 0
+    """
+  code = `
+    func (vm *VM) call(argc int) { vm.sp -= argc + 1; vm.Run() }
+
+    func (vm *VM) Run() {
+      for pc := 0; pc < len(vm.code); pc += 2 {
+        op, arg := vm.code[pc], int(vm.code[pc+1])
+        switch op {
+        case OpCall:
+          vm.call(arg)
+        case OpUnwind:
+          for vm.depth > 0 {
+            vm.pop()
+            vm.depth--
+          }
+        }
+      }
+    }
+    `
+  expect run_engine(rows, code) == CommandResult {
+    exit_code: 3,
+    stdout: """
+      vm.go:10: OpUnwind: unchecked: `for vm.depth > 0` is a loop that can't be counted
+      2 instructions: 1 right, 1 unchecked
+
+      """,
+  }
 }
 
 test "a stack with a type of its own is audited through assumptions" {

@@ -1,5 +1,7 @@
 // Tests which exits are excused.
+import server/scenarios { CommandResult }
 import ./audits { all_right, findings, report_on, small_report }
+import ./main { run_engine }
 
 const helpers = `
   type Thrown struct{}
@@ -59,6 +61,65 @@ test "an error that's swallowed excuses nothing" {
 test "an error exit doesn't excuse a dig on the way to it" {
   expect findings("1 -> 0\nerror return error", `vm.pop(); vm.pop(); return errType`, helpers)
     == "1: too deep: reaches down 2, but `1 -> 0` takes only 1"
+}
+
+test "a table may declare several kinds of error, and none of them excuses a dig" with scenarios {
+  rows = """
+    dispatch VM.Run
+    error return false
+    error goto failed
+    error call VM.throw
+
+    OpDiv: 2 -> 1
+    OpMod: 2 -> 1
+    OpNeg: 1 -> 1
+    OpNot: 1 -> 1
+    """
+  code = `
+    func (vm *VM) throw()     { panic("thrown") }
+
+    func (vm *VM) Run(op byte) bool {
+      switch op {
+      case OpDiv:
+        b, a := vm.pop(), vm.pop()
+        if b == 0 {
+          return false
+        }
+        vm.push(a / b)
+      case OpMod:
+        b, a := vm.pop(), vm.pop()
+        if b == 0 {
+          goto failed
+        }
+        vm.push(a % b)
+      case OpNeg:
+        a := vm.pop()
+        if a < 0 {
+          vm.throw()
+        }
+        vm.push(-a)
+      case OpNot:
+        v := vm.pop()
+        if v > 1 {
+          vm.pop() // one too many
+          return false
+        }
+        vm.push(1 - v)
+      }
+      return true
+    failed:
+      return false
+    }
+    `
+  expect run_engine(rows, code) == CommandResult {
+    exit_code: 1,
+    stdout: """
+      vm.go:26: OpNot: too deep: reaches down 2, but `1 -> 1` takes only 1
+        vm.go:25: `v > 1` is true
+      4 instructions: 3 right, 1 wrong
+
+      """,
+  }
 }
 
 test "the code of a declared error isn't audited" {
@@ -234,6 +295,43 @@ test "a panic in a helper's deferred call is an exit" {
   declared = `func (vm *VM) check() { if vm.pc > 0 { panic(1) } }; func (vm *VM) neg(a int) int { defer vm.check(); return -a }`
   expect findings("1 -> 1", "vm.push(vm.neg(vm.pop()))", declared)
     == "2: wrong height: changes it by -1, but `1 -> 1` promises 0"
+}
+
+test "a deferred panic is reported at its `defer`" with scenarios {
+  rows = """
+    dispatch VM.Run
+
+    OpNeg: 1 -> 1
+    """
+  code = `
+    func (vm *VM) check() {
+      if vm.debug {
+        panic("overflow")
+      }
+    }
+
+    func (vm *VM) neg(a int) int {
+      defer vm.check()
+      return -a
+    }
+
+    func (vm *VM) Run() {
+      for _, op := range vm.code {
+        switch op {
+        case OpNeg:
+          vm.push(vm.neg(vm.pop()))
+        }
+      }
+    }
+    `
+  expect run_engine(rows, code) == CommandResult {
+    exit_code: 1,
+    stdout: """
+      vm.go:8: OpNeg: wrong height: changes it by -1, but `1 -> 1` promises 0
+      1 instruction: 1 wrong
+
+      """,
+  }
 }
 
 test "a deferred panic gets the verdict that it would if it came last in its function" {

@@ -1,4 +1,6 @@
+import server/scenarios { CommandResult }
 import ./audits { findings }
+import ./main { run_files }
 
 const helpers = `
   func (vm *VM) popAll(count int) (all []value.Value) {
@@ -38,6 +40,68 @@ test "a counted loop becomes a formula in the operand" {
 test "a loop that's one round short is right only when it doesn't run" {
   expect findings("n -> 0", `for i := 1; i < n; i++ { vm.pop() }`)
     == "1: wrong height: changes it by 1 - n, but `n -> 0` promises -n\n  when n is 1..255"
+}
+
+test "loops are counted where a field has the top value's index" with scenarios {
+  rows = `
+    stack VM.stack
+    top VM.sp
+    dispatch VM.Run
+    operand field Instr.Arg 0..255
+
+    OpArray(n): n -> 1
+    OpConcat(n): n -> 1
+    OpPeek(n): n + 1 -> n + 2
+    `
+  code = `
+    package vm
+
+    const (
+      OpArray = iota
+      OpConcat
+      OpPeek
+    )
+
+    type VM struct {
+      stack []int
+      sp    int
+      code  []byte
+    }
+
+    func (vm *VM) push(v int) { vm.sp++; vm.stack[vm.sp] = v }
+    func (vm *VM) pop() int   { vm.sp--; return vm.stack[vm.sp+1] }
+
+    type Instr struct{ Op, Arg int }
+
+    func (vm *VM) Run(prog []Instr) {
+      for _, in := range prog {
+        switch in.Op {
+        case OpArray:
+          for i := 0; i < in.Arg; i++ {
+            vm.pop()
+          }
+          vm.push(0)
+        case OpConcat:
+          for i := 1; i < in.Arg; i++ {
+            vm.pop()
+          }
+          vm.push(0)
+        case OpPeek:
+          v := vm.stack[vm.sp-in.Arg]
+          vm.push(v)
+        }
+      }
+    }
+    `
+  expect run_files([("ops.table", rows), ("vm.go", code)]) == CommandResult {
+    exit_code: 1,
+    stdout: """
+      vm.go:28: OpConcat: wrong height: changes it by 2 - n, but `n -> 1` promises 1 - n
+        when n is 1..255
+      3 instructions: 2 right, 1 wrong
+
+      """,
+  }
 }
 
 test "a mistake that's the same whether or not a loop runs is reported once" {

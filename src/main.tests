@@ -74,6 +74,63 @@ test "instructions without a handler are reported, and so are handlers without a
   }
 }
 
+test "a package may have several files, and its tests register no handlers" with scenarios {
+  rows = `
+    stack VM.stack
+    height VM.sp
+    dispatch handlers
+
+    OpDrop: 1 -> 0
+    OpSwap: 2 -> 2
+    `
+  machine_code = `
+    package vm
+
+    const (
+      OpDrop = iota
+      OpSwap
+      OpNil
+    )
+
+    type VM struct {
+      stack []int
+      sp    int
+      code  []byte
+    }
+
+    func (vm *VM) push(v int) { vm.stack[vm.sp] = v; vm.sp++ }
+    func (vm *VM) pop() int   { vm.sp--; return vm.stack[vm.sp] }
+    `
+  handlers = `
+    package vm
+
+    var handlers = [...]func(*VM){
+      OpDrop: func(vm *VM) { vm.pop() },
+      OpNil:  func(vm *VM) { vm.push(0) },
+    }
+    `
+  tests = `
+    package vm
+
+    func init() { handlers[OpSwap] = func(vm *VM) {} }
+    `
+  expect run_files([
+    ("ops.table", rows),
+    ("vm.go", machine_code),
+    ("ops.go", handlers),
+    ("ops_test.go", tests),
+  ])
+    == CommandResult {
+      exit_code: 1,
+      stdout: """
+        ops.table:6: OpSwap: no handler
+        ops.go:5: OpNil: not in the table
+        2 instructions: 1 right, 1 without a handler; 1 handler not in the table
+
+        """,
+    }
+}
+
 const example_table: Str = embed "../example/ops.table"
 const example_source: Str = embed "../example/vm.go"
 

@@ -222,6 +222,39 @@ test "however a loop fetches ahead, the next instruction's operand isn't this on
   expect sole_verdict(audit_run("field Instr.Arg", run.replace("SWITCH", switch))) == expected
 }
 
+test "a loop that fetches ahead has the operand only in a copy" with scenarios {
+  rows = """
+    dispatch VM.Run
+    operand field Instr.Arg 0..255
+
+    OpDrop(n): n -> 0
+    OpCut(n): n -> 0
+    """
+  code = `
+    func (vm *VM) Run(prog []Instr) {
+      in := prog[0]
+      for pc := 1; pc < len(prog); pc++ {
+        op, n := in.Op, in.Arg
+        in = prog[pc]
+        switch op {
+        case OpDrop:
+          vm.sp -= n
+        case OpCut:
+          vm.sp -= in.Arg
+        }
+      }
+    }
+    `
+  expect run_engine(rows, code) == CommandResult {
+    exit_code: 3,
+    stdout: """
+      vm.go:10: OpCut: unchecked: `vm.sp -= in.Arg` goes to a depth that has no formula
+      2 instructions: 1 right, 1 unchecked
+
+      """,
+  }
+}
+
 // Shortcuts
 
 // Returns a way to run CHANGE and then DROP in place of SWITCH.

@@ -142,6 +142,35 @@ test "the store that wipes out an entry is the one that's reported" {
     """
 }
 
+test "two `init`s that each store the whole registry leave it unchecked" with scenarios {
+  rows = """
+    dispatch handlers
+
+    OpDrop: 1 -> 0
+    OpNil: 0 -> 1
+    """
+  code = `
+    var handlers map[int]func(*VM)
+
+    func init() {
+      handlers = map[int]func(*VM){OpDrop: func(vm *VM) { vm.pop() }}
+    }
+
+    func init() {
+      handlers = map[int]func(*VM){OpNil: func(vm *VM) { vm.push(0) }}
+    }
+    `
+  expect run_engine(rows, code) == CommandResult {
+    exit_code: 3,
+    stdout: """
+      vm.go:8: OpDrop: unchecked: `handlers` may have its handlers replaced here
+      vm.go:8: OpNil: unchecked: `handlers` may have its handlers replaced here
+      2 instructions: 2 unchecked
+
+      """,
+  }
+}
+
 test "any other name for a handler's key may replace it, and no other handler" {
   (declared, key) = each(
     (`var ops = Table{OpDrop: drop, OpNop: nop}`, each("OpNil", "int(OpNil)")),

@@ -346,6 +346,38 @@ test "a struct that's converted to a frame has a base that the instruction has s
   expect with_locals("0 -> 0", "{made}; _ = vm.stack[f.base]") == no_formula_at("vm.stack[f.base]")
 }
 
+test "a converted frame leaves only its own instruction unchecked" with scenarios {
+  rows = """
+    dispatch VM.Run
+    locals Frame.base
+
+    OpThis: 0 -> 1
+    OpUnder: 0 -> 1
+    """
+  code = `
+    func (vm *VM) Run() {
+      for _, op := range vm.code {
+        switch op {
+        case OpThis:
+          vm.push(vm.stack[vm.frame.base])
+        case OpUnder:
+          g := struct{ ip, base int }{0, vm.sp - 1}
+          f := Frame(g)
+          vm.push(vm.stack[f.base])
+        }
+      }
+    }
+    `
+  expect run_engine(rows, code) == CommandResult {
+    exit_code: 3,
+    stdout: """
+      vm.go:9: OpUnder: unchecked: `vm.stack[f.base]` goes to a depth that has no formula
+      2 instructions: 1 right, 1 unchecked
+
+      """,
+  }
+}
+
 test "however a frame is made, its base is no way to a local" {
   made = each(
     `f := Frame(Twin{base: -1})`,
