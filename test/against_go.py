@@ -8,11 +8,10 @@ to lay out an engine. Pass a seed to try other handlers.
 import collections
 import json
 import random
-import re
 import subprocess
 import sys
 
-from engines import audit, build, write
+from engines import audit, build, read_report, write, write_runner
 
 OPERANDS = range(6)
 
@@ -82,12 +81,9 @@ func (vm *VM) pop() {{ vm.drop(1) }}
 func (vm *VM) drop(count int) {{ watch({value} - count); {drop_count} }}
 """
 
-# The audit isn't shown this, so it can't tell what `choose` returns.
 RUNNER = """package main
 
-import ("encoding/json"; "os")
-
-const base, maxChoices = 2000, 10
+const base = 2000
 
 type Runs struct {
 	Changes    map[int]bool
@@ -95,47 +91,26 @@ type Runs struct {
 	IsComplete bool
 }
 
-var (tape []bool; used, lowest, fuel int; room [1 << 16]int)
+var (lowest, fuel int; room [1 << 16]int)
 
 func watch(position int) { lowest = min(lowest, position) }
 func tick() { if fuel--; fuel < 0 { panic("endless") } }
-func choose() bool { used++; return used <= len(tape) && tape[used-1] }
+func newRuns() Runs { return Runs{map[int]bool{}, 0, true} }
 
-func explore(op, n int, choices []bool, runs *Runs) {
-	tape, used, lowest, fuel = choices, 0, base, 5000
-	func() {
-		vm := %(new)s
-		vm.code = []Instr{{op, n}}
-		end := func() { runs.Changes[%(value)s-base] = true }
-		defer func() {
-			switch recover() {
-			case nil, errStop:
-			case "bug": end()
-			default: runs.IsComplete = false
-			}
-		}()
-		if result := %(start)s; %(is_compared)s { end() }
-	}()
-	runs.Depth = max(runs.Depth, base-lowest)
-	asked := used
-	if asked > maxChoices { runs.IsComplete = false }
-	for at := len(choices); at < min(asked, maxChoices); at++ {
-		next := make([]bool, at+1)
-		copy(next, choices)
-		next[at] = true
-		explore(op, n, next, runs)
-	}
-}
-
-func main() {
-	var all [%(handlers)d][%(operands)d]Runs
-	for op := range all {
-		for n := range all[op] {
-			all[op][n] = Runs{map[int]bool{}, 0, true}
-			explore(op, n, nil, &all[op][n])
+func (runs *Runs) add(op, n int) {
+	lowest, fuel = base, 5000
+	vm := %(new)s
+	vm.code = []Instr{{op, n}}
+	end := func() { runs.Changes[%(value)s-base] = true }
+	defer func() {
+		runs.Depth = max(runs.Depth, base-lowest)
+		switch recover() {
+		case nil, errStop:
+		case "bug": end()
+		default: runs.IsComplete = false
 		}
-	}
-	json.NewEncoder(os.Stdout).Encode(all)
+	}()
+	if result := %(start)s; %(is_compared)s { end() }
 }
 """
 
@@ -236,15 +211,6 @@ def fit_promise(rng, runs):
     return takes_slope, takes, takes_slope + slope, takes + constant
 
 
-def read_report(text):
-    """Returns the operands of each instruction's findings, by their kind."""
-    found = collections.defaultdict(set)
-    pattern = r"^engine\.go:\d+: Op(\d+): ([a-z ]+):.*\n(?:  when n is (\d+)(?:\.\.(\d+))?\n)?"
-    for op, kind, first, last in re.findall(pattern, text, re.MULTILINE):
-        found[int(op), kind] |= set(range(int(first), int(last or first) + 1) if first else OPERANDS)
-    return found
-
-
 def registry(layout, bodies):
     """Returns the handlers' code, and the call that runs one of them."""
     errors, value = ERRORS[layout.errors], SOURCES[layout.operand].value
@@ -284,10 +250,8 @@ def write_engine(rng, layout, folder):
     write(f"{folder}/engine.go", "\n".join([machine, constants, handlers] + generator.helpers))
 
     is_compared = f"result == {ERRORS[layout.errors].success}" + " || true" * (layout.errors in ("panic", "throw"))
-    write(f"{folder}/runner.go", RUNNER % {
-        **height._asdict(), "handlers": layout.handlers, "operands": len(OPERANDS),
-        "start": start, "is_compared": is_compared,
-    })
+    runner = RUNNER % {**height._asdict(), "start": start, "is_compared": is_compared}
+    write_runner(folder, runner, layout.handlers, OPERANDS)
 
 
 def compare(rng, layout, folder):
@@ -301,7 +265,7 @@ def compare(rng, layout, folder):
     write(f"{folder}/ops.table", "\n".join(settings + rows))
     exit_code, report = audit(folder, "engine.go")
     assert exit_code == 1, exit_code
-    found = read_report(report)
+    found = read_report(report, OPERANDS)
 
     tally, mistakes = collections.Counter(), []
     for op, (takes_slope, takes, leaves_slope, leaves) in enumerate(promises):

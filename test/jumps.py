@@ -7,11 +7,10 @@ of `jumped` beside it, which the audit isn't shown. Pass a seed to try other han
 import collections
 import json
 import random
-import re
 import subprocess
 import sys
 
-from engines import audit, build, write
+from engines import audit, build, read_report, write, write_runner
 
 HANDLERS, OPERANDS = 500, range(4)
 
@@ -38,41 +37,20 @@ func plus(a, b int) int { return a + b }
 
 RUNNER = """package main
 
-import ("encoding/json"; "os")
-
-const base, maxChoices = 5000, 10
+const base = 5000
 
 // The changes of height on the runs that don't jump, and on those that do.
 type Runs struct{ Changes [2]map[int]bool; IsComplete bool }
 
-var (tape []bool; used, way int; room [1 << 16]int)
+var (way int; room [1 << 16]int)
 
 func jumped() { way = 1 }
-func choose() bool { used++; return used <= len(tape) && tape[used-1] }
+func newRuns() Runs { return Runs{[2]map[int]bool{{}, {}}, true} }
 
-func explore(op, n int, choices []bool, runs *Runs) {
-	tape, used, way = choices, 0, 0
+func (runs *Runs) add(op, n int) {
+	way = 0
 	vm := &VM{stack: room[:base], code: []int{op}}
 	if vm.run(n) == nil { runs.Changes[way][len(vm.stack)-base] = true }
-	asked := used
-	if asked > maxChoices { runs.IsComplete = false }
-	for at := len(choices); at < min(asked, maxChoices); at++ {
-		next := make([]bool, at+1)
-		copy(next, choices)
-		next[at] = true
-		explore(op, n, next, runs)
-	}
-}
-
-func main() {
-	var all [%d][%d]Runs
-	for op := range all {
-		for n := range all[op] {
-			all[op][n] = Runs{[2]map[int]bool{{}, {}}, true}
-			explore(op, n, nil, &all[op][n])
-		}
-	}
-	json.NewEncoder(os.Stdout).Encode(all)
 }
 """
 
@@ -127,27 +105,13 @@ def write_engine(rng, counters, folder):
     constants = "".join(f"const Op{op} = {op}\n" for op in range(HANDLERS))
     engine = ENGINE.replace("\n", '\nimport "errors"', 1)
     write(f"{folder}/engine.go", "\n".join([engine, constants, run] + generator.helpers))
-    write(f"{folder}/runner.go", RUNNER % (HANDLERS, len(OPERANDS)))
+    write_runner(folder, RUNNER, HANDLERS, OPERANDS)
 
 
 def fit(rng, runs, way):
     """Returns the slope and constant of a change that one way usually makes."""
     low, high = (rng.choice(sorted(map(int, each["Changes"][way])) or [0]) for each in runs[-2:])
     return high - low, high - (high - low) * OPERANDS[-1] + rng.choice([0] * 9 + [1])
-
-
-def read_report(text):
-    """Returns the operands of each instruction's findings, by their kind."""
-    found = collections.defaultdict(set)
-    kinds = "unchecked|never jumps|when it jumps|when it doesn't jump|, but `"
-    pattern = rf": Op(\d+): .*?({kinds}).*\n(?:  when n is (\d+)(?:\.\.(\d+))?\n)?((?:  .*\n)*)"
-    for op, kind, first, last, branches in re.findall(pattern, text):
-        operands = set(range(int(first), int(last or first) + 1) if first else OPERANDS)
-        found[int(op), kind] |= operands
-        # Jumps or none, a flag that a loop changes is forgotten, and then taken both ways.
-        if "`done`" not in branches:
-            found[int(op), kind, "surely"] |= operands
-    return found
 
 
 def compare(rng, sign, folder):
@@ -157,7 +121,10 @@ def compare(rng, sign, folder):
     settings = ["stack VM.stack", "dispatch VM.run", f"operand parameter 0..{OPERANDS[-1]}", "error return error",
                 f"jump {sign}", "jump call VM.branch"]
     write(f"{folder}/ops.table", "\n".join(settings + rows))
-    found = read_report(audit(folder, "engine.go")[1])
+    _, report = audit(folder, "engine.go")
+    found = read_report(report, OPERANDS)
+    # Jumps or none, a flag that a loop changes is forgotten, and then taken both ways.
+    surely_found = read_report(report, OPERANDS, unless_branch="`done`")
 
     tally, mistakes = collections.Counter(), []
     for op, all_runs in enumerate(real):
@@ -167,14 +134,14 @@ def compare(rng, sign, folder):
         for n, runs in enumerate(all_runs):
             is_unchecked, is_wrong = n in found[op, "unchecked"], False
             changes_at = [slope * n + constant for slope, constant in changes[op]]
-            for way, kind in enumerate(["when it doesn't jump", "when it jumps"]):
+            for way, kind in enumerate(["wrong height when it doesn't jump", "wrong height when it jumps"]):
                 is_real = any(int(change) != changes_at[way] for change in runs["Changes"][way])
                 is_wrong |= is_real
                 # The way isn't given if it can't be told, and the two counts are the same.
-                is_either = changes_at[0] == changes_at[1] and n in found[op, ", but `"]
+                is_either = changes_at[0] == changes_at[1] and n in found[op, "wrong height"]
                 if is_real and n not in found[op, kind] and not is_either and not is_unchecked:
                     mistakes.append(f"Op{op}, n = {n}: missed: {kind}")
-                if n in found[op, kind, "surely"] and not is_real and runs["IsComplete"]:
+                if n in surely_found[op, kind] and not is_real and runs["IsComplete"]:
                     mistakes.append(f"Op{op}, n = {n}: false alarm: {kind}")
             tally["unchecked" if is_unchecked else "wrong" if is_wrong else "right"] += 1
 
