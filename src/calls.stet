@@ -41,13 +41,13 @@ fn Walker.call(
   shortcut = path.shortcut
   if frame is none and @depends_on_opcode(call, path) { path.shortcut = :guessed(site) }
 
-  charge = path.flow?.charge
-  if frame is none and charge is some(:nobody) and @steers(call, charge) {
-    set_charge(edit path, :unclear)
+  attribution = path.jump_state?.attribution
+  if frame is none and attribution is some(:nobody) and @steers(call, attribution) {
+    attribute(edit path, :unclear)
   }
 
   var outcomes = @enter_helper(id, arguments, frame, site, path)
-  for edit outcome in outcomes { set_charge(edit outcome.path, charge) }
+  for edit outcome in outcomes { attribute(edit outcome.path, attribution) }
   was_read = frame is not none or engine.program.function(id).body is none
   if was_read and not engine.may_change_stack(id) {
     for edit outcome in outcomes { outcome.path.shortcut = shortcut }

@@ -19,8 +19,8 @@ pub fn Walker.follow(edit self, handler: Handler, instruction: Instruction) -> R
   if instruction.on_jump is none { return plain }
 
   // Keeping apart the paths that jump would report a dig once for each way.
-  charge: Charge = if handler.code is :clause(_) { :nobody } else { :handler }
-  split = @follow_from(handler, Path { ..start, flow: Flow { charge } })
+  attribution: Attribution = if handler.code is :clause(_) { :nobody } else { :handler }
+  split = @follow_from(handler, Path { ..start, jump_state: JumpState { attribution } })
   Record { exits: split.exits, digs: plain.digs, gaps: plain.gaps + split.gaps }
 }
 
@@ -188,7 +188,7 @@ fn is_excused(engine: Engine, handler: Body, exit: Exit) -> Bool {
   claim result
     == (exit.way is :returned([.., last])
       and handler.results is [.., last_result]
-      and errors.is_excused(
+      and excused_exits.is_excused(
         engine.promises.errors,
         engine.program.variable(last_result).type_name,
         last,
@@ -196,7 +196,7 @@ fn is_excused(engine: Engine, handler: Body, exit: Exit) -> Bool {
 
   :returned([.., last]) = exit.way else return false
   result_type = engine.program.variable(handler.results[handler.results.size - 1]).type_name
-  errors.is_excused(engine.promises.errors, result_type, last)
+  excused_exits.is_excused(engine.promises.errors, result_type, last)
 }
 
 // Gives a handler its machine, its operand, and what it inherits of the locals.
@@ -238,7 +238,7 @@ fn Walker.dispatch(edit self, switch: Switch, clause: ClauseCode, take path: Pat
   path.is_dispatched = true
   path.shortcut = none
   for edit binding in path.variables { binding.1 = binding.1.plain() }
-  set_charge(edit path, :handler)
+  attribute(edit path, :handler)
   path.may_fetch = @engine.fetches_operands()
   if path.height == base() and path.course() is :stays { path.trail = [] }
   if (switch.tag, clause.opcode) is (some(tag), some(own)) {

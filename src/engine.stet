@@ -2,20 +2,20 @@
 import ./graph
 import ./handlers { Handler }
 import ./imported
-import ./jumps { Jumps }
+import ./jump_signs { JumpSigns }
 import ./linear { Linear }
 import ./locals { Locals }
 import ./promises { Assumption, Effect, GoName, Table, TableError }
 import ./recovery
 import ./registry
-import ./results
+import ./lasting_errors
 import ./syntax { Body, Function, FunctionId, Program, Site, StatementId }
 
 pub type Engine {
   pub readonly program: Program,
   pub readonly promises: Table,
   pub readonly handlers: List<Handler> = [],
-  pub readonly jumps: Jumps = jumps.nothing(),
+  pub readonly jumps: JumpSigns = jump_signs.nothing(),
   pub readonly locals: Locals? = none,
   // The instructions whose entries in the registry may be replaced, and where.
   pub readonly replaced: Map<Text, Site>,
@@ -78,7 +78,7 @@ pub fn Engine.new(take program: Program, take promises: Table) -> Engine {
   }
 
   imported.find_integers(edit program, promises)
-  results.find_lasting_errors(edit program, promises.errors)
+  lasting_errors.find_lasting_errors(edit program, promises.errors)
   listed = Set.of(promises.instructions.map(instruction => instruction.name))
   assumed = Map.of_pairs(promises.assumptions.flat_map(each => find_assumed(program, each)))
   replaced = registry.find_replaced(program, promises)
@@ -88,7 +88,7 @@ pub fn Engine.new(take program: Program, take promises: Table) -> Engine {
   engine.stack_changers = engine.find_affecters(:change)
   engine.handlers = handlers.find(engine)
     else fail not_found(engine.promises.dispatch, "list of handlers or function with a switch")
-  engine.jumps = jumps.find(engine)
+  engine.jumps = jump_signs.find(engine)
   engine.locals = locals.find(engine)
   engine.opcode_fields = engine.find_opcode_fields()
   direct_users = engine.functions_where((id, function) => engine.uses_stack_itself(id, function))

@@ -74,15 +74,17 @@ fn Walker.repeat(edit self, cycle: Loop, site: Site, start: Path, second: Path?)
 
 // Returns the paths that come back to the loop's head. The others become exits.
 fn Walker.round(edit self, cycle: Loop, site: Site, take path: Path) -> List<Path> {
-  charge = path.flow?.charge
+  attribution = path.jump_state?.attribution
   Branches { yes, no } = @decide(cycle.condition, path)
   for finished in take no { @leave(:broke(cycle.target), site, finished) }
   earlier = @record.exits.size
   is_interpreter = @clause?.round.dispatcher.enclosing_loop is some(id)
     and loop_at(@engine.program, id).target == cycle.target
-  ends = @run_all(cycle.body, if is_interpreter { charged(marked(yes, none), charge) } else { yes })
-    + @take_exits(:continued(cycle.target), earlier)
-  @run_all(cycle.post, charged(ends, charge))
+  ends = @run_all(
+    cycle.body,
+    if is_interpreter { attributed(marked(yes, none), attribution) } else { yes },
+  ) + @take_exits(:continued(cycle.target), earlier)
+  @run_all(cycle.post, attributed(ends, attribution))
 }
 
 fn bearing_of(path: Path) -> (Course, Bool) { (path.course(), path.late_panic is not none) }

@@ -1,6 +1,6 @@
 // What's known on one path through a handler, and how paths that have come to the same are merged.
 import big { Integer }
-import ./flow { Clue, Course, Flow, Reading }
+import ./jump_state { Clue, Course, JumpState, Reading }
 import ./formula { Cases, Formula, number }
 import ./linear { Span, whole }
 import ./offset { Offset }
@@ -19,7 +19,7 @@ pub type Value =
   | machine                  // A pointer to the machine that the handler was given.
   | instruction(Running)     // The instruction that's being run, or a pointer to it.
   | stack(length: Formula?)  // The machine's stack, from its bottom.
-  | clue(Clue)               // Only a path that has a flow has these.
+  | clue(Clue)               // Only a path that has a jump state has these.
   | offset(Offset)           // Only a path that seeks locals has these.
 
 // It's `open` unless it's a copy that no store to an instruction's fields can reach.
@@ -130,11 +130,11 @@ pub data Path {
   rewrites: Rewrites = Rewrites {},
   // The first call that may panic, of those that the function it's in has deferred.
   late_panic: (FunctionId, Site)? = none,
-  flow: Flow? = none,
+  jump_state: JumpState? = none,
   seeks_locals: Bool = false,
 }
 
-pub fn Path.course(self) -> Course { @flow?.course else :stays }
+pub fn Path.course(self) -> Course { @jump_state?.course else :stays }
 
 pub fn Path.value_of(self, variable: VariableId) -> Value {
   (_, value) = @variables.first_where(((id, _)) => id == variable) else return :unknown
@@ -159,7 +159,10 @@ pub fn Path.has_value(self, variable: VariableId, expected: Value) -> Bool {
 pub fn Path.store(edit self, program: Program, variable: VariableId, value: Value) {
   @variables.retain(((id, _)) => id != variable)
   var kept = value.stored_in(program.variable(variable))
-  if kept is :unknown and @flow is not none and value.is_constant() { kept = :clue(:constant) }
+  if kept is :unknown and @jump_state is not none and value.is_constant() {
+    kept = :clue(:constant)
+  }
+
   if kept is :unknown { return }
   @variables.insert(@variables.partition_point(((id, _)) => id < variable), (variable, kept))
 }
@@ -261,7 +264,7 @@ pub fn blur(take outcomes: List<Outcome>) -> List<Outcome> {
     )
 
     outcome.path.variables.retain(binding => binding.1 is :instruction(_) or shared.has(binding))
-    if loses_step and edit outcome.path.flow is some(flow) { flow.is_blurred = true }
+    if loses_step and edit outcome.path.jump_state is some(state) { state.is_blurred = true }
   }
 
   outcomes

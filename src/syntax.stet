@@ -243,7 +243,8 @@ pub type Kind =
   | record
   | open_record
   | imported
-  | lasting_error  // It's a result that they may set, but can't clear. results.stet finds these.
+  // It's a result that they may set, but can't clear. lasting_errors.stet finds these.
+  | lasting_error
   | untracked
 
 // `constant` is its name, if it's like OpAdd or code.OpAdd. `place` is what it names, unless that's

@@ -1,7 +1,7 @@
 // Gives each instruction its verdict.
 import ./compare
 import ./engine { Engine }
-import ./flow { Course }
+import ./jump_state { Course }
 import ./formula { Case, base }
 import ./handlers { Handler }
 import ./linear { Linear, Span, Whole }

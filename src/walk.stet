@@ -1,15 +1,15 @@
 // Follows every path through a handler, keeping the stack's height as a formula.
-part calls, charges, conditions, dispatch, expressions, jumping, loops, operands, shortcuts, stack
-part slots
+part calls, conditions, dispatch, expressions, jump_attribution, jump_tracking, loops, operands
+part shortcuts, slots, stack
 
 import big { Integer }
 import ./decoding { Decoding }
 import ./engine { Assumed, Engine, Role, may_name }
-import ./errors
-import ./flow { Charge, Clue, Course, Flow, Match, Reading }
+import ./excused_exits
+import ./jump_state { Attribution, Clue, Course, JumpState, Match, Reading }
 import ./formula { Case, Cases, Formula, base, constant, counter, number, operand }
 import ./handlers { ClauseCode, Handler }
-import ./jumps
+import ./jump_signs
 import ./linear { Linear, Span, Whole, whole }
 import ./locals { Locals }
 import ./offset { Offset, any_slot, frame_base, wrapped_slot }
@@ -136,14 +136,14 @@ fn Walker.run(edit self, id: StatementId, take path: Path) -> List<Path> {
     doubt_guess(edit path)
 
     // That doubt already covers the guess, so the jump needn't be in doubt too.
-    if path.shortcut is some(:guessed(_)) and path.flow?.charge is some(:unclear) {
-      set_charge(edit path, :tested)
+    if path.shortcut is some(:guessed(_)) and path.jump_state?.attribution is some(:unclear) {
+      attribute(edit path, :tested)
     }
   }
 
   (trail, was_dispatched, shortcut) = (copy path.trail, path.is_dispatched, path.shortcut)
   (ended_before, errors_before) = (@record.ended_paths(), @record.errors)
-  charge = path.flow?.charge
+  attribution = path.jump_state?.attribution
   var after = List<Path>()
   match statement.action {
     :evaluate(expr) => after = paths_of(@evaluate(expr, path))
@@ -154,7 +154,7 @@ fn Walker.run(edit self, id: StatementId, take path: Path) -> List<Path> {
     }
     :branch(condition, then, otherwise) => {
       branches = @rejoin(@decide(condition, path), then, [otherwise], shortcut)
-      Branches { yes, no } = @recharge(branches, then, [otherwise], charge)
+      Branches { yes, no } = @recharge(branches, then, [otherwise], attribution)
       after = @run_all(then, yes) + @run_all(otherwise, no)
     }
     :switch(switch) => after = match copy @clause {
@@ -199,7 +199,7 @@ fn Walker.run(edit self, id: StatementId, take path: Path) -> List<Path> {
   }
 
   @ascend(statement_depth)
-  after = charged(after, @charge_after(id, charge))
+  after = attributed(after, @attribution_after(id, attribution))
   for edit each in after {
     @decode(id, edit each)
     each.forget_after(engine.program, id)

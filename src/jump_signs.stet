@@ -1,6 +1,6 @@
 // Matches the table's `jump` lines with the Go source.
 import ./engine { Engine, may_name, not_found, require_field }
-import ./flow { Match }
+import ./jump_state { Match }
 import ./graph
 import ./handlers { Handler }
 import ./rounds
@@ -8,7 +8,7 @@ import ./syntax {
   Action, ExprId, Function, FunctionId, PlaceId, Program, Site, Variable, VariableId,
 }
 
-pub type Jumps {
+pub type JumpSigns {
   calls: Set<Int> = Set(),
   fields: List<Text> = [],
   variables: Set<PlaceId> = Set(),
@@ -21,11 +21,11 @@ pub type Jumps {
   copies: Set<(Text, Text)> = Set(),
 }
 
-pub fn nothing() -> Jumps { Jumps {} }
+pub fn nothing() -> JumpSigns { JumpSigns {} }
 
-pub fn find(engine: Engine) -> Jumps {
+pub fn find(engine: Engine) -> JumpSigns {
   program = engine.program
-  var found = Jumps {}
+  var found = JumpSigns {}
   if engine.promises.jumps.is_empty() { return found }
 
   for sign in engine.promises.jumps {
@@ -84,7 +84,7 @@ pub fn find(engine: Engine) -> Jumps {
 }
 
 // Says whether a function's own code may do more to a counter than step it.
-fn Jumps.may_set_counter(
+fn JumpSigns.may_set_counter(
   self,
   program: Program,
   function: Function,
@@ -106,7 +106,7 @@ fn Jumps.may_set_counter(
     or statements.any(id => @may_jump_in(program, program.statement(id).action))
 }
 
-fn Jumps.may_jump_in(self, program: Program, action: Action) -> Bool {
+fn JumpSigns.may_jump_in(self, program: Program, action: Action) -> Bool {
   :assign(targets, values) = action else return false
   targets.any(target => @names(program, target) is not none)
     and not ((targets, values) is ([target], [value]) and is_plain_step(program, target, value))
@@ -125,11 +125,11 @@ fn is_plain_step(program: Program, target: ExprId, value: ExprId) -> Bool {
 }
 
 // A frame is a struct that has a counter.
-pub fn Jumps.is_frame(self, type_name: Str) -> Bool {
+pub fn JumpSigns.is_frame(self, type_name: Str) -> Bool {
   @fields.any(field => field.cut('.').0 == type_name)
 }
 
-pub fn Jumps.holds_frame(self, program: Program, place: PlaceId) -> Bool {
+pub fn JumpSigns.holds_frame(self, program: Program, place: PlaceId) -> Bool {
   program.place(place).structs.any(name => @is_frame(name))
 }
 
@@ -164,7 +164,7 @@ fn is_plain_pointer(program: Program, variable: Variable) -> Bool {
 // Says whether an expression is like `*p`, and isn't a struct.
 pub fn is_pointee(program: Program, id: ExprId) -> Bool { program.expr(id).form is :field(_, ".*") }
 
-fn Jumps.find_views(self, program: Program, all: [ExprId]) -> Set<Int> {
+fn JumpSigns.find_views(self, program: Program, all: [ExprId]) -> Set<Int> {
   var targets = List.filled(program.holders.size, List<Int>()), pointers = List<Int>()
   var addressed = List<Int>()
   for id, holder in program.holders { graph.add_edges(edit targets, holder.sources, id) }
@@ -183,11 +183,11 @@ fn Jumps.find_views(self, program: Program, all: [ExprId]) -> Set<Int> {
   graph.reachable(targets, pointers + addressed).difference(Set.of(addressed))
 }
 
-pub fn Jumps.is_pointer(self, program: Program, id: ExprId) -> Bool {
+pub fn JumpSigns.is_pointer(self, program: Program, id: ExprId) -> Bool {
   program.place_of(id) is some(place) and @pointers.has(place)
 }
 
-pub fn Jumps.is_view(self, holder: Int) -> Bool { @views.has(holder) }
+pub fn JumpSigns.is_view(self, holder: Int) -> Bool { @views.has(holder) }
 
 fn owner_of(program: Program, id: ExprId) -> Text? {
   if program.expr(id).form is :field(owner, _) { spell(program, owner) } else { none }
@@ -207,14 +207,14 @@ fn find_copies(program: Program, owners: Set<Text>) -> Set<(Text, Text)> {
 }
 
 // Says whether some code sets the owner of one of two counters to that of the other.
-pub fn Jumps.may_share_owner(self, program: Program, a: ExprId, b: ExprId) -> Bool {
+pub fn JumpSigns.may_share_owner(self, program: Program, a: ExprId, b: ExprId) -> Bool {
   (some(x), some(y)) = (owner_of(program, a), owner_of(program, b)) else return false
   @copies.has((x, y)) or @copies.has((y, x))
 }
 
 // Says whether an expression is a program counter. A field of its name possibly is, if its owner
 // may have the counter's type.
-pub fn Jumps.names(self, program: Program, id: ExprId) -> Match? {
+pub fn JumpSigns.names(self, program: Program, id: ExprId) -> Match? {
   :field(_, name) = program.expr(id).form else {
     return if @variables.has(try program.place_of(id)) { :sure } else { none }
   }
@@ -224,16 +224,16 @@ pub fn Jumps.names(self, program: Program, id: ExprId) -> Match? {
 }
 
 // Says whether a store to a place may leave an earlier reading of a counter out of date.
-pub fn Jumps.moves(self, program: Program, place: PlaceId) -> Bool {
+pub fn JumpSigns.moves(self, program: Program, place: PlaceId) -> Bool {
   @anchors.has(place) or program.place(place).overlaps.any(other => @anchors.has(other))
 }
 
-pub fn Jumps.may_move(self, function: FunctionId) -> Bool { @movers.has(Int(function)) }
+pub fn JumpSigns.may_move(self, function: FunctionId) -> Bool { @movers.has(Int(function)) }
 
-pub fn Jumps.is_jump(self, function: FunctionId) -> Bool { @calls.has(Int(function)) }
+pub fn JumpSigns.is_jump(self, function: FunctionId) -> Bool { @calls.has(Int(function)) }
 
 // Says whether a function may jump, itself or through any other.
-pub fn Jumps.may_jump(self, function: FunctionId) -> Bool { @jumpers.has(Int(function)) }
+pub fn JumpSigns.may_jump(self, function: FunctionId) -> Bool { @jumpers.has(Int(function)) }
 
 // Writes an expression so that two which name the same thing in the same way come out the same.
 // All the `machines` hold the handler's own machine.

@@ -7,23 +7,24 @@ pub type Course = stays | jumps | unsure(Site)
 
 // Whose code a path is in. A jump in code that's nobody's doesn't count. Outside the cases, code
 // that's under a test of the opcode is `tested`, or `unclear` if it may not be this instruction's.
-pub type Charge = nobody | tested | unclear | handler
+pub type Attribution = nobody | tested | unclear | handler
 
 // It's `blurred` once the path may have forgotten a variable that held a step.
-pub data Flow { charge: Charge, course: Course = :stays, is_blurred: Bool = false }
+pub data JumpState { attribution: Attribution, course: Course = :stays, is_blurred: Bool = false }
 
 // Adds what the code at `site` does.
-pub fn Flow.add(edit self, course: Course, site: Site) {
+pub fn JumpState.add(edit self, course: Course, site: Site) {
   // One jump is enough, whatever comes before or after it, and nothing else makes a path jump.
   claim (@course is :jumps)
-    == (old @course is :jumps or (course is :jumps and @charge is :tested | :handler))
+    == (old @course is :jumps or (course is :jumps and @attribution is :tested | :handler))
 
   // A path is only taken not to jump if none of its own code may have.
-  claim (@course is :stays) == (old @course is :stays and (course is :stays or @charge is :nobody))
-  claim @charge == old @charge
+  claim (@course is :stays)
+    == (old @course is :stays and (course is :stays or @attribution is :nobody))
+  claim @attribution == old @attribution
 
-  if @charge is :nobody or course is :stays { return }
-  own = if @charge is :unclear { Course.unsure(site) } else { course }
+  if @attribution is :nobody or course is :stays { return }
+  own = if @attribution is :unclear { Course.unsure(site) } else { course }
   if own is :jumps or @course is :stays { @course = own }
 }
 

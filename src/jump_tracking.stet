@@ -2,13 +2,13 @@
 part of walk
 
 fn steer(edit path: Path, course: Course, site: Site) {
-  if edit path.flow is some(flow) { flow.add(course, site) }
+  if edit path.jump_state is some(state) { state.add(course, site) }
 }
 
 fn unsettle(edit path: Path, site: Site) { steer(edit path, :unsure(site), site) }
 
 fn Walker.may_jump(self, function: FunctionId, path: Path) -> Bool {
-  path.flow is not none and @engine.jumps.may_jump(function)
+  path.jump_state is not none and @engine.jumps.may_jump(function)
 }
 
 fn has_pointer(values: [Value]) -> Bool { values.any(value => value is :clue(:pointer(_))) }
@@ -35,19 +35,19 @@ fn reading_in(value: Value) -> Reading? {
 fn Walker.spell(self, id: ExprId, path: Path) -> Text {
   machines =
     path.variables.filter(((_, value)) => value is :machine).map(((variable, _)) => variable)
-  jumps.spell(@engine.program, id, machines)
+  jump_signs.spell(@engine.program, id, machines)
 }
 
 // Says whether an expression is a counter, given the value of its first part.
 fn Walker.counter_at(self, id: ExprId, owner: Value) -> Match? {
   program = @engine.program
-  if jumps.is_pointee(program, id) and owner is :clue(:pointer(certainty)) { return certainty }
+  if jump_signs.is_pointee(program, id) and owner is :clue(:pointer(certainty)) { return certainty }
   @engine.jumps.names(program, id)
 }
 
 // Works out what an expression has to do with the counter, from the values of its parts.
 fn Walker.clue_in(self, id: ExprId, parts: [Value], path: Path) -> Clue? {
-  if path.flow is none { return none }
+  if path.jump_state is none { return none }
   program = @engine.program
   if @engine.jumps.is_pointer(program, id) { return :pointer(:sure) }
   if @counter_at(id, parts.first() else Value.unknown) is not none {
@@ -58,7 +58,7 @@ fn Walker.clue_in(self, id: ExprId, parts: [Value], path: Path) -> Clue? {
   if expr.form is :variable(variable) and path.value_of(variable) is :clue(_) { return none }
   if expr.holder is some(holder) and @engine.jumps.is_view(holder) { return :pointer(:possible) }
   match (expr.form, expr.operator, parts) {
-    (:address(inner), _, [:clue(:reading(_))]) if jumps.is_pointee(program, inner) =>
+    (:address(inner), _, [:clue(:reading(_))]) if jump_signs.is_pointee(program, inner) =>
       :pointer(:possible)
     (:address(inner), _, _) => :pointer(try @engine.jumps.names(program, inner))
     (:arithmetic(operator, _, _, limits), _, [a, b]) =>
@@ -117,7 +117,7 @@ fn with_clue(take outcomes: List<Outcome>, clue: Clue?) -> List<Outcome> {
 }
 
 fn outdate(edit path: Path) {
-  if path.flow is none { return }
+  if path.jump_state is none { return }
   for edit binding in path.variables {
     if reading_in(binding.1) is some(reading) {
       binding.1 = :clue(:reading(Reading { ..reading, is_stale: true }))
@@ -148,14 +148,14 @@ fn Walker.note_store(
   site: Site,
   edit path: Path,
 ) {
-  is_blurred = path.flow?.is_blurred else return
+  is_blurred = path.jump_state?.is_blurred else return
   if @counter_at(target, owner) is some(certainty) {
     reading = reading_in(value)
     spelling = @spell(target, path)
     is_other = reading?.source is some((source, spelled))
       and spelled != spelling
       and @are_apart(source, target, site)
-    course = flow.course_of_store(spelling, reading, is_other, site)
+    course = jump_state.course_of_store(spelling, reading, is_other, site)
     is_sure = certainty is :sure and not (is_blurred and value is :unknown)
     steer(edit path, if course is :jumps and not is_sure { :unsure(site) } else { course }, site)
 
@@ -188,7 +188,7 @@ fn Walker.replaces_frame(self, target: ExprId, value: Value) -> Bool {
 
 // Notes what an expression may do to a counter without a store. To append a frame is to make one.
 fn Walker.note_effect(self, expr: Expr, values: [Value], edit path: Path) {
-  if path.flow is none { return }
+  if path.jump_state is none { return }
   if expr.form is :other(_, _) | :list(_) and has_pointer(values) { unsettle(edit path, expr.site) }
 
   program = @engine.program
@@ -205,6 +205,6 @@ fn Walker.note_effect(self, expr: Expr, values: [Value], edit path: Path) {
 fn Walker.are_apart(self, source: ExprId, target: ExprId, site: Site) -> Bool {
   program = @engine.program
   site.contains(program.expr(source).site)
-    and not [source, target].any(id => jumps.is_pointee(program, id))
+    and not [source, target].any(id => jump_signs.is_pointee(program, id))
     and not @engine.jumps.may_share_owner(program, source, target)
 }

@@ -2,31 +2,40 @@
 // under a test of the opcode. Unlike a shortcut's mark, that ends with the statement that tests it.
 part of walk
 
-fn set_charge(edit path: Path, charge: Charge?) {
-  if edit path.flow is some(flow) and charge is some(given) { flow.charge = given }
+fn attribute(edit path: Path, attribution: Attribution?) {
+  if edit path.jump_state is some(state) and attribution is some(given) {
+    state.attribution = given
+  }
 }
 
-fn charged(take paths: List<Path>, charge: Charge?) -> List<Path> {
-  for edit path in paths { set_charge(edit path, charge) }
+fn attributed(take paths: List<Path>, attribution: Attribution?) -> List<Path> {
+  for edit path in paths { attribute(edit path, attribution) }
   paths
 }
 
 // Says whether an expression depends on the opcode, on a path where that matters to a jump.
-fn Walker.steers(self, id: ExprId, charge: Charge?) -> Bool {
-  charge is not none | some(:handler) and @current_facts() is some(facts) and facts.steering.has(id)
+fn Walker.steers(self, id: ExprId, attribution: Attribution?) -> Bool {
+  attribution is not none | some(:handler)
+    and @current_facts() is some(facts)
+    and facts.steering.has(id)
 }
 
 fn put_under_test(edit path: Path, is_guess: Bool) {
   if is_guess {
-    set_charge(edit path, :unclear)
-  } else if path.flow?.charge is some(:nobody) {
-    set_charge(edit path, :tested)
+    attribute(edit path, :unclear)
+  } else if path.jump_state?.attribution is some(:nobody) {
+    attribute(edit path, :tested)
   }
 }
 
 // Where the second half of `a && b` or `a || b` settles it, the first made no difference.
-fn Walker.settled_by(self, second: ExprId, take paths: List<Path>, before: Charge?) -> List<Path> {
-  if @steers(second, before) { paths } else { charged(paths, before) }
+fn Walker.settled_by(
+  self,
+  second: ExprId,
+  take paths: List<Path>,
+  before: Attribution?,
+) -> List<Path> {
+  if @steers(second, before) { paths } else { attributed(paths, before) }
 }
 
 // If only one side of a choice leads on to the switch, then what it does is the loop's own.
@@ -35,20 +44,20 @@ fn Walker.recharge(
   take branches: Branches,
   then: StatementId,
   otherwise: [StatementId],
-  before: Charge?,
+  before: Attribution?,
 ) -> Branches {
   if before is none | some(:handler) or not @is_in_handler() { return branches }
   Branches { yes, no } = take branches
   match (@leads_on([then]), @leads_on(otherwise)) {
-    (true, false) => Branches { yes: charged(yes, before), no }
-    (false, true) => Branches { yes, no: charged(no, before) }
+    (true, false) => Branches { yes: attributed(yes, before), no }
+    (false, true) => Branches { yes, no: attributed(no, before) }
     else => Branches { yes, no }
   }
 }
 
-// Returns the charge that a statement leaves, unless it's a block, which leaves what its last step
-// does. After `if op != OpAnd { return }`, the rest is still under that test.
-fn Walker.charge_after(self, id: StatementId, before: Charge?) -> Charge? {
+// Returns the attribution that a statement leaves, unless it's a block, which leaves what its last
+// step does. After `if op != OpAnd { return }`, the rest is still under that test.
+fn Walker.attribution_after(self, id: StatementId, before: Attribution?) -> Attribution? {
   if before is none { return none }
   program = @engine.program
   action = program.statement(id).action
@@ -78,7 +87,7 @@ fn ends_in_exit(program: Program, id: StatementId, own: Target? = none) -> Bool 
 
 // Says whose the code is that's reached when a condition has this outcome. Setting one instruction
 // aside leaves it to nobody, and a range might be meant either way.
-fn Walker.narrowing(self, condition: ExprId, outcome: Bool) -> Charge {
+fn Walker.narrowing(self, condition: ExprId, outcome: Bool) -> Attribution {
   if not @steers(condition, :nobody) { return :nobody }
   form = @engine.program.expr(condition).form
   match form {
