@@ -3,8 +3,8 @@ part of walk
 
 // `start` has the helper's parameters for its variables, and an empty trail. A call that may look
 // at the opcode has a summary of its own for each instruction.
-data Entry { function: FunctionId, start: Path, setting: Setting? }
-data Setting { instruction: Text, switch: StatementId, frame: Int }
+data Invocation { function: FunctionId, start: Path, setting: Setting? }
+data Setting { instruction: Text, switch: StatementId, activation: Int }
 
 // A helper's ways of returning, and all else that following it found.
 data Summary { returns: List<Outcome>, record: Record }
@@ -26,7 +26,7 @@ fn Walker.call(
     return []
   }
 
-  if engine.jumps.is_jump(id) { steer(edit path, :jumps, site) }
+  if engine.jumps.is_jump(id) { note_course(edit path, :jumps, site) }
   if engine.jumps.may_move(id) { outdate(edit path) }
   if engine.is_fetch(id) { return fetch_operand(path) }
   if engine.is_panic(id) {
@@ -37,18 +37,18 @@ fn Walker.call(
   if engine.assumption_about(id) is some(assumed) { return @assume(assumed, arguments, site, path) }
 
   // Where a helper's tests of the opcode weren't traced, any of them may be one.
-  frame = @current_facts()?.calls.get(call).map(at => copy at)
+  activation = @current_facts()?.calls.get(call).map(at => copy at)
   shortcut = path.shortcut
-  if frame is none and @depends_on_opcode(call, path) { path.shortcut = :guessed(site) }
+  if activation is none and @depends_on_opcode(call, path) { path.shortcut = :guessed(site) }
 
   attribution = path.jump_state?.attribution
-  if frame is none and attribution is some(:nobody) and @steers(call, attribution) {
+  if activation is none and attribution is some(:nobody) and @steers(call, attribution) {
     attribute(edit path, :unclear)
   }
 
-  var outcomes = @enter_helper(id, arguments, frame, site, path)
+  var outcomes = @enter_helper(id, arguments, activation, site, path)
   for edit outcome in outcomes { attribute(edit outcome.path, attribution) }
-  was_read = frame is not none or engine.program.function(id).body is none
+  was_read = activation is not none or engine.program.function(id).body is none
   if was_read and not engine.may_change_stack(id) {
     for edit outcome in outcomes { outcome.path.shortcut = shortcut }
   }
@@ -60,7 +60,7 @@ fn Walker.enter_helper(
   edit self,
   id: FunctionId,
   arguments: [Value],
-  frame: Int?,
+  activation: Int?,
   site: Site,
   take path: Path,
 ) -> List<Outcome> {
@@ -76,17 +76,17 @@ fn Walker.enter_helper(
   }
 
   var setting: Setting? = none
-  if @clause is some(clause) and frame is some(at) {
+  if @clause is some(clause) and activation is some(at) {
     setting = Setting {
       instruction: @instruction,
       switch: clause.round.dispatcher.switch,
-      frame: at,
+      activation: at,
     }
   }
 
-  callers_frame = replace(edit @frame, frame)
-  summary = @summarize(Entry { function: id, start, setting }, body, site)
-  @frame = callers_frame
+  callers_activation = replace(edit @activation, activation)
+  summary = @summarize(Invocation { function: id, start, setting }, body, site)
+  @activation = callers_activation
   if not summary.record.gaps.is_empty() and not engine.uses_stack(id) {
     return @pass_over(id, site, @past_unread(id, arguments, site, path))
   }
@@ -101,28 +101,29 @@ fn Walker.obstacle_to(self, id: FunctionId) -> Text? {
   if @engine.defers_recovery(body) { recovers } else { none }
 }
 
-fn Walker.summarize(edit self, entry: Entry, body: Body, site: Site) -> Frozen<Summary> {
-  if @summaries.get(entry) is some(known) { return known }
+fn Walker.summarize(edit self, invocation: Invocation, body: Body, site: Site) -> Frozen<Summary> {
+  if @summaries.get(invocation) is some(known) { return known }
 
   callers = replace(edit @record, Record {})
-  held_back = if @engine.uses_stack(entry.function) or @may_jump(entry.function, entry.start) {
+  held_back = if @engine.uses_stack(invocation.function)
+      or @may_jump(invocation.function, invocation.start) {
     0
   } else {
     max(@effort - max_bystander_effort, 0)
   }
 
   @effort -= held_back
-  @active.add(entry.function)
-  _ = @run(body.block, entry.start)
-  _ = @active.swap_remove(entry.function)
-  @give_up_if_spent(site, entry.start)
+  @active.add(invocation.function)
+  _ = @run(body.block, invocation.start)
+  _ = @active.swap_remove(invocation.function)
+  @give_up_if_spent(site, invocation.start)
   @effort += held_back
 
   var returns = List<Outcome>()
   for exit in replace(edit @record.exits, []) {
-    if exit.way is :returned(values) {
+    if exit.ending is :returned(values) {
       var path = Path { ..exit.path, variables: [], late_panic: none }
-      path.drop_counters(entry.start.cases.last_rounds.size, values)
+      path.drop_counters(invocation.start.cases.last_rounds.size, values)
       returns.push(Outcome { path, values })
     } else {
       @record.exits.push(exit)
@@ -137,7 +138,7 @@ fn Walker.summarize(edit self, entry: Entry, body: Body, site: Site) -> Frozen<S
   summary = Frozen.of(Summary { returns, record: without_repeats(replace(edit @record, callers)) })
 
   // If it was the caller's effort that ran out, another caller may get further.
-  if @effort > 0 { @summaries[entry] = summary }
+  if @effort > 0 { @summaries[invocation] = summary }
   summary
 }
 
@@ -193,7 +194,7 @@ fn Walker.skip(
 
   claim if @engine.may_panic(id) and not @engine.uses_stack(id) {
     @record.exits.last() is some(exit)
-      and exit.way is :panicked
+      and exit.ending is :panicked
       and exit.path
         == if @engine.may_panic_unguarded(id) {
           old path

@@ -240,10 +240,10 @@ fn Walker.run_switch(edit self, switch: Switch, take path: Path) -> List<Path> {
 
 // Returns the paths that have left this way since the record had `earlier` exits, which have now
 // arrived.
-fn Walker.take_exits(edit self, way: Way, earlier: Size) -> List<Path> {
+fn Walker.take_exits(edit self, ending: Ending, earlier: Size) -> List<Path> {
   var arrived = List<Path>()
   for exit in take @record.exits.split_off(earlier) {
-    if exit.way == way { arrived.push(exit.path) } else { @record.exits.push(exit) }
+    if exit.ending == ending { arrived.push(exit.path) } else { @record.exits.push(exit) }
   }
 
   arrived

@@ -16,11 +16,11 @@ pub data Decoding {
   last: StatementId? = none,  // The decoding is complete once this has finished.
 }
 
-// What's so on the ways from one point to the switch. A holder is a variable that may have the
-// operand or the instruction. A store's end is the outermost loop that it's in, or else the store
-// itself.
-data Way {
-  // The variables whose values get there, each with the end of any store to a holder in between.
+// What the switch asks of one point before it, by all the ways from there. A candidate is a
+// variable that may have the operand or the instruction. A store's end is the outermost loop that
+// it's in, or else the store itself.
+data Demand {
+  // The variables whose values get there, each with the end of any store to a candidate in between.
   wanted: Set<(VariableId, StatementId?)>,
   flags: Set<(VariableId, Bool)> = Set(),  // What these have to be, for any of it to happen.
   decoders: Set<(VariableId, StatementId)> = Set(),  // The stores whose values get there.
@@ -28,18 +28,19 @@ data Way {
   late_stores: Set<(VariableId, StatementId)> = Set(),
 }
 
-type Finder {
+type DecodingFinder {
   engine: read Engine,
   round: read Round,
-  holders: List<VariableId>,
-  pointers: List<(VariableId, VariableId)>,  // A holder, and a variable that it's set to point to.
-  goal: Way,
-  // The stores to each holder, and their ends.
+  candidates: List<VariableId>,
+  // A candidate, and a variable that it's set to point to.
+  pointers: List<(VariableId, VariableId)>,
+  goal: Demand,
+  // The stores to each candidate, and their ends.
   stores: Map<(VariableId, StatementId), StatementId> = Map(),
-  after_breaks: Map<Target, Way> = Map(),
-  heads: Map<Target, Way> = Map(),
-  // The ways from each one's end and start, when last seen.
-  loops: Map<Target, (Way?, Way?)> = Map(),
+  after_breaks: Map<Target, Demand> = Map(),
+  heads: Map<Target, Demand> = Map(),
+  // The demands at each one's end and start, when last seen.
+  loops: Map<Target, (Demand?, Demand?)> = Map(),
 }
 
 // The operand is whatever this variable holds at the switch.
@@ -48,35 +49,35 @@ pub fn of_variable(engine: Engine, round: Round, variable: VariableId) -> Decodi
 }
 
 // Of the variables that hold instructions, returns the one that the opcode comes from.
-pub fn of_instruction(engine: Engine, round: Round, holders: [VariableId]) -> Decoding? {
+pub fn of_instruction(engine: Engine, round: Round, candidates: [VariableId]) -> Decoding? {
   tag = try rounds.switch_of(engine.program, round.dispatcher).tag
-  find(engine, round, holders, sources_of(engine, tag))
+  find(engine, round, candidates, sources_of(engine, tag))
 }
 
-fn find(engine: Engine, round: Round, holders: [VariableId], wanted: [VariableId]) -> Decoding? {
+fn find(engine: Engine, round: Round, candidates: [VariableId], wanted: [VariableId]) -> Decoding? {
   program = engine.program
   pointers = find_pointers(program, engine.body(round.function).block)
-  goal = Way { wanted: Set.of(wanted.map(id => (id, none))) }
-  var finder = Finder { engine, round, holders, pointers, goal }
+  goal = Demand { wanted: Set.of(wanted.map(id => (id, none))) }
+  var finder = DecodingFinder { engine, round, candidates, pointers, goal }
   outline = round.outline(program)
   code = if program.statement(outline).action is :repeat(cycle) { cycle.body } else { outline }
-  way = try finder.go_back(code, none, none)
+  demand = try finder.go_back(code, none, none)
 
-  [variable] = holders.filter(
-    id => way.wanted.has((id, none)) or way.decoders.any(((holder, _)) => holder == id)
+  [variable] = candidates.filter(
+    id => demand.wanted.has((id, none)) or demand.decoders.any(((candidate, _)) => candidate == id)
   ) else return none
 
   var found = Decoding {
     variable,
     pointees: pointers.filter(((from, _)) => from == variable).map(((_, to)) => to),
-    is_inherited: way.wanted.has((variable, none)),
+    is_inherited: demand.wanted.has((variable, none)),
   }
 
   var ends = List<StatementId>(), changes = List<StatementId>()
-  for (holder, id), end in finder.stores {
-    if holder != variable { continue }
-    is_decoder = way.decoders.has((holder, id))
-    is_in_time = not way.late_stores.has((holder, end))
+  for (candidate, id), end in finder.stores {
+    if candidate != variable { continue }
+    is_decoder = demand.decoders.has((candidate, id))
+    is_in_time = not demand.late_stores.has((candidate, end))
     found.stores[id] = is_decoder and is_in_time
     if not is_decoder { continue }
     if round.skipped.has(end) { found.stores[end] = is_in_time }
@@ -87,7 +88,7 @@ fn find(engine: Engine, round: Round, holders: [VariableId], wanted: [VariableId
   // A change such as `arg++` may be meant for a shortcut in the same branch.
   if changes.max() is some(id) {
     ends.extend(
-      program.way_out(id, outline).filter(
+      program.enclosing(id, outline).filter(
         outer => outer < round.dispatcher.switch
           and program.statement(outer).action is not :block(_)
       )
@@ -134,9 +135,15 @@ fn is_part(program: Program, id: ExprId) -> Bool {
   form is :index(_, _) or (form is :field(_, name) and not name.ends_with(".*"))
 }
 
-// Returns the ways from a statement's start, if there are any, given those from its end. `end` is
-// the outermost loop around it, or another interpreter's code, which counts as one statement too.
-fn Finder.go_back(edit self, id: StatementId, take after: Way?, end: StatementId?) -> Way? {
+// Returns the demand at a statement's start, if that leads to the switch, given the one at its end.
+// `end` is the outermost loop around it, or another interpreter's code, which counts as one
+// statement too.
+fn DecodingFinder.go_back(
+  edit self,
+  id: StatementId,
+  take after: Demand?,
+  end: StatementId?,
+) -> Demand? {
   if id == @round.dispatcher.switch { return @goal }
 
   engine = @engine
@@ -147,8 +154,8 @@ fn Finder.go_back(edit self, id: StatementId, take after: Way?, end: StatementId
     :evaluate(expr) => if routes.never_returns(engine, expr) { none } else { after }
     :postpone(_, _) => after
     :assign(targets, values) => {
-      set = @holders_set_by(targets)
-      for holder in set { @stores[(holder, id)] = end else id }
+      set = @candidates_set_by(targets)
+      for candidate in set { @stores[(candidate, id)] = end else id }
       @before_store(id, end else id, targets, values, set, try after)
     }
     :block(steps) => {
@@ -158,8 +165,8 @@ fn Finder.go_back(edit self, id: StatementId, take after: Way?, end: StatementId
     :branch(condition, then, otherwise) =>
       @before_choice([Clause { tests: [condition], body: then }], otherwise, after, inner_end)
     :switch(switch) => {
-      // allow(repeated-copy): a `break` and a clause's end each need a way of their own
-      if after is some(way) { @after_breaks[switch.target] = way }
+      // allow(repeated-copy): a `break` and a clause's end each need a demand of their own
+      if after is some(demand) { @after_breaks[switch.target] = demand }
       @before_choice(switch.clauses, switch.otherwise, after, inner_end)
     }
     :repeat(cycle) => @before_loop(cycle, after, inner_end)
@@ -169,13 +176,13 @@ fn Finder.go_back(edit self, id: StatementId, take after: Way?, end: StatementId
   }
 }
 
-fn Finder.before_choice(
+fn DecodingFinder.before_choice(
   edit self,
   clauses: [Clause],
   otherwise: StatementId,
-  after: Way?,
+  after: Demand?,
   end: StatementId?,
-) -> Way? {
+) -> Demand? {
   engine = @engine
   var rest = @go_back(otherwise, after, end)
   for clause in reverse clauses {
@@ -191,35 +198,40 @@ fn Finder.before_choice(
   rest
 }
 
-// One way stands for both the loop's head and the end of its body. The stores that were found
+// One demand stands for both the loop's head and the end of its body. The stores that were found
 // aren't taken around it, so that an inner loop only has to be gone over again if more is wanted of
 // it.
-fn Finder.before_loop(edit self, cycle: Loop, after: Way?, end: StatementId?) -> Way? {
-  exit = after.map(way => way.without_stores())
-  var head: Way? = none
+fn DecodingFinder.before_loop(
+  edit self,
+  cycle: Loop,
+  after: Demand?,
+  end: StatementId?,
+) -> Demand? {
+  exit = after.map(demand => demand.without_stores())
+  var head: Demand? = none
   if @loops.get(cycle.target) is some((known_exit, known_head)) {
     if known_exit == exit { return join(after, known_head) }
     head = known_head
   }
 
-  if exit is some(way) { @after_breaks[cycle.target] = way }
+  if exit is some(demand) { @after_breaks[cycle.target] = demand }
   head = join(exit, head)
   loop {
-    onward = head.map(way => way.without_stores())
-    if onward is some(way) { @heads[cycle.target] = way }
+    onward = head.map(demand => demand.without_stores())
+    if onward is some(demand) { @heads[cycle.target] = demand }
     for part in [cycle.body, cycle.post] { head = join(head, @go_back(part, onward, end)) }
-    if head.map(way => way.without_stores()) == onward { break }
+    if head.map(demand => demand.without_stores()) == onward { break }
   }
 
   @loops[cycle.target] = (exit, head)
   join(after, head)
 }
 
-fn Way.without_stores(self) -> Way { Way { wanted: @wanted, flags: @flags } }
+fn Demand.without_stores(self) -> Demand { Demand { wanted: @wanted, flags: @flags } }
 
-fn join(take first: Way?, take second: Way?) -> Way? {
+fn join(take first: Demand?, take second: Demand?) -> Demand? {
   (some(a), some(b)) = (first, second) else return first else second
-  Way {
+  Demand {
     wanted: a.wanted.union(b.wanted),
     flags: a.flags.intersection(b.flags),
     decoders: a.decoders.union(b.decoders),
@@ -229,53 +241,55 @@ fn join(take first: Way?, take second: Way?) -> Way? {
 
 // Adds what a condition's outcome says of the flags, since a shortcut may use one to skip the
 // switch.
-fn given(program: Program, condition: ExprId, truth: Bool, take onward: Way?) -> Way? {
-  var way = try onward
+fn given(program: Program, condition: ExprId, truth: Bool, take onward: Demand?) -> Demand? {
+  var demand = try onward
   match (program.expr(condition).form, truth) {
     (:flag(known), _) if known != truth => none
-    (:negation(inner), _) => given(program, inner, not truth, way)
+    (:negation(inner), _) => given(program, inner, not truth, demand)
     (:both(left, right), true) | (:either(left, right), false) =>
-      given(program, left, truth, given(program, right, truth, way))
+      given(program, left, truth, given(program, right, truth, demand))
     (:variable(flag), _) if program.variable(flag).kind is :flag => {
-      way.flags.add((flag, truth))
-      if way.flags.has((flag, not truth)) { none } else { way }
+      demand.flags.add((flag, truth))
+      if demand.flags.has((flag, not truth)) { none } else { demand }
     }
-    else => way
+    else => demand
   }
 }
 
-fn Finder.holders_set_by(self, targets: [ExprId]) -> List<VariableId> {
+fn DecodingFinder.candidates_set_by(self, targets: [ExprId]) -> List<VariableId> {
   set = @engine.program.variables_of(targets)
-  @holders.filter(id => set.has(id) or @pointers.any(((from, to)) => from == id and set.has(to)))
+  @candidates.filter(id => set.has(id) or @pointers.any(((from, to)) => from == id and set.has(to)))
 }
 
-fn Finder.before_store(
+fn DecodingFinder.before_store(
   self,
   id: StatementId,
   end: StatementId,
   targets: [ExprId],
   values: [ExprId],
-  set_holders: [VariableId],
-  after: Way,
-) -> Way? {
+  set_candidates: [VariableId],
+  after: Demand,
+) -> Demand? {
   program = @engine.program
   set = program.variables_of(targets)
-  var way = copy after
-  way.wanted.retain(((variable, _)) => not set.has(variable) and not set_holders.has(variable))
-  way.flags.retain(((flag, _)) => not set.has(flag))
+  var demand = copy after
+  demand.wanted.retain(
+    ((variable, _)) => not set.has(variable) and not set_candidates.has(variable)
+  )
+  demand.flags.retain(((flag, _)) => not set.has(flag))
   for (variable, passed) in after.wanted {
-    if @holders.has(variable) {
-      if set_holders.has(variable) { way.decoders.add((variable, id)) }
+    if @candidates.has(variable) {
+      if set_candidates.has(variable) { demand.decoders.add((variable, id)) }
       continue
     }
 
     // In `op, ins := vm.fetch()`, the results of one call belong together, unless it's given `ins`.
     is_result = set.has(variable) and values.size != targets.size
-    if is_result and not set_holders.is_empty() {
-      for holder in set_holders {
-        way.decoders.add((holder, id))
-        if passed is some(later) { way.late_stores.add((holder, later)) }
-        if is_change(program, id, holder) { way.late_stores.add((holder, end)) }
+    if is_result and not set_candidates.is_empty() {
+      for candidate in set_candidates {
+        demand.decoders.add((candidate, id))
+        if passed is some(later) { demand.late_stores.add((candidate, later)) }
+        if is_change(program, id, candidate) { demand.late_stores.add((candidate, end)) }
       }
 
       continue
@@ -288,18 +302,18 @@ fn Finder.before_store(
     }
 
     for source in sources {
-      @want(source, passed, edit way)
-      if not set_holders.is_empty() { @want(source, end, edit way) }
+      @want(source, passed, edit demand)
+      if not set_candidates.is_empty() { @want(source, end, edit demand) }
     }
   }
 
   for (flag, truth) in after.flags {
     for value in values_of(program, flag, targets, values) {
-      way = try given(program, value, truth, way)
+      demand = try given(program, value, truth, demand)
     }
   }
 
-  way
+  demand
 }
 
 // Returns what a store gives to a variable, which may be one result of a call.
@@ -313,10 +327,10 @@ fn values_of(
   if values.size == targets.size { [values[at]] } else { copy values }
 }
 
-fn Finder.want(self, source: VariableId, passed: StatementId?, edit way: Way) {
-  if @holders.has(source) and passed is some(later) {
-    way.late_stores.add((source, later))
+fn DecodingFinder.want(self, source: VariableId, passed: StatementId?, edit demand: Demand) {
+  if @candidates.has(source) and passed is some(later) {
+    demand.late_stores.add((source, later))
   } else {
-    way.wanted.add((source, passed))
+    demand.wanted.add((source, passed))
   }
 }

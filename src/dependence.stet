@@ -5,9 +5,9 @@ import ./syntax { PlaceId, Program }
 import ./terms { Term, Terms }
 import ./trace { Trace }
 
-// What a value is to the opcode. A `holder` is a struct or a list that it's in, whose other parts
-// say nothing of it. A `key` only helped to find it, as a program counter does.
-type Role = source | holder | key
+// What a value is to the opcode. A `container` is a struct or a list that it's in, whose other
+// parts say nothing of it. A `key` only helped to find it, as a program counter does.
+type Relation = source | container | key
 
 // Some values, and the tests that decided some choices.
 pub data Ignored { values: Set<Term> = Set(), choices: (Int, Int) = (0, 0) }
@@ -23,9 +23,10 @@ pub fn dependents(
   ignored: Ignored = Ignored {},
 ) -> Set<Int> {
   terms = traced.terms
-  found = origins(program, traced, tag)
-  sources = found.keys().filter(((_, role)) => role is :source).map(((term, _)) => term)
-  holders = found.keys().filter(((_, role)) => role is :holder).map(((term, _)) => term)
+  found = ancestors(program, traced, tag)
+  sources = found.keys().filter(((_, relation)) => relation is :source).map(((term, _)) => term)
+  containers =
+    found.keys().filter(((_, relation)) => relation is :container).map(((term, _)) => term)
   is_from_call = sources.any(term => terms.node(term).shape is :answer(_, _))
   var starts = sources + suspects.filter(term => match terms.node(term).shape {
     :answer(_, _) => true
@@ -43,11 +44,11 @@ pub fn dependents(
     graph.add_edges(edit users, inputs, at)
     if not operands.has(Term(at)) { graph.add_edges(edit unpacked, inputs, at) }
 
-    takes_holder = node.shape is :mixture
+    takes_container = node.shape is :mixture
       and node.sources.any(
-        part => holders.any(held => may_be(program, terms, whole_of(terms, part), held))
+        part => containers.any(held => may_be(program, terms, whole_of(terms, part), held))
       )
-    if takes_holder or readings.any(reading => may_be(program, terms, Term(at), reading)) {
+    if takes_container or readings.any(reading => may_be(program, terms, Term(at), reading)) {
       starts.push(Term(at))
     }
   }
@@ -68,9 +69,9 @@ pub fn picked(traced: Trace, found: Set<Int>) -> Set<Int> {
   graph.reachable(users, picks)
 }
 
-fn origins(program: Program, traced: Trace, tag: Term) -> Set<(Term, Role)> {
+fn ancestors(program: Program, traced: Trace, tag: Term) -> Set<(Term, Relation)> {
   terms = traced.terms
-  var found = Set<(Term, Role)>(), pending: List<(Term, Role)> = [(tag, :source)]
+  var found = Set<(Term, Relation)>(), pending: List<(Term, Relation)> = [(tag, :source)]
   while pending.pop() is some((term, given)) {
     node = terms.node(term)
     if node.shape is :number(_) or found.has((term, given)) { continue }
@@ -78,24 +79,25 @@ fn origins(program: Program, traced: Trace, tag: Term) -> Set<(Term, Role)> {
 
     // A byte or an element that's looked up or decoded is the opcode in another form.
     is_element = place_of(terms, term) is some(place) and program.place(place).kind is :elements
-    role: Role = if given is :key and (is_element or traced.bytes.has(term)) {
+    relation: Relation = if given is :key and (is_element or traced.bytes.has(term)) {
       :source
     } else {
       given
     }
 
-    found.add((term, role))
+    found.add((term, relation))
     match node.shape {
-      :load(_, _, _, _) | :any_in(_) | :answer(_, _) if role is :key => {}
+      :load(_, _, _, _) | :any_in(_) | :answer(_, _) if relation is :key => {}
       :load(_, version, owner, position) => {
-        pending.extend(stored_in(terms, version).map(value => (value, role)))
-        if role is :source or is_element { pending.push((owner, :holder)) }
+        pending.extend(stored_in(terms, version).map(value => (value, relation)))
+        if relation is :source or is_element { pending.push((owner, :container)) }
         if position is some(at) { pending.push((at, :key)) }
       }
-      :answer(_, _) => pending.extend(node.influences.map(inputs => (inputs, Role.key)))
-      :slice(of) => pending.push((of, role))
-      :mixture if role is :holder => pending.extend(node.sources.map(part => (part, Role.key)))
-      else => pending.extend(node.sources.map(part => (part, role)))
+      :answer(_, _) => pending.extend(node.influences.map(inputs => (inputs, Relation.key)))
+      :slice(of) => pending.push((of, relation))
+      :mixture if relation is :container =>
+        pending.extend(node.sources.map(part => (part, Relation.key)))
+      else => pending.extend(node.sources.map(part => (part, relation)))
     }
   }
 

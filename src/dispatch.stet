@@ -55,7 +55,7 @@ fn Walker.follow_function(
   engine = @engine
   body = engine.body(function)
   @clause = clause
-  @frame = clause.map(_ => 0)
+  @activation = clause.map(_ => 0)
   if clause?.round is some(round) and not @facts.has(round.dispatcher.switch) {
     @facts[round.dispatcher.switch] = opcode.find_facts(engine, round)
     if find_pin(engine, body, clause) is some(pin) { @pins[round.dispatcher.switch] = pin }
@@ -138,7 +138,7 @@ fn sift_exits(edit record: Record, engine: Engine, handler: Body) {
 fn is_owned(exit: Exit) -> Bool { exit.path.is_dispatched or exit.path.shortcut is not none }
 
 fn Walker.current_facts(self) -> read Facts? {
-  @facts[(try @clause).round.dispatcher.switch][try @frame]
+  @facts[(try @clause).round.dispatcher.switch][try @activation]
 }
 
 fn Walker.is_opcode(self, id: ExprId) -> Bool {
@@ -186,7 +186,7 @@ fn Walker.is_in_handler(self) -> Bool { @active.size == 1 }
 fn is_excused(engine: Engine, handler: Body, exit: Exit) -> Bool {
   // Only a return is excused here, and only by its last result and that result's own type.
   claim result
-    == (exit.way is :returned([.., last])
+    == (exit.ending is :returned([.., last])
       and handler.results is [.., last_result]
       and excused_exits.is_excused(
         engine.promises.errors,
@@ -194,7 +194,7 @@ fn is_excused(engine: Engine, handler: Body, exit: Exit) -> Bool {
         last,
       ))
 
-  :returned([.., last]) = exit.way else return false
+  :returned([.., last]) = exit.ending else return false
   result_type = engine.program.variable(handler.results[handler.results.size - 1]).type_name
   excused_exits.is_excused(engine.promises.errors, result_type, last)
 }

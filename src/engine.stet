@@ -166,7 +166,7 @@ fn Engine.uses_stack_itself(self, id: FunctionId, function: Function) -> Bool {
   if @is_fetch(id) { return true }
   if @assumed.get(id) is some(assumed) { return assumed.uses_stack() }
   function.fields.any(field => @role_of(field) is not none)
-    or function.changed_fields.any(field => @is_opcode(field))
+    or function.changed_fields.any(field => @is_opcode_field(field))
     or @shares_stack(function)
 }
 
@@ -344,7 +344,7 @@ pub fn Engine.is_instruction(self, type_name: Str) -> Bool {
 }
 
 // The opcode is the field of the instruction that a dispatch switch tests.
-pub fn Engine.is_opcode(self, field: Str) -> Bool {
+pub fn Engine.is_opcode_field(self, field: Str) -> Bool {
   @promises.operand is some(:field(_)) and @opcode_fields.any(opcode => may_name(field, opcode))
 }
 

@@ -56,7 +56,7 @@ fn Walker.evaluate_all(
       var earlier = take before.values
       results = @evaluate(id, take before.path)
       last = results.size - 1
-      for way, after in take results {
+      for nth, after in take results {
         // In `vm.stack[vm.sp-1] = vm.pop()`, Go may read `vm.sp` before the call or after it.
         if after.path.height != height
             and ids.any(other => other != id and @reads_height(other, takes_stack)) {
@@ -65,7 +65,7 @@ fn Walker.evaluate_all(
         }
 
         // Copying the values for every item would make a long list slow.
-        var values = if way == last { replace(edit earlier, []) } else { copy earlier }
+        var values = if nth == last { replace(edit earlier, []) } else { copy earlier }
         if spreads_last and at == ids.size - 1 {
           values.extend(after.values)
         } else {

@@ -1,11 +1,11 @@
 // Notes on a path whether it jumps.
 part of walk
 
-fn steer(edit path: Path, course: Course, site: Site) {
+fn note_course(edit path: Path, course: Course, site: Site) {
   if edit path.jump_state is some(state) { state.add(course, site) }
 }
 
-fn unsettle(edit path: Path, site: Site) { steer(edit path, :unsure(site), site) }
+fn unsettle(edit path: Path, site: Site) { note_course(edit path, :unsure(site), site) }
 
 fn Walker.may_jump(self, function: FunctionId, path: Path) -> Bool {
   path.jump_state is not none and @engine.jumps.may_jump(function)
@@ -157,7 +157,11 @@ fn Walker.note_store(
       and @are_apart(source, target, site)
     course = jump_state.course_of_store(spelling, reading, is_other, site)
     is_sure = certainty is :sure and not (is_blurred and value is :unknown)
-    steer(edit path, if course is :jumps and not is_sure { :unsure(site) } else { course }, site)
+    note_course(
+      edit path,
+      if course is :jumps and not is_sure { :unsure(site) } else { course },
+      site,
+    )
 
     // Paths that differ only in how far they've stepped can then be merged.
     if @engine.program.expr(target).form is :variable(id) {

@@ -120,17 +120,17 @@ fn running_beside(program: Program, owner: FunctionId) -> List<Int> {
 }
 
 // A variable holds an error, or with `flag`, does so if that's true.
-data Fact { variable: VariableId, flag: VariableId? = none }
+data KnownError { variable: VariableId, flag: VariableId? = none }
 
-// Follows code that starts with an error in the result. Where it has no facts, not even an empty
-// set of them, the code can't be reached.
+// Follows code that starts with an error in the result. Where it has no set of known errors, not
+// even an empty one, the code can't be reached.
 type Checker {
   program: read Program,
   is_interface: Bool,
   use: Use? = none,  // This is none in a helper, which is followed for what it returns.
   is_lost: Bool = false,
-  breaks: Map<Target, Set<Fact>> = Map(),
-  helpers: Map<(FunctionId, List<Fact>), Bool> = Map(),
+  breaks: Map<Target, Set<KnownError>> = Map(),
+  helpers: Map<(FunctionId, List<KnownError>), Bool> = Map(),
   depth: Size = 0,
 }
 
@@ -139,7 +139,12 @@ const max_depth = 10_000
 
 fn Checker.keeps_error(edit self, use: Use) -> Bool { @follow(use.function, use, Set()) }
 
-fn Checker.follow(edit self, function: FunctionId, use: Use?, take facts: Set<Fact>) -> Bool {
+fn Checker.follow(
+  edit self,
+  function: FunctionId,
+  use: Use?,
+  take errors: Set<KnownError>,
+) -> Bool {
   program = @program
   block = body_of(program, function).block
   if program.statements_in(block).any(id => program.statement(id).action is :go_to(_, _)) {
@@ -148,53 +153,57 @@ fn Checker.follow(edit self, function: FunctionId, use: Use?, take facts: Set<Fa
 
   (callers_use, was_lost) = (replace(edit @use, use), replace(edit @is_lost, false))
   callers_breaks = replace(edit @breaks, Map())
-  _ = @run(block, facts)
+  _ = @run(block, errors)
   @use = callers_use
   @breaks = callers_breaks
   not replace(edit @is_lost, was_lost)
 }
 
-fn Checker.run(edit self, id: StatementId, take before: Set<Fact>?) -> Set<Fact>? {
-  facts = try before
+fn Checker.run(edit self, id: StatementId, take before: Set<KnownError>?) -> Set<KnownError>? {
+  errors = try before
   if @depth > max_depth { @is_lost = true }
   if @is_lost { return none }
 
   @depth += 1
-  after = @run_action(id, facts)
+  after = @run_action(id, errors)
   @depth -= 1
   after
 }
 
-fn Checker.run_action(edit self, id: StatementId, take facts: Set<Fact>) -> Set<Fact>? {
+fn Checker.run_action(
+  edit self,
+  id: StatementId,
+  take errors: Set<KnownError>,
+) -> Set<KnownError>? {
   program = @program
   match program.statement(id).action {
     :evaluate(expr)
       if program.expr(expr).form is :call(callee, _)
         and program.function(callee).is_builtin("panic") => none
-    :evaluate(_) | :postpone(_, _) => facts
-    :assign(targets, values) => @assign(targets, values, facts)
+    :evaluate(_) | :postpone(_, _) => errors
+    :assign(targets, values) => @assign(targets, values, errors)
     :block(steps) => {
-      var after: Set<Fact>? = facts
+      var after: Set<KnownError>? = errors
       for step in steps { after = @run(step, after) }
       after
     }
     :branch(condition, then, otherwise) =>
-      @choose([Clause { tests: [condition], body: then }], otherwise, facts)
+      @choose([Clause { tests: [condition], body: then }], otherwise, errors)
     :switch(switch) => {
-      ends = @choose(switch.clauses, switch.otherwise, facts)
+      ends = @choose(switch.clauses, switch.otherwise, errors)
       common(ends, @breaks.swap_remove(switch.target))
     }
     :repeat(cycle) => {
-      forget(edit facts, program.set_in(id))
-      for part in [cycle.body, cycle.post] { _ = @run(part, facts) }
-      facts
+      forget(edit errors, program.set_in(id))
+      for part in [cycle.body, cycle.post] { _ = @run(part, errors) }
+      errors
     }
     :leave(target) => {
-      @breaks[target] = @breaks.get(target).map(known => known.intersection(facts)) else facts
+      @breaks[target] = @breaks.get(target).map(known => known.intersection(errors)) else errors
       none
     }
     :finish(results) => {
-      if @use is none and not @is_error(results[0], facts) { @is_lost = true }
+      if @use is none and not @is_error(results[0], errors) { @is_lost = true }
       none
     }
     :next_round(_) | :go_to(_, _) => none
@@ -205,11 +214,11 @@ fn Checker.choose(
   edit self,
   clauses: [Clause],
   otherwise: StatementId,
-  facts: Set<Fact>,
-) -> Set<Fact>? {
-  var rest: Set<Fact>? = facts, ends: Set<Fact>? = none
+  errors: Set<KnownError>,
+) -> Set<KnownError>? {
+  var rest: Set<KnownError>? = errors, ends: Set<KnownError>? = none
   for clause in clauses {
-    var chosen: Set<Fact>? = none
+    var chosen: Set<KnownError>? = none
     for test in clause.tests {
       chosen = common(chosen, @given(test, true, rest))
       rest = @given(test, false, rest)
@@ -221,13 +230,14 @@ fn Checker.choose(
   common(ends, @run(otherwise, rest))
 }
 
-fn common(take first: Set<Fact>?, take second: Set<Fact>?) -> Set<Fact>? {
+fn common(take first: Set<KnownError>?, take second: Set<KnownError>?) -> Set<KnownError>? {
   if (first, second) is (some(a), some(b)) { a.intersection(b) } else { first else second }
 }
 
-fn forget(edit facts: Set<Fact>, changed: Set<VariableId>) {
-  facts.retain(
-    fact => not changed.has(fact.variable) and not (fact.flag is some(flag) and changed.has(flag))
+fn forget(edit errors: Set<KnownError>, changed: Set<VariableId>) {
+  errors.retain(
+    known => not changed.has(known.variable)
+      and not (known.flag is some(flag) and changed.has(flag))
   )
 }
 
@@ -235,13 +245,13 @@ fn Checker.assign(
   edit self,
   targets: [ExprId],
   values: [ExprId],
-  take facts: Set<Fact>,
-) -> Set<Fact> {
+  take errors: Set<KnownError>,
+) -> Set<KnownError> {
   program = @program
-  var learned = List<Fact>()
+  var learned = List<KnownError>()
   for at, target in targets {
-    if values.size == targets.size and @is_error(values[at], facts) {
-      if @tracked(target) is some(variable) { learned.push(Fact { variable }) }
+    if values.size == targets.size and @is_error(values[at], errors) {
+      if @tracked(target) is some(variable) { learned.push(KnownError { variable }) }
     } else if @is_result(target) {
       @is_lost = true
     }
@@ -251,39 +261,44 @@ fn Checker.assign(
   if (targets, values) is ([first, second], [value])
       and program.expr(value).is_concrete
       and (@tracked(first), @tracked(second)) is (some(variable), some(flag)) {
-    learned.push(Fact { variable, flag })
+    learned.push(KnownError { variable, flag })
   }
 
-  forget(edit facts, program.variables_of(targets))
-  facts.extend(learned)
-  facts
+  forget(edit errors, program.variables_of(targets))
+  errors.extend(learned)
+  errors
 }
 
-fn Checker.given(self, condition: ExprId, truth: Bool, take before: Set<Fact>?) -> Set<Fact>? {
-  var facts = try before
+fn Checker.given(
+  self,
+  condition: ExprId,
+  truth: Bool,
+  take before: Set<KnownError>?,
+) -> Set<KnownError>? {
+  var errors = try before
   match (@program.expr(condition).form, truth) {
-    (:negation(inner), _) => return @given(inner, not truth, facts)
+    (:negation(inner), _) => return @given(inner, not truth, errors)
     (:both(left, right), true) | (:either(left, right), false) =>
-      return @given(right, truth, @given(left, truth, facts))
+      return @given(right, truth, @given(left, truth, errors))
     (:variable(flag), true) => {
-      vouched = facts.keys().filter(fact => fact.flag == flag)
-      facts.extend(vouched.map(fact => Fact { variable: fact.variable }))
+      vouched = errors.keys().filter(known => known.flag == flag)
+      errors.extend(vouched.map(known => KnownError { variable: known.variable }))
     }
     (:compare(comparison, left, right), _) => {
-      [tested] = [left, right].filter(id => @program.expr(id).form is not :nil) else return facts
+      [tested] = [left, right].filter(id => @program.expr(id).form is not :nil) else return errors
       is_nil = truth == (comparison is :equal)
       if is_nil and @is_result(tested) { return none }
-      variable = @tracked(tested) else return facts
+      variable = @tracked(tested) else return errors
       if not is_nil {
-        facts.add(Fact { variable })
-      } else if facts.has(Fact { variable }) and not @may_be_typed_nil(variable) {
+        errors.add(KnownError { variable })
+      } else if errors.has(KnownError { variable }) and not @may_be_typed_nil(variable) {
         return none
       }
     }
     else => {}
   }
 
-  facts
+  errors
 }
 
 // A nil pointer makes an error that isn't nil, once it's in an interface.
@@ -300,15 +315,15 @@ fn Checker.tracked(self, id: ExprId) -> VariableId? {
 fn Checker.is_result(self, id: ExprId) -> Bool { @use is some(use) and use.is_result(@program, id) }
 
 // Says whether an expression would surely be an error, if it were put in the result.
-fn Checker.is_error(edit self, id: ExprId, facts: Set<Fact>) -> Bool {
+fn Checker.is_error(edit self, id: ExprId, errors: Set<KnownError>) -> Bool {
   program = @program
   if @is_result(id) or (@is_interface and program.expr(id).is_concrete) { return true }
   match program.expr(id).form {
     :flag(false) | :address(_) | :other(_, true) => true
-    :variable(variable) => facts.has(Fact { variable })
+    :variable(variable) => errors.has(KnownError { variable })
     :call(callee, arguments) => {
       @depth += 1
-      are_errors = arguments.map(argument => @is_error(argument, facts))
+      are_errors = arguments.map(argument => @is_error(argument, errors))
       returns_error = @returns_error(callee, are_errors)
       @depth -= 1
       returns_error
@@ -332,17 +347,17 @@ fn Checker.returns_error(edit self, id: FunctionId, are_errors: [Bool]) -> Bool 
     return false
   }
 
-  var facts = List<Fact>()
+  var errors = List<KnownError>()
   for at, variable in body.parameters {
     if are_errors[at] and program.variable(variable).kind is not :untracked {
-      facts.push(Fact { variable })
+      errors.push(KnownError { variable })
     }
   }
 
-  key = (id, copy facts)
+  key = (id, copy errors)
   if @helpers.get(key) is some(known) { return known }
   @helpers[key] = false
-  found = @follow(id, none, Set.of(facts))
+  found = @follow(id, none, Set.of(errors))
   @helpers[key] = found
   found
 }

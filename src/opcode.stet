@@ -15,7 +15,7 @@ pub data Facts {
   originals: Set<ExprId> = Set(),
   substitutes: List<ExprId> = [],
   dependents: Set<ExprId> = Set(),
-  picked: Set<ExprId> = Set(),  // Of those, the ones that it may have picked by a loop or a jump.
+  picked: Set<ExprId> = Set(),  // Of those, the ones that it may have picked by a loop or an exit.
 
   // Those outside the cases whose test puts a jump under the opcode. They depend on it, but not
   // just through the program counter or through which case ran.
@@ -28,7 +28,7 @@ pub data Facts {
 pub fn find_facts(engine: Engine, round: Round) -> List<Facts> {
   traced = trace.trace(engine.program, round)
   nothing = Facts { routes: Frozen.of(Routes {}) }
-  var all = List.filled(traced.frames.size, nothing)
+  var all = List.filled(traced.activations.size, nothing)
   tag = traced.tag else return all
   if traced.terms.node(tag).shape is :number(_) { return all }
 
@@ -39,9 +39,9 @@ pub fn find_facts(engine: Engine, round: Round) -> List<Facts> {
   var known_routes = Map<FunctionId, Frozen<Routes>>()
 
   // A call comes after its caller.
-  for at, frame in reverse traced.frames {
+  for at, activation in reverse traced.activations {
     var facts = copy nothing
-    for visit in frame.visits {
+    for visit in activation.visits {
       if visit.term == tag { facts.opcodes.add(visit.expr) }
       if visit.term == swaps?.original { facts.originals.add(visit.expr) }
       if not visit.is_dispatched and dependents.has(Int(visit.term)) {
@@ -52,14 +52,16 @@ pub fn find_facts(engine: Engine, round: Round) -> List<Facts> {
       if not visit.is_in_case and steering.has(Int(visit.term)) { facts.steering.add(visit.expr) }
     }
 
-    for site, callee in frame.calls {
+    for site, callee in activation.calls {
       if all[callee] != nothing { facts.calls[site] = callee }
     }
 
     if facts == nothing { continue }
     facts.substitutes = swaps?.substitutes else []
-    facts.routes =
-      known_routes.get_or_insert_by(frame.function, () => routes_in(engine, round, frame.function))
+    facts.routes = known_routes.get_or_insert_by(
+      activation.function,
+      () => routes_in(engine, round, activation.function),
+    )
     all[at] = facts
   }
 
@@ -71,8 +73,8 @@ data Swaps { original: Term, substitutes: List<ExprId> }
 // Returns none unless the tag is a choice between one value and some constants.
 fn find_swaps(engine: Engine, traced: Trace, tag: Term) -> Swaps? {
   var labels = Map<Term, ExprId>()
-  for frame in traced.frames {
-    for visit in frame.visits {
+  for activation in traced.activations {
+    for visit in activation.visits {
       expr = engine.program.expr(visit.expr)
       if expr.form is :number(_) or (expr.constant is some(name) and engine.is_listed(name)) {
         labels[visit.term] = visit.expr
@@ -97,7 +99,7 @@ fn routes_in(engine: Engine, round: Round, function: FunctionId) -> Frozen<Route
 
 fn find_steering(engine: Engine, traced: Trace, tag: Term) -> Set<Int> {
   if engine.promises.jumps.is_empty() { return Set() }
-  visits = traced.frames.flat_map(frame => copy frame.visits)
+  visits = traced.activations.flat_map(activation => copy activation.visits)
   counters = visits.filter(visit => engine.jumps.names(engine.program, visit.expr) is not none)
   ignored = Ignored {
     values: Set.of(counters.map(visit => visit.term)),
@@ -110,8 +112,8 @@ fn find_steering(engine: Engine, traced: Trace, tag: Term) -> Set<Int> {
 fn find_dependents(engine: Engine, traced: Trace, tag: Term, ignored: Ignored) -> Set<Int> {
   program = engine.program
   var suspects = List<Term>(), operands = Set<Term>()
-  for at, frame in traced.frames {
-    for visit in frame.visits.filter(each => not each.is_dispatched) {
+  for at, activation in traced.activations {
+    for visit in activation.visits.filter(each => not each.is_dispatched) {
       form = program.expr(visit.expr).form
       if rounds.opcode_in(engine, visit.expr) is some(label) {
         side = if form is :compare(_, left, _) and left == label { 1 } else { 0 }

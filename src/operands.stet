@@ -15,10 +15,10 @@ fn find_pin(engine: Engine, body: Body, clause: ClauseCode?) -> Pin? {
       operand_in(program, try decoding.of_variable(engine, code.round, variable))
     }
     :field(_) => {
-      holders = in_scope.filter(id => engine.is_instruction(program.variable(id).type_name))
+      candidates = in_scope.filter(id => engine.is_instruction(program.variable(id).type_name))
       Pin {
         value: :instruction(Running {}),
-        decoding: try find_running(engine, body, clause, holders),
+        decoding: try find_running(engine, body, clause, candidates),
       }
     }
     :call(_) => none
@@ -32,14 +32,14 @@ fn find_running(
   engine: Engine,
   body: Body,
   clause: ClauseCode?,
-  holders: [VariableId],
+  candidates: [VariableId],
 ) -> Decoding? {
   if clause?.round is some(round) {
-    found = decoding.of_instruction(engine, round, holders)
+    found = decoding.of_instruction(engine, round, candidates)
     if found is not none or round.dispatcher.enclosing_loop is not none { return found }
   }
 
-  [variable] = holders.filter(id => body.parameters.has(id)) else return none
+  [variable] = candidates.filter(id => body.parameters.has(id)) else return none
   Decoding { variable }
 }
 
@@ -85,7 +85,7 @@ const whole_instruction = Rewrites { opcode: true, operand: true }
 // A handler may patch its own instruction, as an inline cache does.
 fn Walker.note_rewrite(self, target: Form, edit path: Path) {
   match target {
-    :field(_, name) if @engine.is_opcode(name) => path.rewrites.opcode = true
+    :field(_, name) if @engine.is_opcode_field(name) => path.rewrites.opcode = true
     :variable(id) if @engine.program.variable(id).kind is :open_record => {
       if path.value_of(id) is :instruction(_) { path.rewrites.add(whole_instruction) }
       if @pin is some(pin) and pin.decoding.pointees.has(id) {

@@ -105,7 +105,7 @@ fn Setup.finds_it_empty(self, reset: Spot) -> Bool {
 
   program = @program
   [_, block, around, ..] =
-    program.way_out(reset.statement, @block_of(reset.function)) else return false
+    program.enclosing(reset.statement, @block_of(reset.function)) else return false
   program.statement(around).action is :branch(condition, then, _)
     and then == block
     and program.statement(block).action.parts().first() == reset.statement
@@ -128,10 +128,10 @@ fn Setup.tests_emptiness(self, condition: ExprId) -> Bool {
 fn Setup.made_past(edit self, spot: Spot) -> Set<Text> {
   program = @program
   var steps = List<StatementId>()
-  way = program.way_out(spot.statement, @block_of(spot.function))
-  for at, outer in way[1..] {
+  chain = program.enclosing(spot.statement, @block_of(spot.function))
+  for at, outer in chain[1..] {
     if program.statement(outer).action is :block(parts) {
-      steps.extend(parts.filter(id => id > way[at]))
+      steps.extend(parts.filter(id => id > chain[at]))
       if ends_in_return(program, outer) { break }
     }
   }

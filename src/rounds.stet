@@ -173,7 +173,7 @@ fn round_around(
   program = engine.program
   var round = Round { function, dispatcher, skipped: Map() }
   outline = round.outline(program)
-  around = Set.of(program.way_out(dispatcher.switch, outline))
+  around = Set.of(program.enclosing(dispatcher.switch, outline))
   var skipped = List<StatementId>()
   var seen = Set<StatementId>()
   var pending: List<StatementId> = [outline]
@@ -188,7 +188,7 @@ fn round_around(
   }
 
   if dispatcher.enclosing_loop is none {
-    shared = Set.of(skipped.flat_map(id => program.way_out(id, outline)))
+    shared = Set.of(skipped.flat_map(id => program.enclosing(id, outline)))
     tests = program.parts_of(program.statement(dispatcher.switch).action.exprs())
     own = program.set_in(dispatcher.switch).union(program.variables_of(tests))
     beside = shared.intersection(around).keys().flat_map(id => program.statement(id).action.parts())

@@ -6,7 +6,7 @@ import ./syntax { ExprId, StatementId, Target }
 // These say from which statements the goal can be reached, at their starts and after their ends.
 pub data Routes { from_start: Set<StatementId> = Set(), from_end: Set<StatementId> = Set() }
 
-type Finder {
+type RouteFinder {
   engine: read Engine,
   switch: StatementId?,
   routes: Routes = Routes {},
@@ -15,12 +15,12 @@ type Finder {
 }
 
 pub fn find(engine: Engine, code: StatementId, switch: StatementId?) -> Routes {
-  var finder = Finder { engine, switch }
+  var finder = RouteFinder { engine, switch }
   _ = finder.leads_there(code, false)
   finder.routes
 }
 
-fn Finder.leads_there(edit self, id: StatementId, from_end: Bool) -> Bool {
+fn RouteFinder.leads_there(edit self, id: StatementId, from_end: Bool) -> Bool {
   // A clause is also the end of one that falls through to it.
   if @seen.has(id) { return @routes.from_start.has(id) }
   @seen.add(id)
@@ -54,7 +54,7 @@ fn Finder.leads_there(edit self, id: StatementId, from_end: Bool) -> Bool {
   from_start
 }
 
-fn Finder.any_leads_there(edit self, ids: [StatementId], from_end: Bool) -> Bool {
+fn RouteFinder.any_leads_there(edit self, ids: [StatementId], from_end: Bool) -> Bool {
   ids.sorted().count(id => @leads_there(id, from_end)) > 0
 }
 

@@ -908,7 +908,7 @@ func (f *functionTranslator) statement(s ast.Stmt) Int {
 	case *ast.SwitchStmt, *ast.TypeSwitchStmt, *ast.SelectStmt, *ast.ForStmt, *ast.RangeStmt:
 		return f.labeled(s, "")
 	case *ast.BranchStmt:
-		return f.jump(s)
+		return f.branchStatement(s)
 	case *ast.DeferStmt:
 		return f.postponed(s, s.Call)
 	case *ast.GoStmt:
@@ -990,9 +990,9 @@ func (f *functionTranslator) finish(at ast.Node) Int {
 	return f.emitStatement(at, ActionFinish{f.results(at)})
 }
 
-// Switches and jumps
+// Switches and branch statements
 
-// A statement that a jump inside it may name. Its position serves as its Target.
+// A statement that a `break` or a `continue` inside it may name. Its position serves as its Target.
 type target struct {
 	ast.Stmt
 	label string
@@ -1020,7 +1020,7 @@ func (f *functionTranslator) labeled(s ast.Stmt, label string) Int {
 	return f.statement(s)
 }
 
-func (f *functionTranslator) jump(s *ast.BranchStmt) Int {
+func (f *functionTranslator) branchStatement(s *ast.BranchStmt) Int {
 	switch s.Tok {
 	case token.FALLTHROUGH:
 		return f.block(s)

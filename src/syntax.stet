@@ -107,15 +107,15 @@ pub fn Program.statements_in(self, id: StatementId) -> List<StatementId> {
 
 // Returns `inner`, and then each statement around it as far as `outer`. It's empty unless `inner`
 // is in `outer`.
-pub fn Program.way_out(self, inner: StatementId, outer: StatementId) -> List<StatementId> {
+pub fn Program.enclosing(self, inner: StatementId, outer: StatementId) -> List<StatementId> {
   var parents = Map<StatementId, StatementId>()
   for id in @statements_in(outer) {
     for part in @statement(id).action.parts() { parents[part] = id }
   }
 
-  var way: List<StatementId> = [inner]
-  while parents.get(way[way.size - 1]) is some(parent) { way.push(parent) }
-  if way.last() == outer { way } else { [] }
+  var chain: List<StatementId> = [inner]
+  while parents.get(chain[chain.size - 1]) is some(parent) { chain.push(parent) }
+  if chain.last() == outer { chain } else { [] }
 }
 
 // Returns these expressions and all those inside them.

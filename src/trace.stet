@@ -5,19 +5,24 @@ import ./rounds { Round }
 import ./syntax { ExprId, FunctionId, Loop, PlaceId, Program, StatementId, Switch, Target }
 import ./terms { Node, Term, Terms }
 
-// `tag` is the switch's, unless no path gets there. The first frame is the round's own.
+// `tag` is the switch's, unless no path gets there. The first activation is the round's own.
 // `cases` has the first term that was made in the switch's cases, and the first after them.
 pub data Trace {
   terms: Terms,
   tag: Term?,
-  frames: List<Frame>,
+  activations: List<Activation>,
   bytes: Set<Term>,
   cases: (Int, Int)?,
   forks: Set<Term>,  // The terms that were made where the two sides of an `if` meet.
 }
 
-// One call of a function. Its own calls lead to other frames, if they were traced.
-pub data Frame { function: FunctionId, visits: List<Visit> = [], calls: Map<ExprId, Int> = Map() }
+// One call of a function. Its own calls lead to other activations, if they were traced.
+pub data Activation {
+  function: FunctionId,
+  visits: List<Visit> = [],
+  calls: Map<ExprId, Int> = Map(),
+}
+
 pub data Visit { expr: ExprId, term: Term, is_dispatched: Bool, is_in_case: Bool }
 
 // A place that isn't here is as it was at the start.
@@ -26,11 +31,12 @@ type Versions = Map<PlaceId, Term>
 // How things stand at one point. `tests` are the conditions that decided whether it's reached.
 data Scene { versions: Versions = Map(), tests: List<Term> = [], is_dispatched: Bool = false }
 
-type Jump = returned | broke(Target) | continued(Target)
+// How a statement is left early, by a `return`, a `break` or a `continue`.
+type Escape = returned | broke(Target) | continued(Target)
 
 // All that a function may do, itself or through any other. It's `traceable` unless it may go
 // somewhere that its statements don't show.
-data Effects { reads: List<PlaceId>, stores: List<PlaceId>, is_traceable: Bool }
+data Footprint { reads: List<PlaceId>, stores: List<PlaceId>, is_traceable: Bool }
 
 type Tracer {
   program: read Program,
@@ -40,13 +46,13 @@ type Tracer {
   tag: Term? = none,
   cases: (Int, Int)? = none,
   forks: Set<Term> = Set(),
-  frames: List<Frame>,
+  activations: List<Activation>,
   bytes: Set<Term> = Set(),  // The values that were read from a place that holds a byte.
   snapshots: List<Versions> = [],
-  frame: Int = 0,
+  activation: Int = 0,
   active: List<FunctionId>,
-  jumps: List<(Jump, Scene)> = [],
-  effects: Map<FunctionId, Frozen<Effects>> = Map(),
+  escapes: List<(Escape, Scene)> = [],
+  footprints: Map<FunctionId, Frozen<Footprint>> = Map(),
   effort: Size = 0,
 }
 
@@ -60,18 +66,18 @@ pub fn trace(program: Program, round: Round) -> Trace {
     program,
     round,
     callees,
-    frames: [Frame { function: round.function }],
+    activations: [Activation { function: round.function }],
     active: [round.function],
   }
 
   // A loop is in a block with its setup, which says what list a `range` is over.
   body = program.function(round.function).body else panic("a switch is in a body")
-  around = program.way_out(round.outline(program), body.block)
+  around = program.enclosing(round.outline(program), body.block)
   _ = tracer.run(around.get(1) else body.block, Scene {})
   Trace {
     terms: tracer.terms,
     tag: tracer.tag,
-    frames: tracer.frames,
+    activations: tracer.activations,
     bytes: tracer.bytes,
     cases: tracer.cases,
     forks: tracer.forks,
@@ -91,7 +97,7 @@ fn Tracer.run(edit self, id: StatementId, take scene: Scene) -> Scene? {
   }
 
   @spend()
-  (first_test, first_jump) = (scene.tests.size, @jumps.size)
+  (first_test, first_escape) = (scene.tests.size, @escapes.size)
   match program.statement(id).action {
     :evaluate(expr) => _ = @evaluate(expr, edit scene)
     :assign(targets, values) => @assign(targets, values, edit scene)
@@ -109,14 +115,14 @@ fn Tracer.run(edit self, id: StatementId, take scene: Scene) -> Scene? {
     :switch(switch) => {
       first_term = @terms.nodes.size
       ends = @run_clauses(id, switch, scene)
-      after = @join(ends + @take_jumps(:broke(switch.target), first_jump), first_test)
+      after = @join(ends + @take_escapes(:broke(switch.target), first_escape), first_test)
       if id == @round.dispatcher.switch { @cases = (first_term, @terms.nodes.size) }
       return after
     }
     :repeat(cycle) => return @run_loop(id, cycle, scene)
-    :next_round(target) => return @jump(:continued(target), scene)
-    :leave(target) => return @jump(:broke(target), scene)
-    :finish(_) => return @jump(:returned, scene)
+    :next_round(target) => return @escape(:continued(target), scene)
+    :leave(target) => return @escape(:broke(target), scene)
+    :finish(_) => return @escape(:returned, scene)
     :go_to(_, _) => return none  // The audit goes no further either.
     :postpone(_, _) => {}
   }
@@ -124,15 +130,15 @@ fn Tracer.run(edit self, id: StatementId, take scene: Scene) -> Scene? {
   scene
 }
 
-fn Tracer.jump(edit self, way: Jump, take scene: Scene) -> Scene? {
-  @jumps.push((way, scene))
+fn Tracer.escape(edit self, escape: Escape, take scene: Scene) -> Scene? {
+  @escapes.push((escape, scene))
   none
 }
 
-fn Tracer.take_jumps(edit self, way: Jump, first: Size) -> List<Scene> {
+fn Tracer.take_escapes(edit self, escape: Escape, first: Size) -> List<Scene> {
   var arrived = List<Scene>()
-  for (taken, scene) in take @jumps.split_off(first) {
-    if taken == way { arrived.push(scene) } else { @jumps.push((taken, scene)) }
+  for (taken, scene) in take @escapes.split_off(first) {
+    if taken == escape { arrived.push(scene) } else { @escapes.push((taken, scene)) }
   }
 
   arrived
@@ -177,7 +183,7 @@ fn Tracer.run_clauses(
 // One round stands for them all, so whatever may change is new at its start and after its end. The
 // interpreter's own loop isn't closed, since what its last round did is another instruction's.
 fn Tracer.run_loop(edit self, id: StatementId, cycle: Loop, take scene: Scene) -> Scene? {
-  (first_test, first_jump) = (scene.tests.size, @jumps.size)
+  (first_test, first_escape) = (scene.tests.size, @escapes.size)
   is_interpreter = id == @round.dispatcher.enclosing_loop
   var heads = List<(PlaceId, Term)>()
   for place in @stores_in(id) {
@@ -188,11 +194,11 @@ fn Tracer.run_loop(edit self, id: StatementId, cycle: Loop, take scene: Scene) -
 
   scene.tests.push(@evaluate(cycle.condition, edit scene))
   ends = [@run(cycle.body, scene)].filter_map(end => copy end)
-    + @take_jumps(:continued(cycle.target), first_jump)
+    + @take_escapes(:continued(cycle.target), first_escape)
   last = if @join(ends, first_test + 1) is some(end) { @run(cycle.post, end) } else { none }
   if is_interpreter { return none }
 
-  exits = [scene] + @take_jumps(:broke(cycle.target), first_jump)
+  exits = [scene] + @take_escapes(:broke(cycle.target), first_escape)
   tests = exits.flat_map(exit => copy exit.tests[first_test..])
   var after = try @join(exits, first_test)
   for (place, head) in heads {
@@ -369,7 +375,7 @@ fn Tracer.evaluate_results(edit self, id: ExprId, count: Size, edit scene: Scene
   }
 
   if program.place_of(id) is some(place) and program.place(place).is_byte { @bytes.add(results[0]) }
-  @frames[@frame].visits.push(Visit {
+  @activations[@activation].visits.push(Visit {
     expr: id,
     term: results[0],
     is_dispatched: scene.is_dispatched,
@@ -420,20 +426,20 @@ fn Tracer.call(
   edit scene: Scene,
 ) -> List<Term> {
   program = @program
-  if @frame == 0 {
+  if @activation == 0 {
     @effort = if scene.is_dispatched { effort_after_switch } else { effort_before_switch }
   }
 
-  effects = @effects_of(callee)
+  footprint = @footprint_of(callee)
   if program.function(callee).body is some(body)
-      and effects.is_traceable
+      and footprint.is_traceable
       and body.parameters.size == arguments.size
       and @effort > 0
       and not @active.has(callee) {
-    (caller, first_jump) = (@frame, @jumps.size)
-    @frames[caller].calls[site] = @frames.size
-    @frame = @frames.size
-    @frames.push(Frame { function: callee })
+    (caller, first_escape) = (@activation, @escapes.size)
+    @activations[caller].calls[site] = @activations.size
+    @activation = @activations.size
+    @activations.push(Activation { function: callee })
     @active.push(callee)
 
     var inside = copy scene
@@ -443,8 +449,8 @@ fn Tracer.call(
 
     _ = @run(body.block, inside)
     _ = @active.pop()
-    @frame = caller
-    if @join(@take_jumps(:returned, first_jump), scene.tests.size) is some(after) {
+    @activation = caller
+    if @join(@take_escapes(:returned, first_escape), scene.tests.size) is some(after) {
       scene.versions = after.versions
     }
 
@@ -452,21 +458,26 @@ fn Tracer.call(
     return if results.is_empty() { [@terms.mix([])] } else { results }
   }
 
-  @sum_up(program.function(callee).name, effects, arguments, count, edit scene)
+  @sum_up(program.function(callee).name, footprint, arguments, count, edit scene)
 }
 
 // Whatever a call gives back or stores may depend on all that it's given or may read.
 fn Tracer.sum_up(
   edit self,
   name: Str,
-  effects: Effects,
+  footprint: Footprint,
   arguments: [Term],
   count: Size,
   edit scene: Scene,
 ) -> List<Term> {
-  reads = if scene.is_dispatched { [] } else { effects.reads.map(place => @load(place, [], scene)) }
+  reads = if scene.is_dispatched {
+    []
+  } else {
+    footprint.reads.map(place => @load(place, [], scene))
+  }
+
   inputs = @terms.mix(arguments, reads)
-  for place in effects.stores {
+  for place in footprint.stores {
     @maybe_store(
       place,
       @terms.add(Node { shape: :answer(name, none), influences: [inputs] }),
@@ -481,12 +492,12 @@ fn Tracer.reachable(self, functions: [FunctionId]) -> List<FunctionId> {
   graph.reachable(@callees, functions.map(id => Int(id))).keys().map(id => FunctionId(id))
 }
 
-fn Tracer.effects_of(edit self, id: FunctionId) -> Frozen<Effects> {
-  if @effects.get(id) is some(known) { return known }
+fn Tracer.footprint_of(edit self, id: FunctionId) -> Frozen<Footprint> {
+  if @footprints.get(id) is some(known) { return known }
 
   program = @program
   called = @reachable([id])
-  effects = Frozen.of(Effects {
+  footprint = Frozen.of(Footprint {
     reads: Set.of(called.flat_map(callee => copy program.function(callee).places)).keys(),
     stores: @with_overlaps(called.flat_map(callee => copy program.function(callee).stores)),
     is_traceable: program.function(id).body is some(body)
@@ -494,6 +505,6 @@ fn Tracer.effects_of(edit self, id: FunctionId) -> Frozen<Effects> {
       and not program.may_go_astray(body.block),
   })
 
-  @effects[id] = effects
-  effects
+  @footprints[id] = footprint
+  footprint
 }

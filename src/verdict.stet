@@ -27,9 +27,9 @@ pub data Finding {
   jumps: Bool? = none,
 }
 
-spec type Kind = wrong_height | too_deep | never_jumps | unchecked
+spec type ProblemKind = wrong_height | too_deep | never_jumps | unchecked
 
-spec fn Finding.says(self, kind: Kind, n: Whole) -> Bool {
+spec fn Finding.says(self, kind: ProblemKind, n: Whole) -> Bool {
   opaque
   @operands.holds(n) and match @problem {
     :wrong_height(_) => kind is :wrong_height
@@ -39,12 +39,12 @@ spec fn Finding.says(self, kind: Kind, n: Whole) -> Bool {
   }
 }
 
-spec fn reports(findings: [Finding], kind: Kind, n: Whole) -> Bool {
+spec fn reports(findings: [Finding], kind: ProblemKind, n: Whole) -> Bool {
   any finding in findings { finding.says(kind, n) }
 }
 
 // A fault is only let off as unchecked if there's a doubt that its path exists.
-spec fn Kind.on(self, trail: [Choice]) -> Kind {
+spec fn ProblemKind.on(self, trail: [Choice]) -> ProblemKind {
   if any choice in trail { choice.doubt is not none } { :unchecked } else { self }
 }
 
@@ -90,7 +90,7 @@ spec fn accounts_for(findings: [Finding], record: Record, row: Instruction) -> B
   (every exit in record.exits {
     every case: Case {
       if ends_wrong(exit, row, case) {
-        reports(findings, Kind.wrong_height.on(exit.path.trail), case.operand)
+        reports(findings, ProblemKind.wrong_height.on(exit.path.trail), case.operand)
       }
     }
   })
@@ -101,7 +101,7 @@ spec fn accounts_for(findings: [Finding], record: Record, row: Instruction) -> B
     })
     and (every dig in record.digs {
       every n: Whole {
-        if dig.operands.holds(n) { reports(findings, Kind.too_deep.on(dig.trail), n) }
+        if dig.operands.holds(n) { reports(findings, ProblemKind.too_deep.on(dig.trail), n) }
       }
     })
     and (every gap in record.gaps {
@@ -289,7 +289,7 @@ proof fn still_accounts_for(
   row: Instruction,
 ) {
   require accounts_for(some_findings, record, row)
-  require every kind: Kind {
+  require every kind: ProblemKind {
     every n: Whole {
       if reports(some_findings, kind, n) { reports(more, kind, n) }
     }
@@ -339,7 +339,7 @@ fn findings_in(record: Record, instruction: Instruction) -> List<Finding> {
 
   // Whatever is suspected is reported, and each dig, gap and wrong height is suspected.
   prove every at, finding in suspected {
-    every kind: Kind {
+    every kind: ProblemKind {
       every n: Whole {
         if finding.says(kind, n) { reports(findings, kind.on(finding.trail), n) }
       }
@@ -350,7 +350,7 @@ fn findings_in(record: Record, instruction: Instruction) -> List<Finding> {
 
   prove every at, dig in record.digs {
     every n: Whole {
-      if dig.operands.holds(n) { reports(findings, Kind.too_deep.on(dig.trail), n) }
+      if dig.operands.holds(n) { reports(findings, ProblemKind.too_deep.on(dig.trail), n) }
     }
   } by {
     prove suspected[at].says(:too_deep, n) and suspected[at].trail == dig.trail
@@ -367,7 +367,7 @@ fn findings_in(record: Record, instruction: Instruction) -> List<Finding> {
   prove every exit in record.exits {
     every case: Case {
       if ends_wrong(exit, instruction, case) {
-        reports(findings, Kind.wrong_height.on(exit.path.trail), case.operand)
+        reports(findings, ProblemKind.wrong_height.on(exit.path.trail), case.operand)
       }
     }
   } by {
@@ -389,7 +389,7 @@ fn findings_in(record: Record, instruction: Instruction) -> List<Finding> {
 
 // A path that may not exist isn't held against the handler, but nor is the handler passed.
 fn doubt(finding: Finding) -> Finding {
-  claim every kind: Kind {
+  claim every kind: ProblemKind {
     every n: Whole {
       if finding.says(kind, n) { result.says(kind.on(finding.trail), n) }
     }
@@ -463,7 +463,7 @@ fn tidy(take findings: List<Finding>) -> List<Finding> {
   claim result.is_empty() == (old findings).is_empty()
 
   // No operand gains or loses a kind of finding.
-  claim every kind: Kind {
+  claim every kind: ProblemKind {
     every n: Whole { reports(result, kind, n) == reports(old findings, kind, n) }
   }
 
@@ -471,7 +471,7 @@ fn tidy(take findings: List<Finding>) -> List<Finding> {
   findings.sort_by(finding => (finding.site.file, finding.site.line))
   var kept = List<Finding>()
   for done, finding in findings {
-    invariant every kind: Kind {
+    invariant every kind: ProblemKind {
       every n: Whole { reports(kept, kind, n) == reports(findings[..done], kind, n) }
     }
 
@@ -487,7 +487,7 @@ fn tidy(take findings: List<Finding>) -> List<Finding> {
 
 fn combine(a: Finding, b: Finding) -> Finding? {
   claim if result is some(both) {
-    every kind: Kind {
+    every kind: ProblemKind {
       every n: Whole { both.says(kind, n) == (a.says(kind, n) or b.says(kind, n)) }
     }
   }

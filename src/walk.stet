@@ -28,13 +28,14 @@ pub data Record {
   exits: List<Exit> = [],
   digs: List<Dig> = [],
   gaps: List<Gap> = [],
-  errors: Size = 0,  // This goes up when a path ends in a call or a jump that's declared an error.
+  // This goes up when a path ends in a call or a `goto` that's declared an error.
+  errors: Size = 0,
 }
 
 fn Record.ended_paths(self) -> Int { @exits.size + @gaps.size }
 
-pub data Exit { way: Way, site: Site, path: Path }
-pub type Way = returned(List<Value>) | panicked | broke(Target) | continued(Target)
+pub data Exit { ending: Ending, site: Site, path: Path }
+pub type Ending = returned(List<Value>) | panicked | broke(Target) | continued(Target)
 
 // A use of a value below those that the instruction takes.
 pub data Dig { site: Site, depth: Linear, operands: Span, trail: List<Choice> }
@@ -46,13 +47,13 @@ pub data Gap { site: Site, reason: Text, operands: Span }
 pub type Walker {
   engine: read Engine,
   record: Record = Record {},
-  summaries: Map<Entry, Frozen<Summary>> = Map(),
+  summaries: Map<Invocation, Frozen<Summary>> = Map(),
   active: Set<FunctionId> = Set(),  // The handler, and the helpers that are being summarized.
   clause: ClauseCode? = none,       // The handler, if it's a clause of the dispatch switch.
   instruction: Text = "",
   facts: Map<StatementId, List<Facts>> = Map(),  // Those of each dispatch switch's round.
   set_variables: Map<StatementId, Set<VariableId>> = Map(),  // A cache of `Program.set_in`.
-  frame: Int? = none,  // Which of this round's facts are about the call that's being followed.
+  activation: Int? = none,  // Which of this round's facts are about the call that's being followed.
   pins: Map<StatementId, Pin> = Map(),  // That of each round, if it has one.
   pin: Pin? = none,
   inherited: List<VariableId> = [],  // The variables that were set before the instruction began.
@@ -104,8 +105,8 @@ fn Walker.give_up_if_spent(edit self, site: Site, start: Path) {
   @give_up(site, start, "takes too long to follow")
 }
 
-fn Walker.leave(edit self, take way: Way, site: Site, take path: Path) {
-  @record.exits.push(Exit { way, site, path })
+fn Walker.leave(edit self, take ending: Ending, site: Site, take path: Path) {
+  @record.exits.push(Exit { ending, site, path })
 }
 
 fn merge_paths(take paths: List<Path>) -> List<Path> {
@@ -132,7 +133,7 @@ fn Walker.run(edit self, id: StatementId, take path: Path) -> List<Path> {
 
   engine = @engine
   statement = engine.program.statement(id)
-  if path.shortcut is not none and @frame is not none and not @leads_on([id]) {
+  if path.shortcut is not none and @activation is not none and not @leads_on([id]) {
     doubt_guess(edit path)
 
     // That doubt already covers the guess, so the jump needn't be in doubt too.
@@ -261,9 +262,9 @@ fn Walker.assign(
   take path: Path,
 ) -> List<Path> {
   engine = @engine
-  places = targets.map(target => @place_of(target))
+  owners = targets.map(target => @owner_of(target))
   var after = List<Path>()
-  for outcome in @evaluate_all(places + values, path, spreads_last: values.size == 1) {
+  for outcome in @evaluate_all(owners + values, path, spreads_last: values.size == 1) {
     var paths: List<Path> = [outcome.path]
     for at, target in targets {
       value = outcome.values.get(targets.size + at) else Value.unknown
@@ -282,7 +283,7 @@ fn Walker.assign(
 }
 
 // Returns what has to be evaluated to find a target. For a field, that's its owner.
-fn Walker.place_of(self, target: ExprId) -> ExprId {
+fn Walker.owner_of(self, target: ExprId) -> ExprId {
   if @engine.program.expr(target).form is :field(owner, _) { owner } else { target }
 }
 

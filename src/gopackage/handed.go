@@ -12,7 +12,7 @@ func (p *Package) findBoxedTypes() {
 	p.boxed = map[string][]types.Type{}
 	seen := map[[2]string]bool{}
 	for _, file := range p.Files {
-		p.eachFlow(file, nil, func(target, value slot) {
+		p.eachMove(file, nil, func(target, value cell) {
 			if !types.IsInterface(target.Type) {
 				return
 			}

@@ -6,7 +6,7 @@ import (
 	"go/types"
 )
 
-// A Holder is a slot that a slice or a pointer comes from or goes to. It may share memory with its
+// A Holder is a cell that a slice or a pointer comes from or goes to. It may share memory with its
 // Sources, which are positions in Package.Holders.
 type Holder struct {
 	Field   string // As in VM.stack, or empty if it isn't a field of a named struct.
@@ -16,9 +16,9 @@ type Holder struct {
 func (p *Package) findHolders() {
 	p.holders = map[any]int{}
 	for _, file := range p.Files {
-		p.eachFlow(file, nil, func(target, value slot) {
+		p.eachMove(file, nil, func(target, value cell) {
 			if types.IsInterface(target.Type) && !mayShare(target.Type) {
-				target = boxedSlot(value.Type)
+				target = boxedCell(value.Type)
 			}
 			if target.key != nil && value.key != nil && mayShare(target.Type) && mayShare(value.Type) {
 				p.link(target.key, value.key)
@@ -43,11 +43,11 @@ func (p *Package) linkStoresThroughPointers() {
 		if !ok {
 			return
 		}
-		values := p.slotsOf(store.Rhs...)
+		values := p.cellsOf(store.Rhs...)
 		for i, target := range store.Lhs[:min(len(store.Lhs), len(values))] {
 			_, isIndirect := ast.Unparen(target).(*ast.StarExpr)
-			stored, source := pointeeSlot(p.Type(target)), values[i].key
-			if isIndirect && mayShare(stored.Type) && stored.key != nil && source != nil && source != p.slotOf(target).key {
+			stored, source := pointeeCell(p.Type(target)), values[i].key
+			if isIndirect && mayShare(stored.Type) && stored.key != nil && source != nil && source != p.cellOf(target).key {
 				p.link(stored.key, source)
 			}
 		}
@@ -58,7 +58,7 @@ func (p *Package) linkStoresThroughPointers() {
 func (p *Package) linkPointees() {
 	p.Inspect(func(node ast.Node) {
 		if place := p.addressed(node); place != nil {
-			target, stored := p.slotOf(place), pointeeSlot(p.Type(place))
+			target, stored := p.cellOf(place), pointeeCell(p.Type(place))
 			if target.key != nil && p.findHolder(stored) != nil {
 				p.link(target.key, stored.key)
 			}
@@ -96,10 +96,10 @@ func (p *Package) holderId(key any) int {
 func (p *Package) HolderOf(e ast.Expr) *int {
 	switch e := e.(type) {
 	case *ast.Ident, *ast.SelectorExpr, *ast.IndexExpr, *ast.TypeAssertExpr:
-		return p.findHolder(p.slotOf(e))
+		return p.findHolder(p.cellOf(e))
 	case *ast.UnaryExpr:
 		if e.Op == token.ARROW {
-			return p.findHolder(p.slotOf(e))
+			return p.findHolder(p.cellOf(e))
 		}
 	}
 	return nil
@@ -107,20 +107,20 @@ func (p *Package) HolderOf(e ast.Expr) *int {
 
 // FieldHolder returns a field's holder, or nil.
 func (p *Package) FieldHolder(field *types.Var) *int {
-	return p.findHolder(variableSlot(field))
+	return p.findHolder(variableCell(field))
 }
 
 // ElementHolder returns the holder of all the elements that have this type, or nil.
 func (p *Package) ElementHolder(t types.Type) *int {
-	return p.findHolder(elementSlot(t))
+	return p.findHolder(elementCell(t))
 }
 
 // BoxedHolder returns the holder of all the values of this type that are in interfaces, or nil.
 func (p *Package) BoxedHolder(t types.Type) *int {
-	return p.findHolder(boxedSlot(t))
+	return p.findHolder(boxedCell(t))
 }
 
-func (p *Package) findHolder(of slot) *int {
+func (p *Package) findHolder(of cell) *int {
 	if id, ok := p.holders[of.key]; ok {
 		return &id
 	}

@@ -7,31 +7,31 @@ import (
 	"go/types"
 )
 
-// A slot is where a value is kept, along with the value's type. Its key is a variable or a field, or a
-// string for many slots that can't be told apart, or nil if the value is new or can't be traced.
-type slot struct {
+// A cell is where a value is kept, along with the value's type. Its key is a variable or a field, or a
+// string for many cells that can't be told apart, or nil if the value is new or can't be traced.
+type cell struct {
 	key any
 	types.Type
 }
 
-func variableSlot(v *types.Var) slot {
-	return slot{v.Origin(), v.Type()}
+func variableCell(v *types.Var) cell {
+	return cell{v.Origin(), v.Type()}
 }
 
-// The elements of all slices, arrays, maps and channels share one slot for each type. So do the values
+// The elements of all slices, arrays, maps and channels share one cell for each type. So do the values
 // in all interfaces, and all that's stored through pointers.
-func elementSlot(t types.Type) slot { return slotByType("element", t) }
-func boxedSlot(t types.Type) slot   { return slotByType("boxed", t) }
-func pointeeSlot(t types.Type) slot { return slotByType("pointee", t) }
+func elementCell(t types.Type) cell { return cellByType("element", t) }
+func boxedCell(t types.Type) cell   { return cellByType("boxed", t) }
+func pointeeCell(t types.Type) cell { return cellByType("pointee", t) }
 
-func slotByType(place string, t types.Type) slot {
+func cellByType(place string, t types.Type) cell {
 	if withOk, ok := t.(*types.Tuple); ok && withOk.Len() == 2 {
 		t = withOk.At(0).Type()
 	}
 	if t == types.Typ[types.Invalid] {
-		return slot{nil, t}
+		return cell{nil, t}
 	}
-	return slot{place + " " + typeKey(t.Underlying()), t}
+	return cell{place + " " + typeKey(t.Underlying()), t}
 }
 
 // Writes a type in the same way, whichever aliases it's spelled with.
@@ -53,41 +53,41 @@ func typeKey(t types.Type) string {
 	return types.Unalias(t).String()
 }
 
-func variableSlots(variables *types.Tuple) (slots []slot) {
+func variableCells(variables *types.Tuple) (cells []cell) {
 	for i := range variables.Len() {
-		slots = append(slots, variableSlot(variables.At(i)))
+		cells = append(cells, variableCell(variables.At(i)))
 	}
-	return slots
+	return cells
 }
 
-// Calls through function values and interfaces share one set of slots for each signature.
-func sharedSlots(signature *types.Signature) (parameters, results []slot) {
-	slots := append(variableSlots(signature.Params()), variableSlots(signature.Results())...)
+// Calls through function values and interfaces share one set of cells for each signature.
+func sharedCells(signature *types.Signature) (parameters, results []cell) {
+	cells := append(variableCells(signature.Params()), variableCells(signature.Results())...)
 	name := fmt.Sprint(signature.Params().Len())
-	for _, each := range slots {
+	for _, each := range cells {
 		name += " " + typeKey(each.Type)
 	}
-	for i := range slots {
-		slots[i].key = fmt.Sprint(i, " of ", name)
+	for i := range cells {
+		cells[i].key = fmt.Sprint(i, " of ", name)
 	}
-	return slots[:signature.Params().Len()], slots[signature.Params().Len():]
+	return cells[:signature.Params().Len()], cells[signature.Params().Len():]
 }
 
-func (p *Package) callSlots(call *ast.CallExpr) (parameters, results []slot) {
+func (p *Package) callCells(call *ast.CallExpr) (parameters, results []cell) {
 	signature, ok := p.Type(call.Fun).Underlying().(*types.Signature)
 	if !ok || p.Types[call.Fun].IsType() {
 		return nil, nil
 	}
 	if function := p.NamedFunction(call.Fun); function != nil && !isAbstract(function) {
-		parameters, results = variableSlots(function.Signature().Params()), variableSlots(function.Signature().Results())
+		parameters, results = variableCells(function.Signature().Params()), variableCells(function.Signature().Results())
 	} else {
-		parameters, results = sharedSlots(signature)
+		parameters, results = sharedCells(signature)
 	}
 	if signature.Variadic() && !call.Ellipsis.IsValid() {
 		parameters = parameters[:len(parameters)-1]
 		rest, ok := signature.Params().At(len(parameters)).Type().(*types.Slice)
 		for ok && len(parameters) < len(call.Args) {
-			parameters = append(parameters, elementSlot(rest.Elem()))
+			parameters = append(parameters, elementCell(rest.Elem()))
 		}
 	}
 	return parameters, results
@@ -98,33 +98,33 @@ func isAbstract(method *types.Func) bool {
 	return receiver != nil && types.IsInterface(receiver.Type())
 }
 
-// Returns the slot that an expression names, or that its value is a slice of or a pointer into.
-func (p *Package) slotOf(e ast.Expr) slot {
-	within := func(whole ast.Expr) slot { return slot{p.slotOf(whole).key, p.Type(e)} }
+// Returns the cell that an expression names, or that its value is a slice of or a pointer into.
+func (p *Package) cellOf(e ast.Expr) cell {
+	within := func(whole ast.Expr) cell { return cell{p.cellOf(whole).key, p.Type(e)} }
 	switch e := ast.Unparen(e).(type) {
 	case *ast.Ident:
 		if v := p.variable(e); v != nil && e.Name != "_" {
-			return variableSlot(v)
+			return variableCell(v)
 		}
 	case *ast.SelectorExpr:
 		if p.Selections[e] == nil && !p.IsImported(e) {
-			return slot{"?." + e.Sel.Name, p.Type(e)}
+			return cell{"?." + e.Sel.Name, p.Type(e)}
 		}
 		return within(e.Sel)
 	case *ast.SliceExpr:
 		return within(e.X)
 	case *ast.IndexExpr:
-		return elementSlot(p.Type(e))
+		return elementCell(p.Type(e))
 	case *ast.StarExpr:
 		switch p.Type(e).Underlying().(type) {
 		case *types.Slice, *types.Array, *types.Pointer:
 			return within(e.X)
 		}
 	case *ast.TypeAssertExpr:
-		return boxedSlot(p.Type(e.Type))
+		return boxedCell(p.Type(e.Type))
 	case *ast.UnaryExpr:
 		if e.Op == token.ARROW {
-			return elementSlot(p.Type(e))
+			return elementCell(p.Type(e))
 		}
 		if element, ok := ast.Unparen(e.X).(*ast.IndexExpr); ok {
 			return within(element.X)
@@ -135,41 +135,41 @@ func (p *Package) slotOf(e ast.Expr) slot {
 			return within(e.Args[0])
 		}
 		if len(e.Args) == 1 && p.Builtin(e) == "new" {
-			return slot{pointeeSlot(p.Type(e.Args[0])).key, p.Type(e)}
+			return cell{pointeeCell(p.Type(e.Args[0])).key, p.Type(e)}
 		}
-		if _, results := p.callSlots(e); len(results) == 1 {
+		if _, results := p.callCells(e); len(results) == 1 {
 			return results[0]
 		}
 	}
-	return slot{nil, p.Type(e)}
+	return cell{nil, p.Type(e)}
 }
 
 // A call that stands alone may have several results.
-func (p *Package) slotsOf(list ...ast.Expr) (slots []slot) {
+func (p *Package) cellsOf(list ...ast.Expr) (cells []cell) {
 	for _, e := range list {
 		if call, ok := ast.Unparen(e).(*ast.CallExpr); ok && len(list) == 1 {
-			if _, results := p.callSlots(call); len(results) > 1 {
+			if _, results := p.callCells(call); len(results) > 1 {
 				return results
 			}
 		}
-		slots = append(slots, p.slotOf(e))
+		cells = append(cells, p.cellOf(e))
 	}
-	return slots
+	return cells
 }
 
-// Visits each move of a value into a slot. `results` are those of the function that the code is in.
-func (p *Package) eachFlow(code ast.Node, results []slot, visit func(target, value slot)) {
-	flow := func(targets, values []slot) {
+// Visits each move of a value into a cell. `results` are those of the function that the code is in.
+func (p *Package) eachMove(code ast.Node, results []cell, visit func(target, value cell)) {
+	move := func(targets, values []cell) {
 		for i := range min(len(targets), len(values)) {
 			visit(targets[i], values[i])
 		}
 	}
 	function := func(t types.Type, body *ast.BlockStmt) {
 		if signature, ok := t.(*types.Signature); ok && body != nil {
-			sharedParameters, sharedResults := sharedSlots(signature)
-			flow(variableSlots(signature.Params()), sharedParameters)
-			flow(sharedResults, variableSlots(signature.Results()))
-			p.eachFlow(body, variableSlots(signature.Results()), visit)
+			sharedParameters, sharedResults := sharedCells(signature)
+			move(variableCells(signature.Params()), sharedParameters)
+			move(sharedResults, variableCells(signature.Results()))
+			p.eachMove(body, variableCells(signature.Results()), visit)
 		}
 	}
 	ast.Inspect(code, func(node ast.Node) bool {
@@ -181,69 +181,69 @@ func (p *Package) eachFlow(code ast.Node, results []slot, visit func(target, val
 			function(p.Type(node), node.Body)
 			return false
 		case *ast.AssignStmt:
-			flow(p.slotsOf(node.Lhs...), p.slotsOf(node.Rhs...))
+			move(p.cellsOf(node.Lhs...), p.cellsOf(node.Rhs...))
 		case *ast.ValueSpec:
-			var targets []slot
+			var targets []cell
 			for _, name := range node.Names {
-				targets = append(targets, p.slotOf(name))
+				targets = append(targets, p.cellOf(name))
 			}
-			flow(targets, p.slotsOf(node.Values...))
+			move(targets, p.cellsOf(node.Values...))
 		case *ast.ReturnStmt:
-			flow(results, p.slotsOf(node.Results...))
+			move(results, p.cellsOf(node.Results...))
 		case *ast.SendStmt:
-			visit(p.elementOf(node.Chan, node.Value), p.slotOf(node.Value))
+			visit(p.elementOf(node.Chan, node.Value), p.cellOf(node.Value))
 		case *ast.RangeStmt:
-			for _, target := range p.slotsOf(node.Key, node.Value) {
-				visit(target, elementSlot(target.Type))
+			for _, target := range p.cellsOf(node.Key, node.Value) {
+				visit(target, elementCell(target.Type))
 			}
 		case *ast.CaseClause:
 			if unboxed, ok := p.Implicits[node].(*types.Var); ok {
-				visit(variableSlot(unboxed), boxedSlot(unboxed.Type()))
+				visit(variableCell(unboxed), boxedCell(unboxed.Type()))
 			}
 		case *ast.CompositeLit:
 			for i := range node.Elts {
-				visit(p.literalFlow(node, i))
+				visit(p.literalMove(node, i))
 			}
 		case *ast.SelectorExpr:
 			if selection := p.Selections[node]; selection != nil && selection.Kind() == types.MethodVal {
 				if receiver := p.NamedFunction(node).Signature().Recv(); len(selection.Index()) == 1 {
-					visit(variableSlot(receiver), slot{p.slotOf(node.X).key, receiver.Type()})
+					visit(variableCell(receiver), cell{p.cellOf(node.X).key, receiver.Type()})
 				}
 			}
 		case *ast.CallExpr:
-			parameters, _ := p.callSlots(node)
+			parameters, _ := p.callCells(node)
 			if p.Types[node.Fun].IsType() {
-				flow([]slot{{nil, p.Type(node)}}, p.slotsOf(node.Args...))
+				move([]cell{{nil, p.Type(node)}}, p.cellsOf(node.Args...))
 			} else if p.Builtin(node) == "" {
-				flow(parameters, p.slotsOf(node.Args...))
+				move(parameters, p.cellsOf(node.Args...))
 			} else if p.Builtin(node) == "append" && len(parameters) > 0 && !node.Ellipsis.IsValid() {
-				flow(parameters[1:], p.slotsOf(node.Args[1:]...))
+				move(parameters[1:], p.cellsOf(node.Args[1:]...))
 			}
 		}
 		return true
 	})
 }
 
-func (p *Package) literalFlow(literal *ast.CompositeLit, i int) (target, value slot) {
+func (p *Package) literalMove(literal *ast.CompositeLit, i int) (target, value cell) {
 	record, isStruct := pointee(p.Type(literal)).Underlying().(*types.Struct)
 	pair, hasKey := literal.Elts[i].(*ast.KeyValueExpr)
 	switch {
 	case isStruct && hasKey:
-		return p.slotOf(pair.Key), p.slotOf(pair.Value)
+		return p.cellOf(pair.Key), p.cellOf(pair.Value)
 	case isStruct && i < record.NumFields():
-		return variableSlot(record.Field(i)), p.slotOf(literal.Elts[i])
+		return variableCell(record.Field(i)), p.cellOf(literal.Elts[i])
 	case hasKey:
-		return p.elementOf(literal, pair.Value), p.slotOf(pair.Value)
+		return p.elementOf(literal, pair.Value), p.cellOf(pair.Value)
 	}
-	return p.elementOf(literal, literal.Elts[i]), p.slotOf(literal.Elts[i])
+	return p.elementOf(literal, literal.Elts[i]), p.cellOf(literal.Elts[i])
 }
 
 // Returns where a list, a map or a channel keeps a value. If its type is imported, the value's will do.
-func (p *Package) elementOf(container, value ast.Expr) slot {
+func (p *Package) elementOf(container, value ast.Expr) cell {
 	if known, ok := pointee(p.Type(container)).Underlying().(interface{ Elem() types.Type }); ok {
-		if element := elementSlot(known.Elem()); element.key != nil {
+		if element := elementCell(known.Elem()); element.key != nil {
 			return element
 		}
 	}
-	return elementSlot(p.Type(value))
+	return elementCell(p.Type(value))
 }
