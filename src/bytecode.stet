@@ -75,7 +75,7 @@ fn fetches(engine: Engine, sources: Origins) -> List<ExprId> {
   })
 
   fetchers = engine.functions_where((id, _) => engine.is_fetch(id))
-  tags + keys + fetchers.flat_map(id => sources.results_of(program, FunctionId(id)))
+  tags + keys + fetchers.flat_map(id => sources.results_of(program, id))
 }
 
 fn is_byte(program: Program, id: ExprId) -> Bool {

@@ -69,7 +69,7 @@ fn Walker.enter_helper(
     return @skip(id, reason, site, @past_unread(id, arguments, site, path))
   }
 
-  body = engine.body(id)
+  body = engine.program.body_of(id)
   var start = Path { ..path, variables: [], trail: [], late_panic: none }
   for at, argument in arguments.first_items(body.parameters.size) {
     start.store(engine.program, body.parameters[at], argument)

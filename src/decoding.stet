@@ -56,7 +56,7 @@ pub fn of_instruction(engine: Engine, round: Round, candidates: [VariableId]) ->
 
 fn find(engine: Engine, round: Round, candidates: [VariableId], wanted: [VariableId]) -> Decoding? {
   program = engine.program
-  pointers = find_pointers(program, engine.body(round.function).block)
+  pointers = find_pointers(program, program.body_of(round.function).block)
   goal = Demand { wanted: Set.of(wanted.map(id => (id, none))) }
   var finder = DecodingFinder { engine, round, candidates, pointers, goal }
   outline = round.outline(program)

@@ -53,7 +53,7 @@ fn Walker.follow_function(
   take start: Path,
 ) {
   engine = @engine
-  body = engine.body(function)
+  body = engine.program.body_of(function)
   @clause = clause
   @activation = clause.map(_ => 0)
   if clause?.round is some(round) and not @facts.has(round.dispatcher.switch) {

@@ -1,5 +1,5 @@
 // Matches the names in the table with the Go source, and works out which functions matter.
-import ./graph
+import ./call_graph { CallGraph }
 import ./handlers { Handler }
 import ./imported
 import ./jump_signs { JumpSigns }
@@ -14,6 +14,7 @@ import ./syntax { Body, Function, FunctionId, Program, Site, StatementId }
 pub type Engine {
   pub readonly program: Program,
   pub readonly promises: Table,
+  pub readonly calls: CallGraph,
   pub readonly handlers: List<Handler> = [],
   pub readonly jumps: JumpSigns = jump_signs.nothing(),
   pub readonly locals: Locals? = none,
@@ -23,12 +24,12 @@ pub type Engine {
   assumed: Map<FunctionId, Assumed>,
   opcode_fields: Set<Text> = Set(),
   views: Set<Int> = Set(),
-  stack_mentioners: Set<Int> = Set(),
-  stack_changers: Set<Int> = Set(),
-  stack_users: Set<Int> = Set(),
-  panickers: Set<Int> = Set(),
-  unguarded_panickers: Set<Int> = Set(),
-  recoverers: Set<Int> = Set(),
+  stack_mentioners: Set<FunctionId> = Set(),
+  stack_changers: Set<FunctionId> = Set(),
+  stack_users: Set<FunctionId> = Set(),
+  panickers: Set<FunctionId> = Set(),
+  unguarded_panickers: Set<FunctionId> = Set(),
+  recoverers: Set<FunctionId> = Set(),
 }
 
 spec fn names_stack(function: Function, layout: Table) -> Bool {
@@ -77,12 +78,13 @@ pub fn Engine.new(take program: Program, take promises: Table) -> Engine {
     some(:parameter | :variable(_)) | none => {}
   }
 
+  calls = CallGraph.new(program)
   imported.find_integers(edit program, promises)
-  lasting_errors.find_lasting_errors(edit program, promises.errors)
+  lasting_errors.find_lasting_errors(edit program, calls, promises.errors)
   listed = Set.of(promises.instructions.map(instruction => instruction.name))
   assumed = Map.of_pairs(promises.assumptions.flat_map(each => find_assumed(program, each)))
   replaced = registry.find_replaced(program, promises)
-  var engine = Engine { program, promises, replaced, listed, assumed }
+  var engine = Engine { program, promises, calls, replaced, listed, assumed }
   engine.views = engine.find_views()
   engine.stack_mentioners = engine.find_affecters(:mention)
   engine.stack_changers = engine.find_affecters(:change)
@@ -111,17 +113,17 @@ fn Engine.find_opcode_fields(self) -> Set<Text> {
 pub fn Engine.is_listed(self, instruction: Str) -> Bool { @listed.has(instruction) }
 
 // Returns the functions that a panic may get out of, and those where nothing may even recover it.
-fn Engine.find_panickers(self) -> (Set<Int>, Set<Int>) {
+fn Engine.find_panickers(self) -> (Set<FunctionId>, Set<FunctionId>) {
   panics = @functions_where((id, _) => @is_panic(id) and not @is_error_call(id))
   sources = @leading_to(panics)
   safe = @functions_where(
     (_, function) => function.body is some(body)
-      and recovery.stops_panics(@program, body, callee => sources.has(Int(callee)))
+      and recovery.stops_panics(@program, body, callee => sources.has(callee))
   )
 
   guarded =
     @functions_where((_, function) => function.body is some(body) and @defers_recovery(body))
-  (@leading_to(panics, Set.of(safe)), @leading_to(panics, Set.of(guarded)))
+  (@leading_to(panics, safe), @leading_to(panics, guarded))
 }
 
 // `parameter` is the position of the argument that the effect's formulas are about.
@@ -157,7 +159,7 @@ fn find_assumed(program: Program, assumption: Assumption) -> List<(FunctionId, A
 }
 
 // Says whether a function may use the stack or the operand, itself or through any other.
-pub fn Engine.uses_stack(self, function: FunctionId) -> Bool { @stack_users.has(Int(function)) }
+pub fn Engine.uses_stack(self, function: FunctionId) -> Bool { @stack_users.has(function) }
 
 fn Engine.uses_stack_itself(self, id: FunctionId, function: Function) -> Bool {
   claim if not @is_declared(id) and names_stack(function, @promises) { result }
@@ -186,20 +188,18 @@ pub fn Engine.may_affect_stack(self, statements: [StatementId], access: StackAcc
   places.any(id => @program.expr(id).form is :field(_, name) and @is_stack_field(name))
     or exprs.any(id => @program.expr(id).form is :overwrite(name) and @is_stack_field(name))
     or exprs.any(id => @program.expr(id).holder is some(holder) and @is_view(holder))
-    or @program.calls_of(statements).any(callee => affecters.has(Int(callee)))
+    or @program.calls_of(statements).any(callee => affecters.has(callee))
 }
 
-pub fn Engine.may_change_stack(self, function: FunctionId) -> Bool {
-  @stack_changers.has(Int(function))
-}
+pub fn Engine.may_change_stack(self, function: FunctionId) -> Bool { @stack_changers.has(function) }
 
 // Says whether a function may do more with the stack than measure it.
 pub fn Engine.may_use_values(self, function: FunctionId) -> Bool {
   if @may_change_stack(function) { return true }
 
   program = @program
-  program.reachable([function]).any(callee => {
-    if not @stack_mentioners.has(Int(callee)) { return false }
+  @calls.reachable([function]).any(callee => {
+    if not @stack_mentioners.has(callee) { return false }
     exprs = program.exprs_in(program.function(callee).body?.block else return false)
     measured = exprs
       .filter(id => program.expr(id).form is :length(_) | :capacity(_))
@@ -212,7 +212,7 @@ pub fn Engine.may_use_values(self, function: FunctionId) -> Bool {
   })
 }
 
-fn Engine.find_affecters(self, access: StackAccess) -> Set<Int> {
+fn Engine.find_affecters(self, access: StackAccess) -> Set<FunctionId> {
   @leading_to(@functions_where((id, function) => {
     if @assumed.get(id) is some(assumed) { return assumed.uses_stack() }
     fields = if access is :mention { function.fields } else { function.changed_fields }
@@ -243,14 +243,14 @@ pub fn Engine.is_declared(self, function: FunctionId) -> Bool {
 pub fn Engine.is_panic(self, id: FunctionId) -> Bool { @program.function(id).is_builtin("panic") }
 
 // Says whether a call of `panic` that the table doesn't excuse may get out of a function.
-pub fn Engine.may_panic(self, function: FunctionId) -> Bool { @panickers.has(Int(function)) }
+pub fn Engine.may_panic(self, function: FunctionId) -> Bool { @panickers.has(function) }
 
 // Says whether it may do so with no function on the way that may recover.
 pub fn Engine.may_panic_unguarded(self, function: FunctionId) -> Bool {
-  @unguarded_panickers.has(Int(function))
+  @unguarded_panickers.has(function)
 }
 
-pub fn Engine.may_recover(self, function: FunctionId) -> Bool { @recoverers.has(Int(function)) }
+pub fn Engine.may_recover(self, function: FunctionId) -> Bool { @recoverers.has(function) }
 
 pub fn Engine.defers_recovery(self, body: Body) -> Bool {
   body.deferred.any(deferred => @may_recover(deferred))
@@ -258,43 +258,37 @@ pub fn Engine.defers_recovery(self, body: Body) -> Bool {
 
 // Returns the wanted functions, and all that may lead to one through code that the audit reads,
 // other than that of `barriers`.
-pub fn Engine.leading_to(self, wanted: [Int], barriers: Set<Int> = Set()) -> Set<Int> {
+pub fn Engine.leading_to(
+  self,
+  wanted: [FunctionId],
+  barriers: [FunctionId] = [],
+) -> Set<FunctionId> {
   claim every id in wanted { result.has(id) }
   claim every caller, function in @program.functions {
     every callee in function.callees {
-      if result.has(Int(callee))
+      if result.has(callee)
           and not @is_declared(FunctionId(caller))
-          and not barriers.has(caller) {
-        result.has(caller)
+          and not barriers.has(FunctionId(caller)) {
+        result.has(FunctionId(caller))
       }
     }
   }
 
-  var callers = List.filled(@program.functions.size, List<Int>())
-  for id, function in @program.functions {
-    invariant every caller in 0..id {
-      every callee in @program.functions[caller].callees {
-        @is_declared(FunctionId(caller))
-          or barriers.has(caller)
-          or graph.has_edge(callers, Int(callee), caller)
-      }
-    }
-
-    if @is_declared(FunctionId(id)) or barriers.has(id) { continue }
-    graph.add_edges(edit callers, function.callees.map(callee => Int(callee)), id)
-  }
-
-  graph.reachable(callers, wanted)
+  declared = @program.function_ids().filter(id => @is_declared(id))
+  call_graph.leading_to(@program, wanted, Set.of(declared + barriers))
 }
 
-pub fn Engine.functions_where(self, is_wanted: fn(FunctionId, Function) -> Bool) -> List<Int> {
+pub fn Engine.functions_where(
+  self,
+  is_wanted: fn(FunctionId, Function) -> Bool,
+) -> List<FunctionId> {
   claim every id, function in @program.functions {
-    if is_wanted(FunctionId(id), function) { result.has(id) }
+    if is_wanted(FunctionId(id), function) { result.has(FunctionId(id)) }
   }
 
-  var found = List<Int>()
+  var found = List<FunctionId>()
   for id, function in @program.functions {
-    if is_wanted(FunctionId(id), function) { found.push(id) }
+    if is_wanted(FunctionId(id), function) { found.push(FunctionId(id)) }
   }
 
   found
@@ -357,10 +351,6 @@ pub fn Engine.is_fetch(self, function: FunctionId) -> Bool {
 // A field of a value whose type isn't known may be any field of that name.
 pub fn may_name(field: Str, wanted: Str) -> Bool {
   field == wanted or (field.starts_with("?.") and field.cut('.').1 == wanted.cut('.').1)
-}
-
-pub fn Engine.body(self, handler: FunctionId) -> read Body {
-  @program.function(handler).body else panic("a handler's code is in the package")
 }
 
 pub fn not_found(name: GoName, kind: Str) -> TableError {

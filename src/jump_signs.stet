@@ -1,4 +1,5 @@
 // Matches the table's `jump` lines with the Go source.
+import ./call_graph
 import ./engine { Engine, may_name, not_found, require_field }
 import ./jump_state { Match }
 import ./graph
@@ -9,14 +10,14 @@ import ./syntax {
 }
 
 pub type JumpSigns {
-  calls: Set<Int> = Set(),
+  calls: Set<FunctionId> = Set(),
   fields: List<Text> = [],
   variables: Set<PlaceId> = Set(),
   pointers: Set<PlaceId> = Set(),  // Those of the variables that only point to a counter.
   views: Set<Int> = Set(),         // The holders that may have a pointer to one.
-  jumpers: Set<Int> = Set(),
-  anchors: Set<PlaceId> = Set(),  // The counters, and all that helps to say whose counter it is.
-  movers: Set<Int> = Set(),       // The functions that may store to one of those.
+  jumpers: Set<FunctionId> = Set(),
+  anchors: Set<PlaceId> = Set(),    // The counters, and all that helps to say whose counter it is.
+  movers: Set<FunctionId> = Set(),  // The functions that may store to one of those.
   // The spellings of a counter's owner, and of what it's set to.
   copies: Set<(Text, Text)> = Set(),
 }
@@ -64,12 +65,13 @@ pub fn find(engine: Engine) -> JumpSigns {
   pointees = all.filter(id => not found.views.is_empty() and is_pointee(program, id))
   parts = program.parts_of(counters + pointees)
   found.anchors = Set.of(parts.filter_map(id => program.place_of(id)))
-  for id in program.reachable(program.calls_in(parts)) {
+  for id in engine.calls.reachable(program.calls_in(parts)) {
     found.anchors.extend(program.function(id).places)
   }
 
-  found.movers = program.callers_of(
-    engine.functions_where((_, function) => function.stores.any(id => found.moves(program, id)))
+  found.movers = call_graph.leading_to(
+    program,
+    engine.functions_where((_, function) => function.stores.any(id => found.moves(program, id))),
   )
 
   counter_places = Set.of(counters.filter_map(id => program.place_of(id)))
@@ -137,7 +139,7 @@ pub fn JumpSigns.holds_frame(self, program: Program, place: PlaceId) -> Bool {
 fn entrance(engine: Engine, handler: Handler) -> Site? {
   program = engine.program
   match handler.code {
-    :function(id) => program.statement(engine.body(id).block).site
+    :function(id) => program.statement(program.body_of(id).block).site
     :clause(clause) => program.expr(try rounds.switch_of(program, clause.round.dispatcher).tag).site
     :computed | :stray => none
   }
@@ -228,12 +230,12 @@ pub fn JumpSigns.moves(self, program: Program, place: PlaceId) -> Bool {
   @anchors.has(place) or program.place(place).overlaps.any(other => @anchors.has(other))
 }
 
-pub fn JumpSigns.may_move(self, function: FunctionId) -> Bool { @movers.has(Int(function)) }
+pub fn JumpSigns.may_move(self, function: FunctionId) -> Bool { @movers.has(function) }
 
-pub fn JumpSigns.is_jump(self, function: FunctionId) -> Bool { @calls.has(Int(function)) }
+pub fn JumpSigns.is_jump(self, function: FunctionId) -> Bool { @calls.has(function) }
 
 // Says whether a function may jump, itself or through any other.
-pub fn JumpSigns.may_jump(self, function: FunctionId) -> Bool { @jumpers.has(Int(function)) }
+pub fn JumpSigns.may_jump(self, function: FunctionId) -> Bool { @jumpers.has(function) }
 
 // Writes an expression so that two which name the same thing in the same way come out the same.
 // All the `machines` hold the handler's own machine.

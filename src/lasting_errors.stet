@@ -1,15 +1,13 @@
 // Finds the results that closures and pointers may set, but can't clear once they hold an error.
-import ./graph
+import ./call_graph { CallGraph }
 import ./promises { ErrorExit }
-import ./syntax {
-  Body, Clause, ExprId, FunctionId, PlaceId, Program, StatementId, Target, VariableId,
-}
+import ./syntax { Clause, ExprId, FunctionId, PlaceId, Program, StatementId, Target, VariableId }
 
 // Gives each of them the kind `lasting_error`.
-pub fn find_lasting_errors(edit program: Program, declared: [ErrorExit]) {
+pub fn find_lasting_errors(edit program: Program, calls: CallGraph, declared: [ErrorExit]) {
   var candidates = List<(FunctionId, VariableId)>()
-  for at, function in program.functions {
-    id = function.body?.results.last() else continue
+  for function in program.function_ids() {
+    id = program.function(function).body?.results.last() else continue
     last = program.variable(id)
     exit: ErrorExit = if last.type_kind is :flag {
       :returning_false
@@ -17,22 +15,21 @@ pub fn find_lasting_errors(edit program: Program, declared: [ErrorExit]) {
       :returning(last.type_name)
     }
 
-    if last.kind is :untracked and declared.has(exit) { candidates.push((FunctionId(at), id)) }
+    if last.kind is :untracked and declared.has(exit) { candidates.push((function, id)) }
   }
 
   if candidates.is_empty() { return }
 
-  callees = program.functions.map(function => function.callees.map(callee => Int(callee)))
-  var closures = List.filled(program.places.size, List<Int>())
-  for at, function in program.functions {
-    graph.add_edges(edit closures, Set.of(function.places).map(place => Int(place)), at)
+  var closures = List.filled(program.places.size, List<FunctionId>())
+  for function in program.function_ids() {
+    for place in Set.of(program.function(function).places) { closures[Int(place)].push(function) }
   }
 
   for (function, id) in candidates {
     uses = find_uses(program, closures, function, id) else continue
-    meanwhile = graph.reachable(callees, running_beside(program, function))
+    meanwhile = calls.reachable(running_beside(program, function))
     var checker = Checker { program, is_interface: program.variable(id).type_kind is :interface }
-    if uses.all(use => not meanwhile.has(Int(use.function)) and checker.keeps_error(use)) {
+    if uses.all(use => not meanwhile.has(use.function) and checker.keeps_error(use)) {
       program.variables[Int(id)].kind = :lasting_error
     }
   }
@@ -51,14 +48,10 @@ fn Use.leads_to_result(self, program: Program, id: ExprId) -> Bool {
   @is_pointer and program.place_of(id) == @place
 }
 
-fn body_of(program: Program, function: FunctionId) -> read Body {
-  program.function(function).body else panic("a variable is used in a body")
-}
-
 // Lists all but the owner's own use. Returns none if a pointer to the result may go anywhere else.
 fn find_uses(
   program: Program,
-  closures: [List<Int>],
+  closures: [List<FunctionId>],
   owner: FunctionId,
   variable: VariableId,
 ) -> List<Use>? {
@@ -67,9 +60,9 @@ fn find_uses(
   while pending.pop() is some(use) {
     if found.has(use) { continue }
     found.add(use)
-    pending.extend(closures[Int(use.place)].map(at => Use { ..use, function: FunctionId(at) }))
+    pending.extend(closures[Int(use.place)].map(function => Use { ..use, function }))
 
-    exprs = program.exprs_in(body_of(program, use.function).block)
+    exprs = program.exprs_in(program.body_of(use.function).block)
     var pointers = Set.of(exprs.filter(id => use.leads_to_result(program, id)))
     for id in exprs {
       parts = program.expr(id).form.parts()
@@ -109,12 +102,12 @@ fn receiver_of(program: Program, call: ExprId, position: Size) -> Use? {
 }
 
 // An iterator or a goroutine may read the result before its owner sets it, and put that back later.
-fn running_beside(program: Program, owner: FunctionId) -> List<Int> {
-  program.statements_in(body_of(program, owner).block)
+fn running_beside(program: Program, owner: FunctionId) -> List<FunctionId> {
+  program.statements_in(program.body_of(owner).block)
     .filter_map(id => match program.statement(id).action {
       :repeat(cycle) =>
-        program.calls_in([try cycle.iterator]).first().map(function => Int(function))
-      :postpone(function, false) => some(Int(function))
+        program.calls_in([try cycle.iterator]).first().map(function => copy function)
+      :postpone(function, false) => some(function)
       else => none
     })
 }
@@ -146,7 +139,7 @@ fn Checker.follow(
   take errors: Set<KnownError>,
 ) -> Bool {
   program = @program
-  block = body_of(program, function).block
+  block = program.body_of(function).block
   if program.statements_in(block).any(id => program.statement(id).action is :go_to(_, _)) {
     return false
   }

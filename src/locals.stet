@@ -10,8 +10,8 @@ pub type Locals {
   pub readonly code: Bytecode,
   // The variables from before an instruction that only ever hold a base, or else a slot.
   pub readonly inherited: Map<VariableId, Offset> = Map(),
-  pointees: Set<PlaceId> = Set(),  // What a pointer to a base may lead to.
-  setters: Set<Int> = Set(),       // The functions that may set a base, at any remove.
+  pointees: Set<PlaceId> = Set(),    // What a pointer to a base may lead to.
+  setters: Set<FunctionId> = Set(),  // The functions that may set a base, at any remove.
 }
 
 // Returns none if the table has no such line.
@@ -40,7 +40,7 @@ fn Locals.find_inherited(self, engine: Engine, sources: Origins) -> Map<Variable
   var candidates = Set<VariableId>(), found = Map<VariableId, Offset>()
   for handler in engine.handlers {
     :clause(clause) = handler.code else continue
-    candidates.extend(engine.body(clause.round.function).parameters)
+    candidates.extend(program.body_of(clause.round.function).parameters)
     candidates.extend(clause.round.dispatcher.carried)
   }
 
@@ -78,4 +78,4 @@ fn Locals.is_setter(self, program: Program, function: Function) -> Bool {
       and program.exprs_in(body.block).any(id => @sets_base(program, id)))
 }
 
-pub fn Locals.may_set_base(self, function: FunctionId) -> Bool { @setters.has(Int(function)) }
+pub fn Locals.may_set_base(self, function: FunctionId) -> Bool { @setters.has(function) }

@@ -26,7 +26,7 @@ pub data Facts {
 
 // The first are the round's own.
 pub fn find_facts(engine: Engine, round: Round) -> List<Facts> {
-  traced = trace.trace(engine.program, round)
+  traced = trace.trace(engine.program, engine.calls, round)
   nothing = Facts { routes: Frozen.of(Routes {}) }
   var all = List.filled(traced.activations.size, nothing)
   tag = traced.tag else return all
@@ -92,7 +92,7 @@ fn routes_in(engine: Engine, round: Round, function: FunctionId) -> Frozen<Route
     if function == round.function {
       routes.find(engine, round.outline(engine.program), round.dispatcher.switch)
     } else {
-      routes.find(engine, engine.body(function).block, none)
+      routes.find(engine, engine.program.body_of(function).block, none)
     }
   )
 }

@@ -31,8 +31,8 @@ pub fn find(program: Program) -> Origins {
 
   // Only another package can be calling a function that has no call here.
   called = Set.of(program.functions.flat_map(function => copy function.callees))
-  for id in 0..program.functions.size {
-    if not called.has(FunctionId(id)) { found.leave_open(program, FunctionId(id)) }
+  for id in program.function_ids() {
+    if not called.has(id) { found.leave_open(program, id) }
   }
 
   for expr in program.exprs {

@@ -1,5 +1,5 @@
 // Finds the instructions whose entries in a registry may be replaced by another store.
-import ./graph
+import ./call_graph { CallGraph }
 import ./promises { Table }
 import ./syntax { ExprId, FunctionId, Program, Registry, Site, StatementId }
 
@@ -56,45 +56,42 @@ data Spot { function: FunctionId, statement: StatementId }
 type Setup {
   program: read Program,
   registry: read Registry,
-  stores: Map<Site, Spot> = Map(),
-  callees: List<List<Int>> = [],  // To store a handler isn't to call it, so it's not among these.
+  direct_calls: CallGraph,  // To store a handler isn't to call it, so that's not among these.
+  stores: Map<Site, Spot>,
   // A call has no spot if it's in a global's first value.
-  calls: Map<FunctionId, List<Spot?>> = Map(),
-  values: Set<FunctionId> = Set(),  // The functions that may also run at some other time.
+  calls: Map<FunctionId, List<Spot?>>,
+  values: Set<FunctionId>,  // The functions that may also run at some other time.
   made_later: Map<FunctionId, Set<Text>> = Map(),
 }
 
 fn Setup.new(program: Program, registry: Registry) -> Setup {
-  var setup = Setup { program, registry }, spots = Map<ExprId, Spot>()
-  for at, function in program.functions {
-    body = function.body else {
-      setup.callees.push(function.callees.map(id => Int(id)))
-      continue
-    }
-
-    setup.callees.push([])
-    for statement in program.statements_in(body.block) {
-      for id in program.exprs_of([statement]) {
-        spots[id] = Spot { function: FunctionId(at), statement }
-      }
-    }
-  }
-
+  spots = find_spots(program)
   sites = Set.of(registry.resets + registry.entries.map(entry => entry.store))
+  var stores = Map<Site, Spot>(), calls = Map<FunctionId, List<Spot?>>(), values = Set<FunctionId>()
+  var callees: List<List<FunctionId>> =
+    program.functions.map(function => if function.body is none { function.callees } else { [] })
   for id, expr in program.exprs {
     spot = spots.get(ExprId(id)).map(found => copy found)
-    if spot is some(found) and sites.has(expr.site) { setup.stores[expr.site] = found }
-    if expr.form is :function(value) { setup.values.add(value) }
+    if spot is some(found) and sites.has(expr.site) { stores[expr.site] = found }
+    if expr.form is :function(value) { values.add(value) }
     :call(callee, _) = expr.form else continue
-    setup.calls.get_or_insert(callee, []).push(spot)
-    if spot is some(caller) { setup.callees[Int(caller.function)].push(Int(callee)) }
+    calls.get_or_insert(callee, []).push(spot)
+    if spot is some(caller) { callees[Int(caller.function)].push(callee) }
   }
 
-  setup
+  Setup { program, registry, direct_calls: CallGraph.of(callees), stores, calls, values }
 }
 
-fn Setup.block_of(self, function: FunctionId) -> StatementId {
-  @program.function(function).body?.block else panic("a statement is in a body")
+fn find_spots(program: Program) -> Map<ExprId, Spot> {
+  var spots = Map<ExprId, Spot>()
+  for function in program.function_ids() {
+    body = program.function(function).body else continue
+    for statement in program.statements_in(body.block) {
+      for id in program.exprs_of([statement]) { spots[id] = Spot { function, statement } }
+    }
+  }
+
+  spots
 }
 
 // A store loses nothing if it follows a test that the registry is empty, or if it's the only one
@@ -105,7 +102,7 @@ fn Setup.finds_it_empty(self, reset: Spot) -> Bool {
 
   program = @program
   [_, block, around, ..] =
-    program.enclosing(reset.statement, @block_of(reset.function)) else return false
+    program.enclosing(reset.statement, @program.body_of(reset.function).block) else return false
   program.statement(around).action is :branch(condition, then, _)
     and then == block
     and program.statement(block).action.parts().first() == reset.statement
@@ -128,7 +125,7 @@ fn Setup.tests_emptiness(self, condition: ExprId) -> Bool {
 fn Setup.made_past(edit self, spot: Spot) -> Set<Text> {
   program = @program
   var steps = List<StatementId>()
-  chain = program.enclosing(spot.statement, @block_of(spot.function))
+  chain = program.enclosing(spot.statement, @program.body_of(spot.function).block)
   for at, outer in chain[1..] {
     if program.statement(outer).action is :block(parts) {
       steps.extend(parts.filter(id => id > chain[at]))
@@ -138,9 +135,9 @@ fn Setup.made_past(edit self, spot: Spot) -> Set<Text> {
 
   statements = steps.flat_map(id => program.statements_in(id))
   direct = program.exprs_of(statements).filter(id => program.expr(id).form is :call(_, _))
-  called = graph.reachable(@callees, program.calls_in(direct).map(id => Int(id)))
+  called = @direct_calls.reachable(program.calls_in(direct))
   own = Set.of(statements)
-  made = @keys_where(store => own.has(store.statement) or called.has(Int(store.function)))
+  made = @keys_where(store => own.has(store.statement) or called.has(store.function))
   made.union(@made_after(spot.function))
 }
 
@@ -169,12 +166,12 @@ fn Setup.made_after(edit self, function: FunctionId) -> Set<Text> {
 // Go gives the globals their values, and then runs each file's `init` functions in order. All other
 // code runs later.
 fn Setup.made_after_start(self, init: FunctionId?) -> Set<Text> {
-  inits = List.filled_by(@program.functions.size, at => FunctionId(at)).filter(id => @is_init(id))
+  inits = @program.function_ids().filter(id => @is_init(id))
   earliest = inits + @calls.filter_map((id, spots) => if spots.has(none) { some(id) } else { none })
   next = inits.filter(id => init is not some(first) or @is_below(id, first))
-  early = graph.reachable(@callees, earliest.map(id => Int(id)))
-  later = graph.reachable(@callees, next.map(id => Int(id)))
-  @keys_where(store => later.has(Int(store.function)) or not early.has(Int(store.function)))
+  early = @direct_calls.reachable(earliest)
+  later = @direct_calls.reachable(next)
+  @keys_where(store => later.has(store.function) or not early.has(store.function))
 }
 
 fn Setup.is_init(self, id: FunctionId) -> Bool {
@@ -182,7 +179,8 @@ fn Setup.is_init(self, id: FunctionId) -> Bool {
 }
 
 fn Setup.is_below(self, lower: FunctionId, upper: FunctionId) -> Bool {
-  (a, b) = (@program.statement(@block_of(lower)).site, @program.statement(@block_of(upper)).site)
+  a = @program.statement(@program.body_of(lower).block).site
+  b = @program.statement(@program.body_of(upper).block).site
   a.file == b.file and a.start > b.start
 }
 

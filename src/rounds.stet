@@ -100,7 +100,9 @@ fn count_cases(engine: Engine, dispatcher: Dispatcher) -> Int {
 // Puts first the switches that name the most instructions. A switch comes after those inside it, so
 // the last of several is the outermost.
 fn by_size(engine: Engine, function: FunctionId) -> List<Dispatcher> {
-  engine.body(function).dispatchers.reversed().sorted_by(each => -count_cases(engine, each))
+  engine.program.body_of(function).dispatchers
+    .reversed()
+    .sorted_by(each => -count_cases(engine, each))
 }
 
 fn rounds_in(engine: Engine, function: FunctionId) -> List<Round> {
@@ -152,8 +154,7 @@ fn fetches_anew(program: Program, cycle: StatementId, dispatcher: Dispatcher) ->
 
 // Returns the switch's loop, or else its whole function.
 pub fn Round.outline(self, program: Program) -> StatementId {
-  body = program.function(@function).body else panic("a switch is in a body")
-  @dispatcher.enclosing_loop else body.block
+  @dispatcher.enclosing_loop else program.body_of(@function).block
 }
 
 fn Round.statements(self, program: Program) -> List<StatementId> {
@@ -216,7 +217,7 @@ fn round_around(
 }
 
 fn outside_of(program: Program, function: FunctionId, rounds: [Round]) -> List<StatementId> {
-  body = program.function(function).body else panic("only a function with a body is searched")
+  body = program.body_of(function)
   audited = Set.of(rounds.flat_map(round => round.statements(program)))
   program.statements_in(body.block).filter(id => not audited.has(id))
 }

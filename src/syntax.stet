@@ -57,6 +57,15 @@ pub fn Program.place(self, id: PlaceId) -> read Place { @places[Int(id)] }
 pub fn Program.expr(self, id: ExprId) -> read Expr { @exprs[Int(id)] }
 pub fn Program.statement(self, id: StatementId) -> read Statement { @statements[Int(id)] }
 
+pub fn Program.function_ids(self) -> List<FunctionId> {
+  List.filled_by(@functions.size, at => FunctionId(at))
+}
+
+// This is for a function whose code is known to be in the package.
+pub fn Program.body_of(self, id: FunctionId) -> read Body {
+  @function(id).body else panic("the function has a body")
+}
+
 pub fn Program.place_of(self, id: ExprId) -> PlaceId? {
   expr = @expr(id)
   if expr.form is :variable(variable) { @variable(variable).place } else { expr.place }
@@ -67,22 +76,6 @@ pub fn Program.field_of(self, id: ExprId) -> Text? {
   :field(owner, name) = @expr(id).form else return none
   (type_name, field) = name.cut('.')
   "{@expr(owner).type_name else type_name}.{try field}"
-}
-
-// Returns these functions, and all that they may lead to.
-pub fn Program.reachable(self, functions: [FunctionId]) -> List<FunctionId> {
-  callees = @functions.map(function => function.callees.map(callee => Int(callee)))
-  graph.reachable(callees, functions.map(id => Int(id))).keys().map(id => FunctionId(id))
-}
-
-// Returns these functions, and all that may lead to them.
-pub fn Program.callers_of(self, functions: [Int]) -> Set<Int> {
-  var callers = List.filled(@functions.size, List<Int>())
-  for id, function in @functions {
-    graph.add_edges(edit callers, function.callees.map(callee => Int(callee)), id)
-  }
-
-  graph.reachable(callers, functions)
 }
 
 // Returns these holders, and all that may share memory with them.

@@ -1,6 +1,6 @@
 // Gives a term to each expression in a dispatch switch's round, and in the helpers that it calls.
 // This goes over the code just once for all instructions, and joins the paths wherever they meet.
-import ./graph
+import ./call_graph { CallGraph }
 import ./rounds { Round }
 import ./syntax { ExprId, FunctionId, Loop, PlaceId, Program, StatementId, Switch, Target }
 import ./terms { Node, Term, Terms }
@@ -41,7 +41,7 @@ data Footprint { reads: List<PlaceId>, stores: List<PlaceId>, is_traceable: Bool
 type Tracer {
   program: read Program,
   round: read Round,
-  callees: List<List<Int>>,
+  calls: read CallGraph,
   terms: Terms = Terms.new(),
   tag: Term? = none,
   cases: (Int, Int)? = none,
@@ -60,18 +60,17 @@ type Tracer {
 const effort_before_switch = 2_000
 const effort_after_switch = 100
 
-pub fn trace(program: Program, round: Round) -> Trace {
-  callees = program.functions.map(function => function.callees.map(callee => Int(callee)))
+pub fn trace(program: Program, calls: CallGraph, round: Round) -> Trace {
   var tracer = Tracer {
     program,
     round,
-    callees,
+    calls,
     activations: [Activation { function: round.function }],
     active: [round.function],
   }
 
   // A loop is in a block with its setup, which says what list a `range` is over.
-  body = program.function(round.function).body else panic("a switch is in a body")
+  body = program.body_of(round.function)
   around = program.enclosing(round.outline(program), body.block)
   _ = tracer.run(around.get(1) else body.block, Scene {})
   Trace {
@@ -332,7 +331,7 @@ fn Tracer.stores_in(self, id: StatementId) -> List<PlaceId> {
     if program.statement(statement).action is :assign(targets, _) { stored.extend(targets) }
   }
 
-  called = @reachable(program.calls_of(statements))
+  called = @calls.reachable(program.calls_of(statements)).keys()
   @with_overlaps(
     stored.filter_map(expr => program.place_of(expr))
       + called.flat_map(callee => copy program.function(callee).stores)
@@ -488,15 +487,11 @@ fn Tracer.sum_up(
   List.filled_by(count, at => @terms.add(Node { shape: :answer(name, at), influences: [inputs] }))
 }
 
-fn Tracer.reachable(self, functions: [FunctionId]) -> List<FunctionId> {
-  graph.reachable(@callees, functions.map(id => Int(id))).keys().map(id => FunctionId(id))
-}
-
 fn Tracer.footprint_of(edit self, id: FunctionId) -> Frozen<Footprint> {
   if @footprints.get(id) is some(known) { return known }
 
   program = @program
-  called = @reachable([id])
+  called = @calls.reachable([id]).keys()
   footprint = Frozen.of(Footprint {
     reads: Set.of(called.flat_map(callee => copy program.function(callee).places)).keys(),
     stores: @with_overlaps(called.flat_map(callee => copy program.function(callee).stores)),

@@ -18,7 +18,7 @@ fn is_tag(code: Str, tag: Str) -> Bool {
   rows = promises.parse("stack VM.stack\ndispatch VM.run\nOp: 0 -> 0")
   engine = Engine.new(Go.parse([SourceFile { name: "vm.go", text }]), rows)
   :clause(clause) = engine.handlers[0].code else panic("the handler is a clause")
-  traced = trace(engine.program, clause.round)
+  traced = trace(engine.program, engine.calls, clause.round)
   x = traced.activations[0].visits.last_where(
     visit => engine.program.expr(visit.expr).form is :variable(id)
       and engine.program.variable(id).name == "x"
