@@ -72,7 +72,7 @@ fn Walker.enter_helper(
   body = engine.program.body_of(id)
   var start = Path { ..path, variables: [], trail: [], late_panic: none }
   for at, argument in arguments.first_items(body.parameters.size) {
-    start.store(engine.program, body.parameters[at], argument)
+    start.store(engine, body.parameters[at], argument)
   }
 
   var setting: Setting? = none

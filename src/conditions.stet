@@ -198,12 +198,12 @@ fn Walker.learn(self, condition: Form, truth: Bool, tests_opcode: Bool, edit pat
   program = @engine.program
   match condition {
     :variable(variable) =>
-      path.store(program, variable, if tests_opcode { :opcode_flag(truth) } else { :flag(truth) })
+      path.store(@engine, variable, if tests_opcode { :opcode_flag(truth) } else { :flag(truth) })
     :compare(comparison, left, right) => {
       sides = (program.expr(left).form, program.expr(right).form)
       if sides is (:variable(variable), :nil) | (:nil, :variable(variable))
           and path.value_of(variable) is :unknown | :clue(:constant) | :offset(_) {
-        path.store(program, variable, if truth == (comparison is :equal) { :nil } else { :not_nil })
+        path.store(@engine, variable, if truth == (comparison is :equal) { :nil } else { :not_nil })
       }
     }
     else => {}

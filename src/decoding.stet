@@ -188,8 +188,8 @@ fn DecodingFinder.before_choice(
   for clause in reverse clauses {
     var chosen = @go_back(clause.body, after, end)
     if clause.tests is [test] {
-      chosen = given(engine.program, test, true, chosen)
-      rest = given(engine.program, test, false, rest)
+      chosen = given(engine, test, true, chosen)
+      rest = given(engine, test, false, rest)
     }
 
     rest = join(chosen, rest)
@@ -241,14 +241,14 @@ fn join(take first: Demand?, take second: Demand?) -> Demand? {
 
 // Adds what a condition's outcome says of the flags, since a shortcut may use one to skip the
 // switch.
-fn given(program: Program, condition: ExprId, truth: Bool, take onward: Demand?) -> Demand? {
+fn given(engine: Engine, condition: ExprId, truth: Bool, take onward: Demand?) -> Demand? {
   var demand = try onward
-  match (program.expr(condition).form, truth) {
+  match (engine.program.expr(condition).form, truth) {
     (:flag(known), _) if known != truth => none
-    (:negation(inner), _) => given(program, inner, not truth, demand)
+    (:negation(inner), _) => given(engine, inner, not truth, demand)
     (:both(left, right), true) | (:either(left, right), false) =>
-      given(program, left, truth, given(program, right, truth, demand))
-    (:variable(flag), _) if program.variable(flag).kind is :flag => {
+      given(engine, left, truth, given(engine, right, truth, demand))
+    (:variable(flag), _) if engine.kinds.of(flag) is :flag => {
       demand.flags.add((flag, truth))
       if demand.flags.has((flag, not truth)) { none } else { demand }
     }
@@ -309,7 +309,7 @@ fn DecodingFinder.before_store(
 
   for (flag, truth) in after.flags {
     for value in values_of(program, flag, targets, values) {
-      demand = try given(program, value, truth, demand)
+      demand = try given(@engine, value, truth, demand)
     }
   }
 

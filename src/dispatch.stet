@@ -203,16 +203,16 @@ fn is_excused(engine: Engine, handler: Body, exit: Exit) -> Bool {
 fn Walker.enter(self, body: Body, take path: Path) -> Path {
   program = @engine.program
   machine = body.parameters.first_where(id => @engine.is_machine(program.variable(id).type_name))
-  if machine is some(id) { path.store(program, id, :machine) }
+  if machine is some(id) { path.store(@engine, id, :machine) }
   if path.seeks_locals and @engine.locals is some(known) {
     for id in @inherited {
-      if known.inherited.get(id) is some(held) { path.store(program, id, :offset(held)) }
+      if known.inherited.get(id) is some(held) { path.store(@engine, id, :offset(held)) }
     }
   }
 
   if @pin is some(pin) {
     if pin.decoding.last is none {
-      path.store(program, pin.decoding.variable, pin.value)
+      path.store(@engine, pin.decoding.variable, pin.value)
     } else {
       path.is_decoding = pin.decoding.is_inherited
     }
@@ -243,10 +243,10 @@ fn Walker.dispatch(edit self, switch: Switch, clause: ClauseCode, take path: Pat
   if path.height == base() and path.course() is :stays { path.trail = [] }
   if (switch.tag, clause.opcode) is (some(tag), some(own)) {
     if program.expr(tag).form is :variable(variable) {
-      path.store(program, variable, :number(constant(own)))
+      path.store(@engine, variable, :number(constant(own)))
     } else if handlers.opcode_field(program, clause) is some((variable, _))
         and path.value_of(variable) is :instruction(_) {
-      path.store(program, variable, :instruction(Running { opcode: own }))
+      path.store(@engine, variable, :instruction(Running { opcode: own }))
       path.rewrites.opcode = false
     }
   }

@@ -1,20 +1,23 @@
 // Matches the names in the table with the Go source, and works out which functions matter.
 import ./call_graph { CallGraph }
 import ./handlers { Handler }
-import ./imported
 import ./jump_signs { JumpSigns }
+import ./kinds { Kinds }
+import ./lasting_errors
 import ./linear { Linear }
 import ./locals { Locals }
 import ./promises { Assumption, Effect, GoName, Table, TableError }
 import ./recovery
 import ./registry
-import ./lasting_errors
-import ./syntax { Body, Function, FunctionId, Program, Site, StatementId }
+import ./syntax { Body, Function, FunctionId, Program, Site, StatementId, VariableId }
 
 pub type Engine {
   pub readonly program: Program,
   pub readonly promises: Table,
   pub readonly calls: CallGraph,
+  pub readonly kinds: Kinds,
+  // The results that closures and pointers may set, but can't clear once they hold an error.
+  pub readonly lasting_errors: Set<VariableId> = Set(),
   pub readonly handlers: List<Handler> = [],
   pub readonly jumps: JumpSigns = jump_signs.nothing(),
   pub readonly locals: Locals? = none,
@@ -79,12 +82,12 @@ pub fn Engine.new(take program: Program, take promises: Table) -> Engine {
   }
 
   calls = CallGraph.new(program)
-  imported.find_integers(edit program, promises)
-  lasting_errors.find_lasting_errors(edit program, calls, promises.errors)
+  settled = kinds.find(program, promises)
   listed = Set.of(promises.instructions.map(instruction => instruction.name))
   assumed = Map.of_pairs(promises.assumptions.flat_map(each => find_assumed(program, each)))
   replaced = registry.find_replaced(program, promises)
-  var engine = Engine { program, promises, calls, replaced, listed, assumed }
+  var engine = Engine { program, promises, calls, kinds: settled, replaced, listed, assumed }
+  engine.lasting_errors = lasting_errors.find(engine)
   engine.views = engine.find_views()
   engine.stack_mentioners = engine.find_affecters(:mention)
   engine.stack_changers = engine.find_affecters(:change)

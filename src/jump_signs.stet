@@ -5,9 +5,7 @@ import ./jump_state { Match }
 import ./graph
 import ./handlers { Handler }
 import ./rounds
-import ./syntax {
-  Action, ExprId, Function, FunctionId, PlaceId, Program, Site, Variable, VariableId,
-}
+import ./syntax { Action, ExprId, Function, FunctionId, PlaceId, Program, Site, VariableId }
 
 pub type JumpSigns {
   calls: Set<FunctionId> = Set(),
@@ -55,11 +53,11 @@ pub fn find(engine: Engine) -> JumpSigns {
   all = List.filled_by(program.exprs.size, id => ExprId(id))
   counters = all.filter(id => found.names(program, id) is not none)
   found.copies = find_copies(program, Set.of(counters.filter_map(id => owner_of(program, id))))
-  found.pointers = Set.of(
-    program.variables
-      .filter(each => found.variables.has(each.place) and is_plain_pointer(program, each))
-      .map(each => each.place)
-  )
+  for at, variable in program.variables {
+    if found.variables.has(variable.place) and is_plain_pointer(engine, VariableId(at)) {
+      found.pointers.add(variable.place)
+    }
+  }
 
   found.views = found.find_views(program, all)
   pointees = all.filter(id => not found.views.is_empty() and is_pointee(program, id))
@@ -158,9 +156,10 @@ fn variables_at(program: Program, name: Str, sites: [Site]) -> List<PlaceId> {
   )
 }
 
-fn is_plain_pointer(program: Program, variable: Variable) -> Bool {
-  owner = "{variable.type_name.trim_prefix("*")}."
-  variable.kind is :pointer and not program.fields.any(field => field.starts_with(owner))
+fn is_plain_pointer(engine: Engine, id: VariableId) -> Bool {
+  owner = "{engine.program.variable(id).type_name.trim_prefix("*")}."
+  engine.kinds.of(id) is :pointer
+    and not engine.program.fields.any(field => field.starts_with(owner))
 }
 
 // Says whether an expression is like `*p`, and isn't a struct.

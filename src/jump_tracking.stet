@@ -164,9 +164,7 @@ fn Walker.note_store(
     )
 
     // Paths that differ only in how far they've stepped can then be merged.
-    if @engine.program.expr(target).form is :variable(id) {
-      path.store(@engine.program, id, :unknown)
-    }
+    if @engine.program.expr(target).form is :variable(id) { path.store(@engine, id, :unknown) }
   }
 
   // A pointer is followed only while it's in the function's own variables.

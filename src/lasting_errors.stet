@@ -1,24 +1,14 @@
 // Finds the results that closures and pointers may set, but can't clear once they hold an error.
-import ./call_graph { CallGraph }
+import ./engine { Engine }
+import ./kinds { Kinds }
 import ./promises { ErrorExit }
 import ./syntax { Clause, ExprId, FunctionId, PlaceId, Program, StatementId, Target, VariableId }
 
-// Gives each of them the kind `lasting_error`.
-pub fn find_lasting_errors(edit program: Program, calls: CallGraph, declared: [ErrorExit]) {
-  var candidates = List<(FunctionId, VariableId)>()
-  for function in program.function_ids() {
-    id = program.function(function).body?.results.last() else continue
-    last = program.variable(id)
-    exit: ErrorExit = if last.type_kind is :flag {
-      :returning_false
-    } else {
-      :returning(last.type_name)
-    }
-
-    if last.kind is :untracked and declared.has(exit) { candidates.push((function, id)) }
-  }
-
-  if candidates.is_empty() { return }
+pub fn find(engine: Engine) -> Set<VariableId> {
+  program = engine.program
+  var found = Set<VariableId>()
+  candidates = program.function_ids().filter_map(id => (id, try shared_error_of(engine, id)))
+  if candidates.is_empty() { return found }
 
   var closures = List.filled(program.places.size, List<FunctionId>())
   for function in program.function_ids() {
@@ -26,13 +16,29 @@ pub fn find_lasting_errors(edit program: Program, calls: CallGraph, declared: [E
   }
 
   for (function, id) in candidates {
-    uses = find_uses(program, closures, function, id) else continue
-    meanwhile = calls.reachable(running_beside(program, function))
-    var checker = Checker { program, is_interface: program.variable(id).type_kind is :interface }
+    uses = find_uses(engine, closures, function, id) else continue
+    meanwhile = engine.calls.reachable(running_beside(program, function))
+    is_interface = program.variable(id).type_kind is :interface
+    var checker = Checker { program, kinds: engine.kinds, is_interface }
     if uses.all(use => not meanwhile.has(use.function) and checker.keeps_error(use)) {
-      program.variables[Int(id)].kind = :lasting_error
+      found.add(id)
     }
   }
+
+  found
+}
+
+// Returns a function's last result, if that may be a declared error and other code may set it.
+fn shared_error_of(engine: Engine, function: FunctionId) -> VariableId? {
+  id = try engine.program.function(function).body?.results.last()
+  last = engine.program.variable(id)
+  exit: ErrorExit = if last.type_kind is :flag {
+    :returning_false
+  } else {
+    :returning(last.type_name)
+  }
+
+  if engine.kinds.of(id) is :untracked and engine.promises.errors.has(exit) { id } else { none }
 }
 
 // A function that can get at the result, as the variable in `place` or as what that points to.
@@ -50,11 +56,12 @@ fn Use.leads_to_result(self, program: Program, id: ExprId) -> Bool {
 
 // Lists all but the owner's own use. Returns none if a pointer to the result may go anywhere else.
 fn find_uses(
-  program: Program,
+  engine: Engine,
   closures: [List<FunctionId>],
   owner: FunctionId,
   variable: VariableId,
 ) -> List<Use>? {
+  program = engine.program
   own = Use { function: owner, place: program.variable(variable).place, is_pointer: false }
   var found = Set<Use>(), pending: List<Use> = [own]
   while pending.pop() is some(use) {
@@ -70,7 +77,7 @@ fn find_uses(
         if not pointers.has(part) { continue }
         _ = pointers.swap_remove(part)
         if use.is_result(program, id) or only_reads(program, id) { continue }
-        pending.push(try receiver_of(program, id, at))
+        pending.push(try receiver_of(engine, id, at))
       }
     }
 
@@ -89,16 +96,17 @@ fn only_reads(program: Program, id: ExprId) -> Bool {
 
 // Returns the parameter that a pointer goes to, if it's a part of a call. One that's deferred has
 // its function after its arguments.
-fn receiver_of(program: Program, call: ExprId, position: Size) -> Use? {
+fn receiver_of(engine: Engine, call: ExprId, position: Size) -> Use? {
+  program = engine.program
   function = match program.expr(call).form {
     :call(callee, _) => callee
     :other([.., last], _) if program.expr(last).form is :function(callee) => callee
     else => return none
   }
 
-  parameter = program.variable(try program.function(function).body?.parameters.get(position))
-  if parameter.kind is not :pointer { return none }
-  Use { function, place: parameter.place, is_pointer: true }
+  parameter = try program.function(function).body?.parameters.get(position)
+  if engine.kinds.of(parameter) is not :pointer { return none }
+  Use { function, place: program.variable(parameter).place, is_pointer: true }
 }
 
 // An iterator or a goroutine may read the result before its owner sets it, and put that back later.
@@ -119,6 +127,7 @@ data KnownError { variable: VariableId, flag: VariableId? = none }
 // even an empty one, the code can't be reached.
 type Checker {
   program: read Program,
+  kinds: read Kinds,
   is_interface: Bool,
   use: Use? = none,  // This is none in a helper, which is followed for what it returns.
   is_lost: Bool = false,
@@ -296,12 +305,12 @@ fn Checker.given(
 
 // A nil pointer makes an error that isn't nil, once it's in an interface.
 fn Checker.may_be_typed_nil(self, id: VariableId) -> Bool {
-  @is_interface and @program.variable(id).kind is not :interface
+  @is_interface and @kinds.of(id) is not :interface
 }
 
 fn Checker.tracked(self, id: ExprId) -> VariableId? {
   :variable(variable) = @program.expr(id).form else return none
-  kind = @program.variable(variable).kind
+  kind = @kinds.of(variable)
   if kind is :interface | :pointer | :imported | :flag { variable } else { none }
 }
 
@@ -342,7 +351,7 @@ fn Checker.returns_error(edit self, id: FunctionId, are_errors: [Bool]) -> Bool 
 
   var errors = List<KnownError>()
   for at, variable in body.parameters {
-    if are_errors[at] and program.variable(variable).kind is not :untracked {
+    if are_errors[at] and @kinds.of(variable) is not :untracked {
       errors.push(KnownError { variable })
     }
   }

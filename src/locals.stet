@@ -45,9 +45,9 @@ fn Locals.find_inherited(self, engine: Engine, sources: Origins) -> Map<Variable
   }
 
   for variable in candidates {
-    if sources.only_gives(program, variable, id => @is_base(program, id)) {
+    if sources.only_gives(engine, variable, id => @is_base(program, id)) {
       found[variable] = frame_base()
-    } else if sources.only_gives(program, variable, id => @code.is_reading(engine, id)) {
+    } else if sources.only_gives(engine, variable, id => @code.is_reading(engine, id)) {
       found[variable] = any_slot()
     }
   }

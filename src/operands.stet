@@ -8,11 +8,11 @@ fn find_pin(engine: Engine, body: Body, clause: ClauseCode?) -> Pin? {
   program = engine.program
   in_scope = clause?.round.dispatcher.variables else body.parameters
   match try engine.promises.operand {
-    :parameter => operand_in(program, Decoding { variable: try body.parameters.last() })
+    :parameter => operand_in(engine, Decoding { variable: try body.parameters.last() })
     :variable(name) => {
       [variable] = in_scope.filter(id => program.variable(id).name == name) else return none
-      code = clause else return operand_in(program, Decoding { variable })
-      operand_in(program, try decoding.of_variable(engine, code.round, variable))
+      code = clause else return operand_in(engine, Decoding { variable })
+      operand_in(engine, try decoding.of_variable(engine, code.round, variable))
     }
     :field(_) => {
       candidates = in_scope.filter(id => engine.is_instruction(program.variable(id).type_name))
@@ -43,8 +43,8 @@ fn find_running(
   Decoding { variable }
 }
 
-fn operand_in(program: Program, take found: Decoding) -> Pin? {
-  if program.variable(found.variable).kind is :integer {
+fn operand_in(engine: Engine, take found: Decoding) -> Pin? {
+  if engine.kinds.of(found.variable) is :integer {
     Pin { value: :number(operand()), decoding: found }
   } else {
     none
@@ -57,7 +57,7 @@ fn Walker.decode(self, finished: StatementId, edit path: Path) {
   pin = @pin else return
   if pin.decoding.stores.get(finished) is some(decodes) { path.is_decoding = decodes }
   if path.is_decoding and pin.decoding.last is some(last) and finished >= last {
-    path.store(@engine.program, pin.decoding.variable, pin.value)
+    path.store(@engine, pin.decoding.variable, pin.value)
     path.is_decoding = false
   }
 }
@@ -86,7 +86,7 @@ const whole_instruction = Rewrites { opcode: true, operand: true }
 fn Walker.note_rewrite(self, target: Form, edit path: Path) {
   match target {
     :field(_, name) if @engine.is_opcode_field(name) => path.rewrites.opcode = true
-    :variable(id) if @engine.program.variable(id).kind is :open_record => {
+    :variable(id) if @engine.kinds.of(id) is :open_record => {
       if path.value_of(id) is :instruction(_) { path.rewrites.add(whole_instruction) }
       if @pin is some(pin) and pin.decoding.pointees.has(id) {
         path.variables.retain(

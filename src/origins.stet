@@ -1,4 +1,5 @@
 // Finds what each variable, field and result may be set to, anywhere in the package.
+import ./engine { Engine }
 import ./linear { whole }
 import ./syntax { ExprId, FunctionId, PlaceId, Program, VariableId }
 
@@ -76,11 +77,12 @@ pub fn Origins.results_of(self, program: Program, function: FunctionId) -> List<
 // may come through other variables, helpers and conversions that keep them.
 pub fn Origins.only_gives(
   self,
-  program: Program,
+  engine: Engine,
   variable: VariableId,
   is_wanted: fn(ExprId) -> Bool,
 ) -> Bool {
-  var pending = @given_to(program, variable) else return false
+  program = engine.program
+  var pending = @given_to(engine, variable) else return false
   var seen = Set.of([variable]), is_found = false
   while pending.pop() is some(id) {
     if is_wanted(id) {
@@ -94,7 +96,7 @@ pub fn Origins.only_gives(
       :call(_, _) if spread(program, id) is [result_read] => pending.push(result_read)
       :variable(other) => if not seen.has(other) {
         seen.add(other)
-        pending.append(@given_to(program, other) else return false)
+        pending.append(@given_to(engine, other) else return false)
       }
       else => return false
     }
@@ -104,9 +106,10 @@ pub fn Origins.only_gives(
 }
 
 // Returns none if the variable may get other values too.
-fn Origins.given_to(self, program: Program, id: VariableId) -> List<ExprId>? {
+fn Origins.given_to(self, engine: Engine, id: VariableId) -> List<ExprId>? {
+  program = engine.program
   variable = program.variable(id)
-  if variable.kind is not :integer or @open.has(variable.place) { return none }
+  if engine.kinds.of(id) is not :integer or @open.has(variable.place) { return none }
   values = @of(variable.place)
   starts_at_zero = not @parameters.has(variable.place)
     and values is [first, _, ..]

@@ -1,10 +1,11 @@
 // What's known on one path through a handler, and how paths that have come to the same are merged.
 import big { Integer }
+import ./engine { Engine }
 import ./jump_state { Clue, Course, JumpState, Reading }
 import ./formula { Cases, Formula, number }
 import ./linear { Span, whole }
 import ./offset { Offset }
-import ./syntax { FunctionId, Kind, Program, Site, StatementId, Variable, VariableId }
+import ./syntax { FunctionId, Kind, Program, Site, StatementId, VariableId }
 
 pub type Value =
   | unknown
@@ -70,10 +71,13 @@ pub fn Value.length(self) -> Formula? {
 }
 
 // Returns what's known of a value once it's in a variable.
-pub fn Value.stored_in(self, variable: Variable) -> Value {
-  if variable.kind is not :lasting_error { return @held_as(variable.kind) }
-  kept = @held_as(variable.type_kind)
-  if kept.plain() is :not_nil | :flag(false) { kept } else { @held_as(:untracked) }
+pub fn Value.stored_in(self, engine: Engine, variable: VariableId) -> Value {
+  if engine.lasting_errors.has(variable) {
+    kept = @held_as(engine.program.variable(variable).type_kind)
+    if kept.plain() is :not_nil | :flag(false) { return kept }
+  }
+
+  @held_as(engine.kinds.of(variable))
 }
 
 fn Value.held_as(self, kind: Kind) -> Value {
@@ -156,9 +160,9 @@ pub fn Path.has_value(self, variable: VariableId, expected: Value) -> Bool {
   }
 }
 
-pub fn Path.store(edit self, program: Program, variable: VariableId, value: Value) {
+pub fn Path.store(edit self, engine: Engine, variable: VariableId, value: Value) {
   @variables.retain(((id, _)) => id != variable)
-  var kept = value.stored_in(program.variable(variable))
+  var kept = value.stored_in(engine, variable)
   if kept is :unknown and @jump_state is not none and value.is_constant() {
     kept = :clue(:constant)
   }

@@ -202,7 +202,7 @@ fn Walker.take_address(
   match place {
     :field(_, _) => @note_rewrite(place, edit path)
     // An imported method may change its receiver, but an error is still one after `err.Error()`.
-    :variable(variable) if value is not :not_nil => path.store(engine.program, variable, :unknown)
+    :variable(variable) if value is not :not_nil => path.store(engine, variable, :unknown)
     else => {}
   }
 

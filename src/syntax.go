@@ -214,7 +214,7 @@ func (f *functionTranslator) variableId(v *types.Var) Int {
 		} else if kind == KindRecord && (f.AddressTaken[v] || f.FieldChanged[v]) {
 			kind = KindOpenRecord
 		}
-		id = add(&f.program.Variables, Variable{Name: v.Name(), Kind: kind, TypeKind: kindOf(v.Type()), TypeName: gopackage.TypeName(v.Type()), LastUse: len(f.program.Statements), Place: f.VariablePlace(v)})
+		id = add(&f.program.Variables, Variable{Name: v.Name(), SourceKind: kind, TypeKind: kindOf(v.Type()), TypeName: gopackage.TypeName(v.Type()), LastUse: len(f.program.Statements), Place: f.VariablePlace(v)})
 		f.variables[v] = id
 	}
 	return id

@@ -217,8 +217,8 @@ pub data Dispatcher {
 // A function's own variable. Nothing needs its value once the statement `last_use` has finished.
 pub data Variable {
   name: Text,
-  kind: Kind,
-  type_kind: Kind,  // The kind that it would have if no closure or pointer could change it.
+  source_kind: Kind,  // The table may show more, so the audit goes by `Engine.kinds`.
+  type_kind: Kind,    // The kind that it would have if no closure or pointer could change it.
   type_name: Text,
   typed_like: ExprId?,  // Its first value, if it's declared with no type of its own.
   last_use: StatementId,
@@ -236,8 +236,6 @@ pub type Kind =
   | record
   | open_record
   | imported
-  // It's a result that they may set, but can't clear. lasting_errors.stet finds these.
-  | lasting_error
   | untracked
 
 // `constant` is its name, if it's like OpAdd or code.OpAdd. `place` is what it names, unless that's

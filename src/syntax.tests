@@ -41,7 +41,7 @@ test assigned {
   "_ = value.Current.stack"           => "?.stack(other)"
 }
 
-fn operand_kind(body: Str) -> Kind { parsed(body).variables[1].kind }
+fn operand_kind(body: Str) -> Kind { parsed(body).variables[1].source_kind }
 
 test operand_kind {
   "n++"                  => :integer

@@ -305,6 +305,6 @@ fn Walker.store(
   }
 
   @note_rewrite(target.form, edit path)
-  if target.form is :variable(variable) { path.store(@engine.program, variable, value) }
+  if target.form is :variable(variable) { path.store(@engine, variable, value) }
   path
 }
