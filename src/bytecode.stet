@@ -17,8 +17,9 @@ pub fn find(engine: Engine, sources: Origins, bearers: [Str]) -> Bytecode {
   program = engine.program
   var found = Bytecode { sources }, lists = List<ExprId>()
   var seen = Set<ExprId>(), followed = Set<PlaceId>(), pending = fetches(engine, sources)
-  if engine.promises.operand is some(:field(operand)) and not bearers.has(struct_of(operand.text)) {
-    found.instructions.add(struct_of(operand.text))
+  if engine.promises.operand is some(:field(operand))
+      and not bearers.has(operand.field.struct_name) {
+    found.instructions.add(operand.field.struct_name)
   }
 
   while pending.pop() is some(id) {
@@ -32,9 +33,11 @@ pub fn find(engine: Engine, sources: Origins, bearers: [Str]) -> Bytecode {
         // A byte that's looked up, as in `decode[code[pc]]`, is the opcode in another form.
         if is_byte(program, position) { pending.push(position) }
       }
-      :field(owner, _)
-          if program.field_of(id) is some(name) and not bearers.has(struct_of(name)) => {
-        if program.fields.has(name) { found.instructions.add(struct_of(name)) }
+      :member(owner, _) if program.struct_of(id) is not some(name) or not bearers.has(name) => {
+        if program.field_of(id) is some(field) and program.fields.has(field) {
+          found.instructions.add(field.struct_name)
+        }
+
         pending.push(owner)
       }
       :call(callee, _) if program.function(callee).body is not none =>
@@ -57,8 +60,6 @@ pub fn find(engine: Engine, sources: Origins, bearers: [Str]) -> Bytecode {
   found.holders = program.sharing_with(wholes.filter_map(id => program.expr(id).holder))
   found
 }
-
-fn struct_of(field: Str) -> Str { field.cut('.').0 }
 
 // Returns the expressions that give an opcode or an operand.
 fn fetches(engine: Engine, sources: Origins) -> List<ExprId> {
@@ -98,7 +99,7 @@ fn whole_lists(program: Program, sources: Origins, take pending: List<ExprId>) -
     if seen.has(id) { continue }
     seen.add(id)
     match program.expr(id).form {
-      :slice(inner, _, _, _) | :field(inner, ".*") => pending.push(inner)
+      :slice(inner, _, _, _) | :member(inner, :pointee) => pending.push(inner)
       :call(callee, _) => pending.append(sources.results_of(program, callee))
       // A `range` keeps its list in a variable that has no name, and so no holder.
       :variable(variable) if program.variable(variable).name.is_empty() =>
@@ -114,7 +115,8 @@ fn whole_lists(program: Program, sources: Origins, take pending: List<ExprId>) -
 pub fn Bytecode.is_list(self, engine: Engine, id: ExprId) -> Bool {
   program = engine.program
   whole_lists(program, @sources, [id]).any(whole => match program.expr(whole).holder {
-    _ if program.expr(whole).form is :field(_, name) and engine.role_of(name) is not none => false
+    _ if program.expr(whole).form is :member(_, member) and engine.role_of(member) is not none =>
+      false
     some(holder) if engine.is_view(holder) => false
     some(holder) if @holders.has(holder) => true
     else => program.place_of(whole) is some(place) and @lists.has(place)
@@ -132,7 +134,7 @@ pub fn Bytecode.is_reading(self, engine: Engine, id: ExprId) -> Bool {
     // This may be `binary.BigEndian.Uint16(code[ip:])`.
     :call(callee, arguments) => program.function(callee).body is none
       and arguments.any(argument => @is_list(engine, argument))
-    :field(_, name) if engine.role_of(name) is some(:operand) => are_operands_slots
-    else => program.field_of(id) is some(name) and @instructions.has(struct_of(name))
+    :member(_, member) if engine.role_of(member) is some(:operand) => are_operands_slots
+    else => program.struct_of(id) is some(name) and @instructions.has(name)
   }
 }

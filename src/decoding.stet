@@ -125,14 +125,17 @@ fn sources_of(engine: Engine, id: ExprId) -> List<VariableId> {
   program = engine.program
   match program.expr(id).form {
     :variable(variable) => [variable]
-    :field(owner, name) if engine.is_instruction(name.cut('.').0) and is_part(program, owner) => []
+    :member(owner, member)
+      if member.struct_name() is some(name)
+        and engine.is_instruction(name)
+        and is_part(program, owner) => []
     form => form.parts().flat_map(part => sources_of(engine, part))
   }
 }
 
 fn is_part(program: Program, id: ExprId) -> Bool {
   form = program.expr(id).form
-  form is :index(_, _) or (form is :field(_, name) and not name.ends_with(".*"))
+  form is :index(_, _) or (form is :member(_, member) and not member.is_dereference())
 }
 
 // Returns the demand at a statement's start, if that leads to the switch, given the one at its end.

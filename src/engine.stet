@@ -6,7 +6,8 @@ import ./kinds { Kinds }
 import ./lasting_errors
 import ./linear { Linear }
 import ./locals { Locals }
-import ./promises { Assumption, Effect, GoName, Table, TableError }
+import ./members { Field, Member }
+import ./promises { Assumption, Effect, GoField, GoName, Table, TableError }
 import ./recovery
 import ./registry
 import ./syntax { Body, Function, FunctionId, Program, Site, StatementId, VariableId }
@@ -25,7 +26,7 @@ pub type Engine {
   pub readonly replaced: Map<Text, Site>,
   listed: Set<Text>,
   assumed: Map<FunctionId, Assumed>,
-  opcode_fields: Set<Text> = Set(),
+  opcode_fields: Set<Member> = Set(),
   views: Set<Int> = Set(),
   stack_mentioners: Set<FunctionId> = Set(),
   stack_changers: Set<FunctionId> = Set(),
@@ -36,8 +37,8 @@ pub type Engine {
 }
 
 spec fn names_stack(function: Function, layout: Table) -> Bool {
-  function.fields.has(layout.stack.text)
-    or (layout.height is some(height) and function.fields.has(height.name.text))
+  function.members.has(:field(layout.stack.field))
+    or (layout.height is some(height) and function.members.has(:field(height.name.field)))
 }
 
 pub fn Engine.new(take program: Program, take promises: Table) -> Engine {
@@ -64,8 +65,8 @@ pub fn Engine.new(take program: Program, take promises: Table) -> Engine {
   require_field(program, promises.stack)
   if promises.height?.name is some(height) {
     require_field(program, height)
-    if height.text.cut('.').0 != promises.stack.text.cut('.').0
-        or height.text == promises.stack.text {
+    if height.field.struct_name != promises.stack.field.struct_name
+        or height.field == promises.stack.field {
       fail TableError {
         line: height.line,
         message: "the height has to be a field beside the stack",
@@ -106,10 +107,10 @@ pub fn Engine.new(take program: Program, take promises: Table) -> Engine {
   engine
 }
 
-fn Engine.find_opcode_fields(self) -> Set<Text> {
+fn Engine.find_opcode_fields(self) -> Set<Member> {
   Set.of(@handlers.filter_map(handler => {
     :clause(clause) = handler.code else return none
-    handlers.opcode_field(@program, clause).map(((_, name)) => copy name)
+    handlers.opcode_field(@program, clause).map(((_, member)) => copy member)
   }))
 }
 
@@ -170,8 +171,8 @@ fn Engine.uses_stack_itself(self, id: FunctionId, function: Function) -> Bool {
   if @is_error_call(id) { return false }
   if @is_fetch(id) { return true }
   if @assumed.get(id) is some(assumed) { return assumed.uses_stack() }
-  function.fields.any(field => @role_of(field) is not none)
-    or function.changed_fields.any(field => @is_opcode_field(field))
+  function.members.any(member => @role_of(member) is not none)
+    or function.changed_members.any(member => @is_opcode_field(member))
     or @shares_stack(function)
 }
 
@@ -188,8 +189,10 @@ pub fn Engine.may_affect_stack(self, statements: [StatementId], access: StackAcc
     @program.targets_of(statements)
   }
 
-  places.any(id => @program.expr(id).form is :field(_, name) and @is_stack_field(name))
-    or exprs.any(id => @program.expr(id).form is :overwrite(name) and @is_stack_field(name))
+  places.any(id => @program.expr(id).form is :member(_, member) and @is_of_stack(member))
+    or exprs.any(
+      id => @program.expr(id).form is :overwrite_struct(name) and name == @machine_type()
+    )
     or exprs.any(id => @program.expr(id).holder is some(holder) and @is_view(holder))
     or @program.calls_of(statements).any(callee => affecters.has(callee))
 }
@@ -208,8 +211,8 @@ pub fn Engine.may_use_values(self, function: FunctionId) -> Bool {
       .filter(id => program.expr(id).form is :length(_) | :capacity(_))
       .flat_map(id => program.expr(id).form.parts())
     exprs.any(
-      id => program.expr(id).form is :field(_, name)
-        and @role_of(name) is some(:stack)
+      id => program.expr(id).form is :member(_, member)
+        and @role_of(member) is some(:stack)
         and not measured.has(id)
     )
   })
@@ -218,14 +221,13 @@ pub fn Engine.may_use_values(self, function: FunctionId) -> Bool {
 fn Engine.find_affecters(self, access: StackAccess) -> Set<FunctionId> {
   @leading_to(@functions_where((id, function) => {
     if @assumed.get(id) is some(assumed) { return assumed.uses_stack() }
-    fields = if access is :mention { function.fields } else { function.changed_fields }
-    not @is_declared(id)
-      and (fields.any(field => @is_stack_field(field)) or @shares_stack(function))
+    used = if access is :mention { function.members } else { function.changed_members }
+    not @is_declared(id) and (used.any(member => @is_of_stack(member)) or @shares_stack(function))
   }))
 }
 
-fn Engine.is_stack_field(self, field: Str) -> Bool {
-  @role_of(field) is some(:stack | :height | :machine)
+fn Engine.is_of_stack(self, member: Member) -> Bool {
+  @role_of(member) is some(:stack | :height | :machine)
 }
 
 fn Engine.shares_stack(self, function: Function) -> Bool {
@@ -304,14 +306,14 @@ pub fn Engine.is_view(self, holder: Int) -> Bool { @views.has(holder) }
 fn Engine.find_views(self) -> Set<Int> {
   var own = List<Int>()
   for id, holder in @program.holders {
-    if @role_of(holder.field) is some(:stack | :height) { own.push(id) }
+    if holder.field is some(field) and @role_of(field) is some(:stack | :height) { own.push(id) }
   }
 
   @program.sharing_with(own).difference(Set.of(own))
 }
 
 // The machine is the struct that has the stack.
-pub fn Engine.machine_type(self) -> Str { @promises.stack.text.cut('.').0 }
+pub fn Engine.machine_type(self) -> Str { @promises.stack.field.struct_name }
 
 pub fn Engine.is_machine(self, type_name: Str) -> Bool {
   type_name.strip_prefix("*") == @machine_type()
@@ -321,28 +323,30 @@ pub fn Engine.has_height_field(self) -> Bool { @promises.height is not none }
 
 pub fn Engine.height_offset(self) -> Int { @promises.height?.offset else 0 }
 
-// What a field means to the audit. `machine` and `instruction` are all their fields at once, as in
+// What a member means to the audit. `machine` and `instruction` are all their fields at once, as in
 // `*vm`.
 pub type Role = stack | height | machine | operand | instruction
 
-pub fn Engine.role_of(self, field: Str) -> Role? {
-  if may_name(field, @promises.stack.text) { return :stack }
-  if @promises.height?.name is some(height) and may_name(field, height.text) { return :height }
-  if field.strip_suffix(".*") == @machine_type() { return :machine }
-  :field(operand) = try @promises.operand else return none
-  if may_name(field, operand.text) { return :operand }
-  if @is_instruction(try field.strip_suffix(".*")) { :instruction } else { none }
+pub fn Engine.role_of(self, member: Member) -> Role? {
+  match member {
+    :whole(name) if name == @machine_type() => :machine
+    :whole(name) if @is_instruction(name) => :instruction
+    _ if member.may_name(@promises.stack.field) => :stack
+    _ if @promises.height is some(height) and member.may_name(height.name.field) => :height
+    _ if @promises.operand is some(:field(operand)) and member.may_name(operand.field) => :operand
+    else => none
+  }
 }
 
 // An instruction is the struct that has the operand's field.
 pub fn Engine.is_instruction(self, type_name: Str) -> Bool {
   @promises.operand is some(:field(operand))
-    and type_name.trim_prefix("*") == operand.text.cut('.').0
+    and type_name.trim_prefix("*") == operand.field.struct_name
 }
 
 // The opcode is the field of the instruction that a dispatch switch tests.
-pub fn Engine.is_opcode_field(self, field: Str) -> Bool {
-  @promises.operand is some(:field(_)) and @opcode_fields.any(opcode => may_name(field, opcode))
+pub fn Engine.is_opcode_field(self, member: Member) -> Bool {
+  @promises.operand is some(:field(_)) and @opcode_fields.any(opcode => member.may_be(opcode))
 }
 
 pub fn Engine.fetches_operands(self) -> Bool { @promises.operand is some(:call(_)) }
@@ -351,15 +355,11 @@ pub fn Engine.is_fetch(self, function: FunctionId) -> Bool {
   @promises.operand is some(:call(fetch)) and @program.function(function).name == fetch.text
 }
 
-// A field of a value whose type isn't known may be any field of that name.
-pub fn may_name(field: Str, wanted: Str) -> Bool {
-  field == wanted or (field.starts_with("?.") and field.cut('.').1 == wanted.cut('.').1)
-}
-
 pub fn not_found(name: GoName, kind: Str) -> TableError {
   TableError { line: name.line, message: "the Go files have no {kind} named {name.text}" }
 }
 
-pub fn require_field(program: Program, name: GoName) {
-  if not program.fields.has(name.text) { fail not_found(name, "field") }
+pub fn require_field(program: Program, name: GoField) {
+  if program.fields.has(name.field) { return }
+  fail not_found(GoName { text: name.field.show(), line: name.line }, "field")
 }

@@ -91,8 +91,9 @@ fn Walker.combine(edit self, id: ExprId, parts: [Value], take path: Path) -> Lis
     :flag(truth) => only(path, :flag(truth))
     :nil => only(path, :nil)
     :variable(variable) => only(path, path.value_of(variable))
-    :field(_, name) => @read_field(name, parts[0], expr.site, path)
-    :overwrite(name) => @overwrite(name, expr.site, path)
+    :member(_, member) => @read_field(member, parts[0], expr.site, path)
+    :overwrite_struct(name) => @overwrite(name, expr.site, path)
+    :overwrite_elements => only(path, :unknown)
     :address(inner) => @take_address(inner, parts[0], expr.site, path)
     :arithmetic(operator, _, _, limits) => {
       fit(calculate(operator, parts[0], parts[1], path.cases), limits, path)

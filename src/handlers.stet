@@ -1,6 +1,7 @@
 // Finds each instruction's handlers: entries in a registry, or clauses of the dispatch switches.
 import big { Integer }
 import ./engine { Engine }
+import ./members { Member }
 import ./rounds { Round }
 import ./syntax { FunctionId, Program, Site, StatementId, VariableId }
 
@@ -68,11 +69,11 @@ fn in_switches(engine: Engine, function: FunctionId) -> List<Handler>? {
   found
 }
 
-// For `switch ins.Op`, returns the variable and the field's name.
-pub fn opcode_field(program: Program, clause: ClauseCode) -> (VariableId, Text)? {
-  :field(owner, name) =
+// For `switch ins.Op`, returns the variable and the field.
+pub fn opcode_field(program: Program, clause: ClauseCode) -> (VariableId, Member)? {
+  :member(owner, member) =
     program.expr(try rounds.switch_of(program, clause.round.dispatcher).tag).form else return none
-  if program.expr(owner).form is :variable(variable) { (variable, name) } else { none }
+  if program.expr(owner).form is :variable(variable) { (variable, member) } else { none }
 }
 
 fn clauses_of(program: Program, round: Frozen<Round>) -> List<Handler> {

@@ -1,15 +1,16 @@
 // Matches the table's `jump` lines with the Go source.
 import ./call_graph
-import ./engine { Engine, may_name, not_found, require_field }
+import ./engine { Engine, not_found, require_field }
 import ./jump_state { Match }
 import ./graph
 import ./handlers { Handler }
+import ./members { Field }
 import ./rounds
 import ./syntax { Action, ExprId, Function, FunctionId, PlaceId, Program, Site, VariableId }
 
 pub type JumpSigns {
   calls: Set<FunctionId> = Set(),
-  fields: List<Text> = [],
+  fields: List<Field> = [],
   variables: Set<PlaceId> = Set(),
   pointers: Set<PlaceId> = Set(),  // Those of the variables that only point to a counter.
   views: Set<Int> = Set(),         // The holders that may have a pointer to one.
@@ -31,7 +32,7 @@ pub fn find(engine: Engine) -> JumpSigns {
     match sign {
       :field(name) => {
         require_field(program, name)
-        found.fields.push(name.text)
+        found.fields.push(name.field)
       }
       :variable(name) => {
         sites = Set.of(engine.handlers.filter_map(handler => entrance(engine, handler)))
@@ -126,7 +127,7 @@ fn is_plain_step(program: Program, target: ExprId, value: ExprId) -> Bool {
 
 // A frame is a struct that has a counter.
 pub fn JumpSigns.is_frame(self, type_name: Str) -> Bool {
-  @fields.any(field => field.cut('.').0 == type_name)
+  @fields.any(field => field.struct_name == type_name)
 }
 
 pub fn JumpSigns.holds_frame(self, program: Program, place: PlaceId) -> Bool {
@@ -157,13 +158,15 @@ fn variables_at(program: Program, name: Str, sites: [Site]) -> List<PlaceId> {
 }
 
 fn is_plain_pointer(engine: Engine, id: VariableId) -> Bool {
-  owner = "{engine.program.variable(id).type_name.trim_prefix("*")}."
+  target = engine.program.variable(id).type_name.trim_prefix("*")
   engine.kinds.of(id) is :pointer
-    and not engine.program.fields.any(field => field.starts_with(owner))
+    and not engine.program.fields.any(field => field.struct_name == target)
 }
 
 // Says whether an expression is like `*p`, and isn't a struct.
-pub fn is_pointee(program: Program, id: ExprId) -> Bool { program.expr(id).form is :field(_, ".*") }
+pub fn is_pointee(program: Program, id: ExprId) -> Bool {
+  program.expr(id).form is :member(_, :pointee)
+}
 
 fn JumpSigns.find_views(self, program: Program, all: [ExprId]) -> Set<Int> {
   var targets = List.filled(program.holders.size, List<Int>()), pointers = List<Int>()
@@ -191,7 +194,7 @@ pub fn JumpSigns.is_pointer(self, program: Program, id: ExprId) -> Bool {
 pub fn JumpSigns.is_view(self, holder: Int) -> Bool { @views.has(holder) }
 
 fn owner_of(program: Program, id: ExprId) -> Text? {
-  if program.expr(id).form is :field(owner, _) { spell(program, owner) } else { none }
+  if program.expr(id).form is :member(owner, _) { spell(program, owner) } else { none }
 }
 
 fn find_copies(program: Program, owners: Set<Text>) -> Set<(Text, Text)> {
@@ -216,12 +219,12 @@ pub fn JumpSigns.may_share_owner(self, program: Program, a: ExprId, b: ExprId) -
 // Says whether an expression is a program counter. A field of its name possibly is, if its owner
 // may have the counter's type.
 pub fn JumpSigns.names(self, program: Program, id: ExprId) -> Match? {
-  :field(_, name) = program.expr(id).form else {
+  :member(_, member) = program.expr(id).form else {
     return if @variables.has(try program.place_of(id)) { :sure } else { none }
   }
 
-  if not @fields.any(field => may_name(name, field)) { return none }
-  if @fields.has(try program.field_of(id)) { :sure } else { :possible }
+  if not @fields.any(field => member.may_name(field)) { return none }
+  if program.field_of(id) is some(field) and @fields.has(field) { :sure } else { :possible }
 }
 
 // Says whether a store to a place may leave an earlier reading of a counter out of date.
@@ -250,7 +253,7 @@ fn add_spelling(edit text: Text, program: Program, id: ExprId, machines: [Variab
     :variable(variable) if machines.has(variable) => "machine"
     :address(inner) | :convert(inner, _, _) =>
       return add_spelling(edit text, program, inner, machines)
-    :field(pointer, name) if name.ends_with(".*") =>
+    :member(pointer, member) if member.is_dereference() =>
       return add_spelling(edit text, program, pointer, machines)
     :number(n) => "{n}"
     :arithmetic(operator, _, _, _) => copy operator.name

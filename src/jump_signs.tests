@@ -137,6 +137,11 @@ test "a struct with the same fields as a frame may be one" {
   expect course(`mark.ip = n`, twin) == unsure(`mark.ip = n`)
 }
 
+test "so may a value whose type is imported" {
+  expect course(`isa.Current.ip = 4`) == unsure(`isa.Current.ip = 4`)
+  expect course(`isa.Current.ip++`) == "stays"
+}
+
 test "a variable is the one that has the name at the switch" {
   expect course(`at = n`, `var at int`, signs: "jump variable at") == "jumps"
   expect course(`leap(n)`, `var at int; func leap(to int) { at = to }`, signs: "jump variable at")

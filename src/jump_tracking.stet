@@ -183,7 +183,7 @@ fn Walker.replaces_frame(self, target: ExprId, value: Value) -> Bool {
 
   match program.expr(target).form {
     :variable(id) if not @inherited.has(id) => false
-    :field(_, name) if name.ends_with(".*") => true
+    :member(_, member) if member.is_dereference() => true
     else => value is not :not_nil
   }
 }
@@ -196,7 +196,7 @@ fn Walker.note_effect(self, expr: Expr, values: [Value], edit path: Path) {
   program = @engine.program
   :other(parts, _) = expr.form else return
   for part in parts.map(id => copy program.expr(id)) {
-    if (part.form, part.place) is not (:overwrite(_), some(place)) { continue }
+    if (part.form, part.place) is not (:overwrite_elements, some(place)) { continue }
     if @engine.jumps.holds_frame(program, place) { unsettle(edit path, expr.site) }
     if @engine.jumps.moves(program, place) { outdate(edit path) }
   }

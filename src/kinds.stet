@@ -12,7 +12,7 @@ pub fn find(program: Program, layout: Table) -> Kinds {
   var found = Kinds { by_variable: program.variables.map(variable => variable.source_kind) }
   source = layout.operand else return found
   receivers = Set.of(program.exprs.filter_map(expr => match expr.form {
-    :address(inner) | :field(inner, _) => program.place_of(inner)
+    :address(inner) | :member(inner, _) => program.place_of(inner)
     else => none
   }))
 
@@ -37,7 +37,7 @@ fn Kinds.is_integer(self, program: Program, layout: Table, id: ExprId) -> Bool {
   match (program.expr(id).form, layout.operand) {
     (:variable(other), _) => @of(other) is :integer
     (:call(callee, _), some(:call(fetch))) => program.function(callee).name == fetch.text
-    (:field(_, name), some(:field(operand))) => name == operand.text
+    (:member(_, :field(field)), some(:field(operand))) => field == operand.field
     else => false
   }
 }

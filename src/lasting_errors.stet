@@ -46,7 +46,7 @@ data Use { function: FunctionId, place: PlaceId, is_pointer: Bool }
 
 fn Use.is_result(self, program: Program, id: ExprId) -> Bool {
   if not @is_pointer { return program.place_of(id) == @place }
-  program.expr(id).form is :field(pointer, ".*") and program.place_of(pointer) == @place
+  program.expr(id).form is :member(pointer, :pointee) and program.place_of(pointer) == @place
 }
 
 fn Use.leads_to_result(self, program: Program, id: ExprId) -> Bool {

@@ -1,12 +1,13 @@
 // Matches the table's `locals` line with the Go source.
 import ./bytecode { Bytecode }
-import ./engine { Engine, may_name, require_field }
+import ./engine { Engine, require_field }
+import ./members { Field }
 import ./offset { Offset, any_slot, frame_base }
 import ./origins { Origins }
 import ./syntax { ExprId, Function, FunctionId, PlaceId, Program, VariableId }
 
 pub type Locals {
-  base: Text,
+  base: Field,
   pub readonly code: Bytecode,
   // The variables from before an instruction that only ever hold a base, or else a slot.
   pub readonly inherited: Map<VariableId, Offset> = Map(),
@@ -19,9 +20,9 @@ pub fn find(engine: Engine) -> Locals? {
   name = try engine.promises.locals
   program = engine.program
   require_field(program, name)
-  bearers = [name.text.cut('.').0, engine.machine_type()]
+  bearers = [name.field.struct_name[..], engine.machine_type()]
   sources = origins.find(program)
-  var found = Locals { base: name.text, code: bytecode.find(engine, sources, bearers) }
+  var found = Locals { base: name.field, code: bytecode.find(engine, sources, bearers) }
   found.inherited = found.find_inherited(engine, sources)
 
   all = List.filled_by(program.exprs.size, id => ExprId(id))
@@ -57,22 +58,21 @@ fn Locals.find_inherited(self, engine: Engine, sources: Origins) -> Map<Variable
 
 pub fn Locals.is_base(self, program: Program, id: ExprId) -> Bool { program.field_of(id) == @base }
 
-fn Locals.frame_type(self) -> Str { @base.cut('.').0 }
-
 // Says whether a store to an expression may set a base. To store a whole frame only copies one.
 pub fn Locals.may_be_base(self, program: Program, target: ExprId) -> Bool {
-  (program.expr(target).form is :field(_, name) and may_name(name, @base))
+  (program.expr(target).form is :member(_, member) and member.may_name(@base))
     or (program.place_of(target) is some(place) and @pointees.has(place))
 }
 
 // Says whether an expression makes a frame, or lets other code set its base.
 pub fn Locals.sets_base(self, program: Program, id: ExprId) -> Bool {
   expr = program.expr(id)
-  expr.makes.has(@frame_type()) or (expr.form is :address(inner) and @may_be_base(program, inner))
+  expr.makes.has(@base.struct_name)
+    or (expr.form is :address(inner) and @may_be_base(program, inner))
 }
 
 fn Locals.is_setter(self, program: Program, function: Function) -> Bool {
-  function.changed_fields.any(field => may_name(field, @base))
+  function.changed_members.any(member => member.may_name(@base))
     or function.stores.any(place => @pointees.has(place))
     or (function.body is some(body)
       and program.exprs_in(body.block).any(id => @sets_base(program, id)))

@@ -63,21 +63,21 @@ fn Walker.decode(self, finished: StatementId, edit path: Path) {
 }
 
 // The same field of any other instruction is just a number.
-fn Walker.read_instruction_field(self, name: Str, owner: Value, path: Path) -> Value {
+fn Walker.read_instruction_field(self, member: Member, owner: Value, path: Path) -> Value {
   :instruction(running) = owner else return :unknown
   stale = if running.is_open { path.rewrites } else { Rewrites {} }
-  match (@engine.role_of(name), running.opcode) {
+  match (@engine.role_of(member), running.opcode) {
     (some(:instruction), _) => owner
     (some(:operand), _) if not stale.operand => :number(operand())
-    (none, some(own)) if @is_switched_on(name) and not stale.opcode => :number(constant(own))
+    (none, some(own)) if @is_switched_on(member) and not stale.opcode => :number(constant(own))
     else => :unknown
   }
 }
 
-fn Walker.is_switched_on(self, field: Str) -> Bool {
+fn Walker.is_switched_on(self, member: Member) -> Bool {
   @clause is some(clause)
-    and handlers.opcode_field(@engine.program, clause) is some((_, name))
-    and may_name(field, name)
+    and handlers.opcode_field(@engine.program, clause) is some((_, tested))
+    and member.may_be(tested)
 }
 
 const whole_instruction = Rewrites { opcode: true, operand: true }
@@ -85,7 +85,7 @@ const whole_instruction = Rewrites { opcode: true, operand: true }
 // A handler may patch its own instruction, as an inline cache does.
 fn Walker.note_rewrite(self, target: Form, edit path: Path) {
   match target {
-    :field(_, name) if @engine.is_opcode_field(name) => path.rewrites.opcode = true
+    :member(_, member) if @engine.is_opcode_field(member) => path.rewrites.opcode = true
     :variable(id) if @engine.kinds.of(id) is :open_record => {
       if path.value_of(id) is :instruction(_) { path.rewrites.add(whole_instruction) }
       if @pin is some(pin) and pin.decoding.pointees.has(id) {

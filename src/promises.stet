@@ -2,6 +2,7 @@
 import big { Integer }
 import scan { Scanner }
 import ./linear { Linear, Span, whole }
+import ./members { Field }
 
 // How many values something takes from the stack and leaves there. Both are formulas in `variable`.
 pub data Effect { variable: Text?, takes: Linear, leaves: Linear }
@@ -21,17 +22,18 @@ pub fn Instruction.effect_when(self, jumps: Bool) -> Effect {
   if jumps and @on_jump is some(leaves) { Effect { ..@effect, leaves } } else { @effect }
 }
 
-// A name from the Go source, such as `VM.stack`, with the line of the table that gives it.
+// A name from the Go source, such as `VM.Run`, with the line of the table that gives it.
 pub data GoName { text: Text, line: Int }
+pub data GoField { field: Field, line: Int }
 
 // A function whose effect the table gives, so that its code isn't read.
 pub data Assumption { function: GoName, effect: Effect }
 
 // Where a handler gets its instruction's operand.
-pub type OperandSource = parameter | variable(name: Text) | field(GoName) | call(GoName)
+pub type OperandSource = parameter | variable(name: Text) | field(GoField) | call(GoName)
 
 // The stack's height is this field plus `offset`, which is 1 if the field is the top value's index.
-pub data HeightField { name: GoName, offset: Int }
+pub data HeightField { name: GoField, offset: Int }
 
 pub type ErrorExit =
   | returning(type_name: Text)  // The last result has this type, and isn't nil.
@@ -40,17 +42,17 @@ pub type ErrorExit =
   | going_to(label: Text)
 
 // What a jump is: a store to the program counter, or a call of a function.
-pub type JumpSign = field(GoName) | variable(GoName) | call(GoName)
+pub type JumpSign = field(GoField) | variable(GoName) | call(GoName)
 
 pub data Table {
-  stack: GoName,
+  stack: GoField,
   height: HeightField?,  // Without this field, the height is the length of `stack`.
   dispatch: GoName,
   operand: OperandSource?,
   operands: Span?,  // The range in the `operand` line.
   errors: List<ErrorExit>,
   jumps: List<JumpSign>,
-  locals: GoName?,  // The field that has the index of the running function's first local.
+  locals: GoField?,  // The field that has the index of the running function's first local.
   assumptions: List<Assumption>,
   instructions: List<Instruction>,
 }
@@ -59,13 +61,13 @@ pub data Table {
 pub data TableError { line: Int?, message: Text }
 
 type Draft {
-  stack: GoName? = none,
+  stack: GoField? = none,
   height: HeightField? = none,
   dispatch: GoName? = none,
   operand: (OperandSource, Span)? = none,
   errors: List<ErrorExit> = [],
   jumps: List<JumpSign> = [],
-  locals: GoName? = none,
+  locals: GoField? = none,
   assumptions: Map<Text, Assumption> = Map(),
   instructions: Map<Text, Instruction> = Map(),
 }
@@ -194,13 +196,11 @@ fn Line.name(edit self) -> Text {
 
 fn Line.go_name(edit self) -> GoName { GoName { text: @name(), line: @number } }
 
-fn Line.field_name(edit self) -> GoName {
-  name = @go_name()
-  if name.text.count(".") != 1 {
-    fail @error("expected a type and its field, such as VM.stack")
-  }
-
-  name
+fn Line.field_name(edit self) -> GoField {
+  text = @name()
+  [struct_name, name] =
+    text.split('.').list() else fail @error("expected a type and its field, such as VM.stack")
+  GoField { field: Field { struct_name, name }, line: @number }
 }
 
 fn Line.operand_source(edit self) -> OperandSource {

@@ -1,5 +1,9 @@
 const settings = "stack VM.stack\ndispatch handlers\noperand parameter 0..255\n"
 
+fn go_field(struct_name: Str, name: Str, line: Int) -> GoField {
+  GoField { field: Field { struct_name, name }, line }
+}
+
 test "a table with every kind of line is read" {
   parsed = parse("""
     # The engine
@@ -16,9 +20,8 @@ test "a table with every kind of line is read" {
     OpAdd: 2 -> 1
     OpObject(pairs in 0..9): 2*pairs -> 1
     """)
-  expect parsed.stack == GoName { text: "VM.stack", line: 2 }
-    and parsed.height?.name.text == "VM.sp"
-  expect parsed.operand == :field(GoName { text: "Instr.Arg", line: 5 })
+  expect parsed.stack == go_field("VM", "stack", 2) and parsed.height?.name.field.show() == "VM.sp"
+  expect parsed.operand == :field(go_field("Instr", "Arg", 5))
   expect parsed.errors == [
     :returning("*Exception"),
     :returning_false,
@@ -82,7 +85,7 @@ test "a row may give a count on jump, before or after the lines that say what a 
   )
   expect parsed.instructions.map(row => row.on_jump) == [some(Linear.of(1, 0)), none]
   expect parsed.jumps == [
-    :field(GoName { text: "Frame.ip", line: 4 }),
+    :field(go_field("Frame", "ip", 4)),
     :variable(GoName { text: "pc", line: 7 }),
     :call(GoName { text: "VM.branch", line: 8 }),
   ]
@@ -108,8 +111,7 @@ test "a mistake in the forms for jumps is refused at its line" {
 
 test "a table has at most one `locals` line, before or after the rows" {
   expect parse("{settings}locals: 0 -> 0").locals is none
-  expect parse("{settings}Op: 0 -> 0\nlocals Frame.base").locals
-    == GoName { text: "Frame.base", line: 5 }
+  expect parse("{settings}Op: 0 -> 0\nlocals Frame.base").locals == go_field("Frame", "base", 5)
   expect mistake("locals Frame.base\nlocals Frame.base") == "5: this setting is given twice"
   expect mistake("locals base") == "4: expected a type and its field, such as VM.stack"
 }

@@ -147,7 +147,7 @@ fn fetches_anew(program: Program, cycle: StatementId, dispatcher: Dispatcher) ->
   targets = program.targets_of(program.statements_in(cycle)).map(id => program.expr(id).form)
   program.parts_of([tag]).any(id => match program.expr(id).form {
     :index(_, _) | :call(_, _) => true
-    :field(_, name) => targets.any(target => target is :field(_, stored) and stored == name)
+    :member(_, member) => targets.any(target => target is :member(_, stored) and stored == member)
     form => form is :variable(_) and targets.has(form)
   })
 }

@@ -43,7 +43,7 @@ fn Walker.offset_in(self, id: ExprId, parts: [Value], path: Path) -> Offset? {
   expr = program.expr(id)
   match (expr.form, parts) {
     // An instruction may have parts of its own, or a type that's imported.
-    (:field(_, name), [:offset(_)]) if @engine.role_of(name) is none => any_slot()
+    (:member(_, member), [:offset(_)]) if @engine.role_of(member) is none => any_slot()
     (:index(_, _), [:offset(_), _]) => any_slot()
     (_, [a, b]) if expr.is_bit_or and are_slots(a, b, path.cases) => any_slot()
     (:other(_, _), [a, b]) => offset_from(try expr.operator, a, b, int_limits(), path.cases)

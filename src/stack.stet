@@ -28,7 +28,7 @@ fn Walker.is_kept_view(self, expr: Expr) -> Bool {
 fn Walker.reads_height(self, id: ExprId, takes_stack: Bool) -> Bool {
   match @engine.program.expr(id).form {
     :call(_, _) => false
-    :field(owner, name) => match @engine.role_of(name) {
+    :member(owner, member) => match @engine.role_of(member) {
       some(:height) => true
       some(:stack) => not takes_stack and not @engine.has_height_field()
       else => @reads_height(owner, false)
@@ -113,14 +113,14 @@ fn Walker.set_height(edit self, height: Formula?, site: Site, take path: Path) -
 
 fn Walker.read_field(
   edit self,
-  name: Str,
+  member: Member,
   owner: Value,
   site: Site,
   take path: Path,
 ) -> List<Outcome> {
-  role = @engine.role_of(name)
+  role = @engine.role_of(member)
   if role is none | some(:operand | :instruction) {
-    return only(path, @read_instruction_field(name, owner, path))
+    return only(path, @read_instruction_field(member, owner, path))
   }
 
   if owner is not :machine {
@@ -173,8 +173,8 @@ fn Walker.store_in_machine(
 }
 
 // There's no telling which struct of its type was stored.
-fn Walker.overwrite(edit self, name: Str, site: Site, take path: Path) -> List<Outcome> {
-  role = @engine.role_of(name)
+fn Walker.overwrite(edit self, struct_name: Str, site: Site, take path: Path) -> List<Outcome> {
+  role = @engine.role_of(:whole(struct_name))
   if role is some(:machine) {
     @give_up(site, path, other_machine)
     return []
@@ -194,13 +194,13 @@ fn Walker.take_address(
   if value is :stack(_) | :instruction(_) { return only(path, value) }
   engine = @engine
   place = engine.program.expr(inner).form
-  if place is :field(_, name) and @engine.role_of(name) is not none {
-    @give_up(site, path, "lets other code change `{name}`")
+  if place is :member(_, member) and @engine.role_of(member) is not none {
+    @give_up(site, path, "lets other code change `{member.show()}`")
     return []
   }
 
   match place {
-    :field(_, _) => @note_rewrite(place, edit path)
+    :member(_, _) => @note_rewrite(place, edit path)
     // An imported method may change its receiver, but an error is still one after `err.Error()`.
     :variable(variable) if value is not :not_nil => path.store(engine, variable, :unknown)
     else => {}

@@ -25,9 +25,11 @@ func Parse(files []SourceFile) (Program, error) {
 	}
 
 	t := &translator{Package: source, declared: map[*types.Func]Int{}, literals: map[*ast.FuncLit]Int{}, methods: map[string][]Int{}}
-	t.program.Fields = source.Fields()
+	source.EachField(func(structName string, field *types.Var) {
+		add(&t.program.Fields, Field{structName, field.Name()})
+	})
 	for _, holder := range source.Holders {
-		add(&t.program.Holders, Holder(holder))
+		add(&t.program.Holders, holderOf(holder))
 	}
 	t.declareFunctions()
 	t.findRegistries()
@@ -38,6 +40,24 @@ func Parse(files []SourceFile) (Program, error) {
 		add(&t.program.Places, t.place(place))
 	}
 	return t.program, nil
+}
+
+func holderOf(from gopackage.Holder) Holder {
+	if len(from.Structs) == 0 {
+		return Holder{Sources: from.Sources}
+	}
+	return Holder{fieldIn(from.Structs, from.Field), from.Sources}
+}
+
+// Returns a field of a struct that goes by these names.
+func fieldIn(structNames []string, name string) Member {
+	switch len(structNames) {
+	case 0:
+		return MemberAnonymousField{name}
+	case 1:
+		return MemberField{Field{structNames[0], name}}
+	}
+	return MemberDoubtfulField{name}
 }
 
 func (t *translator) place(from gopackage.Place) Place {
@@ -421,27 +441,27 @@ func constantForm(known types.TypeAndValue) Form {
 	return FormOther{IsNeverNil: true}
 }
 
-func (f *functionTranslator) field(owner Int, name string) Form {
-	add(&f.function.Fields, name)
-	return FormField{owner, name}
+func (f *functionTranslator) member(owner Int, member Member) Form {
+	add(&f.function.Members, member)
+	return FormMember{owner, member}
 }
 
 // Stands for all the fields of what `pointer` points to, under each name that it may go by.
 func (f *functionTranslator) wholeStruct(at ast.Node, pointer Int, names []string) Form {
 	if len(names) == 0 {
-		return f.field(pointer, ".*")
+		return f.member(pointer, MemberPointee{})
 	}
 	for _, name := range names[1:] {
-		pointer = f.emit(at, f.field(pointer, name+".*"))
+		pointer = f.emit(at, f.member(pointer, MemberWhole{name}))
 	}
-	return f.field(pointer, names[0]+".*")
+	return f.member(pointer, MemberWhole{names[0]})
 }
 
 // Stands for a store to all the fields of each struct that's part of a value of this type.
 func (f *functionTranslator) overwrites(at ast.Node, t types.Type) (ids []Int) {
 	for _, name := range f.StructsIn(t) {
-		add(&f.function.Fields, name+".*")
-		add(&ids, f.emit(at, FormOverwrite{name + ".*"}))
+		add[Member](&f.function.Members, MemberWhole{name})
+		add(&ids, f.emit(at, FormOverwriteStruct{name}))
 	}
 	return ids
 }
@@ -453,17 +473,17 @@ func (f *functionTranslator) overwritesElements(call *ast.CallExpr) (ids []Int) 
 		ids = f.overwrites(call, slice.Elem())
 	}
 	if f.Builtin(call) != "append" || !f.IsNamedList(list) { // Appending to a whole list leaves its items alone.
-		add(&ids, f.placed(f.emit(call, FormOverwrite{}), f.ElementsOf(list)))
+		add(&ids, f.placed(f.emit(call, FormOverwriteElements{}), f.ElementsOf(list)))
 		addIfAny(&f.function.Stores, f.ElementsOf(list))
 	}
 	return ids
 }
 
-// Notes the fields among some expressions that are stored to, or have their address taken.
+// Notes the members among some expressions that are stored to, or have their address taken.
 func (f *functionTranslator) noteChanges(places ...Int) {
 	for _, place := range places {
-		if field, ok := f.program.Exprs[place].Form.(FormField); ok {
-			add(&f.function.ChangedFields, field.Name)
+		if form, ok := f.program.Exprs[place].Form.(FormMember); ok {
+			add(&f.function.ChangedMembers, form.Member)
 		}
 	}
 }
@@ -478,7 +498,7 @@ func (f *functionTranslator) selector(e *ast.SelectorExpr) Form {
 		return FormOther{}
 	}
 	if f.Selections[e] == nil {
-		field := f.field(f.expr(e.X), "?."+e.Sel.Name)
+		field := f.member(f.expr(e.X), MemberDoubtfulField{e.Sel.Name})
 		if len(f.methods[e.Sel.Name]) == 0 {
 			return field
 		}
@@ -488,12 +508,12 @@ func (f *functionTranslator) selector(e *ast.SelectorExpr) Form {
 		return FormOther{Parts: []Int{f.emit(e, field), f.emit(e, FormFunction{method})}}
 	}
 	owner, ownerType := f.owner(e)
-	name := f.FieldName(ownerType, e.Sel.Name)
-	if name[0] == '?' {
+	structNames := f.OwnerNames(ownerType)
+	if len(structNames) > 1 {
 		own := strings.TrimPrefix(gopackage.TypeName(ownerType), "*")
 		f.program.Exprs[owner].TypeName = &own
 	}
-	return f.field(owner, name)
+	return f.member(owner, fieldIn(structNames, e.Sel.Name))
 }
 
 // Returns the value that a selected field or method belongs to, spelling out any embedded fields.
@@ -507,7 +527,7 @@ func (f *functionTranslator) owner(e *ast.SelectorExpr) (Int, types.Type) {
 	path := f.Selections[e].Index()
 	for _, step := range path[:len(path)-1] {
 		embedded := gopackage.StructOf(ownerType).Field(step)
-		owner = f.emitHeld(e, f.field(owner, f.FieldName(ownerType, embedded.Name())), f.FieldHolder(embedded))
+		owner = f.emitHeld(e, f.member(owner, fieldIn(f.OwnerNames(ownerType), embedded.Name())), f.FieldHolder(embedded))
 		f.placed(owner, f.FieldPlace(embedded.Name(), embedded.Type()))
 		ownerType = embedded.Type()
 	}

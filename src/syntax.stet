@@ -5,6 +5,7 @@
 import big { Integer }
 import ./graph
 import ./linear { Span }
+import ./members { Field, Member }
 
 pub data SourceFile { name: Text, text: Text }
 
@@ -28,7 +29,7 @@ pub data Program {
   exprs: List<Expr>,
   statements: List<Statement>,
   registries: List<Registry>,
-  fields: List<Text>,  // Every field of a named struct, written as `VM.stack`.
+  fields: List<Field>,  // Those of every named struct.
   holders: List<Holder>,
   places: List<Place>,
 }
@@ -49,7 +50,7 @@ pub type PlaceKind = plain | copied | record | field | elements
 
 // A variable, a field or a kind of element that a slice or a pointer comes from or goes to. It may
 // share memory with its sources, which are positions in the list of holders.
-pub data Holder { field: Text, sources: List<Int> }
+pub data Holder { field: Member?, sources: List<Int> }
 
 pub fn Program.function(self, id: FunctionId) -> read Function { @functions[Int(id)] }
 pub fn Program.variable(self, id: VariableId) -> read Variable { @variables[Int(id)] }
@@ -71,11 +72,15 @@ pub fn Program.place_of(self, id: ExprId) -> PlaceId? {
   if expr.form is :variable(variable) { @variable(variable).place } else { expr.place }
 }
 
-// Names a field after its owner's own type, even if other structs have the same fields.
-pub fn Program.field_of(self, id: ExprId) -> Text? {
-  :field(owner, name) = @expr(id).form else return none
-  (type_name, field) = name.cut('.')
-  "{@expr(owner).type_name else type_name}.{try field}"
+// These two go by the owner's own type, even if other structs have the same fields.
+pub fn Program.struct_of(self, id: ExprId) -> Text? {
+  :member(owner, member) = @expr(id).form else return none
+  @expr(owner).type_name else copy try member.struct_name()
+}
+
+pub fn Program.field_of(self, id: ExprId) -> Field? {
+  :member(_, member) = @expr(id).form else return none
+  Field { struct_name: try @struct_of(id), name: try member.field_name() }
 }
 
 // Returns these holders, and all that may share memory with them.
@@ -185,12 +190,12 @@ pub data Function {
   name: Text,                   // A method is written as `VM.push`.
   parameter_names: List<Text>,  // There's one for each argument, if the signature is known.
   body: Body?,
-  fields: List<Text>,          // The fields that it mentions.
-  changed_fields: List<Text>,  // Of those, the ones that it stores to or takes the address of.
-  holders: List<Int>,          // The holders that it mentions, apart from its own variables.
-  places: List<PlaceId>,       // The places that it mentions, likewise.
-  stores: List<PlaceId>,       // The places that it may store to, likewise.
-  callees: List<FunctionId>,   // The functions that it calls or mentions.
+  members: List<Member>,  // Those that it mentions.
+  changed_members: List<Member>,  // Of those, the ones that it stores to or takes the address of.
+  holders: List<Int>,  // The holders that it mentions, apart from its own variables.
+  places: List<PlaceId>,  // The places that it mentions, likewise.
+  stores: List<PlaceId>,  // The places that it may store to, likewise.
+  callees: List<FunctionId>,  // The functions that it calls or mentions.
   exported_types: List<Text>,  // The types of the arguments that it passes to code that isn't here.
 }
 
@@ -266,10 +271,9 @@ pub type Form =
   | flag(Bool)
   | nil
   | variable(VariableId)
-  | field(owner: ExprId, name: Text)  // `*vm` is the field `VM.*`. An unknown type is written `?`.
-  // Some struct is stored whole, and its fields are named as in `VM.*`. If the expression has a
-  // place instead, a builtin function stores to that.
-  | overwrite(name: Text)
+  | member(owner: ExprId, member: Member)
+  | overwrite_struct(struct_name: Text)  // Some struct of this type is stored whole.
+  | overwrite_elements                   // A builtin function stores to the expression's place.
   | address(ExprId)
   | arithmetic(operator: Operator, left: ExprId, right: ExprId, limits: Span)
   | compare(comparison: Comparison, left: ExprId, right: ExprId)
@@ -294,8 +298,8 @@ pub type Form =
 pub fn Form.parts(self) -> List<ExprId> {
   match self {
     :number(_) | :flag(_) | :nil | :variable(_) | :function(_) => []
-    :overwrite(_) | :unsupported(_) => []
-    :field(inner, _)
+    :overwrite_struct(_) | :overwrite_elements | :unsupported(_) => []
+    :member(inner, _)
       | :address(inner)
       | :convert(inner, _, _)
       | :length(inner)

@@ -16,7 +16,7 @@ fn Program.sketch(self, id: ExprId) -> Text {
   match @expr(id).form {
     :number(n) => "{n}"
     :variable(variable) => "v{Int(variable)}"
-    :field(owner, name) => "{name}({@sketch(owner)})"
+    :member(owner, member) => "{member.show()}({@sketch(owner)})"
     :arithmetic(operator, left, right, limits) =>
       "{operator.name}({@sketch(left)}, {@sketch(right)}) up to {limits.last}"
     :length(items) => "len({@sketch(items)})"
@@ -39,6 +39,10 @@ test assigned {
   "_ = len(vm.stack)"                 => "len(VM.stack(v0))"
   "vm.stack = append(vm.stack, 1, 2)" => "append(VM.stack(v0), [1, 2])"
   "_ = value.Current.stack"           => "?.stack(other)"
+  "_ = *vm"                           => "VM.*(v0)"
+  "_ = *new(int)"                     => ".*(other)"
+  `_ = struct{ sp int }{}.sp`         => "Core.sp(other)"
+  `_ = struct{ ip int }{}.ip`         => ".ip(other)"
 }
 
 fn operand_kind(body: Str) -> Kind { parsed(body).variables[1].source_kind }

@@ -326,7 +326,8 @@ fn Tracer.with_overlaps(self, places: [PlaceId]) -> List<PlaceId> {
 fn Tracer.stores_in(self, id: StatementId) -> List<PlaceId> {
   program = @program
   statements = program.statements_in(id)
-  var stored = program.exprs_of(statements).filter(expr => program.expr(expr).form is :overwrite(_))
+  var stored =
+    program.exprs_of(statements).filter(expr => program.expr(expr).form is :overwrite_elements)
   for statement in statements {
     if program.statement(statement).action is :assign(targets, _) { stored.extend(targets) }
   }
@@ -388,7 +389,7 @@ fn Tracer.combine(edit self, id: ExprId, parts: [Term], edit scene: Scene) -> Te
   program = @program
   expr = program.expr(id)
   for part in expr.form.parts() {
-    if program.expr(part).form is :overwrite(_) and program.expr(part).place is some(place) {
+    if program.expr(part).form is :overwrite_elements and program.expr(part).place is some(place) {
       @store(place, [], @terms.mix(parts), edit scene)
     }
   }
@@ -397,15 +398,14 @@ fn Tracer.combine(edit self, id: ExprId, parts: [Term], edit scene: Scene) -> Te
     :number(n) => @terms.share(Node { shape: :number(n) })
     :arithmetic(operator, _, _, limits) => @terms.calculate(operator, parts[0], parts[1], limits)
     // A struct stands for where it is, so a pointer to it is the same.
-    :convert(_, _, true) | :address(_) => parts[0]
-    :field(_, name) if name.ends_with(".*") and name != ".*" => parts[0]
+    :convert(_, _, true) | :address(_) | :member(_, :whole(_)) => parts[0]
     :convert(_, limits, false) =>
       @terms.share(Node { shape: :convert(parts[0], limits), sources: parts })
     :length(_) | :capacity(_) => @terms.add(Node { shape: :mixture, influences: parts })
     :slice(_, _, _, _) => @terms.add(Node { shape: :slice(parts[0]), influences: parts })
     :compare(_, left, right) if [left, right].any(side => program.expr(side).form is :nil) =>
       @terms.mix([], parts)
-    :overwrite(_) | :other([_, ..], _) => @terms.mix(parts)
+    :overwrite_elements | :other([_, ..], _) => @terms.mix(parts)
     else => if program.place_of(id) is some(place) {
       @load(place, parts, scene)
     } else {

@@ -4,7 +4,7 @@ part shortcuts, slots, stack
 
 import big { Integer }
 import ./decoding { Decoding }
-import ./engine { Assumed, Engine, Role, may_name }
+import ./engine { Assumed, Engine, Role }
 import ./excused_exits
 import ./jump_state { Attribution, Clue, Course, JumpState, Match, Reading }
 import ./formula { Case, Cases, Formula, base, constant, counter, number, operand }
@@ -12,6 +12,7 @@ import ./handlers { ClauseCode, Handler }
 import ./jump_signs
 import ./linear { Linear, Span, Whole, whole }
 import ./locals { Locals }
+import ./members { Member }
 import ./offset { Offset, any_slot, frame_base, wrapped_slot }
 import ./opcode { Facts }
 import ./paths {
@@ -284,7 +285,7 @@ fn Walker.assign(
 
 // Returns what has to be evaluated to find a target. For a field, that's its owner.
 fn Walker.owner_of(self, target: ExprId) -> ExprId {
-  if @engine.program.expr(target).form is :field(owner, _) { owner } else { target }
+  if @engine.program.expr(target).form is :member(owner, _) { owner } else { target }
 }
 
 fn Walker.store(
@@ -295,7 +296,7 @@ fn Walker.store(
   site: Site,
   take path: Path,
 ) -> Path? {
-  if target.form is :field(_, name) and @engine.role_of(name) is some(role) {
+  if target.form is :member(_, member) and @engine.role_of(member) is some(role) {
     return @store_in_machine(role, owner, value, site, path)
   }
 

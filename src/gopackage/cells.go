@@ -14,6 +14,9 @@ type cell struct {
 	types.Type
 }
 
+// The key of all the fields of one name whose owner's type isn't known.
+type doubtfulField string
+
 func variableCell(v *types.Var) cell {
 	return cell{v.Origin(), v.Type()}
 }
@@ -108,7 +111,7 @@ func (p *Package) cellOf(e ast.Expr) cell {
 		}
 	case *ast.SelectorExpr:
 		if p.Selections[e] == nil && !p.IsImported(e) {
-			return cell{"?." + e.Sel.Name, p.Type(e)}
+			return cell{doubtfulField(e.Sel.Name), p.Type(e)}
 		}
 		return within(e.Sel)
 	case *ast.SliceExpr:

@@ -9,7 +9,8 @@ import (
 // A Holder is a cell that a slice or a pointer comes from or goes to. It may share memory with its
 // Sources, which are positions in Package.Holders.
 type Holder struct {
-	Field   string // As in VM.stack, or empty if it isn't a field of a named struct.
+	Structs []string // The named structs that it's a field of, if any.
+	Field   string   // Its name in those.
 	Sources []int
 }
 
@@ -27,11 +28,10 @@ func (p *Package) findHolders() {
 	}
 	p.linkStoresThroughPointers()
 	p.linkPointees()
-	p.eachField(func(name string, field *types.Var) {
-		if id, ok := p.holders[field]; ok && p.Holders[id].Field == "" {
-			p.Holders[id].Field = name
-		} else if ok { // Its struct goes by several names.
-			p.Holders[id].Field = "?." + field.Name()
+	p.EachField(func(structName string, field *types.Var) {
+		if id, ok := p.holders[field]; ok {
+			p.Holders[id].Structs = append(p.Holders[id].Structs, structName)
+			p.Holders[id].Field = field.Name()
 		}
 	})
 }
@@ -86,7 +86,7 @@ func (p *Package) holderId(key any) int {
 		p.Holders = append(p.Holders, Holder{})
 		// A field of a value whose type isn't known may be this one.
 		if field, ok := key.(*types.Var); ok && field.IsField() {
-			p.link("?."+field.Name(), field)
+			p.link(doubtfulField(field.Name()), field)
 		}
 	}
 	return p.holders[key]

@@ -229,17 +229,12 @@ func FunctionName(function *types.Func) string {
 	return function.Name()
 }
 
-// Fields lists the fields of the package's named structs.
-func (p *Package) Fields() (names []string) {
-	p.eachField(func(name string, _ *types.Var) { names = append(names, name) })
-	return names
-}
-
-func (p *Package) eachField(visit func(name string, field *types.Var)) {
+// EachField visits the fields of the package's named structs.
+func (p *Package) EachField(visit func(structName string, field *types.Var)) {
 	for _, named := range p.NamedTypes() {
 		if record, ok := named.Underlying().(*types.Struct); ok {
 			for i := range record.NumFields() {
-				visit(MemberName(named, record.Field(i).Name()), record.Field(i))
+				visit(named.Obj().Name(), record.Field(i))
 			}
 		}
 	}

@@ -30,6 +30,7 @@ const (
 	Elements
 )
 
+type fieldNamed string
 type pointedTo string
 
 func (p *Package) place(key any, kind PlaceKind, t types.Type) *int {
@@ -63,7 +64,7 @@ func (p *Package) VariablePlace(v *types.Var) int {
 }
 
 func (p *Package) FieldPlace(name string, t types.Type) *int {
-	return p.place("."+name, Field, t)
+	return p.place(fieldNamed(name), Field, t)
 }
 
 func (p *Package) pointeePlace(t types.Type) *int {
@@ -180,7 +181,7 @@ func (p *Package) fieldPlacesIn(t types.Type, seen map[types.Type]bool) (ids []i
 		return p.fieldPlacesIn(whole.Elem(), seen)
 	case *types.Struct:
 		for i := range whole.NumFields() {
-			if id, ok := p.placeIds["."+whole.Field(i).Name()]; ok {
+			if id, ok := p.placeIds[fieldNamed(whole.Field(i).Name())]; ok {
 				ids = append(ids, id)
 			}
 			ids = append(ids, p.fieldPlacesIn(whole.Field(i).Type(), seen)...)

@@ -84,16 +84,9 @@ func (p *Package) StructsIn(t types.Type) (names []string) {
 	return names
 }
 
-// FieldName writes a field of a struct, or of any pointer to one, as in VM.stack. It has ? for a struct
-// that goes by several names.
-func (p *Package) FieldName(owner types.Type, field string) string {
-	switch names := p.StructNames(pointee(owner)); len(names) {
-	case 0:
-		return "." + field
-	case 1:
-		return names[0] + "." + field
-	}
-	return "?." + field
+// OwnerNames is like StructNames, but also takes a pointer to the struct, as a field's owner may be.
+func (p *Package) OwnerNames(owner types.Type) []string {
+	return p.StructNames(pointee(owner))
 }
 
 // StructOf returns the struct that a type is or points to.
