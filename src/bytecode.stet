@@ -80,7 +80,10 @@ fn fetches(engine: Engine, sources: Origins) -> List<ExprId> {
 }
 
 fn is_byte(program: Program, id: ExprId) -> Bool {
-  if program.expr(id).form is :convert(inner, _, _) { return is_byte(program, inner) }
+  if program.expr(id).form is :convert(inner, _, :lossless | :wrapping) {
+    return is_byte(program, inner)
+  }
+
   program.place_of(id) is some(place) and program.place(place).is_byte
 }
 

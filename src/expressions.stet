@@ -95,12 +95,14 @@ fn Walker.combine(edit self, id: ExprId, parts: [Value], take path: Path) -> Lis
     :overwrite_struct(name) => @overwrite(name, expr.site, path)
     :overwrite_elements => only(path, :unknown)
     :address(inner) => @take_address(inner, parts[0], expr.site, path)
-    :arithmetic(operator, _, _, limits) => {
+    :arithmetic(operator, _, _, some(limits)) => {
       fit(calculate(operator, parts[0], parts[1], path.cases), limits, path)
     }
+    :arithmetic(_, _, _, none) | :update(_, _) => only(path, :unknown)
     :compare(_, _, _) | :negation(_) | :both(_, _) | :either(_, _) =>
       panic("a condition is decided")
-    :convert(_, limits, _) => fit(convert(parts[0], limits), limits, path)
+    :convert(_, limits, :from_unknown) => only(path, if_intact(parts[0], limits, path.cases))
+    :convert(_, limits, :lossless | :wrapping) => fit(convert(parts[0], limits), limits, path)
     :index(_, _) => {
       if parts[0] is :stack(_) and not @reach_element(parts[1], expr.site, path) { return [] }
       only(path, :unknown)
@@ -117,8 +119,6 @@ fn Walker.combine(edit self, id: ExprId, parts: [Value], take path: Path) -> Lis
       @give_up(expr.site, path, "lets other code use the stack")
       []
     }
-    :other(_, _) if expr.limits is some(limits) and parts is [inner] =>
-      only(path, if_intact(inner, limits, path.cases))
     :other(_, is_never_nil) => only(path, if is_never_nil { :not_nil } else { :unknown })
     :unsupported(construct) => {
       @give_up(expr.site, path, "is {construct}, which the audit doesn't follow")
@@ -142,6 +142,7 @@ fn calculate(operator: Operator, left: Value, right: Value, cases: Cases) -> For
     :shift_left => a.times(try power_of_two(b))
     :shift_right => a.floor_div(try power_of_two(b))
     :bit_and => constant((try a.as_constant()).bit_and(try b.as_constant()))
+    :bit_or => none
     :remainder =>
       constant((try (try a.as_constant()).div_rem_truncated(try b.as_constant())).remainder)
     :divide => {

@@ -20,7 +20,7 @@ test "arithmetic that has a formula gives Go's answer, for each operand" (left: 
   operands = Span { first: whole(from), last: whole(from + 3) }
   cases = Cases { operands, least_base: Linear.of(0, 0) }
   a = Formula.of(Linear.of(left.slope, left.constant))
-  for operator in Operator.all {
+  for operator in Operator.all.filter(each => each is not :bit_or) {
     for (slope, amount) in [(0, -3), (0, -1), (0, 0), (0, 1), (0, 2), (0, 3), (1, 0), (-2, 1)] {
       found = calculate(operator, :number(a), :number(Formula.of(Linear.of(slope, amount))), cases)
       if left.slope == 0 and slope == 0 and left.constant >= 0 and amount > 0 {

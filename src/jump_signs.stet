@@ -115,13 +115,9 @@ fn JumpSigns.may_jump_in(self, program: Program, action: Action) -> Bool {
 
 // Says whether a store is written like `ip++` or `ip = ip + 2`.
 fn is_plain_step(program: Program, target: ExprId, value: ExprId) -> Bool {
-  expr = program.expr(value)
-  if expr.form is not :arithmetic(:add, _, _, _) and expr.operator is not some(:add) {
-    return false
-  }
-
-  parts = expr.form.parts()
-  amounts = parts.filter(part => spell(program, part) != spell(program, target))
+  sum = program.expr(value).form
+  if sum is not :arithmetic(:add, _, _, _) | :update(:add, _) { return false }
+  amounts = sum.parts().filter(part => spell(program, part) != spell(program, target))
   amounts is [amount] and program.expr(amount).form is :number(n) and n.sign() >= 0
 }
 
@@ -251,12 +247,12 @@ fn add_spelling(edit text: Text, program: Program, id: ExprId, machines: [Variab
   expr = program.expr(id)
   head = match expr.form {
     :variable(variable) if machines.has(variable) => "machine"
-    :address(inner) | :convert(inner, _, _) =>
+    :address(inner) | :convert(inner, _, :lossless | :wrapping) =>
       return add_spelling(edit text, program, inner, machines)
     :member(pointer, member) if member.is_dereference() =>
       return add_spelling(edit text, program, pointer, machines)
     :number(n) => "{n}"
-    :arithmetic(operator, _, _, _) => copy operator.name
+    :arithmetic(operator, _, _, some(_)) => copy operator.name
     :length(_) => "len"
     :call(function, _) => program.function(function).name
     else => if program.place_of(id) is some(place) {

@@ -57,28 +57,27 @@ fn Walker.clue_in(self, id: ExprId, parts: [Value], path: Path) -> Clue? {
   expr = program.expr(id)
   if expr.form is :variable(variable) and path.value_of(variable) is :clue(_) { return none }
   if expr.holder is some(holder) and @engine.jumps.is_view(holder) { return :pointer(:possible) }
-  match (expr.form, expr.operator, parts) {
-    (:address(inner), _, [:clue(:reading(_))]) if jump_signs.is_pointee(program, inner) =>
+  match (expr.form, parts) {
+    (:address(inner), [:clue(:reading(_))]) if jump_signs.is_pointee(program, inner) =>
       :pointer(:possible)
-    (:address(inner), _, _) => :pointer(try @engine.jumps.names(program, inner))
-    (:arithmetic(operator, _, _, limits), _, [a, b]) =>
-      clue_of(operator, a, unless_wrapped(b, limits))
-    (:other(_, _), some(operator), [a, b]) => clue_of(operator, a, b)
-    (:other(_, _), some(operator), [b]) =>
-      clue_of(operator, :clue(:reading(Reading { source: none, added: whole(0) })), b)
-    (:convert(_, _, _), _, [:clue(clue)]) => clue
-    (:other(_, false), _, _) if expr.constant is not none => :constant
+    (:address(inner), _) => :pointer(try @engine.jumps.names(program, inner))
+    (:arithmetic(operator, _, _, limits), [a, b]) => clue_of(operator, a, unless_wrapped(b, limits))
+    (:update(operator, _), [amount]) =>
+      clue_of(operator, :clue(:reading(Reading { source: none, added: whole(0) })), amount)
+    (:convert(_, _, :lossless | :wrapping), [:clue(clue)]) => clue
+    // This is an imported constant, as in `isa.Width` or `int(isa.Width)`.
+    (:other(_, false) | :convert(_, _, :from_unknown), _) if expr.constant is not none => :constant
     // This may be a conversion to an imported type.
-    (:call(callee, _), _, [only]) if program.function(callee).body is none and only.is_constant() =>
+    (:call(callee, _), [only]) if program.function(callee).body is none and only.is_constant() =>
       :constant
     else => none
   }
 }
 
 // To add nearly all that an unsigned type holds may be to subtract.
-fn unless_wrapped(amount: Value, limits: Span) -> Value {
-  n = amount.as_number()?.as_constant() else return amount
-  if limits.first.is_zero() and n.mul_int(2).compare(limits.last) > 0 {
+fn unless_wrapped(amount: Value, limits: Span?) -> Value {
+  (some(n), some(span)) = (amount.as_number()?.as_constant(), limits) else return amount
+  if span.first.is_zero() and n.mul_int(2).compare(span.last) > 0 {
     :clue(:constant)
   } else {
     amount
@@ -86,8 +85,9 @@ fn unless_wrapped(amount: Value, limits: Span) -> Value {
 }
 
 fn clue_of(operator: Operator, a: Value, b: Value) -> Clue? {
-  if a.is_constant() and b.is_constant() { return :constant }
   match operator {
+    :bit_or => none
+    _ if a.is_constant() and b.is_constant() => :constant
     :add => shifted(a, b, 1) else shifted(b, a, 1)
     :subtract => shifted(a, b, -1)
     else => none
@@ -191,7 +191,9 @@ fn Walker.replaces_frame(self, target: ExprId, value: Value) -> Bool {
 // Notes what an expression may do to a counter without a store. To append a frame is to make one.
 fn Walker.note_effect(self, expr: Expr, values: [Value], edit path: Path) {
   if path.jump_state is none { return }
-  if expr.form is :other(_, _) | :list(_) and has_pointer(values) { unsettle(edit path, expr.site) }
+  if (expr.form.is_inexact() or expr.form is :list(_)) and has_pointer(values) {
+    unsettle(edit path, expr.site)
+  }
 
   program = @engine.program
   :other(parts, _) = expr.form else return

@@ -91,8 +91,9 @@ pub fn Origins.only_gives(
     }
 
     match program.expr(id).form {
-      :convert(inner, limits, keeps_value)
-        if keeps_value or limits.last == whole(Int.max_value()) => pending.push(inner)
+      :convert(inner, _, :lossless) => pending.push(inner)
+      :convert(inner, limits, :wrapping) if limits.last == whole(Int.max_value()) =>
+        pending.push(inner)
       :call(_, _) if spread(program, id) is [result_read] => pending.push(result_read)
       :variable(other) => if not seen.has(other) {
         seen.add(other)

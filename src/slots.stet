@@ -40,16 +40,14 @@ fn Walker.offset_in(self, id: ExprId, parts: [Value], path: Path) -> Offset? {
 
   if known.code.is_reading(@engine, id) { return any_slot() }
 
-  expr = program.expr(id)
-  match (expr.form, parts) {
+  match (program.expr(id).form, parts) {
     // An instruction may have parts of its own, or a type that's imported.
     (:member(_, member), [:offset(_)]) if @engine.role_of(member) is none => any_slot()
     (:index(_, _), [:offset(_), _]) => any_slot()
-    (_, [a, b]) if expr.is_bit_or and are_slots(a, b, path.cases) => any_slot()
-    (:other(_, _), [a, b]) => offset_from(try expr.operator, a, b, int_limits(), path.cases)
-    (:other(_, _), [:offset(inner)]) => inner.converted(try expr.limits, path.cases.operands)
-    (:arithmetic(operator, _, _, limits), [a, b]) => offset_from(operator, a, b, limits, path.cases)
-    (:convert(_, _, true), [:offset(inner)]) => inner
+    (:arithmetic(operator, _, _, limits), [a, b]) =>
+      offset_from(operator, a, b, limits else int_limits(), path.cases)
+    (:convert(_, _, :lossless), [:offset(inner)]) => inner
+    (:convert(_, _, :from_unknown), [:number(_)]) => none
     (:convert(_, limits, _), [inner]) =>
       (try inner.as_offset(path.cases)).converted(limits, path.cases.operands)
     else => none
@@ -71,7 +69,7 @@ fn offset_from(operator: Operator, a: Value, b: Value, limits: Span, cases: Case
     :add => (try left.plus(try b.as_offset(cases))).fitted(limits, cases.operands)
     :subtract => (try left.minus(try b.as_number(), cases)).fitted(limits, cases.operands)
     _ if not are_slots(a, b, cases) => none
-    :divide | :remainder | :shift_right | :bit_and => any_slot()
+    :divide | :remainder | :shift_right | :bit_and | :bit_or => any_slot()
     :multiply => wrapped_slot(limits)
     :shift_left => {
       // A longer shift may be there to spread the sign, as in `n << 56 >> 56`.

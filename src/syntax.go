@@ -342,25 +342,6 @@ func (f *functionTranslator) expr(e ast.Expr) Int {
 	}
 	f.program.Exprs[id].IsConcrete = f.IsConcrete(e)
 	f.program.Exprs[id].Makes = f.StructMadeBy(e)
-	switch e := e.(type) {
-	case *ast.BinaryExpr:
-		f.withOperator(id, e.Op)
-	case *ast.CallExpr:
-		if _, isOther := f.program.Exprs[id].Form.(FormOther); isOther && f.Types[e.Fun].IsType() {
-			if least, greatest := gopackage.IntegerLimits(f.Type(e.Fun)); least != nil {
-				f.program.Exprs[id].Limits = &Span{least, greatest}
-			}
-		}
-	}
-	return id
-}
-
-func (f *functionTranslator) withOperator(id Int, op token.Token) Int {
-	f.program.Exprs[id].IsBitOr = op == token.OR
-	if _, isOther := f.program.Exprs[id].Form.(FormOther); isOther && operators[op] != "" {
-		operator := operators[op]
-		f.program.Exprs[id].Operator = &operator
-	}
 	return id
 }
 
@@ -541,7 +522,11 @@ func (f *functionTranslator) unary(e *ast.UnaryExpr) Form {
 	case token.NOT:
 		return FormNegation{f.expr(e.X)}
 	case token.ADD, token.SUB:
-		return f.binary(e.Op, f.number(e, 0), f.expr(e.X), f.Type(e))
+		zero, operand := f.number(e, 0), f.expr(e.X)
+		if limitsOf(f.Type(e)) == nil {
+			return FormOther{Parts: []Int{zero, operand}}
+		}
+		return f.binary(e.Op, zero, operand, f.Type(e))
 	}
 	return FormOther{Parts: f.exprs(e.X)}
 }
@@ -549,7 +534,7 @@ func (f *functionTranslator) unary(e *ast.UnaryExpr) Form {
 var operators = map[token.Token]Operator{
 	token.ADD: OperatorAdd, token.SUB: OperatorSubtract, token.MUL: OperatorMultiply,
 	token.QUO: OperatorDivide, token.REM: OperatorRemainder, token.SHL: OperatorShiftLeft,
-	token.SHR: OperatorShiftRight, token.AND: OperatorBitAnd,
+	token.SHR: OperatorShiftRight, token.AND: OperatorBitAnd, token.OR: OperatorBitOr,
 }
 
 var comparisons = map[token.Token]Comparison{
@@ -565,11 +550,21 @@ func (f *functionTranslator) binary(op token.Token, left, right Int, result type
 		return FormEither{left, right}
 	case comparisons[op] != "":
 		return FormCompare{comparisons[op], left, right}
-	}
-	if least, greatest := gopackage.IntegerLimits(result); least != nil && operators[op] != "" {
-		return FormArithmetic{operators[op], left, right, Span{least, greatest}}
+	case op == token.OR:
+		return FormArithmetic{OperatorBitOr, left, right, nil}
+	case operators[op] != "":
+		return FormArithmetic{operators[op], left, right, limitsOf(result)}
 	}
 	return FormOther{Parts: []Int{left, right}}
+}
+
+// Returns nil unless the type is known to be an integer's.
+func limitsOf(t types.Type) *Span {
+	least, greatest := gopackage.IntegerLimits(t)
+	if least == nil {
+		return nil
+	}
+	return &Span{least, greatest}
 }
 
 func (f *functionTranslator) slice(e *ast.SliceExpr) Form {
@@ -611,10 +606,9 @@ func (f *functionTranslator) call(e *ast.CallExpr) Form {
 	}
 
 	arguments := f.exprs(e.Args...)
-	least, greatest := gopackage.IntegerLimits(f.Type(e))
 	switch builtin := f.Builtin(e); {
-	case builtin == "" && len(arguments) == 1 && least != nil && !f.IsUnknown(e.Args[0]):
-		return FormConvert{arguments[0], Span{least, greatest}, gopackage.FitsIn(f.Type(e.Args[0]), f.Type(e))}
+	case builtin == "" && len(arguments) == 1:
+		return f.conversion(e, arguments[0])
 	case builtin == "len" && len(arguments) == 1:
 		return FormLength{arguments[0]}
 	case builtin == "cap" && len(arguments) == 1:
@@ -632,18 +626,29 @@ func (f *functionTranslator) call(e *ast.CallExpr) Form {
 	}
 }
 
+func (f *functionTranslator) conversion(e *ast.CallExpr, inner Int) Form {
+	if limits := limitsOf(f.Type(e)); limits != nil && !f.IsUnknown(e.Args[0]) {
+		if gopackage.FitsIn(f.Type(e.Args[0]), f.Type(e)) {
+			return FormConvert{inner, *limits, ConversionLossless}
+		}
+		return FormConvert{inner, *limits, ConversionWrapping}
+	}
+	if limits := limitsOf(f.Type(e.Fun)); limits != nil {
+		return FormConvert{inner, *limits, ConversionFromUnknown}
+	}
+	return FormOther{Parts: []Int{inner}}
+}
+
 func (f *functionTranslator) arguments(e *ast.CallExpr) []Int {
 	arguments := f.exprs(e.Args...)
 
 	// In f(g()), all of g's results are arguments. They're left unknown.
 	if len(e.Args) == 1 && f.isCall(ast.Unparen(e.Args[0])) {
-		if _, isTuple := f.Type(e.Args[0]).(*types.Tuple); isTuple || f.Type(e.Args[0]) == types.Typ[types.Invalid] {
-			id := f.other(e, arguments...)
-			if !isTuple { // If it's a single number, it's passed on as it is.
-				least, greatest := gopackage.IntegerLimits(types.Typ[types.Int])
-				f.program.Exprs[id].Limits = &Span{least, greatest}
-			}
-			return []Int{id}
+		if _, isTuple := f.Type(e.Args[0]).(*types.Tuple); isTuple {
+			return []Int{f.other(e, arguments...)}
+		}
+		if f.Type(e.Args[0]) == types.Typ[types.Invalid] { // If it's a single number, it's passed on as it is.
+			return []Int{f.emit(e, FormConvert{arguments[0], *limitsOf(types.Typ[types.Int]), ConversionFromUnknown})}
 		}
 	}
 
@@ -992,10 +997,14 @@ func (f *functionTranslator) inferType(target ast.Expr, value Int) {
 
 // Translates `target op= amount`, in which any call in the target runs just once.
 func (f *functionTranslator) update(at ast.Node, target ast.Expr, op token.Token, amount Int) Int {
-	if f.hasCall(target) {
-		return f.assign(at, f.expr(target), f.withOperator(f.other(at, amount), op))
+	stored := f.expr(target)
+	switch {
+	case !f.hasCall(target):
+		return f.assign(at, stored, f.emit(at, f.binary(op, f.expr(target), amount, f.Type(target))))
+	case operators[op] != "":
+		return f.assign(at, stored, f.emit(at, FormUpdate{operators[op], amount}))
 	}
-	return f.assign(at, f.expr(target), f.withOperator(f.emit(at, f.binary(op, f.expr(target), amount, f.Type(target))), op))
+	return f.assign(at, stored, f.other(at, amount))
 }
 
 func (f *functionTranslator) results(at ast.Node) (ids []Int) {

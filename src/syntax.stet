@@ -256,13 +256,8 @@ pub data Expr {
   type_name: Text?,
   makes: List<Text>,  // Those names, if it makes a new struct or converts another type to one.
 
-  // What an `other` does to its two parts, if their type is imported. In `f().x += 1` there's just
-  // one part, and the target stands for the first.
-  operator: Operator?,
   // An interface that's given its value isn't nil, as its type or an assertion shows.
   is_concrete: Bool,
-  is_bit_or: Bool,  // An `other` may be `a | b`, in any type.
-  limits: Span?,    // Those of its result, if an `other` converts or passes on an imported value.
 }
 
 // `limits` are those of the result's type.
@@ -275,12 +270,16 @@ pub type Form =
   | overwrite_struct(struct_name: Text)  // Some struct of this type is stored whole.
   | overwrite_elements                   // A builtin function stores to the expression's place.
   | address(ExprId)
-  | arithmetic(operator: Operator, left: ExprId, right: ExprId, limits: Span)
+  // It has no limits if it can't be worked out exactly. That's so for `bit_or`, and for any type
+  // that isn't known to be an integer's.
+  | arithmetic(operator: Operator, left: ExprId, right: ExprId, limits: Span?)
+  // What `f().x += amount` stores. To name the target again would repeat its call.
+  | update(operator: Operator, amount: ExprId)
   | compare(comparison: Comparison, left: ExprId, right: ExprId)
   | negation(ExprId)
   | both(left: ExprId, right: ExprId)
   | either(left: ExprId, right: ExprId)
-  | convert(inner: ExprId, limits: Span, keeps_value: Bool)
+  | convert(inner: ExprId, limits: Span, conversion: Conversion)
   | index(items: ExprId, position: ExprId)
   | slice(items: ExprId, low: ExprId, high: ExprId?, capacity: ExprId?)
   | length(ExprId)
@@ -291,7 +290,9 @@ pub type Form =
   // The receiver or function value comes first, and the arguments for a `...` are one list.
   | call(function: FunctionId, arguments: List<ExprId>)
   | function(FunctionId)
-  | other(parts: List<ExprId>, is_never_nil: Bool)  // Its parts run, but its value isn't followed.
+  // Its parts run, but its value isn't worked out from theirs. It may be a global, or a constant
+  // that's imported.
+  | other(parts: List<ExprId>, is_never_nil: Bool)
   | unsupported(construct: Text)
 
 // Returns the expressions inside this one, in the order that they're evaluated.
@@ -306,11 +307,16 @@ pub fn Form.parts(self) -> List<ExprId> {
       | :capacity(inner) => [inner]
     :arithmetic(_, a, b, _) | :index(a, b) | :make(a, b) => [a, b]
     :append(items, added, overwrites) => [items, added] + overwrites
-    :negation(inner) => [inner]
+    :negation(inner) | :update(_, inner) => [inner]
     :compare(_, a, b) | :both(a, b) | :either(a, b) => [a, b]
     :slice(items, low, high, capacity) => [items, low] + [high, capacity].filter_map(end => end)
     :list(parts) | :call(_, parts) | :other(parts, _) => parts
   }
+}
+
+// Says whether its parts go into its value in a way that isn't known exactly.
+pub fn Form.is_inexact(self) -> Bool {
+  self is :other(_, _) | :update(_, _) | :arithmetic(_, _, _, none) | :convert(_, _, :from_unknown)
 }
 
 pub type Operator =
@@ -322,6 +328,12 @@ pub type Operator =
   | shift_left
   | shift_right
   | bit_and
+  | bit_or
+
+// A conversion to an integer type. One `from_unknown` starts from a type that isn't known, as when
+// it's imported. An imported function's result is converted to `int` in that way, where it's the
+// only argument of another call.
+pub type Conversion = lossless | wrapping | from_unknown
 
 pub type Comparison = less | at_most | greater | at_least | equal | unequal
 

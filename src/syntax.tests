@@ -17,8 +17,12 @@ fn Program.sketch(self, id: ExprId) -> Text {
     :number(n) => "{n}"
     :variable(variable) => "v{Int(variable)}"
     :member(owner, member) => "{member.show()}({@sketch(owner)})"
-    :arithmetic(operator, left, right, limits) =>
-      "{operator.name}({@sketch(left)}, {@sketch(right)}) up to {limits.last}"
+    :arithmetic(operator, left, right, limits) => {
+      limit = limits.map(span => " up to {span.last}") else ""
+      "{operator.name}({@sketch(left)}, {@sketch(right)}){limit}"
+    }
+    :update(operator, amount) => "{operator.name}(target, {@sketch(amount)})"
+    :convert(inner, limits, conversion) => "{conversion.name}({@sketch(inner)}) up to {limits.last}"
     :length(items) => "len({@sketch(items)})"
     :append(items, added, _) => "append({@sketch(items)}, {@sketch(added)})"
     :list(items) => "[{items.map(item => @sketch(item)).join(", ")}]"
@@ -35,6 +39,12 @@ fn assigned(body: Str) -> Text {
 test assigned {
   "_ = width*3 + 1"                   => "7"
   "n -= width"                        => "subtract(v1, 2) up to 255"
+  "n |= width"                        => "bit_or(v1, 2)"
+  "_ = value.Count + 1"               => "add(other, 1)"
+  "value.Top().sp += 1"               => "add(target, 1)"
+  "_ = uint16(n)"                     => "lossless(v1) up to 65535"
+  "_ = int8(n)"                       => "wrapping(v1) up to 127"
+  "_ = int8(value.Count)"             => "from_unknown(other) up to 127"
   "_ = (*vm).sp"                      => "Core.sp(VM.Core(v0))"
   "_ = len(vm.stack)"                 => "len(VM.stack(v0))"
   "vm.stack = append(vm.stack, 1, 2)" => "append(VM.stack(v0), [1, 2])"

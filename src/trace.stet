@@ -396,10 +396,11 @@ fn Tracer.combine(edit self, id: ExprId, parts: [Term], edit scene: Scene) -> Te
 
   match expr.form {
     :number(n) => @terms.share(Node { shape: :number(n) })
-    :arithmetic(operator, _, _, limits) => @terms.calculate(operator, parts[0], parts[1], limits)
+    :arithmetic(operator, _, _, some(limits)) =>
+      @terms.calculate(operator, parts[0], parts[1], limits)
     // A struct stands for where it is, so a pointer to it is the same.
-    :convert(_, _, true) | :address(_) | :member(_, :whole(_)) => parts[0]
-    :convert(_, limits, false) =>
+    :convert(_, _, :lossless) | :address(_) | :member(_, :whole(_)) => parts[0]
+    :convert(_, limits, :wrapping) =>
       @terms.share(Node { shape: :convert(parts[0], limits), sources: parts })
     :length(_) | :capacity(_) => @terms.add(Node { shape: :mixture, influences: parts })
     :slice(_, _, _, _) => @terms.add(Node { shape: :slice(parts[0]), influences: parts })
