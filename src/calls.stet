@@ -9,9 +9,6 @@ data Setting { instruction: Text, switch: StatementId, activation: Int }
 // A helper's ways of returning, and all else that following it found.
 data Summary { returns: List<Outcome>, record: Record }
 
-// Almost any statement may panic, so such a function may return from anywhere.
-const recovers = "may recover from a panic partway through"
-
 fn Walker.call(
   edit self,
   id: FunctionId,
@@ -94,11 +91,13 @@ fn Walker.enter_helper(
   @apply(summary, site, path)
 }
 
-// Returns why a function can't be followed from here, in words for one that uses the stack.
-fn Walker.obstacle_to(self, id: FunctionId) -> Text? {
-  body = @engine.program.function(id).body else return "runs code that may use the stack"
-  if @active.has(id) { return "is recursive, and uses the stack" }
-  if @engine.defers_recovery(body) { recovers } else { none }
+// Returns why a function can't be followed from here. That's a gap if it uses the stack.
+fn Walker.obstacle_to(self, id: FunctionId) -> GapReason? {
+  body = @engine.program.function(id).body else return :unread_call
+  if @active.has(id) { return :recursion }
+
+  // Almost any statement may panic, so a function that recovers may return from anywhere.
+  if @engine.defers_recovery(body) { :recovery } else { none }
 }
 
 fn Walker.summarize(edit self, invocation: Invocation, body: Body, site: Site) -> Frozen<Summary> {
@@ -184,7 +183,7 @@ fn followed_by(trail: [Choice], more: [Choice]) -> List<Choice> {
 fn Walker.skip(
   edit self,
   id: FunctionId,
-  reason: Str,
+  reason: GapReason,
   site: Site,
   take path: Path,
 ) -> List<Outcome> {
@@ -226,7 +225,7 @@ fn Walker.assume(
 ) -> List<Outcome> {
   if not assumed.uses_stack() { return [Outcome { path }] }
   if not arguments.any(argument => argument is :machine | :stack(_)) {
-    @give_up(site, path, other_machine)
+    @give_up(site, path, :other_machine)
     return []
   }
 

@@ -60,7 +60,7 @@ fn Walker.decide_simple(edit self, id: ExprId, take path: Path) -> Branches {
   may_steer = @steers(id, path.jump_state?.attribution)
   for outcome in @evaluate_all(parts, path) {
     if outcome.values.any(value => value is :stack(_)) {
-      @give_up(expr.site, outcome.path, whole_stack)
+      @give_up(expr.site, outcome.path, :whole_stack)
       continue
     }
 

@@ -11,7 +11,7 @@ pub fn Walker.follow(edit self, handler: Handler, instruction: Instruction) -> R
   var plain = @follow_from(handler, start)
 
   // Knowing which values may lead to a local keeps more paths apart, so it's only done at need.
-  if @engine.locals is not none and plain.gaps.any(gap => gap.reason == no_formula) {
+  if @engine.locals is not none and plain.gaps.any(gap => gap.reason is :no_formula) {
     start.seeks_locals = true
     plain = @follow_from(handler, start)
   }
@@ -27,19 +27,19 @@ pub fn Walker.follow(edit self, handler: Handler, instruction: Instruction) -> R
 fn Walker.follow_from(edit self, handler: Handler, start: Path) -> Record {
   @effort = max_handler_effort
   match handler.code {
-    :computed => @give_up(handler.site, start, "has a handler that's computed at run time")
-    :stray => @give_up(handler.site, start, "is in an interpreter loop that has no dispatch switch")
+    :computed => @give_up(handler.site, start, :computed_handler)
+    :stray => @give_up(handler.site, start, :stray_test)
     :function(function) => @follow_function(function, none, handler.site, start)
     :clause(clause) => @follow_function(clause.round.function, clause, handler.site, start)
   }
 
   @give_up_if_spent(handler.site, start)
   if handler.code is :clause(clause) and clause.round.meddler is some(iterator) {
-    @give_up(@engine.program.expr(iterator).site, start, "may use the stack between instructions")
+    @give_up(@engine.program.expr(iterator).site, start, :meddling_iterator)
   }
 
   if @engine.replaced.get(handler.instruction) is some(site) {
-    @give_up(site, start, "may have its handlers replaced here")
+    @give_up(site, start, :replaced_handler)
   }
 
   replace(edit @record, Record {})
@@ -128,7 +128,7 @@ fn sift_exits(edit record: Record, engine: Engine, handler: Body) {
   unowned = record.exits.filter(exit => not is_owned(exit) and exit.path.height != base())
   record.gaps.append(unowned.map(exit => Gap {
     site: exit.site,
-    reason: "skips the dispatch switch after the height has changed",
+    reason: :skipped_switch,
     operands: exit.path.cases.operands,
   }))
 
@@ -227,9 +227,9 @@ fn Walker.dispatch(edit self, switch: Switch, clause: ClauseCode, take path: Pat
   body = clause.body else {
     site = program.statement(clause.round.dispatcher.switch).site
     if path.height != base() {
-      @give_up(site, path, "has no case for it, and the height has changed")
+      @give_up(site, path, :no_case_after_change)
     } else if path.course() is not :stays {
-      @give_up(site, path, "has no case for it, and it may have jumped")
+      @give_up(site, path, :no_case_after_jump)
     }
 
     return []

@@ -11,7 +11,7 @@ fn Walker.evaluate(edit self, id: ExprId, take path: Path) -> List<Outcome> {
   }
 
   if @is_kept_view(expr) {
-    @give_up(expr.site, path, "may share memory with the stack or its height")
+    @give_up(expr.site, path, :kept_view)
     return []
   }
 
@@ -21,7 +21,7 @@ fn Walker.evaluate(edit self, id: ExprId, take path: Path) -> List<Outcome> {
   takes_stack = expr.form is :call(function, _) and engine.is_declared(function)
   for parts in take @evaluate_all(expr.form.parts(), path, takes_stack: takes_stack) {
     if not takes_stack and misuses_stack(expr.form, parts.values) {
-      @give_up(expr.site, parts.path, whole_stack)
+      @give_up(expr.site, parts.path, :whole_stack)
     } else {
       clue = @clue_in(id, parts.values, parts.path)
       offset = @offset_in(id, parts.values, parts.path)
@@ -60,7 +60,7 @@ fn Walker.evaluate_all(
         // In `vm.stack[vm.sp-1] = vm.pop()`, Go may read `vm.sp` before the call or after it.
         if after.path.height != height
             and ids.any(other => other != id and @reads_height(other, takes_stack)) {
-          @give_up(@engine.program.expr(id).site, after.path, unordered)
+          @give_up(@engine.program.expr(id).site, after.path, :unordered)
           continue
         }
 
@@ -116,12 +116,12 @@ fn Walker.combine(edit self, id: ExprId, parts: [Value], take path: Path) -> Lis
     :call(function, _) => @call(function, parts, id, path)
     :function(function) => {
       if not @engine.uses_stack(function) { return only(path, :not_nil) }
-      @give_up(expr.site, path, "lets other code use the stack")
+      @give_up(expr.site, path, :exposed_function)
       []
     }
     :other(_, is_never_nil) => only(path, if is_never_nil { :not_nil } else { :unknown })
     :unsupported(construct) => {
-      @give_up(expr.site, path, "is {construct}, which the audit doesn't follow")
+      @give_up(expr.site, path, :unsupported(construct))
       []
     }
   }

@@ -9,8 +9,6 @@ fn Steps.of(self, variable: VariableId) -> Integer? {
   @variables.first_where(((id, _)) => id == variable).map(((_, amount)) => amount)
 }
 
-const uncounted = "is a loop that can't be counted"
-
 // A round that has been followed, but whose findings aren't in the record yet. `turns` are the ends
 // whose course it changed, as by a first jump, or that have deferred a panic. The rounds after
 // those are followed apart.
@@ -184,7 +182,7 @@ fn Walker.count_to(
   @keep(closing.record)
   for turn in rounds.turns {
     if not @count_rest(last, cycle, site, turn, steps, start.cases.last_rounds.size) {
-      @give_up(site, turn, uncounted)
+      @give_up(site, turn, :uncounted_loop)
     }
   }
 
@@ -333,7 +331,7 @@ fn Walker.unroll(edit self, cycle: Loop, site: Site, start: Path, rounds: Int) {
 
   for path in paths {
     if bearing_of(path) == bearing_of(start) {
-      @give_up(site, path, uncounted)
+      @give_up(site, path, :uncounted_loop)
     } else {
       @follow_rounds(cycle, site, path)
     }

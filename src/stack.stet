@@ -1,11 +1,6 @@
 // What the engine's own code does to its stack. A use that isn't listed here is a gap.
 part of walk
 
-const whole_stack = "uses the whole stack, and not just its top"
-const no_formula = "goes to a depth that has no formula"
-const other_machine = "uses a stack that may not be this handler's"
-const unordered = "changes the height beside a read of it, in an order that Go leaves open"
-
 // Anything else that was given the stack could read it to any depth.
 fn misuses_stack(form: Form, parts: [Value]) -> Bool {
   takes_stack = form is :index(_, _)
@@ -83,7 +78,7 @@ fn Walker.reach(edit self, position: Formula?, site: Site, path: Path) -> Bool {
   }
 
   if position is not some(known) or known.base != whole(1) {
-    @give_up(site, path, no_formula)
+    @give_up(site, path, :no_formula)
     return false
   }
 
@@ -124,7 +119,7 @@ fn Walker.read_field(
   }
 
   if owner is not :machine {
-    @give_up(site, path, other_machine)
+    @give_up(site, path, :other_machine)
     return []
   }
 
@@ -132,7 +127,7 @@ fn Walker.read_field(
     some(:height) => only(path, :number(path.height.minus(number(@engine.height_offset()))))
     some(:stack) => only(path, :stack(if @engine.has_height_field() { none } else { path.height }))
     else => {
-      @give_up(site, path, whole_stack)
+      @give_up(site, path, :whole_stack)
       []
     }
   }
@@ -147,12 +142,12 @@ fn Walker.store_in_machine(
   take path: Path,
 ) -> Path? {
   if role is :operand | :instruction {
-    @give_up(site, path, "may change the operand")
+    @give_up(site, path, :changed_operand)
     return none
   }
 
   if owner is not :machine {
-    @give_up(site, path, other_machine)
+    @give_up(site, path, :other_machine)
     return none
   }
 
@@ -166,7 +161,7 @@ fn Walker.store_in_machine(
       none
     }
     else => {
-      @give_up(site, path, "replaces the stack")
+      @give_up(site, path, :replaced_stack)
       none
     }
   }
@@ -176,7 +171,7 @@ fn Walker.store_in_machine(
 fn Walker.overwrite(edit self, struct_name: Str, site: Site, take path: Path) -> List<Outcome> {
   role = @engine.role_of(:whole(struct_name))
   if role is some(:machine) {
-    @give_up(site, path, other_machine)
+    @give_up(site, path, :other_machine)
     return []
   }
 
@@ -195,7 +190,7 @@ fn Walker.take_address(
   engine = @engine
   place = engine.program.expr(inner).form
   if place is :member(_, member) and @engine.role_of(member) is not none {
-    @give_up(site, path, "lets other code change `{member.show()}`")
+    @give_up(site, path, :exposed_member(member))
     return []
   }
 

@@ -3,6 +3,7 @@ import ./compare
 import ./engine { Engine }
 import ./jump_state { Course }
 import ./formula { Case, base }
+import ./gaps { wording }
 import ./handlers { Handler }
 import ./linear { Linear, Span, Whole }
 import ./paths { Choice }
@@ -325,7 +326,7 @@ fn findings_in(record: Record, instruction: Instruction) -> List<Finding> {
   })
 
   gaps = record.gaps.map(gap => Finding {
-    problem: :unchecked(gap.reason),
+    problem: :unchecked(wording(gap.reason)),
     site: gap.site,
     operands: gap.operands,
   })

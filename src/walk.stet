@@ -8,6 +8,7 @@ import ./engine { Assumed, Engine, Role }
 import ./excused_exits
 import ./jump_state { Attribution, Clue, Course, JumpState, Match, Reading }
 import ./formula { Case, Cases, Formula, base, constant, counter, number, operand }
+import ./gaps { GapReason }
 import ./handlers { ClauseCode, Handler }
 import ./jump_signs
 import ./linear { Linear, Span, Whole, whole }
@@ -41,9 +42,8 @@ pub type Ending = returned(List<Value>) | panicked | broke(Target) | continued(T
 // A use of a value below those that the instruction takes.
 pub data Dig { site: Site, depth: Linear, operands: Span, trail: List<Choice> }
 
-// A place where a path couldn't be followed further. `reason` continues a sentence that begins with
-// the code at `site`.
-pub data Gap { site: Site, reason: Text, operands: Span }
+// A place where a path couldn't be followed further.
+pub data Gap { site: Site, reason: GapReason, operands: Span }
 
 pub type Walker {
   engine: read Engine,
@@ -74,7 +74,7 @@ const statement_depth = 2
 
 pub fn Walker.new(engine: Engine) -> Walker { Walker { engine } }
 
-fn Walker.give_up(edit self, site: Site, path: Path, reason: Str) {
+fn Walker.give_up(edit self, site: Site, path: Path, take reason: GapReason) {
   @record.gaps.push(Gap { site, reason, operands: path.cases.operands })
 }
 
@@ -103,7 +103,7 @@ fn Walker.ascend(edit self, levels: Size = 1) { @depth -= levels }
 fn Walker.give_up_if_spent(edit self, site: Site, start: Path) {
   if @effort > 0 { return }
   @record = Record {}
-  @give_up(site, start, "takes too long to follow")
+  @give_up(site, start, :too_long)
 }
 
 fn Walker.leave(edit self, take ending: Ending, site: Site, take path: Path) {
@@ -169,14 +169,10 @@ fn Walker.run(edit self, id: StatementId, take path: Path) -> List<Path> {
     :go_to(label, _) => {
       // In a helper, it would only end the helper.
       is_error = @is_in_handler() and engine.promises.errors.has(:going_to(label))
-      if is_error {
-        @record.errors += 1
-      } else {
-        @give_up(statement.site, path, "is a jump that the audit doesn't follow")
-      }
+      if is_error { @record.errors += 1 } else { @give_up(statement.site, path, :go_to) }
     }
     :postpone(function, is_deferred) => if path.is_dispatched and engine.may_recover(function) {
-      @give_up(statement.site, path, recovers)
+      @give_up(statement.site, path, :recovery)
     } else {
       // One that recovers belongs to the whole dispatch function, and may just pass a panic on.
       if is_deferred and engine.may_panic(function) and not engine.may_recover(function) {
@@ -250,7 +246,7 @@ fn Walker.thin_out(edit self, take outcomes: List<Outcome>, site: Site) -> List<
   if merged.size > max_sharp_paths { merged = merge(blur(merged)) }
   if merged.size <= max_paths { return merged }
 
-  for outcome in merged { @give_up(site, outcome.path, "has too many different paths") }
+  for outcome in merged { @give_up(site, outcome.path, :too_many_paths) }
   []
 }
 
@@ -301,7 +297,7 @@ fn Walker.store(
   }
 
   if value is :stack(_) or owner is :stack(_) {
-    @give_up(site, path, whole_stack)
+    @give_up(site, path, :whole_stack)
     return none
   }
 
