@@ -35,10 +35,12 @@ fn Walker.call(
 
   // Where a helper's tests of the opcode weren't traced, any of them may be one.
   activation = @current_facts()?.calls.get(call).map(at => copy at)
-  shortcut = path.shortcut
-  if activation is none and @depends_on_opcode(call, path) { path.shortcut = :guessed(site) }
+  stage = path.progress.stage
+  if activation is none and @depends_on_opcode(call, path) {
+    path.progress.move_to(:guessed_shortcut(site))
+  }
 
-  attribution = path.jump_state?.attribution
+  attribution = path.attribution()
   if activation is none and attribution is some(:nobody) and @steers(call, attribution) {
     attribute(edit path, :unclear)
   }
@@ -47,7 +49,7 @@ fn Walker.call(
   for edit outcome in outcomes { attribute(edit outcome.path, attribution) }
   was_read = activation is not none or engine.program.function(id).body is none
   if was_read and not engine.may_change_stack(id) {
-    for edit outcome in outcomes { outcome.path.shortcut = shortcut }
+    for edit outcome in outcomes { outcome.path.progress.move_to(stage) }
   }
 
   outcomes

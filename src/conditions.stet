@@ -7,7 +7,7 @@ fn Walker.decide(edit self, id: ExprId, take path: Path) -> Branches {
   if not @descend() { return Branches {} }
 
   // Where the second half of `a && b` or `a || b` settles it, the first made no difference.
-  (shortcut, attribution) = (path.shortcut, path.jump_state?.attribution)
+  (stage, attribution) = (path.progress.stage, path.attribution())
   engine = @engine
   branches = match engine.program.expr(id).form {
     :negation(inner) => {
@@ -16,13 +16,13 @@ fn Walker.decide(edit self, id: ExprId, take path: Path) -> Branches {
     }
     :both(left, right) => {
       first = @decide(left, path)
-      second = @decide_all(right, marked(first.yes, shortcut))
+      second = @decide_all(right, marked(first.yes, stage))
       no = merge_paths(first.no + @settled_by(right, second.no, attribution))
       Branches { yes: marked_also(second.yes, first.yes), no }
     }
     :either(left, right) => {
       first = @decide(left, path)
-      second = @decide_all(right, marked(first.no, shortcut))
+      second = @decide_all(right, marked(first.no, stage))
       yes = merge_paths(first.yes + @settled_by(right, second.yes, attribution))
       Branches { yes, no: marked_also(second.no, first.no) }
     }
@@ -57,7 +57,7 @@ fn Walker.decide_simple(edit self, id: ExprId, take path: Path) -> Branches {
   parts: List<ExprId> = if expr.form is :compare(_, left, right) { [left, right] } else { [id] }
   names_nil = parts.any(side => engine.program.expr(side).form is :nil)
   (may_test_opcode, earlier) = (@depends_on_opcode(id, path), path.trail.size)
-  may_steer = @steers(id, path.jump_state?.attribution)
+  may_steer = @steers(id, path.attribution())
   for outcome in @evaluate_all(parts, path) {
     if outcome.values.any(value => value is :stack(_)) {
       @give_up(expr.site, outcome.path, :whole_stack)
@@ -217,7 +217,7 @@ fn Walker.evaluate_condition(edit self, id: ExprId, take path: Path) -> List<Out
 
 fn Walker.run_switch(edit self, switch: Switch, take path: Path) -> List<Path> {
   earlier = @record.exits.size
-  (shortcut, attribution) = (path.shortcut, path.jump_state?.attribution)
+  (stage, attribution) = (path.progress.stage, path.attribution())
   bodies = switch.clauses.map(clause => clause.body) + [switch.otherwise]
   var undecided: List<Path> = [path], after = List<Path>()
   for at, clause in switch.clauses {
@@ -229,7 +229,7 @@ fn Walker.run_switch(edit self, switch: Switch, take path: Path) -> List<Path> {
     }
 
     rest = bodies[at + 1..]
-    branches = @rejoin(Branches { yes: chosen, no: undecided }, clause.body, rest, shortcut)
+    branches = @rejoin(Branches { yes: chosen, no: undecided }, clause.body, rest, stage)
     Branches { yes, no } = @recharge(branches, clause.body, rest, attribution)
     undecided = no
     after.append(@run_all(clause.body, merge_paths(yes)))

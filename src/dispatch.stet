@@ -74,7 +74,7 @@ fn Walker.follow_function(
   }
 
   @active.add(function)
-  start.is_dispatched = clause is none
+  start.progress = Progress.new(is_clause: clause is not none)
   start.may_fetch = clause is none and engine.fetches_operands()
   entered = @enter(body, start)
   if clause?.round.dispatcher.enclosing_loop is some(id) {
@@ -107,8 +107,7 @@ fn loop_at(program: Program, id: StatementId) -> Loop {
 // the height, when it may have run any instruction.
 fn sift_exits(edit record: Record, engine: Engine, handler: Body) {
   claim every exit in (old record).exits {
-    if (exit.path.is_dispatched or exit.path.shortcut is not none)
-        and not is_excused(engine, handler, exit) {
+    if exit.path.progress.stage is not :common and not is_excused(engine, handler, exit) {
       record.exits.has(exit)
     }
   }
@@ -121,7 +120,7 @@ fn sift_exits(edit record: Record, engine: Engine, handler: Body) {
   }
 
   // No instruction is blamed for an exit that's nobody's.
-  claim every exit in record.exits { exit.path.is_dispatched or exit.path.shortcut is not none }
+  claim every exit in record.exits { exit.path.progress.stage is not :common }
   claim record.digs == (old record).digs and (old record).gaps.is_prefix_of(record.gaps)
 
   record.exits.retain(exit => not is_excused(engine, handler, exit))
@@ -135,7 +134,9 @@ fn sift_exits(edit record: Record, engine: Engine, handler: Body) {
   record.exits.retain(exit => is_owned(exit))
 }
 
-fn is_owned(exit: Exit) -> Bool { exit.path.is_dispatched or exit.path.shortcut is not none }
+fn is_owned(exit: Exit) -> Bool {
+  exit.path.progress.stage is :shortcut | :guessed_shortcut(_) | :dispatched
+}
 
 fn Walker.current_facts(self) -> read Facts? {
   @facts[(try @clause).round.dispatcher.switch][try @activation]
@@ -214,7 +215,7 @@ fn Walker.enter(self, body: Body, take path: Path) -> Path {
     if pin.decoding.last is none {
       path.store(@engine, pin.decoding.variable, pin.value)
     } else {
-      path.is_decoding = pin.decoding.is_inherited
+      path.progress.set_decoding(pin.decoding.is_inherited)
     }
   }
 
@@ -235,8 +236,7 @@ fn Walker.dispatch(edit self, switch: Switch, clause: ClauseCode, take path: Pat
     return []
   }
 
-  path.is_dispatched = true
-  path.shortcut = none
+  path.progress.move_to(:dispatched)
   for edit binding in path.variables { binding.1 = binding.1.plain() }
   attribute(edit path, :handler)
   path.may_fetch = @engine.fetches_operands()

@@ -23,7 +23,7 @@ fn Walker.steers(self, id: ExprId, attribution: Attribution?) -> Bool {
 fn put_under_test(edit path: Path, is_guess: Bool) {
   if is_guess {
     attribute(edit path, :unclear)
-  } else if path.jump_state?.attribution is some(:nobody) {
+  } else if path.attribution() is some(:nobody) {
     attribute(edit path, :tested)
   }
 }

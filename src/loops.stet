@@ -52,7 +52,7 @@ fn Walker.follow_rounds(edit self, cycle: Loop, site: Site, take path: Path) {
 
   for end in first.ends {
     path.rewrites.add(end.rewrites)
-    path.is_decoding = path.is_decoding and end.is_decoding
+    if not end.progress.is_decoding { path.progress.set_decoding(false) }
   }
 
   for operands in path.cases.operands.cut_at(first.ends.map(end => end.cases.operands)) {
@@ -72,7 +72,7 @@ fn Walker.repeat(edit self, cycle: Loop, site: Site, start: Path, second: Path?)
 
 // Returns the paths that come back to the loop's head. The others become exits.
 fn Walker.round(edit self, cycle: Loop, site: Site, take path: Path) -> List<Path> {
-  attribution = path.jump_state?.attribution
+  attribution = path.attribution()
   Branches { yes, no } = @decide(cycle.condition, path)
   for finished in take no { @leave(:broke(cycle.target), site, finished) }
   earlier = @record.exits.size
@@ -80,7 +80,7 @@ fn Walker.round(edit self, cycle: Loop, site: Site, take path: Path) -> List<Pat
     and loop_at(@engine.program, id).target == cycle.target
   ends = @run_all(
     cycle.body,
-    if is_interpreter { attributed(marked(yes, none), attribution) } else { yes },
+    if is_interpreter { attributed(marked(yes, :common), attribution) } else { yes },
   ) + @take_exits(:continued(cycle.target), earlier)
   @run_all(cycle.post, attributed(ends, attribution))
 }
@@ -256,7 +256,9 @@ fn Walker.bear_out(
     expected = advance(start, steps, passed.plus(number(1)))
     if trial.ends.any(end => not end.cases.are_equal(end.height, expected.height)) { return none }
     if trial.ends.any(end => end.rewrites != start.rewrites) { return none }
-    if start.is_decoding and trial.ends.any(end => not end.is_decoding) { return none }
+    if start.progress.is_decoding and trial.ends.any(end => not end.progress.is_decoding) {
+      return none
+    }
 
     guessed = steps.variables.size
     steps.variables.retain(

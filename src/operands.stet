@@ -53,12 +53,12 @@ fn operand_in(engine: Engine, take found: Decoding) -> Pin? {
 
 // Gives the variable its value, if the decoding is complete and nothing else has set it since.
 fn Walker.decode(self, finished: StatementId, edit path: Path) {
-  if path.is_dispatched or not @is_in_handler() { return }
+  if path.progress.is_dispatched() or not @is_in_handler() { return }
   pin = @pin else return
-  if pin.decoding.stores.get(finished) is some(decodes) { path.is_decoding = decodes }
-  if path.is_decoding and pin.decoding.last is some(last) and finished >= last {
+  if pin.decoding.stores.get(finished) is some(decodes) { path.progress.set_decoding(decodes) }
+  if path.progress.is_decoding and pin.decoding.last is some(last) and finished >= last {
     path.store(@engine, pin.decoding.variable, pin.value)
-    path.is_decoding = false
+    path.progress.set_decoding(false)
   }
 }
 

@@ -123,6 +123,13 @@ test "what the operand's variable held before it was last set isn't the operand"
     .contains("wrong height: changes it by 0, but `1 -> 0` promises -1\n  when operand is 0\n")
 }
 
+test "a path that falls into the switch before the decoding is over is reported apart" {
+  (store, count) = each(("arg = vm.pc", 2), ("vm.pc++", 1))
+  entrance = "switch vm.pc \{ case 1: {store}; fallthrough; default: switch op \{ case OpDrop: } }"
+  round = "op, arg := vm.bytes[0], vm.pc; vm.drop(-1); {entrance}"
+  expect audit("variable arg", round, "OpDrop: 0 -> 0").count("wrong height") == count
+}
+
 // What a round may do to `in`, which has the operand or the whole instruction, before its switch.
 table Step              | code: Str {
   fetch                 | "in = FRESH"

@@ -1,10 +1,11 @@
 // What's known on one path through a handler, and how paths that have come to the same are merged.
 import big { Integer }
 import ./engine { Engine }
-import ./jump_state { Clue, Course, JumpState, Reading }
+import ./jump_state { Attribution, Clue, Course, JumpState, Reading }
 import ./formula { Cases, Formula, number }
 import ./linear { Span, whole }
 import ./offset { Offset }
+import ./progress { Progress }
 import ./syntax { FunctionId, Kind, Program, Site, StatementId, VariableId }
 
 pub type Value =
@@ -117,18 +118,12 @@ pub table Doubt | reason: Str {
   recovery      | "may panic, and may not recover"
 }
 
-// How sure the audit is that this instruction goes where a test of the opcode has led.
-pub type Shortcut = sure | guessed(condition: Site)
-
 pub data Path {
   cases: Cases,
   height: Formula,
   variables: List<(VariableId, Value)> = [],  // Those that are known, in order of their ids.
   trail: List<Choice> = [],
-  is_dispatched: Bool = true,  // This is false in the code before the dispatch switch.
-  shortcut: Shortcut? = none,  // There, it's none unless the opcode has brought the path here.
-  // There too, whether the operand's variable will hold the operand once the decoding is over.
-  is_decoding: Bool = false,
+  progress: Progress = Progress.new(is_clause: false),
   // Whether the next call that reads an operand reads the one in the table.
   may_fetch: Bool = false,
   rewrites: Rewrites = Rewrites {},
@@ -139,6 +134,8 @@ pub data Path {
 }
 
 pub fn Path.course(self) -> Course { @jump_state?.course else :stays }
+
+pub fn Path.attribution(self) -> Attribution? { @jump_state?.attribution }
 
 pub fn Path.value_of(self, variable: VariableId) -> Value {
   (_, value) = @variables.first_where(((id, _)) => id == variable) else return :unknown

@@ -3,13 +3,12 @@
 part of walk
 
 fn Walker.depends_on_opcode(self, id: ExprId, path: Path) -> Bool {
-  not path.is_dispatched and @current_facts() is some(facts) and facts.dependents.has(id)
+  not path.progress.is_dispatched() and @current_facts() is some(facts) and facts.dependents.has(id)
 }
 
 // Says whether a condition only reads flags that the opcode has had no say in, on this path.
 fn Walker.is_free(self, condition: ExprId, values: [Value], path: Path) -> Bool {
-  not path.is_dispatched
-    and path.shortcut is none
+  path.progress.stage is :common
     and values.all(value => value is :flag(_))
     and @current_facts() is some(facts)
     and not facts.picked.has(condition)
@@ -31,9 +30,9 @@ fn Walker.mark_flags(edit self, id: StatementId, edit path: Path) {
 // before the condition was evaluated.
 fn Walker.mark(self, condition: ExprId, earlier: Size, edit branch: Path) {
   if @is_guessed(condition, earlier, branch) {
-    branch.shortcut = :guessed(@engine.program.expr(condition).site)
-  } else if branch.shortcut is none {
-    branch.shortcut = :sure
+    branch.progress.move_to(:guessed_shortcut(@engine.program.expr(condition).site))
+  } else if branch.progress.stage is :common {
+    branch.progress.move_to(:shortcut)
   }
 }
 
@@ -50,20 +49,19 @@ fn Walker.is_guessed(self, condition: ExprId, earlier: Size, branch: Path) -> Bo
   branch.trail[first..].any(choice => choice.is_guess)
 }
 
-fn marked(take paths: List<Path>, shortcut: Shortcut?) -> List<Path> {
-  for edit path in paths {
-    if not path.is_dispatched { path.shortcut = shortcut }
-  }
-
+fn marked(take paths: List<Path>, stage: Stage) -> List<Path> {
+  for edit path in paths { path.progress.move_to(stage) }
   paths
 }
 
-// Adds the marks of the paths that these came from.
+// Adds the shortcuts of the paths that these came from. A guess outweighs one that's sure.
 fn marked_also(take paths: List<Path>, earlier: [Path]) -> List<Path> {
-  marks = earlier.filter_map(path => path.shortcut)
-  mark = marks.first_where(each => each is :guessed(_)) else marks.first() else return paths
+  stages = earlier.map(path => path.progress.stage)
+  shortcut = stages.first_where(stage => stage is :guessed_shortcut(_))
+    else stages.first_where(stage => stage is :shortcut)
+    else return paths
   for edit path in paths {
-    if path.shortcut is not some(:guessed(_)) { path.shortcut = mark }
+    if path.progress.stage is not :guessed_shortcut(_) { path.progress.move_to(shortcut) }
   }
 
   paths
@@ -80,10 +78,11 @@ fn Walker.rejoin(
   take branches: Branches,
   then: StatementId,
   otherwise: [StatementId],
-  before: Shortcut?,
+  before: Stage,
 ) -> Branches {
   Branches { yes, no } = take branches
-  if yes.all(path => path.shortcut == before) and no.all(path => path.shortcut == before) {
+  if yes.all(path => path.progress.stage == before)
+      and no.all(path => path.progress.stage == before) {
     return Branches { yes, no }
   }
 
@@ -109,5 +108,5 @@ fn Walker.outlasts(self, id: StatementId) -> Bool {
 
 // Once a guess has led away from the switch, nothing that the path does is sure to happen.
 fn doubt_guess(edit path: Path) {
-  if path.shortcut is some(:guessed(site)) { path = path.doubted(site, :shortcut) }
+  if path.progress.stage is :guessed_shortcut(site) { path = path.doubted(site, :shortcut) }
 }

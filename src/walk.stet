@@ -17,8 +17,9 @@ import ./members { Member }
 import ./offset { Offset, any_slot, frame_base, wrapped_slot }
 import ./opcode { Facts }
 import ./paths {
-  Choice, Doubt, Outcome, Path, Rewrites, Running, Shortcut, Value, blur, merge, tests_counter,
+  Choice, Doubt, Outcome, Path, Rewrites, Running, Value, blur, merge, tests_counter,
 }
+import ./progress { Progress, Stage }
 import ./promises { Instruction }
 import ./syntax {
   Body, Comparison, Expr, ExprId, Form, FunctionId, Loop, Operator, Program, Site, StatementId,
@@ -134,18 +135,20 @@ fn Walker.run(edit self, id: StatementId, take path: Path) -> List<Path> {
 
   engine = @engine
   statement = engine.program.statement(id)
-  if path.shortcut is not none and @activation is not none and not @leads_on([id]) {
+  if path.progress.stage is :shortcut | :guessed_shortcut(_)
+      and @activation is not none
+      and not @leads_on([id]) {
     doubt_guess(edit path)
 
     // That doubt already covers the guess, so the jump needn't be in doubt too.
-    if path.shortcut is some(:guessed(_)) and path.jump_state?.attribution is some(:unclear) {
+    if path.progress.stage is :guessed_shortcut(_) and path.attribution() is some(:unclear) {
       attribute(edit path, :tested)
     }
   }
 
-  (trail, was_dispatched, shortcut) = (copy path.trail, path.is_dispatched, path.shortcut)
+  (trail, stage) = (copy path.trail, path.progress.stage)
   (ended_before, errors_before) = (@record.ended_paths(), @record.errors)
-  attribution = path.jump_state?.attribution
+  attribution = path.attribution()
   var after = List<Path>()
   match statement.action {
     :evaluate(expr) => after = paths_of(@evaluate(expr, path))
@@ -155,7 +158,7 @@ fn Walker.run(edit self, id: StatementId, take path: Path) -> List<Path> {
       for step in steps { after = @run_all(step, after) }
     }
     :branch(condition, then, otherwise) => {
-      branches = @rejoin(@decide(condition, path), then, [otherwise], shortcut)
+      branches = @rejoin(@decide(condition, path), then, [otherwise], stage)
       Branches { yes, no } = @recharge(branches, then, [otherwise], attribution)
       after = @run_all(then, yes) + @run_all(otherwise, no)
     }
@@ -171,7 +174,8 @@ fn Walker.run(edit self, id: StatementId, take path: Path) -> List<Path> {
       is_error = @is_in_handler() and engine.promises.errors.has(:going_to(label))
       if is_error { @record.errors += 1 } else { @give_up(statement.site, path, :go_to) }
     }
-    :postpone(function, is_deferred) => if path.is_dispatched and engine.may_recover(function) {
+    :postpone(function, is_deferred) => if path.progress.is_dispatched()
+        and engine.may_recover(function) {
       @give_up(statement.site, path, :recovery)
     } else {
       // One that recovers belongs to the whole dispatch function, and may just pass a panic on.
@@ -205,19 +209,16 @@ fn Walker.run(edit self, id: StatementId, take path: Path) -> List<Path> {
 
   var is_marked = false
   for edit each in after {
-    if each.is_dispatched or each.shortcut == shortcut { continue }
+    if each.progress.is_dispatched() or each.progress.stage == stage { continue }
     is_marked = true
     @mark_flags(id, edit each)
   }
 
-  if is_marked and not @outlasts(id) { after = marked(after, shortcut) }
+  if is_marked and not @outlasts(id) { after = marked(after, stage) }
   after = merge_paths(after)
 
   // If all the paths through a statement come out as one, it doesn't matter which was taken.
-  if after is [one]
-      and one.is_dispatched == was_dispatched
-      and one.shortcut == shortcut
-      and @record.ended_paths() == ended_before {
+  if after is [one] and one.progress.stage == stage and @record.ended_paths() == ended_before {
     after[0].trail = shortened(trail, one, @record.errors > errors_before)
   }
 
