@@ -23,8 +23,8 @@ fn Walker.call(
     return []
   }
 
-  if engine.jumps.is_jump(id) { note_course(edit path, :jumps, site) }
-  if engine.jumps.may_move(id) { outdate(edit path) }
+  // Even a function that the table describes may be a jump.
+  @note_call(id, site, edit path)
   if engine.is_fetch(id) { return fetch_operand(path) }
   if engine.is_panic(id) {
     @leave(:panicked, site, path)
@@ -33,25 +33,11 @@ fn Walker.call(
 
   if engine.assumption_about(id) is some(assumed) { return @assume(assumed, arguments, site, path) }
 
-  // Where a helper's tests of the opcode weren't traced, any of them may be one.
+  before = marks_of(path)
   activation = @current_facts()?.calls.get(call).map(at => copy at)
-  stage = path.progress.stage
-  if activation is none and @depends_on_opcode(call, path) {
-    path.progress.move_to(:guessed_shortcut(site))
-  }
-
-  attribution = path.attribution()
-  if activation is none and attribution is some(:nobody) and @steers(call, attribution) {
-    attribute(edit path, :unclear)
-  }
-
+  if activation is none { @mark_untraced_call(call, edit path) }
   var outcomes = @enter_helper(id, arguments, activation, site, path)
-  for edit outcome in outcomes { attribute(edit outcome.path, attribution) }
-  was_read = activation is not none or engine.program.function(id).body is none
-  if was_read and not engine.may_change_stack(id) {
-    for edit outcome in outcomes { outcome.path.progress.move_to(stage) }
-  }
-
+  @unmark_after_call(id, activation is not none, before, edit outcomes)
   outcomes
 }
 
@@ -243,4 +229,33 @@ fn Walker.assume(
   top = amount.map(n => path.height.plus(n.put_in(assumed.effect.change())))
   after = @set_height(top, site, path) else return []
   [Outcome { path: after }]
+}
+
+// Deferred calls
+
+// Goes past a `defer` or a `go`. Its function isn't followed, since it may run at any later time.
+fn Walker.postpone(
+  edit self,
+  function: FunctionId,
+  is_deferred: Bool,
+  site: Site,
+  take path: Path,
+) -> List<Path> {
+  // Before the switch, one that recovers belongs to the whole dispatch function, and may just pass
+  // a panic on.
+  if @engine.may_recover(function) {
+    if path.progress.is_dispatched() {
+      @give_up(site, path, :recovery)
+      return []
+    }
+  } else if is_deferred and @engine.may_panic(function) {
+    path.late_panic = path.late_panic else (function, site)
+  }
+
+  [@past_unread(function, [], site, path)]
+}
+
+// A deferred call that may panic is an exit where its function returns.
+fn Walker.run_deferred(edit self, path: Path) {
+  if path.late_panic is some((function, site)) { _ = @pass_over(function, site, path) }
 }

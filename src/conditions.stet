@@ -7,7 +7,7 @@ fn Walker.decide(edit self, id: ExprId, take path: Path) -> Branches {
   if not @descend() { return Branches {} }
 
   // Where the second half of `a && b` or `a || b` settles it, the first made no difference.
-  (stage, attribution) = (path.progress.stage, path.attribution())
+  Marks { stage, attribution } = marks_of(path)
   engine = @engine
   branches = match engine.program.expr(id).form {
     :negation(inner) => {
@@ -16,15 +16,15 @@ fn Walker.decide(edit self, id: ExprId, take path: Path) -> Branches {
     }
     :both(left, right) => {
       first = @decide(left, path)
-      second = @decide_all(right, marked(first.yes, stage))
+      second = @decide_all(right, staged(first.yes, stage))
       no = merge_paths(first.no + @settled_by(right, second.no, attribution))
-      Branches { yes: marked_also(second.yes, first.yes), no }
+      Branches { yes: with_shortcuts_of(second.yes, first.yes), no }
     }
     :either(left, right) => {
       first = @decide(left, path)
-      second = @decide_all(right, marked(first.no, stage))
+      second = @decide_all(right, staged(first.no, stage))
       yes = merge_paths(first.yes + @settled_by(right, second.yes, attribution))
-      Branches { yes, no: marked_also(second.no, first.no) }
+      Branches { yes, no: with_shortcuts_of(second.no, first.no) }
     }
     else => @decide_simple(id, path)
   }
@@ -50,72 +50,89 @@ fn Walker.decide_all(edit self, id: ExprId, take paths: List<Path>) -> Branches 
   }
 }
 
+// Decides a condition that has no `!`, `&&` or `||` at its top.
 fn Walker.decide_simple(edit self, id: ExprId, take path: Path) -> Branches {
   engine = @engine
   expr = engine.program.expr(id)
-  var all = Branches {}
   parts: List<ExprId> = if expr.form is :compare(_, left, right) { [left, right] } else { [id] }
-  names_nil = parts.any(side => engine.program.expr(side).form is :nil)
-  (may_test_opcode, earlier) = (@depends_on_opcode(id, path), path.trail.size)
-  may_steer = @steers(id, path.attribution())
+  trail_before = path.trail.size
+  var all = Branches {}
   for outcome in @evaluate_all(parts, path) {
     if outcome.values.any(value => value is :stack(_)) {
       @give_up(expr.site, outcome.path, :whole_stack)
       continue
     }
 
-    is_free = @is_free(id, outcome.values, outcome.path)
-    (tests_opcode, steers) = (may_test_opcode and not is_free, may_steer and not is_free)
-
-    // A nil pointer equals the word `nil`, but not an interface that's nil.
-    sides = outcome.values.map(value => if value is :typed_nil and not names_nil {
-      Value.unknown
-    } else {
-      value.plain()
-    })
-
-    cases = outcome.path.cases
-    label = if sides.all(side => side is :number(_)) { none } else { @label_in(expr.form) }
-    (yes, no) = match expr.form {
-      :compare(comparison, _, _) => if @compare_names(comparison, label) is some(truth) {
-        solve(:equal, :flag(truth), :flag(true), cases)
-      } else {
-        solve(comparison, sides[0], sides[1], cases)
-      }
-      else => solve(:equal, sides[0], :flag(true), cases)
-    }
-
-    is_choice = yes.any(a => no.any(b => a.intersect(b) is not none))
-    doubt: Doubt? = if outcome.values is [a, b] and tests_counter(a, b) {
-      :counter
-    } else {
-      label.map(_ => Doubt.constant)
-    }
-
-    for (truth, spans) in [(true, yes), (false, no)] {
+    solution = @solve_condition(expr.form, parts, outcome)
+    marking = @marking_of(id, trail_before, outcome)
+    for (truth, spans) in [(true, solution.yes[..]), (false, solution.no[..])] {
       for span in spans {
         var branch = outcome.path.within(span)
-        if is_choice or tests_opcode {
-          branch.trail.push_unique(Choice {
-            site: expr.site,
-            outcome: truth,
-            doubt: if is_choice { doubt } else { none },
-            is_guess: is_choice and (tests_opcode or steers),
-          })
-        }
-
-        if is_choice { @learn(expr.form, truth, tests_opcode, edit branch) }
-        if tests_opcode { @mark(id, earlier, edit branch) }
-        if steers {
-          put_under_test(edit branch, @is_guessed(id, earlier, branch))
-        }
-
+        @note_choice(expr, truth, solution, marking, edit branch)
+        @mark_branch(marking, edit branch)
         if truth { all.yes.push(branch) } else { all.no.push(branch) }
       }
     }
   }
 
   Branches { yes: merge_paths(all.yes), no: merge_paths(all.no) }
+}
+
+// The operands for which a condition may be true, and those for which it may be false. It's a
+// choice if it may be either for one operand, and then there may be a `doubt` that both can happen.
+data Solution { yes: List<Span>, no: List<Span>, is_choice: Bool, doubt: Doubt? }
+
+// `outcome` has the values of the condition's `parts`.
+fn Walker.solve_condition(self, condition: Form, parts: [ExprId], outcome: Outcome) -> Solution {
+  // A nil pointer equals the word `nil`, but not an interface that's nil.
+  names_nil = parts.any(side => @engine.program.expr(side).form is :nil)
+  sides = outcome.values.map(value => if value is :typed_nil and not names_nil {
+    Value.unknown
+  } else {
+    value.plain()
+  })
+
+  cases = outcome.path.cases
+  label = if sides.all(side => side is :number(_)) { none } else { @label_in(condition) }
+  (yes, no) = match condition {
+    :compare(comparison, _, _) => if @compare_names(comparison, label) is some(truth) {
+      solve(:equal, :flag(truth), :flag(true), cases)
+    } else {
+      solve(comparison, sides[0], sides[1], cases)
+    }
+    else => solve(:equal, sides[0], :flag(true), cases)
+  }
+
+  is_choice = yes.any(a => no.any(b => a.intersect(b) is not none))
+  doubt: Doubt? = match outcome.values {
+    _ if not is_choice => none
+    [a, b] if tests_counter(a, b) => :counter
+    else => label.map(_ => Doubt.constant)
+  }
+
+  Solution { yes, no, is_choice, doubt }
+}
+
+// Adds a branch to its path's trail, if there was a choice or the opcode made one.
+fn Walker.note_choice(
+  self,
+  condition: Expr,
+  truth: Bool,
+  solution: Solution,
+  marking: Marking,
+  edit branch: Path,
+) {
+  if not solution.is_choice and not marking.is_shortcut { return }
+  branch.trail.push_unique(Choice {
+    site: condition.site,
+    outcome: truth,
+    doubt: solution.doubt,
+    is_guess: solution.is_choice and marking.is_any(),
+  })
+
+  if solution.is_choice {
+    @learn(condition.form, truth, marking.is_shortcut, edit branch)
+  }
 }
 
 // Returns the operands for which a comparison may be true, and those for which it may be false.
@@ -215,9 +232,21 @@ fn Walker.evaluate_condition(edit self, id: ExprId, take path: Path) -> List<Out
   yes.flat_map(each => only(each, :flag(true))) + no.flat_map(each => only(each, :flag(false)))
 }
 
+fn Walker.run_branch(
+  edit self,
+  condition: ExprId,
+  then: StatementId,
+  otherwise: StatementId,
+  take path: Path,
+) -> List<Path> {
+  before = marks_of(path)
+  Branches { yes, no } = @rejoin(@decide(condition, path), then, [otherwise], before)
+  @run_all(then, yes) + @run_all(otherwise, no)
+}
+
 fn Walker.run_switch(edit self, switch: Switch, take path: Path) -> List<Path> {
   earlier = @record.exits.size
-  (stage, attribution) = (path.progress.stage, path.attribution())
+  before = marks_of(path)
   bodies = switch.clauses.map(clause => clause.body) + [switch.otherwise]
   var undecided: List<Path> = [path], after = List<Path>()
   for at, clause in switch.clauses {
@@ -229,8 +258,8 @@ fn Walker.run_switch(edit self, switch: Switch, take path: Path) -> List<Path> {
     }
 
     rest = bodies[at + 1..]
-    branches = @rejoin(Branches { yes: chosen, no: undecided }, clause.body, rest, stage)
-    Branches { yes, no } = @recharge(branches, clause.body, rest, attribution)
+    Branches { yes, no } =
+      @rejoin(Branches { yes: chosen, no: undecided }, clause.body, rest, before)
     undecided = no
     after.append(@run_all(clause.body, merge_paths(yes)))
   }

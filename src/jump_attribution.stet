@@ -38,23 +38,6 @@ fn Walker.settled_by(
   if @steers(second, before) { paths } else { attributed(paths, before) }
 }
 
-// If only one side of a choice leads on to the switch, then what it does is the loop's own.
-fn Walker.recharge(
-  self,
-  take branches: Branches,
-  then: StatementId,
-  otherwise: [StatementId],
-  before: Attribution?,
-) -> Branches {
-  if before is none | some(:handler) or not @is_in_handler() { return branches }
-  Branches { yes, no } = take branches
-  match (@leads_on([then]), @leads_on(otherwise)) {
-    (true, false) => Branches { yes: attributed(yes, before), no }
-    (false, true) => Branches { yes, no: attributed(no, before) }
-    else => Branches { yes, no }
-  }
-}
-
 // Returns the attribution that a statement leaves, unless it's a block, which leaves what its last
 // step does. After `if op != OpAnd { return }`, the rest is still under that test.
 fn Walker.attribution_after(self, id: StatementId, before: Attribution?) -> Attribution? {

@@ -13,6 +13,11 @@ fn Walker.may_jump(self, function: FunctionId, path: Path) -> Bool {
 
 fn has_pointer(values: [Value]) -> Bool { values.any(value => value is :clue(:pointer(_))) }
 
+fn Walker.note_call(self, function: FunctionId, site: Site, edit path: Path) {
+  if @engine.jumps.is_jump(function) { note_course(edit path, :jumps, site) }
+  if @engine.jumps.may_move(function) { outdate(edit path) }
+}
+
 // Returns the path after a function that runs without being followed.
 fn Walker.past_unread(
   self,

@@ -80,7 +80,7 @@ fn Walker.round(edit self, cycle: Loop, site: Site, take path: Path) -> List<Pat
     and loop_at(@engine.program, id).target == cycle.target
   ends = @run_all(
     cycle.body,
-    if is_interpreter { attributed(marked(yes, :common), attribution) } else { yes },
+    if is_interpreter { restored(yes, Marks { stage: :common, attribution }) } else { yes },
   ) + @take_exits(:continued(cycle.target), earlier)
   @run_all(cycle.post, attributed(ends, attribution))
 }

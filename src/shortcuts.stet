@@ -14,29 +14,15 @@ fn Walker.is_free(self, condition: ExprId, values: [Value], path: Path) -> Bool 
     and not facts.picked.has(condition)
 }
 
-// Where the opcode has chosen a path's way through a statement, it has had a say in each flag that
-// the statement may set, even one that this path left alone.
-fn Walker.mark_flags(edit self, id: StatementId, edit path: Path) {
-  engine = @engine
-  for edit binding in path.variables {
-    :flag(truth) = binding.1 else continue
-    if @set_variables.get_or_insert_by(id, () => engine.program.set_in(id)).has(binding.0) {
-      binding.1 = :opcode_flag(truth)
-    }
+fn enter_shortcut(edit path: Path, is_guess: Bool, condition: Site) {
+  if is_guess {
+    path.progress.move_to(:guessed_shortcut(condition))
+  } else if path.progress.stage is :common {
+    path.progress.move_to(:shortcut)
   }
 }
 
-// Marks a branch of a condition that depends on the opcode. `earlier` is how long the trail was
-// before the condition was evaluated.
-fn Walker.mark(self, condition: ExprId, earlier: Size, edit branch: Path) {
-  if @is_guessed(condition, earlier, branch) {
-    branch.progress.move_to(:guessed_shortcut(@engine.program.expr(condition).site))
-  } else if branch.progress.stage is :common {
-    branch.progress.move_to(:shortcut)
-  }
-}
-
-fn Walker.is_guessed(self, condition: ExprId, earlier: Size, branch: Path) -> Bool {
+fn Walker.is_guessed(self, condition: ExprId, trail_before: Size, branch: Path) -> Bool {
   // A condition that goes just one way may still be reading the result of a guess.
   program = @engine.program
   reads_result = program.parts_of([condition]).any(
@@ -45,17 +31,17 @@ fn Walker.is_guessed(self, condition: ExprId, earlier: Size, branch: Path) -> Bo
       and not @is_opcode(id)
   )
 
-  first = if reads_result { 0 } else { min(earlier, branch.trail.size) }
+  first = if reads_result { 0 } else { min(trail_before, branch.trail.size) }
   branch.trail[first..].any(choice => choice.is_guess)
 }
 
-fn marked(take paths: List<Path>, stage: Stage) -> List<Path> {
+fn staged(take paths: List<Path>, stage: Stage) -> List<Path> {
   for edit path in paths { path.progress.move_to(stage) }
   paths
 }
 
 // Adds the shortcuts of the paths that these came from. A guess outweighs one that's sure.
-fn marked_also(take paths: List<Path>, earlier: [Path]) -> List<Path> {
+fn with_shortcuts_of(take paths: List<Path>, earlier: [Path]) -> List<Path> {
   stages = earlier.map(path => path.progress.stage)
   shortcut = stages.first_where(stage => stage is :guessed_shortcut(_))
     else stages.first_where(stage => stage is :shortcut)
@@ -71,25 +57,33 @@ fn Walker.leads_on(self, statements: [StatementId]) -> Bool {
   @current_facts() is some(facts) and statements.any(id => facts.routes.from_start.has(id))
 }
 
-// If only one side of a choice leads on to the switch, then every instruction that gets there takes
-// it, and it's no shortcut. `before` is the mark from before the choice.
-fn Walker.rejoin(
-  self,
-  take branches: Branches,
-  then: StatementId,
-  otherwise: [StatementId],
+// Ends the shortcuts that began in a statement, unless they outlast it. The flags that it may have
+// set remember them.
+fn Walker.end_shortcuts(
+  edit self,
+  id: StatementId,
+  take paths: List<Path>,
   before: Stage,
-) -> Branches {
-  Branches { yes, no } = take branches
-  if yes.all(path => path.progress.stage == before)
-      and no.all(path => path.progress.stage == before) {
-    return Branches { yes, no }
+) -> List<Path> {
+  var has_shortcut = false
+  for edit path in paths {
+    if path.progress.is_dispatched() or path.progress.stage == before { continue }
+    has_shortcut = true
+    @mark_flags(id, edit path)
   }
 
-  match (@leads_on([then]), @leads_on(otherwise)) {
-    (true, false) => Branches { yes: marked(yes, before), no }
-    (false, true) => Branches { yes, no: marked(no, before) }
-    else => Branches { yes, no }
+  if has_shortcut and not @outlasts(id) { staged(paths, before) } else { paths }
+}
+
+// Where the opcode has chosen a path's way through a statement, it has had a say in each flag that
+// the statement may set, even one that this path left alone.
+fn Walker.mark_flags(edit self, id: StatementId, edit path: Path) {
+  engine = @engine
+  for edit binding in path.variables {
+    :flag(truth) = binding.1 else continue
+    if @set_variables.get_or_insert_by(id, () => engine.program.set_in(id)).has(binding.0) {
+      binding.1 = :opcode_flag(truth)
+    }
   }
 }
 

@@ -1,6 +1,6 @@
 // Follows every path through a handler, keeping the stack's height as a formula.
-part calls, conditions, dispatch, expressions, jump_attribution, jump_tracking, loops, operands
-part shortcuts, slots, stack
+part calls, conditions, dispatch, expressions, jump_attribution, jump_tracking, loops, marks
+part operands, shortcuts, slots, stack
 
 import big { Integer }
 import ./decoding { Decoding }
@@ -22,8 +22,8 @@ import ./paths {
 import ./progress { Progress, Stage }
 import ./promises { Instruction }
 import ./syntax {
-  Body, Comparison, Expr, ExprId, Form, FunctionId, Loop, Operator, Program, Site, StatementId,
-  Switch, Target, VariableId,
+  Body, Comparison, Expr, ExprId, Form, FunctionId, Loop, Operator, Program, Site, Statement,
+  StatementId, Switch, Target, VariableId,
 }
 
 // What following some code has found, apart from the paths that run on past its end.
@@ -133,101 +133,108 @@ fn Walker.run(edit self, id: StatementId, take path: Path) -> List<Path> {
   if @clause?.round.skipped.get(id) is some(changed) { return [@pass_by(id, changed, path)] }
   if not @take_step() or not @descend(statement_depth) { return [] }
 
-  engine = @engine
-  statement = engine.program.statement(id)
-  if path.progress.stage is :shortcut | :guessed_shortcut(_)
-      and @activation is not none
-      and not @leads_on([id]) {
-    doubt_guess(edit path)
+  // This comes before the checkpoint, or closing the statement would undo it.
+  @doubt_if_astray(id, edit path)
+  start = @checkpoint(path)
+  after = @run_action(id, path)
+  @ascend(statement_depth)
+  @close(id, start, after)
+}
 
-    // That doubt already covers the guess, so the jump needn't be in doubt too.
-    if path.progress.stage is :guessed_shortcut(_) and path.attribution() is some(:unclear) {
-      attribute(edit path, :tested)
-    }
+// How things stood as a statement began.
+data Checkpoint { trail: List<Choice>, marks: Marks, ended_paths: Int, errors: Size }
+
+fn Walker.checkpoint(self, path: Path) -> Checkpoint {
+  Checkpoint {
+    trail: path.trail,
+    marks: marks_of(path),
+    ended_paths: @record.ended_paths(),
+    errors: @record.errors,
   }
+}
 
-  (trail, stage) = (copy path.trail, path.progress.stage)
-  (ended_before, errors_before) = (@record.ended_paths(), @record.errors)
-  attribution = path.attribution()
-  var after = List<Path>()
-  match statement.action {
-    :evaluate(expr) => after = paths_of(@evaluate(expr, path))
-    :assign(targets, values) => after = @assign(targets, values, statement.site, path)
-    :block(steps) => {
-      after = [path]
-      for step in steps { after = @run_all(step, after) }
-    }
-    :branch(condition, then, otherwise) => {
-      branches = @rejoin(@decide(condition, path), then, [otherwise], stage)
-      Branches { yes, no } = @recharge(branches, then, [otherwise], attribution)
-      after = @run_all(then, yes) + @run_all(otherwise, no)
-    }
-    :switch(switch) => after = match copy @clause {
+// Does what a statement does in Go.
+fn Walker.run_action(edit self, id: StatementId, take path: Path) -> List<Path> {
+  engine = @engine
+  Statement { site, action } = engine.program.statement(id)
+  match action {
+    :evaluate(expr) => return paths_of(@evaluate(expr, path))
+    :assign(targets, values) => return @assign(targets, values, site, path)
+    :block(steps) => return @run_block(steps, path)
+    :branch(condition, then, otherwise) => return @run_branch(condition, then, otherwise, path)
+    :switch(switch) => return match copy @clause {
       some(clause) if clause.round.dispatcher.switch == id => @dispatch(switch, clause, path)
       else => @run_switch(switch, path)
     }
-    :repeat(cycle) => after = @run_loop(id, cycle, statement.site, path)
-    :next_round(target) => @leave(:continued(target), statement.site, path)
-    :leave(target) => @leave(:broke(target), statement.site, path)
-    :go_to(label, _) => {
-      // In a helper, it would only end the helper.
-      is_error = @is_in_handler() and engine.promises.errors.has(:going_to(label))
-      if is_error { @record.errors += 1 } else { @give_up(statement.site, path, :go_to) }
-    }
-    :postpone(function, is_deferred) => if path.progress.is_dispatched()
-        and engine.may_recover(function) {
-      @give_up(statement.site, path, :recovery)
-    } else {
-      // One that recovers belongs to the whole dispatch function, and may just pass a panic on.
-      if is_deferred and engine.may_panic(function) and not engine.may_recover(function) {
-        path.late_panic = path.late_panic else (function, statement.site)
-      }
-
-      after = [@past_unread(function, [], statement.site, path)]
-    }
-    :finish(results) => for outcome in @evaluate_all(results, path) {
-      if outcome.path.late_panic is some((function, site)) {
-        _ = @pass_over(function, site, outcome.path)
-      }
-
-      values = if @is_in_handler() {
-        outcome.values.map(value => value.plain())
-      } else {
-        outcome.values
-      }
-
-      @leave(:returned(values), statement.site, outcome.path)
-    }
+    :repeat(cycle) => return @run_loop(id, cycle, site, path)
+    :postpone(function, is_deferred) => return @postpone(function, is_deferred, site, path)
+    // No path goes on from the rest.
+    :next_round(target) => @leave(:continued(target), site, path)
+    :leave(target) => @leave(:broke(target), site, path)
+    :go_to(label, _) => @go_to(label, site, path)
+    :finish(results) => @finish(results, site, path)
   }
 
-  @ascend(statement_depth)
-  after = attributed(after, @attribution_after(id, attribution))
-  for edit each in after {
-    @decode(id, edit each)
-    each.forget_after(engine.program, id)
+  []
+}
+
+// Tidies the paths that come out of a statement. The steps have to be in this order.
+fn Walker.close(
+  edit self,
+  id: StatementId,
+  take start: Checkpoint,
+  take paths: List<Path>,
+) -> List<Path> {
+  // Decoding sets a variable, which has to be forgotten with the others if it's never used again.
+  for edit path in paths {
+    @decode(id, edit path)
+    path.forget_after(@engine.program, id)
   }
 
-  var is_marked = false
-  for edit each in after {
-    if each.progress.is_dispatched() or each.progress.stage == stage { continue }
-    is_marked = true
-    @mark_flags(id, edit each)
-  }
-
-  if is_marked and not @outlasts(id) { after = marked(after, stage) }
-  after = merge_paths(after)
+  // Those variables would have kept the paths from merging, and so would the marks.
+  var merged = merge_paths(@unmark_after(id, paths, start.marks))
 
   // If all the paths through a statement come out as one, it doesn't matter which was taken.
-  if after is [one] and one.progress.stage == stage and @record.ended_paths() == ended_before {
-    after[0].trail = shortened(trail, one, @record.errors > errors_before)
+  if merged is [one]
+      and one.progress.stage == start.marks.stage
+      and @record.ended_paths() == start.ended_paths {
+    merged[0].trail = shortened(take start.trail, one, @record.errors > start.errors)
   }
 
-  after
+  merged
 }
 
 // The ways around errors aren't worth reporting, but a loop's counter may rule one of them out.
 fn shortened(take earlier: List<Choice>, survivor: Path, has_errors: Bool) -> List<Choice> {
   if has_errors { followed_by(earlier, survivor.doubts()) } else { earlier }
+}
+
+fn Walker.run_block(edit self, steps: [StatementId], take path: Path) -> List<Path> {
+  var paths: List<Path> = [path]
+  for step in steps { paths = @run_all(step, paths) }
+  paths
+}
+
+// Only a handler's own `goto` can be an error. In a helper, it would only end the helper.
+fn Walker.go_to(edit self, label: Str, site: Site, path: Path) {
+  if @is_in_handler() and @engine.promises.errors.has(:going_to(label)) {
+    @record.errors += 1
+  } else {
+    @give_up(site, path, :go_to)
+  }
+}
+
+fn Walker.finish(edit self, results: [ExprId], site: Site, take path: Path) {
+  for outcome in @evaluate_all(results, path) {
+    @run_deferred(outcome.path)
+    values = if @is_in_handler() {
+      outcome.values.map(value => value.plain())
+    } else {
+      outcome.values
+    }
+
+    @leave(:returned(values), site, outcome.path)
+  }
 }
 
 fn Walker.run_all(edit self, id: StatementId, take paths: List<Path>) -> List<Path> {
