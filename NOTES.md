@@ -15,7 +15,6 @@ README.md's known limits say where the program still falls short of these.
 
 ## Other rules
 ### The table and the source
-- A row whose formula is negative for an operand in range is refused. That includes its count `on jump`.
 - A `jump` or a `locals` line may come before or after the rows.
 - Imports aren't read, so type errors are ignored, but a name that's declared twice is refused. Build tags aren't looked at. Files that end in `_test.go` are skipped.
 
@@ -23,13 +22,11 @@ README.md's known limits say where the program still falls short of these.
 - A handler may take less than it promises, if its final height is right. One for `2 -> 1` that only pops once agrees.
 - A loop needs no count if each of its rounds leaves the stack as high as it found it, as a walk up a prototype chain does.
 - A loop that has a count but whose rounds differ is followed round by round: to its end if it's fixed at 64 or fewer, and otherwise just for the operands that make it run once. Mistakes found that way are wrong, and the rest is unchecked.
-- A disagreement on a path that a test of a loop's counter may rule out is unchecked, and not wrong.
 - A statement that reads the height beside a call that changes it, as `vm.stack[vm.sp-1] = vm.pop()` does, is unchecked, since Go leaves the order open.
 - An index that's below the base for some of a path's operands leaves that path unchecked for all of them.
 
 ### Errors and panics
 - An exit that isn't excused is compared with the table like any other. That includes a call of `panic`, and a `continue` or a `break` of the dispatch loop.
-- A panic that Go itself raises, as for a failed type assertion or a division by zero, isn't an exit, and nor is `log.Panic` or `os.Exit`. That holds even if the dispatch function recovers before its switch, and carries on.
 - A deferred call that may panic is an exit where its function returns, even with an error, and is reported at the `defer`. One that the dispatch function defers before its switch is no exit if it may also recover.
 - A helper's panic is no exit if the helper always defers a function that always calls `recover` itself, does so before anything that may panic, and defers nothing that may panic.
 - An error counts as not nil if it was tested, or was just made by `errors.New`, `fmt.Errorf`, `new` or a literal, and has only been in the functions' own variables since. So does a constant, and a global that starts as a literal or one of the first two calls and never changes. An error from another package, such as `io.EOF`, has to be tested or wrapped.
@@ -50,7 +47,6 @@ README.md's known limits say where the program still falls short of these.
 - In `if op == OpHalt || vm.stop { return }`, the exit is OpHalt's, and the interrupt is nobody's. So they are if the condition is put in a flag, or sets one by an `if`. But a flag that the opcode may have picked by a switch, a loop or an early return always depends on it.
 - Where a branch never gets to the switch and the opcode picks what it does to the stack, its exit belongs to every instruction, even one that it has no code for.
 - A test of what the opcode may be made from, such as the word that it's packed in or its value before a change, depends on the opcode but can't be decided. A test of the operand's variable, of another field of the instruction or of the program counter doesn't depend on it.
-- A dig in a shortcut that can't be decided is unchecked, like its exit.
 
 ### The operand
 - With `operand field`, the instruction that's being run is the variable that the switch's opcode comes from, as it was when that was read, or the one that's passed to a function which runs a single instruction. After a store that may reach it, its opcode or its operand is unknown, except in a plain copy. A function that may make such a store counts as using the stack.
@@ -59,14 +55,13 @@ README.md's known limits say where the program still falls short of these.
 - Where another package's number is cut short as it's converted, as in `uint8(code.ReadUint16(…))`, the count is unchecked for all of the path's operands, even those that fit. Once it has a type that's known it's followed exactly, so `byte(arg)` after `arg := int(…)` may make a handler wrong.
 
 ### Jumps
-- A path that may or may not jump is unchecked where the row's two counts differ, even if it meets neither. Where they're the same, a wrong height doesn't say which way it went.
+- The wrong height of a path that may or may not jump is only reported where the row's two counts are the same, and doesn't say which way it went.
 - One path that may jump, in any audited switch, is enough to rule out "never jumps".
 - `jump variable` names the innermost variable of that name at each switch or handler, even a global or one that a closure shares. It's refused only if none of them has one.
 - A struct with just the same fields as a counter's may be one, so a store to its field of that name, other than a step, may or may not jump. So may adding over half of an unsigned counter's range, or storing an unknown value once a path's constants were dropped among too many paths.
 
 ### Other ways to the stack
 - If any code in the package puts a slice of the stack, or a pointer to it or its height, in a field, a global or a variable that a closure shares, then every read of that is unchecked. The elements of all lists, maps and channels count as one such place for each type, and so do the values in all interfaces. What's stored through a pointer may be in anything of its type whose address is taken. A function's own variable may hold one, unless it's a handler's parameter or was declared before the dispatch loop.
-- A call through an interface or a function value is taken to run the package's own code, if any fits. So the audit doesn't see an embedder's function that calls an exported `Pop`, or a package that got the machine earlier or inside a value of its own type.
 - Another package may call any exported method of what it's handed, but `fmt` and `log` call only `Error`, `Format`, `GoString`, `String` and `Write`. An interface may hold any type that the package ever puts in one of that type.
 
 ### Limits on effort

@@ -150,6 +150,18 @@ test "the example's mistakes are found" with scenarios {
   }
 }
 
+const readme: Str = embed "../README.md"
+
+test "README.md shows the example's table and report as they are" with scenarios {
+  files: List<(Str, Str)> = [
+    ("example/ops.table", example_table),
+    ("example/vm.go", example_source),
+  ]
+  for shown in [example_table, run_files(files).stdout[..]] {
+    expect readme.replace("\n    ", "\n").contains("\n{shown}\n")
+  }
+}
+
 test "the exit code is 0 if all is right, and 3 if anything is only unchecked" with scenarios {
   (extra, exit_code) = each(
     ("", u8(0)),
