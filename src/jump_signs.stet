@@ -1,9 +1,9 @@
 // Matches the table's `jump` lines with the Go source.
 import ./call_graph
 import ./engine { Engine, not_found, require_field }
-import ./jump_state { Match }
 import ./graph
 import ./handlers { Handler }
+import ./jump_state { Match }
 import ./members { Field }
 import ./rounds
 import ./syntax { Action, ExprId, Function, FunctionId, PlaceId, Program, Site, VariableId }

@@ -1,8 +1,8 @@
 // What's known on one path through a handler, and how paths that have come to the same are merged.
 import big { Integer }
 import ./engine { Engine }
-import ./jump_state { Attribution, Clue, Course, JumpState, Reading }
 import ./formula { Cases, Formula, number }
+import ./jump_state { Attribution, Clue, Course, JumpState, Reading }
 import ./linear { Span, whole }
 import ./offset { Offset }
 import ./progress { Progress }

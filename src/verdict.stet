@@ -1,10 +1,10 @@
 // Gives each instruction its verdict.
 import ./compare
 import ./engine { Engine }
-import ./jump_state { Course }
 import ./formula { Case, base }
 import ./gaps { wording }
 import ./handlers { Handler }
+import ./jump_state { Course }
 import ./linear { Linear, Span, Whole }
 import ./paths { Choice }
 import ./promises { Instruction }

@@ -6,11 +6,11 @@ import big { Integer }
 import ./decoding { Decoding }
 import ./engine { Assumed, Engine, Role }
 import ./excused_exits
-import ./jump_state { Attribution, Clue, Course, JumpState, Match, Reading }
 import ./formula { Case, Cases, Formula, base, constant, counter, number, operand }
 import ./gaps { GapReason }
 import ./handlers { ClauseCode, Handler }
 import ./jump_signs
+import ./jump_state { Attribution, Clue, Course, JumpState, Match, Reading }
 import ./linear { Linear, Span, Whole, whole }
 import ./locals { Locals }
 import ./members { Member }
